@@ -1,0 +1,5 @@
+// Why a call was turned down. The client gets the case's name as a code, and its message.
+pub table Rejection | message: Str {
+  gearbox_differs   | "that gearbox has other tooth counts; set replace to correct them"
+  quota             | "the server keeps no more of those; remove some first"
+}

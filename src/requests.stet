@@ -1,0 +1,10 @@
+// What a client may send. A request is one line of JSON, whose "call" says which case it is.
+import json { Json }
+import ./state { Name }
+import ./train { Stages }
+
+pub type Request = describe(Describe)
+
+pub Request is Json { tag = :member("call") }
+
+pub data Describe { gearbox: Name, stages: Stages, replace: Bool = false }

@@ -1,0 +1,64 @@
+// Handles one connection, whose calls are answered one after another.
+import error
+import json
+import net
+import server/listener { Connection, EndReason }
+import ./calls
+import ./messages { Message, problem }
+import ./rejection { Rejection }
+import ./requests { Request }
+
+const max_line_size = 4_096
+
+pub const options: listener.Options = listener.Options {
+  idle_timeout: 5m,
+  read_timeout: 30s,
+  request_read_timeout: 5m,
+  shutdown_timeout: 4s,
+}
+
+pub fn handle_connection(edit connection: Connection) {
+  loop {
+    request = read_request(edit connection) else return
+    ending = run_call(request)
+    connection.send(ending.line())
+  }
+}
+
+// Returns none, having told the client why, if the line isn't a request. The connection then has to
+// end, since there's no telling what the bytes after that line are.
+fn read_request(edit connection: Connection) -> Request? {
+  connection.mark_idle()
+  line = connection.read_line(max_line_size)
+  json.decode_strict<Request>(line) catch e {
+    connection.send(problem("bad_request", "{e}").line())
+    return none
+  }
+}
+
+// Returns the message that ends the call's stream.
+fn run_call(request: Request) -> Message {
+  calls.answer(request) catch e {
+    return match e {
+      Rejection(reason) => problem(reason.name, reason.message)
+      error.Error(failure) => storage_problem(failure)
+    }
+  }
+
+  :done
+}
+
+fn storage_problem(failure: error.Error) -> Message {
+  Log.line("the store failed: {failure}")
+  problem("storage", "the store failed, and a change may or may not be saved; repeat the call")
+}
+
+pub fn send_goodbye(socket: net.Conn, reason: EndReason) {
+  goodbye = match reason {
+    :full => problem("busy", "the server is full; try again later")
+    :too_long => problem("bad_request", "a request may take {max_line_size} bytes at most")
+    :draining | :idle | :stopped(_) | :closed | :aborted => return
+  }
+
+  _ = Net.write(socket, goodbye.line())
+}
