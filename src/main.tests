@@ -4,10 +4,11 @@ import server/scenarios { checkpoint, power_loss, send_sigterm, start, write_byt
 
 with scenarios
 
+const token = "0123456789abcdef0123"
 const done = `{"type":"done"}`
 
 fn with_server(scenario: fn()) {
-  scenarios.run(main, settings: ["--listen", "127.0.0.1:8090"], scenario)
+  scenarios.run(main, settings: ["--listen", "127.0.0.1:8090", "TOKENS=ann:{token}"], scenario)
 }
 
 fn lines_of(reply: scenarios.Reply) -> List<Text> {
@@ -25,6 +26,10 @@ fn is_error(answer: [Text], code: Str) -> Bool {
   answer is [line] and line.starts_with(`{"type":"error","code":"` + code + `"`)
 }
 
+fn greeting(given: Str) -> Text { `{"call":"sign_in","token":"` + given + `"}` }
+
+fn sign_in(client: Str) { expect is_done(call(client, greeting(token))) }
+
 fn description(driver: Int, more: Str = "") -> Text {
   `{"call":"describe","gearbox":"mill-1","stages":[{"driver":`
     + "{driver}"
@@ -35,9 +40,11 @@ fn description(driver: Int, more: Str = "") -> Text {
 
 test "a description is kept, and is only changed on purpose" {
   with_server(() => {
+    sign_in("before")
     expect is_done(call("before", description(23)))
     power_loss()
     start([])
+    sign_in("after")
     expect is_error(call("after", description(24)), "gearbox_differs")
     expect is_done(call("after", description(23)))
     expect is_done(call("after", description(24, `,"replace":true`)))
@@ -47,6 +54,7 @@ test "a description is kept, and is only changed on purpose" {
 
 test "of mechanics who describe a gearbox differently at once, only one succeeds" {
   with_server(() => {
+    for i in 0..3 { sign_in("c{i}") }
     answers = simulate(only: [], () => tasks.map_index(3, i => call("c{i}", description(23 + i))))
     expect answers.count(answer => is_done(answer)) == 1
     expect answers.count(answer => is_error(answer, "gearbox_differs")) == 2
@@ -55,6 +63,7 @@ test "of mechanics who describe a gearbox differently at once, only one succeeds
 
 test "a line that isn't a request closes the connection" {
   with_server(() => {
+    sign_in("ann")
     line = each("hello", description(0), description(23, `,"typo":1`), "x".repeat(5_000))
     reply = write_bytes("ann", "{line}\n{description(23)}\n", 10s)
     expect is_error(lines_of(reply), "bad_request")
@@ -64,10 +73,23 @@ test "a line that isn't a request closes the connection" {
 
 test "a shutdown doesn't wait for an idle client" {
   with_server(() => {
+    sign_in("ann")
     expect is_done(call("ann", description(23)))
     since = checkpoint()
     send_sigterm()
     expect since.exit_codes() == [0]
     expect checkpoint().at - since.at < 1000
+  })
+}
+
+test "a client with no good token is turned away before it can change anything" {
+  with_server(() => {
+    (first_line, code) = each((greeting("guess"), "bad_token"), (description(24), "bad_request"))
+    reply = write_bytes("stranger", "{first_line}\n{description(24)}\n", 10s)
+    expect is_error(lines_of(reply), code)
+    expect reply.is_closed()
+
+    sign_in("ann")
+    expect is_done(call("ann", description(23)))
   })
 }

@@ -3,6 +3,13 @@ import json { Json }
 import ./state { Name }
 import ./train { Stages }
 
+// The first line of each connection.
+pub type Greeting = sign_in(SignIn)
+
+pub Greeting is Json { tag = :member("call") }
+
+pub data SignIn { token: Text }
+
 pub type Request = describe(Describe)
 
 pub Request is Json { tag = :member("call") }

@@ -2,11 +2,13 @@
 import error
 import json
 import net
+import server/auth_throttle
+import server/config
 import server/listener { Connection, EndReason }
 import ./calls
 import ./messages { Message, problem }
 import ./rejection { Rejection }
-import ./requests { Request }
+import ./requests { Greeting, Request }
 
 const max_line_size = 4_096
 
@@ -17,20 +19,37 @@ pub const options: listener.Options = listener.Options {
   shutdown_timeout: 4s,
 }
 
-pub fn handle_connection(edit connection: Connection) {
+pub fn handle_connection(edit connection: Connection, tokens: config.Tokens) {
+  // Nothing is done for a client until its token has been accepted.
+  claim before calls.answer(_) { auth_throttle.verify_token_text returned :valid(_) }
+
+  if not sign_in(edit connection, tokens) { return }
   loop {
-    request = read_request(edit connection) else return
+    request = read_request<Request>(edit connection) else return
     ending = run_call(request)
     connection.send(ending.line())
   }
 }
 
+fn sign_in(edit connection: Connection, tokens: config.Tokens) -> Bool {
+  some(:sign_in(call)) = read_request<Greeting>(edit connection) else return false
+  outcome = auth_throttle.verify_token_text(connection.socket, call.token, tokens)
+  reply: Message = match outcome {
+    :valid(_) => :done
+    :invalid => problem("bad_token", "that token isn't known")
+    :try_later => problem("busy", "there were too many wrong tokens; try again later")
+  }
+
+  connection.send(reply.line())
+  outcome is :valid(_)
+}
+
 // Returns none, having told the client why, if the line isn't a request. The connection then has to
 // end, since there's no telling what the bytes after that line are.
-fn read_request(edit connection: Connection) -> Request? {
+fn read_request<T: json.Json + Owned>(edit connection: Connection) -> T? {
   connection.mark_idle()
   line = connection.read_line(max_line_size)
-  json.decode_strict<Request>(line) catch e {
+  json.decode_strict<T>(line) catch e {
     connection.send(problem("bad_request", "{e}").line())
     return none
   }

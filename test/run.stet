@@ -8,11 +8,18 @@ fn main() {
   program = Env.get("PROGRAM") else panic("PROGRAM isn't set")
   port = settings.port("PORT") else panic("PORT isn't set")
   command = exec.any_program(program, ["--listen", "127.0.0.1:{port}"])
-  :started(server) = exec.start(command, exec.Start { output: :pipe, error: :inherit })
-    else panic("the server didn't start")
+  start = exec.Start {
+    output: :pipe,
+    error: :inherit,
+    settings: [exec.EnvVar { name: "TOKENS", value: "ann:0123456789abcdef" }],
+  }
+
+  :started(server) = exec.start(command, start) else panic("the server didn't start")
   if Exec.stream(server, :output)?.next() is none { panic("the server didn't start") }
 
   client = net.connect("127.0.0.1", port)
+  client.add(`{"call":"sign_in","token":"0123456789abcdef"}` + "\n")
+  if not (client.next() else []).contains("done") { panic("the token was refused") }
   client.add(`{"call":"describe","gearbox":"mill-1","stages":[{"driver":23,"driven":97}]}` + "\n")
   if not (client.next() else []).contains("done") { panic("the gearbox wasn't saved") }
 
