@@ -38,6 +38,16 @@ fn description(driver: Int, more: Str = "") -> Text {
     + `}`
 }
 
+test "a gearbox is shown with the exact ratio of each shaft" {
+  with_server(() => {
+    sign_in("ann")
+    expect call("ann", `{"call":"gearboxes"}`) == [done]
+    answer = call("ann", description(23))
+    expect answer[0].ends_with(`"shaft_ratios":["1/1","23/97","437/8051"]}`)
+    expect call("ann", `{"call":"gearboxes"}`) == answer
+  })
+}
+
 test "a description is kept, and is only changed on purpose" {
   with_server(() => {
     sign_in("before")

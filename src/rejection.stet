@@ -1,5 +1,6 @@
 // Why a call was turned down. The client gets the case's name as a code, and its message.
 pub table Rejection | message: Str {
+  no_such_gearbox   | "no gearbox has that name; describe it first"
   gearbox_differs   | "that gearbox has other tooth counts; set replace to correct them"
   quota             | "the server keeps no more of those; remove some first"
 }

@@ -10,7 +10,7 @@ pub Greeting is Json { tag = :member("call") }
 
 pub data SignIn { token: Text }
 
-pub type Request = describe(Describe)
+pub type Request = describe(Describe) | gearboxes
 
 pub Request is Json { tag = :member("call") }
 

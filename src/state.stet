@@ -25,6 +25,13 @@ pub State is saved_state.Stored {
   fn rules(_before: State, _after: State, edit _tx: saved_state.Tx) {}
 }
 
+pub fn State.gearbox_names(self) -> List<Name> { @gearboxes.all().keys() }
+
+pub fn State.stages(self, name: Name) -> Stages {
+  gearbox = @gearboxes.get(name) else fail Rejection.no_such_gearbox
+  gearbox.stages
+}
+
 // Repeating a description is harmless, so a client that got no reply can send it again.
 pub fn State.describe(edit self, name: Name, stages: Stages, may_replace: Bool) {
   if @gearboxes.get(name) is some(known) {

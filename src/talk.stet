@@ -21,12 +21,12 @@ pub const options: listener.Options = listener.Options {
 
 pub fn handle_connection(edit connection: Connection, tokens: config.Tokens) {
   // Nothing is done for a client until its token has been accepted.
-  claim before calls.answer(_) { auth_throttle.verify_token_text returned :valid(_) }
+  claim before calls.answer(_, _) { auth_throttle.verify_token_text returned :valid(_) }
 
   if not sign_in(edit connection, tokens) { return }
   loop {
     request = read_request<Request>(edit connection) else return
-    ending = run_call(request)
+    ending = run_call(edit connection, request)
     connection.send(ending.line())
   }
 }
@@ -56,11 +56,12 @@ fn read_request<T: json.Json + Owned>(edit connection: Connection) -> T? {
 }
 
 // Returns the message that ends the call's stream.
-fn run_call(request: Request) -> Message {
-  calls.answer(request) catch e {
+fn run_call(edit connection: Connection, request: Request) -> Message {
+  calls.answer(edit connection, request) catch e {
     return match e {
       Rejection(reason) => problem(reason.name, reason.message)
       error.Error(failure) => storage_problem(failure)
+      EndReason(reason) => fail reason
     }
   }
 
