@@ -1,0 +1,88 @@
+// The fast Fourier transform of real samples.
+import math { tau }
+
+data Complex { re: F64, im: F64 }
+
+fn Complex.plus(self, other: Complex) -> Complex {
+  Complex { re: @re + other.re, im: @im + other.im }
+}
+
+fn Complex.minus(self, other: Complex) -> Complex {
+  Complex { re: @re - other.re, im: @im - other.im }
+}
+
+fn Complex.times(self, other: Complex) -> Complex {
+  Complex { re: @re * other.re - @im * other.im, im: @re * other.im + @im * other.re }
+}
+
+// The point that is `steps / steps_per_turn` of a turn clockwise around the unit circle.
+fn rotation(steps: Int, steps_per_turn: Int) -> Complex {
+  angle = -tau * F64(steps) / F64(steps_per_turn)
+  Complex { re: angle.cos(), im: angle.sin() }
+}
+
+// Pads the samples with zeros to a power of two, and returns the transform's magnitude at evenly
+// spaced frequencies, from zero to half the sample rate, with both ends included.
+pub fn magnitudes(samples: [F64]) -> List<F64> {
+  var size = 1
+  while 2 * size < samples.size { size *= 2 }
+
+  // Packing two real samples into each complex one halves the work.
+  var packed = List.filled(size, Complex { re: 0.0, im: 0.0 })
+  for at, sample in samples {
+    if at % 2 == 0 { packed[at / 2].re = sample } else { packed[at / 2].im = sample }
+  }
+
+  transform(edit packed, rotation_table(size))
+  unscramble(edit packed)
+  List.filled_by(size + 1, bin => unpacked_magnitude(packed, bin))
+}
+
+// For each power of two n below `size`, items n..2n are the n steps of half a turn. So each level
+// of the transform reads its own rotations in order.
+fn rotation_table(size: Int) -> List<Complex> {
+  half = size / 2
+  var rotations = List.filled(size, Complex { re: 1.0, im: 0.0 })
+  for step in 0..half { rotations[half + step] = rotation(step, size) }
+  for at in reverse 1..half { rotations[at] = rotations[2 * at] }
+  rotations
+}
+
+// Leaves the bins in bit-reversed order. Going depth first keeps most of the work in the cache.
+fn transform(edit points: [Complex], rotations: [Complex]) {
+  half = points.size / 2
+  for at in 0..half {
+    (early, late) = (points[at], points[half + at])
+    points[at] = early.plus(late)
+    points[half + at] = early.minus(late).times(rotations[half + at])
+  }
+
+  if half > 1 {
+    transform(edit points[..half], rotations)
+    transform(edit points[half..], rotations)
+  }
+}
+
+fn unscramble(edit bins: [Complex]) {
+  var reversed = 0
+  for at in 1..bins.size {
+    // Add one to `reversed`, carrying from its top bit down.
+    var bit = bins.size / 2
+    while reversed >= bit {
+      reversed -= bit
+      bit /= 2
+    }
+
+    reversed += bit
+    if at < reversed { bins.swap(at, reversed) }
+  }
+}
+
+// A bin and its mirror image give the transforms of the even samples and of the odd ones.
+fn unpacked_magnitude(packed: [Complex], bin: Int) -> F64 {
+  (own, mirror) = (packed[bin % packed.size], packed[(packed.size - bin) % packed.size])
+  even = Complex { re: own.re + mirror.re, im: own.im - mirror.im }
+  odd = Complex { re: own.im + mirror.im, im: mirror.re - own.re }
+  doubled = even.plus(odd.times(rotation(bin, 2 * packed.size)))
+  (doubled.re * doubled.re + doubled.im * doubled.im).sqrt() / 2.0
+}

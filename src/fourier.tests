@@ -1,0 +1,30 @@
+import random
+
+// The transform's definition, for one bin.
+fn plain_magnitude(samples: [F64], cycles_per_sample: F64) -> F64 {
+  var re = 0.0, im = 0.0
+  for at, sample in samples {
+    re += sample * (tau * cycles_per_sample * F64(at)).cos()
+    im += sample * (tau * cycles_per_sample * F64(at)).sin()
+  }
+
+  re.hypot(im)
+}
+
+fn expect_plain_answer(samples: [F64]) {
+  found = magnitudes(samples)
+  padded_size = 2 * (found.size - 1)
+  expect samples.size <= padded_size <= max(2, 2 * samples.size - 1)
+  for bin, magnitude in found {
+    expect (magnitude - plain_magnitude(samples, F64(bin) / F64(padded_size))).abs() < 1e-6
+  }
+}
+
+test "it matches the definition on short inputs" (samples: List<i16>) {
+  expect_plain_answer(samples.map(sample => F64(sample)))
+}
+
+test "it matches the definition on each side of a power of two" {
+  var rng = random.new(1)
+  expect_plain_answer(List.filled_by(each(511, 512, 513), _ => rng.normal()))
+}
