@@ -1,0 +1,51 @@
+import ./synthetic { between, signal_of, wave, Wave }
+
+// The signal lasts a second, so its resolution is 5 Hz.
+fn clean_peaks(waves: [Wave], count: Int) -> List<Peak> {
+  Spectrum.of(signal_of(waves, rate: count, count: count, noise: 0.0)).peaks()
+}
+
+test "a lone vibration gives one accurate peak" (at: u8, phase: u8, extra: u8) {
+  count = 128 + Int(extra)
+  hertz = between(5.0, F64(count) / 2.0 - 5.0, at)
+  peaks = clean_peaks([Wave { hertz, amplitude: 3.0, phase: F64(phase) }], count)
+  expect peaks.size == 1
+  expect (in_hertz(peaks[0].frequency) - hertz).abs() < 0.01
+  expect (peaks[0].amplitude - 3.0).abs() < 0.02
+}
+
+test "a vibration 70 dB down shows from one resolution away" (at: u8, gap: u8, phase: u8) {
+  loud = between(100.0, 101.0, at)
+  faint = loud + each(-1.0, 1.0) * between(5.0, 8.0, gap)
+  waves = [wave(loud, 1.0), Wave { hertz: faint, amplitude: 0.000_3, phase: F64(phase) }]
+  peaks = clean_peaks(waves, each(512, 600))
+  expect peaks.size == 2
+  expect (in_hertz(peaks[1].frequency) - faint).abs() < 1.0
+}
+
+test "noise has no peaks, even with an offset and a drift" {
+  var noisy = signal_of([], noise: 1.0, seed: u64(each(0..20)))
+  for at in 0..noisy.samples.size { noisy.samples[at] += 500.0 + F64(at) / 1_000.0 }
+  expect Spectrum.of(noisy).peaks().is_empty()
+}
+
+test "a vibration is found above the threshold, and not well below it" {
+  threshold = Spectrum.of(signal_of([], noise: 1.0)).threshold(300 * nanohertz_per_hertz)
+  expect threshold < 0.3
+  expect Spectrum.of(signal_of([wave(300.0, 1.5 * threshold)], noise: 1.0)).peaks().size == 1
+  expect Spectrum.of(signal_of([wave(300.0, 0.5 * threshold)], noise: 1.0)).peaks().is_empty()
+}
+
+test "a slow shaft's crowded harmonics aren't taken for noise" {
+  waves = [wave(5.5, 1.0), wave(11.0, 1.0), wave(16.5, 1.0), wave(24.0, 1.0)]
+  expect clean_peaks(waves, each(1_024, 1_025, 1_500)).size == 4
+}
+
+test "a knock is found at the slowest rate that can be heard" {
+  count = each(2_048, 2_049, 3_000)
+  silence = Spectrum.of(signal_of([], rate: count, count: count))
+  var hertz = 1
+  while not silence.can_hear(hertz * nanohertz_per_hertz) { hertz += 1 }
+  harmonics = List.filled_by(40, at => wave(F64(hertz * (at + 1)), 1.0))
+  expect clean_peaks(harmonics, count).size == 40
+}

@@ -1,0 +1,28 @@
+// Makes up recordings for the other tests.
+import math { tau }
+import random
+import ./signal { Signal, Thousandths }
+
+pub data Wave { hertz: F64, amplitude: F64, phase: F64 = 0.0 }
+
+pub fn wave(hertz: F64, amplitude: F64) -> Wave { Wave { hertz, amplitude } }
+
+pub fn signal_of(
+  waves: [Wave],
+  rate: Int = 4_096,
+  count: Int = 8_192,
+  noise: F64 = 0.01,
+  seed: u64 = 1,
+) -> Signal {
+  var rng = random.new(seed)
+  samples = List.filled_by(count, at => {
+    seconds = F64(at) / F64(rate)
+    noise * rng.normal()
+      + math.sum_of(waves, it => it.amplitude * (tau * it.hertz * seconds + it.phase).sin())
+  })
+
+  Signal { sample_rate: Thousandths.units(1_000 * rate), samples }
+}
+
+// Spreads a generated number over a range.
+pub fn between(low: F64, high: F64, drawn: u8) -> F64 { low + (high - low) * F64(drawn) / 255.0 }
