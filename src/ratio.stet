@@ -23,6 +23,18 @@ pub fn Ratio.times(self, top: Factor, bottom: Factor) -> Ratio {
   }
 }
 
+pub fn Ratio.is_less_than(self, other: Ratio) -> Bool {
+  @numerator.mul(other.denominator).compare(other.numerator.mul(@denominator)) < 0
+}
+
+// Returns the whole part, or `limit` if that's less.
+pub fn Ratio.floor_up_to(self, limit: Factor) -> Int {
+  claim result == min(@numerator.value() / @denominator.value(), limit)
+
+  whole = quotient(@numerator, @denominator).to_u64() else return limit
+  Int(min(whole, u64(limit)))
+}
+
 pub Ratio is Shown {
   fn text(self) -> Text {
     common = @numerator.gcd(@denominator)
