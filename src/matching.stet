@@ -1,0 +1,130 @@
+// Decides which tones a peak may have come from.
+import ./spectrum { Nanohertz }
+
+// The frequencies of a train's tones in one recording. Two that are no further apart than
+// `resolution` can't be told apart.
+pub data Scale { tones: List<Nanohertz>, resolution: Nanohertz } where tones.is_sorted()
+
+// Where a peak's source may be, with both ends included. A tone in that range fits the peak.
+pub data Band { low: Int, high: Int }
+
+fn Band.has(self, frequency: Int) -> Bool { @low <= frequency <= @high }
+
+// The tones at positions start..end of a Scale.
+pub data Span { start: Size, end: Size } where start < end
+
+pub fn Span.has(self, at: Int) -> Bool { @start <= at < @end }
+
+pub spec fn Scale.are_too_close(self, a: Int, b: Int) -> Bool {
+  0 <= a < @tones.size
+    and 0 <= b < @tones.size
+    and -@resolution <= @tones[a] - @tones[b] <= @resolution
+}
+
+// Returns the tones that fit the band, any that can't be told from one of those, and so on.
+pub fn Scale.candidates(self, band: Band) -> Span? {
+  claim (result is not none) == @tones.any(tone => band.low <= tone <= band.high)
+  claim if result is some(span) {
+    span.end <= @tones.size and every at, tone in @tones {
+      if band.low <= tone <= band.high { span.has(at) }
+    }
+  }
+
+  // Of two tones that are too close together, it's both or neither.
+  claim if result is some(span) {
+    every a in 0..@tones.size {
+      every b in 0..@tones.size {
+        if @are_too_close(a, b) { span.has(a) == span.has(b) }
+      }
+    }
+  }
+
+  // A tone that doesn't fit is only there if it's too close to the next one toward the band.
+  claim if result is some(span) {
+    every at in span.start..span.end {
+      (if @tones[at] < band.low { @are_too_close(at, at + 1) })
+        and (if @tones[at] > band.high { @are_too_close(at, at - 1) })
+    }
+  }
+
+  first = try @tones.find_where(tone => band.has(tone))
+  last = try @tones.find_last_where(tone => band.has(tone))
+  var start = first, end = last + 1
+  while start > 0 and @tones[start] - @tones[start - 1] <= @resolution {
+    invariant every at in start..first { @are_too_close(at, at + 1) }
+
+    start -= 1
+  }
+
+  while end < @tones.size and @tones[end] - @tones[end - 1] <= @resolution {
+    invariant every at in last + 1..end { @are_too_close(at, at - 1) }
+
+    end += 1
+  }
+
+  Span { start, end }
+}
+
+// `peak` is a position among the bands, and `span` has every tone that it may have come from.
+pub data Match { peak: Size, span: Span }
+
+// Returns, for each tone, the first of the peaks that may have come from it.
+pub fn Scale.match_tones(self, bands: [Band]) -> List<Match?> {
+  claim result.size == @tones.size
+  claim @treats_close_tones_alike(result)
+  claim @misses_nothing(bands, result)
+  claim @invents_nothing(bands, result)
+
+  var matches = List<Match?>.filled(@tones.size, none)
+  for peak, band in bands {
+    invariant matches.size == @tones.size
+    invariant @treats_close_tones_alike(matches)
+    invariant @misses_nothing(bands[..peak], matches)
+    invariant @invents_nothing(bands, matches)
+
+    span = @candidates(band) else continue
+    fill_gaps(edit matches, Match { peak, span })
+  }
+
+  matches
+}
+
+// Two tones that are too close together get the same peak, or both get none.
+pub spec fn Scale.treats_close_tones_alike(self, matches: [Match?]) -> Bool {
+  every a in 0..matches.size {
+    every b in 0..matches.size {
+      if @are_too_close(a, b) { matches[a] == matches[b] }
+    }
+  }
+}
+
+// A tone that fits a peak always gets one.
+pub spec fn Scale.misses_nothing(self, bands: [Band], matches: [Match?]) -> Bool {
+  every at, tone in @tones {
+    every band in bands {
+      if band.low <= tone <= band.high { at < matches.size and matches[at] is not none }
+    }
+  }
+}
+
+// A tone only gets a peak that it's a candidate for.
+pub spec fn Scale.invents_nothing(self, bands: [Band], matches: [Match?]) -> Bool {
+  every at, entry in matches {
+    if entry is some(found) {
+      found.peak < bands.size
+        and @candidates(bands[found.peak]) == found.span
+        and found.span.has(at)
+    }
+  }
+}
+
+fn fill_gaps(edit matches: [Match?], found: Match) {
+  require found.span.end <= matches.size
+  claim every at, before in old matches {
+    matches[at] == if found.span.has(at) and before is none { some(found) } else { before }
+  }
+
+  for at in found.span.start..found.span.end {
+    if matches[at] is none { matches[at] = found }
+  }
+}
