@@ -2,6 +2,8 @@
 import math { tau }
 import random
 import ./signal { Signal, Thousandths }
+import ./tones { Tone }
+import ./train { Stage }
 
 pub data Wave { hertz: F64, amplitude: F64, phase: F64 = 0.0 }
 
@@ -26,3 +28,8 @@ pub fn signal_of(
 
 // Spreads a generated number over a range.
 pub fn between(low: F64, high: F64, drawn: u8) -> F64 { low + (high - low) * F64(drawn) / 255.0 }
+
+// At 1,500 rpm, its shafts turn at 25, 5.928 and 1.357 Hz, and its teeth mesh at 575 and 112.6 Hz.
+pub fn mill_tones() -> List<Tone> {
+  tones.tones_of([Stage { driver: 23, driven: 97 }, Stage { driver: 19, driven: 83 }])
+}
