@@ -26,7 +26,7 @@ pub data Analysis {
   unexplained_count: Int,
 }
 
-pub fn analyze(tones: [Tone], speed: Speed, take signal: Signal) -> Analysis uses nothing {
+pub fn analyze(tones: [Tone], speed: Speed, take signal: Signal) -> Analysis {
   heard = Spectrum.of(signal)
   peaks = heard.peaks()
   frequencies = tones.map(tone => tone.frequency(speed.rpm))

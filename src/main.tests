@@ -1,6 +1,8 @@
 // These tests run the real main on a simulated network, disk and clock.
+import json
 import tasks
 import server/scenarios { checkpoint, power_loss, send_sigterm, start, write_bytes }
+import ./synthetic { encoded, signal_of, wave, Wave }
 
 with scenarios
 
@@ -16,8 +18,8 @@ fn lines_of(reply: scenarios.Reply) -> List<Text> {
 }
 
 // Makes a call on the named connection, which stays open, and returns the lines of its answer.
-fn call(client: Str, request: Str) -> List<Text> {
-  lines_of(write_bytes(client, "{request}\n", 10s))
+fn call(client: Str, request: Str, samples: [u8] = []) -> List<Text> {
+  lines_of(write_bytes(client, concat(["{request}\n", samples]), 10s))
 }
 
 fn is_done(answer: [Text]) -> Bool { answer.last() is some(line) and line == done }
@@ -36,6 +38,27 @@ fn description(driver: Int, more: Str = "") -> Text {
     + `,"driven":97},{"driver":19,"driven":83}]`
     + more
     + `}`
+}
+
+// Starts the server with one gearbox, and with "ann" signed in.
+fn with_mill(scenario: fn()) {
+  with_server(() => {
+    sign_in("ann")
+    expect is_done(call("ann", description(23)))
+    scenario()
+  })
+}
+
+const capture_fields = `"gearbox":"mill-1","rpm":1500,"sample_rate":2048,"samples":2048`
+const check_request = `{"call":"check",` + capture_fields + `}`
+
+fn samples_of(waves: [Wave]) -> List<u8> { encoded(signal_of(waves, 2_048, 2_048).samples) }
+
+// Returns one field of each message of a type.
+fn fields(answer: [Text], kind: Str, field: Str) -> List<Text> {
+  answer
+    .filter(line => json.parse(line).at("type").text() == kind)
+    .map(line => "{json.parse(line).at(field).text()}")
 }
 
 test "a gearbox is shown with the exact ratio of each shaft" {
@@ -101,5 +124,47 @@ test "a client with no good token is turned away before it can change anything" 
 
     sign_in("ann")
     expect is_done(call("ann", description(23)))
+  })
+}
+
+test "a check streams its suspects, what it couldn't hear, and what it can't explain" {
+  with_mill(() => {
+    waves = [wave(25.0, 0.5), wave(600.0, 1.0), wave(800.0, 0.2)]
+    answer = call("ann", check_request, samples_of(waves))
+    expect answer[0] == `{"type":"summary","resolution_hz":5,"unexplained_peaks":1}`
+    expect fields(answer, "suspect", "part") == ["stage 1 driver gear", "shaft 0"]
+    expect fields(answer, "unheard", "part") == ["shaft 2", "shaft 1"]
+    expect json.parse(answer[5]).at("peak_hz").float().round() == 800.0
+    expect answer[6..] == [done]
+  })
+}
+
+test "a check that's turned down leaves the connection ready for the next" {
+  with_mill(() => {
+    good = samples_of([wave(25.0, 1.0)])
+    broken = concat([good[4..], encoded([each(F64.nan(), F64.infinity())])])
+    expect is_error(call("ann", check_request, broken), "not_finite")
+    expect is_error(call("ann", check_request, encoded(List.filled(2_048, 9.8))), "flat")
+    expect is_error(call("ann", check_request.replace("mill-1", "x"), good), "no_such_gearbox")
+    expect fields(call("ann", check_request, good), "suspect", "part") == ["shaft 0"]
+  })
+}
+
+test "samples of any size give the same suspects" {
+  with_mill(() => {
+    scale = each(1e-38, 3e38)
+    samples = signal_of([wave(25.0, 1.0)], 2_048, 2_048).samples.map(sample => sample * scale)
+    expect fields(call("ann", check_request, encoded(samples)), "suspect", "part") == ["shaft 0"]
+  })
+}
+
+test "a client that stalls in its upload doesn't hold up another" {
+  with_mill(() => {
+    samples = samples_of([wave(25.0, 1.0)])
+    sign_in("stalled")
+    expect call("stalled", check_request, samples[..100]).is_empty()
+    answer = call("ann", check_request, samples)
+    expect is_done(answer)
+    expect lines_of(write_bytes("stalled", samples[100..], 10s)) == answer
   })
 }

@@ -1,13 +1,26 @@
 // What the server sends. A message is one line of JSON, whose "type" says which case it is. A call
 // is answered by a stream of them, which ends with `done` or `error`.
 import json { Json }
+import ./analysis { Analysis }
+import ./suspects { rounded, rounded_hertz, Suspect }
+import ./tones { Tone }
 import ./train { Stage }
 
-pub type Message = gearbox(Gearbox) | done | error(Problem)
+pub type Message =
+  | gearbox(Gearbox)
+  | summary(Summary)
+  | suspect(Suspect)
+  | unheard(Unheard)
+  | unexplained(Unexplained)
+  | done
+  | error(Problem)
 
 pub Message is Json { tag = :member("type") }
 
 pub data Gearbox { name: Text, stages: List<Stage>, shaft_ratios: List<Text> }
+pub data Summary { resolution_hz: F64, unexplained_peaks: Int }
+pub data Unheard { part: Text }
+pub data Unexplained { peak_hz: F64, amplitude: F64 }
 pub data Problem { code: Text, message: Text }
 
 pub fn Message.line(self) -> Text { "{json.encode(self)}\n" }
@@ -17,4 +30,22 @@ pub fn problem(code: Str, message: Str) -> Message { :error(Problem { code, mess
 pub fn gearbox(name: Str, stages: [Stage]) -> Message {
   shaft_ratios = train.shaft_ratios(stages).map(ratio => "{ratio}")
   :gearbox(Gearbox { name, stages: copy stages, shaft_ratios })
+}
+
+pub fn findings(tones: [Tone], analysis: Analysis) -> List<Message> uses nothing {
+  resolution_hz = rounded_hertz(analysis.resolution)
+  var stream: List<Message> = [
+    :summary(Summary { resolution_hz, unexplained_peaks: analysis.unexplained_count }),
+  ]
+  for suspect in suspects.find(tones, analysis) { stream.push(:suspect(suspect)) }
+  for part in suspects.unheard_parts(tones, analysis) {
+    stream.push(:unheard(Unheard { part: "{part}" }))
+  }
+
+  for peak in analysis.unexplained {
+    peak_hz = rounded_hertz(peak.frequency)
+    stream.push(:unexplained(Unexplained { peak_hz, amplitude: rounded(peak.amplitude) }))
+  }
+
+  stream
 }

@@ -2,5 +2,7 @@
 pub table Rejection | message: Str {
   no_such_gearbox   | "no gearbox has that name; describe it first"
   gearbox_differs   | "that gearbox has other tooth counts; set replace to correct them"
+  not_finite        | "a sample is infinite or not a number"
+  flat              | "all the samples are the same; check the sensor"
   quota             | "the server keeps no more of those; remove some first"
 }

@@ -1,4 +1,5 @@
 // The samples of one recording.
+import ./rejection { Rejection }
 
 pub const bytes_per_sample = 4
 pub const max_samples = 1 << 22
@@ -13,3 +14,16 @@ pub type SampleRate = Thousandths where 1 <= it <= 1_000_000  // In samples a se
 
 pub data Signal { sample_rate: SampleRate, samples: List<F64> }
   where min_samples <= samples.size <= max_samples
+
+// Reads samples that are little-endian 32-bit floats.
+pub fn Signal.decode(sample_rate: SampleRate, bytes: [u8]) -> Signal {
+  samples = List.filled_by(bytes.size / bytes_per_sample, at => {
+    F64(F32.from_bits(bytes.le32(at * bytes_per_sample) else panic("the sample is in range")))
+  })
+
+  if not samples.all(sample => sample.is_finite()) { fail Rejection.not_finite }
+
+  // A dead sensor's recording would pass for a perfect gearbox.
+  if samples.all(sample => sample == samples[0]) { fail Rejection.flat }
+  Signal { sample_rate, samples }
+}

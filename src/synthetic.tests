@@ -33,3 +33,9 @@ pub fn between(low: F64, high: F64, drawn: u8) -> F64 { low + (high - low) * F64
 pub fn mill_tones() -> List<Tone> {
   tones.tones_of([Stage { driver: 23, driven: 97 }, Stage { driver: 19, driven: 83 }])
 }
+
+pub fn encoded(samples: [F64]) -> List<u8> {
+  var bytes = List<u8>()
+  for sample in samples { bytes.put_le32(F32(sample).bits()) }
+  bytes
+}

@@ -28,6 +28,7 @@ pub fn handle_connection(edit connection: Connection, tokens: config.Tokens) {
     request = read_request<Request>(edit connection) else return
     ending = run_call(edit connection, request)
     connection.send(ending.line())
+    connection.flush()  // A call that has already arrived may take long.
   }
 }
 
