@@ -1,12 +1,14 @@
 // Carries out each call, and streams all of its answer but the last message.
+import sha256
 import server/listener { Connection, EndReason }
 import server/rules
 import server/slots
 import ./capture { Capture }
 import ./lanes
 import ./messages { Message }
-import ./requests { Check, Describe, Request }
-import ./state { database }
+import ./requests { Check, Describe, OfGearbox, OfRecording, Record, Request }
+import ./signal { Signal }
+import ./state { database, load_samples, Recording }
 import ./tones { tones_of }
 import ./train { Stage }
 
@@ -19,6 +21,9 @@ pub fn answer(edit connection: Connection, request: Request) {
     :describe(call) => describe(edit connection, call)
     :gearboxes => list_gearboxes(edit connection)
     :check(call) => send_all(edit connection, check_upload(edit connection, call))
+    :record(call) => record(edit connection, call)
+    :recordings(call) => send_all(edit connection, list_recordings(call))
+    :recheck(call) => send_all(edit connection, recheck(call))
   }
 }
 
@@ -40,15 +45,44 @@ fn list_gearboxes(edit connection: Connection) {
 fn check_upload(edit connection: Connection, call: Check) -> List<Message> {
   capture = call.capture.value
   with_samples(edit connection, capture, bytes => {
-    diagnose(database.state().stages(call.gearbox), capture, bytes)
+    stages = database.state().stages(call.gearbox)
+    lanes.take_turn(:quick, () => diagnose(stages, capture, bytes))
+  })
+}
+
+fn recheck(call: OfRecording) -> List<Message> {
+  lanes.take_turn(:quick, () => {
+    snapshot = database.state()
+    id = (call.gearbox, call.taken)
+    diagnose(snapshot.stages(call.gearbox), snapshot.capture(id), load_samples(snapshot, id))
   })
 }
 
 fn diagnose(stages: [Stage], capture: Capture, bytes: [u8]) -> List<Message> {
-  lanes.run(:quick, () => {
+  lanes.compute(() => {
     all_tones = tones_of(stages)
     messages.findings(all_tones, capture.analyze(all_tones, bytes))
   })
+}
+
+fn record(edit connection: Connection, call: Record) {
+  capture = call.capture.value
+  with_samples(edit connection, capture, bytes => {
+    digest = lanes.compute(() => {
+      _ = Signal.decode(capture.sample_rate, bytes)  // Only what can be analyzed is saved.
+      sha256.sha256(bytes)
+    })
+
+    database.change(rules.no_caller(), (state, _) => {
+      state.record((call.gearbox, call.taken), Recording { capture, digest }, bytes)
+    })
+  })
+}
+
+fn list_recordings(call: OfGearbox) -> List<Message> {
+  database.state()
+    .history(call.gearbox)
+    .map(((taken, capture)) => messages.recording(taken, capture))
 }
 
 // Reads the samples that follow a request. Reject the call only inside `use_samples`, or they'd be

@@ -5,14 +5,12 @@ import server/slots
 
 pub type Lane = quick
 
-// Waits for a place in the lane, and computes `work` there.
-pub fn run<R: Copy + Owned, E: Copy>(lane: Lane, work: pure fn() -> R fails E) -> R {
-  // Neither call gives up unless the connection's task is canceled, as it is by a shutdown.
-  some(some(answer)) = slots.run_when_free(
-    lane.name,
-    () => cores.count(),
-    forever,
-    () => cores.compute(work),
-  ) else fail EndReason.aborted
-  answer
+// Waits for a place in the lane, and holds it during `work`. Like `compute`, it only gives up if
+// the connection's task is canceled, as it is by a shutdown.
+pub fn take_turn<R: Owned, E>(lane: Lane, work: fn() -> R fails E) -> R {
+  slots.run_when_free(lane.name, () => cores.count(), forever, work) else fail EndReason.aborted
+}
+
+pub fn compute<R: Copy + Owned, E: Copy>(work: pure fn() -> R fails E) -> R {
+  cores.compute(work) else fail EndReason.aborted
 }

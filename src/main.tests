@@ -52,6 +52,18 @@ fn with_mill(scenario: fn()) {
 const capture_fields = `"gearbox":"mill-1","rpm":1500,"sample_rate":2048,"samples":2048`
 const check_request = `{"call":"check",` + capture_fields + `}`
 
+const list_request = `{"call":"recordings","gearbox":"mill-1"}`
+
+fn taken(year: Int) -> Text { "{year}-09-01T06:00:00.000Z" }
+
+fn record_request(year: Int) -> Text {
+  `{"call":"record","taken":"` + taken(year) + `",` + capture_fields + `}`
+}
+
+fn about_recording(name: Str, year: Int) -> Text {
+  `{"call":"` + name + `","gearbox":"mill-1","taken":"` + taken(year) + `"}`
+}
+
 fn samples_of(waves: [Wave]) -> List<u8> { encoded(signal_of(waves, 2_048, 2_048).samples) }
 
 // Returns one field of each message of a type.
@@ -166,5 +178,70 @@ test "a client that stalls in its upload doesn't hold up another" {
     answer = call("ann", check_request, samples)
     expect is_done(answer)
     expect lines_of(write_bytes("stalled", samples[100..], 10s)) == answer
+  })
+}
+
+test "a saved recording gives a check's findings, even after a power failure" {
+  with_mill(() => {
+    samples = samples_of([wave(25.0, 0.5), wave(600.0, 1.0)])
+    checked = call("ann", check_request, samples)
+    expect is_error(call("ann", about_recording("recheck", 2026)), "no_such_recording")
+    expect call("ann", record_request(2026), samples) == [done]
+
+    power_loss()
+    start([])
+    sign_in("after")
+    expect call("after", about_recording("recheck", 2026)) == checked
+  })
+}
+
+test "recordings are listed by when they were taken, and a repeat or a bad one adds nothing" {
+  with_mill(() => {
+    for year in [2026, 9999, 1950, 2026] {
+      expect call("ann", record_request(year), samples_of([])) == [done]
+    }
+
+    expect is_error(call("ann", record_request(2020), List.filled(8_192, u8(0))), "flat")
+    elsewhere = record_request(2020).replace("mill-1", "mill-2")
+    expect is_error(call("ann", elsewhere, samples_of([])), "no_such_gearbox")
+    listed = fields(call("ann", list_request), "recording", "taken")
+    expect listed == [taken(1950), taken(2026), taken(9999)]
+  })
+}
+
+test "of different recordings that are sent for one time at once, the accepted one is kept" {
+  with_mill(() => {
+    uploads = [samples_of([wave(25.0, 1.0)]), samples_of([wave(600.0, 1.0)])]
+    for i in 0..2 { sign_in("c{i}") }
+    answers = simulate(only: [], () => {
+      tasks.map_index(2, i => call("c{i}", record_request(2026), uploads[i]))
+    })
+
+    winner = if is_done(answers[0]) { 0 } else { 1 }
+    expect is_done(answers[winner]) and is_error(answers[1 - winner], "recording_differs")
+    expect call("ann", about_recording("recheck", 2026))
+      == call("ann", check_request, uploads[winner])
+  })
+}
+
+test "whatever fails, a recording is saved whole or not at all, and a confirmed one is kept" {
+  with_mill(() => {
+    samples = samples_of([wave(25.0, 1.0)])
+    checked = call("ann", check_request, samples)
+    answer = simulate(() => call("ann", record_request(2026), samples))
+
+    sign_in("after")
+    rechecked = call("after", about_recording("recheck", 2026))
+    expect rechecked == checked
+      or (not is_done(answer) and is_error(rechecked, "no_such_recording"))
+  })
+}
+
+test "a recording is found by the time that's listed for it" {
+  with_mill(() => {
+    given = each("2026-09-01T11:30:00.123456789+05:30", "0000-01-01T00:00:00Z")
+    expect is_done(call("ann", record_request(2026).replace(taken(2026), given), samples_of([])))
+    listed = fields(call("ann", list_request), "recording", "taken")[0]
+    expect is_done(call("ann", about_recording("recheck", 2026).replace(taken(2026), listed)))
   })
 }

@@ -1,13 +1,16 @@
 // What the server sends. A message is one line of JSON, whose "type" says which case it is. A call
 // is answered by a stream of them, which ends with `done` or `error`.
+import format
 import json { Json }
 import ./analysis { Analysis }
+import ./capture { Capture }
 import ./suspects { rounded, rounded_hertz, Suspect }
 import ./tones { Tone }
 import ./train { Stage }
 
 pub type Message =
   | gearbox(Gearbox)
+  | recording(Recording)
   | summary(Summary)
   | suspect(Suspect)
   | unheard(Unheard)
@@ -18,6 +21,7 @@ pub type Message =
 pub Message is Json { tag = :member("type") }
 
 pub data Gearbox { name: Text, stages: List<Stage>, shaft_ratios: List<Text> }
+pub data Recording { taken: Moment, capture: format.Flat<Capture> }
 pub data Summary { resolution_hz: F64, unexplained_peaks: Int }
 pub data Unheard { part: Text }
 pub data Unexplained { peak_hz: F64, amplitude: F64 }
@@ -30,6 +34,10 @@ pub fn problem(code: Str, message: Str) -> Message { :error(Problem { code, mess
 pub fn gearbox(name: Str, stages: [Stage]) -> Message {
   shaft_ratios = train.shaft_ratios(stages).map(ratio => "{ratio}")
   :gearbox(Gearbox { name, stages: copy stages, shaft_ratios })
+}
+
+pub fn recording(taken: Moment, capture: Capture) -> Message {
+  :recording(Recording { taken, capture: format.Flat { value: capture } })
 }
 
 pub fn findings(tones: [Tone], analysis: Analysis) -> List<Message> uses nothing {

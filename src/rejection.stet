@@ -2,6 +2,8 @@
 pub table Rejection | message: Str {
   no_such_gearbox   | "no gearbox has that name; describe it first"
   gearbox_differs   | "that gearbox has other tooth counts; set replace to correct them"
+  no_such_recording | "that gearbox has no recording from that time"
+  recording_differs | "that gearbox already has a different recording from that time"
   not_finite        | "a sample is infinite or not a number"
   flat              | "all the samples are the same; check the sensor"
   quota             | "the server keeps no more of those; remove some first"

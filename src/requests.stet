@@ -12,11 +12,21 @@ pub Greeting is Json { tag = :member("call") }
 
 pub data SignIn { token: Text }
 
-pub type Request = describe(Describe) | gearboxes | check(Check)
+pub type Request =
+  | describe(Describe)
+  | gearboxes
+  | check(Check)
+  | record(Record)
+  | recordings(OfGearbox)
+  | recheck(OfRecording)
 
 pub Request is Json { tag = :member("call") }
 
 pub data Describe { gearbox: Name, stages: Stages, replace: Bool = false }
 
-// Its line is followed by its samples.
+pub data OfGearbox { gearbox: Name }
+pub data OfRecording { gearbox: Name, taken: Moment }
+
+// The lines of these two are followed by their samples.
 pub data Check { gearbox: Name, capture: format.Flat<Capture> }
+pub data Record { gearbox: Name, taken: Moment, capture: format.Flat<Capture> }

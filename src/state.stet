@@ -1,10 +1,15 @@
 // What the server saves, and the changes that can be made to it.
 import server/saved_state
 import server/store
+import ./capture { Capture }
 import ./rejection { Rejection }
 import ./train { Stages }
 
 const max_gearboxes = 10_000
+const max_recordings_per_gearbox = 5_000
+
+// Samples are saved in rows of this many bytes.
+const chunk_size = 64 << 10
 
 pub type Name = Text
   where is_name(it), "must be 1 to 64 lower-case letters, digits, dots, dashes or underscores"
@@ -15,15 +20,33 @@ fn is_name(text: Str) -> Bool {
 
 data Gearbox { stages: Stages }
 
-pub type State { gearboxes: store.Table<Name, Gearbox> = store.Table(max_rows: max_gearboxes) }
+// A recording is known by its gearbox and the time that it was taken.
+pub type RecordingId = (Name, Moment)
+
+// `digest` is the SHA-256 of its samples.
+pub data Recording { capture: Capture, digest: [u8; 32] }
+
+pub type State {
+  gearboxes: store.Table<Name, Gearbox> = store.Table(max_rows: max_gearboxes),
+  recordings: store.Table<RecordingId, Recording> = store.Table(),
+  chunks: store.Table<(Name, Moment, Int), List<u8>, store.OnDisk> = store.Table(),
+}
 
 pub State is store.Tables
 
 pub const database = saved_state.Database<State>.new()
 
 pub State is saved_state.Stored {
-  fn rules(_before: State, _after: State, edit _tx: saved_state.Tx) {}
+  fn rules(before: State, after: State, edit tx: saved_state.Tx) {
+    none_altered = after.recordings.all_changes(
+      before.recordings,
+      (_, was, now) => was is none or now is none or was == now,
+    )
+    tx.guard_rule("a saved recording is never replaced", none_altered)
+  }
 }
+
+// ## Gearboxes
 
 pub fn State.gearbox_names(self) -> List<Name> { @gearboxes.all().keys() }
 
@@ -41,4 +64,36 @@ pub fn State.describe(edit self, name: Name, stages: Stages, may_replace: Bool) 
   }
 
   @gearboxes.put(name, Gearbox { stages })
+}
+
+// ## Recordings
+
+// Repeating a recording is harmless too.
+pub fn State.record(edit self, id: RecordingId, recording: Recording, bytes: [u8]) {
+  (name, taken) = id
+  if not @gearboxes.has(name) { fail Rejection.no_such_gearbox }
+  if @recordings.get(id) is some(saved) {
+    if saved != recording { fail Rejection.recording_differs }
+    return
+  }
+
+  if @recordings.count_under(name) >= max_recordings_per_gearbox { fail Rejection.quota }
+  @recordings.insert(id, recording)
+  for number, chunk in bytes.chunks(chunk_size).list() {
+    @chunks.put((name, taken, number), copy chunk)
+  }
+}
+
+// Returns when and how each of a gearbox's recordings was taken, oldest first.
+pub fn State.history(self, name: Name) -> List<(Moment, Capture)> {
+  if not @gearboxes.has(name) { fail Rejection.no_such_gearbox }
+  @recordings.all().under(name).to_list().map(((id, recording)) => (id.1, recording.capture))
+}
+
+pub fn State.capture(self, id: RecordingId) -> Capture {
+  @recordings.get(id)?.capture else fail Rejection.no_such_recording
+}
+
+pub fn load_samples(snapshot: Frozen<State>, id: RecordingId) -> List<u8> {
+  store.read_state(copy snapshot, state => state.chunks.all().under(id).values().flatten())
 }
