@@ -24,6 +24,8 @@ pub fn answer(edit connection: Connection, request: Request) {
     :record(call) => record(edit connection, call)
     :recordings(call) => send_all(edit connection, list_recordings(call))
     :recheck(call) => send_all(edit connection, recheck(call))
+    :remove_recording(call) => remove_recording(call)
+    :remove_gearbox(call) => remove_gearbox(call)
   }
 }
 
@@ -83,6 +85,17 @@ fn list_recordings(call: OfGearbox) -> List<Message> {
   database.state()
     .history(call.gearbox)
     .map(((taken, capture)) => messages.recording(taken, capture))
+}
+
+fn remove_recording(call: OfRecording) {
+  database.change(
+    rules.no_caller(),
+    (state, _) => state.remove_recording((call.gearbox, call.taken)),
+  )
+}
+
+fn remove_gearbox(call: OfGearbox) {
+  database.change(rules.no_caller(), (state, _) => state.remove_gearbox(call.gearbox))
 }
 
 // Reads the samples that follow a request. Reject the call only inside `use_samples`, or they'd be

@@ -245,3 +245,36 @@ test "a recording is found by the time that's listed for it" {
     expect is_done(call("ann", about_recording("recheck", 2026).replace(taken(2026), listed)))
   })
 }
+
+const remove_mill_request = `{"call":"remove_gearbox","gearbox":"mill-1"}`
+
+test "a removed recording leaves no samples behind for one that takes its place" {
+  with_mill(() => {
+    long = encoded(signal_of([], 2_048, 40_000).samples)
+    long_request = record_request(2026).replace(`"samples":2048`, `"samples":40000`)
+    expect is_done(call("ann", long_request, long))
+    expect is_done(call("ann", about_recording("remove_recording", 2026)))
+    expect is_error(call("ann", about_recording("remove_recording", 2026)), "no_such_recording")
+
+    short = samples_of([wave(25.0, 1.0)])
+    expect is_done(call("ann", record_request(2026), short))
+    expect call("ann", about_recording("recheck", 2026)) == call("ann", check_request, short)
+  })
+}
+
+test "a gearbox is never removed from under a recording, even one that arrives at the same time" {
+  with_mill(() => {
+    sign_in("bob")
+    (saved, removed) = simulate(
+      only: [],
+      () => tasks.all(
+        () => call("ann", record_request(2026), samples_of([])),
+        () => call("bob", remove_mill_request),
+      ),
+    )
+
+    expect (is_done(saved) and is_error(removed, "has_recordings"))
+      or (is_done(removed) and is_error(saved, "no_such_gearbox"))
+    expect is_done(call("ann", list_request)) == is_done(saved)
+  })
+}

@@ -4,6 +4,7 @@ pub table Rejection | message: Str {
   gearbox_differs   | "that gearbox has other tooth counts; set replace to correct them"
   no_such_recording | "that gearbox has no recording from that time"
   recording_differs | "that gearbox already has a different recording from that time"
+  has_recordings    | "that gearbox still has recordings; remove them first"
   not_finite        | "a sample is infinite or not a number"
   flat              | "all the samples are the same; check the sensor"
   quota             | "the server keeps no more of those; remove some first"

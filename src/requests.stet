@@ -19,6 +19,8 @@ pub type Request =
   | record(Record)
   | recordings(OfGearbox)
   | recheck(OfRecording)
+  | remove_recording(OfRecording)
+  | remove_gearbox(OfGearbox)
 
 pub Request is Json { tag = :member("call") }
 

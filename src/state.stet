@@ -66,6 +66,12 @@ pub fn State.describe(edit self, name: Name, stages: Stages, may_replace: Bool) 
   @gearboxes.put(name, Gearbox { stages })
 }
 
+pub fn State.remove_gearbox(edit self, name: Name) {
+  if not @gearboxes.has(name) { fail Rejection.no_such_gearbox }
+  if @recordings.count_under(name) > 0 { fail Rejection.has_recordings }
+  @gearboxes.remove(name)
+}
+
 // ## Recordings
 
 // Repeating a recording is harmless too.
@@ -82,6 +88,12 @@ pub fn State.record(edit self, id: RecordingId, recording: Recording, bytes: [u8
   for number, chunk in bytes.chunks(chunk_size).list() {
     @chunks.put((name, taken, number), copy chunk)
   }
+}
+
+pub fn State.remove_recording(edit self, id: RecordingId) {
+  if not @recordings.has(id) { fail Rejection.no_such_recording }
+  @recordings.remove(id)
+  for key in @chunks.all().under(id).keys() { @chunks.remove(key) }
 }
 
 // Returns when and how each of a gearbox's recordings was taken, oldest first.
