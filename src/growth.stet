@@ -1,0 +1,90 @@
+// Judges whether one tone is stronger in a recent recording than it was in earlier ones.
+import ./analysis { Analysis, Reading }
+import ./matching { Span }
+import ./spectrum { median, Peak }
+import ./tones { Tone }
+
+// A tone has risen if it's this many times its baseline.
+const rise_factor = 1.5
+
+pub data Rise { amplitude: F64, baseline: F64, span: Span }
+
+pub type Change = rose(Rise) | held | unclear
+
+// A recording often gives only bounds on a tone, which may be under the noise or share its peak. So
+// a rise is measured from the most that it could have been, and holding steady from the least.
+pub fn change_in(tones: [Tone], at: Int, recent: Analysis, earlier: [Analysis]) -> Change {
+  // There's no judgment without the tone being heard both then and now, and no rise without a peak.
+  claim if result is not :unclear {
+    recent.readings[at] is not :unheard
+      and any past in earlier { past.readings[at] is not :unheard }
+  }
+
+  claim if result is :rose(_) { recent.readings[at] is :peak(_, _) }
+
+  if earlier.all(past => past.readings[at] is :unheard) { return :unclear }
+  match recent.readings[at] {
+    :unheard => :unclear
+    :quiet(threshold) => {
+      most = baseline(earlier, at, readings => upper_bound(readings, [at]))
+      if threshold < rise_factor * most { :held } else { :unclear }
+    }
+    :peak(peak, span) => {
+      // A shorter recording may blend several peaks into this one, which mustn't pass for growth.
+      blended = tones_with_peak(recent.readings, peak, span)
+      most = baseline(earlier, at, readings => upper_bound(readings, blended))
+      if peak.amplitude >= rise_factor * most {
+        return :rose(Rise { amplitude: peak.amplitude, baseline: most, span })
+      }
+
+      least = baseline(earlier, at, readings => lower_bound(tones, readings, at))
+      if peak.amplitude < rise_factor * least { :held } else { :unclear }
+    }
+  }
+}
+
+// Of the recordings that heard a tone, takes the median level in the older half and in the newer,
+// and returns the lower. The older half shows up slow wear, and the newer shows wear since a
+// repair.
+fn baseline(earlier: [Analysis], at: Int, level: fn([Reading]) -> F64) -> F64 {
+  var levels = List<F64>()
+  for past in earlier {
+    if past.readings[at] is not :unheard { levels.push(level(past.readings)) }
+  }
+
+  half = levels.size.ceil_div(2)
+  min(median(levels.first_items(half)), median(levels.last_items(half)))
+}
+
+fn tones_with_peak(readings: [Reading], peak: Peak, span: Span) -> List<Int> {
+  var found = List<Int>()
+  for at in span.start..span.end {
+    if readings[at] is :peak(own, _) and own.frequency == peak.frequency { found.push(at) }
+  }
+
+  found
+}
+
+// Returns the most that these tones could come to if their peaks were blended.
+fn upper_bound(readings: [Reading], blended: [Int]) -> F64 {
+  var counted = List<Int>(), total = 0.0, highest_threshold = 0.0
+  for at in blended {
+    match readings[at] {
+      :peak(peak, _) => if not counted.has(peak.frequency) {
+        counted.push(peak.frequency)
+        total += peak.amplitude
+      }
+      :quiet(threshold) => highest_threshold = max(highest_threshold, threshold)
+      :unheard => {}
+    }
+  }
+
+  max(total, highest_threshold)
+}
+
+// Returns how much vibration at this tone was certainly from its own part.
+fn lower_bound(tones: [Tone], readings: [Reading], at: Int) -> F64 {
+  :peak(peak, span) = readings[at] else return 0.0
+  is_shared = tones[span.start..span.end].any(other => other.part != tones[at].part)
+  if is_shared { 0.0 } else { peak.amplitude }
+}

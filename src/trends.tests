@@ -1,0 +1,89 @@
+import ./analysis { analyze, Speed }
+import ./signal { Signal, Thousandths }
+import ./synthetic { mill_tones, signal_of, wave }
+
+const exact_speed = Speed { rpm: 1_500, tolerance: 0 }
+
+fn day(number: Int) -> Moment { Moment.epoch() + 24h * number }
+
+fn series_from(analyses: List<Analysis>) -> Series {
+  Series { tones: mill_tones(), times: List.filled_by(analyses.size, day), analyses }
+}
+
+fn series_of(signals: [Signal]) -> Series {
+  series_from(signals.map(signal => analyze(mill_tones(), exact_speed, signal)))
+}
+
+// The motor's shaft vibrates at each of these amplitudes in turn.
+fn motor_trend(amplitudes: [F64]) -> Trend {
+  signals = List.filled_by(amplitudes.size, at => {
+    signal_of([wave(25.0, amplitudes[at])], rate: 512, count: 2_048, seed: u64(at))
+  })
+
+  series_of(signals).trend_of(:shaft(0))
+}
+
+test "growth is found whether it's slow, sudden, new, or since a repair" {
+  expect motor_trend([1.0, 1.1, 1.2, 1.3, 1.45, 1.6, 1.75, 1.9, 2.1]).verdict == :worse
+  expect motor_trend(List.filled(20, 1.0) + [2.0, 2.0, 2.0]).verdict == :worse
+  expect motor_trend([0.0, 0.1]).verdict == :worse
+  expect motor_trend([5.0, 5.0, 5.0, 1.0, 1.0, 1.0, 3.0, 3.0, 3.0]).verdict == :worse
+}
+
+test "a rise in only some of the latest recordings is a possibility, with its evidence" {
+  trend = motor_trend([1.0, 1.0, 1.0, 1.0, 3.0, 1.0])
+  expect trend.verdict == :possibly_worse
+  expect trend.evidence.map(it => "{it.cause} {it.growth}") == ["1x rotation 3"]
+  expect trend.evidence[0].taken == day(4)
+  expect motor_trend([1.0, 1.0, 1.0, 1.0, 1.0, 3.0]).verdict == :possibly_worse
+}
+
+test "a part that's loud, silent or improving is steady, up to 1.5 times its baseline" {
+  expect motor_trend(List.filled(6, each(0.0, 9.0))).verdict == :steady
+  expect motor_trend([3.0, 2.0, 1.0, 0.0]).verdict == :steady
+  expect motor_trend([1.0, 1.49]).verdict == :steady
+  expect motor_trend([1.0, 1.51]).verdict == :worse
+}
+
+test "one odd recording in the past doesn't move the baseline" {
+  expect motor_trend([0.1] + List.filled(8, 1.0)).verdict == :steady
+  expect motor_trend([9.0, 1.0, 1.0, 1.0, 1.0, 9.0, 2.0, 2.0, 2.0]).verdict == :worse
+}
+
+test "a part is followed from one motor speed to another" {
+  analyses = [(1_200, 1.0), (1_500, 2.0)].map(((rpm, amplitude)) => {
+    speed = Speed { rpm: Thousandths.units(1_000 * rpm), tolerance: 0 }
+    analyze(mill_tones(), speed, signal_of([wave(F64(23 * rpm) / 60.0, amplitude)]))
+  })
+
+  expect series_from(analyses).trend_of(:mesh(1)).evidence.map(it => it.growth) == [2.0]
+}
+
+test "a part isn't steady if a recording was too noisy or too short to show it" {
+  clear = signal_of([wave(25.0, 0.1)])
+  poor = if each(true, false) {
+    signal_of([wave(25.0, 0.1)], noise: 5.0)
+  } else {
+    signal_of([], count: 1_024)
+  }
+
+  expect series_of([clear, poor]).trend_of(:shaft(0)).verdict == :unknown
+  expect series_of([poor, clear]).trend_of(:shaft(0)).verdict == :unknown
+}
+
+test "sidebands that a short recording blends with their mesh are neither growth nor steadiness" {
+  waves = [wave(112.629, 1.0), wave(111.272, 0.4), wave(113.986, 0.4)]
+  (long, short) = (signal_of(waves, count: 32_768), signal_of(waves, count: each(1_024, 6_000)))
+  expect series_of([long, short]).trend_of(:driven(2)).verdict == :unknown
+  expect series_of([short, long]).trend_of(:driven(2)).verdict == :unknown
+  expect series_of([long, short]).trend_of(:mesh(2)).evidence.is_empty()
+  expect series_of([long, long]).trend_of(:driven(2)).verdict == :steady
+}
+
+test "when a shared peak grows, both of its parts are worse" {
+  series = series_of([1.0, 2.0].map(amplitude => signal_of([wave(112.629, amplitude)])))
+  ranked = most_urgent_first(tones.parts_of(series.tones).map(part => series.trend_of(part)))
+  expect ranked.count(trend => trend.verdict is :worse) == 2
+  expect ranked[..2].map(trend => "{trend.part} or {trend.evidence[0].also.join(",")}")
+    == ["stage 2 driven gear or stage 2 mesh", "stage 2 mesh or stage 2 driven gear"]
+}
