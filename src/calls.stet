@@ -4,6 +4,7 @@ import server/listener { Connection, EndReason }
 import server/rules
 import server/slots
 import ./capture { Capture }
+import ./comparison
 import ./lanes
 import ./messages { Message }
 import ./requests { Check, Describe, OfGearbox, OfRecording, Record, Request }
@@ -17,6 +18,9 @@ const max_upload_bytes = 256 << 20
 const max_upload_wait = 1m
 
 pub fn answer(edit connection: Connection, request: Request) {
+  // A check never queues with the comparisons, and a comparison never takes a check's place.
+  claim before lanes.take_turn(lane, _) { (lane is :long) == (request is :compare(_)) }
+
   match request {
     :describe(call) => describe(edit connection, call)
     :gearboxes => list_gearboxes(edit connection)
@@ -24,6 +28,7 @@ pub fn answer(edit connection: Connection, request: Request) {
     :record(call) => record(edit connection, call)
     :recordings(call) => send_all(edit connection, list_recordings(call))
     :recheck(call) => send_all(edit connection, recheck(call))
+    :compare(call) => comparison.run(edit connection, call)
     :remove_recording(call) => remove_recording(call)
     :remove_gearbox(call) => remove_gearbox(call)
   }

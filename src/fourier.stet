@@ -50,6 +50,8 @@ fn rotation_table(size: Int) -> List<Complex> {
 
 // Leaves the bins in bit-reversed order. Going depth first keeps most of the work in the cache.
 fn transform(edit points: [Complex], rotations: [Complex]) {
+  claim terminates
+
   half = points.size / 2
   for at in 0..half {
     (early, late) = (points[at], points[half + at])
@@ -58,6 +60,7 @@ fn transform(edit points: [Complex], rotations: [Complex]) {
   }
 
   if half > 1 {
+    // allow(deep-input): each level halves the points.
     transform(edit points[..half], rotations)
     transform(edit points[half..], rotations)
   }

@@ -278,3 +278,76 @@ test "a gearbox is never removed from under a recording, even one that arrives a
     expect is_done(call("ann", list_request)) == is_done(saved)
   })
 }
+
+fn compare_request(limits: Str = "") -> Text {
+  `{"call":"compare","gearbox":"mill-1"` + limits + `}`
+}
+
+// Records 2021 to 2026, in the last three of which the first pinion is worse.
+fn record_six_seasons() {
+  for year in 2021..=2026 {
+    waves = [wave(25.0, 1.0), wave(600.0, if year < 2024 { 0.1 } else { 0.3 })]
+    expect is_done(call("ann", record_request(year), samples_of(waves)))
+  }
+}
+
+test "a comparison streams each recording and then every part's trend, worst first" {
+  with_mill(() => {
+    expect is_error(call("ann", compare_request()), "too_few_recordings")
+    record_six_seasons()
+    answer = call("ann", compare_request())
+    expect fields(answer[..6], "recording", "taken") == List.filled_by(6, i => taken(2021 + i))
+    expect fields(answer, "trend", "part")[0] == "stage 1 driver gear"
+    expect fields(answer, "trend", "verdict").join(" ")
+      == "worse unknown unknown steady steady steady steady steady steady"
+    expect is_done(answer)
+  })
+}
+
+test "a comparison can be limited by time and by speed" {
+  with_mill(() => {
+    record_six_seasons()
+    limits =
+      `,"from":"` + taken(2022) + `","to":"` + taken(2023) + `","min_rpm":1500,"max_rpm":1500`
+    answer = call("ann", compare_request(limits))
+    expect fields(answer, "recording", "taken") == [taken(2022), taken(2023)]
+    expect not fields(answer, "trend", "verdict").has("worse")
+
+    for speeds in [`,"min_rpm":1500.001`, `,"max_rpm":1499.999`] {
+      expect is_error(call("ann", compare_request(speeds)), "too_few_recordings")
+    }
+  })
+}
+
+test "calls that run together give what each gives alone" {
+  with_mill(() => {
+    record_six_seasons()
+    requests = [
+      compare_request(),
+      about_recording("recheck", 2021),
+      about_recording("recheck", 2026),
+    ]
+    alone = requests.map(request => call("ann", request))
+    for i in 0..6 { sign_in("c{i}") }
+    together = simulate(only: [], () => tasks.map_index(6, i => call("c{i}", requests[i % 3])))
+    expect together == alone + alone
+  })
+}
+
+test "a comparison sees all of a recording that's being removed, or none of it" {
+  with_mill(() => {
+    record_six_seasons()
+    sign_in("bob")
+    before = call("ann", compare_request())
+    (during, _) = simulate(
+      only: [],
+      () => tasks.all(
+        () => call("ann", compare_request()),
+        () => call("bob", about_recording("remove_recording", 2026)),
+      ),
+    )
+
+    after = call("ann", compare_request())
+    expect before != after and (during == before or during == after)
+  })
+}

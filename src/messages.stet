@@ -7,6 +7,7 @@ import ./capture { Capture }
 import ./suspects { rounded, rounded_hertz, Suspect }
 import ./tones { Tone }
 import ./train { Stage }
+import ./trends { Trend }
 
 pub type Message =
   | gearbox(Gearbox)
@@ -15,6 +16,7 @@ pub type Message =
   | suspect(Suspect)
   | unheard(Unheard)
   | unexplained(Unexplained)
+  | trend(Trend)
   | done
   | error(Problem)
 

@@ -1,11 +1,12 @@
 // Why a call was turned down. The client gets the case's name as a code, and its message.
-pub table Rejection | message: Str {
-  no_such_gearbox   | "no gearbox has that name; describe it first"
-  gearbox_differs   | "that gearbox has other tooth counts; set replace to correct them"
-  no_such_recording | "that gearbox has no recording from that time"
-  recording_differs | "that gearbox already has a different recording from that time"
-  has_recordings    | "that gearbox still has recordings; remove them first"
-  not_finite        | "a sample is infinite or not a number"
-  flat              | "all the samples are the same; check the sensor"
-  quota             | "the server keeps no more of those; remove some first"
+pub table Rejection  | message: Str {
+  no_such_gearbox    | "no gearbox has that name; describe it first"
+  gearbox_differs    | "that gearbox has other tooth counts; set replace to correct them"
+  no_such_recording  | "that gearbox has no recording from that time"
+  recording_differs  | "that gearbox already has a different recording from that time"
+  has_recordings     | "that gearbox still has recordings; remove them first"
+  too_few_recordings | "a comparison needs at least two recordings"
+  not_finite         | "a sample is infinite or not a number"
+  flat               | "all the samples are the same; check the sensor"
+  quota              | "the server keeps no more of those; remove some first"
 }

@@ -3,6 +3,7 @@ import format
 import json { Json }
 import ./capture { Capture }
 import ./state { Name }
+import ./tones { Rpm }
 import ./train { Stages }
 
 // The first line of each connection.
@@ -19,6 +20,7 @@ pub type Request =
   | record(Record)
   | recordings(OfGearbox)
   | recheck(OfRecording)
+  | compare(Compare)
   | remove_recording(OfRecording)
   | remove_gearbox(OfGearbox)
 
@@ -32,3 +34,6 @@ pub data OfRecording { gearbox: Name, taken: Moment }
 // The lines of these two are followed by their samples.
 pub data Check { gearbox: Name, capture: format.Flat<Capture> }
 pub data Record { gearbox: Name, taken: Moment, capture: format.Flat<Capture> }
+
+// Each limit is optional, and includes its own value.
+pub data Compare { gearbox: Name, from: Moment?, to: Moment?, min_rpm: Rpm?, max_rpm: Rpm? }

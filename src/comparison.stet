@@ -1,0 +1,58 @@
+// The long call, which analyzes a gearbox's saved recordings afresh and compares them. It takes a
+// turn for each step and sends between turns, so a slow client never holds a place in the lane.
+import server/listener { Connection, EndReason }
+import server/slots
+import ./analysis { Analysis }
+import ./capture { Capture }
+import ./lanes
+import ./messages { Message }
+import ./rejection { Rejection }
+import ./requests { Compare }
+import ./state { database, load_samples }
+import ./tones { parts_of, tones_of }
+import ./trends { most_urgent_first, Series }
+
+// The memory for the analyses that all comparisons hold, and about how much of it one tone takes.
+const max_held_bytes = 512 << 20
+const bytes_per_tone = 64
+const max_memory_wait = 1m
+
+pub fn run(edit connection: Connection, call: Compare) {
+  // Everything is read from one snapshot, so later changes don't alter the findings.
+  snapshot = database.state()
+  all_tones = tones_of(snapshot.stages(call.gearbox))
+  chosen =
+    snapshot.history(call.gearbox).filter(((taken, capture)) => is_chosen(call, taken, capture))
+  if chosen.size < 2 { fail Rejection.too_few_recordings }
+
+  held_bytes = chosen.size * all_tones.size * bytes_per_tone
+  slots.run_when_free_by_size("analyses", held_bytes, max_held_bytes, max_memory_wait, () => {
+    var analyses = List<Analysis>()
+    for (taken, capture) in chosen {
+      analyses.push(lanes.take_turn(:long, () => {
+        bytes = load_samples(snapshot, (call.gearbox, taken))
+        lanes.compute(() => capture.analyze(all_tones, bytes))
+      }))
+
+      // Besides showing progress, this ends the call if its client has gone.
+      connection.send(messages.recording(taken, capture).line())
+      connection.flush()
+    }
+
+    times = chosen.map(((taken, _)) => taken)
+    send_trends(edit connection, Series { tones: all_tones, times, analyses })
+  }) else fail EndReason.full
+}
+
+fn is_chosen(call: Compare, taken: Moment, capture: Capture) -> Bool {
+  (call.from else taken) <= taken <= (call.to else taken)
+    and (call.min_rpm else capture.rpm) <= capture.rpm <= (call.max_rpm else capture.rpm)
+}
+
+fn send_trends(edit connection: Connection, series: Series) {
+  found = parts_of(series.tones).map(part => {
+    lanes.take_turn(:long, () => lanes.compute(() => series.trend_of(part)))
+  })
+
+  for trend in most_urgent_first(found) { connection.send(Message.trend(trend).line()) }
+}
