@@ -68,63 +68,59 @@ pub fn Scale.candidates(self, band: Band) -> Span? {
 // `peak` is a position among the bands, and `span` has every tone that it may have come from.
 pub data Match { peak: Size, span: Span }
 
-// Returns, for each tone, the first of the peaks that may have come from it.
+// Returns, for each tone, the first peak that it fits, or else the first that it's a candidate for.
 pub fn Scale.match_tones(self, bands: [Band]) -> List<Match?> {
   claim result.size == @tones.size
-  claim @treats_close_tones_alike(result)
-  claim @misses_nothing(bands, result)
-  claim @invents_nothing(bands, result)
 
-  var matches = List<Match?>.filled(@tones.size, none)
-  for peak, band in bands {
-    invariant matches.size == @tones.size
-    invariant @treats_close_tones_alike(matches)
-    invariant @misses_nothing(bands[..peak], matches)
-    invariant @invents_nothing(bands, matches)
-
-    span = @candidates(band) else continue
-    fill_gaps(edit matches, Match { peak, span })
-  }
-
-  matches
-}
-
-// Two tones that are too close together get the same peak, or both get none.
-pub spec fn Scale.treats_close_tones_alike(self, matches: [Match?]) -> Bool {
-  every a in 0..matches.size {
-    every b in 0..matches.size {
-      if @are_too_close(a, b) { matches[a] == matches[b] }
+  // If a tone gets a peak, so does any that's too close to it, and the peak is put down to both.
+  claim every a in 0..@tones.size {
+    every b in 0..@tones.size {
+      if @are_too_close(a, b) and result[a] is some(found) {
+        found.span.has(b) and result[b] is not none
+      }
     }
   }
-}
 
-// A tone that fits a peak always gets one.
-pub spec fn Scale.misses_nothing(self, bands: [Band], matches: [Match?]) -> Bool {
-  every at, tone in @tones {
+  // A tone that fits a peak always gets one.
+  claim every at, tone in @tones {
     every band in bands {
-      if band.low <= tone <= band.high { at < matches.size and matches[at] is not none }
+      if band.low <= tone <= band.high { result[at] is not none }
     }
   }
-}
 
-// A tone only gets a peak that it's a candidate for.
-pub spec fn Scale.invents_nothing(self, bands: [Band], matches: [Match?]) -> Bool {
-  every at, entry in matches {
+  // A tone only gets a peak that it's a candidate for.
+  claim every at, entry in result {
     if entry is some(found) {
       found.peak < bands.size
         and @candidates(bands[found.peak]) == found.span
         and found.span.has(at)
     }
   }
+
+  spans = bands.map(band => @candidates(band))
+  List.filled_by(@tones.size, at => match_tone(at, @tones[at], bands, spans))
 }
 
-fn fill_gaps(edit matches: [Match?], found: Match) {
-  require found.span.end <= matches.size
-  claim every at, before in old matches {
-    matches[at] == if found.span.has(at) and before is none { some(found) } else { before }
+fn match_tone(at: Int, tone: Nanohertz, bands: [Band], spans: [Span?]) -> Match? {
+  require spans.size == bands.size
+  claim (result is not none) == any entry in spans { entry is some(span) and span.has(at) }
+  claim if result is some(found) {
+    found.peak < spans.size and spans[found.peak] == found.span and found.span.has(at)
   }
 
-  for at in found.span.start..found.span.end {
-    if matches[at] is none { matches[at] = found }
+  var nearby: Match? = none
+  for peak, entry in spans {
+    invariant (nearby is not none)
+      == any done in 0..peak { spans[done] is some(span) and span.has(at) }
+    invariant if nearby is some(found) {
+      found.peak < spans.size and spans[found.peak] == found.span and found.span.has(at)
+    }
+
+    if entry is some(span) and span.has(at) {
+      if bands[peak].has(tone) { return Match { peak, span } }
+      if nearby is none { nearby = Match { peak, span } }
+    }
   }
+
+  nearby
 }

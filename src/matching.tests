@@ -11,7 +11,12 @@ test "a peak names a lone tone, a chain of close ones, or a tie" {
   expect Scale { tones: [], resolution: 10 }.candidates(around(1)) is none
 }
 
-test "each tone gets the first peak that may be its own" {
+test "each tone gets the first peak that it fits, or else the first that may be its own" {
   matches = scale.match_tones([around(900), around(200), Band { low: 90, high: 215 }])
-  expect matches.map(found => found?.peak) == [2, 1, 1, 1, none, none, none]
+  expect matches.map(found => found?.peak) == [2, 1, 2, 1, none, none, none]
+}
+
+test "a tone keeps a peak that fits it, though a neighbor's comes first" {
+  matches = scale.match_tones([around(220), around(200)])
+  expect matches.map(found => found?.peak) == [none, 1, 0, 0, none, none, none]
 }

@@ -1,6 +1,7 @@
 import ./analysis { analyze, Speed }
 import ./signal { Signal, Thousandths }
 import ./synthetic { mill_tones, signal_of, wave }
+import ./train { Stage }
 
 const exact_speed = Speed { rpm: 1_500, tolerance: 0 }
 
@@ -86,4 +87,14 @@ test "when a shared peak grows, both of its parts are worse" {
   expect ranked.count(trend => trend.verdict is :worse) == 2
   expect ranked[..2].map(trend => "{trend.part} or {trend.evidence[0].also.join(",")}")
     == ["stage 2 driven gear or stage 2 mesh", "stage 2 mesh or stage 2 driven gear"]
+}
+
+test "a shaft's growth isn't hidden by a louder mesh whose sidebands reach it" {
+  all_tones = tones.tones_of([Stage { driver: 1, driven: 20 }, Stage { driver: 23, driven: 90 }])
+  analyses = [0.1, 0.3].map(amplitude => {
+    analyze(all_tones, exact_speed, signal_of([wave(25.0, amplitude), wave(28.75, 1.0)]))
+  })
+
+  series = Series { tones: all_tones, times: [day(0), day(1)], analyses }
+  expect series.trend_of(:shaft(0)).verdict == :worse
 }
