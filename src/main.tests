@@ -143,7 +143,7 @@ test "a check streams its suspects, what it couldn't hear, and what it can't exp
   with_mill(() => {
     waves = [wave(25.0, 0.5), wave(600.0, 1.0), wave(800.0, 0.2)]
     answer = call("ann", check_request, samples_of(waves))
-    expect answer[0] == `{"type":"summary","resolution_hz":5,"unexplained_peaks":1}`
+    expect answer[0] == `{"type":"summary","resolution_hz":6,"unexplained_peaks":1}`
     expect fields(answer, "suspect", "part") == ["stage 1 driver gear", "shaft 0"]
     expect fields(answer, "unheard", "part") == ["shaft 2", "shaft 1"]
     expect json.parse(answer[5]).at("peak_hz").float().round() == 800.0

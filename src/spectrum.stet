@@ -13,8 +13,8 @@ pub const max_frequency = 1_000_000_000 * nanohertz_per_hertz
 pub fn in_hertz(frequency: Nanohertz) -> F64 { F64(frequency) / F64(nanohertz_per_hertz) }
 
 // Two vibrations are told apart if one makes over this many more cycles during the recording. The
-// window spreads each over four either way, and a faint one needs one more to show beside that.
-const cycles_to_distinguish = 5
+// window spreads each over four either way, and a faint one needs two more to show beside that.
+const cycles_to_distinguish = 6
 
 // A peak has to be this many times the median around it, which random noise almost never is.
 const peak_to_noise = 6.0
@@ -68,7 +68,7 @@ fn blackman_harris(position: F64) -> F64 {
 // Whether the lack of a peak here means anything. Any lower, the harmonics of a knock are so
 // crowded that they can pass for noise. Any higher, a vibration blurs into its own mirror image.
 pub fn Spectrum.can_hear(self, frequency: Nanohertz) -> Bool {
-  3 * @resolution <= frequency <= @nyquist - @resolution
+  2 * @resolution <= frequency <= @nyquist - @resolution
 }
 
 // Returns the amplitude that a vibration needs at this frequency to count as a peak.

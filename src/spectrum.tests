@@ -1,6 +1,6 @@
 import ./synthetic { between, signal_of, wave, Wave }
 
-// The signal lasts a second, so its resolution is 5 Hz.
+// The signal lasts a second, so its resolution is 6 Hz.
 fn clean_peaks(waves: [Wave], count: Int) -> List<Peak> {
   Spectrum.of(signal_of(waves, rate: count, count: count, noise: 0.0)).peaks()
 }
@@ -16,11 +16,17 @@ test "a lone vibration gives one accurate peak" (at: u8, phase: u8, extra: u8) {
 
 test "a vibration 70 dB down shows from one resolution away" (at: u8, gap: u8, phase: u8) {
   loud = between(100.0, 101.0, at)
-  faint = loud + each(-1.0, 1.0) * between(5.0, 8.0, gap)
+  faint = loud + each(-1.0, 1.0) * (F64(cycles_to_distinguish) + between(0.0, 3.0, gap))
   waves = [wave(loud, 1.0), Wave { hertz: faint, amplitude: 0.000_3, phase: F64(phase) }]
   peaks = clean_peaks(waves, each(512, 600))
   expect peaks.size == 2
   expect (in_hertz(peaks[1].frequency) - faint).abs() < 1.0
+}
+
+test "a faint vibration whose phase joins it to its neighbor's skirt still shows" {
+  loud = between(100.0, 101.0, 42)
+  faint = Wave { hertz: loud + F64(cycles_to_distinguish), amplitude: 0.000_3, phase: 166.0 }
+  expect clean_peaks([wave(loud, 1.0), faint], 512).size == 2
 }
 
 test "noise has no peaks, even with an offset and a drift" {
