@@ -19,6 +19,7 @@ pub type Reading =
 
 // `frequencies` and `readings` are in the order of the train's tones.
 pub data Analysis {
+  rpm: Rpm,
   resolution: Nanohertz,
   frequencies: List<Nanohertz>,
   readings: List<Reading>,
@@ -48,6 +49,7 @@ pub fn analyze(tones: [Tone], speed: Speed, take signal: Signal) -> Analysis {
   }
 
   Analysis {
+    rpm: speed.rpm,
     resolution: heard.resolution,
     frequencies,
     readings,

@@ -26,18 +26,19 @@ pub fn change_in(tones: [Tone], at: Int, recent: Analysis, earlier: [Analysis]) 
   match recent.readings[at] {
     :unheard => :unclear
     :quiet(threshold) => {
-      most = baseline(earlier, at, readings => upper_bound(readings, [at]))
+      most = baseline(earlier, at, past => upper_bound(past.readings, [at]))
       if threshold < rise_factor * most { :held } else { :unclear }
     }
     :peak(peak, span) => {
-      // A shorter recording may blend several peaks into this one, which mustn't pass for growth.
-      blended = tones_with_peak(recent.readings, peak, span)
-      most = baseline(earlier, at, readings => upper_bound(readings, blended))
+      most = baseline(earlier, at, past => {
+        upper_bound(past.readings, blended_tones(peak, span, recent, past))
+      })
+
       if peak.amplitude >= rise_factor * most {
         return :rose(Rise { amplitude: peak.amplitude, baseline: most, span })
       }
 
-      least = baseline(earlier, at, readings => lower_bound(tones, readings, at))
+      least = baseline(earlier, at, past => lower_bound(tones, past.readings, at))
       if peak.amplitude < rise_factor * least { :held } else { :unclear }
     }
   }
@@ -46,20 +47,26 @@ pub fn change_in(tones: [Tone], at: Int, recent: Analysis, earlier: [Analysis]) 
 // Of the recordings that heard a tone, takes the median level in the older half and in the newer,
 // and returns the lower. The older half shows up slow wear, and the newer shows wear since a
 // repair.
-fn baseline(earlier: [Analysis], at: Int, level: fn([Reading]) -> F64) -> F64 {
+fn baseline(earlier: [Analysis], at: Int, level: fn(Analysis) -> F64) -> F64 {
   var levels = List<F64>()
   for past in earlier {
-    if past.readings[at] is not :unheard { levels.push(level(past.readings)) }
+    if past.readings[at] is not :unheard { levels.push(level(past)) }
   }
 
   half = levels.size.ceil_div(2)
   min(median(levels.first_items(half)), median(levels.last_items(half)))
 }
 
-fn tones_with_peak(readings: [Reading], peak: Peak, span: Span) -> List<Int> {
+// A short recording blends neighboring vibrations, which mustn't pass for growth. So this returns
+// the tones that have the recent peak, and those whose past peak would now spill into it.
+fn blended_tones(peak: Peak, span: Span, recent: Analysis, past: Analysis) -> List<Int> {
+  speed_up = F64(recent.rpm.units) / F64(past.rpm.units)
   var found = List<Int>()
   for at in span.start..span.end {
-    if readings[at] is :peak(own, _) and own.frequency == peak.frequency { found.push(at) }
+    has_peak = recent.readings[at] is :peak(own, _) and own.frequency == peak.frequency
+    would_spill = past.readings[at] is :peak(former, _)
+      and (F64(former.frequency) * speed_up - F64(peak.frequency)).abs() <= F64(recent.resolution)
+    if has_peak or would_spill { found.push(at) }
   }
 
   found

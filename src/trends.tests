@@ -1,6 +1,6 @@
 import ./analysis { analyze, Speed }
 import ./signal { Signal, Thousandths }
-import ./synthetic { mill_tones, signal_of, wave }
+import ./synthetic { mill_tones, signal_of, wave, Wave }
 import ./train { Stage }
 
 const exact_speed = Speed { rpm: 1_500, tolerance: 0 }
@@ -97,4 +97,30 @@ test "a shaft's growth isn't hidden by a louder mesh whose sidebands reach it" {
 
   series = Series { tones: all_tones, times: [day(0), day(1)], analyses }
   expect series.trend_of(:shaft(0)).verdict == :worse
+}
+
+fn expect_no_false_alarm(lengths: [u8; 2], phases: [u8; 4]) {
+  signals = List.filled_by(2, at => {
+    waves = [
+      wave(25.0, 0.3),
+      wave(112.629, 1.0),
+      Wave { hertz: 111.272, amplitude: 0.1, phase: F64(phases[at]) },
+      Wave { hertz: 118.557, amplitude: 0.05, phase: F64(phases[at + 2]) },
+    ]
+    signal_of(waves, rate: 512, count: 128 + 16 * Int(lengths[at]), seed: u64(at))
+  })
+
+  series = series_of(signals)
+  for part in tones.parts_of(series.tones) { expect series.trend_of(part).evidence.is_empty() }
+}
+
+test "an unchanged gearbox is never worse, however long each recording is" (
+  lengths: [u8; 2],
+  phases: [u8; 4],
+) {
+  expect_no_false_alarm(lengths, phases)
+}
+
+test "the bump that's left where two close vibrations cancel isn't growth" {
+  expect_no_false_alarm([110, 37], [0, 66, 0, 0])
 }
