@@ -13,3 +13,17 @@
 5. My recording gives the same findings whatever else the server is doing.
 6. My quick check doesn't wait for somebody's long comparison.
 7. A recording that I was told is saved is there next season, unchanged, unless someone removes it.
+
+## Other rules
+- A shaft is looked for at 1 to 3 times its speed, and a mesh at 1 to 3 times its frequency. A gear is looked for 1 and 2 times its shaft's speed either side of each of those mesh frequencies. The main frequencies are a shaft's or a mesh's first, and a gear's nearest pair around the first.
+- A recording's resolution is 6 divided by its length in seconds. A frequency fits a peak within half of that, plus the speed's tolerance.
+- A peak is over 6 times the median around it, and within 80 dB of the strongest. Noise that climbs steeply toward 0 Hz can pass for one there.
+- A frequency is heard if it makes 12 cycles in the recording, and is at least one resolution below half the sample rate. So a roller at 5 rpm needs 144 seconds. A peak outside that range still names its parts.
+- Each frequency's evidence is the strongest peak that it fits, or else the strongest that it shares. Only the 20 strongest unexplained peaks are listed, and the summary counts them all.
+- A comparison needs two recordings. The latest three are recent, but never over half. The baseline is the median of the older or of the newer half of the rest, whichever is lower. A recording with no peak counts as the least that it could have detected.
+- A comparison sees the recordings and tooth counts as they were when it began. Corrected tooth counts apply to old recordings too.
+- Repeating a `describe` or a `record` changes nothing. Different tooth counts need `replace`, and a different recording from the same time is refused. A gearbox with recordings can't be removed.
+- Samples that are all the same, or not all finite, are refused.
+- The errors `bad_request`, `bad_token` and `busy` close the connection, and so do five idle minutes. A shutdown cuts off a call that takes over about three more seconds.
+- A name is 1 to 64 lower-case letters, digits, dots, dashes or underscores. Speeds, tolerances and sample rates have at most three decimal places.
+- The limits are 10,000 gearboxes, 12 stages, 10,000 teeth, 5,000 recordings for each gearbox, 128 to 4,194,304 samples, and a million rpm or samples a second.
