@@ -17,6 +17,7 @@ pub const options: listener.Options = listener.Options {
   read_timeout: 30s,
   request_read_timeout: 5m,
   shutdown_timeout: 4s,
+  memory_per_connection: 256 << 10,  // For findings. Samples and analyses have their own limits.
 }
 
 pub fn handle_connection(edit connection: Connection, tokens: config.Tokens) {
