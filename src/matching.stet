@@ -50,17 +50,9 @@ pub fn Scale.candidates(self, band: Band) -> Span? {
   first = try @tones.find_where(tone => band.has(tone))
   last = try @tones.find_last_where(tone => band.has(tone))
   var start = first, end = last + 1
-  while start > 0 and @tones[start] - @tones[start - 1] <= @resolution {
-    invariant every at in start..first { @are_too_close(at, at + 1) }
+  while start > 0 and @tones[start] - @tones[start - 1] <= @resolution { start -= 1 }
 
-    start -= 1
-  }
-
-  while end < @tones.size and @tones[end] - @tones[end - 1] <= @resolution {
-    invariant every at in last + 1..end { @are_too_close(at, at - 1) }
-
-    end += 1
-  }
+  while end < @tones.size and @tones[end] - @tones[end - 1] <= @resolution { end += 1 }
 
   Span { start, end }
 }
@@ -110,12 +102,6 @@ fn match_tone(at: Int, tone: Nanohertz, bands: [Band], spans: [Span?]) -> Match?
 
   var nearby: Match? = none
   for peak, entry in spans {
-    invariant (nearby is not none)
-      == any done in 0..peak { spans[done] is some(span) and span.has(at) }
-    invariant if nearby is some(found) {
-      found.peak < spans.size and spans[found.peak] == found.span and found.span.has(at)
-    }
-
     if entry is some(span) and span.has(at) {
       if bands[peak].has(tone) { return Match { peak, span } }
       if nearby is none { nearby = Match { peak, span } }

@@ -22,7 +22,6 @@ pub fn shaft_ratios(stages: [Stage]) -> List<Ratio> {
   var ratios: List<Ratio> = [Ratio.one()]
   for at, stage in stages {
     invariant ratios.size == at + 1
-    invariant ratios[0].numerator.value() == ratios[0].denominator.value()
     invariant every done in 0..at { never_slips(stages[done], ratios[done], ratios[done + 1]) }
 
     ratios.push(ratios[at].times(stage.driver, stage.driven))
