@@ -1,7 +1,9 @@
 // What a mechanic is told when the motor's speed moves within its tolerance.
 import ./analysis { Analysis, analyze, Speed }
+import ./signal { Thousandths }
+import ./spectrum { in_hertz }
 import ./suspects { Suspect }
-import ./synthetic { Motion, signal_of, wave, Wave }
+import ./synthetic { between, Motion, signal_of, wave, Wave }
 import ./tones { parts_of, Tone, tones_of }
 import ./train { Stage }
 import ./trends { Series, Verdict }
@@ -76,4 +78,89 @@ test "a gear's drifting sidebands are told from its mesh, at their true amplitud
 
 test "five minutes of noise name nobody" {
   expect suspects.find(one_stage(), recorded(300, [], even)).is_empty()
+}
+
+// ## Any gearbox, however its speed moves
+
+type FewTeeth = Int where 5 <= it <= 40
+
+// A train whose motor is at 300 rpm, and up to three of whose parts vibrate.
+data Gearbox { teeth: [FewTeeth; 4], sources: [u8; 3], amplitudes: [u8; 3] }
+
+// How one recording is made. The speed's offset, drift and swing share out the tolerance.
+data Take { tolerance: u8, length: u8, shares: [i8; 3], period: u8, phase: u8, seed: u8 }
+
+data Source { tone: Tone, wave: Wave }
+
+// Spreads a generated number over a range, with as many in each octave.
+fn scaled(low: F64, high: F64, drawn: u8) -> F64 { between(low.ln(), high.ln(), drawn).exp() }
+
+fn Gearbox.tones(self) -> List<Tone> {
+  tones_of([
+    Stage { driver: @teeth[0], driven: @teeth[1] },
+    Stage { driver: @teeth[2], driven: @teeth[3] },
+  ])
+}
+
+// Each is a main tone of a different part, with an amplitude from `faintest` to 1.
+fn Gearbox.vibrating(self, faintest: F64) -> List<Source> {
+  audible = @tones().filter(tone => tone.is_main and 4.0 < in_hertz(tone.frequency(300)) < 230.0)
+  var found = List<Source>()
+  for at, drawn in @sources {
+    tone = audible[Int(drawn) % audible.size]
+    if found.any(source => source.tone.part == tone.part) { continue }
+    amplitude = scaled(1.0, faintest, @amplitudes[at])
+    wave = Wave { hertz: in_hertz(tone.frequency(300)), amplitude, phase: F64(drawn) }
+    found.push(Source { tone, wave })
+  }
+
+  found
+}
+
+// The tolerance is from 0.1% to 5%.
+fn Take.speed(self) -> Speed {
+  Speed {
+    rpm: 300,
+    tolerance: Thousandths.units(scaled(100.0, 5_000.0, @tolerance).to_int_clamped()),
+  }
+}
+
+fn Take.motion(self) -> Motion {
+  whole = F64(max(@shares.sum(share => Int(share).abs()), 64))
+  unit = F64(@speed().tolerance.units) / 100_000.0 / whole
+  Motion {
+    offset: unit * F64(@shares[0]),
+    drift: unit * F64(@shares[1]),
+    swing: unit * F64(@shares[2]),
+    period: scaled(1.0, 100.0, @period),
+    phase: F64(@phase),
+  }
+}
+
+// It lasts from 4 to 128 seconds.
+fn Take.record(self, gearbox: Gearbox, sources: [Source], motion: Motion) -> Analysis {
+  count = scaled(2_048.0, 65_536.0, @length).to_int_clamped()
+  signal = signal_of(sources.map(it => it.wave), 512, count, 0.02, u64(@seed), motion)
+  analyze(gearbox.tones(), @speed(), signal)
+}
+
+fn expect_true_findings(gearbox: Gearbox, made: Take) {
+  sources = gearbox.vibrating(faintest: 0.1)
+  found = suspects.find(gearbox.tones(), made.record(gearbox, sources, made.motion()))
+  for source in sources {
+    suspect = found.first_where(it => it.part == "{source.tone.part}") else panic("it isn't named")
+    own = suspect.evidence.first_where(it => it.cause == source.tone.cause) else panic("no peak")
+    expect not own.also.is_empty() or is_within_a_fifth(own.amplitude, source.wave.amplitude)
+  }
+
+  for item in found.flat_map(it => copy it.evidence) {
+    expect item.also.all(other => names(found).has(other))
+  }
+}
+
+test "a part that plainly vibrates is named, and a peak of its own has its true amplitude" (
+  gearbox: Gearbox,
+  made: Take,
+) {
+  expect_true_findings(gearbox, made)
 }
