@@ -80,6 +80,30 @@ test "five minutes of noise name nobody" {
   expect suspects.find(one_stage(), recorded(300, [], even)).is_empty()
 }
 
+test "a faint mesh that a drift had hidden isn't worse when an even speed shows it" {
+  (before, after) = (recorded(300, mesh(0.008), drifts), recorded(300, mesh(0.008), even, seed: 2))
+  expect names(suspects.find(one_stage(), after)) == ["stage 1 mesh"]
+  expect alarms(series_of(one_stage(), before, after)).is_empty()
+}
+
+// This mesh is at 28.2 Hz, and its driven gear's sidebands are only 0.27 Hz from it.
+test "a swing's side peaks aren't taken for growth in a slow gear" {
+  all_tones = tones_of([
+    Stage { driver: 23, driven: 97 },
+    Stage { driver: 19, driven: 83 },
+    Stage { driver: 21, driven: 104 },
+  ])
+  waves = [wave(mesh_hertz * 19.0 / 97.0 * 21.0 / 83.0, 1.0)]
+  (seconds, period) = (each(60, 300), each(7.0, 3.7))
+  analyses = [even, Motion { ..swings, period }].map(motion => {
+    analyze(all_tones, given_speed, signal_of(waves, 128, 128 * seconds, 0.01, motion: motion))
+  })
+
+  expect alarms(series_of(all_tones, analyses[0], analyses[1])).is_empty()
+  found = suspects.find(all_tones, analyses[1])
+  expect names(found.filter(it => not it.ambiguous)) == ["stage 3 mesh"]
+}
+
 // ## Any gearbox, however its speed moves
 
 type FewTeeth = Int where 5 <= it <= 40
