@@ -188,3 +188,36 @@ test "a part that plainly vibrates is named, and a peak of its own has its true 
 ) {
   expect_true_findings(gearbox, made)
 }
+
+// The first source is doubled in the second recording, if `has_grown`.
+fn expect_true_trends(gearbox: Gearbox, before: Take, after: Take, has_grown: Bool) {
+  sources = gearbox.vibrating(faintest: 0.001)
+  var later = copy sources
+  if has_grown { later[0].wave.amplitude *= 2.0 }
+
+  all_tones = gearbox.tones()
+  [still, moving] = [(even, even), (before.motion(), after.motion())].map(((was, now)) => {
+    series_of(all_tones, before.record(gearbox, sources, was), after.record(gearbox, later, now))
+  }) else panic("there are two")
+
+  grown = sources[0].tone.part
+  for part in parts_of(all_tones) {
+    (trend, at_even_speed) = (moving.trend_of(part), still.trend_of(part).verdict)
+    if has_grown and part == grown {
+      is_above_noise = sources[0].wave.amplitude > 0.01
+      expect trend.verdict != :steady or at_even_speed == :steady or not is_above_noise
+    } else if not is_alarm(at_even_speed) {
+      // When a shared peak has really grown, both of its parts are worse, as at an even speed.
+      expect trend.evidence.all(it => has_grown and it.also.has("{grown}"))
+    }
+  }
+}
+
+test "movement never makes an unchanged part worse, or one that has doubled steady" (
+  gearbox: Gearbox,
+  before: Take,
+  after: Take,
+  has_grown: Bool,
+) {
+  expect_true_trends(gearbox, before, after, has_grown)
+}
