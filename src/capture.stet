@@ -1,6 +1,7 @@
 // How a recording was made.
 import json { Json }
-import ./analysis { Analysis, Speed, TolerancePercent }
+import ./analysis { Analysis, Speed }
+import ./movement { TolerancePercent }
 import ./signal { SampleCount, SampleRate, Signal }
 import ./tones { Rpm, Tone }
 

@@ -1,9 +1,9 @@
 // The fast Fourier transform of real samples.
 import math { tau }
 
-data Complex { re: F64, im: F64 }
+pub data Complex { re: F64, im: F64 }
 
-fn Complex.plus(self, other: Complex) -> Complex {
+pub fn Complex.plus(self, other: Complex) -> Complex {
   Complex { re: @re + other.re, im: @im + other.im }
 }
 
@@ -11,9 +11,13 @@ fn Complex.minus(self, other: Complex) -> Complex {
   Complex { re: @re - other.re, im: @im - other.im }
 }
 
-fn Complex.times(self, other: Complex) -> Complex {
+pub fn Complex.times(self, other: Complex) -> Complex {
   Complex { re: @re * other.re - @im * other.im, im: @re * other.im + @im * other.re }
 }
+
+pub fn Complex.conjugate(self) -> Complex { Complex { re: @re, im: -@im } }
+
+pub fn Complex.magnitude(self) -> F64 { (@re * @re + @im * @im).sqrt() }
 
 // The point that is `steps / steps_per_turn` of a turn clockwise around the unit circle.
 fn rotation(steps: Int, steps_per_turn: Int) -> Complex {
@@ -21,9 +25,9 @@ fn rotation(steps: Int, steps_per_turn: Int) -> Complex {
   Complex { re: angle.cos(), im: angle.sin() }
 }
 
-// Pads the samples with zeros to a power of two, and returns the transform's magnitude at evenly
-// spaced frequencies, from zero to half the sample rate, with both ends included.
-pub fn magnitudes(samples: [F64]) -> List<F64> {
+// Pads the samples with zeros to a power of two, and returns their transform at evenly spaced
+// frequencies, from zero to half the sample rate, with both ends included.
+pub fn bins_of(samples: [F64]) -> List<Complex> {
   var size = 1
   while 2 * size < samples.size { size *= 2 }
 
@@ -35,7 +39,7 @@ pub fn magnitudes(samples: [F64]) -> List<F64> {
 
   transform(edit packed, rotation_table(size))
   unscramble(edit packed)
-  List.filled_by(size + 1, bin => unpacked_magnitude(packed, bin))
+  List.filled_by(size + 1, bin => unpacked(packed, bin))
 }
 
 // For each power of two n below `size`, items n..2n are the n steps of half a turn. So each level
@@ -82,10 +86,10 @@ fn unscramble(edit bins: [Complex]) {
 }
 
 // A bin and its mirror image give the transforms of the even samples and of the odd ones.
-fn unpacked_magnitude(packed: [Complex], bin: Int) -> F64 {
+fn unpacked(packed: [Complex], bin: Int) -> Complex {
   (own, mirror) = (packed[bin % packed.size], packed[(packed.size - bin) % packed.size])
   even = Complex { re: own.re + mirror.re, im: own.im - mirror.im }
   odd = Complex { re: own.im + mirror.im, im: mirror.re - own.re }
   doubled = even.plus(odd.times(rotation(bin, 2 * packed.size)))
-  (doubled.re * doubled.re + doubled.im * doubled.im).sqrt() / 2.0
+  Complex { re: doubled.re / 2.0, im: doubled.im / 2.0 }
 }

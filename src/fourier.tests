@@ -1,22 +1,22 @@
 import random
 
 // The transform's definition, for one bin.
-fn plain_magnitude(samples: [F64], cycles_per_sample: F64) -> F64 {
+fn plain_bin(samples: [F64], cycles_per_sample: F64) -> Complex {
   var re = 0.0, im = 0.0
   for at, sample in samples {
     re += sample * (tau * cycles_per_sample * F64(at)).cos()
-    im += sample * (tau * cycles_per_sample * F64(at)).sin()
+    im -= sample * (tau * cycles_per_sample * F64(at)).sin()
   }
 
-  re.hypot(im)
+  Complex { re, im }
 }
 
 fn expect_plain_answer(samples: [F64]) {
-  found = magnitudes(samples)
+  found = bins_of(samples)
   padded_size = 2 * (found.size - 1)
   expect samples.size <= padded_size <= max(2, 2 * samples.size - 1)
-  for bin, magnitude in found {
-    expect (magnitude - plain_magnitude(samples, F64(bin) / F64(padded_size))).abs() < 1e-6
+  for bin, value in found {
+    expect value.minus(plain_bin(samples, F64(bin) / F64(padded_size))).magnitude() < 1e-6
   }
 }
 

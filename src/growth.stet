@@ -1,8 +1,9 @@
 // Judges whether one tone is stronger in a recent recording than it was in earlier ones.
 import ./analysis { Analysis, Reading }
 import ./matching { Span }
-import ./spectrum { median, Peak }
+import ./spectrum { median }
 import ./tones { Tone }
+import ./vibrations { Vibration }
 
 // A tone has risen if it's this many times its baseline.
 const rise_factor = 1.5
@@ -34,12 +35,12 @@ pub fn change_in(tones: [Tone], at: Int, recent: Analysis, earlier: [Analysis]) 
         upper_bound(past.readings, blended_tones(peak, span, recent, past))
       })
 
-      if peak.amplitude >= rise_factor * most {
+      if peak.least >= rise_factor * most {
         return :rose(Rise { amplitude: peak.amplitude, baseline: most, span })
       }
 
       least = baseline(earlier, at, past => lower_bound(tones, past.readings, at))
-      if peak.amplitude < rise_factor * least { :held } else { :unclear }
+      if peak.most < rise_factor * least { :held } else { :unclear }
     }
   }
 }
@@ -58,15 +59,15 @@ fn baseline(earlier: [Analysis], at: Int, level: fn(Analysis) -> F64) -> F64 {
 }
 
 // A short recording blends neighboring vibrations, which mustn't pass for growth. So this returns
-// the tones that have the recent peak, and those whose past peak would now spill into it.
-fn blended_tones(peak: Peak, span: Span, recent: Analysis, past: Analysis) -> List<Int> {
+// the tones that have or fit the recent peak, and those whose past peak would now spill into it.
+fn blended_tones(peak: Vibration, span: Span, recent: Analysis, past: Analysis) -> List<Int> {
   speed_up = F64(recent.rpm.units) / F64(past.rpm.units)
   var found = List<Int>()
   for at in span.start..span.end {
     has_peak = recent.readings[at] is :peak(own, _) and own.frequency == peak.frequency
     would_spill = past.readings[at] is :peak(former, _)
       and (F64(former.frequency) * speed_up - F64(peak.frequency)).abs() <= F64(recent.resolution)
-    if has_peak or would_spill { found.push(at) }
+    if has_peak or peak.band.has(recent.frequencies[at]) or would_spill { found.push(at) }
   }
 
   found
@@ -79,7 +80,7 @@ fn upper_bound(readings: [Reading], blended: [Int]) -> F64 {
     match readings[at] {
       :peak(peak, _) => if not counted.has(peak.frequency) {
         counted.push(peak.frequency)
-        total += peak.amplitude
+        total += peak.most
       }
       :quiet(threshold) => highest_threshold = max(highest_threshold, threshold)
       :unheard => {}
@@ -93,5 +94,5 @@ fn upper_bound(readings: [Reading], blended: [Int]) -> F64 {
 fn lower_bound(tones: [Tone], readings: [Reading], at: Int) -> F64 {
   :peak(peak, span) = readings[at] else return 0.0
   is_shared = tones[span.start..span.end].any(other => other.part != tones[at].part)
-  if is_shared { 0.0 } else { peak.amplitude }
+  if is_shared { 0.0 } else { peak.least }
 }

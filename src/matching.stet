@@ -8,7 +8,7 @@ pub data Scale { tones: List<Nanohertz>, resolution: Nanohertz } where tones.is_
 // Where a peak's source may be, with both ends included. A tone in that range fits the peak.
 pub data Band { low: Int, high: Int }
 
-fn Band.has(self, frequency: Int) -> Bool { @low <= frequency <= @high }
+pub fn Band.has(self, frequency: Int) -> Bool { @low <= frequency <= @high }
 
 // The tones at positions start..end of a Scale.
 pub data Span { start: Size, end: Size } where start < end

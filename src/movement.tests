@@ -200,11 +200,13 @@ fn expect_true_trends(gearbox: Gearbox, before: Take, after: Take, has_grown: Bo
     series_of(all_tones, before.record(gearbox, sources, was), after.record(gearbox, later, now))
   }) else panic("there are two")
 
+  // Another part at just the same frequency can cancel it, whatever the speed does.
   grown = sources[0].tone.part
+  twins = later[1..].filter(it => it.wave.hertz == later[0].wave.hertz)
+  is_above_noise = (later[0].wave.amplitude - twins.sum(it => it.wave.amplitude)).abs() > 0.02
   for part in parts_of(all_tones) {
     (trend, at_even_speed) = (moving.trend_of(part), still.trend_of(part).verdict)
     if has_grown and part == grown {
-      is_above_noise = sources[0].wave.amplitude > 0.01
       expect trend.verdict != :steady or at_even_speed == :steady or not is_above_noise
     } else if not is_alarm(at_even_speed) {
       // When a shared peak has really grown, both of its parts are worse, as at an even speed.
@@ -220,4 +222,18 @@ test "movement never makes an unchanged part worse, or one that has doubled stea
   has_grown: Bool,
 ) {
   expect_true_trends(gearbox, before, after, has_grown)
+}
+
+test "silent tones that are close to each other don't excuse a broad peak nearby" {
+  expect_true_findings(
+    Gearbox { teeth: [29, 25, 28, 12], sources: [0, 0, 174], amplitudes: [0, 0, 0] },
+    Take { tolerance: 180, length: 37, shares: [0, 0, 8], period: 101, phase: 0, seed: 0 },
+  )
+}
+
+test "a side peak isn't put down to a silent part between it and its source" {
+  expect_true_findings(
+    Gearbox { teeth: [7, 26, 11, 16], sources: [0, 0, 138], amplitudes: [0, 0, 0] },
+    Take { tolerance: 102, length: 103, shares: [0, 0, 2], period: 0, phase: 0, seed: 0 },
+  )
 }

@@ -1,8 +1,9 @@
 // Breaks a signal into frequencies, and finds the peaks that stand out from its noise.
 import math { tau }
 import sorted
-import ./fourier
+import ./fourier { Complex }
 import ./signal { Signal }
+import ./smears
 
 // Frequencies are whole numbers, so that "too close together" has an exact meaning.
 pub type Nanohertz = Int where 0 <= it <= max_frequency
@@ -26,23 +27,51 @@ const dynamic_range = 10_000.0
 const min_noise_reach = 10
 const max_noise_reach = 30
 
-// Amplitudes are those of a sine wave, in the samples' own unit. `noise` is the median nearby.
-pub data Peak { frequency: Nanohertz, amplitude: F64, noise: F64 }
+// The squares of a lone vibration's unpadded bins add up to this many times the square of its top.
+const window_bandwidth = 2.004_4
+
+// The noise beneath a range of frequencies is measured over at most this many bins.
+const max_noise_bins = 8_192
+
+// Amplitudes are those of a sine wave, in the samples' own unit, and a power is the square of one.
+// `amplitude` is a peak's height, while `power` is all that's under it, which is more if it's
+// broad. `noise` is the median nearby.
+pub data Peak { frequency: Nanohertz, amplitude: F64, power: F64, noise: F64 }
+
+// The bounds that noise leaves on a measurement.
+pub data Bounds { least: F64, most: F64 }
 
 pub type Spectrum {
+  bins: List<Complex>,
   amplitudes: List<F64>,
+  is_in_peak: List<Bool>,
   leakage_limit: F64,
   nyquist: Nanohertz,
   pub readonly resolution: Nanohertz,
+  pub readonly peaks: List<Peak> = [],  // Strongest first.
 }
 
-pub fn Spectrum.of(take signal: Signal) -> Spectrum {
+// `tolerance` is the fraction of its frequency that a vibration may move by.
+pub fn Spectrum.of(take signal: Signal, tolerance: F64 = 0.0) -> Spectrum {
   Signal { sample_rate, samples } = take signal
   rate = sample_rate.units * (nanohertz_per_hertz / 1_000)
   resolution = (cycles_to_distinguish * rate).ceil_div(samples.size)
-  amplitudes = fourier.magnitudes(windowed(samples))
+  bins = fourier.bins_of(windowed(samples))
+  amplitudes = bins.map(bin => bin.magnitude())
   strongest = amplitudes.max() else panic("a transform has bins")
-  Spectrum { amplitudes, leakage_limit: strongest / dynamic_range, nyquist: rate / 2, resolution }
+  is_in_peak = List.filled(bins.size, false)
+  leakage_limit = strongest / dynamic_range
+  var spectrum = Spectrum {
+    bins,
+    amplitudes,
+    is_in_peak,
+    leakage_limit,
+    nyquist: rate / 2,
+    resolution,
+  }
+
+  spectrum.find_peaks(tolerance)
+  spectrum
 }
 
 // Removes the sensor's offset, tapers both ends, and scales the samples so that the transform gives
@@ -78,22 +107,32 @@ pub fn Spectrum.threshold(self, frequency: Nanohertz) -> F64 {
   max(peak_to_noise * median(@surroundings(@bin_at(frequency))), @leakage_limit)
 }
 
-// Returns the peaks, strongest first.
-pub fn Spectrum.peaks(self) -> List<Peak> {
-  var peaks = List<Peak>()
+fn Spectrum.find_peaks(edit self, tolerance: F64) {
   for bin in 1..@amplitudes.size - 1 {
-    if @is_peak(bin) { peaks.push(@measure_peak(bin)) }
+    if @is_summit(bin) and @stands_out(bin) { @add_peak(bin, median(@surroundings(bin))) }
+  }
+
+  // A wide smear is its own surroundings, so its summits are held against the noise beyond it.
+  for smear in smears.find(@amplitudes, tolerance, @bin_at(@resolution)) {
+    for bin in smear.start..min(smear.end, @amplitudes.size - 1) {
+      is_new = @is_summit(bin) and not @is_in_peak[bin]
+      if is_new and @amplitudes[bin] > peak_to_noise * smear.noise { @add_peak(bin, smear.noise) }
+    }
   }
 
   // Below this are only a sensor's drift and what's left of its offset.
-  peaks.retain(peak => peak.frequency >= @resolution / 2)
-  peaks.sorted_by(peak => -peak.amplitude)
+  lowest = @resolution / 2
+  @peaks.retain(peak => peak.frequency >= lowest)
+  @peaks.sort_by(peak => -peak.amplitude)
 }
 
-fn Spectrum.is_peak(self, bin: Int) -> Bool {
+fn Spectrum.is_summit(self, bin: Int) -> Bool {
   height = @amplitudes[bin]
-  is_summit = @amplitudes[bin - 1] < height and height >= @amplitudes[bin + 1]
-  if not is_summit or height <= @leakage_limit { return false }
+  @amplitudes[bin - 1] < height and height >= @amplitudes[bin + 1] and height > @leakage_limit
+}
+
+fn Spectrum.stands_out(self, bin: Int) -> Bool {
+  height = @amplitudes[bin]
 
   // Counting is much faster than finding the median, and most summits are only noise.
   around = @surroundings(bin)
@@ -101,7 +140,7 @@ fn Spectrum.is_peak(self, bin: Int) -> Bool {
 }
 
 // Finds the top between the bins, by fitting a parabola to the logarithms of three of them.
-fn Spectrum.measure_peak(self, bin: Int) -> Peak {
+fn Spectrum.add_peak(edit self, bin: Int, noise: F64) {
   height = @amplitudes[bin]
 
   // Beside a lone vibration, a bin is always over 0.4 of the summit. A lower one is where two
@@ -111,7 +150,69 @@ fn Spectrum.measure_peak(self, bin: Int) -> Peak {
   shift = if left == right { 0.0 } else { (left - right) / (2.0 * (left + right)) }
   frequency = ((F64(bin) + shift) * @bin_width()).to_int() else panic("amplitudes are finite")
   amplitude = height * ((right - left) * shift / 4.0).exp()
-  Peak { frequency, amplitude, noise: median(@surroundings(bin)) }
+  power = @claim_slopes(bin)
+  @peaks.push(Peak { frequency, amplitude, power, noise })
+}
+
+// Gives a summit the bins that slope down from it, and returns their power.
+fn Spectrum.claim_slopes(edit self, summit: Int) -> F64 {
+  var start = summit, end = summit + 1
+  while start > 0 and @amplitudes[start - 1] < @amplitudes[start] { start -= 1 }
+  while end < @amplitudes.size and @amplitudes[end] <= @amplitudes[end - 1] { end += 1 }
+
+  var total = 0.0
+  for bin in start..end {
+    if not @is_in_peak[bin] { total += @amplitudes[bin].powi(2) }
+    @is_in_peak[bin] = true
+  }
+
+  total / @bins_per_vibration()
+}
+
+// Returns the power within `reach` of a frequency that's in no peak, and is more than the noise's.
+pub fn Spectrum.leftover(self, frequency: Nanohertz, reach: Nanohertz) -> Bounds {
+  (middle, half) = (@bin_at(frequency), @bin_at(reach))
+  var total = 0.0, count = 0.0
+  for bin in max(middle - half, 0)..min(middle + half + 1, @amplitudes.size) {
+    if @is_in_peak[bin] { continue }
+    total += @amplitudes[bin].powi(2)
+    count += 1.0
+  }
+
+  var around = List<F64>()
+  width = max(8 * half, min_noise_reach * @bin_at(@resolution))
+  (start, end) = (max(middle - width, 0), min(middle + width + 1, @amplitudes.size))
+  for bin in start..end by (2 * width).ceil_div(max_noise_bins) {
+    if not @is_in_peak[bin] { around.push(@amplitudes[bin]) }
+  }
+
+  if around.is_empty() {
+    return Bounds { least: 0.0, most: total / @bins_per_vibration() }
+  }
+
+  // Other faint smears may lift the median, so the noise's mean power is taken from its quartile.
+  sorted.select_nth(edit around, around.size / 4, (a, b) => a < b)
+  noise = around[around.size / 4].powi(2) / (4.0 / 3.0).ln() / @bins_per_vibration()
+  excess = total / @bins_per_vibration() - count * noise
+
+  // This is three standard deviations, of the noise in the range and of its measured level.
+  variance = 2.0 * count * @bins_per_vibration() + 4.0 * count * count / F64(around.size)
+  margin = 3.0 * noise * variance.sqrt()
+  Bounds { least: max(excess - margin, 0.0), most: max(excess, 0.0) + margin }
+}
+
+// Two vibrations beat, so that the signal swells and fades at the rate that's between them. A speed
+// that swings at that rate gives the same two peaks, but others too, which cancel the beat.
+pub fn Spectrum.do_beat(self, strong: Peak, weak: Peak) -> Bool {
+  (middle, gap) = (@bin_at(strong.frequency), @bin_at((strong.frequency - weak.frequency).abs()))
+  var beat = Complex { re: 0.0, im: 0.0 }
+  reach = 3 * gap + @bin_at(@resolution)
+  for bin in max(middle - reach, 0) + gap..min(middle + reach + 1, @bins.size) {
+    beat = beat.plus(@bins[bin].times(@bins[bin - gap].conjugate()))
+  }
+
+  depth = beat.magnitude() / @bins_per_vibration() / strong.amplitude
+  depth > min(0.1 * weak.amplitude + 4.0 * weak.noise, 0.5 * weak.amplitude)
 }
 
 // The reach narrows near zero, where noise climbs steeply and distant bins would understate it.
@@ -122,6 +223,10 @@ fn Spectrum.surroundings(self, bin: Int) -> [F64] {
 }
 
 fn Spectrum.bin_width(self) -> F64 { F64(@nyquist) / F64(@amplitudes.size - 1) }
+
+fn Spectrum.bins_per_vibration(self) -> F64 {
+  window_bandwidth * F64(@resolution) / F64(cycles_to_distinguish) / @bin_width()
+}
 
 fn Spectrum.bin_at(self, frequency: Nanohertz) -> Int {
   (F64(frequency) / @bin_width()).round().to_int() else panic("a bin has a width")

@@ -39,7 +39,7 @@ fn suspect(part: Part, tones: [Tone], analysis: Analysis) -> Suspect? {
       peak_hz: rounded_hertz(peak.frequency),
       amplitude: rounded(peak.amplitude),
       noise: rounded(peak.noise),
-      also: other_parts(part, tones, span),
+      also: other_parts(part, tones, analysis, span),
     })
   }
 
@@ -49,8 +49,16 @@ fn suspect(part: Part, tones: [Tone], analysis: Analysis) -> Suspect? {
   Suspect { part: "{part}", amplitude, ambiguous, evidence }
 }
 
-pub fn other_parts(part: Part, tones: [Tone], span: Span) -> List<Text> {
-  parts_of(tones[span.start..span.end]).filter(other => other != part).map(other => "{other}")
+// A span can pass over silent tones, to reach a neighbor whose side peak this may be.
+pub fn other_parts(part: Part, tones: [Tone], analysis: Analysis, span: Span) -> List<Text> {
+  var others = List<Part>()
+  for at in span.start..span.end {
+    if tones[at].part != part and analysis.readings[at] is :peak(_, _) {
+      others.push_unique(tones[at].part)
+    }
+  }
+
+  others.map(other => "{other}")
 }
 
 // Returns the parts whose silence means nothing, because the recording couldn't hear a main tone.

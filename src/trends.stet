@@ -61,13 +61,14 @@ fn Series.evidence(self, track: Track) -> Evidence? {
   tone = @tones[track.tone]
   for position, change in reverse track.changes {
     :rose(rise) = change else continue
+    recent = @earlier_count() + position
     return Evidence {
       cause: tone.cause,
-      taken: @times[@earlier_count() + position],
+      taken: @times[recent],
       amplitude: rounded(rise.amplitude),
       baseline: rounded(rise.baseline),
       growth: rounded(rise.amplitude / rise.baseline, digits: 3),
-      also: other_parts(tone.part, @tones, rise.span),
+      also: other_parts(tone.part, @tones, @analyses[recent], rise.span),
     }
   }
 

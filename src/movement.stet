@@ -1,0 +1,118 @@
+// Lays a recording's peaks beside a train's tones, and judges from them whether the speed moved.
+import ./matching { Band, Scale, Span }
+import ./signal { Signal, Thousandths }
+import ./spectrum { Bounds, Nanohertz, nanohertz_per_hertz, Peak, Spectrum }
+
+pub type TolerancePercent = Thousandths where 0 <= it <= 100
+
+// The speed is taken to swing up and down at most once a second.
+pub const fastest_swing = nanohertz_per_hertz
+
+// How many of the peaks beside a tone's are tried for a sign of a swing.
+const max_neighbors = 4
+
+// `span` has the tones that the peak may be from, if any fits it.
+pub data Placed { peak: Peak, band: Band, span: Span? }
+
+pub fn Placed.tones(self) -> Span { @span else panic("a tone was matched to this peak") }
+
+pub data Survey {
+  spectrum: Spectrum,
+  scale: Scale,
+  tolerance: TolerancePercent,
+  placed: List<Placed>,    // Every peak, lowest first.
+  matches: List<Placed?>,  // Each tone's strongest peak.
+}
+
+pub fn Survey.of(take signal: Signal, tones: [Nanohertz], tolerance: TolerancePercent) -> Survey {
+  spectrum = Spectrum.of(signal, F64(tolerance.units) / 100_000.0)
+  scale = Scale { tones: copy tones, resolution: spectrum.resolution }
+  all = spectrum.peaks.map(peak => {
+    band = band_of(peak.frequency, scale.resolution, tolerance)
+    Placed { peak, band, span: scale.candidates(band) }
+  })
+
+  matches = scale.match_tones(all.map(it => it.band)).map(entry => entry.map(it => all[it.peak]))
+  Survey { spectrum, scale, tolerance, placed: all.sorted_by(it => it.peak.frequency), matches }
+}
+
+// Noise or a neighbor can shift a peak by part of the resolution, and the speed by its leeway.
+pub fn band_of(frequency: Nanohertz, resolution: Nanohertz, tolerance: TolerancePercent) -> Band {
+  reach = resolution / 2 + leeway(frequency, tolerance)
+  Band { low: frequency - reach, high: frequency + reach }
+}
+
+// An error in the motor's speed shifts each tone in proportion to its frequency.
+pub fn leeway(frequency: Nanohertz, tolerance: TolerancePercent) -> Nanohertz {
+  Int(i128(frequency) * tolerance.units / 100_000)
+}
+
+pub fn Survey.leeway_at(self, at: Int) -> Nanohertz { leeway(@scale.tones[at], @tolerance) }
+
+// A tone that can't gain or lose half a cycle in the whole recording keeps to one sharp peak.
+pub fn Survey.can_smear(self, at: Int) -> Bool { 12 * @leeway_at(at) >= @scale.resolution }
+
+// Returns the peaks that a tone fits, lowest first.
+pub fn Survey.fitting(self, at: Int) -> [Placed] {
+  tone = @scale.tones[at]
+  start = @placed.partition_point(it => it.band.high < tone)
+  @placed[start..@placed.partition_point(it => it.band.low <= tone)]
+}
+
+// Returns the power that a tone may have outside its peaks, if it's smeared too thin to show.
+pub fn Survey.leftover(self, at: Int) -> Bounds {
+  if not @can_smear(at) { return Bounds { least: 0.0, most: 0.0 } }
+  @spectrum.leftover(@scale.tones[at], @leeway_at(at) + @scale.resolution / 2)
+}
+
+// Returns the most that a tone can vibrate if it has no peak.
+pub fn Survey.threshold(self, at: Int) -> F64 {
+  max(@spectrum.threshold(@scale.tones[at]), @leftover(at).most.sqrt())
+}
+
+// At an even speed, each peak is a vibration of its own, and mustn't be added to its neighbors.
+pub fn Survey.has_moved(self) -> Bool {
+  for at in 0..@scale.tones.size {
+    if (@can_smear(at) and @is_smeared(at)) or @has_swung(at) { return true }
+  }
+
+  false
+}
+
+// Whether a tone fits more peaks, or a broader one, than the tones near it and one stray explain.
+fn Survey.is_smeared(self, at: Int) -> Bool {
+  reach = 2 * (@leeway_at(at) + @scale.resolution)
+  near = @scale.tones.count(tone => (tone - @scale.tones[at]).abs() <= reach)
+  @fitting(at).size > near + 1 or @fitting(at).any(it => is_broad(it.peak, @blend_size(it.tones())))
+}
+
+// Tones that are too close to resolve make one broad peak, even at an even speed.
+fn Survey.blend_size(self, span: Span) -> Int {
+  var size = 1
+  for at in span.start + 1..span.end {
+    if 0 < @scale.tones[at] - @scale.tones[at - 1] <= @scale.resolution { size += 1 }
+  }
+
+  size
+}
+
+// Whether a peak holds more power than this many sharp ones of its height, with their noise.
+pub fn is_broad(peak: Peak, sharp_peaks: Int = 1) -> Bool {
+  peak.power > 1.15 * F64(sharp_peaks) * peak.amplitude.powi(2) + 36.0 * peak.noise.powi(2)
+}
+
+// A swing that's quick for its depth leaves a tone's peak sharp, and adds small ones on both sides.
+fn Survey.has_swung(self, at: Int) -> Bool {
+  own = (@fitting(at).max_by(it => it.peak.amplitude) else return false).peak
+  reach = fastest_swing + @scale.resolution / 2
+  start = @placed.partition_point(it => it.peak.frequency < own.frequency - reach)
+  end = @placed.partition_point(it => it.peak.frequency <= own.frequency + reach)
+  @placed[start..end]
+    .filter(it => {
+      gap = (it.peak.frequency - own.frequency).abs()
+      gap > 0 and it.peak.amplitude <= own.amplitude * min(F64(@leeway_at(at)) / F64(gap), 1.0)
+    })
+    .sorted_by(it => -it.peak.amplitude)
+    .first_items(max_neighbors)
+    .any(it => not @spectrum.do_beat(own, it.peak))
+}

@@ -1,0 +1,177 @@
+// Gathers the peaks that a moving speed has made of each vibration.
+import ./matching { Band, Span }
+import ./movement { band_of, fastest_swing, is_broad, leeway, Placed, Survey }
+import ./spectrum { Nanohertz, Peak }
+import ./tones { parts_of, Tone }
+
+// `band` holds the tones that fit any of its peaks. A moving speed can hide some of a vibration, or
+// mix a neighbor into it, so trends rely only on its being from `least` to `most`.
+pub data Vibration {
+  frequency: Nanohertz,
+  band: Band,
+  amplitude: F64,
+  least: F64,
+  most: F64,
+  noise: F64,
+}
+
+fn lone(piece: Placed) -> Vibration {
+  Peak { frequency, amplitude, noise, .. } = piece.peak
+  Vibration { frequency, band: piece.band, amplitude, least: amplitude, most: amplitude, noise }
+}
+
+// However a vibration's frequency moves, its power stays the same.
+fn joined(pieces: [Placed]) -> Vibration {
+  require not pieces.is_empty()
+
+  (first, last) = (pieces[0], pieces[pieces.size - 1])
+  power = pieces.sum(it => it.peak.power)
+  rise = pieces.sum(it => F64(it.peak.frequency - first.peak.frequency) * it.peak.power) / power
+  amplitude = power.sqrt()
+  Vibration {
+    frequency: first.peak.frequency + (rise.round().to_int() else panic("a peak has power")),
+    band: Band { low: first.band.low, high: last.band.high },
+    amplitude,
+    least: amplitude,
+    most: amplitude,
+    noise: pieces.map(it => it.peak.noise).min() else panic("there's a piece"),
+  }
+}
+
+// All the peaks that one tone fits. The speed carried it no further than `reach` from `expected`.
+data Source { tone: Int, expected: Nanohertz, reach: Nanohertz, whole: Vibration }
+
+fn source_at(survey: Survey, at: Int) -> Source? {
+  (pieces, expected) = (survey.fitting(at), survey.scale.tones[at])
+  seen = try pieces.map(it => (it.peak.frequency - expected).abs()).max()
+  reach = min(survey.leeway_at(at), seen + fastest_swing)
+  Source { tone: at, expected, reach, whole: joined(pieces) }
+}
+
+// A swing of the speed adds a side peak at each multiple of its rate, and the nth has the height of
+// a Bessel function. This is Kapteyn's bound on the one at `frequency`, with room for an uneven
+// swing, and for its adding to another vibration there or canceling it.
+fn Source.spill(self, frequency: Nanohertz) -> F64 {
+  distance = (frequency - @expected).abs()
+  if distance <= @reach { return @whole.amplitude }
+  ratio = F64(@reach) / F64(distance)
+  root = (1.0 - ratio * ratio).sqrt()
+  steps = max((frequency - @whole.frequency).abs().ceil_div(fastest_swing), 1)
+  @whole.amplitude * ratio * (ratio * root.exp() / (1.0 + root)).powi(steps - 1)
+}
+
+pub type Gathering {
+  survey: read Survey,
+  tones: [Tone],
+  has_moved: Bool,
+  sources: List<Source>,  // There are none at an even speed.
+  thrown: List<F64>,      // For each tone, the power that a swing threw beyond its tolerance.
+  strays: List<Placed>,   // The peaks that no tone accounts for, lowest first.
+}
+
+pub fn Gathering.of(survey: Survey, tones: [Tone]) -> Gathering {
+  has_moved = survey.has_moved()
+  var sources = List<Source>()
+  for at in 0..tones.size {
+    if has_moved and source_at(survey, at) is some(source) { sources.push(source) }
+  }
+
+  var thrown = List.filled(tones.size, 0.0), strays = List<Placed>()
+  for placed in survey.placed {
+    if placed.span is not none { continue }
+    peak = placed.peak
+    likeliest = sources.max_by(source => source.spill(peak.frequency))
+    if likeliest is some(source) and source.spill(peak.frequency) >= peak.amplitude {
+      thrown[source.tone] += peak.power
+    } else {
+      strays.push(placed)
+    }
+  }
+
+  Gathering { survey, tones, has_moved, sources, thrown, strays }
+}
+
+// Returns a tone's vibration if it has a peak, and all the tones that it may be from.
+pub fn Gathering.vibration(self, at: Int) -> (Vibration, Span)? {
+  strongest = try @survey.matches[at]
+  pieces = @survey.fitting(at)
+  if pieces.is_empty() or not @survey.can_smear(at) {
+    return @allow_for_spill(at, lone(strongest), lone(strongest), strongest.tones())
+  }
+
+  power = pieces.sum(it => it.peak.power) + @thrown[at]
+  leftover = @survey.leftover(at)
+  most = max((power + leftover.most).sqrt(), strongest.peak.amplitude)
+  if not @has_moved {
+    return (Vibration { ..lone(strongest), most }, strongest.tones())
+  }
+
+  found = Vibration { ..joined(pieces), amplitude: (power + leftover.least).sqrt(), most }
+  span = Span { start: pieces[0].tones().start, end: pieces[pieces.size - 1].tones().end }
+
+  // A piece says nothing of this tone if the movement may have carried another part into it.
+  kin = @kin(at)
+  own = pieces.filter(it => kin.start <= it.tones().start and it.tones().end <= kin.end)
+  if own.is_empty() { return (Vibration { ..found, least: 0.0 }, span) }
+  @allow_for_spill(at, found, joined(own), span)
+}
+
+// `own` is the part of what was found that fits only this tone's kin. It may still hold the side
+// peaks of a neighbor, and if they could be all of it, the neighbor is named too.
+fn Gathering.allow_for_spill(
+  self,
+  at: Int,
+  found: Vibration,
+  own: Vibration,
+  span: Span,
+) -> (Vibration, Span) {
+  if not @has_moved { return (found, span) }
+  kin = @kin(at)
+  var spill = 0.0, start = span.start, end = span.end
+  for source in @sources {
+    if kin.has(source.tone) and span.has(source.tone) { continue }
+    spilled = source.spill(own.frequency)
+    spill = max(spill, spilled)
+    if spilled >= own.amplitude {
+      start = min(start, source.tone)
+      end = max(end, source.tone + 1)
+    }
+  }
+
+  least = max(own.amplitude.powi(2) - spill.powi(2), 0.0).sqrt()
+  (Vibration { ..found, least, most: found.most.hypot(spill) }, Span { start, end })
+}
+
+// Returns the tones around this one whose parts would share its peak even at the exact speed.
+fn Gathering.kin(self, at: Int) -> Span {
+  scale = @survey.scale
+  band = band_of(scale.tones[at], scale.resolution, @survey.tolerance)
+  shared = scale.candidates(band) else panic("a tone fits its own frequency")
+  parts = parts_of(@tones[shared.start..shared.end])
+  var start = shared.start, end = shared.end
+  while start > 0 and parts.has(@tones[start - 1].part) { start -= 1 }
+
+  while end < @tones.size and parts.has(@tones[end].part) { end += 1 }
+
+  Span { start, end }
+}
+
+// Returns the vibrations that fit no tone, strongest first.
+pub fn Gathering.unexplained(self) -> List<Vibration> {
+  var found = List<Vibration>(), start = 0
+  for at, stray in @strays {
+    reach = stray.peak.frequency + leeway(stray.peak.frequency, @survey.tolerance)
+    if @strays.get(at + 1) is some(next) and next.peak.frequency <= reach { continue }
+    run = @strays[start..at + 1]
+    start = at + 1
+
+    // A bearing's tone moves with the speed too, and may be the only one that shows it.
+    if @has_moved or (run.size > 1 and run.any(it => is_broad(it.peak))) {
+      found.push(joined(run))
+    } else {
+      found.append(run.map(it => lone(it)))
+    }
+  }
+
+  found.sorted_by(it => -it.amplitude)
+}
