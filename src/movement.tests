@@ -237,3 +237,18 @@ test "a side peak isn't put down to a silent part between it and its source" {
     Take { tolerance: 102, length: 103, shares: [0, 0, 2], period: 0, phase: 0, seed: 0 },
   )
 }
+
+test "a side peak that's barely apart from its source isn't growth in a neighbor" {
+  expect_true_trends(
+    Gearbox { teeth: [6, 19, 5, 5], sources: [8, 0, 0], amplitudes: [0, 0, 0] },
+    Take { tolerance: 0, length: 0, shares: [0, 0, 0], period: 0, phase: 0, seed: 0 },
+    Take { tolerance: 7, length: 7, shares: [0, 0, 14], period: 7, phase: 24, seed: 2 },
+    has_grown: true,
+  )
+  expect_true_trends(
+    Gearbox { teeth: [17, 7, 9, 8], sources: [7, 0, 0], amplitudes: [0, 0, 0] },
+    Take { tolerance: 0, length: 0, shares: [0, 0, 0], period: 0, phase: 0, seed: 0 },
+    Take { tolerance: 0, length: 0, shares: [0, 0, 8], period: 0, phase: 4, seed: 0 },
+    has_grown: true,
+  )
+}

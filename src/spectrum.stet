@@ -30,6 +30,9 @@ const max_noise_reach = 30
 // The squares of a lone vibration's unpadded bins add up to this many times the square of its top.
 const window_bandwidth = 2.004_4
 
+// The window is smooth enough to be summed in this many steps.
+const window_steps = 64
+
 // The noise beneath a range of frequencies is measured over at most this many bins.
 const max_noise_bins = 8_192
 
@@ -205,14 +208,32 @@ pub fn Spectrum.leftover(self, frequency: Nanohertz, reach: Nanohertz) -> Bounds
 // that swings at that rate gives the same two peaks, but others too, which cancel the beat.
 pub fn Spectrum.do_beat(self, strong: Peak, weak: Peak) -> Bool {
   (middle, gap) = (@bin_at(strong.frequency), @bin_at((strong.frequency - weak.frequency).abs()))
-  var beat = Complex { re: 0.0, im: 0.0 }
   reach = 3 * gap + @bin_at(@resolution)
-  for bin in max(middle - reach, 0) + gap..min(middle + reach + 1, @bins.size) {
+  (start, end) = (max(middle - reach, 0), min(middle + reach + 1, @bins.size))
+  total = math.dot(@amplitudes[start..end], @amplitudes[start..end])
+  cycles = F64(gap * cycles_to_distinguish) * @bin_width() / F64(@resolution)
+  var beat = window_beat(cycles).times(Complex { re: -total, im: 0.0 })
+  for bin in start + gap..end {
     beat = beat.plus(@bins[bin].times(@bins[bin - gap].conjugate()))
   }
 
   depth = beat.magnitude() / @bins_per_vibration() / strong.amplitude
   depth > min(0.1 * weak.amplitude + 4.0 * weak.noise, 0.5 * weak.amplitude)
+}
+
+// The window's own swell and fade looks like a beat of a few cycles. Returns the share of any
+// signal's power that this puts at so many cycles.
+fn window_beat(cycles: F64) -> Complex {
+  var beat = Complex { re: 0.0, im: 0.0 }, total = 0.0
+  if cycles > F64(2 * cycles_to_distinguish) { return beat }
+  for step in 0..window_steps {
+    position = F64(step) / F64(window_steps)
+    (weight, angle) = (blackman_harris(position).powi(2), -tau * cycles * position)
+    beat = beat.plus(Complex { re: weight * angle.cos(), im: weight * angle.sin() })
+    total += weight
+  }
+
+  Complex { re: beat.re / total, im: beat.im / total }
 }
 
 // The reach narrows near zero, where noise climbs steeply and distant bins would understate it.
