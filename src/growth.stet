@@ -63,7 +63,9 @@ fn baseline(earlier: [Analysis], at: Int, level: fn(Analysis) -> F64) -> F64 {
 fn blended_tones(peak: Vibration, span: Span, recent: Analysis, past: Analysis) -> List<Int> {
   speed_up = F64(recent.rpm.units) / F64(past.rpm.units)
   var found = List<Int>()
-  for at in span.start..span.end {
+
+  // A swing's side peak can fit a tone that its source is just clear of.
+  for at in max(span.start - 1, 0)..min(span.end + 1, recent.readings.size) {
     has_peak = recent.readings[at] is :peak(own, _) and own.frequency == peak.frequency
     would_spill = past.readings[at] is :peak(former, _)
       and (F64(former.frequency) * speed_up - F64(peak.frequency)).abs() <= F64(recent.resolution)

@@ -251,4 +251,10 @@ test "a side peak that's barely apart from its source isn't growth in a neighbor
     Take { tolerance: 0, length: 0, shares: [0, 0, 8], period: 0, phase: 4, seed: 0 },
     has_grown: true,
   )
+  expect_true_trends(
+    Gearbox { teeth: [18, 18, 12, 18], sources: [18, 5, 0], amplitudes: [0, 0, 0] },
+    Take { tolerance: 0, length: 0, shares: [0, 0, 0], period: 0, phase: 0, seed: 0 },
+    Take { tolerance: 0, length: 1, shares: [0, 0, 9], period: 0, phase: 0, seed: 0 },
+    has_grown: true,
+  )
 }
