@@ -103,16 +103,31 @@ pub fn is_broad(peak: Peak, sharp_peaks: Int = 1) -> Bool {
 
 // A swing that's quick for its depth leaves a tone's peak sharp, and adds small ones on both sides.
 fn Survey.has_swung(self, at: Int) -> Bool {
-  own = (@fitting(at).max_by(it => it.peak.amplitude) else return false).peak
-  reach = fastest_swing + @scale.resolution / 2
-  start = @placed.partition_point(it => it.peak.frequency < own.frequency - reach)
-  end = @placed.partition_point(it => it.peak.frequency <= own.frequency + reach)
-  @placed[start..end]
-    .filter(it => {
-      gap = (it.peak.frequency - own.frequency).abs()
-      gap > 0 and it.peak.amplitude <= own.amplitude * min(F64(@leeway_at(at)) / F64(gap), 1.0)
-    })
-    .sorted_by(it => -it.peak.amplitude)
-    .first_items(max_neighbors)
-    .any(it => not @spectrum.do_beat(own, it.peak))
+  own = @fitting(at).max_by(it => it.peak.amplitude) else return false
+  (middle, reach) = (own.peak.frequency, fastest_swing + @scale.resolution / 2)
+  start = @placed.partition_point(it => it.peak.frequency < middle - reach)
+  end = @placed.partition_point(it => it.peak.frequency <= middle + reach)
+  small_enough = @placed[start..end].filter(side => {
+    gap = (side.peak.frequency - middle).abs()
+    gap > 0 and side.peak.amplitude <= own.peak.amplitude * min(F64(@leeway_at(at)) / F64(gap), 1.0)
+  })
+
+  small_enough.sorted_by(side => -side.peak.amplitude).first_items(max_neighbors).any(side => {
+    match @spectrum.beat(own.peak, side.peak) {
+      :present => false
+      :absent => true
+      :masked => @is_misplaced(own, side)
+    }
+  })
+}
+
+// Whether a peak fits a tone, but isn't as far from its neighbor as an even speed would put it.
+fn Survey.is_misplaced(self, neighbor: Placed, side: Placed) -> Bool {
+  (sources, targets) = (neighbor.tones(), side.span else return false)
+  gap = side.peak.frequency - neighbor.peak.frequency
+  not @scale.tones[sources.start..sources.end].any(source => {
+    @scale.tones[targets.start..targets.end].any(
+      target => (target - source - gap).abs() <= @scale.resolution / 4
+    )
+  })
 }

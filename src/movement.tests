@@ -134,8 +134,11 @@ fn Gearbox.vibrating(self, faintest: F64) -> List<Source> {
     tone = audible[Int(drawn) % audible.size]
     if found.any(source => source.tone.part == tone.part) { continue }
     amplitude = scaled(1.0, faintest, @amplitudes[at])
-    wave = Wave { hertz: in_hertz(tone.frequency(300)), amplitude, phase: F64(drawn) }
-    found.push(Source { tone, wave })
+
+    // Sources at one frequency are in phase, since two that cancel leave nothing to record.
+    hertz = in_hertz(tone.frequency(300))
+    phase = found.first_where(it => it.wave.hertz == hertz)?.wave.phase else F64(drawn)
+    found.push(Source { tone, wave: Wave { hertz, amplitude, phase } })
   }
 
   found
@@ -200,10 +203,8 @@ fn expect_true_trends(gearbox: Gearbox, before: Take, after: Take, has_grown: Bo
     series_of(all_tones, before.record(gearbox, sources, was), after.record(gearbox, later, now))
   }) else panic("there are two")
 
-  // Another part at just the same frequency can cancel it, whatever the speed does.
   grown = sources[0].tone.part
-  twins = later[1..].filter(it => it.wave.hertz == later[0].wave.hertz)
-  is_above_noise = (later[0].wave.amplitude - twins.sum(it => it.wave.amplitude)).abs() > 0.02
+  is_above_noise = sources[0].wave.amplitude > 0.01
   for part in parts_of(all_tones) {
     (trend, at_even_speed) = (moving.trend_of(part), still.trend_of(part).verdict)
     if has_grown and part == grown {
@@ -256,5 +257,14 @@ test "a side peak that's barely apart from its source isn't growth in a neighbor
     Take { tolerance: 0, length: 0, shares: [0, 0, 0], period: 0, phase: 0, seed: 0 },
     Take { tolerance: 0, length: 1, shares: [0, 0, 9], period: 0, phase: 0, seed: 0 },
     has_grown: true,
+  )
+}
+
+test "a side peak isn't growth, though two loud neighbors beat at nearly the swing's rate" {
+  expect_true_trends(
+    Gearbox { teeth: [6, 13, 14, 22], sources: [8, 0, 94], amplitudes: [0, 0, 0] },
+    Take { tolerance: 0, length: 17, shares: [0, 0, 0], period: 0, phase: 0, seed: 0 },
+    Take { tolerance: 49, length: 34, shares: [0, 0, -12], period: 3, phase: 0, seed: 0 },
+    has_grown: false,
   )
 }

@@ -204,9 +204,12 @@ pub fn Spectrum.leftover(self, frequency: Nanohertz, reach: Nanohertz) -> Bounds
   Bounds { least: max(excess - margin, 0.0), most: max(excess, 0.0) + margin }
 }
 
+// A beat is masked if louder vibrations beat at about the same rate.
+pub type Beat = present | absent | masked
+
 // Two vibrations beat, so that the signal swells and fades at the rate that's between them. A speed
 // that swings at that rate gives the same two peaks, but others too, which cancel the beat.
-pub fn Spectrum.do_beat(self, strong: Peak, weak: Peak) -> Bool {
+pub fn Spectrum.beat(self, strong: Peak, weak: Peak) -> Beat {
   (middle, gap) = (@bin_at(strong.frequency), @bin_at((strong.frequency - weak.frequency).abs()))
   reach = 3 * gap + @bin_at(@resolution)
   (start, end) = (max(middle - reach, 0), min(middle + reach + 1, @bins.size))
@@ -218,7 +221,8 @@ pub fn Spectrum.do_beat(self, strong: Peak, weak: Peak) -> Bool {
   }
 
   depth = beat.magnitude() / @bins_per_vibration() / strong.amplitude
-  depth > min(0.1 * weak.amplitude + 4.0 * weak.noise, 0.5 * weak.amplitude)
+  if depth < min(0.1 * weak.amplitude + 4.0 * weak.noise, 0.5 * weak.amplitude) { return :absent }
+  if depth > 3.0 * weak.amplitude { :masked } else { :present }
 }
 
 // The window's own swell and fade looks like a beat of a few cycles. Returns the share of any

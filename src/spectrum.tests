@@ -82,9 +82,9 @@ test "a smear that's too thin for a peak is left over" {
 
 test "a vibration beats with its sidebands, and not with the side peaks of a swing" {
   swung = Spectrum.of(signal_of([wave(300.0, 1.0)], motion: Motion { swing: 0.01, period: 0.1 }))
-  expect not swung.do_beat(swung.peaks[0], swung.peaks[1])
+  expect swung.beat(swung.peaks[0], swung.peaks[1]) == :absent
 
   waves = [wave(300.0, 1.0), wave(290.0, 0.15), wave(310.0, each(0.0, 0.15))]
   steady = Spectrum.of(signal_of(waves))
-  expect steady.do_beat(steady.peaks[0], steady.peaks[1])
+  expect steady.beat(steady.peaks[0], steady.peaks[1]) == :present
 }
