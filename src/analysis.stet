@@ -12,9 +12,11 @@ const max_unexplained = 20
 // The motor's speed as it was measured, and how far off that may be.
 pub data Speed { rpm: Rpm, tolerance: TolerancePercent }
 
+// A quiet tone has no peak. Noise alone could hide a vibration of up to `threshold` there, and
+// `most` is higher if there are signs of a faint smear.
 pub type Reading =
-  | unheard                            // The tone is too low or too high for this recording.
-  | quiet(threshold: F64)              // There's no peak, so any vibration is below the threshold.
+  | unheard  // The tone is too low or too high for this recording.
+  | quiet(threshold: F64, most: F64)
   | peak(peak: Vibration, span: Span)  // `span` has all the tones that it may be from.
 
 // `frequencies` and `readings` are in the order of the train's tones.
@@ -36,7 +38,7 @@ pub fn analyze(tones: [Tone], speed: Speed, take signal: Signal) -> Analysis {
   for at, frequency in frequencies {
     readings.push(match gathering.vibration(at) {
       some((vibration, span)) => :peak(vibration, span)
-      none if survey.spectrum.can_hear(frequency) => :quiet(survey.threshold(at))
+      none if survey.spectrum.can_hear(frequency) => quiet_reading(survey, at)
       none => :unheard
     })
   }
@@ -50,4 +52,9 @@ pub fn analyze(tones: [Tone], speed: Speed, take signal: Signal) -> Analysis {
     unexplained: copy unexplained.first_items(max_unexplained),
     unexplained_count: unexplained.size,
   }
+}
+
+fn quiet_reading(survey: Survey, at: Int) -> Reading {
+  (sharp, leftover) = (survey.spectrum.threshold(survey.scale.tones[at]), survey.leftover(at))
+  :quiet(max(sharp, leftover.margin.sqrt()), max(sharp, leftover.most().sqrt()))
 }

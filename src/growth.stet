@@ -26,9 +26,9 @@ pub fn change_in(tones: [Tone], at: Int, recent: Analysis, earlier: [Analysis]) 
   if earlier.all(past => past.readings[at] is :unheard) { return :unclear }
   match recent.readings[at] {
     :unheard => :unclear
-    :quiet(threshold) => {
-      most = baseline(earlier, at, past => upper_bound(past.readings, [at]))
-      if threshold < rise_factor * most { :held } else { :unclear }
+    :quiet(_, most) => {
+      former = baseline(earlier, at, past => level_of(past.readings[at]))
+      if most < rise_factor * former { :held } else { :unclear }
     }
     :peak(peak, span) => {
       most = baseline(earlier, at, past => {
@@ -58,6 +58,15 @@ fn baseline(earlier: [Analysis], at: Int, level: fn(Analysis) -> F64) -> F64 {
   min(median(levels.first_items(half)), median(levels.last_items(half)))
 }
 
+// A tone with no peak counts as the least that could have been detected.
+fn level_of(reading: Reading) -> F64 {
+  match reading {
+    :peak(peak, _) => peak.amplitude
+    :quiet(threshold, _) => threshold
+    :unheard => panic("a baseline leaves out the recordings that didn't hear its tone")
+  }
+}
+
 // A short recording blends neighboring vibrations, which mustn't pass for growth. So this returns
 // the tones that have or fit the recent peak, and those whose past peak would now spill into it.
 fn blended_tones(peak: Vibration, span: Span, recent: Analysis, past: Analysis) -> List<Int> {
@@ -84,7 +93,7 @@ fn upper_bound(readings: [Reading], blended: [Int]) -> F64 {
         counted.push(peak.frequency)
         total += peak.most
       }
-      :quiet(threshold) => highest_threshold = max(highest_threshold, threshold)
+      :quiet(_, most) => highest_threshold = max(highest_threshold, most)
       :unheard => {}
     }
   }

@@ -1,7 +1,7 @@
 // Lays a recording's peaks beside a train's tones, and judges from them whether the speed moved.
 import ./matching { Band, Scale, Span }
 import ./signal { Signal, Thousandths }
-import ./spectrum { Bounds, Nanohertz, nanohertz_per_hertz, Peak, Spectrum }
+import ./spectrum { Leftover, Nanohertz, nanohertz_per_hertz, Peak, Spectrum }
 
 pub type TolerancePercent = Thousandths where 0 <= it <= 100
 
@@ -60,14 +60,9 @@ pub fn Survey.fitting(self, at: Int) -> [Placed] {
 }
 
 // Returns the power that a tone may have outside its peaks, if it's smeared too thin to show.
-pub fn Survey.leftover(self, at: Int) -> Bounds {
-  if not @can_smear(at) { return Bounds { least: 0.0, most: 0.0 } }
+pub fn Survey.leftover(self, at: Int) -> Leftover {
+  if not @can_smear(at) { return Leftover { power: 0.0, margin: 0.0 } }
   @spectrum.leftover(@scale.tones[at], @leeway_at(at) + @scale.resolution / 2)
-}
-
-// Returns the most that a tone can vibrate if it has no peak.
-pub fn Survey.threshold(self, at: Int) -> F64 {
-  max(@spectrum.threshold(@scale.tones[at]), @leftover(at).most.sqrt())
 }
 
 // At an even speed, each peak is a vibration of its own, and mustn't be added to its neighbors.

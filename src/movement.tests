@@ -86,6 +86,12 @@ test "a faint mesh that a drift had hidden isn't worse when an even speed shows 
   expect alarms(series_of(one_stage(), before, after)).is_empty()
 }
 
+test "a faint mesh that has doubled isn't steady, though a drift hides it" {
+  before = recorded(each(30, 300), mesh(0.005), each(even, drifts), seed: 3)
+  after = recorded(each(30, 300), mesh(0.01), Motion { drift: 0.002 }, seed: 2)
+  expect series_of(one_stage(), before, after).trend_of(:mesh(1)).verdict != :steady
+}
+
 // This mesh is at 28.2 Hz, and its driven gear's sidebands are only 0.27 Hz from it.
 test "a swing's side peaks aren't taken for growth in a slow gear" {
   all_tones = tones_of([

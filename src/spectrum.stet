@@ -41,8 +41,12 @@ const max_noise_bins = 8_192
 // broad. `noise` is the median nearby.
 pub data Peak { frequency: Nanohertz, amplitude: F64, power: F64, noise: F64 }
 
-// The bounds that noise leaves on a measurement.
-pub data Bounds { least: F64, most: F64 }
+// A power that was measured through noise, which may have put it off by up to `margin`.
+pub data Leftover { power: F64, margin: F64 }
+
+pub fn Leftover.least(self) -> F64 { max(@power - @margin, 0.0) }
+
+pub fn Leftover.most(self) -> F64 { @power + @margin }
 
 pub type Spectrum {
   bins: List<Complex>,
@@ -173,7 +177,7 @@ fn Spectrum.claim_slopes(edit self, summit: Int) -> F64 {
 }
 
 // Returns the power within `reach` of a frequency that's in no peak, and is more than the noise's.
-pub fn Spectrum.leftover(self, frequency: Nanohertz, reach: Nanohertz) -> Bounds {
+pub fn Spectrum.leftover(self, frequency: Nanohertz, reach: Nanohertz) -> Leftover {
   (middle, half) = (@bin_at(frequency), @bin_at(reach))
   var total = 0.0, count = 0.0
   for bin in max(middle - half, 0)..min(middle + half + 1, @amplitudes.size) {
@@ -190,7 +194,7 @@ pub fn Spectrum.leftover(self, frequency: Nanohertz, reach: Nanohertz) -> Bounds
   }
 
   if around.is_empty() {
-    return Bounds { least: 0.0, most: total / @bins_per_vibration() }
+    return Leftover { power: 0.0, margin: total / @bins_per_vibration() }
   }
 
   // Other faint smears may lift the median, so the noise's mean power is taken from its quartile.
@@ -200,8 +204,7 @@ pub fn Spectrum.leftover(self, frequency: Nanohertz, reach: Nanohertz) -> Bounds
 
   // This is three standard deviations, of the noise in the range and of its measured level.
   variance = 2.0 * count * @bins_per_vibration() + 4.0 * count * count / F64(around.size)
-  margin = 3.0 * noise * variance.sqrt()
-  Bounds { least: max(excess - margin, 0.0), most: max(excess, 0.0) + margin }
+  Leftover { power: max(excess, 0.0), margin: 3.0 * noise * variance.sqrt() }
 }
 
 // A beat is masked if louder vibrations beat at about the same rate.

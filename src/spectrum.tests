@@ -77,7 +77,7 @@ test "a smear that's too thin for a peak is left over" {
   signal = signal_of([wave(300.0, 0.1)], 1_024, 65_536, 1.0, motion: Motion { drift: 0.02 })
   heard = Spectrum.of(signal, 0.02)
   leftover = heard.leftover(300 * nanohertz_per_hertz, 6 * nanohertz_per_hertz)
-  expect heard.peaks.is_empty() and leftover.least < 0.01 < leftover.most < 0.03
+  expect heard.peaks.is_empty() and leftover.least() < 0.01 < leftover.most() < 0.03
 }
 
 test "a vibration beats with its sidebands, and not with the side peaks of a swing" {

@@ -101,12 +101,12 @@ pub fn Gathering.vibration(self, at: Int) -> (Vibration, Span)? {
 
   power = pieces.sum(it => it.peak.power) + @thrown[at]
   leftover = @survey.leftover(at)
-  most = max((power + leftover.most).sqrt(), strongest.peak.amplitude)
+  most = max((power + leftover.most()).sqrt(), strongest.peak.amplitude)
   if not @has_moved {
     return (Vibration { ..lone(strongest), most }, strongest.tones())
   }
 
-  found = Vibration { ..joined(pieces), amplitude: (power + leftover.least).sqrt(), most }
+  found = Vibration { ..joined(pieces), amplitude: (power + leftover.least()).sqrt(), most }
   span = Span { start: pieces[0].tones().start, end: pieces[pieces.size - 1].tones().end }
 
   // A piece says nothing of this tone if the movement may have carried another part into it.
