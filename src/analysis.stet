@@ -1,7 +1,7 @@
 // What one recording shows at each tone of a train.
 import ./matching { Span }
-import ./movement { Survey, TolerancePercent }
-import ./signal { Signal }
+import ./movement { Survey }
+import ./signal { Signal, Thousandths }
 import ./spectrum { Nanohertz }
 import ./tones { Rpm, Tone }
 import ./vibrations { Gathering, Vibration }
@@ -9,7 +9,9 @@ import ./vibrations { Gathering, Vibration }
 // A spectrum can have 100,000 peaks, so only the strongest that match no tone are kept.
 const max_unexplained = 20
 
-// The motor's speed as it was measured, and how far off that may be.
+pub type TolerancePercent = Thousandths where 0 <= it <= 100
+
+// The motor's speed as it was measured, and how far from that it may be at any moment.
 pub data Speed { rpm: Rpm, tolerance: TolerancePercent }
 
 // A quiet tone has no peak. Noise alone could hide a vibration of up to `threshold` there, and

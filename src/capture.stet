@@ -1,7 +1,6 @@
 // How a recording was made.
 import json { Json }
-import ./analysis { Analysis, Speed }
-import ./movement { TolerancePercent }
+import ./analysis { Analysis, Speed, TolerancePercent }
 import ./signal { SampleCount, SampleRate, Signal }
 import ./tones { Rpm, Tone }
 

@@ -1,9 +1,8 @@
 // Lays a recording's peaks beside a train's tones, and judges from them whether the speed moved.
+import ./analysis { TolerancePercent }
 import ./matching { Band, Scale, Span }
-import ./signal { Signal, Thousandths }
+import ./signal { Signal }
 import ./spectrum { Leftover, Nanohertz, nanohertz_per_hertz, Peak, Spectrum }
-
-pub type TolerancePercent = Thousandths where 0 <= it <= 100
 
 // The speed is taken to swing up and down at most once a second.
 pub const fastest_swing = nanohertz_per_hertz
