@@ -7,6 +7,9 @@ import ./spectrum { Leftover, Nanohertz, nanohertz_per_hertz, Peak, Spectrum }
 // The speed is taken to swing up and down at most once a second.
 pub const fastest_swing = nanohertz_per_hertz
 
+// A peak is loud enough to vouch for the speed if it's this many times the noise.
+const loud_to_noise = 30.0
+
 // How many of the peaks beside a tone's are tried for a sign of a swing.
 const max_neighbors = 4
 
@@ -19,8 +22,10 @@ pub data Survey {
   spectrum: Spectrum,
   scale: Scale,
   tolerance: TolerancePercent,
-  placed: List<Placed>,    // Every peak, lowest first.
-  matches: List<Placed?>,  // Each tone's strongest peak.
+  placed: List<Placed>,     // Every peak, lowest first.
+  matches: List<Placed?>,   // Each tone's strongest peak.
+  has_moved: Bool = false,  // At an even speed, each peak is a vibration of its own.
+  even_limit: Int = 0,      // No tone below this frequency is smeared.
 }
 
 pub fn Survey.of(take signal: Signal, tones: [Nanohertz], tolerance: TolerancePercent) -> Survey {
@@ -32,7 +37,11 @@ pub fn Survey.of(take signal: Signal, tones: [Nanohertz], tolerance: TolerancePe
   })
 
   matches = scale.match_tones(all.map(it => it.band)).map(entry => entry.map(it => all[it.peak]))
-  Survey { spectrum, scale, tolerance, placed: all.sorted_by(it => it.peak.frequency), matches }
+  placed = all.sorted_by(it => it.peak.frequency)
+  var survey = Survey { spectrum, scale, tolerance, placed, matches }
+  survey.has_moved = survey.shows_movement()
+  if not survey.has_moved { survey.even_limit = survey.find_even_limit() }
+  survey
 }
 
 // Noise or a neighbor can shift a peak by part of the resolution, and the speed by its leeway.
@@ -49,7 +58,9 @@ pub fn leeway(frequency: Nanohertz, tolerance: TolerancePercent) -> Nanohertz {
 pub fn Survey.leeway_at(self, at: Int) -> Nanohertz { leeway(@scale.tones[at], @tolerance) }
 
 // A tone that can't gain or lose half a cycle in the whole recording keeps to one sharp peak.
-pub fn Survey.can_smear(self, at: Int) -> Bool { 12 * @leeway_at(at) >= @scale.resolution }
+pub fn Survey.can_smear(self, at: Int) -> Bool {
+  12 * @leeway_at(at) >= @scale.resolution and @scale.tones[at] >= @even_limit
+}
 
 // Returns the peaks that a tone fits, lowest first.
 pub fn Survey.fitting(self, at: Int) -> [Placed] {
@@ -64,13 +75,34 @@ pub fn Survey.leftover(self, at: Int) -> Leftover {
   @spectrum.leftover(@scale.tones[at], @leeway_at(at) + @scale.resolution / 2)
 }
 
-// At an even speed, each peak is a vibration of its own, and mustn't be added to its neighbors.
-pub fn Survey.has_moved(self) -> Bool {
-  for at in 0..@scale.tones.size {
-    if (@can_smear(at) and @is_smeared(at)) or @has_swung(at) { return true }
+fn Survey.shows_movement(self) -> Bool {
+  if any at in 0..@scale.tones.size { @can_smear(at) and @is_smeared(at) } { return true }
+
+  // A swing's side peaks grow with a tone's frequency. If they don't show where they'd be tallest,
+  // then what looks like them elsewhere is a gear's sidebands.
+  exposures = List.filled_by(@scale.tones.size, at => {
+    F64(@scale.tones[at]) * (@fitting(at).map(it => it.peak.amplitude).max() else 0.0)
+  })
+
+  highest = exposures.max() else return false
+  any at in 0..@scale.tones.size { 2.0 * exposures[at] >= highest and @has_swung(at) }
+}
+
+// A tone that's loud and all in one sharp peak shows the speed to be even enough for any tone of up
+// to twice its frequency.
+fn Survey.find_even_limit(self) -> Int {
+  for at, tone in reverse @scale.tones {
+    power = @fitting(at).sum(it => it.peak.power)
+    is_sharp = @fitting(at).any(it => {
+      it.peak.amplitude > loud_to_noise * it.peak.noise
+        and not is_broad(it.peak)
+        and it.peak.power > 0.9 * power
+    })
+
+    if is_sharp { return 2 * tone }
   }
 
-  false
+  0
 }
 
 // Whether a tone fits more peaks, or a broader one, than the tones near it and one stray explain.

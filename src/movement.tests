@@ -1,4 +1,5 @@
 // What a mechanic is told when the motor's speed moves within its tolerance.
+import math
 import ./analysis { Analysis, analyze, Speed }
 import ./signal { Thousandths }
 import ./spectrum { in_hertz }
@@ -11,6 +12,7 @@ import ./trends { Series, Verdict }
 const given_speed = Speed { rpm: 1_485, tolerance: 0.2 }
 const motor_hertz = 1_485.0 / 60.0
 const mesh_hertz = 23.0 * motor_hertz
+const slow_mesh_hertz = mesh_hertz * 19.0 / 97.0 * 21.0 / 83.0
 
 // The last two stay between 1,483 and 1,487 rpm.
 const even = Motion {}
@@ -18,6 +20,11 @@ const drifts = Motion { drift: 2.0 / 1_485.0 }
 const swings = Motion { swing: 2.0 / 1_485.0 }
 
 fn one_stage() -> List<Tone> { tones_of([Stage { driver: 23, driven: 97 }]) }
+
+// Its last mesh is at 28.2 Hz, and that stage's driven gear has sidebands only 0.27 Hz away.
+fn three_stages() -> List<Tone> {
+  tones_of([(23, 97), (19, 83), (21, 104)].map(((driver, driven)) => Stage { driver, driven }))
+}
 
 fn recorded(seconds: Int, waves: [Wave], motion: Motion, seed: u64 = 1) -> Analysis {
   analyze(one_stage(), given_speed, signal_of(waves, 2_048, 2_048 * seconds, 0.1, seed, motion))
@@ -92,14 +99,8 @@ test "a faint mesh that has doubled isn't steady, though a drift hides it" {
   expect series_of(one_stage(), before, after).trend_of(:mesh(1)).verdict != :steady
 }
 
-// This mesh is at 28.2 Hz, and its driven gear's sidebands are only 0.27 Hz from it.
 test "a swing's side peaks aren't taken for growth in a slow gear" {
-  all_tones = tones_of([
-    Stage { driver: 23, driven: 97 },
-    Stage { driver: 19, driven: 83 },
-    Stage { driver: 21, driven: 104 },
-  ])
-  waves = [wave(mesh_hertz * 19.0 / 97.0 * 21.0 / 83.0, 1.0)]
+  (all_tones, waves) = (three_stages(), [wave(slow_mesh_hertz, 1.0)])
   (seconds, period) = (each(60, 300), each(7.0, 3.7))
   analyses = [even, Motion { ..swings, period }].map(motion => {
     analyze(all_tones, given_speed, signal_of(waves, 128, 128 * seconds, 0.01, motion: motion))
@@ -108,6 +109,61 @@ test "a swing's side peaks aren't taken for growth in a slow gear" {
   expect alarms(series_of(all_tones, analyses[0], analyses[1])).is_empty()
   found = suspects.find(all_tones, analyses[1])
   expect names(found.filter(it => not it.ambiguous)) == ["stage 3 mesh"]
+}
+
+test "a bearing's tone that moves is one unexplained peak, and a mesh's side peaks are none" {
+  (seconds, motion) = each((150, drifts), (30, swings))
+  heard = recorded(seconds, mesh(1.0) + [wave(800.0, 0.5)], motion)
+  expect heard.unexplained_count == 1
+  expect is_within_a_fifth(heard.unexplained[0].amplitude, 0.5)
+}
+
+test "parts whose smears overlap are both named, and neither's trend is judged" {
+  wide = Speed { rpm: 1_485, tolerance: 0.8 }
+  [before, after] = [(even, 1.0), (Motion { swing: 0.008 }, 2.0)].map(((motion, amplitude)) => {
+    analyze(one_stage(), wide, signal_of(mesh(amplitude), 2_048, 61_440, 0.1, motion: motion))
+  }) else panic("there are two")
+
+  expect names(suspects.find(one_stage(), before)) == ["stage 1 mesh"]
+  found = suspects.find(one_stage(), after)
+  expect names(found) == ["stage 1 mesh", "stage 1 driven gear"] and found.all(it => it.ambiguous)
+  series = series_of(one_stage(), before, after)
+  expect series.trend_of(:mesh(1)).verdict == :unknown
+  expect series.trend_of(:driven(1)).verdict == :unknown
+}
+
+// ## At an even speed
+
+test "a faint vibration is still found, and beside a sharp loud one its growth is too" {
+  [before, after] = [0.003, 0.005].map(amplitude => {
+    recorded(200, mesh(1.0) + [wave(mesh_hertz + motor_hertz, amplitude)], even)
+  }) else panic("there are two")
+
+  expect names(suspects.find(one_stage(), before)) == ["stage 1 mesh", "stage 1 driver gear"]
+  expect alarms(series_of(one_stage(), before, after)) == ["stage 1 driver gear"]
+}
+
+test "a vibration just outside a mesh's tolerance, or inside it, isn't added to the mesh" {
+  (gap, unexplained) = each((0.6, 0), (1.4, 1))
+  heard = recorded(30, mesh(1.0) + [wave(mesh_hertz + gap, 0.7)], even)
+  expect (suspects.find(one_stage(), heard)[0].amplitude - 1.0).abs() < 0.01
+  expect heard.unexplained_count == unexplained
+}
+
+test "a slow gear's small sidebands are its own, and so are ones that a faster mesh vouches for" {
+  gap = slow_mesh_hertz / 104.0
+
+  // With these second phases, the sidebands are just what a swing of the speed would make.
+  (phase, fast_amplitude) = each((0.0, 0.0), (math.pi, 1.0))
+  waves = [
+    wave(slow_mesh_hertz, 1.0),
+    wave(slow_mesh_hertz + gap, 0.05),
+    Wave { hertz: slow_mesh_hertz - gap, amplitude: 0.05, phase },
+    wave(mesh_hertz * 19.0 / 97.0, fast_amplitude),
+  ]
+  heard = analyze(three_stages(), given_speed, signal_of(waves, 256, 256 * 60))
+  found = suspects.find(three_stages(), heard)
+  expect names(found).has("stage 3 driven gear") and found.all(it => not it.ambiguous)
 }
 
 // ## Any gearbox, however its speed moves

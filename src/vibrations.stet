@@ -63,17 +63,15 @@ fn Source.spill(self, frequency: Nanohertz) -> F64 {
 pub type Gathering {
   survey: read Survey,
   tones: [Tone],
-  has_moved: Bool,
   sources: List<Source>,  // There are none at an even speed.
   thrown: List<F64>,      // For each tone, the power that a swing threw beyond its tolerance.
   strays: List<Placed>,   // The peaks that no tone accounts for, lowest first.
 }
 
 pub fn Gathering.of(survey: Survey, tones: [Tone]) -> Gathering {
-  has_moved = survey.has_moved()
   var sources = List<Source>()
   for at in 0..tones.size {
-    if has_moved and source_at(survey, at) is some(source) { sources.push(source) }
+    if survey.has_moved and source_at(survey, at) is some(source) { sources.push(source) }
   }
 
   var thrown = List.filled(tones.size, 0.0), strays = List<Placed>()
@@ -88,7 +86,7 @@ pub fn Gathering.of(survey: Survey, tones: [Tone]) -> Gathering {
     }
   }
 
-  Gathering { survey, tones, has_moved, sources, thrown, strays }
+  Gathering { survey, tones, sources, thrown, strays }
 }
 
 // Returns a tone's vibration if it has a peak, and all the tones that it may be from.
@@ -102,7 +100,7 @@ pub fn Gathering.vibration(self, at: Int) -> (Vibration, Span)? {
   power = pieces.sum(it => it.peak.power) + @thrown[at]
   leftover = @survey.leftover(at)
   most = max((power + leftover.most()).sqrt(), strongest.peak.amplitude)
-  if not @has_moved {
+  if not @survey.has_moved {
     return (Vibration { ..lone(strongest), most }, strongest.tones())
   }
 
@@ -125,7 +123,7 @@ fn Gathering.allow_for_spill(
   own: Vibration,
   span: Span,
 ) -> (Vibration, Span) {
-  if not @has_moved { return (found, span) }
+  if not @survey.has_moved { return (found, span) }
   kin = @kin(at)
   var spill = 0.0, start = span.start, end = span.end
   for source in @sources {
@@ -166,7 +164,7 @@ pub fn Gathering.unexplained(self) -> List<Vibration> {
     start = at + 1
 
     // A bearing's tone moves with the speed too, and may be the only one that shows it.
-    if @has_moved or (run.size > 1 and run.any(it => is_broad(it.peak))) {
+    if @survey.has_moved or (run.size > 1 and run.any(it => is_broad(it.peak))) {
       found.push(joined(run))
     } else {
       found.append(run.map(it => lone(it)))
