@@ -58,9 +58,7 @@ pub fn leeway(frequency: Nanohertz, tolerance: TolerancePercent) -> Nanohertz {
 pub fn Survey.leeway_at(self, at: Int) -> Nanohertz { leeway(@scale.tones[at], @tolerance) }
 
 // A tone that can't gain or lose half a cycle in the whole recording keeps to one sharp peak.
-pub fn Survey.can_smear(self, at: Int) -> Bool {
-  12 * @leeway_at(at) >= @scale.resolution and @scale.tones[at] >= @even_limit
-}
+pub fn Survey.can_smear(self, at: Int) -> Bool { 12 * @leeway_at(at) >= @scale.resolution }
 
 // Returns the peaks that a tone fits, lowest first.
 pub fn Survey.fitting(self, at: Int) -> [Placed] {
@@ -71,7 +69,10 @@ pub fn Survey.fitting(self, at: Int) -> [Placed] {
 
 // Returns the power that a tone may have outside its peaks, if it's smeared too thin to show.
 pub fn Survey.leftover(self, at: Int) -> Leftover {
-  if not @can_smear(at) { return Leftover { power: 0.0, margin: 0.0 } }
+  if not @can_smear(at) or @scale.tones[at] < @even_limit {
+    return Leftover { power: 0.0, margin: 0.0 }
+  }
+
   @spectrum.leftover(@scale.tones[at], @leeway_at(at) + @scale.resolution / 2)
 }
 

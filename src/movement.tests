@@ -132,6 +132,18 @@ test "parts whose smears overlap are both named, and neither's trend is judged" 
   expect series.trend_of(:driven(1)).verdict == :unknown
 }
 
+test "vibrations that were apart at an even speed aren't worse for being smeared together" {
+  (wide, gap) = (Speed { rpm: 1_485, tolerance: 2.5 }, mesh_hertz / 97.0)
+  waves = [mesh_hertz - gap, mesh_hertz, mesh_hertz + gap, mesh_hertz + 2.0 * motor_hertz].map(
+    hertz => wave(hertz, 1.0)
+  )
+  [before, after] = [even, swings].map(motion => {
+    analyze(one_stage(), wide, signal_of(waves, 2_048, 61_440, 0.1, motion: motion))
+  }) else panic("there are two")
+
+  expect alarms(series_of(one_stage(), before, after)).is_empty()
+}
+
 // ## At an even speed
 
 test "a faint vibration is still found, and beside a sharp loud one its growth is too" {
