@@ -342,3 +342,12 @@ test "a side peak isn't growth, though two loud neighbors beat at nearly the swi
     has_grown: false,
   )
 }
+
+test "the side peak of the fastest swing isn't growth, though noise moves it a little further" {
+  expect_true_trends(
+    Gearbox { teeth: [5, 13, 24, 28], sources: [0, 54, 0], amplitudes: [0, 0, 0] },
+    Take { tolerance: 0, length: 26, shares: [0, 0, 0], period: 0, phase: 0, seed: 0 },
+    Take { tolerance: 12, length: 50, shares: [0, 0, -21], period: 0, phase: 0, seed: 0 },
+    has_grown: false,
+  )
+}

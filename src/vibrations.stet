@@ -38,14 +38,16 @@ fn joined(pieces: [Placed]) -> Vibration {
   }
 }
 
-// All the peaks that one tone fits. The speed carried it no further than `reach` from `expected`.
-data Source { tone: Int, expected: Nanohertz, reach: Nanohertz, whole: Vibration }
+// All the peaks that one tone fits. The speed carried it no further than `reach` from `expected`,
+// and its side peaks seem to be at most `step` apart.
+data Source { tone: Int, expected: Nanohertz, reach: Nanohertz, step: Nanohertz, whole: Vibration }
 
 fn source_at(survey: Survey, at: Int) -> Source? {
   (pieces, expected) = (survey.fitting(at), survey.scale.tones[at])
   seen = try pieces.map(it => (it.peak.frequency - expected).abs()).max()
   reach = min(survey.leeway_at(at), seen + fastest_swing)
-  Source { tone: at, expected, reach, whole: joined(pieces) }
+  step = fastest_swing + survey.scale.resolution / 4
+  Source { tone: at, expected, reach, step, whole: joined(pieces) }
 }
 
 // A swing of the speed adds a side peak at each multiple of its rate, and the nth has the height of
@@ -56,7 +58,7 @@ fn Source.spill(self, frequency: Nanohertz) -> F64 {
   if distance <= @reach { return @whole.amplitude }
   ratio = F64(@reach) / F64(distance)
   root = (1.0 - ratio * ratio).sqrt()
-  steps = max((frequency - @whole.frequency).abs().ceil_div(fastest_swing), 1)
+  steps = max((frequency - @whole.frequency).abs().ceil_div(@step), 1)
   @whole.amplitude * ratio * (ratio * root.exp() / (1.0 + root)).powi(steps - 1)
 }
 
