@@ -58,7 +58,7 @@ pub fn leeway(frequency: Nanohertz, tolerance: TolerancePercent) -> Nanohertz {
 pub fn Survey.leeway_at(self, at: Int) -> Nanohertz { leeway(@scale.tones[at], @tolerance) }
 
 // A tone that can't gain or lose half a cycle in the whole recording keeps to one sharp peak.
-pub fn Survey.can_smear(self, at: Int) -> Bool { 12 * @leeway_at(at) >= @scale.resolution }
+pub fn Survey.can_smear(self, at: Int) -> Bool { @leeway_at(at) >= @scale.resolution.ceil_div(12) }
 
 // Returns the peaks that a tone fits, lowest first.
 pub fn Survey.fitting(self, at: Int) -> [Placed] {

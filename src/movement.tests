@@ -1,12 +1,12 @@
 // What a mechanic is told when the motor's speed moves within its tolerance.
 import math
 import ./analysis { Analysis, analyze, Speed }
-import ./signal { Thousandths }
+import ./signal { SampleRate, Signal, Thousandths }
 import ./spectrum { in_hertz }
 import ./suspects { Suspect }
 import ./synthetic { between, Motion, signal_of, wave, Wave }
 import ./tones { parts_of, Tone, tones_of }
-import ./train { Stage }
+import ./train { Stage, Stages }
 import ./trends { Series, Verdict }
 
 const given_speed = Speed { rpm: 1_485, tolerance: 0.2 }
@@ -350,4 +350,28 @@ test "the side peak of the fastest swing isn't growth, though noise moves it a l
     Take { tolerance: 12, length: 50, shares: [0, 0, -21], period: 0, phase: 0, seed: 0 },
     has_grown: false,
   )
+}
+
+// ## Odd input
+
+test "any samples can be analyzed, for any train, speed and tolerance" (
+  stages: Stages,
+  speed: Speed,
+  sample_rate: SampleRate,
+  pattern: List<i16>,
+  motion: i8,
+) {
+  var samples = signal_of([wave(900.0, 1.0)], count: 2_048, motion: Motion {
+    swing: F64(motion) / 512.0,
+  }).samples
+
+  for at, sample in pattern.first_items(samples.size) { samples[at] += F64(sample) }
+  all_tones = tones_of(stages)
+  expect analyze(all_tones, speed, Signal { sample_rate, samples }).readings.size == all_tones.size
+}
+
+test "the widest tolerance of the fastest train doesn't overflow" {
+  all_tones = tones_of(List.filled(12, Stage { driver: 10_000, driven: 1 }))
+  heard = analyze(all_tones, Speed { rpm: 1_500, tolerance: 100 }, signal_of([wave(25.0, 1.0)]))
+  expect names(suspects.find(all_tones, heard)) == ["shaft 0"]
 }
