@@ -352,6 +352,15 @@ test "the side peak of the fastest swing isn't growth, though noise moves it a l
   )
 }
 
+test "a side peak isn't growth in a tone that's too close to resolve from its source" {
+  expect_true_trends(
+    Gearbox { teeth: [31, 28, 5, 5], sources: [0, 0, 0], amplitudes: [0, 0, 0] },
+    Take { tolerance: 0, length: 102, shares: [0, 0, 0], period: 0, phase: 0, seed: 0 },
+    Take { tolerance: 66, length: 74, shares: [0, 0, -21], period: 25, phase: 180, seed: 185 },
+    has_grown: false,
+  )
+}
+
 // ## Odd input
 
 test "any samples can be analyzed, for any train, speed and tolerance" (

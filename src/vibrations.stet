@@ -129,7 +129,7 @@ fn Gathering.allow_for_spill(
   kin = @kin(at)
   var spill = 0.0, start = span.start, end = span.end
   for source in @sources {
-    if kin.has(source.tone) and span.has(source.tone) { continue }
+    if kin.has(source.tone) and found.band.has(source.expected) { continue }  // It's in `found`.
     spilled = source.spill(own.frequency)
     spill = max(spill, spilled)
     if spilled >= own.amplitude {
