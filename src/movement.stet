@@ -143,18 +143,7 @@ fn Survey.has_swung(self, at: Int) -> Bool {
     match @spectrum.beat(own.peak, side.peak) {
       :present => false
       :absent => true
-      :masked => @is_misplaced(own, side)
+      :masked => side.span is not none  // In doubt, it mustn't be blamed on that tone alone.
     }
-  })
-}
-
-// Whether a peak fits a tone, but isn't as far from its neighbor as an even speed would put it.
-fn Survey.is_misplaced(self, neighbor: Placed, side: Placed) -> Bool {
-  (sources, targets) = (neighbor.tones(), side.span else return false)
-  gap = side.peak.frequency - neighbor.peak.frequency
-  not @scale.tones[sources.start..sources.end].any(source => {
-    @scale.tones[targets.start..targets.end].any(
-      target => (target - source - gap).abs() <= @scale.resolution / 4
-    )
   })
 }

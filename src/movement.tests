@@ -341,6 +341,12 @@ test "a side peak isn't growth, though two loud neighbors beat at nearly the swi
     Take { tolerance: 49, length: 34, shares: [0, 0, -12], period: 3, phase: 0, seed: 0 },
     has_grown: false,
   )
+  expect_true_trends(
+    Gearbox { teeth: [14, 11, 12, 11], sources: [159, 134, 0], amplitudes: [0, 0, 0] },
+    Take { tolerance: 0, length: 92, shares: [0, 0, 0], period: 0, phase: 0, seed: 0 },
+    Take { tolerance: 0, length: 30, shares: [0, 0, -13], period: 0, phase: 0, seed: 0 },
+    has_grown: false,
+  )
 }
 
 test "the side peak of the fastest swing isn't growth, though noise moves it a little further" {
