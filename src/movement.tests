@@ -367,6 +367,15 @@ test "a side peak isn't growth in a tone that's too close to resolve from its so
   )
 }
 
+test "the noise under a faint peak isn't growth when the speed moves" {
+  expect_true_trends(
+    Gearbox { teeth: [6, 29, 5, 5], sources: [6, 198, 0], amplitudes: [0, 195, 0] },
+    Take { tolerance: 0, length: 60, shares: [0, 0, 0], period: 0, phase: 0, seed: 0 },
+    Take { tolerance: 201, length: 24, shares: [-22, 0, -1], period: 0, phase: 0, seed: 146 },
+    has_grown: false,
+  )
+}
+
 // ## Odd input
 
 test "any samples can be analyzed, for any train, speed and tolerance" (

@@ -28,11 +28,19 @@ fn joined(pieces: [Placed]) -> Vibration {
   power = pieces.sum(it => it.peak.power)
   rise = pieces.sum(it => F64(it.peak.frequency - first.peak.frequency) * it.peak.power) / power
   amplitude = power.sqrt()
+
+  // A sharp peak's height is the surer measure, since noise adds to all that's under it.
+  sure = pieces.sum(it => if is_broad(it.peak) {
+    it.peak.power
+  } else {
+    min(it.peak.power, it.peak.amplitude.powi(2))
+  })
+
   Vibration {
     frequency: first.peak.frequency + (rise.round().to_int() else panic("a peak has power")),
     band: Band { low: first.band.low, high: last.band.high },
     amplitude,
-    least: amplitude,
+    least: sure.sqrt(),
     most: amplitude,
     noise: pieces.map(it => it.peak.noise).min() else panic("there's a piece"),
   }
@@ -138,7 +146,7 @@ fn Gathering.allow_for_spill(
     }
   }
 
-  least = max(own.amplitude.powi(2) - spill.powi(2), 0.0).sqrt()
+  least = max(own.least.powi(2) - spill.powi(2), 0.0).sqrt()
   (Vibration { ..found, least, most: found.most.hypot(spill) }, Span { start, end })
 }
 
