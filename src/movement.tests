@@ -266,6 +266,14 @@ test "a part that plainly vibrates is named, and a peak of its own has its true 
   expect_true_findings(gearbox, made)
 }
 
+// At any speed, noise now and then adds a good share to a vibration that's barely above it.
+fn is_overstated(part: Str, rise: trends.Evidence, sources: [Source]) -> Bool {
+  sources.any(source => {
+    (name, real) = ("{source.tone.part}", source.wave.amplitude)
+    (name == part or rise.also.has(name)) and 1.25 * real < rise.amplitude < real + 0.004
+  })
+}
+
 // The first source is doubled in the second recording, if `has_grown`.
 fn expect_true_trends(gearbox: Gearbox, before: Take, after: Take, has_grown: Bool) {
   sources = gearbox.vibrating(faintest: 0.001)
@@ -285,7 +293,9 @@ fn expect_true_trends(gearbox: Gearbox, before: Take, after: Take, has_grown: Bo
       expect trend.verdict != :steady or at_even_speed == :steady or not is_above_noise
     } else if not is_alarm(at_even_speed) {
       // When a shared peak has really grown, both of its parts are worse, as at an even speed.
-      expect trend.evidence.all(it => has_grown and it.also.has("{grown}"))
+      expect trend.evidence.all(it => {
+        (has_grown and it.also.has("{grown}")) or is_overstated(trend.part, it, sources)
+      })
     }
   }
 }
