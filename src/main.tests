@@ -2,7 +2,7 @@
 import json
 import tasks
 import server/scenarios { checkpoint, power_loss, send_sigterm, start, write_bytes }
-import ./synthetic { encoded, signal_of, wave, Wave }
+import ./synthetic { encoded, Motion, signal_of, wave, Wave }
 
 with scenarios
 
@@ -301,6 +301,25 @@ test "a comparison streams each recording and then every part's trend, worst fir
     expect fields(answer, "trend", "verdict").join(" ")
       == "worse unknown unknown steady steady steady steady steady steady"
     expect is_done(answer)
+  })
+}
+
+test "a check, a recheck and a comparison all allow for a speed that moves" {
+  with_mill(() => {
+    [even, moving] = [Motion {}, Motion { drift: 0.001, swing: 0.000_8 }].map(motion => {
+      encoded(signal_of([wave(575.0, 1.0)], 2_048, 32_768, motion: motion).samples)
+    }) else panic("there are two")
+
+    (short, long) = (`"samples":2048`, `"samples":32768`)
+    expect is_done(call("ann", record_request(2025).replace(short, long), moving))
+    expect is_done(call("ann", record_request(2026).replace(short, long), even))
+
+    checked = call("ann", check_request.replace(short, long), moving)
+    expect fields(checked, "suspect", "part") == ["stage 1 mesh"]
+    expect (json.parse(checked[1]).at("amplitude").float() - 1.0).abs() < 0.01
+    expect call("ann", about_recording("recheck", 2025)) == checked
+    expect call("ann", compare_request())
+      .any(line => line.contains(`"part":"stage 1 mesh","verdict":"steady"`))
   })
 }
 

@@ -48,11 +48,12 @@ fn Client.call(edit self, fields: Str, samples: [u8] = []) -> List<Text> {
   @rest()
 }
 
-// The first mesh, at 575 Hz, over some noise.
+// The first mesh, over some noise. It drifts from 574.5 to 575.5 Hz.
 fn mesh_samples(count: Int, amplitude: F64) -> List<u8> {
   var rng = random.new(1), bytes = List<u8>()
   for at in 0..count {
-    sample = amplitude * (tau * 575.0 * F64(at) / 25_600.0).sin() + 0.1 * rng.float()
+    mean_hertz = 574.5 + 0.5 * F64(at) / F64(count)
+    sample = amplitude * (tau * mean_hertz * F64(at) / 25_600.0).sin() + 0.1 * rng.float()
     bytes.put_le32(F32(sample).bits())
   }
 
