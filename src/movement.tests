@@ -386,6 +386,15 @@ test "the noise under a faint peak isn't growth when the speed moves" {
   )
 }
 
+test "a swing is seen, though a neighbor's side peaks are near" {
+  expect_true_trends(
+    Gearbox { teeth: [6, 10, 13, 10], sources: [247, 202, 0], amplitudes: [0, 0, 0] },
+    Take { tolerance: 0, length: 38, shares: [0, 0, 0], period: 0, phase: 0, seed: 0 },
+    Take { tolerance: 94, length: 69, shares: [0, 0, -5], period: 20, phase: 0, seed: 0 },
+    has_grown: false,
+  )
+}
+
 // ## Odd input
 
 test "any samples can be analyzed, for any train, speed and tolerance" (

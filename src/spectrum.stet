@@ -214,8 +214,18 @@ pub type Beat = present | absent | masked
 // that swings at that rate gives the same two peaks, but others too, which cancel the beat.
 pub fn Spectrum.beat(self, strong: Peak, weak: Peak) -> Beat {
   (middle, gap) = (@bin_at(strong.frequency), @bin_at((strong.frequency - weak.frequency).abs()))
-  reach = 3 * gap + @bin_at(@resolution)
-  (start, end) = (max(middle - reach, 0), min(middle + reach + 1, @bins.size))
+
+  // A range that takes in only some of a neighbor's side peaks shows a beat, so two are tried.
+  (near, far) = (@beat_size(middle, gap, reach: gap), @beat_size(middle, gap, reach: 3 * gap))
+  depth = min(near, far) / strong.amplitude
+  if depth < min(0.1 * weak.amplitude + 4.0 * weak.noise, 0.5 * weak.amplitude) { return :absent }
+  if depth > 3.0 * weak.amplitude { :masked } else { :present }
+}
+
+// Of the peaks within `reach` bins of the middle, adds up the products of those `gap` bins apart.
+fn Spectrum.beat_size(self, middle: Int, gap: Int, reach: Int) -> F64 {
+  half = reach + @bin_at(@resolution)
+  (start, end) = (max(middle - half, 0), min(middle + half + 1, @bins.size))
   total = math.dot(@amplitudes[start..end], @amplitudes[start..end])
   cycles = F64(gap * cycles_to_distinguish) * @bin_width() / F64(@resolution)
   var beat = window_beat(cycles).times(Complex { re: -total, im: 0.0 })
@@ -223,9 +233,7 @@ pub fn Spectrum.beat(self, strong: Peak, weak: Peak) -> Beat {
     beat = beat.plus(@bins[bin].times(@bins[bin - gap].conjugate()))
   }
 
-  depth = beat.magnitude() / @bins_per_vibration() / strong.amplitude
-  if depth < min(0.1 * weak.amplitude + 4.0 * weak.noise, 0.5 * weak.amplitude) { return :absent }
-  if depth > 3.0 * weak.amplitude { :masked } else { :present }
+  beat.magnitude() / @bins_per_vibration()
 }
 
 // The window's own swell and fade looks like a beat of a few cycles. Returns the share of any
