@@ -395,6 +395,15 @@ test "a swing is seen, though a neighbor's side peaks are near" {
   )
 }
 
+test "two parts that partly canceled in a short recording aren't worse for being added up later" {
+  expect_true_trends(
+    Gearbox { teeth: [15, 7, 6, 12], sources: [3, 183, 52], amplitudes: [0, 0, 0] },
+    Take { tolerance: 0, length: 0, shares: [0, 0, 0], period: 0, phase: 0, seed: 0 },
+    Take { tolerance: 156, length: 56, shares: [0, 0, 1], period: 0, phase: 0, seed: 0 },
+    has_grown: false,
+  )
+}
+
 // ## Odd input
 
 test "any samples can be analyzed, for any train, speed and tolerance" (

@@ -121,7 +121,13 @@ pub fn Gathering.vibration(self, at: Int) -> (Vibration, Span)? {
   kin = @kin(at)
   own = pieces.filter(it => kin.start <= it.tones().start and it.tones().end <= kin.end)
   if own.is_empty() { return (Vibration { ..found, least: 0.0 }, span) }
-  @allow_for_spill(at, found, joined(own), span)
+
+  // Tones that are too close to resolve may have canceled each other in an earlier recording. So as
+  // at an even speed, only what the strongest of them must have counts as a rise.
+  whole = joined(own)
+  tallest = own.map(it => it.peak.amplitude).max() else panic("there's a piece")
+  least = max(whole.least / F64(@survey.blend_size(span)).sqrt(), min(tallest, whole.least))
+  @allow_for_spill(at, found, Vibration { ..whole, least }, span)
 }
 
 // `own` is the part of what was found that fits only this tone's kin. It may still hold the side
