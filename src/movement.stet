@@ -141,7 +141,11 @@ fn Survey.has_swung(self, at: Int) -> Bool {
 
   small_enough.sorted_by(side => -side.peak.amplitude).first_items(max_neighbors).any(side => {
     match @spectrum.beat(own.peak, side.peak) {
-      :present => false
+      // A tone that vibrates under one side peak beats, but doesn't explain the opposite peak.
+      :present => side.span is none and small_enough.any(opposite => {
+        mismatch = opposite.peak.frequency + side.peak.frequency - 2 * middle
+        opposite.span is not none and mismatch.abs() <= @scale.resolution / 4
+      })
       :absent => true
       :masked => side.span is not none  // In doubt, it mustn't be blamed on that tone alone.
     }

@@ -404,6 +404,15 @@ test "two parts that partly canceled in a short recording aren't worse for being
   )
 }
 
+test "a side peak that falls on a faint part's own vibration isn't growth" {
+  expect_true_trends(
+    Gearbox { teeth: [17, 22, 12, 14], sources: [0, 56, 167], amplitudes: [0, 166, 0] },
+    Take { tolerance: 0, length: 47, shares: [0, 0, 0], period: 0, phase: 0, seed: 0 },
+    Take { tolerance: 0, length: 72, shares: [0, 0, -21], period: 30, phase: 0, seed: 0 },
+    has_grown: false,
+  )
+}
+
 // ## Odd input
 
 test "any samples can be analyzed, for any train, speed and tolerance" (
