@@ -180,6 +180,8 @@ test "a slow gear's small sidebands are its own, and so are ones that a faster m
 
 // ## Any gearbox, however its speed moves
 
+const take_noise = 0.02
+
 type FewTeeth = Int where 5 <= it <= 40
 
 // A train whose motor is at 300 rpm, and up to three of whose parts vibrate.
@@ -239,9 +241,13 @@ fn Take.motion(self) -> Motion {
 }
 
 // It lasts from 4 to 128 seconds.
+fn Take.count(self) -> Int { scaled(2_048.0, 65_536.0, @length).to_int_clamped() }
+
+// The standard deviation of a measured amplitude.
+fn Take.error(self) -> F64 { 2.0 * take_noise / F64(@count()).sqrt() }
+
 fn Take.record(self, gearbox: Gearbox, sources: [Source], motion: Motion) -> Analysis {
-  count = scaled(2_048.0, 65_536.0, @length).to_int_clamped()
-  signal = signal_of(sources.map(it => it.wave), 512, count, 0.02, u64(@seed), motion)
+  signal = signal_of(sources.map(it => it.wave), 512, @count(), take_noise, u64(@seed), motion)
   analyze(gearbox.tones(), @speed(), signal)
 }
 
@@ -266,14 +272,6 @@ test "a part that plainly vibrates is named, and a peak of its own has its true 
   expect_true_findings(gearbox, made)
 }
 
-// At any speed, noise now and then adds a good share to a vibration that's barely above it.
-fn is_overstated(part: Str, rise: trends.Evidence, sources: [Source]) -> Bool {
-  sources.any(source => {
-    (name, real) = ("{source.tone.part}", source.wave.amplitude)
-    (name == part or rise.also.has(name)) and 1.25 * real < rise.amplitude < real + 0.004
-  })
-}
-
 // The first source is doubled in the second recording, if `has_grown`.
 fn expect_true_trends(gearbox: Gearbox, before: Take, after: Take, has_grown: Bool) {
   sources = gearbox.vibrating(faintest: 0.001)
@@ -285,6 +283,8 @@ fn expect_true_trends(gearbox: Gearbox, before: Take, after: Take, has_grown: Bo
     series_of(all_tones, before.record(gearbox, sources, was), after.record(gearbox, later, now))
   }) else panic("there are two")
 
+  // At any speed, noise can put this much between two measurements of one vibration.
+  noise_limit = 4.0 * before.error().hypot(after.error())
   grown = sources[0].tone.part
   is_above_noise = sources[0].wave.amplitude > 0.01
   for part in parts_of(all_tones) {
@@ -293,8 +293,10 @@ fn expect_true_trends(gearbox: Gearbox, before: Take, after: Take, has_grown: Bo
       expect trend.verdict != :steady or at_even_speed == :steady or not is_above_noise
     } else if not is_alarm(at_even_speed) {
       // When a shared peak has really grown, both of its parts are worse, as at an even speed.
-      expect trend.evidence.all(it => {
-        (has_grown and it.also.has("{grown}")) or is_overstated(trend.part, it, sources)
+      expect trend.evidence.all(rise => {
+        is_real = sources.any(it => it.tone.part == part or rise.also.has("{it.tone.part}"))
+        is_only_noise = is_real and rise.amplitude - rise.baseline < noise_limit
+        (has_grown and rise.also.has("{grown}")) or is_only_noise
       })
     }
   }
@@ -308,6 +310,8 @@ test "movement never makes an unchanged part worse, or one that has doubled stea
 ) {
   expect_true_trends(gearbox, before, after, has_grown)
 }
+
+// ## Drawn cases that once failed
 
 test "silent tones that are close to each other don't excuse a broad peak nearby" {
   expect_true_findings(
