@@ -141,13 +141,25 @@ fn Survey.has_swung(self, at: Int) -> Bool {
 
   small_enough.sorted_by(side => -side.peak.amplitude).first_items(max_neighbors).any(side => {
     match @spectrum.beat(own.peak, side.peak) {
-      // A tone that vibrates under one side peak beats, but doesn't explain the opposite peak.
-      :present => side.span is none and small_enough.any(opposite => {
-        mismatch = opposite.peak.frequency + side.peak.frequency - 2 * middle
-        opposite.span is not none and mismatch.abs() <= @scale.resolution / 4
-      })
+      :present => @is_misplaced(own, side, small_enough)
       :absent => true
       :masked => side.span is not none  // In doubt, it mustn't be blamed on that tone alone.
     }
   })
+}
+
+// Other vibrations can lend a side peak their beat. It still shows a swing if it fits a tone but is
+// not where an even speed would put that, or fits none but mirrors a peak that does.
+fn Survey.is_misplaced(self, own: Placed, side: Placed, others: [Placed]) -> Bool {
+  (gap, slack) = (side.peak.frequency - own.peak.frequency, @scale.resolution / 4)
+  span = side.span else return others.any(it => {
+    it.span is not none and (own.peak.frequency - it.peak.frequency - gap).abs() <= slack
+  })
+
+  // A stray within the tone's own tolerance blames nobody else, and a blend's peak can be anywhere.
+  if span.start < own.tones().end and own.tones().start < span.end { return false }
+  if @blend_size(own.tones()) > 1 or @blend_size(span) > 1 { return false }
+  not any source in own.tones().start..own.tones().end {
+    @scale.tones[span.start..span.end].any(it => (it - @scale.tones[source] - gap).abs() <= slack)
+  }
 }

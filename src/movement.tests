@@ -417,6 +417,15 @@ test "a side peak that falls on a faint part's own vibration isn't growth" {
   )
 }
 
+test "a side peak that's out of place isn't growth, though a loud neighbor lends it a beat" {
+  expect_true_trends(
+    Gearbox { teeth: [5, 5, 8, 27], sources: [117, 0, 32], amplitudes: [0, 0, 0] },
+    Take { tolerance: 0, length: 1, shares: [0, 0, 0], period: 0, phase: 0, seed: 0 },
+    Take { tolerance: 89, length: 31, shares: [-22, 0, -16], period: 4, phase: 0, seed: 0 },
+    has_grown: false,
+  )
+}
+
 // ## Odd input
 
 test "any samples can be analyzed, for any train, speed and tolerance" (
