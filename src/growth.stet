@@ -32,7 +32,8 @@ pub fn change_in(tones: [Tone], at: Int, recent: Analysis, earlier: [Analysis]) 
     }
     :peak(peak, span) => {
       most = baseline(earlier, at, past => {
-        upper_bound(past.readings, blended_tones(peak, span, recent, past))
+        blended = blended_tones(peak, span, recent, past)
+        upper_bound(past.readings, blended) * cancellation(peak, blended, past)
       })
 
       if peak.least >= rise_factor * most {
@@ -82,6 +83,18 @@ fn blended_tones(peak: Vibration, span: Span, recent: Analysis, past: Analysis) 
   }
 
   found
+}
+
+// Tones that a past recording couldn't resolve may have partly canceled in it. So of several that
+// a moving speed has now gathered, only what the strongest must have is held against that one.
+fn cancellation(peak: Vibration, blended: [Int], past: Analysis) -> F64 {
+  var unresolved = 1.0
+  for next in 1..blended.size {
+    gap = past.frequencies[blended[next]] - past.frequencies[blended[next - 1]]
+    if 0 < gap <= past.resolution { unresolved += 1.0 }
+  }
+
+  (peak.least / peak.tallest).clamp(1.0, unresolved.sqrt())
 }
 
 // Returns the most that these tones could come to if their peaks were blended.

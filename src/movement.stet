@@ -114,7 +114,7 @@ fn Survey.is_smeared(self, at: Int) -> Bool {
 }
 
 // Tones that are too close to resolve make one broad peak, even at an even speed.
-pub fn Survey.blend_size(self, span: Span) -> Int {
+fn Survey.blend_size(self, span: Span) -> Int {
   var size = 1
   for at in span.start + 1..span.end {
     if 0 < @scale.tones[at] - @scale.tones[at - 1] <= @scale.resolution { size += 1 }

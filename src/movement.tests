@@ -406,6 +406,12 @@ test "two parts that partly canceled in a short recording aren't worse for being
     Take { tolerance: 156, length: 56, shares: [0, 0, 1], period: 0, phase: 0, seed: 0 },
     has_grown: false,
   )
+  expect_true_trends(
+    Gearbox { teeth: [8, 27, 5, 6], sources: [0, 81, 170], amplitudes: [0, 0, 0] },
+    Take { tolerance: 0, length: 0, shares: [0, 0, 0], period: 0, phase: 0, seed: 0 },
+    Take { tolerance: 180, length: 133, shares: [0, 0, 2], period: 0, phase: 0, seed: 0 },
+    has_grown: false,
+  )
 }
 
 test "a side peak that falls on a faint part's own vibration isn't growth" {

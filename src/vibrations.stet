@@ -12,12 +12,21 @@ pub data Vibration {
   amplitude: F64,
   least: F64,
   most: F64,
+  tallest: F64,  // The height of its highest peak.
   noise: F64,
 }
 
 fn lone(piece: Placed) -> Vibration {
   Peak { frequency, amplitude, noise, .. } = piece.peak
-  Vibration { frequency, band: piece.band, amplitude, least: amplitude, most: amplitude, noise }
+  Vibration {
+    frequency,
+    band: piece.band,
+    amplitude,
+    least: amplitude,
+    most: amplitude,
+    tallest: amplitude,
+    noise,
+  }
 }
 
 // However a vibration's frequency moves, its power stays the same.
@@ -42,6 +51,7 @@ fn joined(pieces: [Placed]) -> Vibration {
     amplitude,
     least: sure.sqrt(),
     most: amplitude,
+    tallest: pieces.map(it => it.peak.amplitude).max() else panic("there's a piece"),
     noise: pieces.map(it => it.peak.noise).min() else panic("there's a piece"),
   }
 }
@@ -121,13 +131,7 @@ pub fn Gathering.vibration(self, at: Int) -> (Vibration, Span)? {
   kin = @kin(at)
   own = pieces.filter(it => kin.start <= it.tones().start and it.tones().end <= kin.end)
   if own.is_empty() { return (Vibration { ..found, least: 0.0 }, span) }
-
-  // Tones that are too close to resolve may have canceled each other in an earlier recording. So as
-  // at an even speed, only what the strongest of them must have counts as a rise.
-  whole = joined(own)
-  tallest = own.map(it => it.peak.amplitude).max() else panic("there's a piece")
-  least = max(whole.least / F64(@survey.blend_size(span)).sqrt(), min(tallest, whole.least))
-  @allow_for_spill(at, found, Vibration { ..whole, least }, span)
+  @allow_for_spill(at, found, joined(own), span)
 }
 
 // `own` is the part of what was found that fits only this tone's kin. It may still hold the side
