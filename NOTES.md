@@ -4,23 +4,30 @@
 - **Are there planetary or branching trains?** A train is taken to be a chain of stages, in each of which one gear drives another. An idler is the driven gear of one stage and the driver of the next.
 - **How much growth is "getting worse"?** The spec doesn't say, so it's 1.5 times the earlier level. Nor does it give a level that is too high, so a check ranks its suspects and condemns none.
 - **Are a gearbox's recordings alike?** They're assumed to come from one sensor position, in one unit, at a similar load, and through an anti-aliasing filter. Parts are followed across motor speeds, but their levels aren't corrected for speed.
+- **How fast can the speed swing?** The ticket only says "smoothly", so it's at most once a second. Allowing for more would make more of a slow gear's sidebands ambiguous.
+- **Is a sound part `worse` if it shares a peak that has grown?** Where the two would share it at the given speed too, or at the recording's own even speed, yes, by rule 2. Where only movement during the recording mixes them, both are `unknown`.
+- **What of a swing that keeps step with a slow shaft?** It can give just the peaks that an even speed and a changed gear would (README.md says when), so rule 8 and telling parts apart at an even speed clash there. It's read as an even speed. A long search with `stet test --for` finds such a case about once in 100,000 draws.
 
 ## Rules that must always hold
 1. A shaft's speed ratio is the exact fraction that my tooth counts give.
 2. If my recording can't tell two parts apart, I'm told of both, and never sent to just one.
-3. A part that plainly vibrates is named, and no part is named without a peak to show for it.
+3. A part that plainly vibrates is named, also when the speed moves within my tolerance, and no part is named without a peak to show for it.
 4. I'm never told that a part is steady when the recordings couldn't show that.
 5. My recording gives the same findings whatever else the server is doing.
 6. My quick check doesn't wait for somebody's long comparison.
 7. A recording that I was told is saved is there next season, unchanged, unless someone removes it.
+8. Movement of the speed within my tolerance never makes an unchanged part `worse` or `possibly_worse`, nor a part that has doubled `steady`, unless it stays under the noise.
 
 ## Other rules
 - A shaft is looked for at 1 to 3 times its speed, and a mesh at 1 to 3 times its frequency. A gear is looked for 1 and 2 times its shaft's speed either side of each of those mesh frequencies. The main frequencies are a shaft's or a mesh's first, and a gear's nearest pair around the first.
 - A recording's resolution is 6 divided by its length in seconds. A frequency fits a peak within half of that, plus the speed's tolerance.
-- A peak is over 6 times the median around it, and within 80 dB of the strongest. Noise that climbs steeply toward 0 Hz can pass for one there.
+- A peak is over 6 times the median around it, and within 80 dB of the strongest. Noise that climbs steeply toward 0 Hz can pass for one there. In a smear, which has 16 times the power of the noise and ends abruptly on both sides, the median is that of the noise beyond it.
+- The speed is taken to have moved if a frequency fits a broad peak or more peaks than the parts explain, or has the side peaks of a swing. A vibration whose loudness varies can count too. Otherwise it's taken as even.
 - A frequency is heard if it makes 12 cycles in the recording, and is at least one resolution below half the sample rate. So a roller at 5 rpm needs 144 seconds. A peak outside that range still names its parts.
-- Each frequency's evidence is the strongest peak that it fits, or else the strongest that it shares. Only the 20 strongest unexplained peaks are listed, and the summary counts them all.
+- At an even speed, each frequency's evidence is the strongest peak that it fits, or else the strongest that it shares. If the speed moved, it's all the peaks that it fits, with their total power at their mean frequency. It's then shared with any neighbor whose swing could have made it, and unexplained peaks within the tolerance of each other count as one.
+- Only the 20 strongest unexplained peaks are listed, and the summary counts them all.
 - A comparison needs two recordings. The latest three are recent, but never over half. The baseline is the median of the older or of the newer half of the rest, whichever is lower. A recording with no peak counts as the least that it could have detected.
+- A rise is from the most that a vibration could have been to the least that it can be. Those allow for a smear under the noise, unless a loud sharp peak shows that the speed was even. So a barely detected vibration that grows may be `unknown`.
 - A comparison sees the recordings and tooth counts as they were when it began. Corrected tooth counts apply to old recordings too.
 - Repeating a `describe` or a `record` changes nothing. Different tooth counts need `replace`, and a different recording from the same time is refused. A gearbox with recordings can't be removed.
 - Samples that are all the same, or not all finite, are refused.
