@@ -6,7 +6,7 @@
 - **Are a gearbox's recordings alike?** They're assumed to come from one sensor position, in one unit, at a similar load, and through an anti-aliasing filter. Parts are followed across motor speeds, but their levels aren't corrected for speed.
 - **How fast can the speed swing?** The ticket only says "smoothly", so it's at most once a second. Allowing for more would make more of a slow gear's sidebands ambiguous.
 - **Is a sound part `worse` if it shares a peak that has grown?** Where the two would share it at the given speed too, or at the recording's own even speed, yes, by rule 2. Where only movement during the recording mixes them, both are `unknown`.
-- **What of a swing that keeps step with a slow shaft?** It can give just the peaks that an even speed and a changed gear would (README.md says when), so rule 8 and telling parts apart at an even speed clash there. It's read as an even speed. A long search with `stet test --for` finds such a case about once in 100,000 draws.
+- **What of a swing that keeps step with a slow shaft?** It can give just the peaks that an even speed and a changed gear would. Rule 8 wins, so with no faster mesh to settle it, such a gear can be `unknown` even at an even speed.
 
 ## Rules that must always hold
 1. A shaft's speed ratio is the exact fraction that my tooth counts give.

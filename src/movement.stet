@@ -18,14 +18,19 @@ pub data Placed { peak: Peak, band: Band, span: Span? }
 
 pub fn Placed.tones(self) -> Span { @span else panic("a tone was matched to this peak") }
 
+pub type Movement =
+  | even      // Each peak is a vibration of its own.
+  | doubtful  // So it seems, but a swing that kept step with a shaft may have changed some.
+  | moved
+
 pub data Survey {
   spectrum: Spectrum,
   scale: Scale,
   tolerance: TolerancePercent,
-  placed: List<Placed>,     // Every peak, lowest first.
-  matches: List<Placed?>,   // Each tone's strongest peak.
-  has_moved: Bool = false,  // At an even speed, each peak is a vibration of its own.
-  even_limit: Int = 0,      // No tone below this frequency is smeared.
+  placed: List<Placed>,    // Every peak, lowest first.
+  matches: List<Placed?>,  // Each tone's strongest peak.
+  movement: Movement = :even,
+  even_limit: Int = 0,  // No tone below this frequency is smeared.
 }
 
 pub fn Survey.of(take signal: Signal, tones: [Nanohertz], tolerance: TolerancePercent) -> Survey {
@@ -39,8 +44,8 @@ pub fn Survey.of(take signal: Signal, tones: [Nanohertz], tolerance: TolerancePe
   matches = scale.match_tones(all.map(it => it.band)).map(entry => entry.map(it => all[it.peak]))
   placed = all.sorted_by(it => it.peak.frequency)
   var survey = Survey { spectrum, scale, tolerance, placed, matches }
-  survey.has_moved = survey.shows_movement()
-  if not survey.has_moved { survey.even_limit = survey.find_even_limit() }
+  survey.movement = survey.find_movement()
+  if survey.movement is :even { survey.even_limit = survey.find_even_limit() }
   survey
 }
 
@@ -76,8 +81,8 @@ pub fn Survey.leftover(self, at: Int) -> Leftover {
   @spectrum.leftover(@scale.tones[at], @leeway_at(at) + @scale.resolution / 2)
 }
 
-fn Survey.shows_movement(self) -> Bool {
-  if any at in 0..@scale.tones.size { @can_smear(at) and @is_smeared(at) } { return true }
+fn Survey.find_movement(self) -> Movement {
+  if any at in 0..@scale.tones.size { @can_smear(at) and @is_smeared(at) } { return :moved }
 
   // A swing's side peaks grow with a tone's frequency. If they don't show where they'd be tallest,
   // then what looks like them elsewhere is a gear's sidebands.
@@ -85,8 +90,18 @@ fn Survey.shows_movement(self) -> Bool {
     F64(@scale.tones[at]) * (@fitting(at).map(it => it.peak.amplitude).max() else 0.0)
   })
 
-  highest = exposures.max() else return false
-  any at in 0..@scale.tones.size { 2.0 * exposures[at] >= highest and @has_swung(at) }
+  highest = exposures.max() else return :even
+  var found = Movement.even
+  for at, exposure in exposures {
+    if 2.0 * exposure < highest { continue }
+    match @swing_at(at) {
+      :moved => return :moved
+      :doubtful => found = :doubtful
+      :even => {}
+    }
+  }
+
+  found
 }
 
 // A tone that's loud and all in one sharp peak shows the speed to be even enough for any tone of up
@@ -129,8 +144,8 @@ pub fn is_broad(peak: Peak, sharp_peaks: Int = 1) -> Bool {
 }
 
 // A swing that's quick for its depth leaves a tone's peak sharp, and adds small ones on both sides.
-fn Survey.has_swung(self, at: Int) -> Bool {
-  own = @fitting(at).max_by(it => it.peak.amplitude) else return false
+fn Survey.swing_at(self, at: Int) -> Movement {
+  own = @fitting(at).max_by(it => it.peak.amplitude) else return :even
   (middle, reach) = (own.peak.frequency, fastest_swing + @scale.resolution / 2)
   start = @placed.partition_point(it => it.peak.frequency < middle - reach)
   end = @placed.partition_point(it => it.peak.frequency <= middle + reach)
@@ -139,13 +154,20 @@ fn Survey.has_swung(self, at: Int) -> Bool {
     gap > 0 and side.peak.amplitude <= own.peak.amplitude * min(F64(@leeway_at(at)) / F64(gap), 1.0)
   })
 
-  small_enough.sorted_by(side => -side.peak.amplitude).first_items(max_neighbors).any(side => {
-    match @spectrum.beat(own.peak, side.peak) {
-      :present => @is_misplaced(own, side, small_enough)
+  var found = Movement.even
+  for side in small_enough.sorted_by(it => -it.peak.amplitude).first_items(max_neighbors) {
+    beat = @spectrum.beat(own.peak, side.peak)
+    has_swung = match beat {
+      :present | :partial => @is_misplaced(own, side, small_enough)
       :absent => true
       :masked => side.span is not none  // In doubt, it mustn't be blamed on that tone alone.
     }
-  })
+
+    if has_swung { return :moved }
+    if beat is :partial { found = :doubtful }
+  }
+
+  found
 }
 
 // Other vibrations can lend a side peak their beat. It still shows a swing if it fits a tone but is

@@ -432,6 +432,15 @@ test "a side peak that's out of place isn't growth, though a loud neighbor lends
   )
 }
 
+test "a swing that keeps step with a shaft isn't growth in what vibrates there already" {
+  expect_true_trends(
+    Gearbox { teeth: [6, 39, 5, 25], sources: [131, 0, 109], amplitudes: [0, 0, 117] },
+    Take { tolerance: 0, length: 10, shares: [0, 0, 0], period: 0, phase: 0, seed: 0 },
+    Take { tolerance: 4, length: 50, shares: [0, 0, -64], period: 3, phase: 0, seed: 0 },
+    has_grown: true,
+  )
+}
+
 // ## Odd input
 
 test "any samples can be analyzed, for any train, speed and tolerance" (

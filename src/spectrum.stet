@@ -207,8 +207,9 @@ pub fn Spectrum.leftover(self, frequency: Nanohertz, reach: Nanohertz) -> Leftov
   Leftover { power: max(excess, 0.0), margin: 3.0 * noise * variance.sqrt() }
 }
 
-// A beat is masked if louder vibrations beat at about the same rate.
-pub type Beat = present | absent | masked
+// A beat is partial if a peak on the opposite side cancels some of it, and masked if louder
+// vibrations beat at about the same rate.
+pub type Beat = present | partial | absent | masked
 
 // Two vibrations beat, so that the signal swells and fades at the rate that's between them. A speed
 // that swings at that rate gives the same two peaks, but others too, which cancel the beat.
@@ -219,7 +220,10 @@ pub fn Spectrum.beat(self, strong: Peak, weak: Peak) -> Beat {
   (near, far) = (@beat_size(middle, gap, reach: gap), @beat_size(middle, gap, reach: 3 * gap))
   depth = min(near, far) / strong.amplitude
   if depth < min(0.1 * weak.amplitude + 4.0 * weak.noise, 0.5 * weak.amplitude) { return :absent }
-  if depth > 3.0 * weak.amplitude { :masked } else { :present }
+  if depth > 3.0 * weak.amplitude { return :masked }
+  opposite = @amplitudes.get(2 * middle - @bin_at(weak.frequency)) else return :present
+  is_lessened = opposite > peak_to_noise * weak.noise and depth < 0.8 * (weak.amplitude + opposite)
+  if is_lessened { :partial } else { :present }
 }
 
 // Of the peaks within `reach` bins of the middle, adds up the products of those `gap` bins apart.

@@ -91,7 +91,9 @@ pub type Gathering {
 pub fn Gathering.of(survey: Survey, tones: [Tone]) -> Gathering {
   var sources = List<Source>()
   for at in 0..tones.size {
-    if survey.has_moved and source_at(survey, at) is some(source) { sources.push(source) }
+    if survey.movement is not :even and source_at(survey, at) is some(source) {
+      sources.push(source)
+    }
   }
 
   var thrown = List.filled(tones.size, 0.0), strays = List<Placed>()
@@ -99,7 +101,9 @@ pub fn Gathering.of(survey: Survey, tones: [Tone]) -> Gathering {
     if placed.span is not none { continue }
     peak = placed.peak
     likeliest = sources.max_by(source => source.spill(peak.frequency))
-    if likeliest is some(source) and source.spill(peak.frequency) >= peak.amplitude {
+    if survey.movement is :moved
+        and likeliest is some(source)
+        and source.spill(peak.frequency) >= peak.amplitude {
       thrown[source.tone] += peak.power
     } else {
       strays.push(placed)
@@ -120,8 +124,9 @@ pub fn Gathering.vibration(self, at: Int) -> (Vibration, Span)? {
   power = pieces.sum(it => it.peak.power) + @thrown[at]
   leftover = @survey.leftover(at)
   most = max((power + leftover.most()).sqrt(), strongest.peak.amplitude)
-  if not @survey.has_moved {
-    return (Vibration { ..lone(strongest), most }, strongest.tones())
+  if @survey.movement is not :moved {
+    alone = Vibration { ..lone(strongest), most }
+    return @allow_for_spill(at, alone, alone, strongest.tones())
   }
 
   found = Vibration { ..joined(pieces), amplitude: (power + leftover.least()).sqrt(), most }
@@ -143,14 +148,14 @@ fn Gathering.allow_for_spill(
   own: Vibration,
   span: Span,
 ) -> (Vibration, Span) {
-  if not @survey.has_moved { return (found, span) }
+  if @survey.movement is :even { return (found, span) }
   kin = @kin(at)
   var spill = 0.0, start = span.start, end = span.end
   for source in @sources {
     if kin.has(source.tone) and found.band.has(source.expected) { continue }  // It's in `found`.
     spilled = source.spill(own.frequency)
     spill = max(spill, spilled)
-    if spilled >= own.amplitude {
+    if @survey.movement is :moved and spilled >= own.amplitude {
       start = min(start, source.tone)
       end = max(end, source.tone + 1)
     }
@@ -184,7 +189,7 @@ pub fn Gathering.unexplained(self) -> List<Vibration> {
     start = at + 1
 
     // A bearing's tone moves with the speed too, and may be the only one that shows it.
-    if @survey.has_moved or (run.size > 1 and run.any(it => is_broad(it.peak))) {
+    if @survey.movement is :moved or (run.size > 1 and run.any(it => is_broad(it.peak))) {
       found.push(joined(run))
     } else {
       found.append(run.map(it => lone(it)))
