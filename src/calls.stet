@@ -2,6 +2,7 @@
 import sha256
 import server/listener { Connection, EndReason }
 import server/rules
+import server/saved_state
 import server/slots
 import ./capture { Capture }
 import ./comparison
@@ -9,7 +10,7 @@ import ./lanes
 import ./messages { Message }
 import ./requests { Check, Describe, OfGearbox, OfRecording, Record, Request }
 import ./signal { Signal }
-import ./state { database, load_samples, Recording }
+import ./state { database, load_samples, Recording, State }
 import ./tones { tones_of }
 import ./train { Stage }
 
@@ -20,6 +21,11 @@ const max_upload_wait = 1m
 pub fn answer(edit connection: Connection, request: Request) {
   // A check never queues with the comparisons, and a comparison never takes a check's place.
   claim before lanes.take_turn(lane, _) { (lane is :long) == (request is :compare(_)) }
+
+  // A recording is only removed by a call that names it.
+  claim before State.remove_recording(_, id) {
+    request is :remove_recording(call) and id == (call.gearbox, call.taken)
+  }
 
   match request {
     :describe(call) => describe(edit connection, call)
@@ -73,6 +79,9 @@ fn diagnose(stages: [Stage], capture: Capture, bytes: [u8]) -> List<Message> {
 }
 
 fn record(edit connection: Connection, call: Record) {
+  // The client isn't told that a recording is saved until the store has taken it.
+  claim if succeeds { saved_state.Database.change returned _ }
+
   capture = call.capture.value
   with_samples(edit connection, capture, bytes => {
     digest = lanes.compute(() => {

@@ -246,6 +246,37 @@ test "a recording is found by the time that's listed for it" {
   })
 }
 
+test "a long recording is kept in order, whatever is done to the ones beside it" {
+  with_mill(() => {
+    (short, long) = (`"samples":2048`, `"samples":40000`)
+    samples = encoded(signal_of([wave(25.3, 1.0)], 2_048, 40_000).samples)
+    checked = call("ann", check_request.replace(short, long), samples)
+    expect is_done(call("ann", record_request(2025).replace(short, long), samples))
+
+    // The other gearbox's name begins with this one's, and its recording has the same time.
+    elsewhere = [
+      description(23),
+      record_request(2025),
+      about_recording("remove_recording", 2025),
+    ].map(request => request.replace("mill-1", "mill-10"))
+    expect is_done(call("ann", elsewhere[0]))
+    expect is_done(call("ann", elsewhere[1], samples_of([])))
+    expect is_done(call("ann", elsewhere[2]))
+    expect is_done(call("ann", record_request(2026), samples_of([])))
+    expect is_done(call("ann", about_recording("remove_recording", 2026)))
+
+    // Only its last sample differs.
+    altered = concat([samples[..samples.size - 4], encoded([0.0])])
+    refused = call("ann", record_request(2025).replace(short, long), altered)
+    expect is_error(refused, "recording_differs")
+
+    power_loss()
+    start([])
+    sign_in("after")
+    expect call("after", about_recording("recheck", 2025)) == checked
+  })
+}
+
 const remove_mill_request = `{"call":"remove_gearbox","gearbox":"mill-1"}`
 
 test "a removed recording leaves no samples behind for one that takes its place" {

@@ -23,8 +23,13 @@ data Gearbox { stages: Stages }
 // A recording is known by its gearbox and the time that it was taken.
 pub type RecordingId = (Name, Moment)
 
+// A recording's samples are cut into numbered chunks.
+type ChunkId = (Name, Moment, Int)
+
 // `digest` is the SHA-256 of its samples.
 pub data Recording { capture: Capture, digest: [u8; 32] }
+
+fn Recording.chunk_count(self) -> Int { @capture.size_in_bytes().ceil_div(chunk_size) }
 
 pub type State {
   gearboxes: store.Table<Name, Gearbox> = store.Table(max_rows: max_gearboxes),
@@ -38,11 +43,36 @@ pub const database = saved_state.Database<State>.new()
 
 pub State is saved_state.Stored {
   fn rules(before: State, after: State, edit tx: saved_state.Tx) {
-    none_altered = after.recordings.all_changes(
+    none_replaced = after.recordings.all_changes(
       before.recordings,
       (_, was, now) => was is none or now is none or was == now,
     )
-    tx.guard_rule("a saved recording is never replaced", none_altered)
+    kept_none_replaced = tx.keeps_rule("a saved recording is never replaced", none_replaced)
+    proved require kept_none_replaced
+
+    samples_fixed = after.chunks.all_changes(before.chunks, ((name, taken, _), was, now) => {
+      id = (name, taken)
+      (was_saved, is_saved) = (before.recordings.has(id), after.recordings.has(id))
+      was == now or if now is none { not is_saved } else { is_saved and not was_saved }
+    })
+
+    kept_samples_fixed = tx.keeps_rule("samples only come and go with their entry", samples_fixed)
+    proved require kept_samples_fixed
+
+    all_whole = after.recordings.all_changes(before.recordings, (id, was, now) => {
+      was == now or after.chunks.count_under(id) == (now?.chunk_count() else 0)
+    })
+
+    tx.guard_rule("a recording is saved and removed with all of its samples", all_whole)
+
+    // Without its gearbox, a recording could be neither listed nor analyzed.
+    none_orphaned = after.gearboxes.all_changes(before.gearboxes, (name, _, now) => {
+      now is not none or after.recordings.count_under(name) == 0
+    })
+
+    kept_none_orphaned =
+      tx.keeps_rule("a gearbox that has recordings is never removed", none_orphaned)
+    proved require kept_none_orphaned
   }
 }
 
@@ -76,6 +106,18 @@ pub fn State.remove_gearbox(edit self, name: Name) {
 
 // Repeating a recording is harmless too.
 pub fn State.record(edit self, id: RecordingId, recording: Recording, bytes: [u8]) {
+  claim if succeeds { @recordings.row(id) == recording }
+  claim every other: RecordingId {
+    if (old @recordings).row(other) is some(saved) { @recordings.row(other) == saved }
+  }
+
+  // A new recording's chunks are the samples that were sent, in order.
+  claim if succeeds and (old @recordings).row(id) is none {
+    every number in 0..bytes.size.ceil_div(chunk_size) {
+      @chunks.row((id.0, id.1, number)) is some(chunk) and is_chunk_of(bytes, number, chunk)
+    }
+  }
+
   (name, taken) = id
   if not @gearboxes.has(name) { fail Rejection.no_such_gearbox }
   if @recordings.get(id) is some(saved) {
@@ -85,15 +127,40 @@ pub fn State.record(edit self, id: RecordingId, recording: Recording, bytes: [u8
 
   if @recordings.count_under(name) >= max_recordings_per_gearbox { fail Rejection.quota }
   @recordings.insert(id, recording)
-  for number, chunk in bytes.chunks(chunk_size).list() {
-    @chunks.put((name, taken, number), copy chunk)
+  for number in 0..bytes.size.ceil_div(chunk_size) {
+    invariant every key: ChunkId {
+      if @chunks.row(key) != (old @chunks).row(key) {
+        (key.0, key.1) == id and @chunks.row(key) is not none
+      }
+    }
+
+    invariant every done in 0..number {
+      @chunks.row((name, taken, done)) is some(row) and is_chunk_of(bytes, done, row)
+    }
+
+    @chunks.put((name, taken, number), copy bytes[number * chunk_size..].first_items(chunk_size))
   }
 }
 
+spec fn is_chunk_of(bytes: [u8], number: Int, chunk: [u8]) -> Bool {
+  start = number * chunk_size
+  0 <= start < bytes.size and chunk == bytes[start..min(start + chunk_size, bytes.size)]
+}
+
 pub fn State.remove_recording(edit self, id: RecordingId) {
+  claim @recordings.differs_only_at(old @recordings, id)
+
   if not @recordings.has(id) { fail Rejection.no_such_recording }
   @recordings.remove(id)
-  for key in @chunks.all().under(id).keys() { @chunks.remove(key) }
+  for key in @chunks.all().under(id).keys() {
+    invariant every other: ChunkId {
+      if @chunks.row(other) != (old @chunks).row(other) {
+        (other.0, other.1) == id and @chunks.row(other) is none
+      }
+    }
+
+    @chunks.remove(key)
+  }
 }
 
 // Returns when and how each of a gearbox's recordings was taken, oldest first.
