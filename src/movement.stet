@@ -2,10 +2,13 @@
 import ./analysis { TolerancePercent }
 import ./matching { Band, Scale, Span }
 import ./signal { Signal }
-import ./spectrum { Leftover, Nanohertz, nanohertz_per_hertz, Peak, Spectrum }
+import ./spectrum { Leftover, max_frequency, Nanohertz, nanohertz_per_hertz, Peak, Spectrum }
 
 // The speed is taken to swing up and down at most once a second.
 pub const fastest_swing = nanohertz_per_hertz
+
+// 100%, in a tolerance's units.
+const full_speed = 100_000
 
 // A peak is loud enough to vouch for the speed if it's this many times the noise.
 const loud_to_noise = 30.0
@@ -34,7 +37,7 @@ pub data Survey {
 }
 
 pub fn Survey.of(take signal: Signal, tones: [Nanohertz], tolerance: TolerancePercent) -> Survey {
-  spectrum = Spectrum.of(signal, F64(tolerance.units) / 100_000.0)
+  spectrum = Spectrum.of(signal, F64(tolerance.units) / F64(full_speed))
   scale = Scale { tones: copy tones, resolution: spectrum.resolution }
   all = spectrum.peaks.map(peak => {
     band = band_of(peak.frequency, scale.resolution, tolerance)
@@ -49,15 +52,33 @@ pub fn Survey.of(take signal: Signal, tones: [Nanohertz], tolerance: TolerancePe
   survey
 }
 
-// Noise or a neighbor can shift a peak by part of the resolution, and the speed by its leeway.
-pub fn band_of(frequency: Nanohertz, resolution: Nanohertz, tolerance: TolerancePercent) -> Band {
-  reach = resolution / 2 + leeway(frequency, tolerance)
-  Band { low: frequency - reach, high: frequency + reach }
+// Noise or a neighbor can shift a tone's peak by half the resolution, and the speed by the
+// tolerance's share of the tone.
+pub spec fn fits(tone: Int, peak: Int, resolution: Int, tolerance: TolerancePercent) -> Bool {
+  100_000 * ((peak - tone).abs() - resolution / 2) <= tone * tolerance.units
+}
+
+// A slow motor lowers a tone by a share of the tone, which is more than that share of its peak. So
+// the band reaches further up than down.
+pub fn band_of(peak: Nanohertz, resolution: Nanohertz, tolerance: TolerancePercent) -> Band {
+  claim every tone: Nanohertz { result.has(tone) == fits(tone, peak, resolution, tolerance) }
+
+  (slowest, fastest) = (full_speed - tolerance.units, full_speed + tolerance.units)
+  lowest = i128(max(peak - resolution / 2, 0)) * full_speed
+  highest = i128(peak + resolution / 2) * full_speed
+  Band {
+    low: Int((lowest + fastest - 1) / fastest),
+    high: if slowest == 0 {
+      max_frequency
+    } else {
+      Int(min(highest / slowest, i128(max_frequency)))
+    },
+  }
 }
 
 // An error in the motor's speed shifts each tone in proportion to its frequency.
 pub fn leeway(frequency: Nanohertz, tolerance: TolerancePercent) -> Nanohertz {
-  Int(i128(frequency) * tolerance.units / 100_000)
+  Int(i128(frequency) * tolerance.units / full_speed)
 }
 
 pub fn Survey.leeway_at(self, at: Int) -> Nanohertz { leeway(@scale.tones[at], @tolerance) }

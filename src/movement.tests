@@ -83,6 +83,13 @@ test "a gear's drifting sidebands are told from its mesh, at their true amplitud
   expect found.all(it => not it.ambiguous)
 }
 
+test "a mesh is named when the motor runs at either end of its tolerance" {
+  motion = Motion { offset: each(-0.019_99, 0.019_99) }
+  signal = signal_of(mesh(1.0), 2_048, 61_440, 0.1, motion: motion)
+  heard = analyze(one_stage(), Speed { rpm: 1_485, tolerance: 2 }, signal)
+  expect names(suspects.find(one_stage(), heard)).has("stage 1 mesh")
+}
+
 test "five minutes of noise name nobody" {
   expect suspects.find(one_stage(), recorded(300, [], even)).is_empty()
 }
@@ -462,5 +469,7 @@ test "any samples can be analyzed, for any train, speed and tolerance" (
 test "the widest tolerance of the fastest train doesn't overflow" {
   all_tones = tones_of(List.filled(12, Stage { driver: 10_000, driven: 1 }))
   heard = analyze(all_tones, Speed { rpm: 1_500, tolerance: 100 }, signal_of([wave(25.0, 1.0)]))
-  expect names(suspects.find(all_tones, heard)) == ["shaft 0"]
+
+  // The motor may be all but stopped, so the peak could be any part's.
+  expect names(suspects.find(all_tones, heard)) == parts_of(all_tones).map(part => "{part}")
 }
