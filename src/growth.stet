@@ -10,7 +10,11 @@ const rise_factor = 1.5
 
 pub data Rise { amplitude: F64, baseline: F64, span: Span }
 
-pub type Change = rose(Rise) | held | unclear
+pub type Change =
+  | rose(Rise)
+  | held
+  | may_have_risen  // It has had a peak, and the recordings leave room for that to have risen.
+  | unclear         // It wasn't heard, stayed under the noise, or shares a peak that has held.
 
 // A recording often gives only bounds on a tone, which may be under the noise or share its peak. So
 // a rise is measured from the most that it could have been, and holding steady from the least.
@@ -28,7 +32,8 @@ pub fn change_in(tones: [Tone], at: Int, recent: Analysis, earlier: [Analysis]) 
     :unheard => :unclear
     :quiet(_, most) => {
       former = baseline(earlier, at, past => level_of(past.readings[at]))
-      if most < rise_factor * former { :held } else { :unclear }
+      if most < rise_factor * former { return :held }
+      if earlier.any(past => past.readings[at] is :peak(_, _)) { :may_have_risen } else { :unclear }
     }
     :peak(peak, span) => {
       most = baseline(earlier, at, past => {
@@ -41,7 +46,9 @@ pub fn change_in(tones: [Tone], at: Int, recent: Analysis, earlier: [Analysis]) 
       }
 
       least = baseline(earlier, at, past => lower_bound(tones, past.readings, at))
-      if peak.most < rise_factor * least { :held } else { :unclear }
+      if peak.most < rise_factor * least { return :held }
+      shared = baseline(earlier, at, past => least_of(past.readings[at]))
+      if peak.most < rise_factor * shared { :unclear } else { :may_have_risen }
     }
   }
 }
@@ -66,6 +73,10 @@ fn level_of(reading: Reading) -> F64 {
     :quiet(threshold, _) => threshold
     :unheard => panic("a baseline leaves out the recordings that didn't hear its tone")
   }
+}
+
+fn least_of(reading: Reading) -> F64 {
+  if reading is :peak(peak, _) { peak.least } else { 0.0 }
 }
 
 // A short recording blends neighboring vibrations, which mustn't pass for growth. So this returns

@@ -106,6 +106,16 @@ test "a faint mesh that has doubled isn't steady, though a drift hides it" {
   expect series_of(one_stage(), before, after).trend_of(:mesh(1)).verdict != :steady
 }
 
+test "a mesh whose harmonic has doubled isn't steady, though a swing leaves that in doubt" {
+  wide = Speed { rpm: 1_485, tolerance: 0.4 }
+  [before, after] = [(even, 1.0), (Motion { swing: 0.004 }, 2.0)].map(((motion, amplitude)) => {
+    waves = mesh(1.0) + [wave(2.0 * mesh_hertz, amplitude)]
+    analyze(one_stage(), wide, signal_of(waves, 4_096, 65_536, 0.1, motion: motion))
+  }) else panic("there are two")
+
+  expect series_of(one_stage(), before, after).trend_of(:mesh(1)).verdict == :unknown
+}
+
 test "a swing's side peaks aren't taken for growth in a slow gear" {
   (all_tones, waves) = (three_stages(), [wave(slow_mesh_hertz, 1.0)])
   (seconds, period) = (each(60, 300), each(7.0, 3.7))

@@ -81,12 +81,15 @@ fn verdict(tracks: [Track]) -> Verdict {
     any change in track.changes { change is :rose(_) }
   }
 
-  // Doubt about a main tone is never passed off as good news.
-  claim if result is :steady {
-    every track in tracks {
-      every change in track.changes {
-        if track.is_main { change is not :unclear }
-      }
+  // A part is only `worse` if one and the same tone rose in every recent recording.
+  claim (result is :worse) == any track in tracks {
+    every change in track.changes { change is :rose(_) }
+  }
+
+  // Doubt about a main tone, or about one that has had a peak, is never passed off as good news.
+  claim (result is :steady) == every track in tracks {
+    every change in track.changes {
+      change is :held or (change is :unclear and not track.is_main)
     }
   }
 
@@ -95,6 +98,9 @@ fn verdict(tracks: [Track]) -> Verdict {
     return if is_confirmed { :worse } else { :possibly_worse }
   }
 
-  has_held = tracks.all(track => not track.is_main or track.changes.all(change => change is :held))
-  if has_held { :steady } else { :unknown }
+  if tracks.any(track => track.is_in_doubt()) { :unknown } else { :steady }
+}
+
+fn Track.is_in_doubt(self) -> Bool {
+  @changes.any(change => change is :may_have_risen or (change is :unclear and @is_main))
 }

@@ -81,6 +81,22 @@ test "sidebands that a short recording blends with their mesh are neither growth
   expect series_of([long, long]).trend_of(:driven(2)).verdict == :steady
 }
 
+test "a part isn't steady if noise now hides a harmonic that it had" {
+  waves = [wave(25.0, 9.0), wave(50.0, 0.01)]
+  (clear, noisy) = (signal_of(waves), signal_of(waves, noise: 1.0))
+  expect series_of([clear, noisy]).trend_of(:shaft(0)).verdict == :unknown
+  expect series_of([signal_of(waves[..1]), noisy]).trend_of(:shaft(0)).verdict == :steady
+}
+
+test "a harmonic that shares an unchanged peak leaves its part steady" {
+  // The pinion's lower sideband is at the motor's third harmonic.
+  all_tones = tones.tones_of([Stage { driver: 4, driven: 7 }])
+  heard = analyze(all_tones, exact_speed, signal_of([wave(25.0, 1.0), wave(75.0, 1.0)]))
+  series = Series { tones: all_tones, times: [day(0), day(1)], analyses: [heard, heard] }
+  expect series.trend_of(:shaft(0)).verdict == :steady
+  expect series.trend_of(:driver(1)).verdict == :unknown
+}
+
 test "when a shared peak grows, both of its parts are worse" {
   series = series_of([1.0, 2.0].map(amplitude => signal_of([wave(112.629, amplitude)])))
   ranked = most_urgent_first(tones.parts_of(series.tones).map(part => series.trend_of(part)))
