@@ -58,5 +58,12 @@ pub fn analyze(tones: [Tone], speed: Speed, take signal: Signal) -> Analysis {
 
 fn quiet_reading(survey: Survey, at: Int) -> Reading {
   (sharp, leftover) = (survey.spectrum.threshold(survey.scale.tones[at]), survey.leftover(at))
-  :quiet(max(sharp, leftover.margin.sqrt()), max(sharp, leftover.most().sqrt()))
+  var most = max(sharp, leftover.most().sqrt())
+
+  // A vibration on the slope of a neighbor's smear has no summit of its own.
+  if survey.movement is :moved {
+    most = max(most, survey.spectrum.highest(survey.scale.tones[at], survey.leeway_at(at)))
+  }
+
+  :quiet(max(sharp, leftover.margin.sqrt()), most)
 }

@@ -1,7 +1,7 @@
 // Judges whether one tone is stronger in a recent recording than it was in earlier ones.
 import ./analysis { Analysis, Reading }
 import ./matching { Span }
-import ./spectrum { median }
+import ./spectrum { median, Nanohertz }
 import ./tones { Tone }
 import ./vibrations { Vibration }
 
@@ -36,18 +36,14 @@ pub fn change_in(tones: [Tone], at: Int, recent: Analysis, earlier: [Analysis]) 
       if earlier.any(past => past.readings[at] is :peak(_, _)) { :may_have_risen } else { :unclear }
     }
     :peak(peak, span) => {
-      most = baseline(earlier, at, past => {
-        blended = blended_tones(peak, span, recent, past)
-        upper_bound(past.readings, blended) * cancellation(peak, blended, past)
-      })
-
+      most = baseline(earlier, at, past => ceiling(peak, span, recent, past))
       if peak.least >= rise_factor * most {
         return :rose(Rise { amplitude: peak.amplitude, baseline: most, span })
       }
 
-      least = baseline(earlier, at, past => lower_bound(tones, past.readings, at))
+      least = baseline(earlier, at, past => lower_bound(tones, past.readings, at, span))
       if peak.most < rise_factor * least { return :held }
-      shared = baseline(earlier, at, past => least_of(past.readings[at]))
+      shared = baseline(earlier, at, past => least_of(past.readings[at], span))
       if peak.most < rise_factor * shared { :unclear } else { :may_have_risen }
     }
   }
@@ -75,21 +71,36 @@ fn level_of(reading: Reading) -> F64 {
   }
 }
 
-fn least_of(reading: Reading) -> F64 {
-  if reading is :peak(peak, _) { peak.least } else { 0.0 }
+// Returns the least that a past reading shows of the tones in `span`. A peak that reached beyond
+// them may have owed its size to a neighbor.
+fn least_of(reading: Reading, span: Span) -> F64 {
+  :peak(peak, former) = reading else return 0.0
+  if span.start <= former.start and former.end <= span.end { peak.least } else { 0.0 }
 }
+
+// Returns the most that a recent peak could have come to in a past recording.
+fn ceiling(peak: Vibration, span: Span, recent: Analysis, past: Analysis) -> F64 {
+  // It would have been lost in the sensor's drift, whatever other peak its tones were linked to.
+  lowest = F64(past.resolution / 2) * speed_up(recent, past)
+  if F64(peak.frequency) < lowest { return F64.infinity() }
+
+  blended = blended_tones(peak, span, recent, past)
+  upper_bound(past.readings, blended) * cancellation(peak, blended, past)
+}
+
+fn speed_up(recent: Analysis, past: Analysis) -> F64 { F64(recent.rpm.units) / F64(past.rpm.units) }
 
 // A short recording blends neighboring vibrations, which mustn't pass for growth. So this returns
 // the tones that have or fit the recent peak, and those whose past peak would now spill into it.
 fn blended_tones(peak: Vibration, span: Span, recent: Analysis, past: Analysis) -> List<Int> {
-  speed_up = F64(recent.rpm.units) / F64(past.rpm.units)
+  scale = speed_up(recent, past)
   var found = List<Int>()
 
   // A swing's side peak can fit a tone that its source is just clear of.
   for at in max(span.start - 1, 0)..min(span.end + 1, recent.readings.size) {
     has_peak = recent.readings[at] is :peak(own, _) and own.frequency == peak.frequency
     would_spill = past.readings[at] is :peak(former, _)
-      and (F64(former.frequency) * speed_up - F64(peak.frequency)).abs() <= F64(recent.resolution)
+      and (F64(former.frequency) * scale - F64(peak.frequency)).abs() <= F64(recent.resolution)
     if has_peak or peak.band.has(recent.frequencies[at]) or would_spill { found.push(at) }
   }
 
@@ -110,24 +121,24 @@ fn cancellation(peak: Vibration, blended: [Int], past: Analysis) -> F64 {
 
 // Returns the most that these tones could come to if their peaks were blended.
 fn upper_bound(readings: [Reading], blended: [Int]) -> F64 {
-  var counted = List<Int>(), total = 0.0, highest_threshold = 0.0
+  var counted = Map<Nanohertz, F64>(), highest_threshold = 0.0
   for at in blended {
     match readings[at] {
-      :peak(peak, _) => if not counted.has(peak.frequency) {
-        counted.push(peak.frequency)
-        total += peak.most
+      // A tone that only shares a smear's peak is given its height, and one that fits it all of it.
+      :peak(peak, _) => {
+        counted[peak.frequency] = max(counted.get(peak.frequency) else 0.0, peak.most)
       }
       :quiet(_, most) => highest_threshold = max(highest_threshold, most)
       :unheard => {}
     }
   }
 
-  max(total, highest_threshold)
+  max(counted.values().sum(), highest_threshold)
 }
 
 // Returns how much vibration at this tone was certainly from its own part.
-fn lower_bound(tones: [Tone], readings: [Reading], at: Int) -> F64 {
-  :peak(peak, span) = readings[at] else return 0.0
-  is_shared = tones[span.start..span.end].any(other => other.part != tones[at].part)
-  if is_shared { 0.0 } else { peak.least }
+fn lower_bound(tones: [Tone], readings: [Reading], at: Int, span: Span) -> F64 {
+  :peak(_, former) = readings[at] else return 0.0
+  is_shared = tones[former.start..former.end].any(other => other.part != tones[at].part)
+  if is_shared { 0.0 } else { least_of(readings[at], span) }
 }

@@ -146,7 +146,25 @@ fn Survey.find_even_limit(self) -> Int {
 fn Survey.is_smeared(self, at: Int) -> Bool {
   reach = 2 * (@leeway_at(at) + @scale.resolution)
   near = @scale.tones.count(tone => (tone - @scale.tones[at]).abs() <= reach)
-  @fitting(at).size > near + 1 or @fitting(at).any(it => is_broad(it.peak, @blend_size(it.tones())))
+  @fitting(at).size > near + 1
+    or @fitting(at).any(it => is_broad(it.peak, @blend_size(it.tones())))
+    or not @suit_one_speed(@fitting(at))
+}
+
+// Where tones crowd together, there's one for each of a swing's side peaks. But at an even speed
+// they're all off by the same share, so this looks for one that accounts for all but a stray.
+fn Survey.suit_one_speed(self, pieces: [Placed]) -> Bool {
+  tallest = pieces.max_by(it => it.peak.amplitude) else return true
+  @scale.tones.filter(tone => tallest.band.has(tone)).any(source => {
+    slowness = F64(source) / F64(tallest.peak.frequency)
+    pieces.count(it => not @has_tone_near(F64(it.peak.frequency) * slowness)) <= 1
+  })
+}
+
+fn Survey.has_tone_near(self, frequency: F64) -> Bool {
+  slack = F64(@scale.resolution) / 2.0
+  next = @scale.tones.partition_point(tone => F64(tone) < frequency - slack)
+  @scale.tones.get(next) is some(tone) and F64(tone) <= frequency + slack
 }
 
 // Tones that are too close to resolve make one broad peak, even at an even speed.
@@ -185,7 +203,7 @@ fn Survey.swing_at(self, at: Int) -> Movement {
     }
 
     if has_swung { return :moved }
-    if beat is :partial { found = :doubtful }
+    if beat is :partial | :masked { found = :doubtful }
   }
 
   found

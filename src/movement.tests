@@ -1,10 +1,10 @@
 // What a mechanic is told when the motor's speed moves within its tolerance.
 import math
 import ./analysis { Analysis, analyze, Speed }
-import ./signal { SampleRate, Signal, Thousandths }
+import ./signal { SampleRate, Signal }
 import ./spectrum { in_hertz }
 import ./suspects { Suspect }
-import ./synthetic { between, Motion, signal_of, wave, Wave }
+import ./synthetic { Motion, scaled, signal_of, Take, wave, Wave }
 import ./tones { parts_of, Tone, tones_of }
 import ./train { Stage, Stages }
 import ./trends { Series, Verdict }
@@ -197,20 +197,12 @@ test "a slow gear's small sidebands are its own, and so are ones that a faster m
 
 // ## Any gearbox, however its speed moves
 
-const take_noise = 0.02
-
 type FewTeeth = Int where 5 <= it <= 40
 
 // A train whose motor is at 300 rpm, and up to three of whose parts vibrate.
 data Gearbox { teeth: [FewTeeth; 4], sources: [u8; 3], amplitudes: [u8; 3] }
 
-// How one recording is made. The speed's offset, drift and swing share out the tolerance.
-data Take { tolerance: u8, length: u8, shares: [i8; 3], period: u8, phase: u8, seed: u8 }
-
 data Source { tone: Tone, wave: Wave }
-
-// Spreads a generated number over a range, with as many in each octave.
-fn scaled(low: F64, high: F64, drawn: u8) -> F64 { between(low.ln(), high.ln(), drawn).exp() }
 
 fn Gearbox.tones(self) -> List<Tone> {
   tones_of([
@@ -237,40 +229,14 @@ fn Gearbox.vibrating(self, faintest: F64) -> List<Source> {
   found
 }
 
-// The tolerance is from 0.1% to 5%.
-fn Take.speed(self) -> Speed {
-  Speed {
-    rpm: 300,
-    tolerance: Thousandths.units(scaled(100.0, 5_000.0, @tolerance).to_int_clamped()),
-  }
-}
-
-fn Take.motion(self) -> Motion {
-  whole = F64(max(@shares.sum(share => Int(share).abs()), 64))
-  unit = F64(@speed().tolerance.units) / 100_000.0 / whole
-  Motion {
-    offset: unit * F64(@shares[0]),
-    drift: unit * F64(@shares[1]),
-    swing: unit * F64(@shares[2]),
-    period: scaled(1.0, 100.0, @period),
-    phase: F64(@phase),
-  }
-}
-
-// It lasts from 4 to 128 seconds.
-fn Take.count(self) -> Int { scaled(2_048.0, 65_536.0, @length).to_int_clamped() }
-
-// The standard deviation of a measured amplitude.
-fn Take.error(self) -> F64 { 2.0 * take_noise / F64(@count()).sqrt() }
-
-fn Take.record(self, gearbox: Gearbox, sources: [Source], motion: Motion) -> Analysis {
-  signal = signal_of(sources.map(it => it.wave), 512, @count(), take_noise, u64(@seed), motion)
-  analyze(gearbox.tones(), @speed(), signal)
+fn Gearbox.record(self, made: Take, sources: [Source], motion: Motion) -> Analysis {
+  signal = made.signal(sources.map(it => it.wave), 512, motion)
+  analyze(@tones(), made.speed(300), signal)
 }
 
 fn expect_true_findings(gearbox: Gearbox, made: Take) {
   sources = gearbox.vibrating(faintest: 0.1)
-  found = suspects.find(gearbox.tones(), made.record(gearbox, sources, made.motion()))
+  found = suspects.find(gearbox.tones(), gearbox.record(made, sources, made.motion()))
   for source in sources {
     suspect = found.first_where(it => it.part == "{source.tone.part}") else panic("it isn't named")
     own = suspect.evidence.first_where(it => it.cause == source.tone.cause) else panic("no peak")
@@ -297,7 +263,7 @@ fn expect_true_trends(gearbox: Gearbox, before: Take, after: Take, has_grown: Bo
 
   all_tones = gearbox.tones()
   [still, moving] = [(even, even), (before.motion(), after.motion())].map(((was, now)) => {
-    series_of(all_tones, before.record(gearbox, sources, was), after.record(gearbox, later, now))
+    series_of(all_tones, gearbox.record(before, sources, was), gearbox.record(after, later, now))
   }) else panic("there are two")
 
   // At any speed, noise can put this much between two measurements of one vibration.

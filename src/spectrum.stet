@@ -114,6 +114,15 @@ pub fn Spectrum.threshold(self, frequency: Nanohertz) -> F64 {
   max(peak_to_noise * median(@surroundings(@bin_at(frequency))), @leakage_limit)
 }
 
+// Returns the highest amplitude within `reach` of a frequency, whether or not it's a peak.
+pub fn Spectrum.highest(self, frequency: Nanohertz, reach: Nanohertz) -> F64 {
+  require @can_hear(frequency)
+
+  (middle, half) = (@bin_at(frequency), @bin_at(reach))
+  bins = @amplitudes[max(middle - half, 0)..min(middle + half + 1, @amplitudes.size)]
+  bins.max() else panic("a frequency that's heard has a bin")
+}
+
 fn Spectrum.find_peaks(edit self, tolerance: F64) {
   for bin in 1..@amplitudes.size - 1 {
     if @is_summit(bin) and @stands_out(bin) { @add_peak(bin, median(@surroundings(bin))) }

@@ -1,8 +1,9 @@
 // Makes up recordings for the other tests.
 import math { tau }
 import random
+import ./analysis { Speed }
 import ./signal { Signal, Thousandths }
-import ./tones { Tone }
+import ./tones { Rpm, Tone }
 import ./train { Stage }
 
 pub data Wave { hertz: F64, amplitude: F64, phase: F64 = 0.0 }
@@ -45,6 +46,43 @@ pub fn signal_of(
 
 // Spreads a generated number over a range.
 pub fn between(low: F64, high: F64, drawn: u8) -> F64 { low + (high - low) * F64(drawn) / 255.0 }
+
+// Spreads a generated number over a range, with as many in each octave.
+pub fn scaled(low: F64, high: F64, drawn: u8) -> F64 { between(low.ln(), high.ln(), drawn).exp() }
+
+const take_noise = 0.02
+
+// How one recording is made. The speed's offset, drift and swing share out the tolerance.
+pub data Take { tolerance: u8, length: u8, shares: [i8; 3], period: u8, phase: u8, seed: u8 }
+
+// The tolerance is from 0.1% to 5%.
+pub fn Take.speed(self, rpm: Rpm) -> Speed {
+  Speed { rpm, tolerance: Thousandths.units(@tolerance_units()) }
+}
+
+fn Take.tolerance_units(self) -> Int { scaled(100.0, 5_000.0, @tolerance).to_int_clamped() }
+
+pub fn Take.motion(self) -> Motion {
+  whole = F64(max(@shares.sum(share => Int(share).abs()), 64))
+  unit = F64(@tolerance_units()) / 100_000.0 / whole
+  Motion {
+    offset: unit * F64(@shares[0]),
+    drift: unit * F64(@shares[1]),
+    swing: unit * F64(@shares[2]),
+    period: scaled(1.0, 100.0, @period),
+    phase: F64(@phase),
+  }
+}
+
+// At 512 samples a second, it lasts from 4 to 128 seconds.
+fn Take.count(self) -> Int { scaled(2_048.0, 65_536.0, @length).to_int_clamped() }
+
+// The standard deviation of a measured amplitude.
+pub fn Take.error(self) -> F64 { 2.0 * take_noise / F64(@count()).sqrt() }
+
+pub fn Take.signal(self, waves: [Wave], rate: Int, motion: Motion) -> Signal {
+  signal_of(waves, rate, @count(), take_noise, u64(@seed), motion)
+}
 
 // At 1,500 rpm, its shafts turn at 25, 5.928 and 1.357 Hz, and its teeth mesh at 575 and 112.6 Hz.
 pub fn mill_tones() -> List<Tone> {

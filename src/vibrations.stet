@@ -64,7 +64,7 @@ fn source_at(survey: Survey, at: Int) -> Source? {
   (pieces, expected) = (survey.fitting(at), survey.scale.tones[at])
   seen = try pieces.map(it => (it.peak.frequency - expected).abs()).max()
   reach = min(survey.leeway_at(at), seen + fastest_swing)
-  step = fastest_swing + survey.scale.resolution / 4
+  step = fastest_swing + survey.scale.resolution / 2
   Source { tone: at, expected, reach, step, whole: joined(pieces) }
 }
 
@@ -150,17 +150,23 @@ fn Gathering.allow_for_spill(
 ) -> (Vibration, Span) {
   if @survey.movement is :even { return (found, span) }
   kin = @kin(at)
-  var spill = 0.0, start = span.start, end = span.end
+  var from_below = 0.0, from_above = 0.0, start = span.start, end = span.end
   for source in @sources {
     if kin.has(source.tone) and found.band.has(source.expected) { continue }  // It's in `found`.
     spilled = source.spill(own.frequency)
-    spill = max(spill, spilled)
+    if source.whole.frequency < own.frequency {
+      from_below = max(from_below, spilled)
+    } else {
+      from_above = max(from_above, spilled)
+    }
+
     if @survey.movement is :moved and spilled >= own.amplitude {
       start = min(start, source.tone)
       end = max(end, source.tone + 1)
     }
   }
 
+  spill = from_below + from_above
   least = max(own.least.powi(2) - spill.powi(2), 0.0).sqrt()
   (Vibration { ..found, least, most: found.most.hypot(spill) }, Span { start, end })
 }
