@@ -25,6 +25,11 @@ test "tones rise at any speed, and every part has a main one" (stages: Stages, r
   expect parts_of(tones.filter(tone => tone.is_main)).size == 4 * stages.size + 1
 }
 
+test "no two parts of the longest train have one name" {
+  parts = parts_of(tones_of(List.filled(12, Stage { driver: 20, driven: 30 })))
+  expect Set.of(parts.map(part => "{part}")).size == 4 * 12 + 1
+}
+
 test "a train that speeds up absurdly doesn't overflow" {
   tones = tones_of(List.filled(12, Stage { driver: 10_000, driven: 1 }))
   expect tones[tones.size - 1].frequency(1_000_000) == max_frequency
