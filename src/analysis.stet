@@ -1,8 +1,8 @@
 // What one recording shows at each tone of a train.
-import ./matching { Span }
-import ./movement { Survey }
+import ./matching { Scale, Span }
+import ./movement { fits, full_speed, may_have_made, Survey }
 import ./signal { Signal, Thousandths }
-import ./spectrum { Nanohertz }
+import ./spectrum { Nanohertz, Spectrum }
 import ./tones { Rpm, Tone }
 import ./vibrations { Gathering, Vibration }
 
@@ -22,18 +22,65 @@ pub type Reading =
   | peak(peak: Vibration, span: Span)  // `span` has all the tones that it may be from.
 
 // `frequencies` and `readings` are in the order of the train's tones.
-pub data Analysis {
-  rpm: Rpm,
-  resolution: Nanohertz,
-  frequencies: List<Nanohertz>,
-  readings: List<Reading>,
-  unexplained: List<Vibration>,
-  unexplained_count: Int,
+pub type Analysis {
+  pub readonly rpm: Rpm,
+  pub readonly resolution: Nanohertz,
+  pub readonly frequencies: List<Nanohertz>,
+  pub readonly readings: List<Reading>,
+  pub readonly unexplained: List<Vibration>,
+  pub readonly unexplained_count: Int,
+}
+  claim @readings.size == @frequencies.size
+
+  // If a tone has a peak, so does any that's too close to it, and the peak is put down to both.
+  claim every a in 0..@readings.size {
+    every b in 0..@readings.size {
+      if @are_too_close(a, b) and @readings[a] is :peak(_, span) {
+        span.has(b) and @readings[b] is :peak(_, _)
+      }
+    }
+  }
+
+pub spec fn Analysis.are_too_close(self, a: Int, b: Int) -> Bool {
+  0 <= a < @frequencies.size
+    and 0 <= b < @frequencies.size
+    and -@resolution <= @frequencies[a] - @frequencies[b] <= @resolution
 }
 
 pub fn analyze(tones: [Tone], speed: Speed, take signal: Signal) -> Analysis {
+  interpret(tones, speed, Spectrum.of(signal, F64(speed.tolerance.units) / F64(full_speed)))
+}
+
+fn interpret(tones: [Tone], speed: Speed, take spectrum: Spectrum) -> Analysis {
+  spec peaks = (old spectrum).peaks
+  claim result.rpm == speed.rpm and result.resolution == (old spectrum).resolution
+  claim result.frequencies == tones.map(tone => tone.frequency(speed.rpm))
+
+  // A tone has a peak if any speed within the tolerance would put it at one, however the speed
+  // moved.
+  claim every at, frequency in result.frequencies {
+    every peak in peaks {
+      if fits(frequency, peak.frequency, result.resolution, speed.tolerance) {
+        result.readings[at] is :peak(_, _)
+      }
+    }
+  }
+
+  // No tone has one unless the spectrum has a peak that it may have made.
+  claim every at, reading in result.readings {
+    if reading is :peak(_, _) {
+      scale = Scale { tones: result.frequencies, resolution: result.resolution }
+      any peak in peaks { may_have_made(scale, at, peak, speed.tolerance) }
+    }
+  }
+
+  // Silence only counts where the recording could hear.
+  claim every at, reading in result.readings {
+    if reading is :quiet(_, _) { (old spectrum).can_hear(result.frequencies[at]) }
+  }
+
   frequencies = tones.map(tone => tone.frequency(speed.rpm))
-  survey = Survey.of(signal, frequencies, speed.tolerance)
+  survey = Survey.of(spectrum, frequencies, speed.tolerance)
   gathering = Gathering.of(survey, tones)
 
   var readings = List<Reading>()

@@ -13,7 +13,18 @@ pub fn Band.has(self, frequency: Int) -> Bool { @low <= frequency <= @high }
 // The tones at positions start..end of a Scale.
 pub data Span { start: Size, end: Size } where start < end
 
-pub fn Span.has(self, at: Int) -> Bool { @start <= at < @end }
+pub fn Span.has(self, at: Int) -> Bool {
+  claim result == (@start <= at and at < @end)
+
+  @start <= at < @end
+}
+
+pub spec fn Span.covers(self, other: Span) -> Bool { @start <= other.start and other.end <= @end }
+
+// Returns the shortest span that covers both.
+pub fn Span.including(self, other: Span) -> Span {
+  Span { start: min(@start, other.start), end: max(@end, other.end) }
+}
 
 pub spec fn Scale.are_too_close(self, a: Int, b: Int) -> Bool {
   0 <= a < @tones.size

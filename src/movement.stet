@@ -1,14 +1,13 @@
 // Lays a recording's peaks beside a train's tones, and judges from them whether the speed moved.
 import ./analysis { TolerancePercent }
 import ./matching { Band, Scale, Span }
-import ./signal { Signal }
 import ./spectrum { Leftover, max_frequency, Nanohertz, nanohertz_per_hertz, Peak, Spectrum }
 
 // The speed is taken to swing up and down at most once a second.
 pub const fastest_swing = nanohertz_per_hertz
 
 // 100%, in a tolerance's units.
-const full_speed = 100_000
+pub const full_speed = 100_000
 
 // A peak is loud enough to vouch for the speed if it's this many times the noise.
 const loud_to_noise = 30.0
@@ -36,8 +35,38 @@ pub data Survey {
   even_limit: Int = 0,  // No tone below this frequency is smeared.
 }
 
-pub fn Survey.of(take signal: Signal, tones: [Nanohertz], tolerance: TolerancePercent) -> Survey {
-  spectrum = Spectrum.of(signal, F64(tolerance.units) / F64(full_speed))
+pub fn Survey.of(
+  take spectrum: Spectrum,
+  tones: [Nanohertz],
+  tolerance: TolerancePercent,
+) -> Survey {
+  claim result.scale.tones == tones and result.matches.size == tones.size
+  claim identical(result.spectrum, old spectrum)
+    and result.scale.resolution == result.spectrum.resolution
+
+  // These carry `Scale.match_tones`'s claims over to the spectrum's peaks.
+  claim every a in 0..tones.size {
+    every b in 0..tones.size {
+      if result.scale.are_too_close(a, b) and result.matches[a] is some(found) {
+        found.span is some(span) and span.has(b) and result.matches[b] is not none
+      }
+    }
+  }
+
+  claim every at, tone in tones {
+    every peak in (old spectrum).peaks {
+      if fits(tone, peak.frequency, result.scale.resolution, tolerance) {
+        result.matches[at] is not none
+      }
+    }
+  }
+
+  claim every at, entry in result.matches {
+    if entry is not none {
+      any peak in (old spectrum).peaks { may_have_made(result.scale, at, peak, tolerance) }
+    }
+  }
+
   scale = Scale { tones: copy tones, resolution: spectrum.resolution }
   all = spectrum.peaks.map(peak => {
     band = band_of(peak.frequency, scale.resolution, tolerance)
@@ -74,6 +103,12 @@ pub fn band_of(peak: Nanohertz, resolution: Nanohertz, tolerance: TolerancePerce
       Int(min(highest / slowest, i128(max_frequency)))
     },
   }
+}
+
+// Whether a tone fits the peak, or is linked to one that does by steps too small to resolve.
+pub fn may_have_made(scale: Scale, at: Int, peak: Peak, tolerance: TolerancePercent) -> Bool {
+  scale.candidates(band_of(peak.frequency, scale.resolution, tolerance)) is some(span)
+    and span.has(at)
 }
 
 // An error in the motor's speed shifts each tone in proportion to its frequency.

@@ -115,6 +115,17 @@ pub fn Gathering.of(survey: Survey, tones: [Tone]) -> Gathering {
 
 // Returns a tone's vibration if it has a peak, and all the tones that it may be from.
 pub fn Gathering.vibration(self, at: Int) -> (Vibration, Span)? {
+  // Gathering neither loses a match nor makes one up, and keeps every tone that shared it.
+  claim (result is none) == (@survey.matches[at] is none)
+  claim if result is some((_, span)) {
+    @survey.matches[at]?.span is some(matched) and span.covers(matched)
+  }
+
+  // When several peaks are added up, the sum is put down to the tones of them all.
+  claim if result is some((_, span)) and @survey.movement is :moved and @survey.can_smear(at) {
+    every piece in @survey.fitting(at) { piece.span is some(matched) and span.covers(matched) }
+  }
+
   strongest = try @survey.matches[at]
   pieces = @survey.fitting(at)
   if pieces.is_empty() or not @survey.can_smear(at) {
@@ -130,7 +141,15 @@ pub fn Gathering.vibration(self, at: Int) -> (Vibration, Span)? {
   }
 
   found = Vibration { ..joined(pieces), amplitude: (power + leftover.least()).sqrt(), most }
-  span = Span { start: pieces[0].tones().start, end: pieces[pieces.size - 1].tones().end }
+  var span = strongest.tones()
+  for done, piece in pieces {
+    invariant span.covers(strongest.tones())
+    invariant every earlier in pieces[..done] {
+      earlier.span is some(matched) and span.covers(matched)
+    }
+
+    span = span.including(piece.tones())
+  }
 
   // A piece says nothing of this tone if the movement may have carried another part into it.
   kin = @kin(at)
@@ -148,6 +167,8 @@ fn Gathering.allow_for_spill(
   own: Vibration,
   span: Span,
 ) -> (Vibration, Span) {
+  claim result.1.covers(span)
+
   if @survey.movement is :even { return (found, span) }
   kin = @kin(at)
   var from_below = 0.0, from_above = 0.0, start = span.start, end = span.end
