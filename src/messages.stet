@@ -43,6 +43,17 @@ pub fn recording(taken: Moment, capture: Capture) -> Message {
 }
 
 pub fn findings(tones: [Tone], analysis: Analysis) -> List<Message> uses nothing {
+  // Every suspect is sent, straight after the summary, and no other is.
+  spec found = suspects.find(tones, analysis)
+  claim result.size > found.size
+  claim every at, message in result {
+    if 1 <= at <= found.size {
+      message is :suspect(sent) and identical(sent, found[at - 1])
+    } else {
+      message is not :suspect(_)
+    }
+  }
+
   resolution_hz = rounded_hertz(analysis.resolution)
   var stream: List<Message> = [
     :summary(Summary { resolution_hz, unexplained_peaks: analysis.unexplained_count }),

@@ -23,14 +23,106 @@ pub data Evidence {
 
 // Returns each part that has a peak, strongest first.
 pub fn find(tones: [Tone], analysis: Analysis) -> List<Suspect> uses nothing {
+  require tones.size == analysis.readings.size
+
+  // No part is named without a peak.
+  claim every found in result {
+    any at, tone in tones {
+      found.part == "{tone.part}" and analysis.readings[at] is :peak(_, _)
+    }
+  }
+
+  // A part that has a peak is named, and its evidence lists every other that may share that peak.
+  claim every at, tone in tones {
+    if analysis.readings[at] is :peak(_, _) {
+      any found in result {
+        found.part == "{tone.part}"
+          and any item in found.evidence { names_neighbors(item, tones, analysis, at) }
+      }
+    }
+  }
+
+  // Of two parts that the recording can't tell apart, both are named.
+  claim every at in 0..tones.size {
+    every other, neighbor in tones {
+      if analysis.readings[at] is :peak(_, _) and analysis.are_too_close(at, other) {
+        any found in result { found.part == "{neighbor.part}" }
+      }
+    }
+  }
+
+  // Nobody is sent to one part for certain, unless it has a peak that no other part may share.
+  claim every found in result {
+    if not found.ambiguous {
+      any at, tone in tones {
+        found.part == "{tone.part}" and has_own_peak(tones, analysis, at)
+      }
+    }
+  }
+
   parts_of(tones)
     .filter_map(part => suspect(part, tones, analysis))
     .sorted_by(found => -found.amplitude)
 }
 
+// Whether another tone is too close to this one, or was matched or gathered into its peak.
+pub spec fn may_share(analysis: Analysis, at: Int, other: Int) -> Bool {
+  analysis.are_too_close(at, other)
+    or (analysis.readings.get(at) is some(:peak(_, span))
+      and span.has(other)
+      and analysis.readings.get(other) is some(:peak(_, _)))
+}
+
+// Whether the evidence is for this tone, and lists every other part that may share its peak.
+pub spec fn names_neighbors(item: Evidence, tones: [Tone], analysis: Analysis, at: Int) -> Bool {
+  tones.get(at) is some(tone) and item.cause == tone.cause and every other, neighbor in tones {
+    if may_share(analysis, at, other) and neighbor.part != tone.part {
+      item.also.has("{neighbor.part}")
+    }
+  }
+}
+
+pub spec fn has_own_peak(tones: [Tone], analysis: Analysis, at: Int) -> Bool {
+  analysis.readings.get(at) is some(:peak(_, _))
+    and tones.get(at) is some(tone)
+    and every other, neighbor in tones {
+      if may_share(analysis, at, other) { neighbor.part == tone.part }
+    }
+}
+
 fn suspect(part: Part, tones: [Tone], analysis: Analysis) -> Suspect? {
+  require tones.size == analysis.readings.size
+  claim (result is not none)
+    == any at, tone in tones { tone.part == part and analysis.readings[at] is :peak(_, _) }
+  claim if result is some(found) { found.part == "{part}" }
+  claim if result is some(found) {
+    every at, tone in tones {
+      if tone.part == part and analysis.readings[at] is :peak(_, _) {
+        any item in found.evidence { names_neighbors(item, tones, analysis, at) }
+      }
+    }
+  }
+
+  claim if result is some(found) and not found.ambiguous {
+    any at, tone in tones { tone.part == part and has_own_peak(tones, analysis, at) }
+  }
+
   var evidence = List<Evidence>()
   for at, tone in tones {
+    invariant every done in 0..at {
+      if tones[done].part == part and analysis.readings[done] is :peak(_, _) {
+        any item in evidence { names_neighbors(item, tones, analysis, done) }
+      }
+    }
+
+    invariant every item in evidence {
+      any done in 0..at {
+        tones[done].part == part
+          and analysis.readings[done] is :peak(_, _)
+          and (item.also.size > 0 or has_own_peak(tones, analysis, done))
+      }
+    }
+
     if tone.part != part { continue }
     :peak(peak, span) = analysis.readings[at] else continue
     evidence.push(Evidence {
@@ -51,8 +143,33 @@ fn suspect(part: Part, tones: [Tone], analysis: Analysis) -> Suspect? {
 
 // A span can pass over silent tones, to reach a neighbor whose side peak this may be.
 pub fn other_parts(part: Part, tones: [Tone], analysis: Analysis, span: Span) -> List<Text> {
+  require tones.size == analysis.readings.size, span.end <= tones.size
+  claim every at in span.start..span.end {
+    if tones[at].part != part and analysis.readings[at] is :peak(_, _) {
+      result.has("{tones[at].part}")
+    }
+  }
+
+  claim every name in result {
+    any at in span.start..span.end {
+      name == "{tones[at].part}" and tones[at].part != part and analysis.readings[at] is :peak(_, _)
+    }
+  }
+
   var others = List<Part>()
   for at in span.start..span.end {
+    invariant every done in span.start..at {
+      if tones[done].part != part and analysis.readings[done] is :peak(_, _) {
+        others.has(tones[done].part)
+      }
+    }
+
+    invariant every other in others {
+      other != part and any done in span.start..at {
+        tones[done].part == other and analysis.readings[done] is :peak(_, _)
+      }
+    }
+
     if tones[at].part != part and analysis.readings[at] is :peak(_, _) {
       others.push_unique(tones[at].part)
     }
@@ -63,6 +180,13 @@ pub fn other_parts(part: Part, tones: [Tone], analysis: Analysis, span: Span) ->
 
 // Returns the parts whose silence means nothing, because the recording couldn't hear a main tone.
 pub fn unheard_parts(tones: [Tone], analysis: Analysis) -> List<Part> {
+  require tones.size == analysis.readings.size
+  claim every part: Part {
+    result.has(part) == any at, tone in tones {
+      tone.part == part and tone.is_main and analysis.readings[at] is :unheard
+    }
+  }
+
   var parts = List<Part>()
   for at, tone in tones {
     if tone.is_main and analysis.readings[at] is :unheard { parts.push_unique(tone.part) }
