@@ -1,7 +1,8 @@
 // Judges whether one tone is stronger in a recent recording than it was in earlier ones.
 import ./analysis { Analysis, Reading }
+import ./bounds { has_held_since, has_peak, has_risen_since, is_heard, peak_has_held_since }
 import ./matching { Span }
-import ./spectrum { median, Nanohertz }
+import ./spectrum { Nanohertz }
 import ./tones { Tone }
 import ./vibrations { Vibration }
 
@@ -21,45 +22,152 @@ pub type Change =
 pub fn change_in(tones: [Tone], at: Int, recent: Analysis, earlier: [Analysis]) -> Change {
   // There's no judgment without the tone being heard both then and now, and no rise without a peak.
   claim if result is not :unclear {
-    recent.readings[at] is not :unheard
-      and any past in earlier { past.readings[at] is not :unheard }
+    is_heard(recent, at) and any past in earlier { is_heard(past, at) }
   }
 
-  claim if result is :rose(_) { recent.readings[at] is :peak(_, _) }
+  claim if result is :rose(_) { has_peak(recent, at) }
 
-  if earlier.all(past => past.readings[at] is :unheard) { return :unclear }
+  // Each judgment is borne out by the levels in an earlier recording.
+  claim if result is :rose(_) {
+    any past in earlier { has_risen_since(at, recent, past) }
+  }
+
+  claim if result is :held {
+    any past in earlier { has_held_since(tones, at, recent, past) }
+  }
+
+  // A tone that has had a peak is only let off if that peak has held.
+  claim if result is :unclear
+      and is_heard(recent, at)
+      and any past in earlier { is_heard(past, at) } {
+    if has_peak(recent, at) {
+      any past in earlier { peak_has_held_since(at, recent, past) }
+    } else {
+      every past in earlier { not has_peak(past, at) }
+    }
+  }
+
+  // What every earlier recording bears out isn't left in doubt.
+  claim if earlier.size > 0 and every past in earlier { has_held_since(tones, at, recent, past) } {
+    result is :held | :rose(_)
+  }
+
+  claim if earlier.size > 0 and recent.readings.get(at) is some(:peak(peak, span)) {
+    if every past in earlier {
+      is_heard(past, at) and peak.least >= 1.5 * ceiling(at, peak, span, recent, past)
+    } {
+      result is :rose(_)
+    }
+  }
+
+  heard = positions_that_heard(earlier, at)
+  if heard.is_empty() { return :unclear }
   match recent.readings[at] {
     :unheard => :unclear
     :quiet(_, most) => {
-      former = baseline(earlier, at, past => level_of(past.readings[at]))
+      former = baseline(heard.map(past => level_of(earlier[past].readings[at])))
+      prove any past in heard {
+        has_held_since(tones, at, recent, earlier[past]) == (most < rise_factor * former)
+      }
+
       if most < rise_factor * former { return :held }
       if earlier.any(past => past.readings[at] is :peak(_, _)) { :may_have_risen } else { :unclear }
     }
     :peak(peak, span) => {
-      most = baseline(earlier, at, past => ceiling(peak, span, recent, past))
+      most = baseline(heard.map(past => ceiling(at, peak, span, recent, earlier[past])))
+      prove any past in heard {
+        identical(most, ceiling(at, peak, span, recent, earlier[past]))
+      }
+
+      prove any past in heard {
+        most >= bounds.upper_limit(earlier[past], at) or most.is_nan()
+      }
+
       if peak.least >= rise_factor * most {
+        prove every past in heard {
+          if most >= bounds.upper_limit(earlier[past], at) {
+            has_risen_since(at, recent, earlier[past])
+          }
+        } by {
+          is_above_any_lower(peak.least, most, bounds.upper_limit(earlier[past], at))
+        }
+
+        prove not most.is_nan()
+        prove any past in earlier { has_risen_since(at, recent, past) }
         return :rose(Rise { amplitude: peak.amplitude, baseline: most, span })
       }
 
-      least = baseline(earlier, at, past => lower_bound(tones, past.readings, at, span))
-      if peak.most < rise_factor * least { return :held }
-      shared = baseline(earlier, at, past => least_of(past.readings[at], span))
+      prove every past in heard {
+        has_held_since(tones, at, recent, earlier[past]) == bounds.is_short_of_a_rise(
+          peak.most,
+          bounds.own_limit(tones, earlier[past], at, span),
+        )
+          and peak_has_held_since(at, recent, earlier[past])
+            == bounds.is_short_of_a_rise(peak.most, bounds.shared_limit(earlier[past], at, span))
+      }
+
+      own = baseline(heard.map(past => lower_bound(tones, earlier[past], at, span)))
+      prove any past in heard {
+        identical(own, bounds.own_limit(tones, earlier[past], at, span))
+      }
+
+      prove any past in heard {
+        has_held_since(tones, at, recent, earlier[past])
+          == bounds.is_short_of_a_rise(peak.most, own)
+      }
+
+      if peak.most < rise_factor * own { return :held }
+      shared = baseline(heard.map(past => least_of(earlier[past].readings[at], span)))
+      prove any past in heard {
+        identical(shared, bounds.shared_limit(earlier[past], at, span))
+      }
+
+      prove any past in heard {
+        peak_has_held_since(at, recent, earlier[past])
+          == bounds.is_short_of_a_rise(peak.most, shared)
+      }
+
       if peak.most < rise_factor * shared { :unclear } else { :may_have_risen }
     }
   }
 }
 
-// Of the recordings that heard a tone, takes the median level in the older half and in the newer,
-// and returns the lower. The older half shows up slow wear, and the newer shows wear since a
-// repair.
-fn baseline(earlier: [Analysis], at: Int, level: fn(Analysis) -> F64) -> F64 {
-  var levels = List<F64>()
-  for past in earlier {
-    if past.readings[at] is not :unheard { levels.push(level(past)) }
+proof fn is_above_any_lower(now: F64, high: F64, low: F64) {
+  claim if now >= 1.5 * high and high >= low { now >= 1.5 * low }
+}
+
+fn positions_that_heard(earlier: [Analysis], at: Int) -> List<Int> {
+  claim every position in result {
+    0 <= position < earlier.size and is_heard(earlier[position], at)
   }
 
+  claim result.is_empty() == every past in earlier { not is_heard(past, at) }
+
+  var found = List<Int>()
+  for position, past in earlier {
+    if past.readings[at] is not :unheard { found.push(position) }
+  }
+
+  found
+}
+
+// Takes the median of the older half of the levels and of the newer, and returns the lower. The
+// older half shows up slow wear, and the newer shows wear since a repair.
+fn baseline(levels: [F64]) -> F64 {
+  claim any level in levels { identical(result, level) }
+
   half = levels.size.ceil_div(2)
-  min(median(levels.first_items(half)), median(levels.last_items(half)))
+  (older, newer) = (median(levels.first_items(half)), median(levels.last_items(half)))
+  if older < newer { older } else { newer }
+}
+
+// Of an even number, it's the higher of the middle two. The spectrum's version is faster on its
+// many bins, but the prover can't follow that one.
+fn median(levels: [F64]) -> F64 {
+  require not levels.is_empty()
+  claim any level in levels { identical(result, level) }
+
+  levels.sorted()[levels.size / 2]
 }
 
 // A tone with no peak counts as the least that could have been detected.
@@ -67,6 +175,14 @@ fn level_of(reading: Reading) -> F64 {
   match reading {
     :peak(peak, _) => peak.amplitude
     :quiet(threshold, _) => threshold
+    :unheard => panic("a baseline leaves out the recordings that didn't hear its tone")
+  }
+}
+
+fn most_of(reading: Reading) -> F64 {
+  match reading {
+    :peak(peak, _) => peak.most
+    :quiet(_, most) => most
     :unheard => panic("a baseline leaves out the recordings that didn't hear its tone")
   }
 }
@@ -79,13 +195,15 @@ fn least_of(reading: Reading, span: Span) -> F64 {
 }
 
 // Returns the most that a recent peak could have come to in a past recording.
-fn ceiling(peak: Vibration, span: Span, recent: Analysis, past: Analysis) -> F64 {
-  // It would have been lost in the sensor's drift, whatever other peak its tones were linked to.
-  lowest = F64(past.resolution / 2) * speed_up(recent, past)
-  if F64(peak.frequency) < lowest { return F64.infinity() }
+fn ceiling(at: Int, peak: Vibration, span: Span, recent: Analysis, past: Analysis) -> F64 {
+  claim if is_heard(past, at) { result >= bounds.upper_limit(past, at) or result.is_nan() }
 
   blended = blended_tones(peak, span, recent, past)
-  upper_bound(past.readings, blended) * cancellation(peak, blended, past)
+  together = upper_bound(past.readings, blended) * cancellation(peak, blended, past)
+
+  // It would have been lost in the sensor's drift, whatever other peak its tones were linked to.
+  was_too_low = F64(peak.frequency) < F64(past.resolution / 2) * speed_up(recent, past)
+  max(if was_too_low { F64.infinity() } else { together }, most_of(past.readings[at]))
 }
 
 fn speed_up(recent: Analysis, past: Analysis) -> F64 { F64(recent.rpm.units) / F64(past.rpm.units) }
@@ -98,10 +216,10 @@ fn blended_tones(peak: Vibration, span: Span, recent: Analysis, past: Analysis) 
 
   // A swing's side peak can fit a tone that its source is just clear of.
   for at in max(span.start - 1, 0)..min(span.end + 1, recent.readings.size) {
-    has_peak = recent.readings[at] is :peak(own, _) and own.frequency == peak.frequency
+    shares_peak = recent.readings[at] is :peak(own, _) and own.frequency == peak.frequency
     would_spill = past.readings[at] is :peak(former, _)
       and (F64(former.frequency) * scale - F64(peak.frequency)).abs() <= F64(recent.resolution)
-    if has_peak or peak.band.has(recent.frequencies[at]) or would_spill { found.push(at) }
+    if shares_peak or peak.band.has(recent.frequencies[at]) or would_spill { found.push(at) }
   }
 
   found
@@ -137,8 +255,10 @@ fn upper_bound(readings: [Reading], blended: [Int]) -> F64 {
 }
 
 // Returns how much vibration at this tone was certainly from its own part.
-fn lower_bound(tones: [Tone], readings: [Reading], at: Int, span: Span) -> F64 {
-  :peak(_, former) = readings[at] else return 0.0
+fn lower_bound(tones: [Tone], past: Analysis, at: Int, span: Span) -> F64 {
+  claim identical(result, bounds.own_limit(tones, past, at, span))
+
+  :peak(_, former) = past.readings[at] else return 0.0
   is_shared = tones[former.start..former.end].any(other => other.part != tones[at].part)
-  if is_shared { 0.0 } else { least_of(readings[at], span) }
+  if is_shared { 0.0 } else { least_of(past.readings[at], span) }
 }

@@ -51,6 +51,35 @@ test "one odd recording in the past doesn't move the baseline" {
   expect motor_trend([9.0, 1.0, 1.0, 1.0, 1.0, 9.0, 2.0, 2.0, 2.0]).verdict == :worse
 }
 
+// No two of these are within a few percent of 1.5 times each other.
+table Loudness | amplitude: F64 {
+  faint        | 1.0
+  low          | 1.3
+  middling     | 1.7
+  loud         | 2.8
+}
+
+type History = List<Loudness> where 2 <= it.size <= 14
+
+// The claims only say that some earlier recording bears a verdict out, and not which.
+test "over many seasons, a verdict is what the notes' baseline gives" (history: History) {
+  levels = history.map(it => it.amplitude)
+  count = if levels.size >= 6 { 3 } else if levels.size >= 4 { 2 } else { 1 }
+  (earlier, recent) = (levels[..levels.size - count], levels.last_items(count))
+  half = (earlier.size + 1) / 2
+  baseline = min(earlier[..half].sorted()[half / 2], earlier.last_items(half).sorted()[half / 2])
+  risen = recent.count(level => level > 1.5 * baseline)
+  expected: Verdict = if risen == count {
+    :worse
+  } else if risen > 0 {
+    :possibly_worse
+  } else {
+    :steady
+  }
+
+  expect motor_trend(levels).verdict == expected
+}
+
 test "a part is followed from one motor speed to another" {
   analyses = [(1_200, 1.0), (1_500, 2.0)].map(((rpm, amplitude)) => {
     speed = Speed { rpm: Thousandths.units(1_000 * rpm), tolerance: 0 }
