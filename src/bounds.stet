@@ -73,3 +73,72 @@ pub spec fn has_held_since(tones: [Tone], at: Int, recent: Analysis, past: Analy
     (:quiet(_, most), :quiet(threshold, _)) => is_short_of_a_rise(most, threshold)
   }
 }
+
+// Whether a tone leaves its part steady. A main one has to have held. Any other may instead have
+// gone unheard, stayed under the noise, or shared a peak that has held.
+pub spec fn is_cleared(tones: [Tone], at: Int, recent: Analysis, earlier: [Analysis]) -> Bool {
+  if any past in earlier { has_held_since(tones, at, recent, past) } { return true }
+  tones.get(at)?.is_main == false and is_let_off(at, recent, earlier)
+}
+
+pub spec fn is_let_off(at: Int, recent: Analysis, earlier: [Analysis]) -> Bool {
+  if not is_heard(recent, at) or every past in earlier { not is_heard(past, at) } { return true }
+  if has_peak(recent, at) {
+    any past in earlier { peak_has_held_since(at, recent, past) }
+  } else {
+    every past in earlier { not has_peak(past, at) }
+  }
+}
+
+// This takes in every level that 32-bit samples can have, and keeps the arithmetic from
+// overflowing.
+pub spec fn is_measurable(level: F64) -> Bool { 1e-50 <= level <= 1e50 }
+
+// Whether a reading leaves room for a vibration this strong.
+pub spec fn is_not_understated(level: F64, analysis: Analysis, at: Int) -> Bool {
+  level <= upper_limit(analysis, at)
+}
+
+// Whether a reading doesn't insist on more than this.
+pub spec fn is_not_overstated(level: F64, analysis: Analysis, at: Int) -> Bool {
+  if reading_of(analysis, at) is :peak(peak, _) { peak.least <= level }
+}
+
+pub proof fn same_level_has_not_risen(level: F64, at: Int, recent: Analysis, past: Analysis) {
+  claim if is_measurable(level)
+      and is_not_understated(level, past, at)
+      and is_not_overstated(level, recent, at) {
+    not has_risen_since(at, recent, past)
+  }
+
+  if reading_of(recent, at) is :peak(now, _) {
+    compare_bounds(level, now.least, upper_limit(past, at))
+  }
+}
+
+pub proof fn doubled_level_has_not_held(
+  level: F64,
+  tones: [Tone],
+  at: Int,
+  recent: Analysis,
+  past: Analysis,
+) {
+  claim if is_measurable(level)
+      and is_not_overstated(level, past, at)
+      and has_peak(recent, at)
+      and is_not_understated(2.0 * level, recent, at) {
+    not has_held_since(tones, at, recent, past) and not peak_has_held_since(at, recent, past)
+  }
+
+  if reading_of(recent, at) is :peak(now, span) {
+    compare_bounds(level, own_limit(tones, past, at, span), now.most)
+    compare_bounds(level, shared_limit(past, at, span), now.most)
+  }
+}
+
+proof fn compare_bounds(level: F64, least: F64, most: F64) {
+  claim if is_measurable(level) and least <= level and level <= most { not least >= 1.5 * most }
+  claim if is_measurable(level) and least <= level and 2.0 * level <= most {
+    not is_short_of_a_rise(most, least)
+  }
+}

@@ -37,15 +37,7 @@ pub fn change_in(tones: [Tone], at: Int, recent: Analysis, earlier: [Analysis]) 
   }
 
   // A tone that has had a peak is only let off if that peak has held.
-  claim if result is :unclear
-      and is_heard(recent, at)
-      and any past in earlier { is_heard(past, at) } {
-    if has_peak(recent, at) {
-      any past in earlier { peak_has_held_since(at, recent, past) }
-    } else {
-      every past in earlier { not has_peak(past, at) }
-    }
-  }
+  claim if result is :unclear { bounds.is_let_off(at, recent, earlier) }
 
   // What every earlier recording bears out isn't left in doubt.
   claim if earlier.size > 0 and every past in earlier { has_held_since(tones, at, recent, past) } {

@@ -1,6 +1,7 @@
 // Compares many recordings of one gearbox, to find which parts are getting worse.
 import json { Json }
 import ./analysis { Analysis }
+import ./bounds { has_risen_since, is_cleared }
 import ./growth { Change, change_in }
 import ./suspects { other_parts, rounded }
 import ./tones { Part, Tone }
@@ -30,19 +31,108 @@ pub data Evidence {
 
 // Recordings of one gearbox, oldest first.
 pub data Series { tones: List<Tone>, times: List<Moment>, analyses: List<Analysis> }
-  where 2 <= times.size and times.size == analyses.size
+  where 2 <= times.size
+    and times.size == analyses.size
+    and analyses.all(it => it.readings.size == tones.size)
 
 // How one tone has changed, in each of the recent recordings.
 data Track { tone: Int, is_main: Bool, changes: List<Change> } where changes.size >= 1
 
 pub fn Series.trend_of(self, part: Part) -> Trend uses nothing {
+  claim result.part == "{part}"
+
+  // A part is `worse` if one of its tones rose in every recent recording, and `possibly_worse` if
+  // any rose in only some.
+  claim (result.verdict is :worse) == any at, tone in @tones {
+    tone.part == part and every change in @track(at).changes { change is :rose(_) }
+  }
+
+  claim (result.verdict is :worse | :possibly_worse) == any at, tone in @tones {
+    tone.part == part and any change in @track(at).changes { change is :rose(_) }
+  }
+
+  // Neither a warning nor good news is given unless the levels show it.
+  claim if result.verdict is :worse | :possibly_worse {
+    any at, tone in @tones {
+      tone.part == part and any now in @recent() {
+        any past in @earlier() { has_risen_since(at, now, past) }
+      }
+    }
+  }
+
+  claim if result.verdict is :steady {
+    every at, tone in @tones {
+      if tone.part == part {
+        every now in @recent() { is_cleared(@tones, at, now, @earlier()) }
+      }
+    }
+  }
+
   var tracks = List<Track>()
   for at, tone in @tones {
+    invariant every track in tracks {
+      0 <= track.tone < at and @tones[track.tone].part == part and @is_borne_out(track)
+    }
+
+    invariant every track in tracks { identical(track, @track(track.tone)) }
+    invariant every done in 0..at {
+      if @tones[done].part == part {
+        any track in tracks { track.tone == done }
+      }
+    }
+
     if tone.part == part { tracks.push(@track(at)) }
   }
 
   evidence = tracks.filter_map(track => @evidence(track)).sorted_by(item => -item.growth)
   Trend { part: "{part}", verdict: verdict(tracks), evidence }
+}
+
+// Movement can only mislead by putting a reading's bounds on the wrong side of the truth. `levels`
+// has the true level of each tone's vibration, which hasn't changed.
+pub proof fn unchanged_is_never_worse(series: Series, part: Part, levels: [F64]) {
+  require levels.size == series.tones.size, every level in levels { bounds.is_measurable(level) }
+  require every at, tone in series.tones {
+    if tone.part == part {
+      (every past in series.earlier() { bounds.is_not_understated(levels[at], past, at) })
+        and every now in series.recent() { bounds.is_not_overstated(levels[at], now, at) }
+    }
+  }
+
+  claim if series.trend_of(part) returns trend { trend.verdict is not :worse | :possibly_worse }
+
+  prove every at, tone in series.tones {
+    every now in series.recent() {
+      every past in series.earlier() {
+        if tone.part == part { not has_risen_since(at, now, past) }
+      }
+    }
+  } by {
+    bounds.same_level_has_not_risen(levels[at], at, now, past)
+  }
+}
+
+// One tone, main or not, was at `level`, and has a peak of twice that in a recent recording.
+pub proof fn doubled_is_never_steady(series: Series, at: Int, level: F64) {
+  require 0 <= at < series.tones.size, bounds.is_measurable(level)
+  require any past in series.earlier() { bounds.is_heard(past, at) }
+  require every past in series.earlier() { bounds.is_not_overstated(level, past, at) }
+  require any now in series.recent() {
+    bounds.has_peak(now, at) and bounds.is_not_understated(2.0 * level, now, at)
+  }
+
+  claim if series.trend_of(series.tones[at].part) returns trend { trend.verdict is not :steady }
+
+  prove every now in series.recent() {
+    every past in series.earlier() {
+      if bounds.has_peak(now, at) and bounds.is_not_understated(2.0 * level, now, at) {
+        not bounds.has_held_since(series.tones, at, now, past)
+          and not bounds.peak_has_held_since(at, now, past)
+      }
+    }
+  } by {
+    bounds.doubled_level_has_not_held(level, series.tones, at, now, past)
+  }
 }
 
 pub fn most_urgent_first(trends: [Trend]) -> List<Trend> {
@@ -51,7 +141,32 @@ pub fn most_urgent_first(trends: [Trend]) -> List<Trend> {
 
 fn Series.earlier_count(self) -> Int { @analyses.size - min(max_recent, @analyses.size / 2) }
 
+// The latest three recordings are recent, but never over half.
+pub spec fn Series.recent(self) -> [Analysis] { @analyses[@earlier().size..] }
+
+pub spec fn Series.earlier(self) -> [Analysis] {
+  @analyses[..@analyses.size - min(3, @analyses.size / 2)]
+}
+
+spec fn Series.is_borne_out(self, track: Track) -> Bool {
+  @tones.get(track.tone)?.is_main == track.is_main
+    and track.changes.size == @recent().size
+    and every at, change in track.changes {
+      (if change is :rose(_) {
+        any past in @earlier() { has_risen_since(track.tone, @recent()[at], past) }
+      })
+        and if change is :held or (change is :unclear and not track.is_main) {
+          is_cleared(@tones, track.tone, @recent()[at], @earlier())
+        }
+    }
+}
+
 fn Series.track(self, at: Int) -> Track {
+  claim result.tone == at and @is_borne_out(result)
+  claim every position, now in @recent() {
+    identical(result.changes[position], change_in(@tones, at, now, @earlier()))
+  }
+
   (earlier, recent) = (@analyses[..@earlier_count()], @analyses[@earlier_count()..])
   changes = recent.map(analysis => change_in(@tones, at, analysis, earlier))
   Track { tone: at, is_main: @tones[at].is_main, changes }
