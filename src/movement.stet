@@ -147,18 +147,27 @@ fn Survey.find_movement(self) -> Movement {
   })
 
   highest = exposures.max() else return :even
+
+  // If even there they may be lost among other peaks, a swing elsewhere is still a possibility.
+  is_settled = any at, exposure in exposures {
+    2.0 * exposure >= highest and @tallest(at) is some(own) and @side_peaks(at, own).is_empty()
+  }
+
   var found = Movement.even
   for at, exposure in exposures {
-    if 2.0 * exposure < highest { continue }
+    is_exposed = 2.0 * exposure >= highest
+    if not is_exposed and (is_settled or found is :doubtful) { continue }
     match @swing_at(at) {
-      :moved => return :moved
-      :doubtful => found = :doubtful
+      :moved if is_exposed => return :moved
+      :moved | :doubtful => found = :doubtful
       :even => {}
     }
   }
 
   found
 }
+
+fn Survey.tallest(self, at: Int) -> Placed? { @fitting(at).max_by(it => it.peak.amplitude) }
 
 // A tone that's loud and all in one sharp peak shows the speed to be even enough for any tone of up
 // to twice its frequency.
@@ -217,17 +226,21 @@ pub fn is_broad(peak: Peak, sharp_peaks: Int = 1) -> Bool {
   peak.power > 1.15 * F64(sharp_peaks) * peak.amplitude.powi(2) + 36.0 * peak.noise.powi(2)
 }
 
-// A swing that's quick for its depth leaves a tone's peak sharp, and adds small ones on both sides.
-fn Survey.swing_at(self, at: Int) -> Movement {
-  own = @fitting(at).max_by(it => it.peak.amplitude) else return :even
+// Returns the peaks that are near enough to a tone's own, and small enough, to be a swing's.
+fn Survey.side_peaks(self, at: Int, own: Placed) -> List<Placed> {
   (middle, reach) = (own.peak.frequency, fastest_swing + @scale.resolution / 2)
   start = @placed.partition_point(it => it.peak.frequency < middle - reach)
   end = @placed.partition_point(it => it.peak.frequency <= middle + reach)
-  small_enough = @placed[start..end].filter(side => {
+  @placed[start..end].filter(side => {
     gap = (side.peak.frequency - middle).abs()
     gap > 0 and side.peak.amplitude <= own.peak.amplitude * min(F64(@leeway_at(at)) / F64(gap), 1.0)
   })
+}
 
+// A swing that's quick for its depth leaves a tone's peak sharp, and adds small ones on both sides.
+fn Survey.swing_at(self, at: Int) -> Movement {
+  own = @tallest(at) else return :even
+  small_enough = @side_peaks(at, own)
   var found = Movement.even
   for side in small_enough.sorted_by(it => -it.peak.amplitude).first_items(max_neighbors) {
     beat = @spectrum.beat(own.peak, side.peak)

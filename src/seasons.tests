@@ -340,3 +340,19 @@ test "a doubled part isn't steady for having been smeared together with a neighb
     has_grown: true,
   )
 }
+
+test "a fast tone doesn't vouch for the speed when its own side peaks are among others" {
+  expect_true_seasons(
+    Drive {
+      stages: [(13, 60), (23, 93), (25, 78)],
+      pace: 1,
+      picks: [(168, 6), (65, 198), (166, 252), (169, 10), (32, 2), (169, 40)],
+      only_main: false,
+    },
+    [
+      Take { tolerance: 3, length: 109, shares: [36, 0, 0], period: 6, phase: 28, seed: 247 },
+      Take { tolerance: 207, length: 7, shares: [55, 0, -6], period: 1, phase: 74, seed: 125 },
+    ],
+    has_grown: true,
+  )
+}
