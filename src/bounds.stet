@@ -35,10 +35,12 @@ pub spec fn shared_limit(analysis: Analysis, at: Int, span: Span) -> F64 {
   }
 }
 
-// The same, if those were all of its own part.
+// The same, if those were all of its own part, and so was any other in `span` that had a peak.
 pub spec fn own_limit(tones: [Tone], analysis: Analysis, at: Int, span: Span) -> F64 {
   is_own = reading_of(analysis, at) is :peak(_, former) and every other, tone in tones {
-    if former.has(other) { tones.get(at)?.part == tone.part }
+    if former.has(other) or (span.has(other) and has_peak(analysis, other)) {
+      tones.get(at)?.part == tone.part
+    }
   }
 
   if is_own { shared_limit(analysis, at, span) } else { 0.0 }

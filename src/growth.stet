@@ -252,5 +252,11 @@ fn lower_bound(tones: [Tone], past: Analysis, at: Int, span: Span) -> F64 {
 
   :peak(_, former) = past.readings[at] else return 0.0
   is_shared = tones[former.start..former.end].any(other => other.part != tones[at].part)
-  if is_shared { 0.0 } else { least_of(past.readings[at], span) }
+
+  // A neighbor that vibrated then, and is in the same peak now, may be canceling a rise.
+  may_cancel = any other in span.start..span.end {
+    tones[other].part != tones[at].part and past.readings[other] is :peak(_, _)
+  }
+
+  if is_shared or may_cancel { 0.0 } else { least_of(past.readings[at], span) }
 }

@@ -226,13 +226,15 @@ pub fn is_broad(peak: Peak, sharp_peaks: Int = 1) -> Bool {
   peak.power > 1.15 * F64(sharp_peaks) * peak.amplitude.powi(2) + 36.0 * peak.noise.powi(2)
 }
 
+fn Survey.around(self, own: Placed, reach: Int) -> [Placed] {
+  start = @placed.partition_point(it => it.peak.frequency < own.peak.frequency - reach)
+  @placed[start..@placed.partition_point(it => it.peak.frequency <= own.peak.frequency + reach)]
+}
+
 // Returns the peaks that are near enough to a tone's own, and small enough, to be a swing's.
 fn Survey.side_peaks(self, at: Int, own: Placed) -> List<Placed> {
-  (middle, reach) = (own.peak.frequency, fastest_swing + @scale.resolution / 2)
-  start = @placed.partition_point(it => it.peak.frequency < middle - reach)
-  end = @placed.partition_point(it => it.peak.frequency <= middle + reach)
-  @placed[start..end].filter(side => {
-    gap = (side.peak.frequency - middle).abs()
+  @around(own, fastest_swing + @scale.resolution / 2).filter(side => {
+    gap = (side.peak.frequency - own.peak.frequency).abs()
     gap > 0 and side.peak.amplitude <= own.peak.amplitude * min(F64(@leeway_at(at)) / F64(gap), 1.0)
   })
 }
@@ -251,10 +253,21 @@ fn Survey.swing_at(self, at: Int) -> Movement {
     }
 
     if has_swung { return :moved }
-    if beat is :partial | :masked { found = :doubtful }
+    if beat is :partial | :masked or @may_borrow_beat(own, side) { found = :doubtful }
   }
 
   found
+}
+
+// Whether a louder peak, other than this one's opposite, beats at a rate too near to tell apart.
+fn Survey.may_borrow_beat(self, own: Placed, side: Placed) -> Bool {
+  gap = (side.peak.frequency - own.peak.frequency).abs()
+  @around(own, gap + @scale.resolution).any(it => {
+    other = (it.peak.frequency - own.peak.frequency).abs()
+    it.peak.amplitude > side.peak.amplitude
+      and other > 0
+      and @scale.resolution / 4 < (other - gap).abs() <= @scale.resolution
+  })
 }
 
 // Other vibrations can lend a side peak their beat. It still shows a swing if it fits a tone but is

@@ -356,3 +356,51 @@ test "a fast tone doesn't vouch for the speed when its own side peaks are among 
     has_grown: true,
   )
 }
+
+test "a doubled mesh isn't steady for being canceled by its sidebands in a short recording" {
+  expect_true_seasons(
+    Drive {
+      stages: [(16, 93), (23, 66), (16, 64), (29, 60)],
+      pace: 1,
+      picks: [(49, 1), (50, 0), (50, 249), (102, 86), (48, 35)],
+      only_main: true,
+    },
+    [
+      Take { tolerance: 0, length: 241, shares: [-38, 0, 7], period: 253, phase: 100, seed: 98 },
+      Take { tolerance: 28, length: 72, shares: [-28, -1, 43], period: 55, phase: 24, seed: 205 },
+    ],
+    has_grown: true,
+  )
+}
+
+test "two sidebands' side peaks aren't growth in the mesh between them" {
+  expect_true_seasons(
+    Drive {
+      stages: [(18, 60), (18, 91), (12, 71)],
+      pace: 1,
+      picks: [(63, 6), (65, 6), (126, 133), (136, 137), (66, 232)],
+      only_main: false,
+    },
+    [
+      Take { tolerance: 151, length: 223, shares: [0, -17, 0], period: 171, phase: 85, seed: 17 },
+      Take { tolerance: 76, length: 86, shares: [0, 25, -57], period: 0, phase: 167, seed: 163 },
+    ],
+    has_grown: true,
+  )
+}
+
+test "a side peak isn't growth when a neighbor beats at a rate too near to tell apart" {
+  expect_true_seasons(
+    Drive {
+      stages: [(16, 93), (25, 95), (22, 75), (22, 39)],
+      pace: 1,
+      picks: [(65, 3), (244, 160), (62, 99)],
+      only_main: false,
+    },
+    [
+      Take { tolerance: 3, length: 235, shares: [0, 0, 0], period: 7, phase: 198, seed: 187 },
+      Take { tolerance: 35, length: 55, shares: [0, -45, 45], period: 0, phase: 173, seed: 56 },
+    ],
+    has_grown: true,
+  )
+}

@@ -12,7 +12,8 @@ pub data Vibration {
   amplitude: F64,
   least: F64,
   most: F64,
-  tallest: F64,  // The height of its highest peak.
+  tallest: F64,       // The height of its highest peak.
+  summit: Nanohertz,  // Where that is.
   noise: F64,
 }
 
@@ -25,6 +26,7 @@ fn lone(piece: Placed) -> Vibration {
     least: amplitude,
     most: amplitude,
     tallest: amplitude,
+    summit: frequency,
     noise,
   }
 }
@@ -34,6 +36,7 @@ fn joined(pieces: [Placed]) -> Vibration {
   require not pieces.is_empty()
 
   (first, last) = (pieces[0], pieces[pieces.size - 1])
+  highest = pieces.max_by(it => it.peak.amplitude) else panic("there's a piece")
   power = pieces.sum(it => it.peak.power)
   rise = pieces.sum(it => F64(it.peak.frequency - first.peak.frequency) * it.peak.power) / power
   amplitude = power.sqrt()
@@ -51,7 +54,8 @@ fn joined(pieces: [Placed]) -> Vibration {
     amplitude,
     least: sure.sqrt(),
     most: amplitude,
-    tallest: pieces.map(it => it.peak.amplitude).max() else panic("there's a piece"),
+    tallest: highest.peak.amplitude,
+    summit: highest.peak.frequency,
     noise: pieces.map(it => it.peak.noise).min() else panic("there's a piece"),
   }
 }
@@ -175,10 +179,13 @@ fn Gathering.allow_for_spill(
   for source in @sources {
     if kin.has(source.tone) and found.band.has(source.expected) { continue }  // It's in `found`.
     spilled = source.spill(own.frequency)
+
+    // Side peaks from both sides have a mean frequency that's far from either's source.
+    worst = max(spilled, source.spill(own.summit))
     if source.whole.frequency < own.frequency {
-      from_below = max(from_below, spilled)
+      from_below = max(from_below, worst)
     } else {
-      from_above = max(from_above, spilled)
+      from_above = max(from_above, worst)
     }
 
     if @survey.movement is :moved and spilled >= own.amplitude {
