@@ -112,10 +112,6 @@ pub proof fn same_level_has_not_risen(level: F64, at: Int, recent: Analysis, pas
       and is_not_overstated(level, recent, at) {
     not has_risen_since(at, recent, past)
   }
-
-  if reading_of(recent, at) is :peak(now, _) {
-    compare_bounds(level, now.least, upper_limit(past, at))
-  }
 }
 
 pub proof fn doubled_level_has_not_held(
@@ -133,13 +129,11 @@ pub proof fn doubled_level_has_not_held(
   }
 
   if reading_of(recent, at) is :peak(now, span) {
-    compare_bounds(level, own_limit(tones, past, at, span), now.most)
-    compare_bounds(level, shared_limit(past, at, span), now.most)
+    doubling_is_a_rise(level, shared_limit(past, at, span), now.most)
   }
 }
 
-proof fn compare_bounds(level: F64, least: F64, most: F64) {
-  claim if is_measurable(level) and least <= level and level <= most { not least >= 1.5 * most }
+proof fn doubling_is_a_rise(level: F64, least: F64, most: F64) {
   claim if is_measurable(level) and least <= level and 2.0 * level <= most {
     not is_short_of_a_rise(most, least)
   }

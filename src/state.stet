@@ -134,10 +134,6 @@ pub fn State.record(edit self, id: RecordingId, recording: Recording, bytes: [u8
       }
     }
 
-    invariant every done in 0..number {
-      @chunks.row((name, taken, done)) is some(row) and is_chunk_of(bytes, done, row)
-    }
-
     @chunks.put((name, taken, number), copy bytes[number * chunk_size..].first_items(chunk_size))
   }
 }

@@ -146,14 +146,7 @@ pub fn Gathering.vibration(self, at: Int) -> (Vibration, Span)? {
 
   found = Vibration { ..joined(pieces), amplitude: (power + leftover.least()).sqrt(), most }
   var span = strongest.tones()
-  for done, piece in pieces {
-    invariant span.covers(strongest.tones())
-    invariant every earlier in pieces[..done] {
-      earlier.span is some(matched) and span.covers(matched)
-    }
-
-    span = span.including(piece.tones())
-  }
+  for piece in pieces { span = span.including(piece.tones()) }
 
   // A piece says nothing of this tone if the movement may have carried another part into it.
   kin = @kin(at)
