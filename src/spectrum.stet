@@ -186,7 +186,7 @@ fn Spectrum.claim_slopes(edit self, summit: Int) -> F64 {
 }
 
 // Returns the power within `reach` of a frequency that's in no peak, and is more than the noise's.
-pub fn Spectrum.leftover(self, frequency: Nanohertz, reach: Nanohertz) -> Leftover {
+pub fn Spectrum.leftover(self, frequency: Nanohertz, reach: Int) -> Leftover {
   (middle, half) = (@bin_at(frequency), @bin_at(reach))
   var total = 0.0, count = 0.0
   for bin in max(middle - half, 0)..min(middle + half + 1, @amplitudes.size) {
@@ -277,7 +277,7 @@ fn Spectrum.bins_per_vibration(self) -> F64 {
   window_bandwidth * F64(@resolution) / F64(cycles_to_distinguish) / @bin_width()
 }
 
-fn Spectrum.bin_at(self, frequency: Nanohertz) -> Int {
+fn Spectrum.bin_at(self, frequency: Int) -> Int {
   (F64(frequency) / @bin_width()).round().to_int() else panic("a bin has a width")
 }
 
