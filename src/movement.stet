@@ -12,6 +12,9 @@ pub const full_speed = 100_000
 // A peak is loud enough to vouch for the speed if it's this many times the noise.
 const loud_to_noise = 30.0
 
+// Unless a side peak is this many times the noise, noise alone can give it a beat.
+const clear_beat_to_noise = 10.0
+
 // How many of the peaks beside a tone's are tried for a sign of a swing.
 const max_neighbors = 4
 
@@ -253,7 +256,8 @@ fn Survey.swing_at(self, at: Int) -> Movement {
     }
 
     if has_swung { return :moved }
-    if beat is :partial | :masked or @may_borrow_beat(own, side) { found = :doubtful }
+    is_faint = side.peak.amplitude < clear_beat_to_noise * side.peak.noise
+    if beat is :partial | :masked or is_faint or @may_borrow_beat(own, side) { found = :doubtful }
   }
 
   found

@@ -404,3 +404,19 @@ test "a side peak isn't growth when a neighbor beats at a rate too near to tell 
     has_grown: true,
   )
 }
+
+test "a side peak isn't growth when it's so faint that noise gives it a beat" {
+  expect_true_seasons(
+    Drive {
+      stages: [(13, 67), (30, 68), (22, 29), (12, 25)],
+      pace: 3,
+      picks: [(127, 112)],
+      only_main: true,
+    },
+    [
+      Take { tolerance: 0, length: 196, shares: [0, 0, 0], period: 0, phase: 0, seed: 0 },
+      Take { tolerance: 120, length: 167, shares: [-9, 0, -15], period: 36, phase: 0, seed: 160 },
+    ],
+    has_grown: false,
+  )
+}
