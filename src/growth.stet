@@ -9,6 +9,9 @@ import ./vibrations { Vibration }
 // A tone has risen if it's this many times its baseline.
 const rise_factor = 1.5
 
+// It also has to have gained this many times the noise, which can overstate a faint peak by half.
+const gain_to_noise = 4.0
+
 pub data Rise { amplitude: F64, baseline: F64, span: Span }
 
 pub type Change =
@@ -46,7 +49,7 @@ pub fn change_in(tones: [Tone], at: Int, recent: Analysis, earlier: [Analysis]) 
 
   claim if earlier.size > 0 and recent.readings.get(at) is some(:peak(peak, span)) {
     if every past in earlier {
-      is_heard(past, at) and peak.least >= 1.5 * ceiling(at, peak, span, recent, past)
+      is_heard(past, at) and is_rise(peak, ceiling(at, peak, span, recent, past))
     } {
       result is :rose(_)
     }
@@ -75,7 +78,7 @@ pub fn change_in(tones: [Tone], at: Int, recent: Analysis, earlier: [Analysis]) 
         most >= bounds.upper_limit(earlier[past], at) or most.is_nan()
       }
 
-      if peak.least >= rise_factor * most {
+      if is_rise(peak, most) {
         prove every past in heard {
           if most >= bounds.upper_limit(earlier[past], at) {
             has_risen_since(at, recent, earlier[past])
@@ -122,6 +125,12 @@ pub fn change_in(tones: [Tone], at: Int, recent: Analysis, earlier: [Analysis]) 
       if peak.most < rise_factor * shared { :unclear } else { :may_have_risen }
     }
   }
+}
+
+fn is_rise(peak: Vibration, former: F64) -> Bool {
+  claim result == (peak.least >= 1.5 * former and peak.amplitude - former >= 4.0 * peak.noise)
+
+  peak.least >= rise_factor * former and peak.amplitude - former >= gain_to_noise * peak.noise
 }
 
 proof fn is_above_any_lower(now: F64, high: F64, low: F64) {

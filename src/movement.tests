@@ -424,6 +424,15 @@ test "a swing that keeps step with a shaft isn't growth in what vibrates there a
   )
 }
 
+test "noise that overstates a faint peak by half isn't growth" {
+  expect_true_trends(
+    Gearbox { teeth: [5, 11, 5, 5], sources: [0, 0, 174], amplitudes: [0, 0, 177] },
+    Take { tolerance: 0, length: 116, shares: [20, 0, 0], period: 0, phase: 0, seed: 0 },
+    Take { tolerance: 200, length: 0, shares: [-21, 0, 0], period: 0, phase: 0, seed: 50 },
+    has_grown: false,
+  )
+}
+
 // ## Odd input
 
 test "any samples can be analyzed, for any train, speed and tolerance" (
