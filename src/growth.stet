@@ -69,61 +69,93 @@ pub fn change_in(tones: [Tone], at: Int, recent: Analysis, earlier: [Analysis]) 
       if earlier.any(past => past.readings[at] is :peak(_, _)) { :may_have_risen } else { :unclear }
     }
     :peak(peak, span) => {
-      most = baseline(heard.map(past => ceiling(at, peak, span, recent, earlier[past])))
-      prove any past in heard {
-        identical(most, ceiling(at, peak, span, recent, earlier[past]))
-      }
-
-      prove any past in heard {
-        most >= bounds.upper_limit(earlier[past], at) or most.is_nan()
-      }
-
+      most = highest_baseline(at, peak, span, recent, earlier, heard)
       if is_rise(peak, most) {
-        prove every past in heard {
-          if most >= bounds.upper_limit(earlier[past], at) {
-            has_risen_since(at, recent, earlier[past])
-          }
-        } by {
-          is_above_any_lower(peak.least, most, bounds.upper_limit(earlier[past], at))
-        }
-
-        prove not most.is_nan()
-        prove any past in earlier { has_risen_since(at, recent, past) }
         return :rose(Rise { amplitude: peak.amplitude, baseline: most, span })
       }
 
-      prove every past in heard {
-        has_held_since(tones, at, recent, earlier[past]) == bounds.is_short_of_a_rise(
-          peak.most,
-          bounds.own_limit(tones, earlier[past], at, span),
-        )
-          and peak_has_held_since(at, recent, earlier[past])
-            == bounds.is_short_of_a_rise(peak.most, bounds.shared_limit(earlier[past], at, span))
-      }
-
-      own = baseline(heard.map(past => lower_bound(tones, earlier[past], at, span)))
-      prove any past in heard {
-        identical(own, bounds.own_limit(tones, earlier[past], at, span))
-      }
-
-      prove any past in heard {
-        has_held_since(tones, at, recent, earlier[past])
-          == bounds.is_short_of_a_rise(peak.most, own)
-      }
-
-      if peak.most < rise_factor * own { return :held }
-      shared = baseline(heard.map(past => least_of(earlier[past].readings[at], span)))
-      prove any past in heard {
-        identical(shared, bounds.shared_limit(earlier[past], at, span))
-      }
-
-      prove any past in heard {
-        peak_has_held_since(at, recent, earlier[past])
-          == bounds.is_short_of_a_rise(peak.most, shared)
-      }
-
-      if peak.most < rise_factor * shared { :unclear } else { :may_have_risen }
+      if own_peak_has_held(tones, at, recent, earlier, heard) { return :held }
+      if shared_peak_has_held(at, recent, earlier, heard) { :unclear } else { :may_have_risen }
     }
+  }
+}
+
+// In these three, `heard` has the positions of the earlier recordings that heard the tone.
+fn highest_baseline(
+  at: Int,
+  peak: Vibration,
+  span: Span,
+  recent: Analysis,
+  earlier: [Analysis],
+  heard: [Int],
+) -> F64 {
+  proved require all_heard(earlier, at, heard)
+  claim any past in heard {
+    identical(result, ceiling(at, peak, span, recent, earlier[past]))
+  }
+
+  claim if peak.least >= 1.5 * result {
+    any past in heard { peak.least >= 1.5 * bounds.upper_limit(earlier[past], at) }
+  }
+
+  most = baseline(heard.map(past => ceiling(at, peak, span, recent, earlier[past])))
+  prove any past in heard {
+    most >= bounds.upper_limit(earlier[past], at) or most.is_nan()
+  }
+
+  prove every past in heard {
+    limit = bounds.upper_limit(earlier[past], at)
+    if peak.least >= 1.5 * most and most >= limit { peak.least >= 1.5 * limit }
+  } by {
+    is_above_any_lower(peak.least, most, bounds.upper_limit(earlier[past], at))
+  }
+
+  most
+}
+
+fn own_peak_has_held(
+  tones: [Tone],
+  at: Int,
+  recent: Analysis,
+  earlier: [Analysis],
+  heard: [Int],
+) -> Bool {
+  proved require all_heard(earlier, at, heard)
+  claim any past in heard { result == has_held_since(tones, at, recent, earlier[past]) }
+
+  :peak(peak, span) = recent.readings[at] else panic("it has a peak")
+  least = baseline(heard.map(past => lower_bound(tones, earlier[past], at, span)))
+  prove any past in heard {
+    identical(least, bounds.own_limit(tones, earlier[past], at, span))
+  }
+
+  prove any past in heard {
+    has_held_since(tones, at, recent, earlier[past]) == bounds.is_short_of_a_rise(peak.most, least)
+  }
+
+  peak.most < rise_factor * least
+}
+
+fn shared_peak_has_held(at: Int, recent: Analysis, earlier: [Analysis], heard: [Int]) -> Bool {
+  proved require all_heard(earlier, at, heard)
+  claim any past in heard { result == peak_has_held_since(at, recent, earlier[past]) }
+
+  :peak(peak, span) = recent.readings[at] else panic("it has a peak")
+  least = baseline(heard.map(past => least_of(earlier[past].readings[at], span)))
+  prove any past in heard {
+    identical(least, bounds.shared_limit(earlier[past], at, span))
+  }
+
+  prove any past in heard {
+    peak_has_held_since(at, recent, earlier[past]) == bounds.is_short_of_a_rise(peak.most, least)
+  }
+
+  peak.most < rise_factor * least
+}
+
+spec fn all_heard(earlier: [Analysis], at: Int, positions: [Int]) -> Bool {
+  every position in positions {
+    0 <= position < earlier.size and is_heard(earlier[position], at)
   }
 }
 
@@ -138,10 +170,7 @@ proof fn is_above_any_lower(now: F64, high: F64, low: F64) {
 }
 
 fn positions_that_heard(earlier: [Analysis], at: Int) -> List<Int> {
-  claim every position in result {
-    0 <= position < earlier.size and is_heard(earlier[position], at)
-  }
-
+  claim all_heard(earlier, at, result)
   claim result.is_empty() == every past in earlier { not is_heard(past, at) }
 
   var found = List<Int>()
