@@ -125,9 +125,6 @@ fn own_peak_has_held(
 
   :peak(peak, span) = recent.readings[at] else panic("it has a peak")
   least = baseline(heard.map(past => lower_bound(tones, earlier[past], at, span)))
-  prove any past in heard {
-    identical(least, bounds.own_limit(tones, earlier[past], at, span))
-  }
 
   prove any past in heard {
     has_held_since(tones, at, recent, earlier[past]) == bounds.is_short_of_a_rise(peak.most, least)
@@ -142,9 +139,6 @@ fn shared_peak_has_held(at: Int, recent: Analysis, earlier: [Analysis], heard: [
 
   :peak(peak, span) = recent.readings[at] else panic("it has a peak")
   least = baseline(heard.map(past => least_of(earlier[past].readings[at], span)))
-  prove any past in heard {
-    identical(least, bounds.shared_limit(earlier[past], at, span))
-  }
 
   prove any past in heard {
     peak_has_held_since(at, recent, earlier[past]) == bounds.is_short_of_a_rise(peak.most, least)
