@@ -1,6 +1,6 @@
 // What one recording shows at each tone of a train.
 import ./matching { Scale, Span }
-import ./movement { fits, full_speed, may_have_made, Survey }
+import ./movement { fits, full_speed, may_have_made, sources_of, Survey }
 import ./signal { Signal, Thousandths }
 import ./spectrum { Nanohertz, Spectrum }
 import ./tones { Rpm, Tone }
@@ -66,11 +66,20 @@ fn interpret(tones: [Tone], speed: Speed, take spectrum: Spectrum) -> Analysis {
     }
   }
 
-  // No tone has one unless the spectrum has a peak that it may have made.
+  // A tone has one exactly if the spectrum has a peak that it may have made.
   claim every at, reading in result.readings {
-    if reading is :peak(_, _) {
+    scale = Scale { tones: result.frequencies, resolution: result.resolution }
+    (reading is :peak(_, _))
+      == any peak in peaks { may_have_made(scale, at, peak, speed.tolerance) }
+  }
+
+  // Its reading keeps all of the tones that may have made that peak.
+  claim every at, reading in result.readings {
+    if reading is :peak(_, span) {
       scale = Scale { tones: result.frequencies, resolution: result.resolution }
-      any peak in peaks { may_have_made(scale, at, peak, speed.tolerance) }
+      any peak in peaks {
+        sources_of(scale, peak, speed.tolerance) is some(all) and all.has(at) and span.covers(all)
+      }
     }
   }
 

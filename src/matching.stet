@@ -91,6 +91,13 @@ pub fn Scale.match_tones(self, bands: [Band]) -> List<Match?> {
     }
   }
 
+  // So does every other candidate for that peak.
+  claim every at in 0..@tones.size {
+    every band in bands {
+      if @candidates(band) is some(span) and span.has(at) { result[at] is not none }
+    }
+  }
+
   // A tone only gets a peak that it's a candidate for.
   claim every at, entry in result {
     if entry is some(found) {

@@ -65,8 +65,17 @@ pub fn Survey.of(
   }
 
   claim every at, entry in result.matches {
-    if entry is not none {
-      any peak in (old spectrum).peaks { may_have_made(result.scale, at, peak, tolerance) }
+    (entry is not none)
+      == any peak in (old spectrum).peaks { may_have_made(result.scale, at, peak, tolerance) }
+  }
+
+  claim every at, entry in result.matches {
+    if entry is some(found) {
+      any peak in (old spectrum).peaks {
+        sources_of(result.scale, peak, tolerance) is some(span)
+          and span.has(at)
+          and found.span == span
+      }
     }
   }
 
@@ -108,10 +117,13 @@ pub fn band_of(peak: Nanohertz, resolution: Nanohertz, tolerance: TolerancePerce
   }
 }
 
-// Whether a tone fits the peak, or is linked to one that does by steps too small to resolve.
+// Returns the tones that fit a peak, or are linked to one that does by steps too small to resolve.
+pub fn sources_of(scale: Scale, peak: Peak, tolerance: TolerancePercent) -> Span? {
+  scale.candidates(band_of(peak.frequency, scale.resolution, tolerance))
+}
+
 pub fn may_have_made(scale: Scale, at: Int, peak: Peak, tolerance: TolerancePercent) -> Bool {
-  scale.candidates(band_of(peak.frequency, scale.resolution, tolerance)) is some(span)
-    and span.has(at)
+  sources_of(scale, peak, tolerance) is some(span) and span.has(at)
 }
 
 // An error in the motor's speed shifts each tone in proportion to its frequency.

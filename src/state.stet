@@ -87,6 +87,8 @@ pub fn State.stages(self, name: Name) -> Stages {
 
 // Repeating a description is harmless, so a client that got no reply can send it again.
 pub fn State.describe(edit self, name: Name, stages: Stages, may_replace: Bool) {
+  claim identical(@recordings, old @recordings)
+
   if @gearboxes.get(name) is some(known) {
     if known.stages != stages and not may_replace { fail Rejection.gearbox_differs }
   } else if @gearboxes.size() >= max_gearboxes {
@@ -97,6 +99,8 @@ pub fn State.describe(edit self, name: Name, stages: Stages, may_replace: Bool) 
 }
 
 pub fn State.remove_gearbox(edit self, name: Name) {
+  claim identical(@recordings, old @recordings)
+
   if not @gearboxes.has(name) { fail Rejection.no_such_gearbox }
   if @recordings.count_under(name) > 0 { fail Rejection.has_recordings }
   @gearboxes.remove(name)
