@@ -7,6 +7,8 @@
 - **How fast can the speed swing?** The ticket only says "smoothly", so it's at most once a second. Allowing for more would make more of a slow gear's sidebands ambiguous.
 - **Is a sound part `worse` if it shares a peak that has grown?** Where the two would share it at the given speed too, or at the recording's own even speed, yes, by rule 2. Where only movement during the recording mixes them, both are `unknown`.
 - **What of a swing that keeps step with a slow shaft?** It can give just the peaks that an even speed and a changed gear would. Rule 8 wins, so with no faster mesh to settle it, such a gear can be `unknown` even at an even speed.
+- **Is a part `steady` if one of its lesser frequencies shares a peak that has held?** Yes, if its main ones have held, since otherwise any part with a harmonic near a loud neighbor would always be `unknown`. But a faint harmonic can then double unseen under that peak, which rules 4 and 8 could be read to forbid.
+- **Is a peak that grows `worse` if it may be two vibrations that had been canceling?** Yes, since rule 2 wants both parts of a shared peak that grows, and a recording that can't resolve them can't tell the difference. This happens at an even speed too, though movement can tip it.
 
 ## Rules that must always hold
 1. A shaft's speed ratio is the exact fraction that my tooth counts give.
@@ -20,14 +22,15 @@
 
 ## Other rules
 - A shaft is looked for at 1 to 3 times its speed, and a mesh at 1 to 3 times its frequency. A gear is looked for 1 and 2 times its shaft's speed either side of each of those mesh frequencies. The main frequencies are a shaft's or a mesh's first, and a gear's nearest pair around the first.
-- A recording's resolution is 6 divided by its length in seconds. A frequency fits a peak within half of that, plus the speed's tolerance.
+- A recording's resolution is 6 divided by its length in seconds. A frequency fits a peak within half of that, plus the speed's tolerance as a share of the frequency.
 - A peak is over 6 times the median around it, and within 80 dB of the strongest. Noise that climbs steeply toward 0 Hz can pass for one there. In a smear, which has 16 times the power of the noise and ends abruptly on both sides, the median is that of the noise beyond it.
-- The speed is taken to have moved if a frequency fits a broad peak or more peaks than the parts explain, or has the side peaks of a swing. A vibration whose loudness varies can count too. Otherwise it's taken as even.
+- The speed is taken to have moved if a frequency fits a broad peak or more peaks than the parts explain at any one speed, or has the side peaks of a swing. A vibration whose loudness varies can count too. Otherwise it's taken as even, but trends still allow for a swing if noise or a neighbor could have hidden its signs.
 - A frequency is heard if it makes 12 cycles in the recording, and is at least one resolution below half the sample rate. So a roller at 5 rpm needs 144 seconds. A peak outside that range still names its parts.
 - At an even speed, each frequency's evidence is the strongest peak that it fits, or else the strongest that it shares. If the speed moved, it's all the peaks that it fits, with their total power at their mean frequency. It's then shared with any neighbor whose swing could have made it, and unexplained peaks within the tolerance of each other count as one.
 - Only the 20 strongest unexplained peaks are listed, and the summary counts them all.
 - A comparison needs two recordings. The latest three are recent, but never over half. The baseline is the median of the older or of the newer half of the rest, whichever is lower. A recording with no peak counts as the least that it could have detected.
-- A rise is from the most that a vibration could have been to the least that it can be. Those allow for a smear under the noise, unless a loud sharp peak shows that the speed was even. So a barely detected vibration that grows may be `unknown`.
+- A rise is from the most that a vibration could have been to the least that it can be. Those allow for a smear under the noise, unless a loud sharp peak shows that the speed was even. It also has to gain four times the noise. So a barely detected vibration that grows may be `unknown`.
+- A peak has only held if no frequency has left it since. A main frequency's peak must also have been its part's alone, and not since joined by a part that vibrated then. A recording too short to have shown a peak says nothing of its rise.
 - A comparison sees the recordings and tooth counts as they were when it began. Corrected tooth counts apply to old recordings too.
 - Repeating a `describe` or a `record` changes nothing. Different tooth counts need `replace`, and a different recording from the same time is refused. A gearbox with recordings can't be removed.
 - Samples that are all the same, or not all finite, are refused.
