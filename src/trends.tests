@@ -51,6 +51,10 @@ test "one odd recording in the past doesn't move the baseline" {
   expect motor_trend([9.0, 1.0, 1.0, 1.0, 1.0, 9.0, 2.0, 2.0, 2.0]).verdict == :worse
 }
 
+test "one loud season doesn't hide a rise over the seasons on both sides of it" {
+  expect motor_trend([1.0, 9.0, 1.0] + List.filled(each(2, 3), 3.0)).verdict == :worse
+}
+
 // No two of these are within a few percent of 1.5 times each other.
 table Loudness | amplitude: F64 {
   faint        | 1.0
