@@ -84,6 +84,13 @@ test "over many seasons, a verdict is what the notes' baseline gives" (history: 
   expect motor_trend(levels).verdict == expected
 }
 
+test "a part that's louder now than in most of its earlier seasons is worse, in any order" {
+  earlier = List.filled_by(each(3..=7), _ => each(1.0, 9.0))
+  if 2 * earlier.count(level => level == 1.0) > earlier.size {
+    expect motor_trend(earlier + [3.0, 3.0, 3.0]).verdict == :worse
+  }
+}
+
 test "a part is followed from one motor speed to another" {
   analyses = [(1_200, 1.0), (1_500, 2.0)].map(((rpm, amplitude)) => {
     speed = Speed { rpm: Thousandths.units(1_000 * rpm), tolerance: 0 }
