@@ -175,14 +175,18 @@ fn positions_that_heard(earlier: [Analysis], at: Int) -> List<Int> {
   found
 }
 
-// Takes the median of the older half of the levels and of the newer, and returns the lower. The
-// older half shows up slow wear, and the newer shows wear since a repair.
+// Returns the lowest of three medians. The older half of the levels shows up slow wear, and the
+// newer shows wear since a repair. The whole outvotes a loud one in the middle, which is in both.
 fn baseline(levels: [F64]) -> F64 {
   claim any level in levels { identical(result, level) }
 
   half = levels.size.ceil_div(2)
   (older, newer) = (median(levels.first_items(half)), median(levels.last_items(half)))
-  if older < newer { older } else { newer }
+  lower(lower(older, newer), median(levels))
+}
+
+fn lower(first: F64, second: F64) -> F64 {
+  if first < second { first } else { second }
 }
 
 // Of an even number, it's the higher of the middle two. The spectrum's version is faster on its

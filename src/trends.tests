@@ -71,7 +71,8 @@ test "over many seasons, a verdict is what the notes' baseline gives" (history: 
   count = if levels.size >= 6 { 3 } else if levels.size >= 4 { 2 } else { 1 }
   (earlier, recent) = (levels[..levels.size - count], levels.last_items(count))
   half = (earlier.size + 1) / 2
-  baseline = min(earlier[..half].sorted()[half / 2], earlier.last_items(half).sorted()[half / 2])
+  of_halves = min(earlier[..half].sorted()[half / 2], earlier.last_items(half).sorted()[half / 2])
+  baseline = min(of_halves, earlier.sorted()[earlier.size / 2])
   risen = recent.count(level => level > 1.5 * baseline)
   expected: Verdict = if risen == count {
     :worse
