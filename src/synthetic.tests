@@ -26,6 +26,12 @@ fn Motion.even_seconds(self, now: F64, length: F64) -> F64 {
   now + @offset * now + @drift * now * (now / length - 1.0) + swung
 }
 
+fn Motion.speed_at(self, now: F64, length: F64) -> F64 {
+  swung = @swing * (tau * now / @period + @phase).sin()
+  1.0 + @offset + @drift * (2.0 * now / length - 1.0) + swung
+}
+
+// As with an anti-aliasing filter, a wave is left out while it's over half the sample rate.
 pub fn signal_of(
   waves: [Wave],
   rate: Int = 4_096,
@@ -36,9 +42,16 @@ pub fn signal_of(
 ) -> Signal {
   var rng = random.new(seed)
   samples = List.filled_by(count, at => {
-    seconds = motion.even_seconds(F64(at) / F64(rate), F64(count) / F64(rate))
-    noise * rng.normal()
-      + math.sum_of(waves, it => it.amplitude * (tau * it.hertz * seconds + it.phase).sin())
+    (now, length) = (F64(at) / F64(rate), F64(count) / F64(rate))
+    seconds = motion.even_seconds(now, length)
+    cutoff = F64(rate) / 2.0 / motion.speed_at(now, length)
+    noise * rng.normal() + math.sum_of(waves, it => {
+      if it.hertz > cutoff {
+        0.0
+      } else {
+        it.amplitude * (tau * it.hertz * seconds + it.phase).sin()
+      }
+    })
   })
 
   Signal { sample_rate: Thousandths.units(1_000 * rate), samples }
