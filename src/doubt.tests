@@ -1,9 +1,10 @@
 // What a mechanic is told when a recording can't vouch for a part.
 import ./analysis { Analysis, analyze, Speed }
-import ./signal { Signal }
+import ./signal { Signal, Thousandths }
 import ./suspects { unheard_parts }
-import ./synthetic { mill_tones, Motion, signal_of, wave, Wave }
-import ./tones { Part, Tone }
+import ./synthetic { mill_tones, Motion, signal_of, Take, wave, Wave }
+import ./tones { Part, Rpm, Tone, tones_of }
+import ./train { Stage }
 import ./trends { Series, Verdict }
 
 fn verdict_from(all_tones: [Tone], part: Part, analyses: List<Analysis>) -> Verdict {
@@ -30,4 +31,24 @@ test "a mesh isn't worse for having been partly canceled by its mirror image" {
   waves = [Wave { hertz: 575.0, amplitude: 1.0, phase: F64(each(0..16)) / 5.0 }]
   signals = [signal_of(waves, rate: 1_151, count: 1_024), signal_of(waves)]
   expect mill_verdict(:mesh(1), Speed { rpm: 1_500, tolerance: 0 }, signals) == :unknown
+}
+
+// A mesh within 8 Hz of 256 Hz is sampled once at 512 Hz and once at 1,024 Hz.
+test "near half the sample rate, an unchanged mesh is never worse, nor a doubled one steady" (
+  gap: i8,
+  takes: [Take; 2],
+  is_slow_first: Bool,
+  has_grown: Bool,
+) {
+  all_tones = tones_of([Stage { driver: 6, driven: 7 }])
+  rpm: Rpm = Thousandths.units(2_560_000 + 5 * Int(gap) * Int(gap).abs())
+  analyses = List.filled_by(2, at => {
+    made = takes[at]
+    amplitude = if has_grown and at == 1 { 2.0 } else { 1.0 }
+    mesh = Wave { hertz: F64(rpm.units) / 10_000.0, amplitude, phase: F64(made.seed) }
+    rate = if is_slow_first == (at == 0) { 512 } else { 1_024 }
+    analyze(all_tones, made.speed(rpm), made.signal([mesh], rate, made.motion()))
+  })
+
+  expect verdict_from(all_tones, :mesh(1), analyses) != if has_grown { :steady } else { :worse }
 }
