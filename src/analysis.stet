@@ -93,10 +93,10 @@ fn interpret(tones: [Tone], speed: Speed, take spectrum: Spectrum) -> Analysis {
   gathering = Gathering.of(survey, tones)
 
   var readings = List<Reading>()
-  for at, frequency in frequencies {
+  for at in 0..frequencies.size {
     readings.push(match gathering.vibration(at) {
-      some((vibration, span)) => :peak(vibration, span)
-      none if survey.spectrum.can_hear(frequency) => quiet_reading(survey, at)
+      some((vibration, span)) => :peak(with_doubts(survey, at, vibration), span)
+      none if survey.can_hear(at) => quiet_reading(survey, at)
       none => :unheard
     })
   }
@@ -110,6 +110,13 @@ fn interpret(tones: [Tone], speed: Speed, take spectrum: Spectrum) -> Analysis {
     unexplained: copy unexplained.first_items(max_unexplained),
     unexplained_count: unexplained.size,
   }
+}
+
+// Near half the sample rate, a vibration's mirror image can double it or cancel it, and whatever
+// goes beyond is filtered out.
+fn with_doubts(survey: Survey, at: Int, found: Vibration) -> Vibration {
+  if not survey.may_be_too_high(at) { return found }
+  Vibration { ..found, least: found.least / 2.0, most: F64.infinity() }
 }
 
 fn quiet_reading(survey: Survey, at: Int) -> Reading {

@@ -133,6 +133,18 @@ pub fn leeway(frequency: Nanohertz, tolerance: TolerancePercent) -> Nanohertz {
 
 pub fn Survey.leeway_at(self, at: Int) -> Nanohertz { leeway(@scale.tones[at], @tolerance) }
 
+// Whether the recording would show a tone at any speed within the tolerance. At the slowest, it's
+// enough that the tone can still be told from its own harmonics.
+pub fn Survey.can_hear(self, at: Int) -> Bool {
+  @spectrum.can_hear(@scale.tones[at])
+    and @scale.tones[at] - @leeway_at(at) > @scale.resolution
+    and not @may_be_too_high(at)
+}
+
+pub fn Survey.may_be_too_high(self, at: Int) -> Bool {
+  @spectrum.is_too_high(@scale.tones[at] + @leeway_at(at))
+}
+
 // A tone that can't gain or lose half a cycle in the whole recording keeps to one sharp peak.
 pub fn Survey.can_smear(self, at: Int) -> Bool { @leeway_at(at) >= @scale.resolution.ceil_div(12) }
 
