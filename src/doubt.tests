@@ -7,6 +7,8 @@ import ./tones { Part, Rpm, Tone, tones_of }
 import ./train { Stage }
 import ./trends { Series, Verdict }
 
+const usual_speed = Speed { rpm: 1_500, tolerance: 0.2 }
+
 fn verdict_from(all_tones: [Tone], part: Part, analyses: List<Analysis>) -> Verdict {
   times = List.filled_by(analyses.size, at => Moment.epoch() + 24h * at)
   Series { tones: copy all_tones, times, analyses }.trend_of(part).verdict
@@ -51,4 +53,24 @@ test "near half the sample rate, an unchanged mesh is never worse, nor a doubled
   })
 
   expect verdict_from(all_tones, :mesh(1), analyses) != if has_grown { :steady } else { :worse }
+}
+
+// ## A peak that may not be the tone's own
+
+test "a shaft that's too slow to hear isn't cleared by its harmonic's peak" {
+  all_tones = tones_of([Stage { driver: 10, driven: 100 }])
+  analyses = [0.2, 0.6].map(amplitude => {
+    signal = signal_of([wave(2.5, amplitude), wave(7.5, 1.0)], count: 3_000)
+    analyze(all_tones, usual_speed, signal)
+  })
+
+  expect verdict_from(all_tones, :shaft(1), analyses) == :unknown
+}
+
+test "a mesh that has grown ninefold isn't cleared by a louder hum within its tolerance" {
+  signals = [0.1, 0.9].map(amplitude => {
+    signal_of([wave(575.0, amplitude), wave(575.8, 1.0)], 2_048, 32_768)
+  })
+
+  expect mill_verdict(:mesh(1), usual_speed, signals) == :unknown
 }
