@@ -2,7 +2,7 @@
 import ./analysis { Analysis, analyze, Speed }
 import ./signal { Signal, Thousandths }
 import ./suspects { unheard_parts }
-import ./synthetic { mill_tones, Motion, signal_of, Take, wave, Wave }
+import ./synthetic { between, mill_tones, Motion, scaled, signal_of, Take, wave, Wave }
 import ./tones { Part, Rpm, Tone, tones_of }
 import ./train { Stage }
 import ./trends { Series, Verdict }
@@ -73,4 +73,26 @@ test "a mesh that has grown ninefold isn't cleared by a louder hum within its to
   })
 
   expect mill_verdict(:mesh(1), usual_speed, signals) == :unknown
+}
+
+// The shaft makes from 1 to 400 turns in the second. The hum is at one of its harmonics, or else 1
+// to 3 resolutions above it, and may be missing from either recording.
+test "a shaft that has doubled is never steady, whatever hums beside it at an even speed" (
+  turns: u8,
+  level: u8,
+  gap: u8,
+  made: Take,
+) {
+  all_tones = tones_of([Stage { driver: 997, driven: 11 }])
+  rpm: Rpm = Thousandths.units(scaled(60_000.0, 24_000_000.0, turns).to_int_clamped())
+  hertz = F64(rpm.units) / 60_000.0
+  hum_hertz = each(2.0 * hertz, 3.0 * hertz, hertz + between(6.0, 18.0, gap))
+  hums = each([1.0, 1.0], [1.0, 0.0], [0.0, 1.0])
+  analyses = List.filled_by(2, at => {
+    amplitude = F64(at + 1) * scaled(0.02, 2.0, level)
+    waves = [Wave { hertz, amplitude, phase: F64(made.phase) }, wave(hum_hertz, hums[at])]
+    analyze(all_tones, made.speed(rpm), signal_of(waves, 1_024, 1_024, seed: u64(at)))
+  })
+
+  expect verdict_from(all_tones, :shaft(0), analyses) != :steady
 }
