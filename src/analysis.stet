@@ -112,11 +112,14 @@ fn interpret(tones: [Tone], speed: Speed, take spectrum: Spectrum) -> Analysis {
   }
 }
 
-// Near half the sample rate, a vibration's mirror image can double it or cancel it, and whatever
-// goes beyond is filtered out.
 fn with_doubts(survey: Survey, at: Int, found: Vibration) -> Vibration {
-  if not survey.may_be_too_high(at) { return found }
-  Vibration { ..found, least: found.least / 2.0, most: F64.infinity() }
+  may_be_another =
+    not survey.can_hear(at) or (survey.fitting(at).size > 1 and not survey.is_spread(at))
+  if not survey.may_be_too_high(at) { return Vibration { ..found, may_be_another } }
+
+  // Near half the sample rate, a vibration's mirror image can double it or cancel it, and whatever
+  // goes beyond is filtered out.
+  Vibration { ..found, may_be_another, least: found.least / 2.0, most: F64.infinity() }
 }
 
 fn quiet_reading(survey: Survey, at: Int) -> Reading {

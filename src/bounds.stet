@@ -28,7 +28,9 @@ pub spec fn upper_limit(analysis: Analysis, at: Int) -> F64 {
 
 // The least that its peak could have been, if that was only from tones in `span`.
 pub spec fn shared_limit(analysis: Analysis, at: Int, span: Span) -> F64 {
-  if reading_of(analysis, at) is :peak(peak, former) and span.covers(former) {
+  if reading_of(analysis, at) is :peak(peak, former)
+      and span.covers(former)
+      and not peak.may_be_another {
     peak.least
   } else {
     0.0
@@ -62,6 +64,7 @@ pub spec fn is_short_of_a_rise(now: F64, was: F64) -> Bool {
 pub spec fn peak_has_held_since(at: Int, recent: Analysis, past: Analysis) -> Bool {
   is_heard(past, at)
     and reading_of(recent, at) is :peak(now, span)
+    and not now.may_be_another
     and is_short_of_a_rise(now.most, shared_limit(past, at, span))
 }
 
@@ -70,7 +73,9 @@ pub spec fn peak_has_held_since(at: Int, recent: Analysis, past: Analysis) -> Bo
 pub spec fn has_held_since(tones: [Tone], at: Int, recent: Analysis, past: Analysis) -> Bool {
   match (reading_of(recent, at), reading_of(past, at)) {
     (:unheard, _) | (_, :unheard) => false
-    (:peak(now, span), _) => is_short_of_a_rise(now.most, own_limit(tones, past, at, span))
+    (:peak(now, span), _) => {
+      not now.may_be_another and is_short_of_a_rise(now.most, own_limit(tones, past, at, span))
+    }
     (:quiet(_, most), :peak(was, _)) => is_short_of_a_rise(most, was.amplitude)
     (:quiet(_, most), :quiet(threshold, _)) => is_short_of_a_rise(most, threshold)
   }

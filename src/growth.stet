@@ -127,10 +127,11 @@ fn own_peak_has_held(
   least = baseline(heard.map(past => lower_bound(tones, earlier[past], at, span)))
 
   prove any past in heard {
-    has_held_since(tones, at, recent, earlier[past]) == bounds.is_short_of_a_rise(peak.most, least)
+    has_held_since(tones, at, recent, earlier[past])
+      == (not peak.may_be_another and bounds.is_short_of_a_rise(peak.most, least))
   }
 
-  peak.most < rise_factor * least
+  not peak.may_be_another and peak.most < rise_factor * least
 }
 
 fn shared_peak_has_held(at: Int, recent: Analysis, earlier: [Analysis], heard: [Int]) -> Bool {
@@ -141,10 +142,11 @@ fn shared_peak_has_held(at: Int, recent: Analysis, earlier: [Analysis], heard: [
   least = baseline(heard.map(past => least_of(earlier[past].readings[at], span)))
 
   prove any past in heard {
-    peak_has_held_since(at, recent, earlier[past]) == bounds.is_short_of_a_rise(peak.most, least)
+    peak_has_held_since(at, recent, earlier[past])
+      == (not peak.may_be_another and bounds.is_short_of_a_rise(peak.most, least))
   }
 
-  peak.most < rise_factor * least
+  not peak.may_be_another and peak.most < rise_factor * least
 }
 
 spec fn all_heard(earlier: [Analysis], at: Int, positions: [Int]) -> Bool {
@@ -219,6 +221,7 @@ fn most_of(reading: Reading) -> F64 {
 // them may have owed its size to a neighbor.
 fn least_of(reading: Reading, span: Span) -> F64 {
   :peak(peak, former) = reading else return 0.0
+  if peak.may_be_another { return 0.0 }
   if span.start <= former.start and former.end <= span.end { peak.least } else { 0.0 }
 }
 

@@ -148,6 +148,9 @@ pub fn Survey.may_be_too_high(self, at: Int) -> Bool {
 // A tone that can't gain or lose half a cycle in the whole recording keeps to one sharp peak.
 pub fn Survey.can_smear(self, at: Int) -> Bool { @leeway_at(at) >= @scale.resolution.ceil_div(12) }
 
+// Whether all the peaks that a tone fits are taken as one vibration.
+pub fn Survey.is_spread(self, at: Int) -> Bool { @movement is :moved and @can_smear(at) }
+
 // Returns the peaks that a tone fits, lowest first.
 pub fn Survey.fitting(self, at: Int) -> [Placed] {
   tone = @scale.tones[at]

@@ -15,6 +15,8 @@ pub data Vibration {
   tallest: F64,       // The height of its highest peak.
   summit: Nanohertz,  // Where that is.
   noise: F64,
+  // Its tone's own vibration may be a weaker peak, or out of hearing.
+  may_be_another: Bool = false,
 }
 
 fn lone(piece: Placed) -> Vibration {
@@ -139,7 +141,7 @@ pub fn Gathering.vibration(self, at: Int) -> (Vibration, Span)? {
   power = pieces.sum(it => it.peak.power) + @thrown[at]
   leftover = @survey.leftover(at)
   most = max((power + leftover.most()).sqrt(), strongest.peak.amplitude)
-  if @survey.movement is not :moved {
+  if not @survey.is_spread(at) {
     alone = Vibration { ..lone(strongest), most }
     return @allow_for_spill(at, alone, alone, strongest.tones())
   }
