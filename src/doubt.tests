@@ -96,3 +96,21 @@ test "a shaft that has doubled is never steady, whatever hums beside it at an ev
 
   expect verdict_from(all_tones, :shaft(0), analyses) != :steady
 }
+
+// ## Noise that hides a tone
+
+test "a gear isn't steady in a noisy recording for having shared its mesh's peak" {
+  [before, after] = [(0.05, 0.01, 4_096), (0.2, 4.0, 20_480)].map(((amplitude, noise, count)) => {
+    waves = [wave(112.629, 1.0), wave(111.272, amplitude), wave(113.986, amplitude)]
+    signal_of(waves, 2_048, count, noise)
+  }) else panic("there are two")
+
+  expect mill_verdict(:driven(2), usual_speed, [before, after]) == :unknown
+}
+
+test "noisy seasons don't outvote the one that showed how faint a part was" {
+  signals = [(0.05, 4.0), (0.05, 0.01), (0.05, 4.0), (0.2, 4.0), (0.2, 4.0)].map(
+    ((amplitude, noise)) => signal_of([wave(575.0, amplitude)], noise: noise)
+  )
+  expect mill_verdict(:mesh(1), usual_speed, signals) == :unknown
+}
