@@ -114,3 +114,24 @@ test "noisy seasons don't outvote the one that showed how faint a part was" {
   )
   expect mill_verdict(:mesh(1), usual_speed, signals) == :unknown
 }
+
+// Only a recording of over 4.4 seconds tells the second mesh from its driven gear's sidebands.
+table Quality | seconds: Int | noise: F64 {
+  good        | 8            | 0.01
+  short       | 2            | 0.01
+  noisy       | 8            | 2.0
+}
+
+test "a gear that was once seen is never steady in noise that could hide its doubling" {
+  earlier = List.filled_by(each(3, 4), _ => each(Quality.all))
+  seasons = earlier + List.filled(3, Quality.noisy)
+  signals = List.filled_by(seasons.size, at => {
+    amplitude = if at < earlier.size { 0.05 } else { 0.1 }
+    waves = [wave(112.629, 1.0), wave(111.272, amplitude), wave(113.986, amplitude)]
+    signal_of(waves, 256, 256 * seasons[at].seconds, seasons[at].noise, u64(at))
+  })
+
+  if earlier.any(quality => quality is not :noisy) {
+    expect mill_verdict(:driven(2), usual_speed, signals) == :unknown
+  }
+}
