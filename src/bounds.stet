@@ -48,6 +48,15 @@ pub spec fn own_limit(tones: [Tone], analysis: Analysis, at: Int, span: Span) ->
   if is_own { shared_limit(analysis, at, span) } else { 0.0 }
 }
 
+// The least of a peak that was its part's alone, or else the least that would have shown.
+pub spec fn own_level(tones: [Tone], analysis: Analysis, at: Int) -> F64 {
+  match reading_of(analysis, at) {
+    :peak(peak, span) => max(own_limit(tones, analysis, at, span), 6.0 * peak.noise)
+    :quiet(threshold, _) => threshold
+    :unheard => 0.0
+  }
+}
+
 // The least that it can be now is 1.5 times the most that it could have been.
 pub spec fn has_risen_since(at: Int, recent: Analysis, past: Analysis) -> Bool {
   is_heard(past, at)
@@ -76,8 +85,7 @@ pub spec fn has_held_since(tones: [Tone], at: Int, recent: Analysis, past: Analy
     (:peak(now, span), _) => {
       not now.may_be_another and is_short_of_a_rise(now.most, own_limit(tones, past, at, span))
     }
-    (:quiet(_, most), :peak(was, _)) => is_short_of_a_rise(most, was.amplitude)
-    (:quiet(_, most), :quiet(threshold, _)) => is_short_of_a_rise(most, threshold)
+    (:quiet(_, most), _) => is_short_of_a_rise(most, own_level(tones, past, at))
   }
 }
 

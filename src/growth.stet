@@ -2,7 +2,7 @@
 import ./analysis { Analysis, Reading }
 import ./bounds { has_held_since, has_peak, has_risen_since, is_heard, peak_has_held_since }
 import ./matching { Span }
-import ./spectrum { Nanohertz }
+import ./spectrum { Nanohertz, peak_to_noise }
 import ./tones { Tone }
 import ./vibrations { Vibration }
 
@@ -39,6 +39,15 @@ pub fn change_in(tones: [Tone], at: Int, recent: Analysis, earlier: [Analysis]) 
     any past in earlier { has_held_since(tones, at, recent, past) }
   }
 
+  // Once a tone has had a peak, earlier noise isn't enough to clear its silence.
+  claim if result is :held
+      and not has_peak(recent, at)
+      and any past in earlier { has_peak(past, at) } {
+    any past in earlier {
+      has_peak(past, at) and has_held_since(tones, at, recent, past)
+    }
+  }
+
   // A tone that has had a peak is only let off if that peak has held.
   claim if result is :unclear { bounds.is_let_off(at, recent, earlier) }
 
@@ -59,14 +68,19 @@ pub fn change_in(tones: [Tone], at: Int, recent: Analysis, earlier: [Analysis]) 
   if heard.is_empty() { return :unclear }
   match recent.readings[at] {
     :unheard => :unclear
-    :quiet(_, most) => {
-      former = baseline(heard.map(past => level_of(earlier[past].readings[at])))
-      prove any past in heard {
-        has_held_since(tones, at, recent, earlier[past]) == (most < rise_factor * former)
+    :quiet(_, _) => {
+      has_held = silence_has_held(tones, at, recent, earlier, heard)
+      seen = positions_with_a_peak(earlier, at)
+      if seen.is_empty() {
+        return if has_held { :held } else { :unclear }
       }
 
-      if most < rise_factor * former { return :held }
-      if earlier.any(past => past.readings[at] is :peak(_, _)) { :may_have_risen } else { :unclear }
+      // Noisy recordings mustn't outvote the ones that measured it.
+      if has_held and silence_has_held(tones, at, recent, earlier, seen) {
+        :held
+      } else {
+        :may_have_risen
+      }
     }
     :peak(peak, span) => {
       most = highest_baseline(at, peak, span, recent, earlier, heard)
@@ -80,7 +94,7 @@ pub fn change_in(tones: [Tone], at: Int, recent: Analysis, earlier: [Analysis]) 
   }
 }
 
-// In these three, `heard` has the positions of the earlier recordings that heard the tone.
+// In these four, `heard` has positions of earlier recordings that heard the tone.
 fn highest_baseline(
   at: Int,
   peak: Vibration,
@@ -149,6 +163,26 @@ fn shared_peak_has_held(at: Int, recent: Analysis, earlier: [Analysis], heard: [
   not peak.may_be_another and peak.most < rise_factor * least
 }
 
+fn silence_has_held(
+  tones: [Tone],
+  at: Int,
+  recent: Analysis,
+  earlier: [Analysis],
+  heard: [Int],
+) -> Bool {
+  proved require all_heard(earlier, at, heard)
+  claim any past in heard { result == has_held_since(tones, at, recent, earlier[past]) }
+
+  :quiet(_, most) = recent.readings[at] else panic("it has no peak")
+  former = baseline(heard.map(past => level_of(tones, earlier[past], at)))
+
+  prove any past in heard {
+    has_held_since(tones, at, recent, earlier[past]) == bounds.is_short_of_a_rise(most, former)
+  }
+
+  most < rise_factor * former
+}
+
 spec fn all_heard(earlier: [Analysis], at: Int, positions: [Int]) -> Bool {
   every position in positions {
     0 <= position < earlier.size and is_heard(earlier[position], at)
@@ -177,6 +211,21 @@ fn positions_that_heard(earlier: [Analysis], at: Int) -> List<Int> {
   found
 }
 
+fn positions_with_a_peak(earlier: [Analysis], at: Int) -> List<Int> {
+  claim every position in result {
+    0 <= position < earlier.size and has_peak(earlier[position], at)
+  }
+
+  claim result.is_empty() == every past in earlier { not has_peak(past, at) }
+
+  var found = List<Int>()
+  for position, past in earlier {
+    if past.readings[at] is :peak(_, _) { found.push(position) }
+  }
+
+  found
+}
+
 // Returns the lowest of three medians. The older half of the levels shows up slow wear, and the
 // newer shows wear since a repair. The whole outvotes a loud one in the middle, which is in both.
 fn baseline(levels: [F64]) -> F64 {
@@ -200,10 +249,12 @@ fn median(levels: [F64]) -> F64 {
   levels.sorted()[levels.size / 2]
 }
 
-// A tone with no peak counts as the least that could have been detected.
-fn level_of(reading: Reading) -> F64 {
-  match reading {
-    :peak(peak, _) => peak.amplitude
+// A tone with no peak of its own counts as the least that could have been detected.
+fn level_of(tones: [Tone], past: Analysis, at: Int) -> F64 {
+  claim identical(result, bounds.own_level(tones, past, at))
+
+  match past.readings[at] {
+    :peak(peak, span) => max(lower_bound(tones, past, at, span), peak_to_noise * peak.noise)
     :quiet(threshold, _) => threshold
     :unheard => panic("a baseline leaves out the recordings that didn't hear its tone")
   }

@@ -18,7 +18,7 @@ pub fn in_hertz(frequency: Nanohertz) -> F64 { F64(frequency) / F64(nanohertz_pe
 const cycles_to_distinguish = 6
 
 // A peak has to be this many times the median around it, which random noise almost never is.
-const peak_to_noise = 6.0
+pub const peak_to_noise = 6.0
 
 // It also has to be within 80 dB of the strongest vibration, whose side lobes are 92 dB down.
 const dynamic_range = 10_000.0
