@@ -161,6 +161,23 @@ test "vibrations that were apart at an even speed aren't worse for being smeared
   expect alarms(series_of(one_stage(), before, after)).is_empty()
 }
 
+// A broken tooth knocks once a turn, which gives its mesh `count` fading sidebands on each side.
+fn knocking(hertz: F64, teeth: Int, count: Int, strongest: F64) -> List<Wave> {
+  List.filled_by(2 * count + 1, at => {
+    side = F64(at - count)
+    amplitude = if at == count { 1.0 } else { strongest * (1.0 - side.abs() / F64(count + 1)) }
+    Wave { hertz: hertz * (1.0 + side / F64(teeth)), amplitude, phase: side }
+  })
+}
+
+test "a broken tooth is named, though a drift runs its many sidebands together" {
+  signal =
+    signal_of(knocking(mesh_hertz, 97, 10, 0.5), 2_048, 61_440, 0.1, motion: Motion { drift: 0.01 })
+  heard = analyze(one_stage(), Speed { rpm: 1_485, tolerance: 1 }, signal)
+  found = names(suspects.find(one_stage(), heard))
+  expect found.has("stage 1 mesh") and found.has("stage 1 driven gear")
+}
+
 // ## At an even speed
 
 test "a faint vibration is still found, and beside a sharp loud one its growth is too" {
