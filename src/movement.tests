@@ -311,6 +311,22 @@ test "movement never makes an unchanged part worse, or one that has doubled stea
   expect_true_trends(gearbox, before, after, has_grown)
 }
 
+type WheelTeeth = Int where 60 <= it <= 110
+type SidebandCount = Int where 3 <= it <= 20
+
+test "a knocking gear and its mesh are named, however many sidebands it has" (
+  teeth: WheelTeeth,
+  count: SidebandCount,
+  strongest: u8,
+  made: Take,
+) {
+  all_tones = tones_of([Stage { driver: 23, driven: teeth }])
+  waves = knocking(115.0, teeth, count, scaled(0.5, 0.1, strongest))
+  heard = analyze(all_tones, made.speed(300), made.signal(waves, 512, made.motion()))
+  found = names(suspects.find(all_tones, heard))
+  expect found.has("stage 1 mesh") and found.has("stage 1 driven gear")
+}
+
 // ## Drawn cases that once failed
 
 test "silent tones that are close to each other don't excuse a broad peak nearby" {
