@@ -109,14 +109,15 @@ pub spec fn is_let_off(at: Int, recent: Analysis, earlier: [Analysis]) -> Bool {
 // overflowing.
 pub spec fn is_measurable(level: F64) -> Bool { 1e-50 <= level <= 1e50 }
 
-// Whether a reading leaves room for a vibration this strong.
+// Whether a reading leaves room for a vibration this strong. This and the next allow an eighth for
+// error, since a sharp peak's least and most are the same, and no measurement is exact.
 pub spec fn is_not_understated(level: F64, analysis: Analysis, at: Int) -> Bool {
-  level <= upper_limit(analysis, at)
+  0.875 * level <= upper_limit(analysis, at)
 }
 
 // Whether a reading doesn't insist on more than this.
 pub spec fn is_not_overstated(level: F64, analysis: Analysis, at: Int) -> Bool {
-  if reading_of(analysis, at) is :peak(peak, _) { peak.least <= level }
+  if reading_of(analysis, at) is :peak(peak, _) { peak.least <= 1.125 * level }
 }
 
 pub proof fn same_level_has_not_risen(level: F64, at: Int, recent: Analysis, past: Analysis) {
@@ -147,7 +148,7 @@ pub proof fn doubled_level_has_not_held(
 }
 
 proof fn doubling_is_a_rise(level: F64, least: F64, most: F64) {
-  claim if is_measurable(level) and least <= level and 2.0 * level <= most {
+  claim if is_measurable(level) and least <= 1.125 * level and 0.875 * (2.0 * level) <= most {
     not is_short_of_a_rise(most, least)
   }
 }

@@ -272,6 +272,21 @@ test "a part that plainly vibrates is named, and a peak of its own has its true 
   expect_true_findings(gearbox, made)
 }
 
+// The proofs about unchanged and doubled parts rest on this.
+test "a plain vibration that's alone is within an eighth of its reading's bounds" (
+  gearbox: Gearbox,
+  made: Take,
+) {
+  source = gearbox.vibrating(faintest: 0.1)[0]
+  heard = gearbox.record(made, [source], made.motion())
+  for at, tone in gearbox.tones() {
+    if tone.part != source.tone.part or tone.cause != source.tone.cause { continue }
+    :peak(peak, _) = heard.readings[at] else panic("it has no peak")
+    expect peak.least <= 1.125 * source.wave.amplitude
+    expect peak.most >= 0.875 * source.wave.amplitude
+  }
+}
+
 // The first source is doubled in the second recording, if `has_grown`.
 fn expect_true_trends(gearbox: Gearbox, before: Take, after: Take, has_grown: Bool) {
   sources = gearbox.vibrating(faintest: 0.001)
