@@ -19,8 +19,12 @@ fn lines_of(reply: scenarios.Reply) -> List<Text> {
 
 // Makes a call on the named connection, which stays open, and returns the lines of its answer.
 fn call(client: Str, request: Str, samples: [u8] = []) -> List<Text> {
-  lines_of(write_bytes(client, concat(["{request}\n", samples]), 10s))
+  sent = concat(["{request}\n", samples])
+  lines_of(scenarios.write_bytes_until(client, sent, 10s, reply => has_ended(reply.bytes())))
 }
+
+// An answer can pause partway, while its call waits for a turn.
+fn has_ended(answer: [u8]) -> Bool { answer.contains(done) or answer.contains(`{"type":"error"`) }
 
 fn is_done(answer: [Text]) -> Bool { answer.last() is some(line) and line == done }
 
