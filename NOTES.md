@@ -7,8 +7,13 @@
 - **How fast can the speed swing?** The ticket only says "smoothly", so it's at most once a second. Allowing for more would make more of a slow gear's sidebands ambiguous.
 - **Is a sound part `worse` if it shares a peak that has grown?** Where the two would share it at the given speed too, or at the recording's own even speed, yes, by rule 2. Where only movement during the recording mixes them, both are `unknown`.
 - **What of a swing that keeps step with a slow shaft?** It can give just the peaks that an even speed and a changed gear would. Rule 8 wins, so with no faster mesh to settle it, such a gear can be `unknown` even at an even speed.
-- **Is a part `steady` if one of its lesser frequencies shares a peak that has held?** Yes, if its main ones have held, since otherwise any part with a harmonic near a loud neighbor would always be `unknown`. But a faint harmonic can then double unseen under that peak, which rules 4 and 8 could be read to forbid.
-- **Is a peak that grows `worse` if it may be two vibrations that had been canceling?** Yes, since rule 2 wants both parts of a shared peak that grows, and a recording that can't resolve them can't tell the difference. This happens at an even speed too, though movement can tip it.
+- **Is a part `steady` if one of its lesser frequencies shares a peak that has held?** Yes, if its main ones have held, since otherwise any part with a harmonic near a loud neighbor would always be `unknown`. But a faint harmonic can then double unseen under that peak, which rules 4 and 8 could be read to forbid. So can a main one, if movement blends it with a louder hum from outside the train.
+- **Is a peak that grows `worse` if it may be two vibrations that had been canceling?** Yes, since rule 2 wants both parts of a shared peak that grows, and a recording that can't resolve them can't tell the difference. This happens at an even speed too, though movement can tip it. An unchanged slow mesh with sidebands of 0.3 of its size was `worse` in a quarter of pairs of 2-second recordings, and in none of 10 seconds. The alternative is `unknown` for every such peak, also when it has really grown.
+- **Should slow creep be `worse`?** It isn't: seasons of 1, 1.5, 1.8, 2, 2.1 and 2.2 are `steady`, since the baseline is 1.5. Using the first or lowest season would catch that, but one quiet recording would then raise an alarm for good.
+- **May noise that isn't flat name a part?** It can. A sensor's drift often names a shaft that makes under 12 turns in the recording, and sharp resonances named a part in about one recording in six. Being stricter would lose slow shafts and broken teeth that are found today.
+- **Should a gear be looked for beyond its second sidebands?** It isn't, so its further ones are unexplained or put down to whatever they fall on. With 20 and 60 teeth, the wheel's third is the pinion's first, and the sound pinion is named too, unambiguously, and can be `worse`. Looking further would make more parts ambiguous.
+- **Is a part `steady` if the whole gearbox has fallen silent?** Yes, as after a repair. But so it is if a loose sensor gives only noise, or the speed was mistyped. The alternative is `unknown` whenever a recording has lost every peak.
+- **Should a check overtake uploads too?** It doesn't. One address may have 128 MB of samples arriving or waiting, and all together 256 MB. So eight of the largest uploads, if they stall, hold up that address's checks, which are `busy` after a minute.
 
 ## Rules that must always hold
 1. A shaft's speed ratio is the exact fraction that my tooth counts give.
