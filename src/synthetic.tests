@@ -1,10 +1,11 @@
 // Makes up recordings for the other tests.
 import math { tau }
 import random
-import ./analysis { Speed }
+import ./analysis { Analysis, analyze, Speed }
 import ./signal { Signal, Thousandths }
 import ./tones { Rpm, Tone }
 import ./train { Stage }
+import ./trends { Series }
 
 pub data Wave { hertz: F64, amplitude: F64, phase: F64 = 0.0 }
 
@@ -100,6 +101,39 @@ pub fn Take.signal(self, waves: [Wave], rate: Int, motion: Motion) -> Signal {
 // At 1,500 rpm, its shafts turn at 25, 5.928 and 1.357 Hz, and its teeth mesh at 575 and 112.6 Hz.
 pub fn mill_tones() -> List<Tone> {
   tones.tones_of([Stage { driver: 23, driven: 97 }, Stage { driver: 19, driven: 83 }])
+}
+
+pub fn train_of(teeth: [(Int, Int)]) -> List<Tone> {
+  tones.tones_of(teeth.map(((driver, driven)) => Stage { driver, driven }))
+}
+
+// The motor turns at an even 24.75 Hz, so 23 teeth mesh at 569.25 Hz and 20 at 495 Hz.
+pub fn usual_recording(
+  all_tones: [Tone],
+  waves: [Wave],
+  seed: u64 = 1,
+  seconds: Int = 30,
+) -> Analysis {
+  signal = signal_of(waves, 2_048, 2_048 * seconds, 0.05, seed)
+  analyze(all_tones, Speed { rpm: 1_485, tolerance: 0.2 }, signal)
+}
+
+pub fn usual_seasons(all_tones: [Tone], seasons: [List<Wave>]) -> Series {
+  yearly(
+    all_tones,
+    List.filled_by(seasons.size, at => usual_recording(all_tones, seasons[at], u64(at))),
+  )
+}
+
+pub fn yearly(all_tones: [Tone], take analyses: List<Analysis>) -> Series {
+  times = List.filled_by(analyses.size, at => Moment.epoch() + 24h * 365 * at)
+  Series { tones: copy all_tones, times, analyses }
+}
+
+// Returns every part's verdict, most urgent first.
+pub fn verdicts(series: Series) -> Text {
+  found = tones.parts_of(series.tones).map(part => series.trend_of(part))
+  trends.most_urgent_first(found).map(trend => trend.verdict.name).join(" ")
 }
 
 pub fn encoded(samples: [F64]) -> List<u8> {
