@@ -105,6 +105,35 @@ pub spec fn is_let_off(at: Int, recent: Analysis, earlier: [Analysis]) -> Bool {
   }
 }
 
+pub spec fn has_unshared_peak(tones: [Tone], analysis: Analysis, at: Int) -> Bool {
+  reading_of(analysis, at) is :peak(_, span) and every other, tone in tones {
+    if span.has(other) and has_peak(analysis, other) { tones.get(at)?.part == tone.part }
+  }
+}
+
+// Whether this is the oldest recording in which a tone had a peak that no other part shared.
+pub spec fn is_first(tones: [Tone], at: Int, earlier: [Analysis], position: Int) -> Bool {
+  0 <= position < earlier.size
+    and has_unshared_peak(tones, earlier[position], at)
+    and every older in 0..position { not has_unshared_peak(tones, earlier[older], at) }
+}
+
+pub spec fn is_short_of_double(now: F64, was: F64) -> Bool {
+  opaque
+  now < 2.0 * was
+}
+
+// Whether a tone was heard, and the most that it can be now is twice the least that it was.
+pub spec fn may_have_doubled(tones: [Tone], at: Int, latest: Analysis, past: Analysis) -> Bool {
+  match reading_of(latest, at) {
+    :peak(now, span) => {
+      now.may_be_another or not is_short_of_double(now.most, shared_limit(past, at, span))
+    }
+    :quiet(_, most) => not is_short_of_double(most, own_level(tones, past, at))
+    :unheard => false
+  }
+}
+
 // This takes in every level that 32-bit samples can have, and keeps the arithmetic from
 // overflowing.
 pub spec fn is_measurable(level: F64) -> Bool { 1e-50 <= level <= 1e50 }

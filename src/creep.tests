@@ -1,5 +1,8 @@
 // What a mechanic is told of a part that wears too slowly to stand out from its baseline.
-import ./synthetic { train_of, usual_seasons, verdicts, wave }
+import ./analysis { analyze }
+import ./spectrum { in_hertz }
+import ./suspects
+import ./synthetic { between, Take, train_of, usual_seasons, verdicts, wave, yearly }
 import ./trends { Evidence, Series }
 
 fn mesh_seasons(levels: [F64]) -> Series {
@@ -29,4 +32,36 @@ test "an ordinary rise keeps its verdict and its baseline" {
   trend = mesh_seasons([1.0, 1.5, 1.8, 3.0, 3.0, 3.0]).trend_of(:mesh(1))
   expect trend.verdict == :worse
   expect trend.evidence is [item] and is_about(item, 3.0, 1.5)
+}
+
+// Each has a level, and a way of being recorded.
+type Seasons = List<(u8, Take)> where 4 <= it.size <= 9
+
+test "a peak that has plainly doubled since it was first its part's own is never steady" (
+  pick: u8,
+  seasons: Seasons,
+) {
+  all_tones = train_of([(6, 19)])
+  audible = all_tones.filter(tone => in_hertz(tone.frequency(1_500)) < 230.0)
+  tone = audible[Int(pick) % audible.size]
+  analyses = List.filled_by(seasons.size, at => {
+    (drawn, made) = seasons[at]
+    level = if at == 0 {
+      1.0
+    } else if at == seasons.size - 1 {
+      2.2
+    } else {
+      between(1.5, 2.2, drawn)
+    }
+
+    signal = made.signal([wave(in_hertz(tone.frequency(1_500)), level)], 512, made.motion())
+    analyze(all_tones, made.speed(1_500), signal)
+  })
+
+  was_its_own = suspects.find(all_tones, analyses[0]).any(found => {
+    found.part == "{tone.part}"
+      and found.evidence.any(item => item.cause == tone.cause and item.also.is_empty())
+  })
+
+  expect yearly(all_tones, analyses).trend_of(tone.part).verdict != :steady or not was_its_own
 }

@@ -68,6 +68,13 @@ pub fn Series.trend_of(self, part: Part) -> Trend uses nothing {
     }
   }
 
+  // However slowly a part has worn, it isn't steady if it may have doubled since its first level.
+  claim if result.verdict is :steady {
+    every at, tone in @tones {
+      if tone.part == part { @has_not_doubled(at) }
+    }
+  }
+
   var tracks = List<Track>()
   for at, tone in @tones {
     invariant every track in tracks {
@@ -146,6 +153,16 @@ pub spec fn Series.recent(self) -> [Analysis] { @analyses[@earlier().size..] }
 
 pub spec fn Series.earlier(self) -> [Analysis] {
   @analyses[..@analyses.size - min(3, @analyses.size / 2)]
+}
+
+pub spec fn Series.latest(self) -> Analysis { @analyses[@analyses.size - 1] }
+
+pub spec fn Series.has_not_doubled(self, at: Int) -> Bool {
+  every position, past in @earlier() {
+    if bounds.is_first(@tones, at, @earlier(), position) {
+      not bounds.may_have_doubled(@tones, at, @latest(), past)
+    }
+  }
 }
 
 spec fn Series.is_borne_out(self, track: Track) -> Bool {
