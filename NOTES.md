@@ -9,7 +9,6 @@
 - **What of a swing that keeps step with a slow shaft?** It can give just the peaks that an even speed and a changed gear would. Rule 8 wins, so with no faster mesh to settle it, such a gear can be `unknown` even at an even speed.
 - **Is a part `steady` if one of its lesser frequencies shares a peak that has held?** Yes, if its main ones have held, since otherwise any part with a harmonic near a loud neighbor would always be `unknown`. But a faint harmonic can then double unseen under that peak, which rules 4 and 8 could be read to forbid. So can a main one, if movement blends it with a louder hum from outside the train.
 - **Is a peak that grows `worse` if it may be two vibrations that had been canceling?** Yes, since rule 2 wants both parts of a shared peak that grows, and a recording that can't resolve them can't tell the difference. This happens at an even speed too, though movement can tip it. An unchanged slow mesh with sidebands of 0.3 of its size was `worse` in a quarter of pairs of 2-second recordings, and in none of 10 seconds. The alternative is `unknown` for every such peak, also when it has really grown.
-- **Should slow creep be `worse`?** It isn't: seasons of 1, 1.5, 1.8, 2, 2.1 and 2.2 are `steady`, since the baseline is 1.5. Using the first or lowest season would catch that, but one quiet recording would then raise an alarm for good.
 - **May noise that isn't flat name a part?** It can. A sensor's drift often names a shaft that makes under 12 turns in the recording, and sharp resonances named a part in about one recording in six. Being stricter would lose slow shafts and broken teeth that are found today.
 - **Should a gear be looked for beyond its second sidebands?** It isn't, so its further ones are unexplained or put down to whatever they fall on. With 20 and 60 teeth, the wheel's third is the pinion's first, and the sound pinion is named too, unambiguously, and can be `worse`. Looking further would make more parts ambiguous.
 - **Is a part `steady` if the whole gearbox has fallen silent?** Yes, as after a repair. But so it is if a loose sensor gives only noise, or the speed was mistyped. The alternative is `unknown` whenever a recording has lost every peak.
@@ -24,6 +23,7 @@
 6. My quick check doesn't wait for somebody's long comparison.
 7. A recording that I was told is saved is there next season, unchanged, unless someone removes it.
 8. Movement of the speed within my tolerance never makes an unchanged part `worse` or `possibly_worse`, nor a part that has doubled `steady`, unless it stays under the noise.
+9. A part whose own peak has plainly more than doubled since its first level is never `steady`.
 
 ## Other rules
 - A shaft is looked for at 1 to 3 times its speed, and a mesh at 1 to 3 times its frequency. A gear is looked for 1 and 2 times its shaft's speed either side of each of those mesh frequencies. The main frequencies are a shaft's or a mesh's first, and a gear's nearest pair around the first.
@@ -36,6 +36,7 @@
 - A comparison needs two recordings. The latest three are recent, but never over half. The baseline is the median of the rest, of their older half or of their newer half, whichever is lowest. Of an even number, the median is the higher of the middle two. A recording with no peak counts as the least that it could have detected.
 - A frequency that has no peak now, but has had one, must also have held against the baseline of just the recordings that had one. A shared peak then counts only as the least that could have been detected.
 - A rise is from the most that a vibration could have been to the least that it can be. Those allow for a smear under the noise, unless a loud sharp peak shows that the speed was even. It also has to gain four times the noise. So a barely detected vibration that grows may be `unknown`.
+- A doubling since the first level is judged as a rise is, and so is room for one. So a first peak that was in doubt leaves its part `unknown`, while a lesser frequency that the latest recording can't hear is let off.
 - A peak has only held if no frequency has left it since. Its frequency must have been heard both then and now, and at an even speed must have fitted no second peak. A main frequency's peak must also have been its part's alone, and not since joined by a part that vibrated then. A recording too short to have shown a peak says nothing of its rise.
 - A comparison sees the recordings and tooth counts as they were when it began. Corrected tooth counts apply to old recordings too.
 - Repeating a `describe` or a `record` changes nothing. Different tooth counts need `replace`, and a different recording from the same time is refused. A gearbox with recordings can't be removed.

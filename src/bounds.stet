@@ -118,6 +118,13 @@ pub spec fn is_first(tones: [Tone], at: Int, earlier: [Analysis], position: Int)
     and every older in 0..position { not has_unshared_peak(tones, earlier[older], at) }
 }
 
+// The least that it can be now is twice the most that it could have been.
+pub spec fn has_doubled_since(at: Int, latest: Analysis, past: Analysis) -> Bool {
+  is_heard(past, at)
+    and reading_of(latest, at) is :peak(now, _)
+    and now.least >= 2.0 * upper_limit(past, at)
+}
+
 pub spec fn is_short_of_double(now: F64, was: F64) -> Bool {
   opaque
   now < 2.0 * was
@@ -153,7 +160,7 @@ pub proof fn same_level_has_not_risen(level: F64, at: Int, recent: Analysis, pas
   claim if is_measurable(level)
       and is_not_understated(level, past, at)
       and is_not_overstated(level, recent, at) {
-    not has_risen_since(at, recent, past)
+    not has_risen_since(at, recent, past) and not has_doubled_since(at, recent, past)
   }
 }
 

@@ -1,9 +1,11 @@
 // What a mechanic is told of a part that wears too slowly to stand out from its baseline.
-import ./analysis { analyze }
+import ./analysis { analyze, Speed }
 import ./spectrum { in_hertz }
 import ./suspects
-import ./synthetic { between, Take, train_of, usual_seasons, verdicts, wave, yearly }
-import ./trends { Evidence, Series }
+import ./synthetic {
+  Wave, between, mill_tones, signal_of, Take, train_of, usual_seasons, verdicts, wave, yearly,
+}
+import ./trends { Evidence, Series, Verdict }
 
 fn mesh_seasons(levels: [F64]) -> Series {
   usual_seasons(train_of([(23, 97)]), levels.map(level => [wave(569.25, level)]))
@@ -32,6 +34,68 @@ test "an ordinary rise keeps its verdict and its baseline" {
   trend = mesh_seasons([1.0, 1.5, 1.8, 3.0, 3.0, 3.0]).trend_of(:mesh(1))
   expect trend.verdict == :worse
   expect trend.evidence is [item] and is_about(item, 3.0, 1.5)
+
+  // It rose in the fifth season, and has only crept up in the sixth.
+  fell_back = mesh_seasons([1.0, 1.5, 1.8, 2.0, 3.0, 2.2]).trend_of(:mesh(1))
+  expect fell_back.verdict == :possibly_worse
+  expect fell_back.evidence is [rise] and is_about(rise, 3.0, 1.5)
+}
+
+test "only the latest recording is held against the first level" {
+  expect mesh_seasons([1.0, 1.5, 1.8, 2.2, 2.2, 1.9]).trend_of(:mesh(1)).verdict == :steady
+}
+
+test "a part that's worse by one frequency also has evidence of another's creep" {
+  seasons: List<List<Wave>> = [
+    (0.1, 1.0),
+    (0.1, 1.5),
+    (0.1, 1.8),
+    (0.3, 2.0),
+    (0.3, 2.1),
+    (0.3, 2.2),
+  ].map(((first, second)) => [wave(24.75, first), wave(49.5, second)])
+
+  trend = usual_seasons(train_of([(23, 97)]), seasons).trend_of(:shaft(0))
+  expect trend.verdict == :worse
+  expect trend.evidence is [rise, creep] and is_about(rise, 0.3, 0.1) and is_about(creep, 2.2, 1.0)
+}
+
+// Each season is the second mesh's level, and the seconds that it's recorded for. It takes over 4.4
+// to tell that mesh from its driven gear's sidebands.
+fn mill_seasons(seasons: [(F64, Int)]) -> Series {
+  yearly(
+    mill_tones(),
+    seasons.map(((level, seconds)) => {
+      signal = signal_of([wave(112.629, level)], 512, 512 * seconds)
+      analyze(mill_tones(), Speed { rpm: 1_500, tolerance: 0.2 }, signal)
+    }),
+  )
+}
+
+test "a season with no peak, or a shared one, doesn't set the first level" {
+  oldest = each((0.0, 8), (0.5, 2), (9.0, 2))
+  crept = [1.0, 1.6, 1.6, 1.6, 1.7, 1.7, 1.8, 1.8, 1.9, 2.0, 2.1, 2.2].map(level => (level, 8))
+  trend = mill_seasons([oldest] + crept).trend_of(:mesh(2))
+  expect trend.verdict == :possibly_worse
+  expect trend.evidence is [item] and is_about(item, 2.2, 1.0)
+}
+
+test "a part is unknown if its first peak may have been a hum's" {
+  var seasons: List<List<Wave>> = List.filled(6, [wave(569.25, 1.0)])
+  seasons[0] = [wave(569.25, 0.4), wave(570.0, 1.0)]
+  trend = usual_seasons(train_of([(23, 97)]), seasons).trend_of(:mesh(1))
+  expect trend.verdict == :unknown and trend.evidence.is_empty()
+}
+
+test "a part is unknown if noise could hide a doubling of its first level" {
+  (first_level, expected) = each((0.01, Verdict.unknown), (1.0, Verdict.steady))
+  analyses = [first_level, 1.0, 1.0, 1.0, 0.0, 0.0, 0.0].map(level => {
+    noise = if level == 0.0 { 0.5 } else { 0.01 }
+    signal = signal_of([wave(575.0, level), wave(25.0, 1.0)], noise: noise)
+    analyze(mill_tones(), Speed { rpm: 1_500, tolerance: 0.2 }, signal)
+  })
+
+  expect yearly(mill_tones(), analyses).trend_of(:mesh(1)).verdict == expected
 }
 
 // Each has a level, and a way of being recorded.

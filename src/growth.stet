@@ -9,7 +9,12 @@ import ./vibrations { Vibration }
 // A tone has risen if it's this many times its baseline.
 const rise_factor = 1.5
 
-// It also has to have gained this many times the noise, which can overstate a faint peak by half.
+// The baseline follows slow wear up, so a tone has also risen if it's this many times its first
+// level.
+const creep_factor = 2.0
+
+// Either way, it has to have gained this many times the noise, which can overstate a faint peak by
+// half.
 const gain_to_noise = 4.0
 
 pub data Rise { amplitude: F64, baseline: F64, span: Span }
@@ -58,7 +63,7 @@ pub fn change_in(tones: [Tone], at: Int, recent: Analysis, earlier: [Analysis]) 
 
   claim if earlier.size > 0 and recent.readings.get(at) is some(:peak(peak, span)) {
     if every past in earlier {
-      is_heard(past, at) and is_rise(peak, ceiling(at, peak, span, recent, past))
+      is_heard(past, at) and is_rise(peak, ceiling(at, peak, span, recent, past), 1.5)
     } {
       result is :rose(_)
     }
@@ -84,12 +89,66 @@ pub fn change_in(tones: [Tone], at: Int, recent: Analysis, earlier: [Analysis]) 
     }
     :peak(peak, span) => {
       most = highest_baseline(at, peak, span, recent, earlier, heard)
-      if is_rise(peak, most) {
+      if is_rise(peak, most, rise_factor) {
         return :rose(Rise { amplitude: peak.amplitude, baseline: most, span })
       }
 
       if own_peak_has_held(tones, at, recent, earlier, heard) { return :held }
       if shared_peak_has_held(at, recent, earlier, heard) { :unclear } else { :may_have_risen }
+    }
+  }
+}
+
+// Judges a tone against its first level, or returns none if it has never had a peak to itself.
+pub fn creep_in(tones: [Tone], at: Int, latest: Analysis, earlier: [Analysis]) -> Change? {
+  claim (result is none) == every past in earlier { not bounds.has_unshared_peak(tones, past, at) }
+  claim every position, past in earlier {
+    if bounds.is_first(tones, at, earlier, position) {
+      result is some(change) and identical(change, change_since(tones, at, latest, past))
+    }
+  }
+
+  claim if result is some(:rose(_)) {
+    any position, past in earlier {
+      bounds.is_first(tones, at, earlier, position) and bounds.has_doubled_since(at, latest, past)
+    }
+  }
+
+  first = try earlier.find_where(past => is_unshared(tones, past, at))
+  change_since(tones, at, latest, earlier[first])
+}
+
+fn is_unshared(tones: [Tone], past: Analysis, at: Int) -> Bool {
+  claim result == bounds.has_unshared_peak(tones, past, at)
+
+  :peak(_, span) = past.readings[at] else return false
+  not any other in span.start..span.end {
+    tones[other].part != tones[at].part and past.readings[other] is :peak(_, _)
+  }
+}
+
+fn change_since(tones: [Tone], at: Int, latest: Analysis, first: Analysis) -> Change {
+  proved require has_peak(first, at)
+  claim if result is :rose(_) { bounds.has_doubled_since(at, latest, first) }
+  claim if result is :held | :unclear { not bounds.may_have_doubled(tones, at, latest, first) }
+  claim if latest.readings.get(at) is some(:peak(peak, span)) {
+    (result is :rose(_)) == is_rise(peak, ceiling(at, peak, span, latest, first), 2.0)
+  }
+
+  match latest.readings[at] {
+    :unheard => :unclear
+    :quiet(_, most) => {
+      if most < creep_factor * level_of(tones, first, at) { :held } else { :may_have_risen }
+    }
+    :peak(peak, span) => {
+      most = ceiling(at, peak, span, latest, first)
+      if is_rise(peak, most, creep_factor) {
+        return :rose(Rise { amplitude: peak.amplitude, baseline: most, span })
+      }
+
+      has_held = peak.most < creep_factor * least_of(first.readings[at], span)
+      if peak.may_be_another or not has_held { return :may_have_risen }
+      if peak.most < creep_factor * lower_bound(tones, first, at, span) { :held } else { :unclear }
     }
   }
 }
@@ -189,10 +248,10 @@ spec fn all_heard(earlier: [Analysis], at: Int, positions: [Int]) -> Bool {
   }
 }
 
-fn is_rise(peak: Vibration, former: F64) -> Bool {
-  claim result == (peak.least >= 1.5 * former and peak.amplitude - former >= 4.0 * peak.noise)
+fn is_rise(peak: Vibration, former: F64, factor: F64) -> Bool {
+  claim result == (peak.least >= factor * former and peak.amplitude - former >= 4.0 * peak.noise)
 
-  peak.least >= rise_factor * former and peak.amplitude - former >= gain_to_noise * peak.noise
+  peak.least >= factor * former and peak.amplitude - former >= gain_to_noise * peak.noise
 }
 
 proof fn is_above_any_lower(now: F64, high: F64, low: F64) {

@@ -2,7 +2,7 @@
 import json { Json }
 import ./analysis { Analysis }
 import ./bounds { has_risen_since, is_cleared }
-import ./growth { Change, change_in }
+import ./growth { Change, change_in, creep_in, Rise }
 import ./suspects { other_parts, rounded }
 import ./tones { Part, Tone }
 
@@ -35,28 +35,30 @@ pub data Series { tones: List<Tone>, times: List<Moment>, analyses: List<Analysi
     and times.size == analyses.size
     and analyses.all(it => it.readings.size == tones.size)
 
-// How one tone has changed, in each of the recent recordings.
-data Track { tone: Int, is_main: Bool, changes: List<Change> } where changes.size >= 1
+// How one tone has changed in each of the recent recordings, and in the latest since its first
+// level, if it has one.
+data Track { tone: Int, is_main: Bool, changes: List<Change>, creep: Change? }
+  where changes.size >= 1
 
 pub fn Series.trend_of(self, part: Part) -> Trend uses nothing {
   claim result.part == "{part}"
 
   // A part is `worse` if one of its tones rose in every recent recording, and `possibly_worse` if
-  // any rose in only some.
+  // any rose in only some, or has crept up.
   claim (result.verdict is :worse) == any at, tone in @tones {
     tone.part == part and every change in @track(at).changes { change is :rose(_) }
   }
 
-  claim (result.verdict is :worse | :possibly_worse) == any at, tone in @tones {
-    tone.part == part and any change in @track(at).changes { change is :rose(_) }
-  }
+  claim (result.verdict is :worse | :possibly_worse)
+    == any at, tone in @tones { tone.part == part and @track(at).shows_a_rise() }
 
   // Neither a warning nor good news is given unless the levels show it.
   claim if result.verdict is :worse | :possibly_worse {
     any at, tone in @tones {
-      tone.part == part and any now in @recent() {
-        any past in @earlier() { has_risen_since(at, now, past) }
-      }
+      tone.part == part
+        and (@has_doubled(at) or any now in @recent() {
+          any past in @earlier() { has_risen_since(at, now, past) }
+        })
     }
   }
 
@@ -111,7 +113,9 @@ pub proof fn unchanged_is_never_worse(series: Series, part: Part, levels: [F64])
   prove every at, tone in series.tones {
     every now in series.recent() {
       every past in series.earlier() {
-        if tone.part == part { not has_risen_since(at, now, past) }
+        if tone.part == part {
+          not has_risen_since(at, now, past) and not bounds.has_doubled_since(at, now, past)
+        }
       }
     }
   } by {
@@ -157,6 +161,13 @@ pub spec fn Series.earlier(self) -> [Analysis] {
 
 pub spec fn Series.latest(self) -> Analysis { @analyses[@analyses.size - 1] }
 
+pub spec fn Series.has_doubled(self, at: Int) -> Bool {
+  any position, past in @earlier() {
+    bounds.is_first(@tones, at, @earlier(), position)
+      and bounds.has_doubled_since(at, @latest(), past)
+  }
+}
+
 pub spec fn Series.has_not_doubled(self, at: Int) -> Bool {
   every position, past in @earlier() {
     if bounds.is_first(@tones, at, @earlier(), position) {
@@ -167,6 +178,8 @@ pub spec fn Series.has_not_doubled(self, at: Int) -> Bool {
 
 spec fn Series.is_borne_out(self, track: Track) -> Bool {
   @tones.get(track.tone)?.is_main == track.is_main
+    and (if track.creep is some(:rose(_)) { @has_doubled(track.tone) })
+    and (if track.creep is none | some(:held | :unclear) { @has_not_doubled(track.tone) })
     and track.changes.size == @recent().size
     and every at, change in track.changes {
       (if change is :rose(_) {
@@ -184,34 +197,40 @@ fn Series.track(self, at: Int) -> Track {
     identical(result.changes[position], change_in(@tones, at, now, @earlier()))
   }
 
+  claim identical(result.creep, creep_in(@tones, at, @latest(), @earlier()))
+
   (earlier, recent) = (@analyses[..@earlier_count()], @analyses[@earlier_count()..])
   changes = recent.map(analysis => change_in(@tones, at, analysis, earlier))
-  Track { tone: at, is_main: @tones[at].is_main, changes }
+  creep = creep_in(@tones, at, recent[recent.size - 1], earlier)
+  Track { tone: at, is_main: @tones[at].is_main, changes, creep }
 }
 
 fn Series.evidence(self, track: Track) -> Evidence? {
   tone = @tones[track.tone]
+  (recent, rise) = try @rise_to_report(track)
+  Evidence {
+    cause: tone.cause,
+    taken: @times[recent],
+    amplitude: rounded(rise.amplitude),
+    baseline: rounded(rise.baseline),
+    growth: rounded(rise.amplitude / rise.baseline, digits: 3),
+    also: other_parts(tone.part, @tones, @analyses[recent], rise.span),
+  }
+}
+
+// Returns the latest rise over the baseline, or else any over the first level, and the position of
+// its recording.
+fn Series.rise_to_report(self, track: Track) -> (Int, Rise)? {
   for position, change in reverse track.changes {
-    :rose(rise) = change else continue
-    recent = @earlier_count() + position
-    return Evidence {
-      cause: tone.cause,
-      taken: @times[recent],
-      amplitude: rounded(rise.amplitude),
-      baseline: rounded(rise.baseline),
-      growth: rounded(rise.amplitude / rise.baseline, digits: 3),
-      also: other_parts(tone.part, @tones, @analyses[recent], rise.span),
-    }
+    if change is :rose(rise) { return (@earlier_count() + position, rise) }
   }
 
-  none
+  if track.creep is some(:rose(rise)) { (@analyses.size - 1, rise) } else { none }
 }
 
 fn verdict(tracks: [Track]) -> Verdict {
   // No rise goes unreported, and there's no warning without one.
-  claim (result is :worse | :possibly_worse) == any track in tracks {
-    any change in track.changes { change is :rose(_) }
-  }
+  claim (result is :worse | :possibly_worse) == any track in tracks { track.shows_a_rise() }
 
   // A part is only `worse` if one and the same tone rose in every recent recording.
   claim (result is :worse) == any track in tracks {
@@ -220,12 +239,11 @@ fn verdict(tracks: [Track]) -> Verdict {
 
   // Doubt about a main tone, or about one that has had a peak, is never passed off as good news.
   claim (result is :steady) == every track in tracks {
-    every change in track.changes {
-      change is :held or (change is :unclear and not track.is_main)
-    }
+    (every change in track.changes { track.is_cleared_by(change) })
+      and if track.creep is some(change) { track.is_cleared_by(change) }
   }
 
-  if tracks.any(track => track.changes.any(change => change is :rose(_))) {
+  if tracks.any(track => track.has(change => change is :rose(_))) {
     is_confirmed = tracks.any(track => track.changes.all(change => change is :rose(_)))
     return if is_confirmed { :worse } else { :possibly_worse }
   }
@@ -233,6 +251,18 @@ fn verdict(tracks: [Track]) -> Verdict {
   if tracks.any(track => track.is_in_doubt()) { :unknown } else { :steady }
 }
 
+spec fn Track.shows_a_rise(self) -> Bool {
+  @creep is some(:rose(_)) or any change in @changes { change is :rose(_) }
+}
+
+spec fn Track.is_cleared_by(self, change: Change) -> Bool {
+  change is :held or (change is :unclear and not @is_main)
+}
+
+fn Track.has(self, is_sought: fn(Change) -> Bool) -> Bool {
+  @changes.any(change => is_sought(change)) or (@creep is some(change) and is_sought(change))
+}
+
 fn Track.is_in_doubt(self) -> Bool {
-  @changes.any(change => change is :may_have_risen or (change is :unclear and @is_main))
+  @has(change => change is :may_have_risen or (change is :unclear and @is_main))
 }

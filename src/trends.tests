@@ -47,7 +47,8 @@ test "a part that's loud, silent or improving is steady, up to 1.5 times its bas
 }
 
 test "one odd recording in the past doesn't move the baseline" {
-  expect motor_trend([0.1] + List.filled(8, 1.0)).verdict == :steady
+  expect motor_trend([1.0, 0.1] + List.filled(7, 1.0)).verdict == :steady
+  expect motor_trend([0.1] + List.filled(8, 1.0)).verdict == :possibly_worse  // By its first level.
   expect motor_trend([9.0, 1.0, 1.0, 1.0, 1.0, 9.0, 2.0, 2.0, 2.0]).verdict == :worse
 }
 
@@ -55,7 +56,7 @@ test "one loud season doesn't hide a rise over the seasons on both sides of it" 
   expect motor_trend([1.0, 9.0, 1.0] + List.filled(each(2, 3), 3.0)).verdict == :worse
 }
 
-// No two of these are within a few percent of 1.5 times each other.
+// No two of these are within a few percent of 1.5 or 2 times each other.
 table Loudness | amplitude: F64 {
   faint        | 1.0
   low          | 1.3
@@ -76,7 +77,7 @@ test "over many seasons, a verdict is what the notes' baseline gives" (history: 
   risen = recent.count(level => level > 1.5 * baseline)
   expected: Verdict = if risen == count {
     :worse
-  } else if risen > 0 {
+  } else if risen > 0 or levels[levels.size - 1] > 2.0 * levels[0] {
     :possibly_worse
   } else {
     :steady
