@@ -1,7 +1,8 @@
 // What a mechanic is told of the parts that a broken gear's far sidebands fall on.
-import ./analysis { Analysis }
+import ./analysis { Analysis, analyze }
+import ./spectrum { in_hertz, Spectrum }
 import ./suspects { Suspect }
-import ./synthetic { train_of, usual_recording, usual_seasons, wave, Wave }
+import ./synthetic { Take, train_of, usual_recording, usual_seasons, wave, Wave }
 import ./tones { Tone }
 
 const pinion: Text = "stage 1 driver gear"
@@ -54,4 +55,57 @@ test "a pinion's sidebands are its own beyond the end of its wheel's row" {
     + [wave(569.25 - 24.75, 0.3), wave(569.25 + 24.75, 0.3)]
   heard = usual_recording(train_of([(23, 97)]), waves)
   expect named_alone(train_of([(23, 97)]), heard) == [wheel, pinion, "stage 1 mesh"]
+}
+
+type Pinion = Int where 17 <= it <= 30
+type Wheel = Int where 50 <= it <= 110
+type SidebandCount = Int where 3 <= it <= 12
+
+// Two stages, whose motor is at 200 rpm. The first one's wheel, or the second one's pinion, has
+// sidebands below, above or on both sides of one of its mesh's first two frequencies.
+data Damage {
+  teeth: [(Pinion, Wheel); 2],
+  is_wheel: Bool,
+  is_harmonic: Bool,
+  count: SidebandCount,
+  sides: Sides,
+}
+
+type Sides = below | above | both
+
+fn expect_no_other_blamed(damage: Damage, made: Take) {
+  all_tones = train_of(damage.teeth.map(((driver, driven)) => (Int(driver), Int(driven))))
+  shaft = 200.0 / 60.0 * F64(damage.teeth[0].0) / F64(damage.teeth[0].1)
+  (gear, mesh, teeth) = if damage.is_wheel {
+    (wheel, "stage 1 mesh", damage.teeth[0].1)
+  } else {
+    ("stage 2 driver gear", "stage 2 mesh", damage.teeth[1].0)
+  }
+
+  places = both_sides(damage.count).filter(place => {
+    damage.sides != if place < 0 { :above } else { :below }
+  })
+
+  cycles = if damage.is_harmonic { 2 * teeth } else { teeth }
+  signal = made.signal(with_sidebands(F64(cycles) * shaft, shaft, places), 512, made.motion())
+
+  // Each peak has to stand out from the rest, so a wide crowd of them can leave a gap in the row.
+  peaks = Spectrum.of(signal, F64(made.speed(200).tolerance.units) / 100_000.0).peaks
+  found_places = peaks.map(it => {
+    in_hertz(it.frequency) / (1.0 + made.motion().offset) / shaft - F64(cycles)
+  })
+
+  if not places.all(place => found_places.any(it => (it - F64(place)).abs() < 0.25)) { return }
+  for found in suspects.find(all_tones, analyze(all_tones, made.speed(200), signal)) {
+    if found.part == gear or found.part == mesh { continue }
+    expect found.ambiguous
+    expect found.evidence.all(item => item.also.has(gear) or item.also.has(mesh))
+  }
+}
+
+test "a broken gear's sidebands never send a mechanic to another part alone" (
+  damage: Damage,
+  made: Take,
+) {
+  expect_no_other_blamed(damage, made)
 }
