@@ -10,7 +10,7 @@
 - **Is a part `steady` if one of its lesser frequencies shares a peak that has held?** Yes, if its main ones have held, since otherwise any part with a harmonic near a loud neighbor would always be `unknown`. But a faint harmonic can then double unseen under that peak, which rules 4 and 8 could be read to forbid. So can a main one, if movement blends it with a louder hum from outside the train.
 - **Is a peak that grows `worse` if it may be two vibrations that had been canceling?** Yes, since rule 2 wants both parts of a shared peak that grows, and a recording that can't resolve them can't tell the difference. This happens at an even speed too, though movement can tip it. An unchanged slow mesh with sidebands of 0.3 of its size was `worse` in a quarter of pairs of 2-second recordings, and in none of 10 seconds. The alternative is `unknown` for every such peak, also when it has really grown.
 - **May noise that isn't flat name a part?** It can. A sensor's drift often names a shaft that makes under 12 turns in the recording, and sharp resonances named a part in about one recording in six. Being stricter would lose slow shafts and broken teeth that are found today.
-- **Should a gear be looked for beyond its second sidebands?** It isn't, so its further ones are unexplained or put down to whatever they fall on. With 20 and 60 teeth, the wheel's third is the pinion's first, and the sound pinion is named too, unambiguously, and can be `worse`. Looking further would make more parts ambiguous.
+- **Can a peak in another gear's row of sidebands be a first level?** It can, since the ticket says that rows change no verdict. So a sound pinion creeps up along with its wheel's sidebands, and has the wheel in `also`. After the wheel is repaired, it takes `from` to give the pinion a first level of its own.
 - **Is a part `steady` if the whole gearbox has fallen silent?** Yes, as after a repair. But so it is if a loose sensor gives only noise, or the speed was mistyped. The alternative is `unknown` whenever a recording has lost every peak.
 - **Should a check overtake uploads too?** It doesn't. One address may have 128 MB of samples arriving or waiting, and all together 256 MB. So eight of the largest uploads, if they stall, hold up that address's checks, which are `busy` after a minute.
 
@@ -24,6 +24,7 @@
 7. A recording that I was told is saved is there next season, unchanged, unless someone removes it.
 8. Movement of the speed within my tolerance never makes an unchanged part `worse` or `possibly_worse`, nor a part that has doubled `steady`, unless it stays under the noise.
 9. A part whose own peak has plainly more than doubled since its first level is never `steady`.
+10. I'm never sent to one part alone by a peak that lies in another gear's unbroken row of sidebands.
 
 ## Other rules
 - A shaft is looked for at 1 to 3 times its speed, and a mesh at 1 to 3 times its frequency. A gear is looked for 1 and 2 times its shaft's speed either side of each of those mesh frequencies. The main frequencies are a shaft's or a mesh's first, and a gear's nearest pair around the first.
@@ -32,6 +33,7 @@
 - The speed is taken to have moved if a frequency fits a broad peak or more peaks than the parts explain at any one speed, or has the side peaks of a swing. A vibration whose loudness varies can count too. Otherwise it's taken as even, but trends still allow for a swing if noise or a neighbor could have hidden its signs.
 - A frequency is heard if it makes 12 cycles in the recording, and no speed within the tolerance brings it within one resolution of zero or of half the sample rate. So a roller at 5 rpm needs 144 seconds. A peak outside that range still names its parts, but one that may be too high is no baseline for a rise.
 - At an even speed, each frequency's evidence is the strongest peak that it fits, or else the strongest that it shares. If the speed moved, it's all the peaks that it fits, with their total power at their mean frequency. It's then shared with any neighbor whose swing could have made it, and unexplained peaks within the tolerance of each other count as one.
+- A row begins with any peak that's put down to a gear's first sideband. A further sideband has a peak if it fits one, or is within the resolution of one. At an even speed, that also has to be one shaft's speed beyond the last, within the resolution. If the speed moved, the row takes in whatever a swing could have thrown from its peaks. A row's further peaks are still `unexplained` if they fit no part.
 - Only the 20 strongest unexplained peaks are listed, and the summary counts them all.
 - A comparison needs two recordings. The latest three are recent, but never over half. The baseline is the median of the rest, of their older half or of their newer half, whichever is lowest. Of an even number, the median is the higher of the middle two. A recording with no peak counts as the least that it could have detected.
 - A frequency that has no peak now, but has had one, must also have held against the baseline of just the recordings that had one. A shared peak then counts only as the least that could have been detected.

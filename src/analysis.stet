@@ -1,9 +1,10 @@
 // What one recording shows at each tone of a train.
 import ./matching { Scale, Span }
 import ./movement { fits, full_speed, may_have_made, sources_of, Survey }
+import ./rows { Sidebands, sidebands_of }
 import ./signal { Signal, Thousandths }
 import ./spectrum { Nanohertz, Spectrum }
-import ./tones { Rpm, Tone }
+import ./tones { parts_of, Rpm, Tone }
 import ./vibrations { Gathering, Vibration }
 
 // A spectrum can have 100,000 peaks, so only the strongest that match no tone are kept.
@@ -27,10 +28,12 @@ pub type Analysis {
   pub readonly resolution: Nanohertz,
   pub readonly frequencies: List<Nanohertz>,
   pub readonly readings: List<Reading>,
+  pub readonly sidebands: List<Sidebands>,  // One for each gear.
   pub readonly unexplained: List<Vibration>,
   pub readonly unexplained_count: Int,
 }
   claim @readings.size == @frequencies.size
+  claim every rows in @sidebands { rows.fall_on.size == @readings.size }
 
   // If a tone has a peak, so does any that's too close to it, and the peak is put down to both.
   claim every a in 0..@readings.size {
@@ -101,12 +104,15 @@ fn interpret(tones: [Tone], speed: Speed, take spectrum: Spectrum) -> Analysis {
     })
   }
 
+  gears = parts_of(tones).filter(part => part is :driver(_) | :driven(_))
+  sidebands = gears.map(gear => sidebands_of(gear, survey, tones, readings))
   unexplained = gathering.unexplained()
   Analysis {
     rpm: speed.rpm,
     resolution: survey.spectrum.resolution,
     frequencies,
     readings,
+    sidebands,
     unexplained: copy unexplained.first_items(max_unexplained),
     unexplained_count: unexplained.size,
   }

@@ -14,7 +14,7 @@ import ./trends { most_urgent_first, Series }
 
 // The memory for the analyses that all comparisons hold, and about how much of it one tone takes.
 const max_held_bytes = 512 << 20
-const bytes_per_tone = 96
+const bytes_per_tone = 120
 const max_memory_wait = 1m
 
 pub fn run(edit connection: Connection, call: Compare) {

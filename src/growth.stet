@@ -17,7 +17,7 @@ const creep_factor = 2.0
 // half.
 const gain_to_noise = 4.0
 
-pub data Rise { amplitude: F64, baseline: F64, span: Span }
+pub data Rise { amplitude: F64, baseline: F64 }
 
 pub type Change =
   | rose(Rise)
@@ -90,7 +90,7 @@ pub fn change_in(tones: [Tone], at: Int, recent: Analysis, earlier: [Analysis]) 
     :peak(peak, span) => {
       most = highest_baseline(at, peak, span, recent, earlier, heard)
       if is_rise(peak, most, rise_factor) {
-        return :rose(Rise { amplitude: peak.amplitude, baseline: most, span })
+        return :rose(Rise { amplitude: peak.amplitude, baseline: most })
       }
 
       if own_peak_has_held(tones, at, recent, earlier, heard) { return :held }
@@ -143,7 +143,7 @@ fn change_since(tones: [Tone], at: Int, latest: Analysis, first: Analysis) -> Ch
     :peak(peak, span) => {
       most = ceiling(at, peak, span, latest, first)
       if is_rise(peak, most, creep_factor) {
-        return :rose(Rise { amplitude: peak.amplitude, baseline: most, span })
+        return :rose(Rise { amplitude: peak.amplitude, baseline: most })
       }
 
       has_held = peak.most < creep_factor * least_of(first.readings[at], span)

@@ -152,10 +152,11 @@ pub fn Survey.can_smear(self, at: Int) -> Bool { @leeway_at(at) >= @scale.resolu
 pub fn Survey.is_spread(self, at: Int) -> Bool { @movement is :moved and @can_smear(at) }
 
 // Returns the peaks that a tone fits, lowest first.
-pub fn Survey.fitting(self, at: Int) -> [Placed] {
-  tone = @scale.tones[at]
-  start = @placed.partition_point(it => it.band.high < tone)
-  @placed[start..@placed.partition_point(it => it.band.low <= tone)]
+pub fn Survey.fitting(self, at: Int) -> [Placed] { @fitting_frequency(@scale.tones[at]) }
+
+pub fn Survey.fitting_frequency(self, frequency: Nanohertz) -> [Placed] {
+  start = @placed.partition_point(it => it.band.high < frequency)
+  @placed[start..@placed.partition_point(it => it.band.low <= frequency)]
 }
 
 // Returns the power that a tone may have outside its peaks, if it's smeared too thin to show.

@@ -1,8 +1,8 @@
 // What a mechanic is told of the parts that a broken gear's far sidebands fall on.
-import ./analysis { Analysis, analyze }
+import ./analysis { Analysis, analyze, Speed }
 import ./spectrum { in_hertz, Spectrum }
 import ./suspects { Suspect }
-import ./synthetic { Take, train_of, usual_recording, usual_seasons, wave, Wave }
+import ./synthetic { Motion, signal_of, Take, train_of, usual_recording, usual_seasons, wave, Wave }
 import ./tones { Tone }
 
 const pinion: Text = "stage 1 driver gear"
@@ -57,6 +57,68 @@ test "a pinion's sidebands are its own beyond the end of its wheel's row" {
   expect named_alone(train_of([(23, 97)]), heard) == [wheel, pinion, "stage 1 mesh"]
 }
 
+// Returns each of the pinion's peaks that may be the wheel's, by its cause.
+fn shared_causes(all_tones: [Tone], heard: Analysis) -> List<Text> {
+  found = suspect_in(all_tones, heard, pinion) else panic("it isn't named")
+  found.evidence.filter(it => it.also.has(wheel)).map(it => it.cause).sorted()
+}
+
+test "a row ends at its first missing peak, whatever is on the mesh's other side" {
+  (missing, side) = (each(1, 2, 4, 5, 7), each(-1, 1))
+  places = both_sides(8).filter(place => place != side * missing)
+  heard = usual_recording(three_to_one(), with_sidebands(495.0, 8.25, places))
+  expected = [-2, -1, 1, 2]
+    .filter(place => 3 * place * side < missing)
+    .map(place => "1x mesh {if place < 0 { "-" } else { "+" }} {place.abs()}x shaft 0")
+  expect shared_causes(three_to_one(), heard) == expected.sorted()
+}
+
+test "a row around one of a mesh's frequencies says nothing of another's" {
+  waves = with_sidebands(495.0, 24.75, [1]) + with_sidebands(990.0, 8.25, [1, 2, 3])
+  heard = usual_recording(three_to_one(), waves)
+  expect shared_causes(three_to_one(), heard) == ["2x mesh + 1x shaft 0"]
+  expect named_alone(three_to_one(), heard).has(pinion)
+}
+
+test "at an even speed, a wide tolerance doesn't fill a gap in a row" {
+  waves = with_sidebands(569.25, 569.25 / 97.0, [1, 2]) + [wave(569.25 + 24.75, 0.3)]
+  speed = Speed { rpm: 1_485, tolerance: 1.5 }
+  heard = analyze(train_of([(23, 97)]), speed, signal_of(waves, 2_048, 61_440))
+  expect shared_causes(train_of([(23, 97)]), heard).is_empty()
+}
+
+test "a pinion's peak between two of its wheel's is its own" {
+  waves = with_sidebands(569.25, 569.25 / 103.0, both_sides(8)) + [wave(569.25 + 24.75, 0.3)]
+  expect named_alone(train_of([(23, 103)]), usual_recording(train_of([(23, 103)]), waves))
+    .has(pinion)
+}
+
+test "a row is followed however far, to the parts of other stages" {
+  // The second mesh is at the first wheel's 31st sideband below.
+  all_tones = train_of([(20, 60), (29, 71)])
+  heard = usual_recording(all_tones, with_sidebands(495.0, 8.25, both_sides(31)))
+  found = suspect_in(all_tones, heard, "stage 2 mesh") else panic("it isn't named")
+  expect found.ambiguous and found.evidence.all(item => item.also.has(wheel))
+}
+
+test "what a swing throws from a wheel's far sideband isn't the pinion's alone" {
+  (all_tones, motion) = (train_of([(29, 77)]), Motion { swing: 0.001_9, period: 1.1 })
+  waves = with_sidebands(717.75, 717.75 / 77.0, both_sides(3))
+  signal = signal_of(waves, 2_048, 61_440, 0.05, motion: motion)
+  heard = analyze(all_tones, Speed { rpm: 1_485, tolerance: 0.2 }, signal)
+  expect suspect_in(all_tones, heard, pinion)?.ambiguous == true
+}
+
+test "a pinion that creeps up in its wheel's row keeps its verdict, and lists the wheel" {
+  seasons = [1.0, 1.5, 1.8, 2.0, 2.1, 2.2].map(level => {
+    with_sidebands(495.0, 8.25, [1, 2, 3]).map(it => wave(it.hertz, level * it.amplitude))
+  })
+
+  trend = usual_seasons(three_to_one(), seasons).trend_of(:driver(1))
+  expect trend.verdict == :possibly_worse
+  expect trend.evidence.map(it => it.also.join(",")) == [wheel]
+}
+
 type Pinion = Int where 17 <= it <= 30
 type Wheel = Int where 50 <= it <= 110
 type SidebandCount = Int where 3 <= it <= 12
@@ -108,4 +170,11 @@ test "a broken gear's sidebands never send a mechanic to another part alone" (
   made: Take,
 ) {
   expect_no_other_blamed(damage, made)
+}
+
+test "a train can be analyzed though its last shaft is slower than a nanohertz" {
+  all_tones = train_of(List.filled(12, (1, 8)))
+  signal = signal_of([wave(1.6, 1.0), wave(25.0, 1.0)], motion: Motion { swing: each(0.0, 0.2) })
+  heard = analyze(all_tones, Speed { rpm: 1_500, tolerance: 100 }, signal)
+  expect suspect_in(all_tones, heard, "shaft 12")?.ambiguous == true
 }

@@ -73,20 +73,33 @@ pub spec fn may_share(analysis: Analysis, at: Int, other: Int) -> Bool {
       and analysis.readings.get(other) is some(:peak(_, _)))
 }
 
+// Whether `also` has every other part that may share a tone's peak, or has that peak in a row of
+// its sidebands.
+pub spec fn lists_sharers(also: [Text], tones: [Tone], analysis: Analysis, at: Int) -> Bool {
+  tones.get(at) is some(tone)
+    and (every other, neighbor in tones {
+      if may_share(analysis, at, other) and neighbor.part != tone.part {
+        also.has("{neighbor.part}")
+      }
+    })
+    and every rows in analysis.sidebands {
+      if rows.fall_on.get(at) == true and rows.gear != tone.part { also.has("{rows.gear}") }
+    }
+}
+
 // Whether the evidence is for this tone, and lists every other part that may share its peak.
 pub spec fn names_neighbors(item: Evidence, tones: [Tone], analysis: Analysis, at: Int) -> Bool {
-  tones.get(at) is some(tone) and item.cause == tone.cause and every other, neighbor in tones {
-    if may_share(analysis, at, other) and neighbor.part != tone.part {
-      item.also.has("{neighbor.part}")
-    }
-  }
+  tones.get(at)?.cause == item.cause and lists_sharers(item.also, tones, analysis, at)
 }
 
 pub spec fn has_own_peak(tones: [Tone], analysis: Analysis, at: Int) -> Bool {
   analysis.readings.get(at) is some(:peak(_, _))
     and tones.get(at) is some(tone)
-    and every other, neighbor in tones {
+    and (every other, neighbor in tones {
       if may_share(analysis, at, other) { neighbor.part == tone.part }
+    })
+    and every rows in analysis.sidebands {
+      if rows.fall_on.get(at) == true { rows.gear == tone.part }
     }
 }
 
@@ -124,14 +137,14 @@ fn suspect(part: Part, tones: [Tone], analysis: Analysis) -> Suspect? {
     }
 
     if tone.part != part { continue }
-    :peak(peak, span) = analysis.readings[at] else continue
+    :peak(peak, _) = analysis.readings[at] else continue
     evidence.push(Evidence {
       cause: tone.cause,
       expected_hz: rounded_hertz(analysis.frequencies[at]),
       peak_hz: rounded_hertz(peak.frequency),
       amplitude: rounded(peak.amplitude),
       noise: rounded(peak.noise),
-      also: other_parts(part, tones, analysis, span),
+      also: also_from(at, tones, analysis),
     })
   }
 
@@ -141,8 +154,35 @@ fn suspect(part: Part, tones: [Tone], analysis: Analysis) -> Suspect? {
   Suspect { part: "{part}", amplitude, ambiguous, evidence }
 }
 
+// Returns the other parts that a tone's peak may be from.
+pub fn also_from(at: Int, tones: [Tone], analysis: Analysis) -> List<Text> {
+  require tones.size == analysis.readings.size
+  claim lists_sharers(result, tones, analysis, at)
+
+  // No part is listed without a reason.
+  claim every name in result {
+    (any other, neighbor in tones {
+      name == "{neighbor.part}"
+        and neighbor.part != tones[at].part
+        and may_share(analysis, at, other)
+    })
+      or any rows in analysis.sidebands {
+        name == "{rows.gear}" and rows.gear != tones[at].part and rows.fall_on[at]
+      }
+  }
+
+  :peak(_, span) = analysis.readings[at] else panic("it has a peak")
+  part = tones[at].part
+  var names = other_parts(part, tones, analysis, span)
+  for rows in analysis.sidebands {
+    if rows.fall_on[at] and rows.gear != part { names.push_unique("{rows.gear}") }
+  }
+
+  names
+}
+
 // A span can pass over silent tones, to reach a neighbor whose side peak this may be.
-pub fn other_parts(part: Part, tones: [Tone], analysis: Analysis, span: Span) -> List<Text> {
+fn other_parts(part: Part, tones: [Tone], analysis: Analysis, span: Span) -> List<Text> {
   require tones.size == analysis.readings.size, span.end <= tones.size
   claim every at in span.start..span.end {
     if tones[at].part != part and analysis.readings[at] is :peak(_, _) {

@@ -24,11 +24,20 @@ pub Part is Shown {
   }
 }
 
+// Returns the shaft that a part turns with. For a mesh, that's its driver's.
+pub fn Part.turns_with(self) -> Part {
+  match self {
+    :shaft(number) | :driven(number) => :shaft(number)
+    :mesh(stage) | :driver(stage) => :shaft(stage - 1)
+  }
+}
+
 pub data Tone {
   part: Part,
-  order: Ratio,   // Its cycles for each turn of the motor.
-  cause: Text,    // Such as "2x mesh - 1x shaft 0".
-  is_main: Bool,  // A part can't be cleared unless its main tones were heard.
+  order: Ratio,       // Its cycles for each turn of the motor.
+  cause: Text,        // Such as "2x mesh - 1x shaft 0".
+  is_main: Bool,      // A part can't be cleared unless its main tones were heard.
+  sideband: Int = 0,  // For a gear, the multiple of its shaft's speed that it's above the mesh.
 }
 
 // Returns every tone of a train, lowest first. That order is the same at any motor speed.
@@ -135,6 +144,7 @@ fn gear_tones(part: Part, teeth: Teeth, shaft: Int, shaft_ratio: Ratio) -> List<
         order: shaft_ratio.times(cycles_per_turn, 1),
         cause: "{harmonic}x mesh {sign} {sideband.abs()}x shaft {shaft}",
         is_main: harmonic == 1 and sideband.abs() == 1,
+        sideband,
       })
     }
   }

@@ -3,7 +3,7 @@ import json { Json }
 import ./analysis { Analysis }
 import ./bounds { has_risen_since, is_cleared }
 import ./growth { Change, change_in, creep_in, Rise }
-import ./suspects { other_parts, rounded }
+import ./suspects { also_from, rounded }
 import ./tones { Part, Tone }
 
 // How many of the latest recordings are each compared with all those before them.
@@ -206,6 +206,14 @@ fn Series.track(self, at: Int) -> Track {
 }
 
 fn Series.evidence(self, track: Track) -> Evidence? {
+  // It lists every other part that may share the peak, as a check of that recording would.
+  claim if result is some(item) {
+    any position, analysis in @analyses {
+      item.taken == @times[position]
+        and suspects.lists_sharers(item.also, @tones, analysis, track.tone)
+    }
+  }
+
   tone = @tones[track.tone]
   (recent, rise) = try @rise_to_report(track)
   Evidence {
@@ -214,7 +222,7 @@ fn Series.evidence(self, track: Track) -> Evidence? {
     amplitude: rounded(rise.amplitude),
     baseline: rounded(rise.baseline),
     growth: rounded(rise.amplitude / rise.baseline, digits: 3),
-    also: other_parts(tone.part, @tones, @analyses[recent], rise.span),
+    also: also_from(track.tone, @tones, @analyses[recent]),
   }
 }
 

@@ -66,10 +66,10 @@ fn joined(pieces: [Placed]) -> Vibration {
 // and its side peaks seem to be at most `step` apart.
 data Source { tone: Int, expected: Nanohertz, reach: Nanohertz, step: Nanohertz, whole: Vibration }
 
-fn source_at(survey: Survey, at: Int) -> Source? {
-  (pieces, expected) = (survey.fitting(at), survey.scale.tones[at])
+fn source_at(survey: Survey, at: Int, expected: Nanohertz) -> Source? {
+  pieces = survey.fitting_frequency(expected)
   seen = try pieces.map(it => (it.peak.frequency - expected).abs()).max()
-  reach = min(survey.leeway_at(at), seen + fastest_swing)
+  reach = min(leeway(expected, survey.tolerance), seen + fastest_swing)
   step = fastest_swing + survey.scale.resolution / 2
   Source { tone: at, expected, reach, step, whole: joined(pieces) }
 }
@@ -86,6 +86,12 @@ fn Source.spill(self, frequency: Nanohertz) -> F64 {
   @whole.amplitude * ratio * (ratio * root.exp() / (1.0 + root)).powi(steps - 1)
 }
 
+// Whether `found` could be just the side peaks of what vibrates at `expected`. That frequency has
+// no tone of its own, and `at` is one of the same part's.
+pub fn may_have_thrown(survey: Survey, at: Int, expected: Nanohertz, found: Vibration) -> Bool {
+  source_at(survey, at, expected) is some(source) and source.spill(found.summit) >= found.amplitude
+}
+
 pub type Gathering {
   survey: read Survey,
   tones: [Tone],
@@ -97,7 +103,8 @@ pub type Gathering {
 pub fn Gathering.of(survey: Survey, tones: [Tone]) -> Gathering {
   var sources = List<Source>()
   for at in 0..tones.size {
-    if survey.movement is not :even and source_at(survey, at) is some(source) {
+    if survey.movement is not :even
+        and source_at(survey, at, survey.scale.tones[at]) is some(source) {
       sources.push(source)
     }
   }
