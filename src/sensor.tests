@@ -1,7 +1,9 @@
 // What a mechanic is told when a sensor drifts, or stops picking up the gearbox.
-import ./analysis { Analysis }
+import ./analysis { Analysis, analyze }
 import ./messages
-import ./synthetic { train_of, usual_recording, wave }
+import ./spectrum { nanohertz_per_hertz }
+import ./suspects
+import ./synthetic { scaled, Take, train_of, usual_recording, wave }
 import ./tones { Tone }
 
 // Its last shaft turns at 0.27 Hz.
@@ -30,4 +32,34 @@ test "that shaft comes first in a recording that's long enough for it" {
   heard = usual_recording(three_stages(), [wave(569.25, 0.5), wave(0.27, 2.0)], seconds: 60)
   (named, unheard) = findings_in(three_stages(), heard)
   expect named == ["shaft 3", "stage 1 mesh"] and unheard.is_empty()
+}
+
+type Pinion = Int where 5 <= it <= 30
+type Wheel = Int where 25 <= it <= 110
+type Reductions = List<(Pinion, Wheel)> where 1 <= it.size <= 4
+
+// Each has a frequency from 0.03 to 3 Hz, and an amplitude.
+type Drifts = List<(u8, u8)> where 1 <= it.size <= 4
+
+// The motor turns at 5 Hz, and it and the first mesh vibrate.
+test "whatever drifts, a part that's too slow is unheard, and follows all that aren't" (
+  stages: Reductions,
+  drifts: Drifts,
+  made: Take,
+) {
+  all_tones = train_of(stages.map(((driver, driven)) => (Int(driver), Int(driven))))
+  waves = drifts.map(((hertz, level)) => wave(scaled(0.03, 3.0, hertz), scaled(9.0, 0.1, level)))
+    + [wave(5.0, 0.2), wave(5.0 * F64(stages[0].0), 0.5)]
+  signal = made.signal(waves, 512, made.motion())
+  twelve_cycles = (12 * 512 * nanohertz_per_hertz).ceil_div(signal.samples.size)
+  too_slow = all_tones
+    .filter(tone => tone.is_main and tone.frequency(300) < twelve_cycles)
+    .map(tone => "{tone.part}")
+
+  heard = analyze(all_tones, made.speed(300), signal)
+  (named, unheard) = findings_in(all_tones, heard)
+  expect Set.of(unheard) == Set.of(too_slow)
+
+  found = suspects.find(all_tones, heard).sorted_by(it => -it.amplitude).map(it => it.part)
+  expect named == found.filter(it => not too_slow.has(it)) + found.filter(it => too_slow.has(it))
 }
