@@ -31,7 +31,7 @@
 - A recording's resolution is 6 divided by its length in seconds. A frequency fits a peak within half of that, plus the speed's tolerance as a share of the frequency.
 - A peak is over 6 times the median around it, and within 80 dB of the strongest. Noise that climbs steeply toward 0 Hz can pass for one there. In a smear, which has 16 times the power of the noise and ends abruptly on both sides, the median is that of the noise beyond it. So it is in a crowd of sidebands, which within an octave on both sides falls 16 times lower than a resonance would.
 - The speed is taken to have moved if a frequency fits a broad peak or more peaks than the parts explain at any one speed, or has the side peaks of a swing. A vibration whose loudness varies can count too. Otherwise it's taken as even, but trends still allow for a swing if noise or a neighbor could have hidden its signs.
-- A frequency is heard if it makes 12 cycles in the recording, and no speed within the tolerance brings it within one resolution of zero or of half the sample rate. So a roller at 5 rpm needs 144 seconds. A peak outside that range still names its parts, but one that may be too high is no baseline for a rise.
+- A frequency is heard if it makes 12 cycles in the recording, and no speed within the tolerance brings it within one resolution of zero or of half the sample rate. So a roller at 5 rpm needs 144 seconds. A part is too slow if a main frequency is below that range. A peak outside it still names its parts, but one that may be too high is no baseline for a rise.
 - At an even speed, each frequency's evidence is the strongest peak that it fits, or else the strongest that it shares. If the speed moved, it's all the peaks that it fits, with their total power at their mean frequency. It's then shared with any neighbor whose swing could have made it, and unexplained peaks within the tolerance of each other count as one.
 - A row begins with any peak that's put down to a gear's first sideband. A further sideband has a peak if it fits one, or is within the resolution of one. At an even speed, that also has to be one shaft's speed beyond the last, within the resolution. If the speed moved, the row takes in whatever a swing could have thrown from its peaks. A row's further peaks are still `unexplained` if they fit no part.
 - Only the 20 strongest unexplained peaks are listed, and the summary counts them all.

@@ -22,17 +22,18 @@ pub type Reading =
   | quiet(threshold: F64, most: F64)
   | peak(peak: Vibration, span: Span)  // `span` has all the tones that it may be from.
 
-// `frequencies` and `readings` are in the order of the train's tones.
+// `frequencies`, `is_too_low` and `readings` are in the order of the train's tones.
 pub type Analysis {
   pub readonly rpm: Rpm,
   pub readonly resolution: Nanohertz,
   pub readonly frequencies: List<Nanohertz>,
+  pub readonly is_too_low: List<Bool>,  // For the recording to hear, whether or not it has a peak.
   pub readonly readings: List<Reading>,
   pub readonly sidebands: List<Sidebands>,  // One for each gear.
   pub readonly unexplained: List<Vibration>,
   pub readonly unexplained_count: Int,
 }
-  claim @readings.size == @frequencies.size
+  claim @readings.size == @frequencies.size and @is_too_low.size == @frequencies.size
   claim every rows in @sidebands { rows.fall_on.size == @readings.size }
 
   // If a tone has a peak, so does any that's too close to it, and the peak is put down to both.
@@ -91,6 +92,12 @@ fn interpret(tones: [Tone], speed: Speed, take spectrum: Spectrum) -> Analysis {
     if reading is :quiet(_, _) { (old spectrum).can_hear(result.frequencies[at]) }
   }
 
+  // A tone is too low if it's under two resolutions, or the slowest speed takes it down to one.
+  claim every at, frequency in result.frequencies {
+    slowest = frequency - frequency * speed.tolerance.units / 100_000
+    result.is_too_low[at] == (frequency < 2 * result.resolution or slowest <= result.resolution)
+  }
+
   frequencies = tones.map(tone => tone.frequency(speed.rpm))
   survey = Survey.of(spectrum, frequencies, speed.tolerance)
   gathering = Gathering.of(survey, tones)
@@ -111,6 +118,7 @@ fn interpret(tones: [Tone], speed: Speed, take spectrum: Spectrum) -> Analysis {
     rpm: speed.rpm,
     resolution: survey.spectrum.resolution,
     frequencies,
+    is_too_low: List.filled_by(readings.size, at => survey.may_be_too_low(at)),
     readings,
     sidebands,
     unexplained: copy unexplained.first_items(max_unexplained),

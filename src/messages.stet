@@ -54,6 +54,13 @@ pub fn findings(tones: [Tone], analysis: Analysis) -> List<Message> uses nothing
     }
   }
 
+  // A part that's too slow is always said to be unheard, even if it's a suspect.
+  claim every at, tone in tones {
+    if tone.is_main and analysis.is_too_low[at] {
+      any message in result { message is :unheard(sent) and sent.part == "{tone.part}" }
+    }
+  }
+
   resolution_hz = rounded_hertz(analysis.resolution)
   var stream: List<Message> = [
     :summary(Summary { resolution_hz, unexplained_peaks: analysis.unexplained_count }),

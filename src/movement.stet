@@ -44,6 +44,7 @@ pub fn Survey.of(
   tolerance: TolerancePercent,
 ) -> Survey {
   claim result.scale.tones == tones and result.matches.size == tones.size
+  claim result.tolerance == tolerance
   claim identical(result.spectrum, old spectrum)
     and result.scale.resolution == result.spectrum.resolution
 
@@ -133,12 +134,14 @@ pub fn leeway(frequency: Nanohertz, tolerance: TolerancePercent) -> Nanohertz {
 
 pub fn Survey.leeway_at(self, at: Int) -> Nanohertz { leeway(@scale.tones[at], @tolerance) }
 
-// Whether the recording would show a tone at any speed within the tolerance. At the slowest, it's
-// enough that the tone can still be told from its own harmonics.
+// Whether the recording would show a tone at any speed within the tolerance.
 pub fn Survey.can_hear(self, at: Int) -> Bool {
-  @spectrum.can_hear(@scale.tones[at])
-    and @scale.tones[at] - @leeway_at(at) > @scale.resolution
-    and not @may_be_too_high(at)
+  not @may_be_too_low(at) and not @may_be_too_high(at)
+}
+
+// At the slowest speed, it's enough that the tone can still be told from its own harmonics.
+pub fn Survey.may_be_too_low(self, at: Int) -> Bool {
+  @spectrum.is_too_low(@scale.tones[at]) or @scale.tones[at] - @leeway_at(at) <= @scale.resolution
 }
 
 pub fn Survey.may_be_too_high(self, at: Int) -> Bool {

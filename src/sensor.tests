@@ -1,9 +1,10 @@
 // What a mechanic is told when a sensor drifts, or stops picking up the gearbox.
-import ./analysis { Analysis, analyze }
+import ./analysis { Analysis, analyze, Speed }
 import ./messages
+import ./signal { Thousandths }
 import ./spectrum { nanohertz_per_hertz }
 import ./suspects
-import ./synthetic { scaled, Take, train_of, usual_recording, wave }
+import ./synthetic { mill_tones, scaled, signal_of, Take, train_of, usual_recording, wave }
 import ./tones { Tone }
 
 // Its last shaft turns at 0.27 Hz.
@@ -32,6 +33,22 @@ test "that shaft comes first in a recording that's long enough for it" {
   heard = usual_recording(three_stages(), [wave(569.25, 0.5), wave(0.27, 2.0)], seconds: 60)
   (named, unheard) = findings_in(three_stages(), heard)
   expect named == ["shaft 3", "stage 1 mesh"] and unheard.is_empty()
+}
+
+test "a part is too slow if the tolerance lets the motor slow it out of hearing" {
+  signal = signal_of([wave(5.0, 1.0)], count: 4_096 * 3)
+  (units, is_unheard) = each((50_000, false), (70_000, true))
+  heard =
+    analyze(train_of([(23, 97)]), Speed { rpm: 300, tolerance: Thousandths.units(units) }, signal)
+  (named, unheard) = findings_in(train_of([(23, 97)]), heard)
+  expect named.has("shaft 0") and unheard.has("shaft 0") == is_unheard
+}
+
+test "a part with a peak that may be too high keeps its place, and isn't unheard" {
+  signal = signal_of([wave(575.0, 1.0), wave(25.0, 0.2)], rate: 1_151, count: 4_096)
+  heard = analyze(mill_tones(), Speed { rpm: 1_500, tolerance: 0 }, signal)
+  (named, unheard) = findings_in(mill_tones(), heard)
+  expect named == ["stage 1 mesh", "shaft 0"] and not unheard.has("stage 1 mesh")
 }
 
 type Pinion = Int where 5 <= it <= 30

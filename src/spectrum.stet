@@ -104,8 +104,10 @@ fn blackman_harris(position: F64) -> F64 {
 // Whether the lack of a peak here means anything. Any lower, the harmonics of a knock are so
 // crowded that they can pass for noise. Any higher, a vibration blurs into its own mirror image.
 pub fn Spectrum.can_hear(self, frequency: Nanohertz) -> Bool {
-  frequency >= 2 * @resolution and not @is_too_high(frequency)
+  not @is_too_low(frequency) and not @is_too_high(frequency)
 }
+
+pub fn Spectrum.is_too_low(self, frequency: Int) -> Bool { frequency < 2 * @resolution }
 
 pub fn Spectrum.is_too_high(self, frequency: Int) -> Bool { frequency > @nyquist - @resolution }
 

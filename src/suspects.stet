@@ -21,7 +21,8 @@ pub data Evidence {
   also: List<Text>,  // The other parts that this peak may be from.
 }
 
-// Returns each part that has a peak, strongest first.
+// Returns each part that has a peak, strongest first. But a part that's too slow may owe its peak
+// to the sensor's drift, so those come after the rest.
 pub fn find(tones: [Tone], analysis: Analysis) -> List<Suspect> uses nothing {
   require tones.size == analysis.readings.size
 
@@ -60,9 +61,19 @@ pub fn find(tones: [Tone], analysis: Analysis) -> List<Suspect> uses nothing {
     }
   }
 
+  too_slow = parts_of(tones).filter(part => is_too_slow(part, tones, analysis)).map(it => "{it}")
   parts_of(tones)
     .filter_map(part => suspect(part, tones, analysis))
-    .sorted_by(found => -found.amplitude)
+    .sorted_by(found => (too_slow.has(found.part), -found.amplitude))
+}
+
+// Whether one of a part's main tones is below what the recording hears.
+pub fn is_too_slow(part: Part, tones: [Tone], analysis: Analysis) -> Bool {
+  require tones.size == analysis.readings.size
+
+  any at, tone in tones {
+    tone.part == part and tone.is_main and analysis.is_too_low[at]
+  }
 }
 
 // Whether another tone is too close to this one, or was matched or gathered into its peak.
@@ -218,18 +229,22 @@ fn other_parts(part: Part, tones: [Tone], analysis: Analysis, span: Span) -> Lis
   others.map(other => "{other}")
 }
 
-// Returns the parts whose silence means nothing, because the recording couldn't hear a main tone.
+// Returns the parts that are too slow, and those whose silence means nothing because the recording
+// couldn't hear a main tone.
 pub fn unheard_parts(tones: [Tone], analysis: Analysis) -> List<Part> {
   require tones.size == analysis.readings.size
   claim every part: Part {
     result.has(part) == any at, tone in tones {
-      tone.part == part and tone.is_main and analysis.readings[at] is :unheard
+      tone.part == part
+        and tone.is_main
+        and (analysis.is_too_low[at] or analysis.readings[at] is :unheard)
     }
   }
 
   var parts = List<Part>()
   for at, tone in tones {
-    if tone.is_main and analysis.readings[at] is :unheard { parts.push_unique(tone.part) }
+    is_unheard = analysis.is_too_low[at] or analysis.readings[at] is :unheard
+    if tone.is_main and is_unheard { parts.push_unique(tone.part) }
   }
 
   parts
