@@ -4,8 +4,12 @@ import ./messages
 import ./signal { Thousandths }
 import ./spectrum { nanohertz_per_hertz }
 import ./suspects
-import ./synthetic { mill_tones, scaled, signal_of, Take, train_of, usual_recording, wave }
+import ./synthetic {
+  mill_tones, scaled, signal_of, Take, train_of, usual_recording, usual_seasons, verdicts, wave,
+  Wave,
+}
 import ./tones { Tone }
+import ./trends { Series }
 
 // Its last shaft turns at 0.27 Hz.
 fn three_stages() -> List<Tone> { train_of([(23, 97), (19, 83), (21, 104)]) }
@@ -79,4 +83,28 @@ test "whatever drifts, a part that's too slow is unheard, and follows all that a
 
   found = suspects.find(all_tones, heard).sorted_by(it => -it.amplitude).map(it => it.part)
   expect named == found.filter(it => not too_slow.has(it)) + found.filter(it => too_slow.has(it))
+}
+
+// ## A loose sensor
+
+// `others` vibrate in every season.
+fn mesh_seasons(levels: [F64], others: [Wave] = []) -> Series {
+  usual_seasons(train_of([(23, 97)]), levels.map(level => others + [wave(569.25, level)]))
+}
+
+test "a recording of noise alone clears no part of a gearbox that was loud" {
+  levels = [1.0, 1.0, 1.0, 1.0, 1.0, 0.0]
+  expect verdicts(mesh_seasons(levels)) == "unknown unknown unknown unknown unknown"
+  expect verdicts(mesh_seasons(levels[..5])) == "steady steady steady steady steady"
+}
+
+test "it doesn't take back a warning either" {
+  series = mesh_seasons([1.0, 1.0, 1.0, 3.0, 3.0, 0.0])
+  expect series.trend_of(:mesh(1)).verdict == :possibly_worse
+  expect verdicts(series) == "possibly_worse unknown unknown unknown unknown"
+}
+
+test "a part that falls silent while another still vibrates is steady" {
+  series = mesh_seasons([1.0, 1.0, 1.0, 0.0, 0.0, 0.0], [wave(24.75, 0.2)])
+  expect verdicts(series) == "steady steady steady steady steady"
 }
