@@ -6,7 +6,7 @@ import ./spectrum { nanohertz_per_hertz }
 import ./suspects
 import ./synthetic {
   mill_tones, scaled, signal_of, Take, train_of, usual_recording, usual_seasons, verdicts, wave,
-  Wave,
+  Wave, yearly,
 }
 import ./tones { Tone }
 import ./trends { Series }
@@ -107,4 +107,34 @@ test "it doesn't take back a warning either" {
 test "a part that falls silent while another still vibrates is steady" {
   series = mesh_seasons([1.0, 1.0, 1.0, 0.0, 0.0, 0.0], [wave(24.75, 0.2)])
   expect verdicts(series) == "steady steady steady steady steady"
+}
+
+// In four seconds, the mill's last shaft is too slow to hear, and the drift is at its frequency.
+table Pickup | hertz: F64 | amplitude: F64 | is_working: Bool {
+  motor      | 25.0       | 1.0            | true
+  mesh       | 112.629    | 1.0            | true
+  noise      | 25.0       | 0.0            | false
+  drift      | 1.357      | 2.0            | false
+  hum        | 300.0      | 1.0            | false
+}
+
+type Pickups = List<Pickup> where 2 <= it.size <= 9
+
+test "a sensor that has stopped clears no part, and otherwise a silent part is steady" (
+  seasons: Pickups,
+) {
+  series = yearly(
+    mill_tones(),
+    List.filled_by(seasons.size, at => {
+      waves = [wave(seasons[at].hertz, seasons[at].amplitude)]
+      signal = signal_of(waves, 2_048, 8_192, seed: u64(at))
+      analyze(mill_tones(), Speed { rpm: 1_500, tolerance: 0.2 }, signal)
+    }),
+  )
+
+  has_stopped = any at in seasons.size - min(3, seasons.size / 2)..seasons.size {
+    not seasons[at].is_working and seasons[..at].any(before => before.is_working)
+  }
+
+  expect verdicts(series).contains("steady") == not has_stopped
 }
