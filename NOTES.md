@@ -11,7 +11,7 @@
 - **Is a peak that grows `worse` if it may be two vibrations that had been canceling?** Yes, since rule 2 wants both parts of a shared peak that grows, and a recording that can't resolve them can't tell the difference. This happens at an even speed too, though movement can tip it. An unchanged slow mesh with sidebands of 0.3 of its size was `worse` in a quarter of pairs of 2-second recordings, and in none of 10 seconds. The alternative is `unknown` for every such peak, also when it has really grown.
 - **May noise that isn't flat name a part?** It can. A sensor's drift often names a shaft that makes under 12 turns in the recording, and sharp resonances named a part in about one recording in six. Being stricter would lose slow shafts and broken teeth that are found today.
 - **Can a peak in another gear's row of sidebands be a first level?** It can, since the ticket says that rows change no verdict. So a sound pinion creeps up along with its wheel's sidebands, and has the wheel in `also`. After the wheel is repaired, it takes `from` to give the pinion a first level of its own.
-- **Is a part `steady` if the whole gearbox has fallen silent?** Yes, as after a repair. But so it is if a loose sensor gives only noise, or the speed was mistyped. The alternative is `unknown` whenever a recording has lost every peak.
+- **Is a part `steady` if every recording that's compared is dead?** Yes, since the ticket only doubts a dead recording that follows a live one. So a sensor that was loose from the start, or a `from` that leaves out every live season, still clears parts, which rule 11 could be read to forbid.
 - **Should a check overtake uploads too?** It doesn't. One address may have 128 MB of samples arriving or waiting, and all together 256 MB. So eight of the largest uploads, if they stall, hold up that address's checks, which are `busy` after a minute.
 
 ## Rules that must always hold
@@ -25,6 +25,7 @@
 8. Movement of the speed within my tolerance never makes an unchanged part `worse` or `possibly_worse`, nor a part that has doubled `steady`, unless it stays under the noise.
 9. A part whose own peak has plainly more than doubled since its first level is never `steady`.
 10. I'm never sent to one part alone by a peak that lies in another gear's unbroken row of sidebands.
+11. A sensor that has stopped picking up the gearbox never clears a part.
 
 ## Other rules
 - A shaft is looked for at 1 to 3 times its speed, and a mesh at 1 to 3 times its frequency. A gear is looked for 1 and 2 times its shaft's speed either side of each of those mesh frequencies. The main frequencies are a shaft's or a mesh's first, and a gear's nearest pair around the first.
@@ -40,6 +41,7 @@
 - A rise is from the most that a vibration could have been to the least that it can be. Those allow for a smear under the noise, unless a loud sharp peak shows that the speed was even. It also has to gain four times the noise. So a barely detected vibration that grows may be `unknown`.
 - A doubling since the first level is judged as a rise is, and so is room for one. So a first peak that was in doubt leaves its part `unknown`, while a lesser frequency that the latest recording can't hear is let off.
 - A peak has only held if no frequency has left it since. Its frequency must have been heard both then and now, and at an even speed must have fitted no second peak. A main frequency's peak must also have been its part's alone, and not since joined by a part that vibrated then. A recording too short to have shown a peak says nothing of its rise.
+- A recent recording that's dead leaves no part `steady` if any recording before it, even another recent one, isn't dead. A mistyped speed can make a recording dead too.
 - A comparison sees the recordings and tooth counts as they were when it began. Corrected tooth counts apply to old recordings too.
 - Repeating a `describe` or a `record` changes nothing. Different tooth counts need `replace`, and a different recording from the same time is refused. A gearbox with recordings can't be removed.
 - Samples that are all the same, or not all finite, are refused.

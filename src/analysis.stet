@@ -4,7 +4,7 @@ import ./movement { fits, full_speed, may_have_made, sources_of, Survey }
 import ./rows { Sidebands, sidebands_of }
 import ./signal { Signal, Thousandths }
 import ./spectrum { Nanohertz, Spectrum }
-import ./tones { parts_of, Rpm, Tone }
+import ./tones { Part, parts_of, Rpm, Tone }
 import ./vibrations { Gathering, Vibration }
 
 // A spectrum can have 100,000 peaks, so only the strongest that match no tone are kept.
@@ -30,6 +30,7 @@ pub type Analysis {
   pub readonly is_too_low: List<Bool>,  // For the recording to hear, whether or not it has a peak.
   pub readonly readings: List<Reading>,
   pub readonly sidebands: List<Sidebands>,  // One for each gear.
+  pub readonly is_dead: Bool,               // Whether it shows no sign of a running gearbox.
   pub readonly unexplained: List<Vibration>,
   pub readonly unexplained_count: Int,
 }
@@ -98,6 +99,11 @@ fn interpret(tones: [Tone], speed: Speed, take spectrum: Spectrum) -> Analysis {
     result.is_too_low[at] == (frequency < 2 * result.resolution or slowest <= result.resolution)
   }
 
+  // A recording is dead unless a part that isn't too slow has a peak.
+  claim result.is_dead == every at, tone in tones {
+    if result.readings[at] is :peak(_, _) { is_too_slow(tone.part, tones, result.is_too_low) }
+  }
+
   frequencies = tones.map(tone => tone.frequency(speed.rpm))
   survey = Survey.of(spectrum, frequencies, speed.tolerance)
   gathering = Gathering.of(survey, tones)
@@ -111,6 +117,12 @@ fn interpret(tones: [Tone], speed: Speed, take spectrum: Spectrum) -> Analysis {
     })
   }
 
+  is_too_low = List.filled_by(readings.size, at => survey.may_be_too_low(at))
+  too_slow = too_slow_parts(tones, is_too_low)
+  is_dead = not any at, tone in tones {
+    readings[at] is :peak(_, _) and not too_slow.has(tone.part)
+  }
+
   gears = parts_of(tones).filter(part => part is :driver(_) | :driven(_))
   sidebands = gears.map(gear => sidebands_of(gear, survey, tones, readings))
   unexplained = gathering.unexplained()
@@ -118,12 +130,32 @@ fn interpret(tones: [Tone], speed: Speed, take spectrum: Spectrum) -> Analysis {
     rpm: speed.rpm,
     resolution: survey.spectrum.resolution,
     frequencies,
-    is_too_low: List.filled_by(readings.size, at => survey.may_be_too_low(at)),
+    is_too_low,
     readings,
     sidebands,
+    is_dead,
     unexplained: copy unexplained.first_items(max_unexplained),
     unexplained_count: unexplained.size,
   }
+}
+
+pub spec fn is_too_slow(part: Part, tones: [Tone], is_too_low: [Bool]) -> Bool {
+  any at, tone in tones {
+    tone.part == part and tone.is_main and is_too_low.get(at) == true
+  }
+}
+
+// Returns the parts that have a main tone below what the recording hears.
+pub fn too_slow_parts(tones: [Tone], is_too_low: [Bool]) -> List<Part> {
+  require tones.size == is_too_low.size
+  claim every part: Part { result.has(part) == is_too_slow(part, tones, is_too_low) }
+
+  var parts = List<Part>()
+  for at, tone in tones {
+    if tone.is_main and is_too_low[at] { parts.push_unique(tone.part) }
+  }
+
+  parts
 }
 
 fn with_doubts(survey: Survey, at: Int, found: Vibration) -> Vibration {

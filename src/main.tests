@@ -373,6 +373,20 @@ test "a comparison can be limited by time and by speed" {
   })
 }
 
+test "a comparison's limits can leave out a quiet first season, or a last one that's dead" {
+  with_mill(() => {
+    for at, level in [1.0, 1.5, 1.8, 2.0, 2.1, 2.2, 0.0] {
+      expect is_done(call("ann", record_request(2021 + at), samples_of([wave(25.0, level)])))
+    }
+
+    (from, to) = (`,"from":"` + taken(2022) + `"`, `,"to":"` + taken(2026) + `"`)
+    for (limits, verdict) in [(to, "possibly_worse"), (from, "unknown"), (from + to, "steady")] {
+      expect call("ann", compare_request(limits))
+        .any(line => line.contains(`"part":"shaft 0","verdict":"` + verdict + `"`))
+    }
+  })
+}
+
 test "calls that run together give what each gives alone" {
   with_mill(() => {
     record_six_seasons()

@@ -1,6 +1,6 @@
 // Turns a recording's readings into the parts to suspect, each with its evidence.
 import json { Json }
-import ./analysis { Analysis }
+import ./analysis { Analysis, too_slow_parts }
 import ./matching { Span }
 import ./spectrum { Nanohertz }
 import ./tones { Part, parts_of, Tone }
@@ -61,19 +61,10 @@ pub fn find(tones: [Tone], analysis: Analysis) -> List<Suspect> uses nothing {
     }
   }
 
-  too_slow = parts_of(tones).filter(part => is_too_slow(part, tones, analysis)).map(it => "{it}")
+  too_slow = too_slow_parts(tones, analysis.is_too_low).map(it => "{it}")
   parts_of(tones)
     .filter_map(part => suspect(part, tones, analysis))
     .sorted_by(found => (too_slow.has(found.part), -found.amplitude))
-}
-
-// Whether one of a part's main tones is below what the recording hears.
-pub fn is_too_slow(part: Part, tones: [Tone], analysis: Analysis) -> Bool {
-  require tones.size == analysis.readings.size
-
-  any at, tone in tones {
-    tone.part == part and tone.is_main and analysis.is_too_low[at]
-  }
 }
 
 // Whether another tone is too close to this one, or was matched or gathered into its peak.

@@ -77,6 +77,13 @@ pub fn Series.trend_of(self, part: Part) -> Trend uses nothing {
     }
   }
 
+  // A sensor that has stopped picking up the gearbox clears no part.
+  claim if result.verdict is :steady {
+    every now in @earlier().size..@analyses.size {
+      every past in 0..now { @analyses[past].is_dead or not @analyses[now].is_dead }
+    }
+  }
+
   var tracks = List<Track>()
   for at, tone in @tones {
     invariant every track in tracks {
@@ -94,7 +101,16 @@ pub fn Series.trend_of(self, part: Part) -> Trend uses nothing {
   }
 
   evidence = tracks.filter_map(track => @evidence(track)).sorted_by(item => -item.growth)
-  Trend { part: "{part}", verdict: verdict(tracks), evidence }
+  var found = verdict(tracks)
+  if found is :steady and @has_gone_dead() { found = :unknown }
+  Trend { part: "{part}", verdict: found, evidence }
+}
+
+// A running gearbox is never silent, so a recent recording that's dead after any that wasn't shows
+// that the sensor has stopped.
+fn Series.has_gone_dead(self) -> Bool {
+  first_alive = @analyses.find_where(it => not it.is_dead) else return false
+  any at in max(first_alive, @earlier_count())..@analyses.size { @analyses[at].is_dead }
 }
 
 // Movement can only mislead by putting a reading's bounds on the wrong side of the truth. `levels`
