@@ -1,18 +1,8 @@
 # Notes
 
 ## Open questions
-- **Are there planetary or branching trains?** A train is taken to be a chain of stages, in each of which one gear drives another. An idler is the driven gear of one stage and the driver of the next.
-- **How much growth is "getting worse"?** The spec doesn't say, so it's 1.5 times the earlier level. Nor does it give a level that is too high, so a check ranks its suspects and condemns none.
-- **Are a gearbox's recordings alike?** They're assumed to come from one sensor position, in one unit, at a similar load, and through an anti-aliasing filter. Parts are followed across motor speeds, but their levels aren't corrected for speed.
-- **How fast can the speed swing?** The ticket only says "smoothly", so it's at most once a second. Allowing for more would make more of a slow gear's sidebands ambiguous.
-- **Is a sound part `worse` if it shares a peak that has grown?** Where the two would share it at the given speed too, or at the recording's own even speed, yes, by rule 2. Where only movement during the recording mixes them, both are `unknown`.
-- **What of a swing that keeps step with a slow shaft?** It can give just the peaks that an even speed and a changed gear would. Rule 8 wins, so with no faster mesh to settle it, such a gear can be `unknown` even at an even speed.
-- **Is a part `steady` if one of its lesser frequencies shares a peak that has held?** Yes, if its main ones have held, since otherwise any part with a harmonic near a loud neighbor would always be `unknown`. But a faint harmonic can then double unseen under that peak, which rules 4 and 8 could be read to forbid. So can a main one, if movement blends it with a louder hum from outside the train.
-- **Is a peak that grows `worse` if it may be two vibrations that had been canceling?** Yes, since rule 2 wants both parts of a shared peak that grows, and a recording that can't resolve them can't tell the difference. This happens at an even speed too, though movement can tip it. An unchanged slow mesh with sidebands of 0.3 of its size was `worse` in a quarter of pairs of 2-second recordings, and in none of 10 seconds. The alternative is `unknown` for every such peak, also when it has really grown.
-- **May noise that isn't flat name a part?** It can. A sensor's drift often names a shaft that makes under 12 turns in the recording, and sharp resonances named a part in about one recording in six. Being stricter would lose slow shafts and broken teeth that are found today.
 - **Can a peak in another gear's row of sidebands be a first level?** It can, since the ticket says that rows change no verdict. So a sound pinion creeps up along with its wheel's sidebands, and has the wheel in `also`. After the wheel is repaired, it takes `from` to give the pinion a first level of its own.
 - **Is a part `steady` if every recording that's compared is dead?** Yes, since the ticket only doubts a dead recording that follows a live one. So a sensor that was loose from the start, or a `from` that leaves out every live season, still clears parts, which rule 11 could be read to forbid.
-- **Should a check overtake uploads too?** It doesn't. One address may have 128 MB of samples arriving or waiting, and all together 256 MB. So eight of the largest uploads, if they stall, hold up that address's checks, which are `busy` after a minute.
 
 ## Rules that must always hold
 1. A shaft's speed ratio is the exact fraction that my tooth counts give.
@@ -27,7 +17,12 @@
 10. I'm never sent to one part alone by a peak that lies in another gear's unbroken row of sidebands.
 11. A sensor that has stopped picking up the gearbox never clears a part.
 
+Rules 4 and 8 don't cover a vibration that's hidden inside another's peak.
+
 ## Other rules
+- A train is a chain of stages, in each of which one gear drives another, so none is planetary or branching. An idler is the driven gear of one stage and the driver of the next.
+- A gearbox's recordings are taken to come from one sensor position, in one unit, at a similar load, and through an anti-aliasing filter. Parts are followed across motor speeds, but their levels aren't corrected for speed.
+- A frequency has risen at 1.5 times its baseline. No level is too high in itself, so a check ranks its suspects and condemns none.
 - A shaft is looked for at 1 to 3 times its speed, and a mesh at 1 to 3 times its frequency. A gear is looked for 1 and 2 times its shaft's speed either side of each of those mesh frequencies. The main frequencies are a shaft's or a mesh's first, and a gear's nearest pair around the first.
 - A recording's resolution is 6 divided by its length in seconds. A frequency fits a peak within half of that, plus the speed's tolerance as a share of the frequency.
 - A peak is over 6 times the median around it, and within 80 dB of the strongest. Noise that climbs steeply toward 0 Hz can pass for one there. In a smear, which has 16 times the power of the noise and ends abruptly on both sides, the median is that of the noise beyond it. So it is in a crowd of sidebands, which within an octave on both sides falls 16 times lower than a resonance would.
@@ -39,12 +34,14 @@
 - A comparison needs two recordings. The latest three are recent, but never over half. The baseline is the median of the rest, of their older half or of their newer half, whichever is lowest. Of an even number, the median is the higher of the middle two. A recording with no peak counts as the least that it could have detected.
 - A frequency that has no peak now, but has had one, must also have held against the baseline of just the recordings that had one. A shared peak then counts only as the least that could have been detected.
 - A rise is from the most that a vibration could have been to the least that it can be. Those allow for a smear under the noise, unless a loud sharp peak shows that the speed was even. It also has to gain four times the noise. So a barely detected vibration that grows may be `unknown`.
+- A sound part is `worse` too if it shares a peak that has grown, where the two would share it at the given speed or at the recording's own even speed. Where only movement during the recording mixes them, both are `unknown`.
 - A doubling since the first level is judged as a rise is, and so is room for one. So a first peak that was in doubt leaves its part `unknown`, while a lesser frequency that the latest recording can't hear is let off.
 - A peak has only held if no frequency has left it since. Its frequency must have been heard both then and now, and at an even speed must have fitted no second peak. A main frequency's peak must also have been its part's alone, and not since joined by a part that vibrated then. A recording too short to have shown a peak says nothing of its rise.
 - A recent recording that's dead leaves no part `steady` if any recording before it, even another recent one, isn't dead. A mistyped speed can make a recording dead too.
 - A comparison sees the recordings and tooth counts as they were when it began. Corrected tooth counts apply to old recordings too.
 - Repeating a `describe` or a `record` changes nothing. Different tooth counts need `replace`, and a different recording from the same time is refused. A gearbox with recordings can't be removed.
 - Samples that are all the same, or not all finite, are refused.
+- A check doesn't overtake uploads. One address may have 128 MB of samples arriving or waiting, and all together 256 MB. So eight of the largest uploads, if they stall, hold up that address's checks, which are `busy` after a minute.
 - The errors `bad_request`, `bad_token` and `busy` close the connection, and so do five idle minutes. A shutdown cuts off a call that takes over about three more seconds.
 - A name is 1 to 64 lower-case letters, digits, dots, dashes or underscores. Speeds, tolerances and sample rates have at most three decimal places.
 - The limits are 10,000 gearboxes, 12 stages, 10,000 teeth, 5,000 recordings for each gearbox, 128 to 4,194,304 samples, and a million rpm or samples a second.
