@@ -130,7 +130,10 @@ fn is_unshared(tones: [Tone], past: Analysis, at: Int) -> Bool {
 fn change_since(tones: [Tone], at: Int, latest: Analysis, first: Analysis) -> Change {
   proved require has_peak(first, at)
   claim if result is :rose(_) { bounds.has_doubled_since(at, latest, first) }
-  claim if result is :held | :unclear { not bounds.may_have_doubled(tones, at, latest, first) }
+  claim if result is not :rose(_) {
+    (result is :may_have_risen) == bounds.may_have_doubled(tones, at, latest, first)
+  }
+
   claim if latest.readings.get(at) is some(:peak(peak, span)) {
     (result is :rose(_)) == is_rise(peak, ceiling(at, peak, span, latest, first), 2.0)
   }
