@@ -1,8 +1,8 @@
 # Notes
 
 ## Open questions
-- **Can a peak in another gear's row of sidebands be a first level?** It can, since the ticket says that rows change no verdict. So a sound pinion creeps up along with its wheel's sidebands, and has the wheel in `also`. After the wheel is repaired, it takes `from` to give the pinion a first level of its own.
-- **Is a part `steady` if every recording that's compared is dead?** Yes, since the ticket only doubts a dead recording that follows a live one. So a sensor that was loose from the start, or a `from` that leaves out every live season, still clears parts, which rule 11 could be read to forbid.
+- **Does a bearing's peak count as shared if it's only in a gear's row of sidebands?** Not for its verdict, since rows change no verdict. So a bearing whose main frequency has an unchanged peak in a row is `steady`, though a check calls it `ambiguous`.
+- **Is a new free peak a rise, if an earlier recording would have put it down to a shaft, gear or mesh?** Not if that's owed to the earlier one's length, tolerance or speed, and that part had a peak there. The bearing is then `unknown`. The ticket holds a free peak against the noise where there was none, but that would break rule 8. The same goes the other way round.
 
 ## Rules that must always hold
 1. A shaft's speed ratio is the exact fraction that my tooth counts give.
@@ -15,7 +15,10 @@
 8. Movement of the speed within my tolerance never makes an unchanged part `worse` or `possibly_worse`, nor a part that has doubled `steady`, unless it stays under the noise.
 9. A part whose own peak has plainly more than doubled since its first level is never `steady`.
 10. I'm never sent to one part alone by a peak that lies in another gear's unbroken row of sidebands.
-11. A sensor that has stopped picking up the gearbox never clears a part.
+11. A sensor that isn't picking up the gearbox never clears a part.
+12. A bearing whose free peak has plainly doubled is never `steady`, wherever within its slip the peak lies.
+13. Describing bearings changes no verdict of a shaft, gear or mesh, and takes none of them off the suspects.
+14. A peak that fits a bearing never sends me to another part alone.
 
 Rules 4 and 8 don't cover a vibration that's hidden inside another's peak.
 
@@ -37,11 +40,23 @@ Rules 4 and 8 don't cover a vibration that's hidden inside another's peak.
 - A sound part is `worse` too if it shares a peak that has grown, where the two would share it at the given speed or at the recording's own even speed. Where only movement during the recording mixes them, both are `unknown`.
 - A doubling since the first level is judged as a rise is, and so is room for one. So a first peak that was in doubt leaves its part `unknown`, while a lesser frequency that the latest recording can't hear is let off.
 - A peak has only held if no frequency has left it since. Its frequency must have been heard both then and now, and at an even speed must have fitted no second peak. A main frequency's peak must also have been its part's alone, and not since joined by a part that vibrated then. A recording too short to have shown a peak says nothing of its rise.
-- A recent recording that's dead leaves no part `steady` if any recording before it, even another recent one, isn't dead. A mistyped speed can make a recording dead too.
-- A comparison sees the recordings and tooth counts as they were when it began. Corrected tooth counts apply to old recordings too.
-- Repeating a `describe` or a `record` changes nothing. Different tooth counts need `replace`, and a different recording from the same time is refused. A gearbox with recordings can't be removed.
+- A peak in another gear's row can be a first level. So after a wheel is repaired, it takes `from` to give its pinion a first level of its own.
+- A recent recording that's dead leaves no part `steady`, even if all before it are dead too. Bearings count for nothing in that. A mistyped speed can make a recording dead too.
+- A comparison sees the recordings, tooth counts and bearings as they were when it began. Corrected ones apply to old recordings too.
+- Repeating a `describe` or a `record` changes nothing. Different tooth counts or bearings need `replace`, and a different recording from the same time is refused. A gearbox with recordings can't be removed.
 - Samples that are all the same, or not all finite, are refused.
 - A check doesn't overtake uploads. One address may have 128 MB of samples arriving or waiting, and all together 256 MB. So eight of the largest uploads, if they stall, hold up that address's checks, which are `busy` after a minute.
 - The errors `bad_request`, `bad_token` and `busy` close the connection, and so do five idle minutes. A shutdown cuts off a call that takes over about three more seconds.
 - A name is 1 to 64 lower-case letters, digits, dots, dashes or underscores. Speeds, tolerances and sample rates have at most three decimal places.
-- The limits are 10,000 gearboxes, 12 stages, 10,000 teeth, 5,000 recordings for each gearbox, 128 to 4,194,304 samples, and a million rpm or samples a second.
+- The limits are 10,000 gearboxes, 12 stages, 10,000 teeth, 50 bearings, 16,384 bytes in a request's line, 5,000 recordings for each gearbox, 128 to 4,194,304 samples, and a million rpm or samples a second.
+
+## Other rules for bearings
+- Bearings are given back in the order of their names. An empty list is the same as none.
+- A bearing is looked for at 1 to 3 times each figure, and the three firsts are its main frequencies. Its slip is added to the speed's tolerance, both for what it fits and for what's heard.
+- A bearing's frequency has evidence for the strongest free peak that it fits, and for the strongest that's a shaft's, gear's or mesh's. If it fits none of a kind, it has the strongest that it shares.
+- A frequency shares a bearing's peak if any speed within the tolerance, and any slip of its own, would put it within the resolution of that peak. A bearing's frequency shares the peak of a shaft, gear or mesh in the same way.
+- So a bearing's peak can make a suspect of a shaft, gear or mesh. That evidence comes after the part's own, and only sets its amplitude if it has no other.
+- If the speed moved, a bearing's free peak takes in the fainter ones beside it that its swing could have thrown. Those are still `unexplained` if they fit no bearing, and count as separate unless they mirror each other. With no loud sharp peak to show that the speed was even, two such peaks are enough to take it as moved, for that bearing alone.
+- Free peaks are held against free ones, or the noise where there was none, and the other kind against its own kind. A frequency has risen if either kind has. Bearings that have the same free peak are held against all that they had before.
+- Only a free peak can be a first level. If a bearing's have all been shared, a doubling since the oldest leaves it `unknown`.
+- A bearing isn't `steady` if, in a recent recording, one of its frequencies fits two separate free peaks, or a main one has a shared peak.
