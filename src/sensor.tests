@@ -98,7 +98,11 @@ test "a recording of noise alone clears no part of a gearbox that was loud" {
   expect verdicts(mesh_seasons(levels[..5])) == "steady steady steady steady steady"
 }
 
-test "it doesn't take back a warning either" {
+test "a sensor that was loose from the start clears no part" {
+  expect verdicts(mesh_seasons(List.filled(6, 0.0))) == "unknown unknown unknown unknown unknown"
+}
+
+test "a dead recording doesn't take back a warning" {
   series = mesh_seasons([1.0, 1.0, 1.0, 3.0, 3.0, 0.0])
   expect series.trend_of(:mesh(1)).verdict == :possibly_worse
   expect verdicts(series) == "possibly_worse unknown unknown unknown unknown"
@@ -132,9 +136,6 @@ test "a sensor that has stopped clears no part, and otherwise a silent part is s
     }),
   )
 
-  has_stopped = any at in seasons.size - min(3, seasons.size / 2)..seasons.size {
-    not seasons[at].is_working and seasons[..at].any(before => before.is_working)
-  }
-
-  expect verdicts(series).contains("steady") == not has_stopped
+  is_working = seasons.last_items(min(3, seasons.size / 2)).all(it => it.is_working)
+  expect verdicts(series).contains("steady") == is_working
 }

@@ -77,11 +77,9 @@ pub fn Series.trend_of(self, part: Part) -> Trend uses nothing {
     }
   }
 
-  // A sensor that has stopped picking up the gearbox clears no part.
+  // A sensor that isn't picking up the gearbox clears no part.
   claim if result.verdict is :steady {
-    every now in @earlier().size..@analyses.size {
-      every past in 0..now { @analyses[past].is_dead or not @analyses[now].is_dead }
-    }
+    every now in @recent() { not now.is_dead }
   }
 
   var tracks = List<Track>()
@@ -106,12 +104,8 @@ pub fn Series.trend_of(self, part: Part) -> Trend uses nothing {
   Trend { part: "{part}", verdict: found, evidence }
 }
 
-// A running gearbox is never silent, so a recent recording that's dead after any that wasn't shows
-// that the sensor has stopped.
-fn Series.has_gone_dead(self) -> Bool {
-  first_alive = @analyses.find_where(it => not it.is_dead) else return false
-  any at in max(first_alive, @earlier_count())..@analyses.size { @analyses[at].is_dead }
-}
+// A running gearbox is never silent, so a recent recording that's dead shows a faulty sensor.
+fn Series.has_gone_dead(self) -> Bool { @analyses[@earlier_count()..].any(it => it.is_dead) }
 
 // Movement can only mislead by putting a reading's bounds on the wrong side of the truth. `levels`
 // has the true level of each tone's vibration, which hasn't changed.

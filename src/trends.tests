@@ -40,7 +40,10 @@ test "a rise in only some of the latest recordings is a possibility, with its ev
 }
 
 test "a part that's loud, silent or improving is steady, up to 1.5 times its baseline" {
-  expect motor_trend(List.filled(6, each(0.0, 9.0))).verdict == :steady
+  expect motor_trend(List.filled(6, 9.0)).verdict == :steady
+  expect series_of(List.filled(6, signal_of([wave(575.0, 1.0)]))).trend_of(:shaft(0)).verdict
+    == :steady
+  expect motor_trend(List.filled(6, 0.0)).verdict == :unknown  // Nothing vibrates.
   expect motor_trend([3.0, 2.0, 1.0, 0.1]).verdict == :steady
   expect motor_trend([3.0, 2.0, 1.0, 0.0]).verdict == :unknown  // Nothing else vibrates.
   expect motor_trend([1.0, 1.49]).verdict == :steady
