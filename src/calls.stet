@@ -10,9 +10,8 @@ import ./lanes
 import ./messages { Message }
 import ./requests { Check, Describe, OfGearbox, OfRecording, Record, Request }
 import ./signal { Signal }
-import ./state { database, load_samples, Recording, State }
+import ./state { database, Gearbox, load_samples, Recording, State }
 import ./tones { tones_of }
-import ./train { Stage }
 
 // The memory for samples that are arriving, or waiting for their turn.
 const max_upload_bytes = 256 << 20
@@ -41,25 +40,26 @@ pub fn answer(edit connection: Connection, request: Request) {
 }
 
 fn describe(edit connection: Connection, call: Describe) {
+  gearbox = Gearbox.of(call.stages, call.bearings)
   database.change(
     rules.no_caller(),
-    (state, _) => state.describe(call.gearbox, call.stages, call.replace),
+    (state, _) => state.describe(call.gearbox, gearbox, call.replace),
   )
-  connection.send(messages.gearbox(call.gearbox, call.stages).line())
+  connection.send(messages.gearbox(call.gearbox, gearbox).line())
 }
 
 fn list_gearboxes(edit connection: Connection) {
   state = database.state()
   for name in state.gearbox_names() {
-    connection.send(messages.gearbox(name, state.stages(name)).line())
+    connection.send(messages.gearbox(name, state.gearbox(name)).line())
   }
 }
 
 fn check_upload(edit connection: Connection, call: Check) -> List<Message> {
   capture = call.capture.value
   with_samples(edit connection, capture, bytes => {
-    stages = database.state().stages(call.gearbox)
-    lanes.take_turn(:quick, () => diagnose(stages, capture, bytes))
+    gearbox = database.state().gearbox(call.gearbox)
+    lanes.take_turn(:quick, () => diagnose(gearbox, capture, bytes))
   })
 }
 
@@ -67,13 +67,13 @@ fn recheck(call: OfRecording) -> List<Message> {
   lanes.take_turn(:quick, () => {
     snapshot = database.state()
     id = (call.gearbox, call.taken)
-    diagnose(snapshot.stages(call.gearbox), snapshot.capture(id), load_samples(snapshot, id))
+    diagnose(snapshot.gearbox(call.gearbox), snapshot.capture(id), load_samples(snapshot, id))
   })
 }
 
-fn diagnose(stages: [Stage], capture: Capture, bytes: [u8]) -> List<Message> {
+fn diagnose(gearbox: Gearbox, capture: Capture, bytes: [u8]) -> List<Message> {
   lanes.compute(() => {
-    all_tones = tones_of(stages)
+    all_tones = tones_of(gearbox.stages)
     messages.findings(all_tones, capture.analyze(all_tones, bytes))
   })
 }

@@ -20,7 +20,8 @@ const max_memory_wait = 1m
 pub fn run(edit connection: Connection, call: Compare) {
   // Everything is read from one snapshot, so later changes don't alter the findings.
   snapshot = database.state()
-  all_tones = tones_of(snapshot.stages(call.gearbox))
+  gearbox = snapshot.gearbox(call.gearbox)
+  all_tones = tones_of(gearbox.stages)
   chosen =
     snapshot.history(call.gearbox).filter(((taken, capture)) => is_chosen(call, taken, capture))
   if chosen.size < 2 { fail Rejection.too_few_recordings }

@@ -113,7 +113,13 @@ test "of mechanics who describe a gearbox differently at once, only one succeeds
 test "a line that isn't a request closes the connection" {
   with_server(() => {
     sign_in("ann")
-    line = each("hello", description(0), description(23, `,"typo":1`), "x".repeat(5_000))
+    line = each(
+      "hello",
+      description(0),
+      description(23, `,"typo":1`),
+      "x".repeat(5_000),
+      "x".repeat(20_000),
+    )
     reply = write_bytes("ann", "{line}\n{description(23)}\n", 10s)
     expect is_error(lines_of(reply), "bad_request")
     expect reply.is_closed()
@@ -417,5 +423,78 @@ test "a comparison sees all of a recording that's being removed, or none of it" 
 
     after = call("ann", compare_request())
     expect before != after and (during == before or during == after)
+  })
+}
+
+// ## Bearings
+
+const bearing_in =
+  `{"name":"in","shaft":0,"outer":3.585,"inner":5.415,"roller":4.714,"slip_percent":2}`
+
+const bearing_out = `{"name":"out","shaft":1,"outer":6.12,"inner":8.88,"roller":5.25}`
+
+// Describes a train of one stage.
+fn with_bearings(bearings: [Str], more: Str = "") -> Text {
+  listed = if bearings.is_empty() { "" } else { `,"bearings":[` + bearings.join(",") + `]` }
+  `{"call":"describe","gearbox":"mill-1","stages":[{"driver":23,"driven":97}]` + listed + more + `}`
+}
+
+const replacing = `,"replace":true`
+
+test "bearings are kept, in any order, and are only added, changed or dropped on purpose" {
+  with_server(() => {
+    sign_in("before")
+    plain = call("before", with_bearings([]))
+    expect call("before", with_bearings([], `,"bearings":[]`)) == plain
+    expect is_error(call("before", with_bearings([bearing_in, bearing_out])), "gearbox_differs")
+    answer = call("before", with_bearings([bearing_in, bearing_out], replacing))
+
+    power_loss()
+    start([])
+    sign_in("after")
+    expect call("after", `{"call":"gearboxes"}`) == answer
+    listed = json.parse(answer[0]).at("bearings").items().map(it => {
+      "{it.at("name").text()} {it.at("outer").float()} {it.at("slip_percent").float()}"
+    })
+
+    expect listed == ["in 3.585 2", "out 6.12 2"]
+
+    expect call("after", with_bearings([bearing_out, bearing_in])) == answer
+    changed = bearing_in.replace("4.714", "4.715")
+    expect is_error(call("after", with_bearings([changed, bearing_out])), "gearbox_differs")
+    expect is_error(call("after", with_bearings([])), "gearbox_differs")
+    expect call("after", with_bearings([], replacing)) == plain
+  })
+}
+
+test "a bearing that breaks a limit is a bad request" {
+  with_server(() => {
+    sign_in("ann")
+    (good, bad) = each(
+      (`"shaft":0`, `"shaft":2`),
+      (`"shaft":0`, `"shaft":-1`),
+      (`"in"`, `"out"`),
+      (`"in"`, `"In"`),
+      ("3.585", "0"),
+      ("3.585", "3.5851"),
+      ("3.585", "1000.001"),
+      (`"roller":4.714,`, ""),
+      (`"slip_percent":2`, `"slip_percent":10.5`),
+      (`"slip_percent":2`, `"slip_percent":-1`),
+      ("slip_percent", "slip"),
+    )
+    request = with_bearings([bearing_in.replace(good, bad), bearing_out])
+    expect is_error(call("ann", request), "bad_request")
+  })
+}
+
+test "a description has room for 50 of the longest bearings, and no more" {
+  with_server(() => {
+    sign_in("ann")
+    figures = `"outer": 1000.000, "inner": 999.999, "roller": 999.999, "slip_percent": 10.000`
+    longest =
+      List.filled_by(51, at => `{"name": "` + at.zero_pad(64) + `", "shaft": 1, ` + figures + "}")
+    expect is_done(call("ann", with_bearings(longest[..50])))
+    expect is_error(call("ann", with_bearings(longest, replacing)), "bad_request")
   })
 }

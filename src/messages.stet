@@ -3,7 +3,9 @@
 import format
 import json { Json }
 import ./analysis { Analysis }
+import ./bearing { Bearing }
 import ./capture { Capture }
+import ./state
 import ./suspects { rounded, rounded_hertz, Suspect }
 import ./tones { Tone }
 import ./train { Stage }
@@ -22,7 +24,13 @@ pub type Message =
 
 pub Message is Json { tag = :member("type") }
 
-pub data Gearbox { name: Text, stages: List<Stage>, shaft_ratios: List<Text> }
+pub data Gearbox {
+  name: Text,
+  stages: List<Stage>,
+  shaft_ratios: List<Text>,
+  bearings: List<Bearing>?,
+}
+
 pub data Recording { taken: Moment, capture: format.Flat<Capture> }
 pub data Summary { resolution_hz: F64, unexplained_peaks: Int }
 pub data Unheard { part: Text }
@@ -33,9 +41,10 @@ pub fn Message.line(self) -> Text { "{json.encode(self)}\n" }
 
 pub fn problem(code: Str, message: Str) -> Message { :error(Problem { code, message }) }
 
-pub fn gearbox(name: Str, stages: [Stage]) -> Message {
-  shaft_ratios = train.shaft_ratios(stages).map(ratio => "{ratio}")
-  :gearbox(Gearbox { name, stages: copy stages, shaft_ratios })
+pub fn gearbox(name: Str, described: state.Gearbox) -> Message {
+  shaft_ratios = train.shaft_ratios(described.stages).map(ratio => "{ratio}")
+  bearings: List<Bearing>? = if described.bearings.is_empty() { none } else { described.bearings }
+  :gearbox(Gearbox { name, stages: described.stages, shaft_ratios, bearings })
 }
 
 pub fn recording(taken: Moment, capture: Capture) -> Message {

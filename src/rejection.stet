@@ -1,7 +1,8 @@
-// Why a call was turned down. The client gets the case's name as a code, and its message.
+// Why a call was turned down. The client gets its code and its message.
 pub table Rejection  | message: Str {
   no_such_gearbox    | "no gearbox has that name; describe it first"
   gearbox_differs    | "that gearbox has other tooth counts; set replace to correct them"
+  bearings_differ    | "that gearbox has other bearings; set replace to change them"
   no_such_recording  | "that gearbox has no recording from that time"
   recording_differs  | "that gearbox already has a different recording from that time"
   has_recordings     | "that gearbox still has recordings; remove them first"
@@ -9,4 +10,8 @@ pub table Rejection  | message: Str {
   not_finite         | "a sample is infinite or not a number"
   flat               | "all the samples are the same; check the sensor"
   quota              | "the server keeps no more of those; remove some first"
+}
+
+pub fn Rejection.code(self) -> Str {
+  if self is :bearings_differ { Rejection.gearbox_differs.name } else { @name }
 }

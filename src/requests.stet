@@ -1,6 +1,7 @@
 // What a client may send. A request is one line of JSON, whose "call" says which case it is.
 import format
 import json { Json }
+import ./bearing { are_on_shafts, Bearings }
 import ./capture { Capture }
 import ./state { Name }
 import ./tones { Rpm }
@@ -26,7 +27,8 @@ pub type Request =
 
 pub Request is Json { tag = :member("call") }
 
-pub data Describe { gearbox: Name, stages: Stages, replace: Bool = false }
+pub data Describe { gearbox: Name, stages: Stages, bearings: Bearings = [], replace: Bool = false }
+  where are_on_shafts(bearings, stages), "each bearing must be on one of the train's shafts"
 
 pub data OfGearbox { gearbox: Name }
 pub data OfRecording { gearbox: Name, taken: Moment }

@@ -1,6 +1,7 @@
 // What the server saves, and the changes that can be made to it.
 import server/saved_state
 import server/store
+import ./bearing { Bearings }
 import ./capture { Capture }
 import ./rejection { Rejection }
 import ./train { Stages }
@@ -18,7 +19,12 @@ fn is_name(text: Str) -> Bool {
   1 <= text.size <= 64 and text.bytes.all(c => c is 'a'..='z' | '0'..='9' | '.' | '-' | '_')
 }
 
-data Gearbox { stages: Stages }
+pub data Gearbox { stages: Stages, bearings: Bearings = [] }
+
+// The bearings are kept in the order of their names, so the order they came in makes no difference.
+pub fn Gearbox.of(stages: Stages, bearings: Bearings) -> Gearbox {
+  Gearbox { stages, bearings: bearings.sorted_by(bearing => bearing.name[..]) }
+}
 
 // A recording is known by its gearbox and the time that it was taken.
 pub type RecordingId = (Name, Moment)
@@ -80,22 +86,28 @@ pub State is saved_state.Stored {
 
 pub fn State.gearbox_names(self) -> List<Name> { @gearboxes.all().keys() }
 
-pub fn State.stages(self, name: Name) -> Stages {
-  gearbox = @gearboxes.get(name) else fail Rejection.no_such_gearbox
-  gearbox.stages
+pub fn State.gearbox(self, name: Name) -> Gearbox {
+  @gearboxes.get(name) else fail Rejection.no_such_gearbox
 }
 
 // Repeating a description is harmless, so a client that got no reply can send it again.
-pub fn State.describe(edit self, name: Name, stages: Stages, may_replace: Bool) {
+pub fn State.describe(edit self, name: Name, gearbox: Gearbox, may_replace: Bool) {
   claim identical(@recordings, old @recordings)
 
+  // Tooth counts and bearings are only changed on purpose.
+  claim if succeeds { @gearboxes.row(name) == gearbox }
+  claim if not may_replace and (old @gearboxes).row(name) is some(known) {
+    @gearboxes.row(name) == known
+  }
+
   if @gearboxes.get(name) is some(known) {
-    if known.stages != stages and not may_replace { fail Rejection.gearbox_differs }
+    if known.stages != gearbox.stages and not may_replace { fail Rejection.gearbox_differs }
+    if known.bearings != gearbox.bearings and not may_replace { fail Rejection.bearings_differ }
   } else if @gearboxes.size() >= max_gearboxes {
     fail Rejection.quota
   }
 
-  @gearboxes.put(name, Gearbox { stages })
+  @gearboxes.put(name, gearbox)
 }
 
 pub fn State.remove_gearbox(edit self, name: Name) {

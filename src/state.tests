@@ -18,7 +18,11 @@ fn chunk(id: RecordingId, number: Int) -> ChunkId { (id.0, id.1, number) }
 // Whether the rules allow this edit to a gearbox that has one recording.
 fn is_allowed<E>(make_edit: fn(edit State) fails E) -> Bool {
   var before = State {}
-  before.describe("mill", [Stage { driver: 23, driven: 97 }], may_replace: false)
+  before.describe(
+    "mill",
+    Gearbox { stages: [Stage { driver: 23, driven: 97 }] },
+    may_replace: false,
+  )
   before.record(saved, entry, samples())
   var after = copy before, tx = saved_state.fake_tx("", Moment.epoch())
   make_edit(edit after)

@@ -10,7 +10,8 @@ import ./messages { Message, problem }
 import ./rejection { Rejection }
 import ./requests { Greeting, Request }
 
-const max_line_size = 4_096
+// The longest description, with all of its bearings, takes a little over half of this.
+const max_line_size = 16_384
 
 pub const options: listener.Options = listener.Options {
   idle_timeout: 5m,
@@ -61,7 +62,7 @@ fn read_request<T: json.Json + Owned>(edit connection: Connection) -> T? {
 fn run_call(edit connection: Connection, request: Request) -> Message {
   calls.answer(edit connection, request) catch e {
     return match e {
-      Rejection(reason) => problem(reason.name, reason.message)
+      Rejection(reason) => problem(reason.code(), reason.message)
       error.Error(failure) => storage_problem(failure)
       EndReason(reason) => fail reason
     }
