@@ -1,5 +1,6 @@
 // Says which tones a train's parts should have, for the claims in tones.stet. None of this runs,
 // and it spells out its own numbers so that a slip in the code's can't change both.
+import ./bearing { Bearing, Figure }
 import ./ratio { Ratio }
 import ./tones { Part, Tone }
 import ./train { Stage }
@@ -8,7 +9,7 @@ import ./train { Stage }
 // each turn of its shaft, and a gear's are 1 or 2 cycles to either side of those.
 pub spec data Rhythm { shaft: Ratio, beats: Int, is_gear: Bool }
 
-// Returns none if the train has no such part.
+// Returns none if the train has no such shaft, mesh or gear.
 pub spec fn rhythm_of(part: Part, stages: [Stage], ratios: [Ratio]) -> Rhythm? {
   match part {
     :shaft(n) => Rhythm { shaft: try ratios.get(n), beats: 1, is_gear: false }
@@ -27,6 +28,7 @@ pub spec fn rhythm_of(part: Part, stages: [Stage], ratios: [Ratio]) -> Rhythm? {
       beats: (try stages.get(n - 1)).driven,
       is_gear: true,
     }
+    :bearing(_) => none
   }
 }
 
@@ -80,5 +82,28 @@ pub proof fn appending_keeps_tones(first: [Tone], second: [Tone]) {
         has_all_tones(first + second, part, rhythm)
       }
     }
+  }
+}
+
+// Whether a tone is this bearing's, is exactly at this harmonic of one of its figures, has its
+// slip, and is only main if it should be.
+pub spec fn is_fault_of(
+  tone: Tone,
+  bearing: Bearing,
+  shaft: Ratio,
+  figure: Figure,
+  harmonic: Int,
+) -> Bool {
+  tone.part is :bearing(name)
+    and name == bearing.name
+    and tone.order.numerator.value() == shaft.numerator.value() * (harmonic * figure.units)
+    and tone.order.denominator.value() == shaft.denominator.value() * 1_000
+    and tone.slip == bearing.slip_percent
+    and tone.is_main == (harmonic == 1)
+}
+
+pub spec fn has_faults(tones: [Tone], bearing: Bearing, shaft: Ratio, figure: Figure) -> Bool {
+  every harmonic in 1..=3 {
+    any tone in tones { is_fault_of(tone, bearing, shaft, figure, harmonic) }
   }
 }

@@ -1,6 +1,7 @@
 // The frequencies at which each part of a train would vibrate.
+import ./bearing { Bearing, Figure, SlipPercent }
 import ./ratio { Factor, Ratio }
-import ./rhythms { has_all_tones, has_tone, is_tone_of, Rhythm, rhythm_of }
+import ./rhythms { has_all_tones, has_faults, has_tone, is_fault_of, is_tone_of, Rhythm, rhythm_of }
 import ./signal { Thousandths }
 import ./spectrum { max_frequency, Nanohertz, nanohertz_per_hertz }
 import ./train { Stage, Teeth }
@@ -11,7 +12,7 @@ const sidebands: [Int] = [-2, -1, 1, 2]
 pub type Rpm = Thousandths where 0 < it <= 1_000_000
 
 // A mesh and its two gears have the number of their stage.
-pub type Part = shaft(Int) | mesh(Int) | driver(Int) | driven(Int)
+pub type Part = shaft(Int) | mesh(Int) | driver(Int) | driven(Int) | bearing(Text)
 
 pub Part is Shown {
   fn text(self) -> Text {
@@ -20,27 +21,32 @@ pub Part is Shown {
       :mesh(stage) => "stage {stage} mesh"
       :driver(stage) => "stage {stage} driver gear"
       :driven(stage) => "stage {stage} driven gear"
+      :bearing(name) => "bearing {name}"
     }
   }
 }
 
-// Returns the shaft that a part turns with. For a mesh, that's its driver's.
-pub fn Part.turns_with(self) -> Part {
+// Returns the shaft that a part turns with. For a mesh, that's its driver's, and a bearing's name
+// doesn't tell.
+pub fn Part.turns_with(self) -> Part? {
   match self {
     :shaft(number) | :driven(number) => :shaft(number)
     :mesh(stage) | :driver(stage) => :shaft(stage - 1)
+    :bearing(_) => none
   }
 }
 
 pub data Tone {
   part: Part,
-  order: Ratio,       // Its cycles for each turn of the motor.
-  cause: Text,        // Such as "2x mesh - 1x shaft 0".
-  is_main: Bool,      // A part can't be cleared unless its main tones were heard.
-  sideband: Int = 0,  // For a gear, the multiple of its shaft's speed that it's above the mesh.
+  order: Ratio,           // Its cycles for each turn of the motor.
+  cause: Text,            // Such as "2x mesh - 1x shaft 0".
+  is_main: Bool,          // A part can't be cleared unless its main tones were heard.
+  sideband: Int = 0,      // For a gear, the multiple of its shaft's speed that it's above the mesh.
+  slip: SlipPercent = 0,  // For a bearing, how far from `order` it may be.
 }
 
-// Returns every tone of a train, lowest first. That order is the same at any motor speed.
+// Returns every tone of a train's shafts, gears and meshes, lowest first. That order is the same at
+// any motor speed.
 pub fn tones_of(stages: [Stage]) -> List<Tone> {
   // Each tone is one that its part should have, and no part lacks any.
   claim every tone in result {
@@ -79,6 +85,7 @@ pub fn tones_of(stages: [Stage]) -> List<Tone> {
 spec fn Part.number(self) -> Int {
   match self {
     :shaft(n) | :mesh(n) | :driver(n) | :driven(n) => n
+    :bearing(_) => 0
   }
 }
 
@@ -150,6 +157,50 @@ fn gear_tones(part: Part, teeth: Teeth, shaft: Int, shaft_ratio: Ratio) -> List<
   }
 
   tones
+}
+
+// Returns every tone of these bearings, a bearing at a time. They're kept apart from the train's
+// own tones, so that they can't change what's found of those.
+pub fn bearing_tones_of(stages: [Stage], bearings: [Bearing]) -> List<Tone> {
+  require bearing.are_on_shafts(bearings, stages)
+
+  // Each tone is one that its bearing should have, and no bearing lacks any.
+  spec shafts = train.shaft_ratios(stages)
+  claim every tone in result {
+    any it in bearings {
+      any figure in [it.outer, it.inner, it.roller] {
+        any harmonic in 1..=3 { is_fault_of(tone, it, shafts[it.shaft], figure, harmonic) }
+      }
+    }
+  }
+
+  claim every it in bearings {
+    every figure in [it.outer, it.inner, it.roller] {
+      has_faults(result, it, shafts[it.shaft], figure)
+    }
+  }
+
+  ratios = train.shaft_ratios(stages)
+  bearings.flat_map(it => {
+    fault_tones(it, ratios[it.shaft], it.outer, "outer race")
+      + fault_tones(it, ratios[it.shaft], it.inner, "inner race")
+      + fault_tones(it, ratios[it.shaft], it.roller, "roller")
+  })
+}
+
+fn fault_tones(of: Bearing, shaft_ratio: Ratio, figure: Figure, name: Str) -> List<Tone> {
+  claim result.size == 3
+  claim every at, tone in result { is_fault_of(tone, of, shaft_ratio, figure, at + 1) }
+
+  List.filled_by(harmonics, at => {
+    Tone {
+      part: :bearing(of.name),
+      order: shaft_ratio.times((at + 1) * figure.units, 1_000),
+      cause: "{at + 1}x {name}",
+      is_main: at == 0,
+      slip: of.slip_percent,
+    }
+  })
 }
 
 // Returns each part that has one of these tones, once.

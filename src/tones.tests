@@ -34,3 +34,22 @@ test "a train that speeds up absurdly doesn't overflow" {
   tones = tones_of(List.filled(12, Stage { driver: 10_000, driven: 1 }))
   expect tones[tones.size - 1].frequency(1_000_000) == max_frequency
 }
+
+test "a bearing is looked for at 1 to 3 times each of its figures, on its own shaft" {
+  out = Bearing { name: "out", shaft: 1, outer: 6.12, inner: 8.88, roller: 5.25 }
+  found = bearing_tones_of([Stage { driver: 20, driven: 80 }], [out])
+  expect found.all(tone => "{tone.part}" == "bearing out" and tone.slip == 2)
+  expect found.map(tone => "{tone.cause} {spectrum.in_hertz(tone.frequency(2_400))}") == [
+    "1x outer race 61.2",
+    "2x outer race 122.4",
+    "3x outer race 183.6",
+    "1x inner race 88.8",
+    "2x inner race 177.6",
+    "3x inner race 266.4",
+    "1x roller 52.5",
+    "2x roller 105",
+    "3x roller 157.5",
+  ]
+  expect found.filter(tone => tone.is_main).map(tone => tone.cause)
+    == ["1x outer race", "1x inner race", "1x roller"]
+}
