@@ -1,4 +1,5 @@
-// What one recording shows at each tone of a train.
+// What one recording shows at each tone of a train, and of its bearings.
+import ./bearing_peaks { BearingReading, is_a_bearings, read_bearings, Window }
 import ./matching { Scale, Span }
 import ./movement { fits, full_speed, may_have_made, sources_of, Survey }
 import ./rows { Sidebands, sidebands_of }
@@ -29,8 +30,9 @@ pub type Analysis {
   pub readonly frequencies: List<Nanohertz>,
   pub readonly is_too_low: List<Bool>,  // For the recording to hear, whether or not it has a peak.
   pub readonly readings: List<Reading>,
-  pub readonly sidebands: List<Sidebands>,  // One for each gear.
-  pub readonly is_dead: Bool,               // Whether it shows no sign of a running gearbox.
+  pub readonly bearings: List<BearingReading>,  // One for each of the bearings' tones.
+  pub readonly sidebands: List<Sidebands>,      // One for each gear.
+  pub readonly is_dead: Bool,                   // Whether it shows no sign of a running gearbox.
   pub readonly unexplained: List<Vibration>,
   pub readonly unexplained_count: Int,
 }
@@ -52,11 +54,26 @@ pub spec fn Analysis.are_too_close(self, a: Int, b: Int) -> Bool {
     and -@resolution <= @frequencies[a] - @frequencies[b] <= @resolution
 }
 
-pub fn analyze(tones: [Tone], speed: Speed, take signal: Signal) -> Analysis {
-  interpret(tones, speed, Spectrum.of(signal, F64(speed.tolerance.units) / F64(full_speed)))
+pub fn analyze(
+  tones: [Tone],
+  speed: Speed,
+  take signal: Signal,
+  bearing_tones: [Frozen<Tone>] = [],
+) -> Analysis {
+  interpret(
+    tones,
+    bearing_tones,
+    speed,
+    Spectrum.of(signal, F64(speed.tolerance.units) / F64(full_speed)),
+  )
 }
 
-fn interpret(tones: [Tone], speed: Speed, take spectrum: Spectrum) -> Analysis {
+fn interpret(
+  tones: [Tone],
+  bearing_tones: [Frozen<Tone>],
+  speed: Speed,
+  take spectrum: Spectrum,
+) -> Analysis {
   spec peaks = (old spectrum).peaks
   claim result.rpm == speed.rpm and result.resolution == (old spectrum).resolution
   claim result.frequencies == tones.map(tone => tone.frequency(speed.rpm))
@@ -123,15 +140,23 @@ fn interpret(tones: [Tone], speed: Speed, take spectrum: Spectrum) -> Analysis {
     readings[at] is :peak(_, _) and not too_slow.has(tone.part)
   }
 
+  free = gathering.free()
+  windows = bearing_tones.map(tone => Window.of(tone, speed.rpm, survey))
+  bearings = read_bearings(bearing_tones, windows, survey, free)
+  unexplained = free
+    .filter(peak => not is_a_bearings(peak, windows))
+    .map(peak => peak.whole)
+    .sorted_by(peak => -peak.amplitude)
+
   gears = parts_of(tones).filter(part => part is :driver(_) | :driven(_))
   sidebands = gears.map(gear => sidebands_of(gear, survey, tones, readings))
-  unexplained = gathering.unexplained()
   Analysis {
     rpm: speed.rpm,
     resolution: survey.spectrum.resolution,
     frequencies,
     is_too_low,
     readings,
+    bearings,
     sidebands,
     is_dead,
     unexplained: copy unexplained.first_items(max_unexplained),

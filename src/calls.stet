@@ -74,7 +74,7 @@ fn recheck(call: OfRecording) -> List<Message> {
 fn diagnose(gearbox: Gearbox, capture: Capture, bytes: [u8]) -> List<Message> {
   lanes.compute(() => {
     all_tones = tones_of(gearbox.stages)
-    messages.findings(all_tones, capture.analyze(all_tones, bytes))
+    messages.findings(all_tones, capture.analyze(all_tones, gearbox.bearing_tones(), bytes))
   })
 }
 

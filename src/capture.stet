@@ -14,9 +14,10 @@ pub data Capture is Json {
 pub fn Capture.size_in_bytes(self) -> Size { @samples * signal.bytes_per_sample }
 
 // This uses no port, so nothing else that's running can change what it finds.
-pub fn Capture.analyze(self, tones: [Tone], bytes: [u8]) -> Analysis uses nothing {
+pub fn Capture.analyze(self, tones: [Tone], bearing_tones: [Frozen<Tone>], bytes: [u8]) -> Analysis
+    uses nothing {
   require bytes.size == @size_in_bytes()
 
   speed = Speed { rpm: @rpm, tolerance: @rpm_tolerance_percent }
-  analysis.analyze(tones, speed, Signal.decode(@sample_rate, bytes))
+  analysis.analyze(tones, speed, Signal.decode(@sample_rate, bytes), bearing_tones)
 }

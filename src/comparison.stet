@@ -14,25 +14,27 @@ import ./trends { most_urgent_first, Series }
 
 // The memory for the analyses that all comparisons hold, and about how much of it one tone takes.
 const max_held_bytes = 512 << 20
-const bytes_per_tone = 120
+const bytes_per_tone = 140
+const bytes_per_bearing_tone = 340
 const max_memory_wait = 1m
 
 pub fn run(edit connection: Connection, call: Compare) {
   // Everything is read from one snapshot, so later changes don't alter the findings.
   snapshot = database.state()
   gearbox = snapshot.gearbox(call.gearbox)
-  all_tones = tones_of(gearbox.stages)
+  (all_tones, bearing_tones) = (tones_of(gearbox.stages), gearbox.bearing_tones())
   chosen =
     snapshot.history(call.gearbox).filter(((taken, capture)) => is_chosen(call, taken, capture))
   if chosen.size < 2 { fail Rejection.too_few_recordings }
 
-  held_bytes = chosen.size * all_tones.size * bytes_per_tone
+  held_bytes =
+    chosen.size * (all_tones.size * bytes_per_tone + bearing_tones.size * bytes_per_bearing_tone)
   slots.run_when_free_by_size("analyses", held_bytes, max_held_bytes, max_memory_wait, () => {
     var analyses = List<Analysis>()
     for (taken, capture) in chosen {
       analyses.push(lanes.take_turn(:long, () => {
         bytes = load_samples(snapshot, (call.gearbox, taken))
-        lanes.compute(() => capture.analyze(all_tones, bytes))
+        lanes.compute(() => capture.analyze(all_tones, bearing_tones, bytes))
       }))
 
       // Besides showing progress, this ends the call if its client has gone.

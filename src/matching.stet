@@ -5,10 +5,16 @@ import ./spectrum { Nanohertz }
 // `resolution` can't be told apart.
 pub data Scale { tones: List<Nanohertz>, resolution: Nanohertz } where tones.is_sorted()
 
-// Where a peak's source may be, with both ends included. A tone in that range fits the peak.
+// A range of frequencies, with both ends included. A peak's band holds the tones that fit it.
 pub data Band { low: Int, high: Int }
 
 pub fn Band.has(self, frequency: Int) -> Bool { @low <= frequency <= @high }
+
+pub fn Band.at(frequency: Int) -> Band { Band { low: frequency, high: frequency } }
+
+pub fn Band.meets(self, other: Band) -> Bool { @low <= other.high and other.low <= @high }
+
+pub fn Band.widened(self, margin: Int) -> Band { Band { low: @low - margin, high: @high + margin } }
 
 // The tones at positions start..end of a Scale.
 pub data Span { start: Size, end: Size } where start < end

@@ -139,17 +139,29 @@ pub fn Survey.can_hear(self, at: Int) -> Bool {
   not @may_be_too_low(at) and not @may_be_too_high(at)
 }
 
-// At the slowest speed, it's enough that the tone can still be told from its own harmonics.
 pub fn Survey.may_be_too_low(self, at: Int) -> Bool {
-  @spectrum.is_too_low(@scale.tones[at]) or @scale.tones[at] - @leeway_at(at) <= @scale.resolution
+  @is_too_low_within(@scale.tones[at], @leeway_at(at))
 }
 
 pub fn Survey.may_be_too_high(self, at: Int) -> Bool {
-  @spectrum.is_too_high(@scale.tones[at] + @leeway_at(at))
+  @is_too_high_within(@scale.tones[at], @leeway_at(at))
 }
 
+// At the slowest speed, it's enough that the tone can still be told from its own harmonics.
+pub fn Survey.is_too_low_within(self, frequency: Nanohertz, reach: Int) -> Bool {
+  @spectrum.is_too_low(frequency) or frequency - reach <= @scale.resolution
+}
+
+pub fn Survey.is_too_high_within(self, frequency: Nanohertz, reach: Int) -> Bool {
+  @spectrum.is_too_high(frequency + reach)
+}
+
+pub fn Survey.can_smear(self, at: Int) -> Bool { @can_smear_frequency(@scale.tones[at]) }
+
 // A tone that can't gain or lose half a cycle in the whole recording keeps to one sharp peak.
-pub fn Survey.can_smear(self, at: Int) -> Bool { @leeway_at(at) >= @scale.resolution.ceil_div(12) }
+fn Survey.can_smear_frequency(self, frequency: Nanohertz) -> Bool {
+  leeway(frequency, @tolerance) >= @scale.resolution.ceil_div(12)
+}
 
 // Whether all the peaks that a tone fits are taken as one vibration.
 pub fn Survey.is_spread(self, at: Int) -> Bool { @movement is :moved and @can_smear(at) }
@@ -164,11 +176,15 @@ pub fn Survey.fitting_frequency(self, frequency: Nanohertz) -> [Placed] {
 
 // Returns the power that a tone may have outside its peaks, if it's smeared too thin to show.
 pub fn Survey.leftover(self, at: Int) -> Leftover {
-  if not @can_smear(at) or @scale.tones[at] < @even_limit {
+  @leftover_within(@scale.tones[at], @leeway_at(at))
+}
+
+pub fn Survey.leftover_within(self, frequency: Nanohertz, reach: Int) -> Leftover {
+  if not @can_smear_frequency(frequency) or frequency < @even_limit {
     return Leftover { power: 0.0, margin: 0.0 }
   }
 
-  @spectrum.leftover(@scale.tones[at], @leeway_at(at) + @scale.resolution / 2)
+  @spectrum.leftover(frequency, reach + @scale.resolution / 2)
 }
 
 fn Survey.find_movement(self) -> Movement {

@@ -127,6 +127,17 @@ pub fn Spectrum.highest(self, frequency: Nanohertz, reach: Nanohertz) -> F64 {
   bins.max() else panic("a frequency that's heard has a bin")
 }
 
+// Returns the same, of just the bins that belong to no peak.
+pub fn Spectrum.highest_outside_peaks(self, frequency: Nanohertz, reach: Int) -> F64 {
+  (middle, half) = (@bin_at(frequency), @bin_at(reach))
+  var highest = 0.0
+  for bin in max(middle - half, 0)..min(middle + half + 1, @amplitudes.size) {
+    if not @is_in_peak[bin] { highest = max(highest, @amplitudes[bin]) }
+  }
+
+  highest
+}
+
 fn Spectrum.find_peaks(edit self, tolerance: F64) {
   for bin in 1..@amplitudes.size - 1 {
     if @is_summit(bin) and @stands_out(bin) { @add_peak(bin, median(@surroundings(bin))) }

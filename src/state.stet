@@ -4,6 +4,7 @@ import server/store
 import ./bearing { Bearings }
 import ./capture { Capture }
 import ./rejection { Rejection }
+import ./tones { bearing_tones_of, Tone }
 import ./train { Stages }
 
 const max_gearboxes = 10_000
@@ -24,6 +25,11 @@ pub data Gearbox { stages: Stages, bearings: Bearings = [] }
 // The bearings are kept in the order of their names, so the order they came in makes no difference.
 pub fn Gearbox.of(stages: Stages, bearings: Bearings) -> Gearbox {
   Gearbox { stages, bearings: bearings.sorted_by(bearing => bearing.name[..]) }
+}
+
+// They're frozen so that all of a comparison's analyses can share them.
+pub fn Gearbox.bearing_tones(self) -> List<Frozen<Tone>> {
+  bearing_tones_of(@stages, @bearings).map(tone => Frozen.of(tone))
 }
 
 // A recording is known by its gearbox and the time that it was taken.

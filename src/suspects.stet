@@ -1,9 +1,11 @@
 // Turns a recording's readings into the parts to suspect, each with its evidence.
 import json { Json }
 import ./analysis { Analysis, too_slow_parts }
+import ./bearing_suspects
 import ./matching { Span }
 import ./spectrum { Nanohertz }
 import ./tones { Part, parts_of, Tone }
+import ./vibrations { Vibration }
 
 pub data Suspect is Json {
   part: Text,
@@ -19,6 +21,29 @@ pub data Evidence {
   amplitude: F64,
   noise: F64,
   also: List<Text>,  // The other parts that this peak may be from.
+}
+
+// Returns none if there's no evidence.
+pub fn Suspect.of(part: Part, take evidence: List<Evidence>) -> Suspect? {
+  amplitude = (try evidence.first()).amplitude
+  ambiguous = evidence.all(item => not item.also.is_empty())
+  Suspect { part: "{part}", amplitude, ambiguous, evidence }
+}
+
+pub fn Evidence.of(
+  tone: Tone,
+  expected: Nanohertz,
+  peak: Vibration,
+  take also: List<Text>,
+) -> Evidence {
+  Evidence {
+    cause: tone.cause,
+    expected_hz: rounded_hertz(expected),
+    peak_hz: rounded_hertz(peak.frequency),
+    amplitude: rounded(peak.amplitude),
+    noise: rounded(peak.noise),
+    also,
+  }
 }
 
 // Returns each part that has a peak, strongest first. But a part that's too slow may owe its peak
@@ -61,10 +86,12 @@ pub fn find(tones: [Tone], analysis: Analysis) -> List<Suspect> uses nothing {
     }
   }
 
-  too_slow = too_slow_parts(tones, analysis.is_too_low).map(it => "{it}")
-  parts_of(tones)
-    .filter_map(part => suspect(part, tones, analysis))
-    .sorted_by(found => (too_slow.has(found.part), -found.amplitude))
+  too_slow = (too_slow_parts(tones, analysis.is_too_low) + bearing_suspects.too_slow(analysis)).map(
+    it => "{it}"
+  )
+  named = parts_of(tones).filter_map(part => suspect(part, tones, analysis))
+    + bearing_suspects.find(analysis)
+  named.sorted_by(found => (too_slow.has(found.part), -found.amplitude))
 }
 
 // Whether another tone is too close to this one, or was matched or gathered into its peak.
@@ -140,20 +167,11 @@ fn suspect(part: Part, tones: [Tone], analysis: Analysis) -> Suspect? {
 
     if tone.part != part { continue }
     :peak(peak, _) = analysis.readings[at] else continue
-    evidence.push(Evidence {
-      cause: tone.cause,
-      expected_hz: rounded_hertz(analysis.frequencies[at]),
-      peak_hz: rounded_hertz(peak.frequency),
-      amplitude: rounded(peak.amplitude),
-      noise: rounded(peak.noise),
-      also: also_from(at, tones, analysis),
-    })
+    evidence.push(Evidence.of(tone, analysis.frequencies[at], peak, also_from(at, tones, analysis)))
   }
 
   evidence.sort_by(item => -item.amplitude)
-  amplitude = (try evidence.first()).amplitude
-  ambiguous = evidence.all(item => not item.also.is_empty())
-  Suspect { part: "{part}", amplitude, ambiguous, evidence }
+  Suspect.of(part, evidence)
 }
 
 // Returns the other parts that a tone's peak may be from.
@@ -236,6 +254,10 @@ pub fn unheard_parts(tones: [Tone], analysis: Analysis) -> List<Part> {
   for at, tone in tones {
     is_unheard = analysis.is_too_low[at] or analysis.readings[at] is :unheard
     if tone.is_main and is_unheard { parts.push_unique(tone.part) }
+  }
+
+  for it in analysis.bearings {
+    if it.tone.is_main and (it.is_too_low or it.is_unheard()) { parts.push_unique(it.tone.part) }
   }
 
   parts

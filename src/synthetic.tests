@@ -2,7 +2,9 @@
 import math { tau }
 import random
 import ./analysis { Analysis, analyze, Speed }
+import ./bearing { Bearing }
 import ./signal { Signal, Thousandths }
+import ./state { Gearbox }
 import ./tones { Rpm, Tone }
 import ./train { Stage }
 import ./trends { Series }
@@ -123,6 +125,28 @@ pub fn usual_seasons(all_tones: [Tone], seasons: [List<Wave>]) -> Series {
     all_tones,
     List.filled_by(seasons.size, at => usual_recording(all_tones, seasons[at], u64(at))),
   )
+}
+
+pub const bearing_in = Bearing { name: "in", shaft: 0, outer: 3.585, inner: 5.415, roller: 4.714 }
+pub const bearing_out = Bearing { name: "out", shaft: 1, outer: 6.12, inner: 8.88, roller: 5.25 }
+
+pub fn one_stage() -> List<Tone> { train_of([(23, 97)]) }
+
+pub fn on_one_stage(bearings: [Bearing]) -> List<Frozen<Tone>> {
+  Gearbox { stages: [Stage { driver: 23, driven: 97 }], bearings: copy bearings }.bearing_tones()
+}
+
+// The usual recording of one stage, whose mesh vibrates along with `waves`.
+pub fn bearing_recording(
+  bearings: [Bearing],
+  waves: [Wave],
+  seed: u64 = 1,
+  seconds: F64 = 30.0,
+  motion: Motion = Motion {},
+) -> Analysis {
+  count = (2_048.0 * seconds).to_int_clamped()
+  signal = signal_of(waves + [wave(569.25, 1.0)], 2_048, count, 0.05, seed, motion)
+  analyze(one_stage(), Speed { rpm: 1_485, tolerance: 0.2 }, signal, on_one_stage(bearings))
 }
 
 pub fn yearly(all_tones: [Tone], take analyses: List<Analysis>) -> Series {

@@ -9,6 +9,7 @@ import ./tones { parts_of, Tone }
 pub data Vibration {
   frequency: Nanohertz,
   band: Band,
+  extent: Band,  // From its lowest peak to its highest.
   amplitude: F64,
   least: F64,
   most: F64,
@@ -24,6 +25,7 @@ fn lone(piece: Placed) -> Vibration {
   Vibration {
     frequency,
     band: piece.band,
+    extent: Band.at(frequency),
     amplitude,
     least: amplitude,
     most: amplitude,
@@ -53,6 +55,7 @@ fn joined(pieces: [Placed]) -> Vibration {
   Vibration {
     frequency: first.peak.frequency + (rise.round().to_int() else panic("a peak has power")),
     band: Band { low: first.band.low, high: last.band.high },
+    extent: Band { low: first.peak.frequency, high: last.peak.frequency },
     amplitude,
     least: sure.sqrt(),
     most: amplitude,
@@ -215,22 +218,28 @@ fn Gathering.kin(self, at: Int) -> Span {
   Span { start, end }
 }
 
-// Returns the vibrations that fit no tone, strongest first.
-pub fn Gathering.unexplained(self) -> List<Vibration> {
-  var found = List<Vibration>(), start = 0
+// A vibration that fits none of the train's own tones. `pieces` has its positions among the strays.
+pub data Free { whole: Vibration, pieces: Span }
+
+// Returns all of those, lowest first.
+pub fn Gathering.free(self) -> List<Free> {
+  var found = List<Free>(), start = 0
   for at, stray in @strays {
     reach = stray.peak.frequency + leeway(stray.peak.frequency, @survey.tolerance)
     if @strays.get(at + 1) is some(next) and next.peak.frequency <= reach { continue }
+    pieces = Span { start, end: at + 1 }
     run = @strays[start..at + 1]
     start = at + 1
 
     // A bearing's tone moves with the speed too, and may be the only one that shows it.
     if @survey.movement is :moved or (run.size > 1 and run.any(it => is_broad(it.peak))) {
-      found.push(joined(run))
+      found.push(Free { whole: joined(run), pieces })
     } else {
-      found.append(run.map(it => lone(it)))
+      for one in pieces.start..pieces.end {
+        found.push(Free { whole: lone(@strays[one]), pieces: Span { start: one, end: one + 1 } })
+      }
     }
   }
 
-  found.sorted_by(it => -it.amplitude)
+  found
 }

@@ -1,0 +1,110 @@
+// What a check tells a mechanic of a gearbox's bearings.
+import ./analysis { Analysis }
+import ./bearing { Bearing }
+import ./suspects { Suspect, unheard_parts }
+import ./synthetic { bearing_in, bearing_out, bearing_recording, one_stage, Wave, wave }
+import ./spectrum
+
+const mesh: Text = "stage 1 mesh"
+
+fn suspects_in(heard: Analysis) -> List<Suspect> { suspects.find(one_stage(), heard) }
+
+// Returns each suspect's name, with a question mark if it's ambiguous.
+fn names(heard: Analysis) -> List<Text> {
+  suspects_in(heard).map(it => if it.ambiguous { "{it.part}?" } else { it.part })
+}
+
+// Returns the cause of each of a part's peaks, where it is to a tenth of a hertz, and who shares
+// it.
+fn peaks_of(heard: Analysis, part: Str) -> List<Text> {
+  found = suspects_in(heard).first_where(it => it.part == part) else panic("it isn't named")
+  found.evidence
+    .map(it => ["{it.cause} at {it.peak_hz.to_fixed(1)}"] + it.also)
+    .map(it => it.join(", "))
+}
+
+fn unexplained(heard: Analysis) -> List<Text> {
+  heard.unexplained.map(it => spectrum.in_hertz(it.frequency).to_fixed(2))
+}
+
+fn outer_race() -> List<Wave> { [wave(87.6, 0.5), wave(175.2, 0.25)] }
+
+// ## Free peaks
+
+test "a bearing is named by the peaks that fit it within its slip" {
+  heard = bearing_recording([bearing_in, bearing_out], outer_race())
+  expect names(heard) == [mesh, "bearing in"] and heard.unexplained_count == 0
+  expect peaks_of(heard, "bearing in") == ["1x outer race at 87.6", "2x outer race at 175.2"]
+
+  evidence = suspects_in(heard)[1].evidence
+  expect evidence.map(it => "{it.expected_hz.to_fixed(3)} {it.amplitude.to_fixed(2)}")
+    == ["88.729 0.50", "177.458 0.25"]
+}
+
+test "peaks beyond a bearing's slip stay unexplained" {
+  heard =
+    bearing_recording([Bearing { ..bearing_in, slip_percent: 0.5 }, bearing_out], outer_race())
+  expect names(heard) == [mesh] and unexplained(heard) == ["87.60", "175.20"]
+}
+
+test "a bearing fits as far as its slip, the tolerance and half the resolution come to" {
+  (hertz, fits) = each((86.65, false), (86.7, true), (90.76, true), (90.81, false))
+  heard = bearing_recording([bearing_in], [wave(hertz, 0.5)])
+  expect names(heard).has("bearing in") == fits and heard.unexplained.is_empty() == fits
+}
+
+test "a bearing's evidence is its strongest free peak, and a fainter one isn't unexplained" {
+  heard = bearing_recording([bearing_in], [wave(87.6, 0.2), wave(90.0, 0.4)])
+  expect peaks_of(heard, "bearing in") == ["1x outer race at 90.0"] and heard.unexplained_count == 0
+}
+
+test "a bearing is named by a peak that's too faint to be among the 20 listed" {
+  hums = List.filled_by(22, at => wave(700.0 + 10.0 * F64(at), 0.5))
+  heard = bearing_recording([bearing_in], hums + [wave(87.6, 0.1)])
+  expect names(heard) == [mesh, "bearing in"]
+  expect heard.unexplained.size == 20 and heard.unexplained_count == 22
+}
+
+test "two bearings that fit one peak are both named" {
+  heard = bearing_recording([bearing_in, Bearing { ..bearing_in, name: "in-2" }], outer_race())
+  expect names(heard) == [mesh, "bearing in?", "bearing in-2?"]
+  expect peaks_of(heard, "bearing in")[0] == "1x outer race at 87.6, bearing in-2"
+  expect peaks_of(heard, "bearing in-2")[0] == "1x outer race at 87.6, bearing in"
+}
+
+test "a bearing is listed for a peak that it fits, though it has a stronger one of its own" {
+  lower = Bearing { ..bearing_in, name: "lower", outer: 3.5 }
+  heard = bearing_recording([bearing_in, lower], [wave(87.6, 0.2), wave(90.0, 0.4)])
+  expect names(heard) == [mesh, "bearing in", "bearing lower?"]
+  expect peaks_of(heard, "bearing lower") == ["1x outer race at 87.6, bearing in"]
+}
+
+test "a bearing that a short recording can't tell from another's peak is named too" {
+  exact = Bearing { ..bearing_in, name: "exact", outer: 3.45, slip_percent: 0 }  // At 85.39 Hz.
+  expect names(bearing_recording([exact, bearing_in], [wave(87.6, 0.5)], seconds: 2.0))
+    == [mesh, "bearing exact?", "bearing in?"]
+  expect names(bearing_recording([exact, bearing_in], [wave(87.6, 0.5)])) == [mesh, "bearing in"]
+}
+
+// ## Too slow or too fast
+
+test "a bearing that's too slow for a recording is unheard" {
+  heard = bearing_recording([bearing_in, bearing_out], outer_race(), seconds: 0.25)
+  unheard = unheard_parts(one_stage(), heard)
+  expect unheard.has(:bearing("out")) and not unheard.has(:bearing("in"))
+}
+
+test "a bearing that's too slow is unheard even if it's a suspect, and comes last" {
+  slow = Bearing { ..bearing_out, roller: 0.05 }
+  heard = bearing_recording([slow], [wave(0.29, 3.0)])
+  expect names(heard) == [mesh, "bearing out"]
+    and unheard_parts(one_stage(), heard) == [:bearing("out")]
+}
+
+test "a bearing that may have slipped out of hearing is unheard, unless it has a peak there" {
+  fast = Bearing { ..bearing_in, inner: 41 }  // At 1,014.75 Hz.
+  expect unheard_parts(one_stage(), bearing_recording([fast], [])) == [:bearing("in")]
+  expect unheard_parts(one_stage(), bearing_recording([fast], [wave(1_010.0, 0.5)])).is_empty()
+  expect unheard_parts(one_stage(), bearing_recording([Bearing { ..fast, slip_percent: 0.5 }], []))
+    .is_empty()
+}
