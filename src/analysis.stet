@@ -1,7 +1,7 @@
 // What one recording shows at each tone of a train, and of its bearings.
 import ./bearing_peaks { BearingReading, is_a_bearings, read_bearings, Window }
 import ./matching { Scale, Span }
-import ./movement { fits, full_speed, may_have_made, sources_of, Survey }
+import ./movement { fits, full_speed, leeway, may_have_made, sources_of, Survey }
 import ./rows { Sidebands, sidebands_of }
 import ./signal { Signal, Thousandths }
 import ./spectrum { Nanohertz, Spectrum }
@@ -26,6 +26,7 @@ pub type Reading =
 // `frequencies`, `is_too_low` and `readings` are in the order of the train's tones.
 pub type Analysis {
   pub readonly rpm: Rpm,
+  pub readonly tolerance: TolerancePercent,
   pub readonly resolution: Nanohertz,
   pub readonly frequencies: List<Nanohertz>,
   pub readonly is_too_low: List<Bool>,  // For the recording to hear, whether or not it has a peak.
@@ -52,6 +53,12 @@ pub spec fn Analysis.are_too_close(self, a: Int, b: Int) -> Bool {
   0 <= a < @frequencies.size
     and 0 <= b < @frequencies.size
     and -@resolution <= @frequencies[a] - @frequencies[b] <= @resolution
+}
+
+// Whether any speed within the tolerance would put one of the train's own tones within the
+// resolution of a peak.
+pub fn Analysis.is_near(self, at: Int, peak: Vibration) -> Bool {
+  (@frequencies[at] - peak.frequency).abs() <= @resolution + leeway(@frequencies[at], @tolerance)
 }
 
 pub fn analyze(
@@ -142,16 +149,18 @@ fn interpret(
 
   free = gathering.free()
   windows = bearing_tones.map(tone => Window.of(tone, speed.rpm, survey))
-  bearings = read_bearings(bearing_tones, windows, survey, free)
+  bearings = read_bearings(bearing_tones, windows, survey, free, readings)
   unexplained = free
     .filter(peak => not is_a_bearings(peak, windows))
     .map(peak => peak.whole)
     .sorted_by(peak => -peak.amplitude)
 
   gears = parts_of(tones).filter(part => part is :driver(_) | :driven(_))
-  sidebands = gears.map(gear => sidebands_of(gear, survey, tones, readings))
+  bearing_peaks = bearings.flat_map(it => it.peaks()).map(it => it.vibration)
+  sidebands = gears.map(gear => sidebands_of(gear, survey, tones, readings, bearing_peaks))
   Analysis {
     rpm: speed.rpm,
+    tolerance: speed.tolerance,
     resolution: survey.spectrum.resolution,
     frequencies,
     is_too_low,

@@ -2,7 +2,9 @@
 import ./analysis { Analysis }
 import ./bearing { Bearing }
 import ./suspects { Suspect, unheard_parts }
-import ./synthetic { bearing_in, bearing_out, bearing_recording, one_stage, Wave, wave }
+import ./synthetic {
+  bearing_in, bearing_near, bearing_out, bearing_recording, one_stage, Wave, wave,
+}
 import ./spectrum
 
 const mesh: Text = "stage 1 mesh"
@@ -14,12 +16,12 @@ fn names(heard: Analysis) -> List<Text> {
   suspects_in(heard).map(it => if it.ambiguous { "{it.part}?" } else { it.part })
 }
 
-// Returns the cause of each of a part's peaks, where it is to a tenth of a hertz, and who shares
+// Returns the cause of each of a part's peaks, where it is, and who shares
 // it.
 fn peaks_of(heard: Analysis, part: Str) -> List<Text> {
   found = suspects_in(heard).first_where(it => it.part == part) else panic("it isn't named")
   found.evidence
-    .map(it => ["{it.cause} at {it.peak_hz.to_fixed(1)}"] + it.also)
+    .map(it => ["{it.cause} at {it.peak_hz.to_fixed(2)}"] + it.also)
     .map(it => it.join(", "))
 }
 
@@ -34,7 +36,7 @@ fn outer_race() -> List<Wave> { [wave(87.6, 0.5), wave(175.2, 0.25)] }
 test "a bearing is named by the peaks that fit it within its slip" {
   heard = bearing_recording([bearing_in, bearing_out], outer_race())
   expect names(heard) == [mesh, "bearing in"] and heard.unexplained_count == 0
-  expect peaks_of(heard, "bearing in") == ["1x outer race at 87.6", "2x outer race at 175.2"]
+  expect peaks_of(heard, "bearing in") == ["1x outer race at 87.60", "2x outer race at 175.20"]
 
   evidence = suspects_in(heard)[1].evidence
   expect evidence.map(it => "{it.expected_hz.to_fixed(3)} {it.amplitude.to_fixed(2)}")
@@ -55,7 +57,8 @@ test "a bearing fits as far as its slip, the tolerance and half the resolution c
 
 test "a bearing's evidence is its strongest free peak, and a fainter one isn't unexplained" {
   heard = bearing_recording([bearing_in], [wave(87.6, 0.2), wave(90.0, 0.4)])
-  expect peaks_of(heard, "bearing in") == ["1x outer race at 90.0"] and heard.unexplained_count == 0
+  expect peaks_of(heard, "bearing in") == ["1x outer race at 90.00"]
+    and heard.unexplained_count == 0
 }
 
 test "a bearing is named by a peak that's too faint to be among the 20 listed" {
@@ -68,15 +71,15 @@ test "a bearing is named by a peak that's too faint to be among the 20 listed" {
 test "two bearings that fit one peak are both named" {
   heard = bearing_recording([bearing_in, Bearing { ..bearing_in, name: "in-2" }], outer_race())
   expect names(heard) == [mesh, "bearing in?", "bearing in-2?"]
-  expect peaks_of(heard, "bearing in")[0] == "1x outer race at 87.6, bearing in-2"
-  expect peaks_of(heard, "bearing in-2")[0] == "1x outer race at 87.6, bearing in"
+  expect peaks_of(heard, "bearing in")[0] == "1x outer race at 87.60, bearing in-2"
+  expect peaks_of(heard, "bearing in-2")[0] == "1x outer race at 87.60, bearing in"
 }
 
 test "a bearing is listed for a peak that it fits, though it has a stronger one of its own" {
   lower = Bearing { ..bearing_in, name: "lower", outer: 3.5 }
   heard = bearing_recording([bearing_in, lower], [wave(87.6, 0.2), wave(90.0, 0.4)])
   expect names(heard) == [mesh, "bearing in", "bearing lower?"]
-  expect peaks_of(heard, "bearing lower") == ["1x outer race at 87.6, bearing in"]
+  expect peaks_of(heard, "bearing lower") == ["1x outer race at 87.60, bearing in"]
 }
 
 test "a bearing that a short recording can't tell from another's peak is named too" {
@@ -84,6 +87,56 @@ test "a bearing that a short recording can't tell from another's peak is named t
   expect names(bearing_recording([exact, bearing_in], [wave(87.6, 0.5)], seconds: 2.0))
     == [mesh, "bearing exact?", "bearing in?"]
   expect names(bearing_recording([exact, bearing_in], [wave(87.6, 0.5)])) == [mesh, "bearing in"]
+}
+
+// ## The peaks of shafts, gears and meshes
+
+test "a shaft's peak that fits a bearing names both" {
+  heard = bearing_recording([bearing_near], [wave(74.25, 1.0)])
+  expect names(heard).sorted() == ["bearing near?", "shaft 0?", mesh]
+  expect peaks_of(heard, "shaft 0") == ["3x rotation at 74.25, bearing near"]
+  expect peaks_of(heard, "bearing near") == ["1x outer race at 74.25, shaft 0"]
+}
+
+test "a bearing with a free peak beside a shaft's has evidence for both" {
+  heard = bearing_recording([bearing_near], [wave(74.25, 1.0), wave(75.8, 0.2)])
+  expect names(heard).sorted() == ["bearing near", "shaft 0?", mesh]
+  expect peaks_of(heard, "bearing near")
+    == ["1x outer race at 74.25, shaft 0", "1x outer race at 75.80"]
+}
+
+test "a bearing shares the fainter of two peaks that fit a mesh, and not the louder" {
+  exact = Bearing { ..bearing_in, outer: 23.094, slip_percent: 0.01 }  // At 571.58 Hz.
+  heard = bearing_recording([exact], [wave(570.35, 0.3)])
+  expect names(heard) == [mesh, "bearing in?"]
+  expect peaks_of(heard, "bearing in") == ["1x outer race at 570.35, stage 1 mesh"]
+}
+
+test "a shaft within the resolution of a bearing's free peak is named with it" {
+  heard = bearing_recording([bearing_near], [wave(76.4, 0.5)], seconds: 2.0)
+  expect names(heard) == [mesh, "shaft 0?", "bearing near?"]
+  expect peaks_of(heard, "shaft 0") == ["3x rotation at 76.40, bearing near"]
+  expect peaks_of(heard, "bearing near") == ["1x outer race at 76.40, shaft 0"]
+  expect names(bearing_recording([], [wave(76.4, 0.5)], seconds: 2.0)) == [mesh]
+}
+
+test "such a shaft keeps the amplitude of its own peak" {
+  heard = bearing_recording([bearing_near], [wave(24.75, 0.2), wave(76.4, 0.5)], seconds: 2.0)
+  expect names(heard) == [mesh, "bearing near?", "shaft 0"]
+  expect peaks_of(heard, "shaft 0")[1] == "3x rotation at 76.40, bearing near"
+  expect suspects_in(heard)[2].amplitude.to_fixed(1) == "0.2"
+}
+
+test "a bearing's peak in a gear's row of sidebands may be that gear's" {
+  row = Bearing { name: "row", shaft: 0, outer: 6.1, inner: 7.9, roller: 4.3, slip_percent: 0.5 }
+  waves = [-3.0, -2.0, -1.0, 1.0, 2.0, 3.0].map(it => wave(569.25 + it * 569.25 / 97.0, 0.3))
+  heard = bearing_recording([row], waves)
+  expect names(heard).sorted() == ["bearing row?", "stage 1 driven gear", mesh]
+  expect peaks_of(heard, "bearing row") == ["3x inner race at 586.86, stage 1 driven gear"]
+  expect unexplained(heard) == ["551.64"]
+
+  // The row now ends before that peak.
+  expect names(bearing_recording([row], waves[..4] + waves[5..])).has("bearing row")
 }
 
 // ## Too slow or too fast

@@ -7,15 +7,22 @@ import ./tones { Part, Tone }
 import ./vibrations { may_have_thrown, Vibration }
 
 // Says of each of the train's tones whether its peak is in an unbroken row of this gear's.
-pub data Sidebands { gear: Part, fall_on: List<Bool> }
+// `on_bearings` has the frequency of each of the bearings' peaks that is.
+pub data Sidebands { gear: Part, fall_on: List<Bool>, on_bearings: List<Nanohertz> }
 
-pub fn sidebands_of(gear: Part, survey: Survey, tones: [Tone], readings: [Reading]) -> Sidebands {
+pub fn sidebands_of(
+  gear: Part,
+  survey: Survey,
+  tones: [Tone],
+  readings: [Reading],
+  bearing_peaks: [Vibration],
+) -> Sidebands {
   claim result.fall_on.size == readings.size
 
   shaft = tones.find_where(it => it.is_main and it.part == gear.turns_with())
     else panic("a gear has a shaft")
   spacing = survey.scale.tones[shaft]  // It's 0 for a shaft that's slower than a nanohertz.
-  var fall_on = List.filled(readings.size, false)
+  var fall_on = List.filled(readings.size, false), on_bearings = List<Nanohertz>()
   for first, tone in tones {
     begins_row = tone.part == gear and tone.sideband.abs() == 1 and readings[first] is :peak(_, _)
     if not begins_row or spacing == 0 { continue }
@@ -25,9 +32,13 @@ pub fn sidebands_of(gear: Part, survey: Survey, tones: [Tone], readings: [Readin
     for at, reading in readings {
       if reading is :peak(found, _) and row.may_have_made(found) { fall_on[at] = true }
     }
+
+    for found in bearing_peaks {
+      if row.may_have_made(found) { on_bearings.push_unique(found.frequency) }
+    }
   }
 
-  Sidebands { gear, fall_on }
+  Sidebands { gear, fall_on, on_bearings }
 }
 
 // The sidebands on one side of one of a mesh's frequencies, as far as the first that has no peak.

@@ -90,7 +90,7 @@ pub fn find(tones: [Tone], analysis: Analysis) -> List<Suspect> uses nothing {
     it => "{it}"
   )
   named = parts_of(tones).filter_map(part => suspect(part, tones, analysis))
-    + bearing_suspects.find(analysis)
+    + bearing_suspects.find(tones, analysis)
   named.sorted_by(found => (too_slow.has(found.part), -found.amplitude))
 }
 
@@ -170,8 +170,10 @@ fn suspect(part: Part, tones: [Tone], analysis: Analysis) -> Suspect? {
     evidence.push(Evidence.of(tone, analysis.frequencies[at], peak, also_from(at, tones, analysis)))
   }
 
+  // A bearing's peak comes last, so that it doesn't change the amplitude of a part that has its
+  // own.
   evidence.sort_by(item => -item.amplitude)
-  Suspect.of(part, evidence)
+  Suspect.of(part, evidence + bearing_suspects.evidence_beside(part, tones, analysis))
 }
 
 // Returns the other parts that a tone's peak may be from.
@@ -191,9 +193,10 @@ pub fn also_from(at: Int, tones: [Tone], analysis: Analysis) -> List<Text> {
       }
   }
 
-  :peak(_, span) = analysis.readings[at] else panic("it has a peak")
+  :peak(peak, span) = analysis.readings[at] else panic("it has a peak")
   part = tones[at].part
   var names = other_parts(part, tones, analysis, span)
+  for bearing in bearing_suspects.sharing(at, peak, analysis) { names.push("{bearing}") }
   for rows in analysis.sidebands {
     if rows.fall_on[at] and rows.gear != part { names.push_unique("{rows.gear}") }
   }

@@ -130,6 +130,9 @@ pub fn usual_seasons(all_tones: [Tone], seasons: [List<Wave>]) -> Series {
 pub const bearing_in = Bearing { name: "in", shaft: 0, outer: 3.585, inner: 5.415, roller: 4.714 }
 pub const bearing_out = Bearing { name: "out", shaft: 1, outer: 6.12, inner: 8.88, roller: 5.25 }
 
+// Its outer race is at 74.99 Hz, which is within its slip of three times the motor's speed.
+pub const bearing_near = Bearing { name: "near", shaft: 0, outer: 3.03, inner: 4.97, roller: 3.9 }
+
 pub fn one_stage() -> List<Tone> { train_of([(23, 97)]) }
 
 pub fn on_one_stage(bearings: [Bearing]) -> List<Frozen<Tone>> {

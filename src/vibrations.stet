@@ -20,7 +20,7 @@ pub data Vibration {
   may_be_another: Bool = false,
 }
 
-fn lone(piece: Placed) -> Vibration {
+pub fn lone(piece: Placed) -> Vibration {
   Peak { frequency, amplitude, noise, .. } = piece.peak
   Vibration {
     frequency,
