@@ -149,7 +149,7 @@ fn interpret(
 
   free = gathering.free()
   windows = bearing_tones.map(tone => Window.of(tone, speed.rpm, survey))
-  bearings = read_bearings(bearing_tones, windows, survey, free, readings)
+  bearings = read_bearings(bearing_tones, windows, gathering, free, readings)
   unexplained = free
     .filter(peak => not is_a_bearings(peak, windows))
     .map(peak => peak.whole)
@@ -195,11 +195,8 @@ pub fn too_slow_parts(tones: [Tone], is_too_low: [Bool]) -> List<Part> {
 fn with_doubts(survey: Survey, at: Int, found: Vibration) -> Vibration {
   may_be_another =
     not survey.can_hear(at) or (survey.fitting(at).size > 1 and not survey.is_spread(at))
-  if not survey.may_be_too_high(at) { return Vibration { ..found, may_be_another } }
-
-  // Near half the sample rate, a vibration's mirror image can double it or cancel it, and whatever
-  // goes beyond is filtered out.
-  Vibration { ..found, may_be_another, least: found.least / 2.0, most: F64.infinity() }
+  doubted = Vibration { ..found, may_be_another }
+  if survey.may_be_too_high(at) { doubted.allowing_for_its_mirror() } else { doubted }
 }
 
 fn quiet_reading(survey: Survey, at: Int) -> Reading {

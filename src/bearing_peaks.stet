@@ -1,11 +1,12 @@
 // Finds what one recording shows at each of the bearings' tones. Their rollers slip, so they fit a
 // wider range of peaks than the train's own tones, and are only matched once those have been.
 import ./analysis { Reading }
+import ./free_peaks { Cluster }
 import ./matching { Band, Span }
 import ./movement { full_speed, Survey }
-import ./spectrum { Nanohertz }
+import ./spectrum { Leftover, Nanohertz }
 import ./tones { Rpm, Tone }
-import ./vibrations { Free, lone, Vibration }
+import ./vibrations { Free, Gathering, lone, Vibration }
 
 // Where a bearing's tone may be in one recording. `leeway` allows for its slip and the speed's
 // tolerance.
@@ -24,6 +25,16 @@ pub fn Window.of(tone: Tone, rpm: Rpm, survey: Survey) -> Window {
   Window { frequency, leeway, fit, reach }
 }
 
+fn Window.is_too_low(self, survey: Survey) -> Bool { survey.is_too_low_within(@frequency, @leeway) }
+
+fn Window.is_too_high(self, survey: Survey) -> Bool {
+  survey.is_too_high_within(@frequency, @leeway)
+}
+
+fn Window.is_heard(self, survey: Survey) -> Bool {
+  not @is_too_low(survey) and not @is_too_high(survey)
+}
+
 pub fn Window.may_share(self, peak: Vibration) -> Bool { @reach.meets(peak.extent) }
 
 // Noise alone could hide a vibration of up to `threshold`, and `most` is higher if there are signs
@@ -40,6 +51,7 @@ pub data BearingReading {
   noise: Noise?,        // It's none if the tone is too low or too high for this recording.
   free: BearingPeak?,   // A peak that no shaft, gear or mesh accounts for.
   train: BearingPeak?,  // And one that's theirs.
+  fits_two: Bool,       // Whether it fits a separate free peak too.
 }
 
 pub fn BearingReading.is_unheard(self) -> Bool { @noise is none and @peaks().is_empty() }
@@ -53,28 +65,69 @@ pub fn is_a_bearings(peak: Free, windows: [Window]) -> Bool {
 pub fn read_bearings(
   tones: [Frozen<Tone>],
   windows: [Window],
-  survey: Survey,
+  gathering: Gathering,
   free: [Free],
   readings: [Reading],
 ) -> List<BearingReading> {
   require tones.size == windows.size
 
   if tones.is_empty() { return [] }
+  survey = gathering.survey
   of_train = train_peaks(survey, readings)
-  fitted = free
-    .filter(peak => is_a_bearings(peak, windows))
-    .map(peak => BearingPeak { vibration: peak.whole, span: none })
+  fitted = windows.map(window => {
+    strongest(free, window.fit, it => it.whole).map(at => Cluster.around(at, free, gathering))
+  })
+
+  // A tone that fits no free peak may still share another's.
+  all = fitted.filter_map(it => it)
+  evident = of_train.map(it => it.vibration) + all.map(it => it.whole)
   List.filled_by(tones.size, at => {
     window = windows[at]
+    cluster = fitted[at] else strongest(all, window.reach, it => it.whole).map(it => all[it])
+    widened = cluster.map(own => with_thrown(window, own, evident, survey)) else window
+    nearest = strongest(of_train, window.fit, it => it.vibration)
+      else strongest(of_train, widened.reach, it => it.vibration)
+    leftover = survey.leftover_within(window.frequency, window.leeway)
     BearingReading {
       tone: tones[at],
-      window,
-      is_too_low: survey.is_too_low_within(window.frequency, window.leeway),
-      noise: noise_in(window, survey),
-      free: strongest(fitted, window).map(it => fitted[it]),
-      train: strongest(of_train, window).map(it => of_train[it]),
+      window: widened,
+      is_too_low: window.is_too_low(survey),
+      noise: noise_in(window, leftover, survey),
+      free: cluster.map(own => free_peak(own, window, leftover, free, gathering)),
+      train: nearest.map(it => as_shared_by(window, of_train[it])),
+      fits_two: cluster is some(own) and own.has_a_rival(window, free, survey),
     }
   })
+}
+
+fn free_peak(
+  cluster: Cluster,
+  window: Window,
+  leftover: Leftover,
+  free: [Free],
+  gathering: Gathering,
+) -> BearingPeak {
+  survey = gathering.survey
+  may_be_another = not window.is_heard(survey) or cluster.has_a_rival(window, free, survey)
+  found = Vibration { ..cluster.measured(window, leftover, free, gathering), may_be_another }
+  vibration = if window.is_too_high(survey) { found.allowing_for_its_mirror() } else { found }
+  BearingPeak { vibration, span: none }
+}
+
+// A bearing also shares whatever its swing may have thrown beyond its window.
+fn with_thrown(window: Window, cluster: Cluster, peaks: [Vibration], survey: Survey) -> Window {
+  var reach = window.reach
+  for peak in peaks {
+    if cluster.may_have_thrown(peak, survey) { reach = reach.including(Band.at(peak.summit)) }
+  }
+
+  Window { ..window, reach }
+}
+
+// A peak says nothing of a bearing if only the speed's movement has mixed the two.
+fn as_shared_by(window: Window, peak: BearingPeak) -> BearingPeak {
+  if window.reach.has(peak.vibration.frequency) { return peak }
+  BearingPeak { ..peak, vibration: Vibration { ..peak.vibration, least: 0.0 } }
 }
 
 // Returns every peak that's put down to the train's own tones.
@@ -96,35 +149,24 @@ fn train_peaks(survey: Survey, readings: [Reading]) -> List<BearingPeak> {
   peaks
 }
 
-// Returns the position of the strongest peak that a tone fits, or else of the strongest that it
-// shares.
-fn strongest(peaks: [BearingPeak], window: Window) -> Int? {
-  strongest_in(peaks, window.fit) else strongest_in(peaks, window.reach)
-}
-
-fn strongest_in(peaks: [BearingPeak], range: Band) -> Int? {
-  var found: Int? = none
+// Returns the position of the strongest peak that's in a range.
+fn strongest<T>(peaks: [T], range: Band, vibration_of: fn(T) -> Vibration) -> Int? {
+  var found: Int? = none, highest = 0.0
   for at, peak in peaks {
-    if not range.meets(peak.vibration.extent) { continue }
-    if found is some(best) and peaks[best].vibration.amplitude >= peak.vibration.amplitude {
-      continue
+    vibration = vibration_of(peak)
+    if range.meets(vibration.extent) and (found is none or vibration.amplitude > highest) {
+      found = at
+      highest = vibration.amplitude
     }
-
-    found = at
   }
 
   found
 }
 
 // Other parts' peaks don't count, or a loud gear in the window would hide a bearing's growth.
-fn noise_in(window: Window, survey: Survey) -> Noise? {
-  Window { frequency, leeway, .. } = window
-  if survey.is_too_low_within(frequency, leeway) or survey.is_too_high_within(frequency, leeway) {
-    return none
-  }
-
-  spectrum = survey.spectrum
-  sharp = max(spectrum.threshold(frequency), spectrum.highest_outside_peaks(frequency, leeway))
-  leftover = survey.leftover_within(frequency, leeway)
+fn noise_in(window: Window, leftover: Leftover, survey: Survey) -> Noise? {
+  if not window.is_heard(survey) { return none }
+  highest = survey.spectrum.highest_outside_peaks(window.frequency, window.leeway)
+  sharp = max(survey.spectrum.threshold(window.frequency), highest)
   Noise { threshold: max(sharp, leftover.margin.sqrt()), most: max(sharp, leftover.most().sqrt()) }
 }

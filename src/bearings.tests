@@ -1,9 +1,12 @@
 // What a check tells a mechanic of a gearbox's bearings.
-import ./analysis { Analysis }
-import ./bearing { Bearing }
+import ./analysis { Analysis, analyze }
+import ./bearing { Bearing, SlipPercent }
+import ./signal { Thousandths }
+import ./state { Name }
 import ./suspects { Suspect, unheard_parts }
 import ./synthetic {
-  bearing_in, bearing_near, bearing_out, bearing_recording, one_stage, Wave, wave,
+  bearing_in, bearing_near, bearing_out, bearing_recording, between, Motion, on_one_stage,
+  one_stage, Take, Wave, wave,
 }
 import ./spectrum
 
@@ -160,4 +163,82 @@ test "a bearing that may have slipped out of hearing is unheard, unless it has a
   expect unheard_parts(one_stage(), bearing_recording([fast], [wave(1_010.0, 0.5)])).is_empty()
   expect unheard_parts(one_stage(), bearing_recording([Bearing { ..fast, slip_percent: 0.5 }], []))
     .is_empty()
+}
+
+// ## A moving speed
+
+test "a bearing keeps its amplitude when the speed drifts or swings" {
+  motion = each(Motion { drift: 0.002 }, Motion { swing: 0.002, period: each(1.0, 1.8, 4.0, 20.0) })
+  heard = bearing_recording([bearing_in], [wave(262.8, 0.5)], motion: motion)
+  expect names(heard) == [mesh, "bearing in"]
+  expect 0.48 < suspects_in(heard)[1].amplitude < 0.52
+}
+
+test "a bearing that a swing has mixed into its mesh is named with it" {
+  beside = Bearing { ..bearing_in, outer: 23.12, slip_percent: 0 }  // At 572.22 Hz.
+  waves = [wave(571.3, 0.1)]
+  expect names(bearing_recording([beside], waves)) == [mesh, "bearing in"]
+
+  heard = bearing_recording([beside], waves, motion: Motion { swing: 0.001, period: 3.0 })
+  expect names(heard) == ["{mesh}?", "bearing in?"]
+}
+
+test "what a swing throws from a bearing doesn't name a shaft alone" {
+  exact = Bearing { ..bearing_near, outer: 3.04, slip_percent: 0 }  // At 75.24 Hz.
+  heard =
+    bearing_recording([exact], [wave(75.24, 1.0)], motion: Motion { swing: 0.001_9, period: 1.0 })
+  expect names(heard) == [mesh, "bearing near", "shaft 0?"]
+}
+
+// The motor turns at 5 Hz, and the mesh is at 115 Hz.
+data Fault { figure: Figure, slip: SlipPercent, slipped: u8, loudness: u8 }
+
+type Figure = Thousandths where 1.5 <= it <= 45
+
+fn Fault.bearing(self, name: Name) -> Bearing {
+  Bearing { name, shaft: 0, outer: @figure, inner: 900, roller: 900, slip_percent: @slip }
+}
+
+fn Fault.wave(self) -> Wave {
+  slip = between(-1.0, 1.0, @slipped) * F64(@slip.units) / 100_000.0
+  wave(F64(@figure.units) / 200.0 * (1.0 + slip), between(0.1, 2.0, @loudness))
+}
+
+fn expect_named(fault: Fault, other: Fault, made: Take, has_mesh: Bool) {
+  signal =
+    made.signal([fault.wave(), wave(115.0, if has_mesh { 1.0 } else { 0.0 })], 512, made.motion())
+  heard = analyze(one_stage(), made.speed(300), signal, on_one_stage([
+    fault.bearing("bad"),
+    other.bearing("sound"),
+  ]))
+  found = suspects_in(heard)
+  bad = found.first_where(it => it.part == "bearing bad") else panic("it isn't named")
+  for it in found {
+    expect it.evidence.all(item => item.also.all(name => found.any(named => named.part == name)))
+    if it.part != bad.part and it.part != mesh { expect it.ambiguous }
+  }
+
+  if bad.evidence.all(item => item.also.is_empty()) {
+    expect 0.8 < bad.amplitude / fault.wave().amplitude < 1.2
+  }
+
+  plain = suspects_in(analyze(one_stage(), made.speed(300), signal))
+  expect plain.all(
+    before => found.any(it => it.part == before.part and it.amplitude == before.amplitude)
+  )
+}
+
+test "whatever the slip and the speed do, a bearing is named, and no part is blamed alone for it" (
+  fault: Fault,
+  other: Fault,
+  made: Take,
+  has_mesh: Bool,
+) {
+  expect_named(fault, other, made, has_mesh)
+}
+
+test "a bearing's side peak doesn't name a gear alone, though nothing else shows the swing" {
+  made = Take { tolerance: 74, length: 106, shares: [0, 0, -9], period: 0, phase: 0, seed: 0 }
+  fault = Fault { figure: 21.154, slip: 0, slipped: 0, loudness: 0 }
+  expect_named(fault, Fault { ..fault, figure: 1.5 }, made, has_mesh: false)
 }

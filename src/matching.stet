@@ -14,6 +14,11 @@ pub fn Band.at(frequency: Int) -> Band { Band { low: frequency, high: frequency 
 
 pub fn Band.meets(self, other: Band) -> Bool { @low <= other.high and other.low <= @high }
 
+// Returns the narrowest band that covers both.
+pub fn Band.including(self, other: Band) -> Band {
+  Band { low: min(@low, other.low), high: max(@high, other.high) }
+}
+
 pub fn Band.widened(self, margin: Int) -> Band { Band { low: @low - margin, high: @high + margin } }
 
 // The tones at positions start..end of a Scale.

@@ -163,6 +163,9 @@ fn Survey.can_smear_frequency(self, frequency: Nanohertz) -> Bool {
   leeway(frequency, @tolerance) >= @scale.resolution.ceil_div(12)
 }
 
+// Whether the train's own tones show that the speed was even enough for this frequency.
+pub fn Survey.is_even_at(self, frequency: Nanohertz) -> Bool { frequency < @even_limit }
+
 // Whether all the peaks that a tone fits are taken as one vibration.
 pub fn Survey.is_spread(self, at: Int) -> Bool { @movement is :moved and @can_smear(at) }
 
@@ -180,7 +183,7 @@ pub fn Survey.leftover(self, at: Int) -> Leftover {
 }
 
 pub fn Survey.leftover_within(self, frequency: Nanohertz, reach: Int) -> Leftover {
-  if not @can_smear_frequency(frequency) or frequency < @even_limit {
+  if not @can_smear_frequency(frequency) or @is_even_at(frequency) {
     return Leftover { power: 0.0, margin: 0.0 }
   }
 

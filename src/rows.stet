@@ -108,6 +108,6 @@ fn Row.may_have_thrown(self, found: Vibration) -> Bool {
   inner = min((found.summit - @mesh()) / @step, @length)
   any number in max(inner, 1)..min(inner + 1, @length) + 1 {
     Nanohertz.of(@mesh() + number * @step) is some(sideband)
-      and may_have_thrown(@survey, @first, sideband, found)
+      and may_have_thrown(@survey, sideband, found)
   }
 }

@@ -20,6 +20,18 @@ pub data Vibration {
   may_be_another: Bool = false,
 }
 
+// A neighbor's side peaks may have added to a vibration, or canceled some of it.
+pub fn Vibration.allowing_for(self, spill: F64) -> Vibration {
+  least = max(@least.powi(2) - spill.powi(2), 0.0).sqrt()
+  Vibration { ..self, least, most: @most.hypot(spill) }
+}
+
+// Near half the sample rate, a vibration's mirror image can double it or cancel it, and whatever
+// goes beyond is filtered out.
+pub fn Vibration.allowing_for_its_mirror(self) -> Vibration {
+  Vibration { ..self, least: @least / 2.0, most: F64.infinity() }
+}
+
 pub fn lone(piece: Placed) -> Vibration {
   Peak { frequency, amplitude, noise, .. } = piece.peak
   Vibration {
@@ -36,7 +48,7 @@ pub fn lone(piece: Placed) -> Vibration {
 }
 
 // However a vibration's frequency moves, its power stays the same.
-fn joined(pieces: [Placed]) -> Vibration {
+pub fn joined(pieces: [Placed]) -> Vibration {
   require not pieces.is_empty()
 
   (first, last) = (pieces[0], pieces[pieces.size - 1])
@@ -65,22 +77,28 @@ fn joined(pieces: [Placed]) -> Vibration {
   }
 }
 
-// All the peaks that one tone fits. The speed carried it no further than `reach` from `expected`,
-// and its side peaks seem to be at most `step` apart.
-data Source { tone: Int, expected: Nanohertz, reach: Nanohertz, step: Nanohertz, whole: Vibration }
+// A vibration that the speed carried no further than `reach` from `expected`. Its side peaks seem
+// to be at most `step` apart.
+pub data Swing { expected: Nanohertz, reach: Int, step: Nanohertz, whole: Vibration }
 
-fn source_at(survey: Survey, at: Int, expected: Nanohertz) -> Source? {
+pub fn Swing.of(whole: Vibration, expected: Nanohertz, reach: Int, survey: Survey) -> Swing {
+  Swing { expected, reach, step: fastest_swing + survey.scale.resolution / 2, whole }
+}
+
+// Takes all the peaks that a frequency fits as one vibration.
+fn swing_at(survey: Survey, expected: Nanohertz) -> Swing? {
   pieces = survey.fitting_frequency(expected)
   seen = try pieces.map(it => (it.peak.frequency - expected).abs()).max()
   reach = min(leeway(expected, survey.tolerance), seen + fastest_swing)
-  step = fastest_swing + survey.scale.resolution / 2
-  Source { tone: at, expected, reach, step, whole: joined(pieces) }
+  Swing.of(joined(pieces), expected, reach, survey)
 }
+
+data Source { tone: Int, swing: Swing }
 
 // A swing of the speed adds a side peak at each multiple of its rate, and the nth has the height of
 // a Bessel function. This is Kapteyn's bound on the one at `frequency`, with room for an uneven
 // swing, and for its adding to another vibration there or canceling it.
-fn Source.spill(self, frequency: Nanohertz) -> F64 {
+pub fn Swing.spill(self, frequency: Nanohertz) -> F64 {
   distance = (frequency - @expected).abs()
   if distance <= @reach { return @whole.amplitude }
   ratio = F64(@reach) / F64(distance)
@@ -89,44 +107,51 @@ fn Source.spill(self, frequency: Nanohertz) -> F64 {
   @whole.amplitude * ratio * (ratio * root.exp() / (1.0 + root)).powi(steps - 1)
 }
 
-// Whether `found` could be just the side peaks of what vibrates at `expected`. That frequency has
-// no tone of its own, and `at` is one of the same part's.
-pub fn may_have_thrown(survey: Survey, at: Int, expected: Nanohertz, found: Vibration) -> Bool {
-  source_at(survey, at, expected) is some(source) and source.spill(found.summit) >= found.amplitude
+// Whether `found` could be just this one's side peaks.
+pub fn Swing.may_have_thrown(self, found: Vibration) -> Bool {
+  @spill(found.summit) >= found.amplitude
+}
+
+// The same, of what vibrates at `expected`.
+pub fn may_have_thrown(survey: Survey, expected: Nanohertz, found: Vibration) -> Bool {
+  swing_at(survey, expected) is some(swing) and swing.may_have_thrown(found)
 }
 
 pub type Gathering {
-  survey: read Survey,
+  pub readonly survey: read Survey,
   tones: [Tone],
   sources: List<Source>,  // There are none at an even speed.
-  thrown: List<F64>,      // For each tone, the power that a swing threw beyond its tolerance.
-  strays: List<Placed>,   // The peaks that no tone accounts for, lowest first.
+  thrown: List<F64>,  // For each tone, the power that a swing threw beyond its tolerance.
+  thrown_over: List<Band?>,  // And where that fell.
+  pub readonly strays: List<Placed>,  // The peaks that no tone accounts for, lowest first.
 }
 
 pub fn Gathering.of(survey: Survey, tones: [Tone]) -> Gathering {
   var sources = List<Source>()
   for at in 0..tones.size {
-    if survey.movement is not :even
-        and source_at(survey, at, survey.scale.tones[at]) is some(source) {
-      sources.push(source)
+    if survey.movement is not :even and swing_at(survey, survey.scale.tones[at]) is some(swing) {
+      sources.push(Source { tone: at, swing })
     }
   }
 
   var thrown = List.filled(tones.size, 0.0), strays = List<Placed>()
+  var thrown_over = List<Band?>.filled(tones.size, none)
   for placed in survey.placed {
     if placed.span is not none { continue }
     peak = placed.peak
-    likeliest = sources.max_by(source => source.spill(peak.frequency))
+    likeliest = sources.max_by(source => source.swing.spill(peak.frequency))
     if survey.movement is :moved
         and likeliest is some(source)
-        and source.spill(peak.frequency) >= peak.amplitude {
+        and source.swing.spill(peak.frequency) >= peak.amplitude {
       thrown[source.tone] += peak.power
+      place = Band.at(peak.frequency)
+      thrown_over[source.tone] = place.including(thrown_over[source.tone] else place)
     } else {
       strays.push(placed)
     }
   }
 
-  Gathering { survey, tones, sources, thrown, strays }
+  Gathering { survey, tones, sources, thrown, thrown_over, strays }
 }
 
 // Returns a tone's vibration if it has a peak, and all the tones that it may be from.
@@ -145,7 +170,12 @@ pub fn Gathering.vibration(self, at: Int) -> (Vibration, Span)? {
   strongest = try @survey.matches[at]
   pieces = @survey.fitting(at)
   if pieces.is_empty() or not @survey.can_smear(at) {
-    return @allow_for_spill(at, lone(strongest), lone(strongest), strongest.tones())
+    return @allow_for_spill(
+      at,
+      @reaching_thrown(at, lone(strongest)),
+      lone(strongest),
+      strongest.tones(),
+    )
   }
 
   power = pieces.sum(it => it.peak.power) + @thrown[at]
@@ -156,7 +186,8 @@ pub fn Gathering.vibration(self, at: Int) -> (Vibration, Span)? {
     return @allow_for_spill(at, alone, alone, strongest.tones())
   }
 
-  found = Vibration { ..joined(pieces), amplitude: (power + leftover.least()).sqrt(), most }
+  amplitude = (power + leftover.least()).sqrt()
+  found = @reaching_thrown(at, Vibration { ..joined(pieces), amplitude, most })
   var span = strongest.tones()
   for piece in pieces { span = span.including(piece.tones()) }
 
@@ -165,6 +196,24 @@ pub fn Gathering.vibration(self, at: Int) -> (Vibration, Span)? {
   own = pieces.filter(it => kin.start <= it.tones().start and it.tones().end <= kin.end)
   if own.is_empty() { return (Vibration { ..found, least: 0.0 }, span) }
   @allow_for_spill(at, found, joined(own), span)
+}
+
+fn Gathering.reaching_thrown(self, at: Int, found: Vibration) -> Vibration {
+  Vibration { ..found, extent: found.extent.including(@thrown_over[at] else found.extent) }
+}
+
+// Returns the most that the swings of the train's own tones could have thrown to a frequency.
+pub fn Gathering.spill_at(self, frequency: Nanohertz) -> F64 {
+  var from_below = 0.0, from_above = 0.0
+  for source in @sources {
+    if source.swing.whole.frequency < frequency {
+      from_below = max(from_below, source.swing.spill(frequency))
+    } else {
+      from_above = max(from_above, source.swing.spill(frequency))
+    }
+  }
+
+  from_below + from_above
 }
 
 // `own` is the part of what was found that fits only this tone's kin. It may still hold the side
@@ -182,12 +231,13 @@ fn Gathering.allow_for_spill(
   kin = @kin(at)
   var from_below = 0.0, from_above = 0.0, start = span.start, end = span.end
   for source in @sources {
-    if kin.has(source.tone) and found.band.has(source.expected) { continue }  // It's in `found`.
-    spilled = source.spill(own.frequency)
+    // It's in `found`.
+    if kin.has(source.tone) and found.band.has(source.swing.expected) { continue }
+    spilled = source.swing.spill(own.frequency)
 
     // Side peaks from both sides have a mean frequency that's far from either's source.
-    worst = max(spilled, source.spill(own.summit))
-    if source.whole.frequency < own.frequency {
+    worst = max(spilled, source.swing.spill(own.summit))
+    if source.swing.whole.frequency < own.frequency {
       from_below = max(from_below, worst)
     } else {
       from_above = max(from_above, worst)
@@ -199,9 +249,10 @@ fn Gathering.allow_for_spill(
     }
   }
 
-  spill = from_below + from_above
-  least = max(own.least.powi(2) - spill.powi(2), 0.0).sqrt()
-  (Vibration { ..found, least, most: found.most.hypot(spill) }, Span { start, end })
+  (
+    Vibration { ..found, least: own.least }.allowing_for(from_below + from_above),
+    Span { start, end },
+  )
 }
 
 // Returns the tones around this one whose parts would share its peak even at the exact speed.
