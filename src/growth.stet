@@ -1,32 +1,14 @@
 // Judges whether one tone is stronger in a recent recording than it was in earlier ones.
 import ./analysis { Analysis, Reading }
 import ./bounds { has_held_since, has_peak, has_risen_since, is_heard, peak_has_held_since }
+import ./change {
+  Change, change_of_peak, change_of_silence, creep_of_peak, creep_of_silence, Former, is_rise,
+}
 import ./matching { Span }
 import ./spectrum { Nanohertz, peak_to_noise }
 import ./tones { Tone }
 import ./vibrations { Vibration }
 
-// A tone has risen if it's this many times its baseline.
-const rise_factor = 1.5
-
-// The baseline follows slow wear up, so a tone has also risen if it's this many times its first
-// level.
-const creep_factor = 2.0
-
-// Either way, it has to have gained this many times the noise, which can overstate a faint peak by
-// half.
-const gain_to_noise = 4.0
-
-pub data Rise { amplitude: F64, baseline: F64 }
-
-pub type Change =
-  | rose(Rise)
-  | held
-  | may_have_risen  // It has had a peak, and the recordings leave room for that to have risen.
-  | unclear         // It wasn't heard, stayed under the noise, or shares a peak that has held.
-
-// A recording often gives only bounds on a tone, which may be under the noise or share its peak. So
-// a rise is measured from the most that it could have been, and holding steady from the least.
 pub fn change_in(tones: [Tone], at: Int, recent: Analysis, earlier: [Analysis]) -> Change {
   // There's no judgment without the tone being heard both then and now, and no rise without a peak.
   claim if result is not :unclear {
@@ -73,28 +55,16 @@ pub fn change_in(tones: [Tone], at: Int, recent: Analysis, earlier: [Analysis]) 
   if heard.is_empty() { return :unclear }
   match recent.readings[at] {
     :unheard => :unclear
-    :quiet(_, _) => {
-      has_held = silence_has_held(tones, at, recent, earlier, heard)
+    :quiet(_, most) => {
       seen = positions_with_a_peak(earlier, at)
-      if seen.is_empty() {
-        return if has_held { :held } else { :unclear }
-      }
-
-      // Noisy recordings mustn't outvote the ones that measured it.
-      if has_held and silence_has_held(tones, at, recent, earlier, seen) {
-        :held
-      } else {
-        :may_have_risen
-      }
+      change_of_silence(
+        most,
+        heard.map(past => level_of(tones, earlier[past], at)),
+        seen.map(past => level_of(tones, earlier[past], at)),
+      )
     }
     :peak(peak, span) => {
-      most = highest_baseline(at, peak, span, recent, earlier, heard)
-      if is_rise(peak, most, rise_factor) {
-        return :rose(Rise { amplitude: peak.amplitude, baseline: most })
-      }
-
-      if own_peak_has_held(tones, at, recent, earlier, heard) { return :held }
-      if shared_peak_has_held(at, recent, earlier, heard) { :unclear } else { :may_have_risen }
+      change_of_peak(peak, heard.map(past => former(tones, at, peak, span, recent, earlier[past])))
     }
   }
 }
@@ -140,121 +110,35 @@ fn change_since(tones: [Tone], at: Int, latest: Analysis, first: Analysis) -> Ch
 
   match latest.readings[at] {
     :unheard => :unclear
-    :quiet(_, most) => {
-      if most < creep_factor * level_of(tones, first, at) { :held } else { :may_have_risen }
-    }
-    :peak(peak, span) => {
-      most = ceiling(at, peak, span, latest, first)
-      if is_rise(peak, most, creep_factor) {
-        return :rose(Rise { amplitude: peak.amplitude, baseline: most })
-      }
-
-      has_held = peak.most < creep_factor * least_of(first.readings[at], span)
-      if peak.may_be_another or not has_held { return :may_have_risen }
-      if peak.most < creep_factor * lower_bound(tones, first, at, span) { :held } else { :unclear }
-    }
+    :quiet(_, most) => creep_of_silence(most, level_of(tones, first, at))
+    :peak(peak, span) => creep_of_peak(peak, former(tones, at, peak, span, latest, first))
   }
 }
 
-// In these four, `heard` has positions of earlier recordings that heard the tone.
-fn highest_baseline(
+fn former(
+  tones: [Tone],
   at: Int,
   peak: Vibration,
   span: Span,
   recent: Analysis,
-  earlier: [Analysis],
-  heard: [Int],
-) -> F64 {
-  proved require all_heard(earlier, at, heard)
-  claim any past in heard {
-    identical(result, ceiling(at, peak, span, recent, earlier[past]))
+  past: Analysis,
+) -> Former {
+  claim identical(result.most, ceiling(at, peak, span, recent, past))
+  claim identical(result.least, bounds.shared_limit(past, at, span))
+  claim identical(result.own, bounds.own_limit(tones, past, at, span))
+  claim if is_heard(past, at) and peak.least >= 1.5 * result.most {
+    peak.least >= 1.5 * bounds.upper_limit(past, at)
   }
 
-  claim if peak.least >= 1.5 * result {
-    any past in heard { peak.least >= 1.5 * bounds.upper_limit(earlier[past], at) }
-  }
-
-  most = baseline(heard.map(past => ceiling(at, peak, span, recent, earlier[past])))
-  prove any past in heard {
-    most >= bounds.upper_limit(earlier[past], at) or most.is_nan()
-  }
-
-  prove every past in heard {
-    limit = bounds.upper_limit(earlier[past], at)
-    if peak.least >= 1.5 * most and most >= limit { peak.least >= 1.5 * limit }
-  } by {
-    is_above_any_lower(peak.least, most, bounds.upper_limit(earlier[past], at))
-  }
-
-  most
-}
-
-fn own_peak_has_held(
-  tones: [Tone],
-  at: Int,
-  recent: Analysis,
-  earlier: [Analysis],
-  heard: [Int],
-) -> Bool {
-  proved require all_heard(earlier, at, heard)
-  claim any past in heard { result == has_held_since(tones, at, recent, earlier[past]) }
-
-  :peak(peak, span) = recent.readings[at] else panic("it has a peak")
-  least = baseline(heard.map(past => lower_bound(tones, earlier[past], at, span)))
-
-  prove any past in heard {
-    has_held_since(tones, at, recent, earlier[past])
-      == (not peak.may_be_another and bounds.is_short_of_a_rise(peak.most, least))
-  }
-
-  not peak.may_be_another and peak.most < rise_factor * least
-}
-
-fn shared_peak_has_held(at: Int, recent: Analysis, earlier: [Analysis], heard: [Int]) -> Bool {
-  proved require all_heard(earlier, at, heard)
-  claim any past in heard { result == peak_has_held_since(at, recent, earlier[past]) }
-
-  :peak(peak, span) = recent.readings[at] else panic("it has a peak")
-  least = baseline(heard.map(past => least_of(earlier[past].readings[at], span)))
-
-  prove any past in heard {
-    peak_has_held_since(at, recent, earlier[past])
-      == (not peak.may_be_another and bounds.is_short_of_a_rise(peak.most, least))
-  }
-
-  not peak.may_be_another and peak.most < rise_factor * least
-}
-
-fn silence_has_held(
-  tones: [Tone],
-  at: Int,
-  recent: Analysis,
-  earlier: [Analysis],
-  heard: [Int],
-) -> Bool {
-  proved require all_heard(earlier, at, heard)
-  claim any past in heard { result == has_held_since(tones, at, recent, earlier[past]) }
-
-  :quiet(_, most) = recent.readings[at] else panic("it has no peak")
-  former = baseline(heard.map(past => level_of(tones, earlier[past], at)))
-
-  prove any past in heard {
-    has_held_since(tones, at, recent, earlier[past]) == bounds.is_short_of_a_rise(most, former)
-  }
-
-  most < rise_factor * former
+  most = ceiling(at, peak, span, recent, past)
+  proof is_above_any_lower(peak.least, most, bounds.upper_limit(past, at))
+  Former { most, least: least_of(past.readings[at], span), own: lower_bound(tones, past, at, span) }
 }
 
 spec fn all_heard(earlier: [Analysis], at: Int, positions: [Int]) -> Bool {
   every position in positions {
     0 <= position < earlier.size and is_heard(earlier[position], at)
   }
-}
-
-fn is_rise(peak: Vibration, former: F64, factor: F64) -> Bool {
-  claim result == (peak.least >= factor * former and peak.amplitude - former >= 4.0 * peak.noise)
-
-  peak.least >= factor * former and peak.amplitude - former >= gain_to_noise * peak.noise
 }
 
 proof fn is_above_any_lower(now: F64, high: F64, low: F64) {
@@ -286,29 +170,6 @@ fn positions_with_a_peak(earlier: [Analysis], at: Int) -> List<Int> {
   }
 
   found
-}
-
-// Returns the lowest of three medians. The older half of the levels shows up slow wear, and the
-// newer shows wear since a repair. The whole outvotes a loud one in the middle, which is in both.
-fn baseline(levels: [F64]) -> F64 {
-  claim any level in levels { identical(result, level) }
-
-  half = levels.size.ceil_div(2)
-  (older, newer) = (median(levels.first_items(half)), median(levels.last_items(half)))
-  lower(lower(older, newer), median(levels))
-}
-
-fn lower(first: F64, second: F64) -> F64 {
-  if first < second { first } else { second }
-}
-
-// Of an even number, it's the higher of the middle two. The spectrum's version is faster on its
-// many bins, but the prover can't follow that one.
-fn median(levels: [F64]) -> F64 {
-  require not levels.is_empty()
-  claim any level in levels { identical(result, level) }
-
-  levels.sorted()[levels.size / 2]
 }
 
 // A tone with no peak of its own counts as the least that could have been detected.

@@ -2,7 +2,8 @@
 import json { Json }
 import ./analysis { Analysis }
 import ./bounds { has_risen_since, is_cleared }
-import ./growth { Change, change_in, creep_in, Rise }
+import ./change { Change, Rise }
+import ./growth { change_in, creep_in }
 import ./suspects { also_from, rounded }
 import ./tones { Part, Tone }
 
