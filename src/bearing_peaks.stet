@@ -54,6 +54,15 @@ pub data BearingReading {
   fits_two: Bool,       // Whether it fits a separate free peak too.
 }
 
+pub type Kind = free | train
+
+pub fn BearingReading.peak(self, kind: Kind) -> BearingPeak? {
+  match kind {
+    :free => @free
+    :train => @train
+  }
+}
+
 pub fn BearingReading.is_unheard(self) -> Bool { @noise is none and @peaks().is_empty() }
 
 pub fn BearingReading.peaks(self) -> List<BearingPeak> { [@free, @train].filter_map(peak => peak) }

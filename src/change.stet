@@ -84,15 +84,15 @@ pub fn creep_of_peak(peak: Vibration, first: Former) -> Change {
     return :rose(Rise { amplitude: peak.amplitude, baseline: first.most })
   }
 
-  if peak.may_be_another or not (peak.most < creep_factor * first.least) { return :may_have_risen }
-  if peak.most < creep_factor * first.own { :held } else { :unclear }
+  if peak.may_be_another or not is_under_double(peak.most, first.least) { return :may_have_risen }
+  if is_under_double(peak.most, first.own) { :held } else { :unclear }
 }
 
 pub fn creep_of_silence(most: F64, first: F64) -> Change {
   claim result is :held | :may_have_risen
   claim (result is :held) == is_short_of_double(most, first)
 
-  if most < creep_factor * first { :held } else { :may_have_risen }
+  if is_under_double(most, first) { :held } else { :may_have_risen }
 }
 
 pub fn is_rise(peak: Vibration, former: F64, factor: F64) -> Bool {
@@ -111,6 +111,12 @@ fn is_under_a_rise(now: F64, former: F64) -> Bool {
   claim result == is_short_of_a_rise(now, former)
 
   now < rise_factor * former
+}
+
+pub fn is_under_double(now: F64, first: F64) -> Bool {
+  claim result == is_short_of_double(now, first)
+
+  now < creep_factor * first
 }
 
 // Returns the lowest of three medians. The older half of the levels shows up slow wear, and the

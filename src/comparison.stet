@@ -9,7 +9,7 @@ import ./messages { Message }
 import ./rejection { Rejection }
 import ./requests { Compare }
 import ./state { database, load_samples }
-import ./tones { parts_of, tones_of }
+import ./tones { tones_of }
 import ./trends { most_urgent_first, Series }
 
 // The memory for the analyses that all comparisons hold, and about how much of it one tone takes.
@@ -53,7 +53,7 @@ fn is_chosen(call: Compare, taken: Moment, capture: Capture) -> Bool {
 }
 
 fn send_trends(edit connection: Connection, series: Series) {
-  found = parts_of(series.tones).map(part => {
+  found = series.parts().map(part => {
     lanes.take_turn(:long, () => lanes.compute(() => series.trend_of(part)))
   })
 

@@ -203,15 +203,22 @@ fn least_of(reading: Reading, span: Span) -> F64 {
 fn ceiling(at: Int, peak: Vibration, span: Span, recent: Analysis, past: Analysis) -> F64 {
   claim if is_heard(past, at) { result >= bounds.upper_limit(past, at) or result.is_nan() }
 
+  max(blended_ceiling(peak, span, recent, past), most_of(past.readings[at]))
+}
+
+// Returns the same, from just the tones that are blended in it.
+pub fn blended_ceiling(peak: Vibration, span: Span, recent: Analysis, past: Analysis) -> F64 {
   blended = blended_tones(peak, span, recent, past)
   together = upper_bound(past.readings, blended) * cancellation(peak, blended, past)
 
   // It would have been lost in the sensor's drift, whatever other peak its tones were linked to.
   was_too_low = F64(peak.frequency) < F64(past.resolution / 2) * speed_up(recent, past)
-  max(if was_too_low { F64.infinity() } else { together }, most_of(past.readings[at]))
+  if was_too_low { F64.infinity() } else { together }
 }
 
-fn speed_up(recent: Analysis, past: Analysis) -> F64 { F64(recent.rpm.units) / F64(past.rpm.units) }
+pub fn speed_up(recent: Analysis, past: Analysis) -> F64 {
+  F64(recent.rpm.units) / F64(past.rpm.units)
+}
 
 // A short recording blends neighboring vibrations, which mustn't pass for growth. So this returns
 // the tones that have or fit the recent peak, and those whose past peak would now spill into it.

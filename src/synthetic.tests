@@ -159,7 +159,7 @@ pub fn yearly(all_tones: [Tone], take analyses: List<Analysis>) -> Series {
 
 // Returns every part's verdict, most urgent first.
 pub fn verdicts(series: Series) -> Text {
-  found = tones.parts_of(series.tones).map(part => series.trend_of(part))
+  found = series.parts().map(part => series.trend_of(part))
   trends.most_urgent_first(found).map(trend => trend.verdict.name).join(" ")
 }
 

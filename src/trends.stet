@@ -1,11 +1,13 @@
 // Compares many recordings of one gearbox, to find which parts are getting worse.
 import json { Json }
 import ./analysis { Analysis }
+import ./bearing_suspects { bearings_in }
+import ./bearing_trends
 import ./bounds { has_risen_since, is_cleared }
 import ./change { Change, Rise }
 import ./growth { change_in, creep_in }
 import ./suspects { also_from, rounded }
-import ./tones { Part, Tone }
+import ./tones { Part, parts_of, Tone }
 
 // How many of the latest recordings are each compared with all those before them.
 const max_recent = 3
@@ -30,18 +32,38 @@ pub data Evidence {
   also: List<Text>,  // The other parts that this peak may be from.
 }
 
+pub fn Evidence.of(tone: Tone, taken: Moment, rise: Rise, take also: List<Text>) -> Evidence {
+  Evidence {
+    cause: tone.cause,
+    taken,
+    amplitude: rounded(rise.amplitude),
+    baseline: rounded(rise.baseline),
+    growth: rounded(rise.amplitude / rise.baseline, digits: 3),
+    also,
+  }
+}
+
 // Recordings of one gearbox, oldest first.
 pub data Series { tones: List<Tone>, times: List<Moment>, analyses: List<Analysis> }
   where 2 <= times.size
     and times.size == analyses.size
     and analyses.all(it => it.readings.size == tones.size)
+    and analyses.all(it => it.bearings.size == analyses[0].bearings.size)
 
 // How one tone has changed in each of the recent recordings, and in the latest since its first
 // level, if it has one.
-data Track { tone: Int, is_main: Bool, changes: List<Change>, creep: Change? }
+pub data Track { tone: Int, is_main: Bool, changes: List<Change>, creep: Change? }
   where changes.size >= 1
 
+// Returns every part, with the bearings last.
+pub fn Series.parts(self) -> List<Part> { parts_of(@tones) + bearings_in(@analyses[0]) }
+
 pub fn Series.trend_of(self, part: Part) -> Trend uses nothing {
+  if part is :bearing(_) { bearing_trends.trend_of(self, part) } else { @train_trend(part) }
+}
+
+// For a shaft, gear or mesh.
+fn Series.train_trend(self, part: Part) -> Trend {
   claim result.part == "{part}"
 
   // A part is `worse` if one of its tones rose in every recent recording, and `possibly_worse` if
@@ -99,10 +121,13 @@ pub fn Series.trend_of(self, part: Part) -> Trend uses nothing {
     if tone.part == part { tracks.push(@track(at)) }
   }
 
-  evidence = tracks.filter_map(track => @evidence(track)).sorted_by(item => -item.growth)
+  @trend_from(part, tracks, tracks.filter_map(track => @evidence(track)))
+}
+
+pub fn Series.trend_from(self, part: Part, tracks: [Track], evidence: [Evidence]) -> Trend {
   var found = verdict(tracks)
   if found is :steady and @has_gone_dead() { found = :unknown }
-  Trend { part: "{part}", verdict: found, evidence }
+  Trend { part: "{part}", verdict: found, evidence: evidence.sorted_by(item => -item.growth) }
 }
 
 // A running gearbox is never silent, so a recent recording that's dead shows a faulty sensor.
@@ -163,6 +188,11 @@ pub fn most_urgent_first(trends: [Trend]) -> List<Trend> {
 
 fn Series.earlier_count(self) -> Int { @analyses.size - min(max_recent, @analyses.size / 2) }
 
+// Returns the earlier recordings, and the recent ones.
+pub fn Series.split(self) -> ([Analysis], [Analysis]) {
+  (@analyses[..@earlier_count()], @analyses[@earlier_count()..])
+}
+
 // The latest three recordings are recent, but never over half.
 pub spec fn Series.recent(self) -> [Analysis] { @analyses[@earlier().size..] }
 
@@ -210,7 +240,7 @@ fn Series.track(self, at: Int) -> Track {
 
   claim identical(result.creep, creep_in(@tones, at, @latest(), @earlier()))
 
-  (earlier, recent) = (@analyses[..@earlier_count()], @analyses[@earlier_count()..])
+  (earlier, recent) = @split()
   changes = recent.map(analysis => change_in(@tones, at, analysis, earlier))
   creep = creep_in(@tones, at, recent[recent.size - 1], earlier)
   Track { tone: at, is_main: @tones[at].is_main, changes, creep }
@@ -225,21 +255,18 @@ fn Series.evidence(self, track: Track) -> Evidence? {
     }
   }
 
-  tone = @tones[track.tone]
   (recent, rise) = try @rise_to_report(track)
-  Evidence {
-    cause: tone.cause,
-    taken: @times[recent],
-    amplitude: rounded(rise.amplitude),
-    baseline: rounded(rise.baseline),
-    growth: rounded(rise.amplitude / rise.baseline, digits: 3),
-    also: also_from(track.tone, @tones, @analyses[recent]),
-  }
+  Evidence.of(
+    @tones[track.tone],
+    @times[recent],
+    rise,
+    also_from(track.tone, @tones, @analyses[recent]),
+  )
 }
 
 // Returns the latest rise over the baseline, or else any over the first level, and the position of
 // its recording.
-fn Series.rise_to_report(self, track: Track) -> (Int, Rise)? {
+pub fn Series.rise_to_report(self, track: Track) -> (Int, Rise)? {
   for position, change in reverse track.changes {
     if change is :rose(rise) { return (@earlier_count() + position, rise) }
   }

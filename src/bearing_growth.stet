@@ -1,0 +1,195 @@
+// Judges whether one of a bearing's tones is stronger in a recent recording than it was in earlier
+// ones. Each kind of peak is held against its own kind, so a loud gear can't hide a free one.
+import ./analysis { Analysis }
+import ./bearing_peaks { BearingPeak, Kind }
+import ./change {
+  Change, change_of_peak, change_of_silence, creep_of_peak, creep_of_silence, Former,
+  is_under_double,
+}
+import ./growth { blended_ceiling, speed_up }
+import ./movement { full_speed }
+import ./spectrum { Nanohertz, peak_to_noise }
+import ./vibrations { Vibration }
+
+pub fn change_in(at: Int, kind: Kind, recent: Analysis, earlier: [Analysis]) -> Change {
+  heard = positions(
+    earlier,
+    past => past.bearings[at].peak(kind) is not none or past.bearings[at].noise is not none,
+  )
+  if heard.is_empty() { return :unclear }
+  if recent.bearings[at].peak(kind) is some(peak) {
+    now = Sighting.of(at, kind, peak, recent)
+    return change_of_peak(peak.vibration, heard.map(past => now.former(recent, earlier[past])))
+  }
+
+  noise = recent.bearings[at].noise else return :unclear
+  seen = positions(earlier, past => past.bearings[at].peak(kind) is not none)
+  change_of_silence(
+    noise.most,
+    heard.map(past => level_of(at, kind, earlier[past])),
+    seen.map(past => level_of(at, kind, earlier[past])),
+  )
+}
+
+// Judges a tone against its first level, or returns none if it has never had a peak to itself.
+pub fn creep_in(at: Int, latest: Analysis, earlier: [Analysis]) -> Change? {
+  first = try earlier.first_where(
+    past => past.bearings[at].free is not none and not has_shared_peak(at, :free, past)
+  )
+  if latest.bearings[at].free is some(peak) {
+    return creep_of_peak(peak.vibration, Sighting.of(at, :free, peak, latest).former(latest, first))
+  }
+
+  noise = latest.bearings[at].noise else return :unclear
+  creep_of_silence(noise.most, level_of(at, :free, first))
+}
+
+// A shared peak is no first level, but a doubling of it still leaves each of its bearings in doubt.
+pub fn may_have_doubled(at: Int, latest: Analysis, earlier: [Analysis]) -> Bool {
+  now = latest.bearings[at].free else return false
+  oldest = earlier.first_where(past => past.bearings[at].free is not none) else return false
+  oldest.bearings[at].free is some(was)
+    and not is_under_double(now.vibration.most, was.vibration.least)
+}
+
+// Whether a tone has a peak of this kind that may be another part's. A row of sidebands doesn't
+// count, since rows change no verdict.
+pub fn has_shared_peak(at: Int, kind: Kind, analysis: Analysis) -> Bool {
+  own = analysis.bearings[at]
+  peak = own.peak(kind) else return false
+  kind is :train
+    or analysis.bearings.any(
+      it => it.window.may_share(peak.vibration) and it.tone.part != own.tone.part
+    )
+    or any tone in 0..analysis.frequencies.size { analysis.is_near(tone, peak.vibration) }
+}
+
+fn positions(earlier: [Analysis], is_sought: fn(Analysis) -> Bool) -> List<Int> {
+  var found = List<Int>()
+  for position, past in earlier {
+    if is_sought(past) { found.push(position) }
+  }
+
+  found
+}
+
+// A tone with no peak of its own counts as the least that could have been detected.
+fn level_of(at: Int, kind: Kind, past: Analysis) -> F64 {
+  peak = past.bearings[at].peak(kind)?.vibration else {
+    return past.bearings[at].noise?.threshold
+      else panic("a baseline leaves out the recordings that didn't hear its tone")
+  }
+
+  own = if peak.may_be_another or has_shared_peak(at, kind, past) { 0.0 } else { peak.least }
+  max(own, peak_to_noise * peak.noise)
+}
+
+// A tone's peak in a recent recording. `holders` has all of the bearings' tones whose peak it is.
+data Sighting { at: Int, kind: Kind, peak: BearingPeak, holders: List<Int>, is_shared: Bool }
+
+fn Sighting.of(at: Int, kind: Kind, peak: BearingPeak, recent: Analysis) -> Sighting {
+  var holders = List<Int>()
+  for other, it in recent.bearings {
+    if it.peak(kind)?.vibration.frequency == peak.vibration.frequency { holders.push(other) }
+  }
+
+  Sighting { at, kind, peak, holders, is_shared: has_shared_peak(at, kind, recent) }
+}
+
+fn Sighting.former(self, recent: Analysis, past: Analysis) -> Former {
+  most = max(@most_of_its_kind(past), @blended(recent, past)) + @most_of_the_other(recent, past)
+  tone = @tone_before(past) else return Former { most, least: 0.0, own: 0.0 }
+  was = past.bearings[tone].peak(@kind) else panic("that tone had a peak")
+  was_shared = has_shared_peak(tone, @kind, past)
+  is_in_doubt =
+    was.vibration.may_be_another or (was_shared and not @keeps_sharers(was, recent, past))
+  least = if is_in_doubt { 0.0 } else { was.vibration.least }
+  Former { most, least, own: if was_shared or @is_shared { 0.0 } else { least } }
+}
+
+// Returns the tone that had this peak before. Where two of a bearing's windows overlap, the peak of
+// one can slip into the other's too.
+fn Sighting.tone_before(self, past: Analysis) -> Int? {
+  if past.bearings[@at].peak(@kind) is not none { return @at }
+  part = past.bearings[@at].tone.part
+  @holders.first_where(
+    it => past.bearings[it].tone.part == part and past.bearings[it].peak(@kind) is not none
+  )
+}
+
+// A past peak may have owed its size to a part that has since left it.
+fn Sighting.keeps_sharers(self, was: BearingPeak, recent: Analysis, past: Analysis) -> Bool {
+  if was.span is some(before) {
+    return @peak.span is some(span) and span.start <= before.start and before.end <= span.end
+  }
+
+  part = past.bearings[@at].tone.part
+  @is_shared and every other, it in past.bearings {
+    not it.window.may_share(was.vibration)
+      or recent.bearings[other].window.may_share(@peak.vibration)
+      or it.tone.part == part
+  }
+}
+
+// Returns the most that the holders' past peaks could come to, if they've run together since.
+fn Sighting.most_of_its_kind(self, past: Analysis) -> F64 {
+  var counted = Map<Nanohertz, F64>()
+  for holder in @holders {
+    was = past.bearings[holder].peak(@kind)?.vibration else continue
+    counted[was.frequency] = max(counted.get(was.frequency) else 0.0, was.most)
+  }
+
+  own = past.bearings[@at]
+  alone = own.peak(@kind)?.vibration.most else own.noise?.most else panic("the tone was heard")
+  max(counted.values().sum(), alone)
+}
+
+// The train's own peaks can run together too.
+fn Sighting.blended(self, recent: Analysis, past: Analysis) -> F64 {
+  @peak.span.map(span => blended_ceiling(@peak.vibration, span, recent, past)) else 0.0
+}
+
+// A recording's length, tolerance and speed can decide which kind a peak is. So this returns the
+// most of any past peak of the other kind that this one may have been, with no change in its slip.
+fn Sighting.most_of_the_other(self, recent: Analysis, past: Analysis) -> F64 {
+  if @kind is :train {
+    was = past.bearings[@at].free?.vibration else return 0.0
+    is_still_there = recent.bearings[@at].free is not none
+    return if may_have_been(@peak.vibration, was, is_still_there, recent, past) {
+      was.most
+    } else {
+      0.0
+    }
+  }
+
+  var most = 0.0
+  for tone, reading in past.readings {
+    :peak(was, _) = reading else continue
+    is_still_there = recent.readings[tone] is :peak(_, _)
+    if may_have_been(@peak.vibration, was, is_still_there, recent, past) {
+      most = max(most, was.most)
+    }
+  }
+
+  most
+}
+
+// A lone sharp peak that's still there can only have hidden what was too close to resolve. Any
+// other may have been this one at another speed, and a tone's second peak may be across its
+// tolerance.
+fn may_have_been(
+  now: Vibration,
+  was: Vibration,
+  is_still_there: Bool,
+  recent: Analysis,
+  past: Analysis,
+) -> Bool {
+  is_plain = is_still_there and was.extent.low == was.extent.high and not was.may_be_another
+  tolerances = recent.tolerance.units
+    + past.tolerance.units * if was.may_be_another { 3 } else { 1 }
+  share = if is_plain { 0.0 } else { F64(tolerances) / F64(full_speed) }
+  scale = speed_up(recent, past)
+  slack = max(F64(recent.resolution), F64(past.resolution) * scale) + share * F64(now.frequency)
+  F64(was.extent.low) * scale - slack <= F64(now.extent.high)
+    and F64(now.extent.low) <= F64(was.extent.high) * scale + slack
+}
