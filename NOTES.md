@@ -56,7 +56,8 @@ Rules 4 and 8 don't cover a vibration that's hidden inside another's peak.
 - A bearing's frequency has evidence for the strongest free peak that it fits, and for the strongest that's a shaft's, gear's or mesh's. If it fits none of a kind, it has the strongest that it shares.
 - A frequency shares a bearing's peak if any speed within the tolerance, and any slip of its own, would put it within the resolution of that peak. A bearing's frequency shares the peak of a shaft, gear or mesh in the same way.
 - So a bearing's peak can make a suspect of a shaft, gear or mesh. That evidence comes after the part's own, and only sets its amplitude if it has no other.
-- If the speed moved, a bearing's free peak takes in the fainter ones beside it that its swing could have thrown. Those are still `unexplained` if they fit no bearing, and count as separate unless they mirror each other. With no loud sharp peak to show that the speed was even, two such peaks are enough to take it as moved, for that bearing alone.
+- Unless a loud sharp peak of the train's shows that the speed was even, a bearing's free peak takes in the fainter ones beside it that movement could have split from it. Those are still `unexplained` if they fit no bearing. They count as separate, unless the speed was seen to move and they mirror each other.
 - Free peaks are held against free ones, or the noise where there was none, and the other kind against its own kind. A frequency has risen if either kind has. Bearings that have the same free peak are held against all that they had before.
+- A fast motor and the highest slip compound, to a little more than their sum. A free peak in that sliver stays `unexplained`, but leaves the bearing in doubt.
 - Only a free peak can be a first level. If a bearing's have all been shared, a doubling since the oldest leaves it `unknown`.
 - A bearing isn't `steady` if, in a recent recording, one of its frequencies fits two separate free peaks, or a main one has a shared peak.

@@ -6,9 +6,9 @@ import ./change {
   Change, change_of_peak, change_of_silence, creep_of_peak, creep_of_silence, Former,
   is_under_double,
 }
-import ./growth { blended_ceiling, speed_up }
+import ./growth { speed_up, Total }
 import ./movement { full_speed }
-import ./spectrum { Nanohertz, peak_to_noise }
+import ./spectrum { peak_to_noise }
 import ./vibrations { Vibration }
 
 pub fn change_in(at: Int, kind: Kind, recent: Analysis, earlier: [Analysis]) -> Change {
@@ -97,7 +97,14 @@ fn Sighting.of(at: Int, kind: Kind, peak: BearingPeak, recent: Analysis) -> Sigh
 }
 
 fn Sighting.former(self, recent: Analysis, past: Analysis) -> Former {
-  most = max(@most_of_its_kind(past), @blended(recent, past)) + @most_of_the_other(recent, past)
+  // A recording's length, tolerance and speed can decide which kind a peak is.
+  (of_holders, of_train) =
+    (@most_of_holders(past), most_of_train(@peak.vibration, @kind, recent, past))
+  most = match @kind {
+    :free => of_holders + of_train
+    :train => max(of_holders, of_train) + most_of_free(@peak.vibration, recent, past)
+  }
+
   tone = @tone_before(past) else return Former { most, least: 0.0, own: 0.0 }
   was = past.bearings[tone].peak(@kind) else panic("that tone had a peak")
   was_shared = has_shared_peak(tone, @kind, past)
@@ -132,64 +139,73 @@ fn Sighting.keeps_sharers(self, was: BearingPeak, recent: Analysis, past: Analys
 }
 
 // Returns the most that the holders' past peaks could come to, if they've run together since.
-fn Sighting.most_of_its_kind(self, past: Analysis) -> F64 {
-  var counted = Map<Nanohertz, F64>()
+fn Sighting.most_of_holders(self, past: Analysis) -> F64 {
+  var found = Total {}
   for holder in @holders {
-    was = past.bearings[holder].peak(@kind)?.vibration else continue
-    counted[was.frequency] = max(counted.get(was.frequency) else 0.0, was.most)
+    if past.bearings[holder].peak(@kind) is some(was) { found.add(was.vibration) }
   }
 
   own = past.bearings[@at]
   alone = own.peak(@kind)?.vibration.most else own.noise?.most else panic("the tone was heard")
-  max(counted.values().sum(), alone)
+  max(found.most(), alone)
 }
 
-// The train's own peaks can run together too.
-fn Sighting.blended(self, recent: Analysis, past: Analysis) -> F64 {
-  @peak.span.map(span => blended_ceiling(@peak.vibration, span, recent, past)) else 0.0
-}
+// Returns the most of the past free peaks that this one may have been, with no change in its slip.
+fn most_of_free(now: Vibration, recent: Analysis, past: Analysis) -> F64 {
+  var found = Total {}
+  for it in past.bearings {
+    was = it.free?.vibration else continue
 
-// A recording's length, tolerance and speed can decide which kind a peak is. So this returns the
-// most of any past peak of the other kind that this one may have been, with no change in its slip.
-fn Sighting.most_of_the_other(self, recent: Analysis, past: Analysis) -> F64 {
-  if @kind is :train {
-    was = past.bearings[@at].free?.vibration else return 0.0
-    is_still_there = recent.bearings[@at].free is not none
-    return if may_have_been(@peak.vibration, was, is_still_there, recent, past) {
-      was.most
-    } else {
-      0.0
-    }
+    // Its `most` takes in a second free peak, which may have been anywhere in the window.
+    extent = if it.fits_two { was.extent.including(it.window.scope) } else { was.extent }
+    if may_have_been(now, Vibration { ..was, extent }, recent, past) { found.add(was) }
   }
 
-  var most = 0.0
+  found.most()
+}
+
+// Returns the same, of the peaks of shafts, gears and meshes.
+fn most_of_train(now: Vibration, kind: Kind, recent: Analysis, past: Analysis) -> F64 {
+  var found = Total {}
   for tone, reading in past.readings {
     :peak(was, _) = reading else continue
-    is_still_there = recent.readings[tone] is :peak(_, _)
-    if may_have_been(@peak.vibration, was, is_still_there, recent, past) {
-      most = max(most, was.most)
-    }
+
+    // A lone peak that's still there can only have hidden a free one that was too close to resolve.
+    // But if it was the size of this one, another may have taken its place.
+    is_still_there = kind is :free
+      and recent.readings[tone] is :peak(own, _)
+      and is_lone(was)
+      and is_lone(own)
+      and are_within(2.0, own, was)
+      and not are_within(1.25, now, was)
+    if may_have_been(now, was, recent, past, at_any_speed: not is_still_there) { found.add(was) }
   }
 
-  most
+  found.most()
 }
 
-// A lone sharp peak that's still there can only have hidden what was too close to resolve. Any
-// other may have been this one at another speed, and a tone's second peak may be across its
-// tolerance.
+fn is_lone(peak: Vibration) -> Bool {
+  peak.extent.low == peak.extent.high and not peak.may_be_another
+}
+
+fn are_within(factor: F64, first: Vibration, second: Vibration) -> Bool {
+  second.amplitude / factor < first.amplitude < second.amplitude * factor
+}
+
 fn may_have_been(
   now: Vibration,
   was: Vibration,
-  is_still_there: Bool,
   recent: Analysis,
   past: Analysis,
+  at_any_speed: Bool = true,
 ) -> Bool {
-  is_plain = is_still_there and was.extent.low == was.extent.high and not was.may_be_another
-  tolerances = recent.tolerance.units
-    + past.tolerance.units * if was.may_be_another { 3 } else { 1 }
-  share = if is_plain { 0.0 } else { F64(tolerances) / F64(full_speed) }
+  // A tone's second peak may be on the far side of its tolerance.
+  unit = if at_any_speed { 1.0 / F64(full_speed) } else { 0.0 }
+  then_off = unit * F64(past.tolerance.units) * (if was.may_be_another { 3.0 } else { 1.0 })
+  now_off = unit * F64(recent.tolerance.units)
   scale = speed_up(recent, past)
-  slack = max(F64(recent.resolution), F64(past.resolution) * scale) + share * F64(now.frequency)
-  F64(was.extent.low) * scale - slack <= F64(now.extent.high)
-    and F64(now.extent.low) <= F64(was.extent.high) * scale + slack
+  slack = max(F64(recent.resolution), F64(past.resolution) * scale)
+  F64(was.extent.low) * scale * (1.0 - now_off) <= (F64(now.extent.high) + slack) * (1.0 + then_off)
+    and (F64(now.extent.low) - slack) * max(1.0 - then_off, 0.0)
+      <= F64(was.extent.high) * scale * (1.0 + now_off)
 }

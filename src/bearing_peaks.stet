@@ -1,7 +1,7 @@
 // Finds what one recording shows at each of the bearings' tones. Their rollers slip, so they fit a
 // wider range of peaks than the train's own tones, and are only matched once those have been.
 import ./analysis { Reading }
-import ./free_peaks { Cluster }
+import ./free_peaks { Cluster, spill_from, swing_of }
 import ./matching { Band, Span }
 import ./movement { full_speed, Survey }
 import ./spectrum { Leftover, Nanohertz }
@@ -14,15 +14,26 @@ pub data Window {
   frequency: Nanohertz,
   leeway: Int,
   fit: Band,    // It fits a peak in this range.
-  reach: Band,  // It can't be told from one in this range.
+  scope: Band,  // It may have made one in this, which is a little higher.
+  reach: Band,  // It can't be told from one in this.
 }
 
 pub fn Window.of(tone: Tone, rpm: Rpm, survey: Survey) -> Window {
   frequency = tone.frequency(rpm)
   leeway = Int(i128(frequency) * (survey.tolerance.units + tone.slip.units) / full_speed)
   fit = Band.at(frequency).widened(leeway + survey.scale.resolution / 2)
-  reach = Band.at(frequency).widened(leeway + survey.scale.resolution)
-  Window { frequency, leeway, fit, reach }
+
+  // The fit adds the slip to the tolerance, but at their highest the two compound.
+  compounded =
+    Int(i128(frequency) * survey.tolerance.units * tone.slip.units / (full_speed * full_speed))
+  scope = Band { ..fit, high: fit.high + compounded }
+  Window {
+    frequency,
+    leeway,
+    fit,
+    scope,
+    reach: scope.widened(survey.scale.resolution.ceil_div(2)),
+  }
 }
 
 fn Window.is_too_low(self, survey: Survey) -> Bool { survey.is_too_low_within(@frequency, @leeway) }
@@ -38,7 +49,7 @@ fn Window.is_heard(self, survey: Survey) -> Bool {
 pub fn Window.may_share(self, peak: Vibration) -> Bool { @reach.meets(peak.extent) }
 
 // Noise alone could hide a vibration of up to `threshold`, and `most` is higher if there are signs
-// of a faint smear.
+// of a faint smear, or a free peak that's only just too high to fit.
 pub data Noise { threshold: F64, most: F64 }
 
 // `span` has the train's own tones that the peak is put down to. A free peak has none.
@@ -89,21 +100,35 @@ pub fn read_bearings(
 
   // A tone that fits no free peak may still share another's.
   all = fitted.filter_map(it => it)
-  evident = of_train.map(it => it.vibration) + all.map(it => it.whole)
+  of_tones = readings.filter_map(it => if it is :peak(peak, _) { peak } else { none })
+  evident = of_tones + all.map(it => it.whole)
+  throws = of_tones
+    .filter(peak => not survey.is_even_at(peak.frequency))
+    .map(peak => (peak.extent, thrown_from(peak, evident, survey)))
   List.filled_by(tones.size, at => {
     window = windows[at]
     cluster = fitted[at] else strongest(all, window.reach, it => it.whole).map(it => all[it])
-    widened = cluster.map(own => with_thrown(window, own, evident, survey)) else window
+
+    // It also shares whatever a swing may have thrown from its peaks, even beyond its slip.
+    var reach = window.reach
+    if cluster is some(own) and own.may_have_swung {
+      reach = reach.including(thrown_from(own.whole, evident, survey))
+    }
+
+    for (extent, thrown) in throws {
+      if window.reach.meets(extent) { reach = reach.including(thrown) }
+    }
+
     nearest = strongest(of_train, window.fit, it => it.vibration)
-      else strongest(of_train, widened.reach, it => it.vibration)
+      else strongest(of_train, reach, it => it.vibration)
     leftover = survey.leftover_within(window.frequency, window.leeway)
     BearingReading {
       tone: tones[at],
-      window: widened,
+      window: Window { ..window, reach },
       is_too_low: window.is_too_low(survey),
-      noise: noise_in(window, leftover, survey),
+      noise: noise_in(window, leftover, free, survey),
       free: cluster.map(own => free_peak(own, window, leftover, free, gathering)),
-      train: nearest.map(it => as_shared_by(window, of_train[it])),
+      train: nearest.map(it => as_shared_by(window, of_train[it], free, survey)),
       fits_two: cluster is some(own) and own.has_a_rival(window, free, survey),
     }
   })
@@ -123,20 +148,25 @@ fn free_peak(
   BearingPeak { vibration, span: none }
 }
 
-// A bearing also shares whatever its swing may have thrown beyond its window.
-fn with_thrown(window: Window, cluster: Cluster, peaks: [Vibration], survey: Survey) -> Window {
-  var reach = window.reach
+// Returns a range that has the source, and each of these peaks that its swing may have thrown.
+fn thrown_from(source: Vibration, peaks: [Vibration], survey: Survey) -> Band {
+  swing = swing_of(source, survey)
+  var range = Band.at(source.summit)
   for peak in peaks {
-    if cluster.may_have_thrown(peak, survey) { reach = reach.including(Band.at(peak.summit)) }
+    if swing.may_have_thrown(peak) { range = range.including(Band.at(peak.summit)) }
   }
 
-  Window { ..window, reach }
+  range
 }
 
 // A peak says nothing of a bearing if only the speed's movement has mixed the two.
-fn as_shared_by(window: Window, peak: BearingPeak) -> BearingPeak {
-  if window.reach.has(peak.vibration.frequency) { return peak }
-  BearingPeak { ..peak, vibration: Vibration { ..peak.vibration, least: 0.0 } }
+fn as_shared_by(window: Window, peak: BearingPeak, free: [Free], survey: Survey) -> BearingPeak {
+  found = peak.vibration
+  least = if window.reach.has(found.frequency) { found.least } else { 0.0 }
+  BearingPeak {
+    ..peak,
+    vibration: Vibration { ..found, least }.allowing_for(spill_from(free, found, survey)),
+  }
 }
 
 // Returns every peak that's put down to the train's own tones.
@@ -173,9 +203,12 @@ fn strongest<T>(peaks: [T], range: Band, vibration_of: fn(T) -> Vibration) -> In
 }
 
 // Other parts' peaks don't count, or a loud gear in the window would hide a bearing's growth.
-fn noise_in(window: Window, leftover: Leftover, survey: Survey) -> Noise? {
+fn noise_in(window: Window, leftover: Leftover, free: [Free], survey: Survey) -> Noise? {
   if not window.is_heard(survey) { return none }
   highest = survey.spectrum.highest_outside_peaks(window.frequency, window.leeway)
   sharp = max(survey.spectrum.threshold(window.frequency), highest)
-  Noise { threshold: max(sharp, leftover.margin.sqrt()), most: max(sharp, leftover.most().sqrt()) }
+  unfitted =
+    strongest(free, window.scope, it => it.whole).map(at => free[at].whole.amplitude) else 0.0
+  most = max(max(sharp, leftover.most().sqrt()), unfitted)
+  Noise { threshold: max(sharp, leftover.margin.sqrt()), most }
 }

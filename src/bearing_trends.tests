@@ -1,9 +1,11 @@
 // What a comparison tells a mechanic of a gearbox's bearings.
-import ./analysis { analyze, Speed }
+import ./analysis { Analysis, analyze, Speed }
 import ./bearing { Bearing }
+import ./spectrum { in_hertz }
+import ./state { Name }
 import ./synthetic {
-  bearing_in, bearing_near, bearing_out, bearing_recording, Motion, on_one_stage, one_stage,
-  signal_of, verdicts, wave, Wave, yearly,
+  bearing_in, bearing_near, bearing_out, bearing_recording, Fault, Take, Motion, on_one_stage,
+  one_stage, signal_of, verdicts, wave, Wave, yearly,
 }
 import ./trends { Verdict }
 
@@ -180,4 +182,155 @@ test "a bearing that holds is steady while the speed swings" {
   motion = Motion { swing: 0.001_5, period: each(1.5, 3.0, 7.0) }
   expect trend_of(seasons_of([bearing_in], slipping([0.3; 6]), motion), :bearing("in")).verdict
     == :steady
+}
+
+// ## Drawn seasons
+
+// Each has its own length, tolerance and movement, and a slip for the first bearing.
+type Seasons = List<(Take, u8)> where 2 <= it.size <= 4
+
+// The motor turns at 5 Hz. It and the mesh vibrate along with `waves`.
+fn drawn_recording(bearings: [Bearing], waves: [Wave], made: Take) -> Analysis {
+  signal = made.signal(waves + [wave(5.0, 0.3), wave(115.0, 1.0)], 512, made.motion())
+  analyze(one_stage(), made.speed(300), signal, on_one_stage(bearings))
+}
+
+// The inner race and the roller are out of hearing, which would leave any bearing unknown.
+fn audible(fault: Fault, name: Name) -> Bearing {
+  Bearing { ..fault.bearing(name), inner: fault.figure, roller: fault.figure }
+}
+
+fn expect_unchanged_not_worse(faults: [Fault; 2], seasons: Seasons) {
+  (bearings, waves) =
+    ([audible(faults[0], "a"), audible(faults[1], "b")], faults.map(it => it.wave()))
+  series = yearly(one_stage(), seasons.map(((made, _)) => drawn_recording(bearings, waves, made)))
+
+  // Two vibrations that a recording can't resolve add up or cancel in it.
+  resolution = series.analyses.map(it => in_hertz(it.resolution)).max() else panic("there are two")
+  if [waves[0].hertz, 115.0].any(it => (it - waves[1].hertz).abs() <= resolution) { return }
+  if (waves[0].hertz - 115.0).abs() <= resolution { return }
+  for it in bearings {
+    expect trend_of(series, :bearing(it.name)).evidence.is_empty()
+  }
+}
+
+test "an unchanged bearing is never worse, however each season is recorded" (
+  faults: [Fault; 2],
+  seasons: Seasons,
+) {
+  expect_unchanged_not_worse(faults, seasons)
+}
+
+fn expect_doubled_not_steady(faults: [Fault; 2], seasons: Seasons, harmonic: F64) {
+  bearings = [audible(faults[0], "a"), audible(faults[1], "b")]
+  recordings = List.filled_by(seasons.size, at => {
+    (made, slipped) = seasons[at]
+    own = Fault { ..faults[0], slipped }.wave()
+    growth = 1.0 + 1.2 * F64(at) / F64(seasons.size - 1)
+    ([wave(harmonic * own.hertz, growth * own.amplitude), faults[1].wave()], made)
+  })
+
+  series =
+    yearly(one_stage(), recordings.map(((waves, made)) => drawn_recording(bearings, waves, made)))
+  plain = yearly(one_stage(), recordings.map(((waves, made)) => drawn_recording([], waves, made)))
+  for part in plain.parts() {
+    (before, after) = (plain.trend_of(part), series.trend_of(part))
+    expect after.verdict == before.verdict
+    expect after.evidence.map(it => Evidence {
+      ..it,
+      also: it.also.filter(name => not name.starts_with("bearing")),
+    }) == before.evidence
+  }
+
+  // It has a free peak of its own, in the first season and the last.
+  is_plain = [0, seasons.size - 1].all(at => {
+    own = recordings[at].0[0]
+    plain.analyses[at].unexplained.any(it => {
+      (in_hertz(it.frequency) / (1.0 + recordings[at].1.motion().offset) / own.hertz - 1.0).abs()
+          < 0.01
+        and (it.amplitude / own.amplitude - 1.0).abs() < 0.05
+    })
+  })
+
+  expect trend_of(series, :bearing("a")).verdict != :steady or not is_plain
+}
+
+test "a doubled free peak is never steady, and bearings change no other part's trend" (
+  faults: [Fault; 2],
+  seasons: Seasons,
+  is_harmonic: Bool,
+) {
+  expect_doubled_not_steady(faults, seasons, if is_harmonic { 2.0 } else { 1.0 })
+}
+
+test "a slow motor that carries a free peak onto a gear's tone isn't growth" {
+  faults = [
+    Fault { figure: 37.711, slip: 0.5, slipped: 16, loudness: 193 },
+    Fault { figure: 42.167, slip: 10, slipped: 187, loudness: 68 },
+  ]
+  takes = [
+    Take { tolerance: 43, length: 154, shares: [82, 0, -18], period: 190, phase: 164, seed: 121 },
+    Take { tolerance: 246, length: 96, shares: [-103, 0, 0], period: 29, phase: 249, seed: 92 },
+  ]
+  expect_unchanged_not_worse(faults, takes.map(made => (made, u8(0))))
+}
+
+test "nor is one that carries another bearing's shared peak into a window" {
+  faults = [
+    Fault { figure: 22.186, slip: 2, slipped: 27, loudness: 56 },
+    Fault { figure: 10.152, slip: 2, slipped: 48, loudness: 151 },
+  ]
+  takes = [
+    Take { tolerance: 197, length: 216, shares: [0, -72, -53], period: 232, phase: 29, seed: 146 },
+    Take { tolerance: 233, length: 27, shares: [-114, 0, 95], period: 157, phase: 67, seed: 86 },
+    Take { tolerance: 249, length: 130, shares: [-47, 0, 35], period: 225, phase: 86, seed: 39 },
+  ]
+  expect_unchanged_not_worse(faults, takes.map(made => (made, u8(0))))
+}
+
+test "nor a side peak of two bearings that have run together" {
+  faults = [
+    Fault { figure: 26.003, slip: 2, slipped: 88, loudness: 2 },
+    Fault { figure: 26.753, slip: 0, slipped: 85, loudness: 171 },
+  ]
+  takes = [
+    Take { tolerance: 132, length: 195, shares: [16, 0, -123], period: 232, phase: 236, seed: 114 },
+    Take { tolerance: 70, length: 122, shares: [0, 0, 12], period: 183, phase: 223, seed: 75 },
+    Take { tolerance: 166, length: 169, shares: [0, 0, 120], period: 19, phase: 10, seed: 86 },
+    Take { tolerance: 52, length: 159, shares: [4, 0, -49], period: 220, phase: 211, seed: 40 },
+  ]
+  expect_unchanged_not_worse(faults, takes.map(made => (made, u8(0))))
+}
+
+test "nor a shared peak that a wide tolerance has gathered with the mesh's" {
+  faults = [
+    Fault { figure: 22.967, slip: 10, slipped: 21, loudness: 221 },
+    Fault { figure: 23.979, slip: 0.5, slipped: 252, loudness: 96 },
+  ]
+  takes = [
+    Take { tolerance: 148, length: 100, shares: [0, 0, -9], period: 76, phase: 166, seed: 251 },
+    Take { tolerance: 150, length: 92, shares: [0, 48, 32], period: 200, phase: 217, seed: 101 },
+    Take { tolerance: 218, length: 133, shares: [0, 19, 0], period: 236, phase: 60, seed: 66 },
+    Take { tolerance: 76, length: 179, shares: [0, 3, -90], period: 40, phase: 60, seed: 93 },
+  ]
+  expect_unchanged_not_worse(faults, takes.map(made => (made, u8(0))))
+}
+
+test "a doubled bearing isn't steady where its slip and a fast motor compound" {
+  fault = Fault { figure: 31.689, slip: 10, slipped: 38, loudness: 222 }
+  seasons: Seasons = [
+    (
+      Take { tolerance: 226, length: 232, shares: [73, 75, 0], period: 39, phase: 37, seed: 34 },
+      250,
+    ),
+    (
+      Take { tolerance: 91, length: 246, shares: [82, 0, 0], period: 243, phase: 217, seed: 38 },
+      255,
+    ),
+  ]
+  expect_doubled_not_steady(
+    [fault, Fault { figure: 12.829, slip: 10, slipped: 172, loudness: 176 }],
+    seasons,
+    1.0,
+  )
 }

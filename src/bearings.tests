@@ -1,12 +1,10 @@
 // What a check tells a mechanic of a gearbox's bearings.
 import ./analysis { Analysis, analyze }
-import ./bearing { Bearing, SlipPercent }
-import ./signal { Thousandths }
-import ./state { Name }
+import ./bearing { Bearing }
 import ./suspects { Suspect, unheard_parts }
 import ./synthetic {
-  bearing_in, bearing_near, bearing_out, bearing_recording, between, Motion, on_one_stage,
-  one_stage, Take, Wave, wave,
+  bearing_in, bearing_near, bearing_out, bearing_recording, Fault, Motion, on_one_stage, one_stage,
+  Take, Wave, wave,
 }
 import ./spectrum
 
@@ -190,20 +188,6 @@ test "what a swing throws from a bearing doesn't name a shaft alone" {
   expect names(heard) == [mesh, "bearing near", "shaft 0?"]
 }
 
-// The motor turns at 5 Hz, and the mesh is at 115 Hz.
-data Fault { figure: Figure, slip: SlipPercent, slipped: u8, loudness: u8 }
-
-type Figure = Thousandths where 1.5 <= it <= 45
-
-fn Fault.bearing(self, name: Name) -> Bearing {
-  Bearing { name, shaft: 0, outer: @figure, inner: 900, roller: 900, slip_percent: @slip }
-}
-
-fn Fault.wave(self) -> Wave {
-  slip = between(-1.0, 1.0, @slipped) * F64(@slip.units) / 100_000.0
-  wave(F64(@figure.units) / 200.0 * (1.0 + slip), between(0.1, 2.0, @loudness))
-}
-
 fn expect_named(fault: Fault, other: Fault, made: Take, has_mesh: Bool) {
   signal =
     made.signal([fault.wave(), wave(115.0, if has_mesh { 1.0 } else { 0.0 })], 512, made.motion())
@@ -240,5 +224,27 @@ test "whatever the slip and the speed do, a bearing is named, and no part is bla
 test "a bearing's side peak doesn't name a gear alone, though nothing else shows the swing" {
   made = Take { tolerance: 74, length: 106, shares: [0, 0, -9], period: 0, phase: 0, seed: 0 }
   fault = Fault { figure: 21.154, slip: 0, slipped: 0, loudness: 0 }
+  expect_named(fault, Fault { ..fault, figure: 1.5 }, made, has_mesh: false)
+}
+
+test "a bearing keeps its amplitude when a deep swing leaves it just two peaks" {
+  (fault, made, has_mesh) = each(
+    (
+      Fault { figure: 29.644, slip: 0.5, slipped: 115, loudness: 237 },
+      Take { tolerance: 86, length: 85, shares: [0, 0, 79], period: 89, phase: 16, seed: 172 },
+      true,
+    ),
+    (
+      Fault { figure: 35.846, slip: 10, slipped: 118, loudness: 13 },
+      Take { tolerance: 86, length: 18, shares: [0, 0, -112], period: 58, phase: 224, seed: 224 },
+      false,
+    ),
+  )
+  expect_named(fault, Fault { ..fault, figure: 1.5 }, made, has_mesh)
+}
+
+test "what a swing throws from a bearing's shared peak doesn't name a gear alone" {
+  fault = Fault { figure: 23.307, slip: 0, slipped: 60, loudness: 166 }
+  made = Take { tolerance: 81, length: 144, shares: [0, 18, 86], period: 3, phase: 217, seed: 0 }
   expect_named(fault, Fault { ..fault, figure: 1.5 }, made, has_mesh: false)
 }

@@ -8,41 +8,50 @@ import ./vibrations { Free, Gathering, joined, Swing, Vibration }
 
 // One of a recording's free peaks, with the fainter ones that the speed's movement made of it.
 // `loudest` and `members` are positions among the free peaks, and `pieces` among the strays.
-pub data Cluster { whole: Vibration, loudest: Int, members: Span, pieces: Span }
+pub data Cluster {
+  whole: Vibration,
+  loudest: Int,
+  members: Span,
+  pieces: Span,
+  // The peak that shows an even speed may be one of this one's side peaks, if it has another.
+  may_have_swung: Bool,
+}
 
 pub fn Cluster.around(loudest: Int, free: [Free], gathering: Gathering) -> Cluster {
   (survey, own) = (gathering.survey, free[loudest].whole)
-  swing = swing_of(own, survey)
   var start = loudest, end = loudest + 1
-  while start > 0 and swing.may_have_thrown(free[start - 1].whole) { start -= 1 }
-  while end < free.size and swing.may_have_thrown(free[end].whole) { end += 1 }
+  while start > 0 and may_be_split_from(free[start - 1].whole, own, survey) { start -= 1 }
+  while end < free.size and may_be_split_from(free[end].whole, own, survey) { end += 1 }
 
-  // If the train's own tones can't show a swing, it takes more than one stray to.
-  has_moved =
-    survey.movement is :moved or (not survey.is_even_at(own.frequency) and end - start > 2)
-  members = if has_moved { Span { start, end } } else { Span { start: loudest, end: loudest + 1 } }
+  is_even = survey.is_even_at(own.frequency)
+  members = if is_even { Span { start: loudest, end: loudest + 1 } } else { Span { start, end } }
   pieces = free[members.start].pieces.including(free[members.end - 1].pieces)
   run = gathering.strays[pieces.start..pieces.end]
   whole = if run.size > 1 or is_broad(run[0].peak) { joined(run) } else { own }
-  Cluster { whole, loudest, members, pieces }
+  may_have_swung = not is_even or end - start > 1
+  Cluster { whole, loudest, members, pieces, may_have_swung }
+}
+
+// A deep swing can leave just two peaks, one at each end of the tolerance.
+fn may_be_split_from(peak: Vibration, loudest: Vibration, survey: Survey) -> Bool {
+  is_close =
+    (peak.frequency - loudest.frequency).abs() <= 2 * leeway(loudest.frequency, survey.tolerance)
+  (is_close and peak.amplitude <= loudest.amplitude)
+    or swing_of(loudest, survey).may_have_thrown(peak)
 }
 
 // Unless the speed was seen to move, a smear's peaks haven't been joined, and this one may be at
 // its edge.
-fn swing_of(peak: Vibration, survey: Survey) -> Swing {
+pub fn swing_of(peak: Vibration, survey: Survey) -> Swing {
   reach = leeway(peak.frequency, survey.tolerance)
   Swing.of(peak, peak.frequency, if survey.movement is :moved { reach } else { 2 * reach }, survey)
-}
-
-pub fn Cluster.may_have_thrown(self, peak: Vibration, survey: Survey) -> Bool {
-  not survey.is_even_at(@whole.frequency) and swing_of(@whole, survey).may_have_thrown(peak)
 }
 
 // Whether a window fits any other free peak, but for the side peaks of a swing. Those come in
 // pairs.
 pub fn Cluster.has_a_rival(self, window: Window, free: [Free], survey: Survey) -> Bool {
   any at, peak in free {
-    at != @loudest and window.fit.meets(peak.whole.extent) and not @is_side_peak(at, free, survey)
+    at != @loudest and window.scope.meets(peak.whole.extent) and not @is_side_peak(at, free, survey)
   }
 }
 
@@ -73,21 +82,27 @@ pub fn Cluster.measured(
   }
 
   // Any fainter peak in the window may be the bearing's instead, or a part of its smear.
-  range = window.fit.including(@whole.extent)
+  range = window.scope.including(@whole.extent)
   power = gathering.strays.sum(it => if range.has(it.peak.frequency) { it.peak.power } else { 0.0 })
   most = max((power + leftover.most()).sqrt(), @whole.amplitude)
-  Vibration { ..@whole, least: sure, most }.allowing_for(@spill(free, gathering))
+  own = free[@loudest].whole
+  spill = spill_from(free, own, gathering.survey) + gathering.spill_at(own.summit)
+  Vibration { ..@whole, least: sure, most }.allowing_for(spill)
 }
 
-// Returns the most that louder vibrations' swings could have thrown here.
-fn Cluster.spill(self, free: [Free], gathering: Gathering) -> F64 {
-  (survey, own) = (gathering.survey, free[@loudest].whole)
-  if survey.is_even_at(own.frequency) { return 0.0 }
-  var from_free = 0.0
+// Returns the most that the swing of a louder free peak could have thrown onto this one.
+pub fn spill_from(free: [Free], onto: Vibration, survey: Survey) -> F64 {
+  if survey.is_even_at(onto.frequency) { return 0.0 }
+  var most = 0.0
   for peak in free {
-    if peak.whole.amplitude <= own.amplitude { continue }
-    from_free = max(from_free, swing_of(peak.whole, survey).spill(own.summit))
+    loud = peak.whole
+    if loud.amplitude <= onto.amplitude { continue }
+
+    // Several vibrations that have run together reach further than one would.
+    swing = swing_of(loud, survey)
+    spread = (onto.summit.clamp(loud.extent.low, loud.extent.high) - loud.frequency).abs()
+    most = max(most, Swing { ..swing, reach: max(swing.reach, spread) }.spill(onto.summit))
   }
 
-  from_free + gathering.spill_at(own.summit)
+  most
 }

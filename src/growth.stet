@@ -203,17 +203,12 @@ fn least_of(reading: Reading, span: Span) -> F64 {
 fn ceiling(at: Int, peak: Vibration, span: Span, recent: Analysis, past: Analysis) -> F64 {
   claim if is_heard(past, at) { result >= bounds.upper_limit(past, at) or result.is_nan() }
 
-  max(blended_ceiling(peak, span, recent, past), most_of(past.readings[at]))
-}
-
-// Returns the same, from just the tones that are blended in it.
-pub fn blended_ceiling(peak: Vibration, span: Span, recent: Analysis, past: Analysis) -> F64 {
   blended = blended_tones(peak, span, recent, past)
   together = upper_bound(past.readings, blended) * cancellation(peak, blended, past)
 
   // It would have been lost in the sensor's drift, whatever other peak its tones were linked to.
   was_too_low = F64(peak.frequency) < F64(past.resolution / 2) * speed_up(recent, past)
-  if was_too_low { F64.infinity() } else { together }
+  max(if was_too_low { F64.infinity() } else { together }, most_of(past.readings[at]))
 }
 
 pub fn speed_up(recent: Analysis, past: Analysis) -> F64 {
@@ -251,20 +246,27 @@ fn cancellation(peak: Vibration, blended: [Int], past: Analysis) -> F64 {
 
 // Returns the most that these tones could come to if their peaks were blended.
 fn upper_bound(readings: [Reading], blended: [Int]) -> F64 {
-  var counted = Map<Nanohertz, F64>(), highest_threshold = 0.0
+  var total = Total {}, highest_threshold = 0.0
   for at in blended {
     match readings[at] {
-      // A tone that only shares a smear's peak is given its height, and one that fits it all of it.
-      :peak(peak, _) => {
-        counted[peak.frequency] = max(counted.get(peak.frequency) else 0.0, peak.most)
-      }
+      :peak(peak, _) => total.add(peak)
       :quiet(_, most) => highest_threshold = max(highest_threshold, most)
       :unheard => {}
     }
   }
 
-  max(counted.values().sum(), highest_threshold)
+  max(total.most(), highest_threshold)
 }
+
+// Adds up peaks, and counts each once however many tones have it.
+pub data Total { counted: Map<Nanohertz, F64> = Map() }
+
+// A tone that only shares a smear's peak is given its height, and one that fits it all of it.
+pub fn Total.add(edit self, peak: Vibration) {
+  @counted[peak.frequency] = max(@counted.get(peak.frequency) else 0.0, peak.most)
+}
+
+pub fn Total.most(self) -> F64 { @counted.values().sum() }
 
 // Returns how much vibration at this tone was certainly from its own part.
 fn lower_bound(tones: [Tone], past: Analysis, at: Int, span: Span) -> F64 {

@@ -498,3 +498,31 @@ test "a description has room for 50 of the longest bearings, and no more" {
     expect is_error(call("ann", with_bearings(longest, replacing)), "bad_request")
   })
 }
+
+test "bearings apply to the recordings that were saved before they were described" {
+  with_server(() => {
+    sign_in("ann")
+    expect is_done(call("ann", with_bearings([])))
+    (short, long) = (`"samples":2048`, `"samples":8192`)
+    uploads = [0.05, 0.5].map(level => {
+      encoded(signal_of([wave(575.0, 1.0), wave(88.5, level)], 2_048, 8_192).samples)
+    })
+
+    for at, samples in uploads {
+      expect is_done(call("ann", record_request(2025 + at).replace(short, long), samples))
+    }
+
+    before = call("ann", about_recording("recheck", 2026))
+    expect before.count(line => line.contains(`"type":"unexplained"`)) == 1
+    expect is_done(call("ann", with_bearings([bearing_out, bearing_in], replacing)))
+    after = call("ann", about_recording("recheck", 2026))
+    expect fields(after, "suspect", "part") == ["stage 1 mesh", "bearing in"]
+    expect after[0].contains(`"unexplained_peaks":0`) and after.size == before.size
+    expect call("ann", check_request.replace(short, long), uploads[1]) == after
+
+    compared = call("ann", compare_request())
+    expect fields(compared, "trend", "part")[0] == "bearing in"
+    expect fields(compared, "trend", "verdict").join(" ")
+      == "worse steady steady steady steady steady steady"
+  })
+}

@@ -2,9 +2,9 @@
 import math { tau }
 import random
 import ./analysis { Analysis, analyze, Speed }
-import ./bearing { Bearing }
+import ./bearing { Bearing, SlipPercent }
 import ./signal { Signal, Thousandths }
-import ./state { Gearbox }
+import ./state { Gearbox, Name }
 import ./tones { Rpm, Tone }
 import ./train { Stage }
 import ./trends { Series }
@@ -150,6 +150,20 @@ pub fn bearing_recording(
   count = (2_048.0 * seconds).to_int_clamped()
   signal = signal_of(waves + [wave(569.25, 1.0)], 2_048, count, 0.05, seed, motion)
   analyze(one_stage(), Speed { rpm: 1_485, tolerance: 0.2 }, signal, on_one_stage(bearings))
+}
+
+// A damaged outer race on the shaft of a motor that turns at 5 Hz. It slips by some of its `slip`.
+pub data Fault { figure: Figure, slip: SlipPercent, slipped: u8, loudness: u8 }
+
+pub type Figure = Thousandths where 1.5 <= it <= 45
+
+pub fn Fault.bearing(self, name: Name) -> Bearing {
+  Bearing { name, shaft: 0, outer: @figure, inner: 900, roller: 900, slip_percent: @slip }
+}
+
+pub fn Fault.wave(self) -> Wave {
+  slip = between(-1.0, 1.0, @slipped) * F64(@slip.units) / 100_000.0
+  wave(F64(@figure.units) / 200.0 * (1.0 + slip), between(0.1, 2.0, @loudness))
 }
 
 pub fn yearly(all_tones: [Tone], take analyses: List<Analysis>) -> Series {
