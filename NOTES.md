@@ -3,6 +3,7 @@
 ## Open questions
 - **Does a bearing's peak count as shared if it's only in a gear's row of sidebands?** Not for its verdict, since rows change no verdict. So a bearing whose main frequency has an unchanged peak in a row is `steady`, though a check calls it `ambiguous`.
 - **Is a new free peak a rise, if an earlier recording would have put it down to a shaft, gear or mesh?** Not if that's owed to the earlier one's length, tolerance or speed, and that part had a peak there. The bearing is then `unknown`. The ticket holds a free peak against the noise where there was none, but that would break rule 8. The same goes the other way round.
+- **Does a bearing fit a peak that only its highest slip and a fast motor together can reach?** Yes. The ticket adds the two, but they compound, and rules 3 and 12 need that bearing named. It only matters where their product, as a share of the frequency, is over a quarter of the resolution. By default, that's over 1,250 Hz in 30 seconds.
 
 ## Rules that must always hold
 1. A shaft's speed ratio is the exact fraction that my tooth counts give.
@@ -58,6 +59,5 @@ Rules 4 and 8 don't cover a vibration that's hidden inside another's peak.
 - So a bearing's peak can make a suspect of a shaft, gear or mesh. That evidence comes after the part's own, and only sets its amplitude if it has no other.
 - Unless a loud sharp peak of the train's shows that the speed was even, a bearing's free peak takes in the fainter ones beside it that movement could have split from it. Those are still `unexplained` if they fit no bearing. They count as separate, unless the speed was seen to move and they mirror each other.
 - Free peaks are held against free ones, or the noise where there was none, and the other kind against its own kind. A frequency has risen if either kind has. Bearings that have the same free peak are held against all that they had before.
-- A fast motor and the highest slip compound, to a little more than their sum. A free peak in that sliver stays `unexplained`, but leaves the bearing in doubt.
 - Only a free peak can be a first level. If a bearing's have all been shared, a doubling since the oldest leaves it `unknown`.
 - A bearing isn't `steady` if, in a recent recording, one of its frequencies fits two separate free peaks, or a main one has a shared peak.

@@ -157,7 +157,7 @@ fn most_of_free(now: Vibration, recent: Analysis, past: Analysis) -> F64 {
     was = it.free?.vibration else continue
 
     // Its `most` takes in a second free peak, which may have been anywhere in the window.
-    extent = if it.fits_two { was.extent.including(it.window.scope) } else { was.extent }
+    extent = if it.fits_two { was.extent.including(it.window.fit) } else { was.extent }
     if may_have_been(now, Vibration { ..was, extent }, recent, past) { found.add(was) }
   }
 

@@ -1,7 +1,7 @@
 // Finds what one recording shows at each of the bearings' tones. Their rollers slip, so they fit a
 // wider range of peaks than the train's own tones, and are only matched once those have been.
 import ./analysis { Reading }
-import ./free_peaks { Cluster, spill_from, swing_of }
+import ./free_peaks { Cluster, spill_from, spill_onto }
 import ./matching { Band, Span }
 import ./movement { full_speed, Survey }
 import ./spectrum { Leftover, Nanohertz }
@@ -14,26 +14,23 @@ pub data Window {
   frequency: Nanohertz,
   leeway: Int,
   fit: Band,    // It fits a peak in this range.
-  scope: Band,  // It may have made one in this, which is a little higher.
-  reach: Band,  // It can't be told from one in this.
+  reach: Band,  // It can't be told from one in this range.
 }
 
 pub fn Window.of(tone: Tone, rpm: Rpm, survey: Survey) -> Window {
-  frequency = tone.frequency(rpm)
+  (frequency, resolution) = (tone.frequency(rpm), survey.scale.resolution)
   leeway = Int(i128(frequency) * (survey.tolerance.units + tone.slip.units) / full_speed)
-  fit = Band.at(frequency).widened(leeway + survey.scale.resolution / 2)
 
-  // The fit adds the slip to the tolerance, but at their highest the two compound.
+  // A fast motor and the highest slip compound. Half the resolution nearly always covers that, but
+  // where it doesn't, a bearing that plainly vibrates must still be named.
   compounded =
     Int(i128(frequency) * survey.tolerance.units * tone.slip.units / (full_speed * full_speed))
-  scope = Band { ..fit, high: fit.high + compounded }
-  Window {
-    frequency,
-    leeway,
-    fit,
-    scope,
-    reach: scope.widened(survey.scale.resolution.ceil_div(2)),
+  fit = Band {
+    low: frequency - leeway - resolution / 2,
+    high: frequency + leeway + max(resolution / 2, compounded + resolution / 4),
   }
+
+  Window { frequency, leeway, fit, reach: fit.widened(resolution.ceil_div(2)) }
 }
 
 fn Window.is_too_low(self, survey: Survey) -> Bool { survey.is_too_low_within(@frequency, @leeway) }
@@ -49,7 +46,7 @@ fn Window.is_heard(self, survey: Survey) -> Bool {
 pub fn Window.may_share(self, peak: Vibration) -> Bool { @reach.meets(peak.extent) }
 
 // Noise alone could hide a vibration of up to `threshold`, and `most` is higher if there are signs
-// of a faint smear, or a free peak that's only just too high to fit.
+// of a faint smear.
 pub data Noise { threshold: F64, most: F64 }
 
 // `span` has the train's own tones that the peak is put down to. A free peak has none.
@@ -126,7 +123,7 @@ pub fn read_bearings(
       tone: tones[at],
       window: Window { ..window, reach },
       is_too_low: window.is_too_low(survey),
-      noise: noise_in(window, leftover, free, survey),
+      noise: noise_in(window, leftover, survey),
       free: cluster.map(own => free_peak(own, window, leftover, free, gathering)),
       train: nearest.map(it => as_shared_by(window, of_train[it], free, survey)),
       fits_two: cluster is some(own) and own.has_a_rival(window, free, survey),
@@ -150,10 +147,11 @@ fn free_peak(
 
 // Returns a range that has the source, and each of these peaks that its swing may have thrown.
 fn thrown_from(source: Vibration, peaks: [Vibration], survey: Survey) -> Band {
-  swing = swing_of(source, survey)
   var range = Band.at(source.summit)
   for peak in peaks {
-    if swing.may_have_thrown(peak) { range = range.including(Band.at(peak.summit)) }
+    if spill_onto(peak, source, survey) >= peak.amplitude {
+      range = range.including(Band.at(peak.summit))
+    }
   }
 
   range
@@ -203,12 +201,9 @@ fn strongest<T>(peaks: [T], range: Band, vibration_of: fn(T) -> Vibration) -> In
 }
 
 // Other parts' peaks don't count, or a loud gear in the window would hide a bearing's growth.
-fn noise_in(window: Window, leftover: Leftover, free: [Free], survey: Survey) -> Noise? {
+fn noise_in(window: Window, leftover: Leftover, survey: Survey) -> Noise? {
   if not window.is_heard(survey) { return none }
   highest = survey.spectrum.highest_outside_peaks(window.frequency, window.leeway)
   sharp = max(survey.spectrum.threshold(window.frequency), highest)
-  unfitted =
-    strongest(free, window.scope, it => it.whole).map(at => free[at].whole.amplitude) else 0.0
-  most = max(max(sharp, leftover.most().sqrt()), unfitted)
-  Noise { threshold: max(sharp, leftover.margin.sqrt()), most }
+  Noise { threshold: max(sharp, leftover.margin.sqrt()), most: max(sharp, leftover.most().sqrt()) }
 }

@@ -248,3 +248,23 @@ test "what a swing throws from a bearing's shared peak doesn't name a gear alone
   made = Take { tolerance: 81, length: 144, shares: [0, 18, 86], period: 3, phase: 217, seed: 0 }
   expect_named(fault, Fault { ..fault, figure: 1.5 }, made, has_mesh: false)
 }
+
+test "nor does what it throws from a peak that has run into another's" {
+  fault = Fault { figure: 23.173, slip: 2, slipped: 0, loudness: 10 }
+  made = Take {
+    tolerance: 50,
+    length: 229,
+    shares: [24, -11, 107],
+    period: 2,
+    phase: 134,
+    seed: 34,
+  }
+
+  expect_named(fault, Fault { ..fault, figure: 1.5 }, made, has_mesh: true)
+}
+
+test "a bearing is named where its highest slip and a fast motor compound" {
+  fault = Fault { figure: 31.689, slip: 10, slipped: 255, loudness: 99 }
+  made = Take { tolerance: 125, length: 201, shares: [75, 0, 0], period: 37, phase: 34, seed: 250 }
+  expect_named(fault, Fault { ..fault, figure: 1.5 }, made, has_mesh: true)
+}

@@ -42,7 +42,7 @@ fn may_be_split_from(peak: Vibration, loudest: Vibration, survey: Survey) -> Boo
 
 // Unless the speed was seen to move, a smear's peaks haven't been joined, and this one may be at
 // its edge.
-pub fn swing_of(peak: Vibration, survey: Survey) -> Swing {
+fn swing_of(peak: Vibration, survey: Survey) -> Swing {
   reach = leeway(peak.frequency, survey.tolerance)
   Swing.of(peak, peak.frequency, if survey.movement is :moved { reach } else { 2 * reach }, survey)
 }
@@ -51,7 +51,7 @@ pub fn swing_of(peak: Vibration, survey: Survey) -> Swing {
 // pairs.
 pub fn Cluster.has_a_rival(self, window: Window, free: [Free], survey: Survey) -> Bool {
   any at, peak in free {
-    at != @loudest and window.scope.meets(peak.whole.extent) and not @is_side_peak(at, free, survey)
+    at != @loudest and window.fit.meets(peak.whole.extent) and not @is_side_peak(at, free, survey)
   }
 }
 
@@ -82,7 +82,7 @@ pub fn Cluster.measured(
   }
 
   // Any fainter peak in the window may be the bearing's instead, or a part of its smear.
-  range = window.scope.including(@whole.extent)
+  range = window.fit.including(@whole.extent)
   power = gathering.strays.sum(it => if range.has(it.peak.frequency) { it.peak.power } else { 0.0 })
   most = max((power + leftover.most()).sqrt(), @whole.amplitude)
   own = free[@loudest].whole
@@ -95,14 +95,17 @@ pub fn spill_from(free: [Free], onto: Vibration, survey: Survey) -> F64 {
   if survey.is_even_at(onto.frequency) { return 0.0 }
   var most = 0.0
   for peak in free {
-    loud = peak.whole
-    if loud.amplitude <= onto.amplitude { continue }
-
-    // Several vibrations that have run together reach further than one would.
-    swing = swing_of(loud, survey)
-    spread = (onto.summit.clamp(loud.extent.low, loud.extent.high) - loud.frequency).abs()
-    most = max(most, Swing { ..swing, reach: max(swing.reach, spread) }.spill(onto.summit))
+    if peak.whole.amplitude > onto.amplitude {
+      most = max(most, spill_onto(onto, peak.whole, survey))
+    }
   }
 
   most
+}
+
+// A source may be several vibrations that have run together, which reach further than one would.
+pub fn spill_onto(onto: Vibration, source: Vibration, survey: Survey) -> F64 {
+  swing = swing_of(source, survey)
+  spread = (onto.summit.clamp(source.extent.low, source.extent.high) - source.frequency).abs()
+  Swing { ..swing, reach: max(swing.reach, spread) }.spill(onto.summit)
 }
