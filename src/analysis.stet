@@ -1,5 +1,6 @@
 // What one recording shows at each tone of a train, and of its bearings.
-import ./bearing_peaks { BearingReading, is_a_bearings, read_bearings, Window }
+import ./bearing_peaks { BearingReading, fits_within, is_a_bearings, read_bearings, Window }
+import ./bounds
 import ./matching { Scale, Span }
 import ./movement { fits, full_speed, leeway, may_have_made, sources_of, Survey }
 import ./rows { Sidebands, sidebands_of }
@@ -58,6 +59,8 @@ pub spec fn Analysis.are_too_close(self, a: Int, b: Int) -> Bool {
 // Whether any speed within the tolerance would put one of the train's own tones within the
 // resolution of a peak.
 pub fn Analysis.is_near(self, at: Int, peak: Vibration) -> Bool {
+  claim result == bounds.is_near(self, at, peak)
+
   (@frequencies[at] - peak.frequency).abs() <= @resolution + leeway(@frequencies[at], @tolerance)
 }
 
@@ -123,7 +126,20 @@ fn interpret(
     result.is_too_low[at] == (frequency < 2 * result.resolution or slowest <= result.resolution)
   }
 
-  // A recording is dead unless a part that isn't too slow has a peak.
+  // Each of the bearings' tones has its window, and shares any of the train's peaks that fits it.
+  claim result.bearings.size == bearing_tones.size
+  claim every at, found in result.bearings {
+    identical(found.tone, bearing_tones[at])
+      and found.window.frequency == bearing_tones[at].frequency(speed.rpm)
+      and is_matched(found, speed.tolerance, result.resolution, result.readings)
+  }
+
+  // No peak that fits a bearing is unexplained.
+  claim every peak in result.unexplained {
+    every found in result.bearings { not found.window.fit.meets(peak.extent) }
+  }
+
+  // A recording is dead unless a shaft, gear or mesh that isn't too slow has a peak.
   claim result.is_dead == every at, tone in tones {
     if result.readings[at] is :peak(_, _) { is_too_slow(tone.part, tones, result.is_too_low) }
   }
@@ -132,29 +148,14 @@ fn interpret(
   survey = Survey.of(spectrum, frequencies, speed.tolerance)
   gathering = Gathering.of(survey, tones)
 
-  var readings = List<Reading>()
-  for at in 0..frequencies.size {
-    readings.push(match gathering.vibration(at) {
-      some((vibration, span)) => :peak(with_doubts(survey, at, vibration), span)
-      none if survey.can_hear(at) => quiet_reading(survey, at)
-      none => :unheard
-    })
-  }
-
+  readings = readings_of(gathering)
   is_too_low = List.filled_by(readings.size, at => survey.may_be_too_low(at))
   too_slow = too_slow_parts(tones, is_too_low)
   is_dead = not any at, tone in tones {
     readings[at] is :peak(_, _) and not too_slow.has(tone.part)
   }
 
-  free = gathering.free()
-  windows = bearing_tones.map(tone => Window.of(tone, speed.rpm, survey))
-  bearings = read_bearings(bearing_tones, windows, gathering, free, readings)
-  unexplained = free
-    .filter(peak => not is_a_bearings(peak, windows))
-    .map(peak => peak.whole)
-    .sorted_by(peak => -peak.amplitude)
-
+  (bearings, unexplained) = match_bearings(bearing_tones, speed.rpm, gathering, readings)
   gears = parts_of(tones).filter(part => part is :driver(_) | :driven(_))
   bearing_peaks = bearings.flat_map(it => it.peaks()).map(it => it.vibration)
   sidebands = gears.map(gear => sidebands_of(gear, survey, tones, readings, bearing_peaks))
@@ -171,6 +172,80 @@ fn interpret(
     unexplained: copy unexplained.first_items(max_unexplained),
     unexplained_count: unexplained.size,
   }
+}
+
+// The bearings have no say in these.
+fn readings_of(gathering: Gathering) -> List<Reading> {
+  spec matches = gathering.survey.matches
+  claim result.size == gathering.survey.scale.tones.size
+  claim every at, reading in result {
+    match reading {
+      :peak(_, span) => matches[at]?.span is some(matched) and span.covers(matched)
+      :quiet(_, _) =>
+        matches[at] is none and gathering.survey.spectrum.can_hear(gathering.survey.scale.tones[at])
+      :unheard => matches[at] is none
+    }
+  }
+
+  survey = gathering.survey
+  var readings = List<Reading>()
+  for at in 0..survey.scale.tones.size {
+    readings.push(match gathering.vibration(at) {
+      some((vibration, span)) => :peak(with_doubts(survey, at, vibration), span)
+      none if survey.can_hear(at) => quiet_reading(survey, at)
+      none => :unheard
+    })
+  }
+
+  readings
+}
+
+// Returns the bearings' readings, and the free peaks that fit none of them, strongest first.
+fn match_bearings(
+  tones: [Frozen<Tone>],
+  rpm: Rpm,
+  gathering: Gathering,
+  readings: [Reading],
+) -> (List<BearingReading>, List<Vibration>) {
+  claim result.0.size == tones.size
+  claim every at, found in result.0 {
+    identical(found.tone, tones[at])
+      and found.window.frequency == tones[at].frequency(rpm)
+      and is_matched(found, gathering.survey.tolerance, gathering.survey.scale.resolution, readings)
+  }
+
+  claim every peak in result.1 {
+    every found in result.0 { not found.window.fit.meets(peak.extent) }
+  }
+
+  free = gathering.free()
+  windows = tones.map(tone => Window.of(tone, rpm, gathering.survey))
+  unexplained = free.filter(peak => not is_a_bearings(peak, windows)).map(peak => peak.whole)
+  (
+    read_bearings(tones, windows, gathering, free, readings),
+    unexplained.sorted_by(peak => -peak.amplitude),
+  )
+}
+
+// Whether a bearing's tone fits all that its slip and the tolerance allow, and has a peak of the
+// train's if it fits one.
+pub spec fn is_matched(
+  found: BearingReading,
+  tolerance: TolerancePercent,
+  resolution: Int,
+  readings: [Reading],
+) -> Bool {
+  opaque
+  units = tolerance.units + found.tone.slip.units
+  found.window.reach.covers(found.window.fit)
+    and (every peak: Int {
+      if fits_within(units, found.window.frequency, peak, resolution) { found.window.fit.has(peak) }
+    })
+    and every reading in readings {
+      if reading is :peak(peak, _) and found.window.fit.meets(peak.extent) {
+        found.train is not none
+      }
+    }
 }
 
 pub spec fn is_too_slow(part: Part, tones: [Tone], is_too_low: [Bool]) -> Bool {

@@ -18,6 +18,26 @@ pub data Window {
 }
 
 pub fn Window.of(tone: Tone, rpm: Rpm, survey: Survey) -> Window {
+  spec expected = tone.frequency(rpm)
+  spec sum = survey.tolerance.units + tone.slip.units
+  claim result.frequency == expected
+
+  // It fits as the train's own tones do, with its slip added to the tolerance.
+  claim every peak: Int {
+    if fits_within(sum, expected, peak, survey.scale.resolution) { result.fit.has(peak) }
+  }
+
+  // Beyond that, it only fits as far as the highest slip and speed can carry it.
+  claim every peak: Int {
+    if result.fit.has(peak) and not fits_within(sum, expected, peak, survey.scale.resolution) {
+      peak > expected
+        and 10_000_000_000 * (peak - survey.scale.resolution / 4)
+          <= expected * (100_000 + survey.tolerance.units) * (100_000 + tone.slip.units)
+    }
+  }
+
+  claim result.reach.covers(result.fit)
+
   (frequency, resolution) = (tone.frequency(rpm), survey.scale.resolution)
   leeway = Int(i128(frequency) * (survey.tolerance.units + tone.slip.units) / full_speed)
 
@@ -31,6 +51,11 @@ pub fn Window.of(tone: Tone, rpm: Rpm, survey: Survey) -> Window {
   }
 
   Window { frequency, leeway, fit, reach: fit.widened(resolution.ceil_div(2)) }
+}
+
+// `units` are thousandths of a percent.
+pub spec fn fits_within(units: Int, tone: Int, peak: Int, resolution: Int) -> Bool {
+  100_000 * ((peak - tone).abs() - resolution / 2) <= tone * units
 }
 
 fn Window.is_too_low(self, survey: Survey) -> Bool { survey.is_too_low_within(@frequency, @leeway) }
@@ -71,12 +96,32 @@ pub fn BearingReading.peak(self, kind: Kind) -> BearingPeak? {
   }
 }
 
-pub fn BearingReading.is_unheard(self) -> Bool { @noise is none and @peaks().is_empty() }
+pub fn BearingReading.has_a_peak(self) -> Bool { @free is not none or @train is not none }
+
+pub fn BearingReading.is_unheard(self) -> Bool { @noise is none and not @has_a_peak() }
 
 pub fn BearingReading.peaks(self) -> List<BearingPeak> { [@free, @train].filter_map(peak => peak) }
 
 pub fn is_a_bearings(peak: Free, windows: [Window]) -> Bool {
   windows.any(window => window.fit.meets(peak.whole.extent))
+}
+
+// Whether a reading keeps this window, and has a peak of each kind that fits it.
+pub spec fn misses_no_peak(
+  found: BearingReading,
+  window: Window,
+  free: [Free],
+  readings: [Reading],
+) -> Bool {
+  found.window.frequency == window.frequency
+    and found.window.fit == window.fit
+    and found.window.reach.covers(window.reach)
+    and (every peak in free {
+      if window.fit.meets(peak.whole.extent) { found.free is not none }
+    })
+    and every reading in readings {
+      if reading is :peak(peak, _) and window.fit.meets(peak.extent) { found.train is not none }
+    }
 }
 
 pub fn read_bearings(
@@ -87,48 +132,95 @@ pub fn read_bearings(
   readings: [Reading],
 ) -> List<BearingReading> {
   require tones.size == windows.size
+  claim result.size == tones.size
+  claim every at, found in result {
+    identical(found.tone, tones[at]) and misses_no_peak(found, windows[at], free, readings)
+  }
 
   if tones.is_empty() { return [] }
-  survey = gathering.survey
-  of_train = train_peaks(survey, readings)
   fitted = windows.map(window => {
     strongest(free, window.fit, it => it.whole).map(at => Cluster.around(at, free, gathering))
   })
 
-  // A tone that fits no free peak may still share another's.
-  all = fitted.filter_map(it => it)
+  peaks = Peaks.of(gathering, free, fitted.filter_map(it => it), readings)
+  List.filled_by(tones.size, at => peaks.read(tones[at], windows[at], fitted[at]))
+}
+
+// All that a bearing's tone may have or share in one recording.
+type Peaks {
+  gathering: read Gathering,
+  free: [Free],
+  clusters: List<Cluster>,  // The strongest that each of the bearings' tones fits.
+  of_train: List<BearingPeak>,
+  evident: List<Vibration>,    // Those that are some tone's evidence.
+  throws: List<(Band, Band)>,  // Where each of the train's is, and how far its swing may reach.
+}
+
+fn Peaks.of(
+  gathering: Gathering,
+  free: [Free],
+  take clusters: List<Cluster>,
+  readings: [Reading],
+) -> Peaks {
+  claim every reading in readings {
+    if reading is :peak(peak, _) {
+      any it in result.of_train { it.vibration.extent == peak.extent }
+    }
+  }
+
+  survey = gathering.survey
   of_tones = readings.filter_map(it => if it is :peak(peak, _) { peak } else { none })
-  evident = of_tones + all.map(it => it.whole)
+  evident = of_tones + clusters.map(it => it.whole)
   throws = of_tones
     .filter(peak => not survey.is_even_at(peak.frequency))
     .map(peak => (peak.extent, thrown_from(peak, evident, survey)))
-  List.filled_by(tones.size, at => {
-    window = windows[at]
-    cluster = fitted[at] else strongest(all, window.reach, it => it.whole).map(it => all[it])
+  Peaks { gathering, free, clusters, of_train: train_peaks(survey, readings), evident, throws }
+}
 
-    // It also shares whatever a swing may have thrown from its peaks, even beyond its slip.
-    var reach = window.reach
-    if cluster is some(own) and own.may_have_swung {
-      reach = reach.including(thrown_from(own.whole, evident, survey))
-    }
+fn Peaks.read(self, tone: Frozen<Tone>, window: Window, fitted: Cluster?) -> BearingReading {
+  claim identical(result.tone, tone) and result.window.frequency == window.frequency
+  claim result.window.fit == window.fit and result.window.reach.covers(window.reach)
+  claim if fitted is not none { result.free is not none }
+  claim every it in @of_train {
+    if window.fit.meets(it.vibration.extent) { result.train is not none }
+  }
 
-    for (extent, thrown) in throws {
-      if window.reach.meets(extent) { reach = reach.including(thrown) }
-    }
+  // A tone that fits no peak of a kind may still share one.
+  survey = @gathering.survey
+  cluster = fitted else strongest(@clusters, window.reach, it => it.whole).map(at => @clusters[at])
+  reach = @reach_of(window, cluster)
+  nearest = strongest(@of_train, window.fit, it => it.vibration)
+    else strongest(@of_train, reach, it => it.vibration)
+  leftover = survey.leftover_within(window.frequency, window.leeway)
+  BearingReading {
+    tone,
+    window: Window { ..window, reach },
+    is_too_low: window.is_too_low(survey),
+    noise: noise_in(window, leftover, survey),
+    free: cluster.map(own => free_peak(own, window, leftover, @free, @gathering)),
+    train: nearest.map(at => as_shared_by(window, @of_train[at], @free, survey)),
+    fits_two: cluster is some(own) and own.has_a_rival(window, @free, survey),
+  }
+}
 
-    nearest = strongest(of_train, window.fit, it => it.vibration)
-      else strongest(of_train, reach, it => it.vibration)
-    leftover = survey.leftover_within(window.frequency, window.leeway)
-    BearingReading {
-      tone: tones[at],
-      window: Window { ..window, reach },
-      is_too_low: window.is_too_low(survey),
-      noise: noise_in(window, leftover, survey),
-      free: cluster.map(own => free_peak(own, window, leftover, free, gathering)),
-      train: nearest.map(it => as_shared_by(window, of_train[it], free, survey)),
-      fits_two: cluster is some(own) and own.has_a_rival(window, free, survey),
+// A bearing also shares whatever a swing may have thrown from its peaks, even beyond its slip.
+fn Peaks.reach_of(self, window: Window, cluster: Cluster?) -> Band {
+  claim result.covers(window.reach)
+
+  var reach = window.reach
+  if cluster is some(own) {
+    // The peaks that show an even speed may be its own side peaks, if they're on both sides of it.
+    thrown = thrown_from(own.whole, @evident, @gathering.survey)
+    if own.may_have_swung or thrown.low < own.whole.summit < thrown.high {
+      reach = reach.including(thrown)
     }
-  })
+  }
+
+  for (extent, thrown) in @throws {
+    if window.reach.meets(extent) { reach = reach.including(thrown) }
+  }
+
+  reach
 }
 
 fn free_peak(
@@ -169,6 +261,12 @@ fn as_shared_by(window: Window, peak: BearingPeak, free: [Free], survey: Survey)
 
 // Returns every peak that's put down to the train's own tones.
 fn train_peaks(survey: Survey, readings: [Reading]) -> List<BearingPeak> {
+  claim every reading in readings {
+    if reading is :peak(peak, _) {
+      any it in result { it.vibration.extent == peak.extent }
+    }
+  }
+
   var peaks = List<BearingPeak>()
   for reading in readings {
     if reading is :peak(vibration, span) { peaks.push(BearingPeak { vibration, span }) }
@@ -188,6 +286,8 @@ fn train_peaks(survey: Survey, readings: [Reading]) -> List<BearingPeak> {
 
 // Returns the position of the strongest peak that's in a range.
 fn strongest<T>(peaks: [T], range: Band, vibration_of: fn(T) -> Vibration) -> Int? {
+  claim (result is not none) == any peak in peaks { range.meets(vibration_of(peak).extent) }
+
   var found: Int? = none, highest = 0.0
   for at, peak in peaks {
     vibration = vibration_of(peak)

@@ -268,3 +268,17 @@ test "a bearing is named where its highest slip and a fast motor compound" {
   made = Take { tolerance: 125, length: 201, shares: [75, 0, 0], period: 37, phase: 34, seed: 250 }
   expect_named(fault, Fault { ..fault, figure: 1.5 }, made, has_mesh: true)
 }
+
+test "a bearing's side peaks on two of a gear's tones don't show an even speed" {
+  fault = Fault { figure: 23.101, slip: 2, slipped: 0, loudness: 154 }
+  made = Take {
+    tolerance: 29,
+    length: 97,
+    shares: [84, -122, 121],
+    period: 6,
+    phase: 160,
+    seed: 215,
+  }
+
+  expect_named(fault, Fault { ..fault, figure: 1.5 }, made, has_mesh: false)
+}

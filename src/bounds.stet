@@ -4,6 +4,7 @@
 import ./analysis { Analysis, Reading }
 import ./matching { Span }
 import ./tones { Tone }
+import ./vibrations { Vibration }
 
 pub spec fn reading_of(analysis: Analysis, at: Int) -> Reading {
   analysis.readings.get(at) else :unheard
@@ -187,4 +188,14 @@ proof fn doubling_is_a_rise(level: F64, least: F64, most: F64) {
   claim if is_measurable(level) and least <= 1.125 * level and 0.875 * (2.0 * level) <= most {
     not is_short_of_a_rise(most, least)
   }
+}
+
+// ## Bearings
+
+// Whether any speed within the tolerance puts one of the train's own tones within the resolution of
+// a peak.
+pub spec fn is_near(analysis: Analysis, at: Int, peak: Vibration) -> Bool {
+  analysis.frequencies.get(at) is some(tone)
+    and 100_000 * ((tone - peak.frequency).abs() - analysis.resolution)
+      <= tone * analysis.tolerance.units
 }

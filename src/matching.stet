@@ -12,7 +12,13 @@ pub fn Band.has(self, frequency: Int) -> Bool { @low <= frequency <= @high }
 
 pub fn Band.at(frequency: Int) -> Band { Band { low: frequency, high: frequency } }
 
-pub fn Band.meets(self, other: Band) -> Bool { @low <= other.high and other.low <= @high }
+pub fn Band.meets(self, other: Band) -> Bool {
+  claim result == not (other.high < @low or @high < other.low)
+
+  @low <= other.high and other.low <= @high
+}
+
+pub spec fn Band.covers(self, other: Band) -> Bool { @low <= other.low and other.high <= @high }
 
 // Returns the narrowest band that covers both.
 pub fn Band.including(self, other: Band) -> Band {

@@ -70,18 +70,27 @@ pub fn findings(tones: [Tone], analysis: Analysis) -> List<Message> uses nothing
     }
   }
 
+  claim every it in analysis.bearings {
+    if it.tone.is_main and it.is_too_low {
+      any message in result { message is :unheard(sent) and sent.part == "{it.tone.part}" }
+    }
+  }
+
   resolution_hz = rounded_hertz(analysis.resolution)
   var stream: List<Message> = [
     :summary(Summary { resolution_hz, unexplained_peaks: analysis.unexplained_count }),
   ]
   for suspect in suspects.find(tones, analysis) { stream.push(:suspect(suspect)) }
-  for part in suspects.unheard_parts(tones, analysis) {
-    stream.push(:unheard(Unheard { part: "{part}" }))
-  }
+  unheard = suspects.unheard_parts(tones, analysis)
+  for part in unheard { stream.push(:unheard(Unheard { part: "{part}" })) }
 
   for peak in analysis.unexplained {
     peak_hz = rounded_hertz(peak.frequency)
     stream.push(:unexplained(Unexplained { peak_hz, amplitude: rounded(peak.amplitude) }))
+  }
+
+  prove every part in unheard {
+    any message in stream { message is :unheard(sent) and sent.part == "{part}" }
   }
 
   stream

@@ -1,7 +1,7 @@
 // Turns a recording's readings into the parts to suspect, each with its evidence.
 import json { Json }
 import ./analysis { Analysis, too_slow_parts }
-import ./bearing_suspects
+import ./bearing_suspects { is_beside_a_bearing, is_borne_out, shares }
 import ./matching { Span }
 import ./spectrum { Nanohertz }
 import ./tones { Part, parts_of, Tone }
@@ -25,6 +25,13 @@ pub data Evidence {
 
 // Returns none if there's no evidence.
 pub fn Suspect.of(part: Part, take evidence: List<Evidence>) -> Suspect? {
+  claim (result is none) == ((old evidence).size == 0)
+  claim if result is some(found) {
+    found.part == "{part}"
+      and identical(found.evidence, old evidence)
+      and found.ambiguous == every item in found.evidence { item.also.size > 0 }
+  }
+
   amplitude = (try evidence.first()).amplitude
   ambiguous = evidence.all(item => not item.also.is_empty())
   Suspect { part: "{part}", amplitude, ambiguous, evidence }
@@ -53,8 +60,21 @@ pub fn find(tones: [Tone], analysis: Analysis) -> List<Suspect> uses nothing {
 
   // No part is named without a peak.
   claim every found in result {
-    any at, tone in tones {
-      found.part == "{tone.part}" and analysis.readings[at] is :peak(_, _)
+    is_a_bearing(found, tones, analysis) or any at, tone in tones {
+      found.part == "{tone.part}" and has_or_shares_a_peak(analysis, at)
+    }
+  }
+
+  // A bearing that has a peak is named, and so is any part that can't be told from that peak.
+  claim every it in analysis.bearings {
+    if it.has_a_peak() {
+      any found in result { is_borne_out(found, it.tone.part, tones, analysis) }
+    }
+  }
+
+  claim every at, tone in tones {
+    if is_beside_a_bearing(at, analysis) {
+      any found in result { found.part == "{tone.part}" }
     }
   }
 
@@ -80,7 +100,7 @@ pub fn find(tones: [Tone], analysis: Analysis) -> List<Suspect> uses nothing {
   // Nobody is sent to one part for certain, unless it has a peak that no other part may share.
   claim every found in result {
     if not found.ambiguous {
-      any at, tone in tones {
+      is_a_bearing(found, tones, analysis) or any at, tone in tones {
         found.part == "{tone.part}" and has_own_peak(tones, analysis, at)
       }
     }
@@ -89,9 +109,17 @@ pub fn find(tones: [Tone], analysis: Analysis) -> List<Suspect> uses nothing {
   too_slow = (too_slow_parts(tones, analysis.is_too_low) + bearing_suspects.too_slow(analysis)).map(
     it => "{it}"
   )
-  named = parts_of(tones).filter_map(part => suspect(part, tones, analysis))
-    + bearing_suspects.find(tones, analysis)
+  named = train_suspects(tones, analysis) + bearing_suspects.find(tones, analysis)
   named.sorted_by(found => (too_slow.has(found.part), -found.amplitude))
+}
+
+// Whether a suspect is a bearing, whose peaks bear out its evidence and whether it's ambiguous.
+pub spec fn is_a_bearing(found: Suspect, tones: [Tone], analysis: Analysis) -> Bool {
+  any it in analysis.bearings { is_borne_out(found, it.tone.part, tones, analysis) }
+}
+
+pub spec fn has_or_shares_a_peak(analysis: Analysis, at: Int) -> Bool {
+  analysis.readings.get(at) is some(:peak(_, _)) or is_beside_a_bearing(at, analysis)
 }
 
 // Whether another tone is too close to this one, or was matched or gathered into its peak.
@@ -111,6 +139,9 @@ pub spec fn lists_sharers(also: [Text], tones: [Tone], analysis: Analysis, at: I
         also.has("{neighbor.part}")
       }
     })
+    and (every it in analysis.bearings {
+      if shares(it, at, analysis) { also.has("{it.tone.part}") }
+    })
     and every rows in analysis.sidebands {
       if rows.fall_on.get(at) == true and rows.gear != tone.part { also.has("{rows.gear}") }
     }
@@ -118,24 +149,61 @@ pub spec fn lists_sharers(also: [Text], tones: [Tone], analysis: Analysis, at: I
 
 // Whether the evidence is for this tone, and lists every other part that may share its peak.
 pub spec fn names_neighbors(item: Evidence, tones: [Tone], analysis: Analysis, at: Int) -> Bool {
+  opaque
   tones.get(at)?.cause == item.cause and lists_sharers(item.also, tones, analysis, at)
 }
 
 pub spec fn has_own_peak(tones: [Tone], analysis: Analysis, at: Int) -> Bool {
+  opaque
   analysis.readings.get(at) is some(:peak(_, _))
     and tones.get(at) is some(tone)
     and (every other, neighbor in tones {
       if may_share(analysis, at, other) { neighbor.part == tone.part }
     })
+    and (every it in analysis.bearings { not shares(it, at, analysis) })
     and every rows in analysis.sidebands {
       if rows.fall_on.get(at) == true { rows.gear == tone.part }
     }
 }
 
+fn train_suspects(tones: [Tone], analysis: Analysis) -> List<Suspect> {
+  require tones.size == analysis.readings.size
+  claim every found in result {
+    any at, tone in tones {
+      found.part == "{tone.part}" and has_or_shares_a_peak(analysis, at)
+    }
+  }
+
+  claim every at, tone in tones {
+    if has_or_shares_a_peak(analysis, at) {
+      any found in result { found.part == "{tone.part}" }
+    }
+  }
+
+  claim every at, tone in tones {
+    if analysis.readings[at] is :peak(_, _) {
+      any found in result {
+        found.part == "{tone.part}"
+          and any item in found.evidence { names_neighbors(item, tones, analysis, at) }
+      }
+    }
+  }
+
+  claim every found in result {
+    if not found.ambiguous {
+      any at, tone in tones {
+        found.part == "{tone.part}" and has_own_peak(tones, analysis, at)
+      }
+    }
+  }
+
+  parts_of(tones).filter_map(part => suspect(part, tones, analysis))
+}
+
 fn suspect(part: Part, tones: [Tone], analysis: Analysis) -> Suspect? {
   require tones.size == analysis.readings.size
   claim (result is not none)
-    == any at, tone in tones { tone.part == part and analysis.readings[at] is :peak(_, _) }
+    == any at, tone in tones { tone.part == part and has_or_shares_a_peak(analysis, at) }
   claim if result is some(found) { found.part == "{part}" }
   claim if result is some(found) {
     every at, tone in tones {
@@ -188,19 +256,29 @@ pub fn also_from(at: Int, tones: [Tone], analysis: Analysis) -> List<Text> {
         and neighbor.part != tones[at].part
         and may_share(analysis, at, other)
     })
+      or (any it in analysis.bearings { name == "{it.tone.part}" and shares(it, at, analysis) })
       or any rows in analysis.sidebands {
         name == "{rows.gear}" and rows.gear != tones[at].part and rows.fall_on[at]
       }
   }
 
-  :peak(peak, span) = analysis.readings[at] else panic("it has a peak")
+  :peak(_, span) = analysis.readings[at] else panic("it has a peak")
   part = tones[at].part
-  var names = other_parts(part, tones, analysis, span)
-  for bearing in bearing_suspects.sharing(at, peak, analysis) { names.push("{bearing}") }
-  for rows in analysis.sidebands {
-    if rows.fall_on[at] and rows.gear != part { names.push_unique("{rows.gear}") }
+  gears = analysis.sidebands.filter(rows => rows.fall_on[at]).map(rows => rows.gear)
+  var names = other_parts(part, tones, analysis, span) + bearing_suspects.sharing(at, analysis)
+  prove every other, neighbor in tones {
+    if may_share(analysis, at, other) and neighbor.part != part { names.has("{neighbor.part}") }
   }
 
+  prove every it in analysis.bearings {
+    if shares(it, at, analysis) { names.has("{it.tone.part}") }
+  }
+
+  prove every rows in analysis.sidebands {
+    if rows.fall_on[at] { gears.has(rows.gear) }
+  }
+
+  bearing_suspects.add_others(edit names, part, gears)
   names
 }
 
@@ -246,11 +324,17 @@ fn other_parts(part: Part, tones: [Tone], analysis: Analysis, span: Span) -> Lis
 pub fn unheard_parts(tones: [Tone], analysis: Analysis) -> List<Part> {
   require tones.size == analysis.readings.size
   claim every part: Part {
-    result.has(part) == any at, tone in tones {
-      tone.part == part
-        and tone.is_main
-        and (analysis.is_too_low[at] or analysis.readings[at] is :unheard)
-    }
+    result.has(part)
+      == ((any at, tone in tones {
+        tone.part == part
+          and tone.is_main
+          and (analysis.is_too_low[at] or analysis.readings[at] is :unheard)
+      })
+        or any it in analysis.bearings {
+          it.tone.part == part
+            and it.tone.is_main
+            and (it.is_too_low or (it.noise is none and it.free is none and it.train is none))
+        })
   }
 
   var parts = List<Part>()

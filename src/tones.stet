@@ -4,6 +4,7 @@ import ./ratio { Factor, Ratio }
 import ./rhythms { has_all_tones, has_faults, has_tone, is_fault_of, is_tone_of, Rhythm, rhythm_of }
 import ./signal { Thousandths }
 import ./spectrum { max_frequency, Nanohertz, nanohertz_per_hertz }
+import ./state { Name }
 import ./train { Stage, Teeth }
 
 const harmonics = 3
@@ -12,7 +13,7 @@ const sidebands: [Int] = [-2, -1, 1, 2]
 pub type Rpm = Thousandths where 0 < it <= 1_000_000
 
 // A mesh and its two gears have the number of their stage.
-pub type Part = shaft(Int) | mesh(Int) | driver(Int) | driven(Int) | bearing(Text)
+pub type Part = shaft(Int) | mesh(Int) | driver(Int) | driven(Int) | bearing(Name)
 
 pub Part is Shown {
   fn text(self) -> Text {

@@ -136,6 +136,7 @@ fn Series.has_gone_dead(self) -> Bool { @analyses[@earlier_count()..].any(it => 
 // Movement can only mislead by putting a reading's bounds on the wrong side of the truth. `levels`
 // has the true level of each tone's vibration, which hasn't changed.
 pub proof fn unchanged_is_never_worse(series: Series, part: Part, levels: [F64]) {
+  require part is not :bearing(_)
   require levels.size == series.tones.size, every level in levels { bounds.is_measurable(level) }
   require every at, tone in series.tones {
     if tone.part == part {
@@ -162,6 +163,7 @@ pub proof fn unchanged_is_never_worse(series: Series, part: Part, levels: [F64])
 // One tone, main or not, was at `level`, and has a peak of twice that in a recent recording.
 pub proof fn doubled_is_never_steady(series: Series, at: Int, level: F64) {
   require 0 <= at < series.tones.size, bounds.is_measurable(level)
+  require series.tones[at].part is not :bearing(_)
   require any past in series.earlier() { bounds.is_heard(past, at) }
   require every past in series.earlier() { bounds.is_not_overstated(level, past, at) }
   require any now in series.recent() {
