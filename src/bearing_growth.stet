@@ -1,21 +1,34 @@
 // Judges whether one of a bearing's tones is stronger in a recent recording than it was in earlier
 // ones. Each kind of peak is held against its own kind, so a loud gear can't hide a free one.
 import ./analysis { Analysis }
+import ./bearing_bounds {
+  has_held_since, has_not_doubled, has_risen_since, is_cleared, is_former_level, peak_of,
+  shares_a_free_peak, upper_limit,
+}
 import ./bearing_peaks { BearingPeak, Kind }
 import ./change {
   Change, change_of_peak, change_of_silence, creep_of_peak, creep_of_silence, Former,
   is_under_double,
 }
-import ./growth { speed_up, Total }
+import ./growth { is_above_any_lower, speed_up, Total }
 import ./movement { full_speed }
 import ./spectrum { peak_to_noise }
 import ./vibrations { Vibration }
 
 pub fn change_in(at: Int, kind: Kind, recent: Analysis, earlier: [Analysis]) -> Change {
-  heard = positions(
-    earlier,
-    past => past.bearings[at].peak(kind) is not none or past.bearings[at].noise is not none,
-  )
+  claim if result is :rose(_) {
+    any past in earlier { has_risen_since(at, kind, 1.5, recent, past) }
+  }
+
+  claim if result is :held | :unclear { is_cleared(at, kind, recent, earlier) }
+
+  // Nothing has held unless it was heard both then and now.
+  claim if result is :held {
+    upper_limit(recent, at, kind) is not none
+      and any past in earlier { upper_limit(past, at, kind) is not none }
+  }
+
+  heard = positions_that_heard(earlier, at, kind)
   if heard.is_empty() { return :unclear }
   if recent.bearings[at].peak(kind) is some(peak) {
     now = Sighting.of(at, kind, peak, recent)
@@ -23,7 +36,7 @@ pub fn change_in(at: Int, kind: Kind, recent: Analysis, earlier: [Analysis]) -> 
   }
 
   noise = recent.bearings[at].noise else return :unclear
-  seen = positions(earlier, past => past.bearings[at].peak(kind) is not none)
+  seen = heard.filter(past => earlier[past].bearings[at].peak(kind) is not none)
   change_of_silence(
     noise.most,
     heard.map(past => level_of(at, kind, earlier[past])),
@@ -33,6 +46,10 @@ pub fn change_in(at: Int, kind: Kind, recent: Analysis, earlier: [Analysis]) -> 
 
 // Judges a tone against its first level, or returns none if it has never had a peak to itself.
 pub fn creep_in(at: Int, latest: Analysis, earlier: [Analysis]) -> Change? {
+  claim if result is some(:rose(_)) {
+    any past in earlier { has_risen_since(at, :free, 2.0, latest, past) }
+  }
+
   first = try earlier.first_where(
     past => past.bearings[at].free is not none and not has_shared_peak(at, :free, past)
   )
@@ -46,6 +63,8 @@ pub fn creep_in(at: Int, latest: Analysis, earlier: [Analysis]) -> Change? {
 
 // A shared peak is no first level, but a doubling of it still leaves each of its bearings in doubt.
 pub fn may_have_doubled(at: Int, latest: Analysis, earlier: [Analysis]) -> Bool {
+  claim result or has_not_doubled(at, latest, earlier)
+
   now = latest.bearings[at].free else return false
   oldest = earlier.first_where(past => past.bearings[at].free is not none) else return false
   oldest.bearings[at].free is some(was)
@@ -55,6 +74,13 @@ pub fn may_have_doubled(at: Int, latest: Analysis, earlier: [Analysis]) -> Bool 
 // Whether a tone has a peak of this kind that may be another part's. A row of sidebands doesn't
 // count, since rows change no verdict.
 pub fn has_shared_peak(at: Int, kind: Kind, analysis: Analysis) -> Bool {
+  claim result
+    == if kind is :free {
+      shares_a_free_peak(at, analysis)
+    } else {
+      peak_of(analysis, at, :train) is not none
+    }
+
   own = analysis.bearings[at]
   peak = own.peak(kind) else return false
   kind is :train
@@ -64,10 +90,17 @@ pub fn has_shared_peak(at: Int, kind: Kind, analysis: Analysis) -> Bool {
     or any tone in 0..analysis.frequencies.size { analysis.is_near(tone, peak.vibration) }
 }
 
-fn positions(earlier: [Analysis], is_sought: fn(Analysis) -> Bool) -> List<Int> {
+fn positions_that_heard(earlier: [Analysis], at: Int, kind: Kind) -> List<Int> {
+  claim every position in result {
+    0 <= position < earlier.size and upper_limit(earlier[position], at, kind) is not none
+  }
+
+  claim result.is_empty() == every past in earlier { upper_limit(past, at, kind) is none }
+
   var found = List<Int>()
   for position, past in earlier {
-    if is_sought(past) { found.push(position) }
+    reading = past.bearings[at]
+    if reading.peak(kind) is not none or reading.noise is not none { found.push(position) }
   }
 
   found
@@ -88,6 +121,8 @@ fn level_of(at: Int, kind: Kind, past: Analysis) -> F64 {
 data Sighting { at: Int, kind: Kind, peak: BearingPeak, holders: List<Int>, is_shared: Bool }
 
 fn Sighting.of(at: Int, kind: Kind, peak: BearingPeak, recent: Analysis) -> Sighting {
+  claim result.at == at and result.kind == kind and identical(result.peak, peak)
+
   var holders = List<Int>()
   for other, it in recent.bearings {
     if it.peak(kind)?.vibration.frequency == peak.vibration.frequency { holders.push(other) }
@@ -97,13 +132,16 @@ fn Sighting.of(at: Int, kind: Kind, peak: BearingPeak, recent: Analysis) -> Sigh
 }
 
 fn Sighting.former(self, recent: Analysis, past: Analysis) -> Former {
-  // A recording's length, tolerance and speed can decide which kind a peak is.
-  (of_holders, of_train) =
-    (@most_of_holders(past), most_of_train(@peak.vibration, @kind, recent, past))
-  most = match @kind {
-    :free => of_holders + of_train
-    :train => max(of_holders, of_train) + most_of_free(@peak.vibration, recent, past)
-  }
+  claim upper_limit(past, @at, @kind) is some(limit)
+    and (if @peak.vibration.least >= 1.5 * result.most { @peak.vibration.least >= 1.5 * limit })
+    and (if @peak.vibration.least >= 2.0 * result.most { @peak.vibration.least >= 2.0 * limit })
+  claim is_former_level(result.least, @at, @kind, past)
+    and is_former_level(result.own, @at, @kind, past)
+
+  own = past.bearings[@at]
+  alone = own.peak(@kind)?.vibration.most else own.noise?.most else panic("the tone was heard")
+  most = max(@most_together(recent, past), alone)
+  proof is_above_any_lower(@peak.vibration.least, most, alone)
 
   tone = @tone_before(past) else return Former { most, least: 0.0, own: 0.0 }
   was = past.bearings[tone].peak(@kind) else panic("that tone had a peak")
@@ -138,16 +176,20 @@ fn Sighting.keeps_sharers(self, was: BearingPeak, recent: Analysis, past: Analys
   }
 }
 
-// Returns the most that the holders' past peaks could come to, if they've run together since.
-fn Sighting.most_of_holders(self, past: Analysis) -> F64 {
-  var found = Total {}
+// Returns the most that the holders' past peaks could come to, if they've run together since. A
+// recording's length, tolerance and speed can decide which kind a peak is, so the other kind counts
+// too where it may have been this one.
+fn Sighting.most_together(self, recent: Analysis, past: Analysis) -> F64 {
+  var of_holders = Total {}
   for holder in @holders {
-    if past.bearings[holder].peak(@kind) is some(was) { found.add(was.vibration) }
+    if past.bearings[holder].peak(@kind) is some(was) { of_holders.add(was.vibration) }
   }
 
-  own = past.bearings[@at]
-  alone = own.peak(@kind)?.vibration.most else own.noise?.most else panic("the tone was heard")
-  max(found.most(), alone)
+  of_train = most_of_train(@peak.vibration, @kind, recent, past)
+  match @kind {
+    :free => of_holders.most() + of_train
+    :train => max(of_holders.most(), of_train) + most_of_free(@peak.vibration, recent, past)
+  }
 }
 
 // Returns the most of the past free peaks that this one may have been, with no change in its slip.

@@ -101,6 +101,11 @@ test "a bearing whose main frequency fits a shaft's peak is unknown" {
     and trend_of(series, :bearing("near")).verdict == :unknown
 }
 
+test "a bearing is steady though a harmonic of it fits a mesh that holds" {
+  beside = Bearing { ..bearing_in, inner: 7.7 }  // Three times that is 571.7 Hz.
+  expect verdicts(seasons_of([beside], slipping([0.3; 6]))) == steady(6)
+}
+
 test "a loud shaft doesn't hide a bearing's growth" {
   series = beside_shaft(
     [1.0; 6],

@@ -184,7 +184,7 @@ pub proof fn doubled_level_has_not_held(
   }
 }
 
-proof fn doubling_is_a_rise(level: F64, least: F64, most: F64) {
+pub proof fn doubling_is_a_rise(level: F64, least: F64, most: F64) {
   claim if is_measurable(level) and least <= 1.125 * level and 0.875 * (2.0 * level) <= most {
     not is_short_of_a_rise(most, least)
   }

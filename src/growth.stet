@@ -141,8 +141,9 @@ spec fn all_heard(earlier: [Analysis], at: Int, positions: [Int]) -> Bool {
   }
 }
 
-proof fn is_above_any_lower(now: F64, high: F64, low: F64) {
+pub proof fn is_above_any_lower(now: F64, high: F64, low: F64) {
   claim if now >= 1.5 * high and high >= low { now >= 1.5 * low }
+  claim if now >= 2.0 * high and high >= low { now >= 2.0 * low }
 }
 
 fn positions_that_heard(earlier: [Analysis], at: Int) -> List<Int> {

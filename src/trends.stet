@@ -125,6 +125,16 @@ fn Series.train_trend(self, part: Part) -> Trend {
 }
 
 pub fn Series.trend_from(self, part: Part, tracks: [Track], evidence: [Evidence]) -> Trend {
+  claim result.part == "{part}"
+  claim (result.verdict is :worse | :possibly_worse) == any track in tracks { track.shows_a_rise() }
+  claim (result.verdict is :worse) == any track in tracks {
+    every change in track.changes { change is :rose(_) }
+  }
+
+  claim (result.verdict is :steady)
+    == ((every track in tracks { track.is_cleared() })
+      and every now in @recent() { not now.is_dead })
+
   var found = verdict(tracks)
   if found is :steady and @has_gone_dead() { found = :unknown }
   Trend { part: "{part}", verdict: found, evidence: evidence.sorted_by(item => -item.growth) }
@@ -286,10 +296,7 @@ fn verdict(tracks: [Track]) -> Verdict {
   }
 
   // Doubt about a main tone, or about one that has had a peak, is never passed off as good news.
-  claim (result is :steady) == every track in tracks {
-    (every change in track.changes { track.is_cleared_by(change) })
-      and if track.creep is some(change) { track.is_cleared_by(change) }
-  }
+  claim (result is :steady) == every track in tracks { track.is_cleared() }
 
   if tracks.any(track => track.has(change => change is :rose(_))) {
     is_confirmed = tracks.any(track => track.changes.all(change => change is :rose(_)))
@@ -299,8 +306,13 @@ fn verdict(tracks: [Track]) -> Verdict {
   if tracks.any(track => track.is_in_doubt()) { :unknown } else { :steady }
 }
 
-spec fn Track.shows_a_rise(self) -> Bool {
+pub spec fn Track.shows_a_rise(self) -> Bool {
   @creep is some(:rose(_)) or any change in @changes { change is :rose(_) }
+}
+
+pub spec fn Track.is_cleared(self) -> Bool {
+  (every change in @changes { @is_cleared_by(change) })
+    and if @creep is some(change) { @is_cleared_by(change) }
 }
 
 spec fn Track.is_cleared_by(self, change: Change) -> Bool {
