@@ -66,9 +66,13 @@ fn capture(count: Int) -> Text {
 
 fn taken(season: Int) -> Text { "'taken':'{2020 + season}-09-01T06:00:00Z'" }
 
-fn save_history(edit client: Client) {
+fn description() -> Text {
   stages = List.filled_by(12, at => "\{'driver':{23 + at},'driven':{47 + 2 * at}}").join(",")
-  _ = client.call("'call':'describe','gearbox':'mill','stages':[{stages}]")
+  "'call':'describe','gearbox':'mill','stages':[{stages}]"
+}
+
+fn save_history(edit client: Client) {
+  _ = client.call(description())
   for season in 1..=seasons {
     samples = mesh_samples(max_samples, F64(season))
     _ = client.call("'call':'record',{taken(season)},{capture(max_samples)}", samples)
@@ -119,6 +123,28 @@ fn check_during_comparisons(edit client: Client, port: net.Port) {
   }
 }
 
+// The most bearings, with the longest names and the widest slip. Each outer race fits the mesh.
+fn add_bearings(edit client: Client) {
+  bearings = List.filled_by(50, at => {
+    figures = "'outer':22.{at.zero_pad(3)},'inner':{30 + at}.125,'roller':{5 + at}.375"
+    "\{'name':'{at.zero_pad(64)}','shaft':0,{figures},'slip_percent':10}"
+  })
+
+  _ = client.call("{description()},'replace':true,'bearings':[{bearings.join(",")}]")
+  checked = client.call("'call':'recheck','gearbox':'mill',{taken(1)}")
+  compared = client.call("'call':'compare','gearbox':'mill','to':'2022-12-31T00:00:00Z'")
+  for at in 0..50 {
+    part = `"part":"bearing ` + at.zero_pad(64) + `"`
+    if not checked.any(line => line.contains(part) and line.contains(`"ambiguous":true`)) {
+      panic("a bearing wasn't named along with the mesh")
+    }
+
+    if not compared.any(line => line.contains(part + `,"verdict":"worse"`)) {
+      panic("the comparison missed a bearing")
+    }
+  }
+}
+
 fn main() {
   program = Env.get("PROGRAM") else panic("PROGRAM isn't set")
   port = settings.port("PORT") else panic("PORT isn't set")
@@ -135,6 +161,7 @@ fn main() {
   var client = connect(port)
   save_history(edit client)
   check_during_comparisons(edit client, port)
+  add_bearings(edit client)
 
   // On Windows, :term is a kill.
   stopped = exec.stop(server, :term, 10s)
