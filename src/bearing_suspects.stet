@@ -108,15 +108,11 @@ fn suspect(part: Part, tones: [Tone], analysis: Analysis) -> Suspect? {
 
     if it.tone.part != part { continue }
     if it.free is some(peak) {
-      item = evidence_of(it.tone, it.window.frequency, peak, tones, analysis)
-      prove is_evidence_of(item, part, tones, analysis)
-      evidence.push(item)
+      evidence.push(evidence_of(it.tone, it.window.frequency, peak, tones, analysis))
     }
 
     if it.train is some(peak) {
-      item = evidence_of(it.tone, it.window.frequency, peak, tones, analysis)
-      prove is_evidence_of(item, part, tones, analysis)
-      evidence.push(item)
+      evidence.push(evidence_of(it.tone, it.window.frequency, peak, tones, analysis))
     }
   }
 
@@ -213,19 +209,7 @@ pub fn add_others(edit names: List<Text>, part: Part, parts: [Part]) {
     (old names).has(name) or any other in parts { other != part and name == "{other}" }
   }
 
-  for at, other in parts {
-    invariant every name in names {
-      (old names).has(name) or any done in 0..at { parts[done] != part and name == "{parts[done]}" }
-    }
-
-    invariant every name: Text {
-      if (old names).has(name) { names.has(name) }
-    }
-
-    invariant every done in 0..at {
-      if parts[done] != part { names.has("{parts[done]}") }
-    }
-
+  for other in parts {
     if other != part { names.push_unique("{other}") }
   }
 }

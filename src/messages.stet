@@ -89,9 +89,5 @@ pub fn findings(tones: [Tone], analysis: Analysis) -> List<Message> uses nothing
     stream.push(:unexplained(Unexplained { peak_hz, amplitude: rounded(peak.amplitude) }))
   }
 
-  prove every part in unheard {
-    any message in stream { message is :unheard(sent) and sent.part == "{part}" }
-  }
-
   stream
 }

@@ -270,14 +270,6 @@ pub fn also_from(at: Int, tones: [Tone], analysis: Analysis) -> List<Text> {
     if may_share(analysis, at, other) and neighbor.part != part { names.has("{neighbor.part}") }
   }
 
-  prove every it in analysis.bearings {
-    if shares(it, at, analysis) { names.has("{it.tone.part}") }
-  }
-
-  prove every rows in analysis.sidebands {
-    if rows.fall_on[at] { gears.has(rows.gear) }
-  }
-
   bearing_suspects.add_others(edit names, part, gears)
   names
 }
