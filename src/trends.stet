@@ -59,6 +59,12 @@ pub data Track { tone: Int, is_main: Bool, changes: List<Change>, creep: Change?
 pub fn Series.parts(self) -> List<Part> { parts_of(@tones) + bearings_in(@analyses[0]) }
 
 pub fn Series.trend_of(self, part: Part) -> Trend uses nothing {
+  claim if part is :bearing(_) {
+    identical(result, bearing_trends.trend_of(self, part))
+  } else {
+    identical(result, @train_trend(part))
+  }
+
   if part is :bearing(_) { bearing_trends.trend_of(self, part) } else { @train_trend(part) }
 }
 
