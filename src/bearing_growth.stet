@@ -213,17 +213,23 @@ fn most_of_train(now: Vibration, kind: Kind, recent: Analysis, past: Analysis) -
     :peak(was, _) = reading else continue
 
     // A lone peak that's still there can only have hidden a free one that was too close to resolve.
-    // But if it was the size of this one, another may have taken its place.
-    is_still_there = kind is :free
-      and recent.readings[tone] is :peak(own, _)
-      and is_lone(was)
-      and is_lone(own)
-      and are_within(2.0, own, was)
-      and not are_within(1.25, now, was)
+    is_still_there =
+      kind is :free and recent.readings[tone] is :peak(own, _) and has_stayed(was, own, now)
     if may_have_been(now, was, recent, past, at_any_speed: not is_still_there) { found.add(was) }
   }
 
   found.most()
+}
+
+// Whether a tone's past peak is plainly the one that it has now, and not a free one beside that. If
+// it was the free one's size, another may have taken its place. If it has lost about as much power
+// as the free one has, a swing may have split it.
+fn has_stayed(was: Vibration, own: Vibration, free: Vibration) -> Bool {
+  is_lone(was)
+    and is_lone(own)
+    and are_within(2.0, own, was)
+    and not are_within(1.25, free, was)
+    and was.amplitude.powi(2) - own.amplitude.powi(2) < free.amplitude.powi(2) / 2.0
 }
 
 fn is_lone(peak: Vibration) -> Bool {

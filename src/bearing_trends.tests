@@ -321,6 +321,20 @@ test "nor a shared peak that a wide tolerance has gathered with the mesh's" {
   expect_unchanged_not_worse(faults, takes.map(made => (made, u8(0))))
 }
 
+test "nor a shared peak that a swing has split in two" {
+  faults = [
+    Fault { figure: 23.601, slip: 2, slipped: 138, loudness: 196 },
+    Fault { figure: 14.348, slip: 2, slipped: 200, loudness: 86 },
+  ]
+  takes = [
+    Take { tolerance: 24, length: 159, shares: [0, 0, -13], period: 196, phase: 94, seed: 88 },
+    Take { tolerance: 109, length: 152, shares: [-41, -33, 15], period: 201, phase: 20, seed: 13 },
+    Take { tolerance: 75, length: 108, shares: [0, -24, 37], period: 190, phase: 83, seed: 170 },
+    Take { tolerance: 89, length: 143, shares: [-38, 24, 30], period: 133, phase: 11, seed: 51 },
+  ]
+  expect_unchanged_not_worse(faults, takes.map(made => (made, u8(0))))
+}
+
 test "a doubled bearing isn't steady where its slip and a fast motor compound" {
   fault = Fault { figure: 31.689, slip: 10, slipped: 38, loudness: 222 }
   seasons: Seasons = [
