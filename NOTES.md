@@ -1,9 +1,7 @@
 # Notes
 
 ## Open questions
-- **Does a bearing's peak count as shared if it's only in a gear's row of sidebands?** Not for its verdict, since rows change no verdict. So a bearing whose main frequency has an unchanged peak in a row is `steady`, though a check calls it `ambiguous`.
-- **Is a new free peak a rise, if an earlier recording would have put it down to a shaft, gear or mesh?** Not if that's owed to the earlier one's length, tolerance or speed, and that part had a peak there. The bearing is then `unknown`. The ticket holds a free peak against the noise where there was none, but that would break rule 8. The same goes the other way round.
-- **Does a bearing fit a peak that only its highest slip and a fast motor together can reach?** Yes. The ticket adds the two, but they compound, and rules 3 and 12 need that bearing named. It only matters where their product, as a share of the frequency, is over a quarter of the resolution. By default, that's over 1,250 Hz in 30 seconds.
+- **Should `look_at` name one part, if the first trend's peaks may be another's?** No. The ticket asks for a short text, but one name would break rules 2, 10 and 14. So it has every part that the trend's evidence lists, as in "stage 1 mesh or bearing in", and is never cut short. That holds even if the part has another risen peak to itself, since the verdict or the growth may be owed to the shared one.
 
 ## Rules that must always hold
 1. A shaft's speed ratio is the exact fraction that my tooth counts give.
@@ -20,6 +18,7 @@
 12. A bearing whose free peak has plainly doubled is never `steady`, wherever within its slip the peak lies.
 13. Describing bearings changes no verdict of a shaft, gear or mesh, and takes none of them off the suspects.
 14. A peak that fits a bearing never sends me to another part alone.
+15. A brief's verdict, growth and counts are those of the full comparison of the same recordings.
 
 Rules 4 and 8 don't cover a vibration that's hidden inside another's peak.
 
@@ -44,6 +43,7 @@ Rules 4 and 8 don't cover a vibration that's hidden inside another's peak.
 - A peak in another gear's row can be a first level. So after a wheel is repaired, it takes `from` to give its pinion a first level of its own.
 - A recent recording that's dead leaves no part `steady`, even if all before it are dead too. Bearings count for nothing in that. A mistyped speed can make a recording dead too.
 - A comparison sees the recordings, tooth counts and bearings as they were when it began. Corrected ones apply to old recordings too.
+- A brief's `look_at` begins with the first trend's part. The others follow once each, those that share its fastest-growing peak first.
 - Repeating a `describe` or a `record` changes nothing. Different tooth counts or bearings need `replace`, and a different recording from the same time is refused. A gearbox with recordings can't be removed.
 - Samples that are all the same, or not all finite, are refused.
 - A check doesn't overtake uploads. One address may have 128 MB of samples arriving or waiting, and all together 256 MB. So eight of the largest uploads, if they stall, hold up that address's checks, which are `busy` after a minute.
@@ -54,10 +54,13 @@ Rules 4 and 8 don't cover a vibration that's hidden inside another's peak.
 ## Other rules for bearings
 - Bearings are given back in the order of their names. An empty list is the same as none.
 - A bearing is looked for at 1 to 3 times each figure, and the three firsts are its main frequencies. Its slip is added to the speed's tolerance, both for what it fits and for what's heard.
+- A bearing also fits a peak that only its highest slip and a fast motor together can reach, since the two compound. That only matters where their product, as a share of the frequency, is over a quarter of the resolution. By default, that's over 1,250 Hz in 30 seconds.
 - A bearing's frequency has evidence for the strongest free peak that it fits, and for the strongest that's a shaft's, gear's or mesh's. If it fits none of a kind, it has the strongest that it shares.
 - A frequency shares a bearing's peak if any speed within the tolerance, and any slip of its own, would put it within the resolution of that peak. A bearing's frequency shares the peak of a shaft, gear or mesh in the same way.
 - So a bearing's peak can make a suspect of a shaft, gear or mesh. That evidence comes after the part's own, and only sets its amplitude if it has no other.
 - Unless a loud sharp peak of the train's shows that the speed was even, a bearing's free peak takes in the fainter ones beside it that movement could have split from it. Those are still `unexplained` if they fit no bearing. They count as separate, unless the speed was seen to move and they mirror each other.
 - Free peaks are held against free ones, or the noise where there was none, and the other kind against its own kind. A frequency has risen if either kind has. Bearings that have the same free peak are held against all that they had before.
+- A new free peak isn't a rise if an earlier recording's length, tolerance or speed would have put it down to a shaft, gear or mesh that had a peak there. The bearing is then `unknown`. The same goes the other way round.
 - Only a free peak can be a first level. If a bearing's have all been shared, a doubling since the oldest leaves it `unknown`.
 - A bearing isn't `steady` if, in a recent recording, one of its frequencies fits two separate free peaks, or a main one has a shared peak.
+- A peak that's only in a gear's row of sidebands doesn't count as shared for a bearing's verdict. So a bearing whose main frequency has an unchanged peak in a row is `steady`, though a check calls it `ambiguous`.
