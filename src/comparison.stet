@@ -3,6 +3,7 @@
 import server/listener { Connection, EndReason }
 import server/slots
 import ./analysis { Analysis }
+import ./brief { Brief }
 import ./capture { Capture }
 import ./lanes
 import ./messages { Message }
@@ -43,7 +44,7 @@ pub fn run(edit connection: Connection, call: Compare) {
     }
 
     times = chosen.map(((taken, _)) => taken)
-    send_trends(edit connection, Series { tones: all_tones, times, analyses })
+    send_findings(edit connection, call, Series { tones: all_tones, times, analyses })
   }) else fail EndReason.full
 }
 
@@ -52,10 +53,14 @@ fn is_chosen(call: Compare, taken: Moment, capture: Capture) -> Bool {
     and (call.min_rpm else capture.rpm) <= capture.rpm <= (call.max_rpm else capture.rpm)
 }
 
-fn send_trends(edit connection: Connection, series: Series) {
+fn send_findings(edit connection: Connection, call: Compare, series: Series) {
   found = series.parts().map(part => {
     lanes.take_turn(:long, () => lanes.compute(() => series.trend_of(part)))
   })
 
-  for trend in most_urgent_first(found) { connection.send(Message.trend(trend).line()) }
+  if call.brief {
+    connection.send(Message.brief(Brief.of(call.gearbox, found)).line())
+  } else {
+    for trend in most_urgent_first(found) { connection.send(Message.trend(trend).line()) }
+  }
 }

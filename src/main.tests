@@ -398,12 +398,13 @@ test "calls that run together give what each gives alone" {
     record_six_seasons()
     requests = [
       compare_request(),
+      compare_request(briefly),
       about_recording("recheck", 2021),
       about_recording("recheck", 2026),
     ]
     alone = requests.map(request => call("ann", request))
-    for i in 0..6 { sign_in("c{i}") }
-    together = simulate(only: [], () => tasks.map_index(6, i => call("c{i}", requests[i % 3])))
+    for i in 0..8 { sign_in("c{i}") }
+    together = simulate(only: [], () => tasks.map_index(8, i => call("c{i}", requests[i % 4])))
     expect together == alone + alone
   })
 }
@@ -524,5 +525,66 @@ test "bearings apply to the recordings that were saved before they were describe
     expect fields(compared, "trend", "part")[0] == "bearing in"
     expect fields(compared, "trend", "verdict").join(" ")
       == "worse steady steady steady steady steady steady"
+  })
+}
+
+// ## Briefs
+
+const briefly = `,"brief":true`
+
+// Describes one stage, and records its mesh at each of these levels, from 2021 on.
+fn with_mesh_seasons(levels: [F64], scenario: fn()) {
+  with_server(() => {
+    sign_in("ann")
+    expect is_done(call("ann", with_bearings([])))
+    usual = `"gearbox":"mill-1","rpm":1485,"sample_rate":2048,"samples":61440`
+    for at, level in levels {
+      samples = encoded(signal_of([wave(569.25, level)], 2_048, 61_440, 0.05, u64(at)).samples)
+      expect is_done(call("ann", record_request(2021 + at).replace(capture_fields, usual), samples))
+    }
+
+    scenario()
+  })
+}
+
+test "a brief takes the place of the trends, but only if it's asked for" {
+  with_mesh_seasons([1.0, 1.0, 1.0, 3.0, 3.0, 3.0], () => {
+    full = call("ann", compare_request())
+    expect fields(full, "trend", "verdict").join(" ") == "worse steady steady steady steady"
+    expect full.size == 12 and call("ann", compare_request(`,"brief":false`)) == full
+
+    brief = `{"type":"brief","gearbox":"mill-1","verdict":"worse",`
+      + `"growth":3,"counts":{"worse":1,"possibly_worse":0,"unknown":0,"steady":4}}`
+    expect call("ann", compare_request(briefly)) == full[..6] + [brief, done]
+  })
+}
+
+test "a brief is of just the chosen recordings, and has no growth if nothing has risen" {
+  with_mesh_seasons([1.0, 1.0, 1.0, 1.0, 1.0, 3.0], () => {
+    of_all = `{"type":"brief","gearbox":"mill-1","verdict":"possibly_worse",`
+      + `"growth":3,"counts":{"worse":0,"possibly_worse":1,"unknown":0,"steady":4}}`
+    answer = call("ann", compare_request(briefly))
+    expect answer[6..] == [of_all, done]
+
+    of_five = `{"type":"brief","gearbox":"mill-1","verdict":"steady",`
+      + `"counts":{"worse":0,"possibly_worse":0,"unknown":0,"steady":5}}`
+    expect call("ann", compare_request(briefly + `,"to":"` + taken(2025) + `"`))
+      == answer[..5] + [of_five, done]
+  })
+}
+
+test "a brief is turned down as a full comparison is, or if it isn't true or false" {
+  with_mill(() => {
+    record_six_seasons()
+    for limit in [`,"to":"` + taken(2021) + `"`, `,"min_rpm":1500.001`] {
+      expect is_error(call("ann", compare_request(briefly + limit)), "too_few_recordings")
+    }
+
+    elsewhere = compare_request(briefly).replace("mill-1", "mill-2")
+    expect is_error(call("ann", elsewhere), "no_such_gearbox")
+    expect is_error(
+      call("ann", compare_request(`,"brief":` + each(`"yes"`, "1", "null"))),
+      "bad_request",
+    )
   })
 }

@@ -4,6 +4,7 @@ import format
 import json { Json }
 import ./analysis { Analysis }
 import ./bearing { Bearing }
+import ./brief { Brief }
 import ./capture { Capture }
 import ./state
 import ./suspects { rounded, rounded_hertz, Suspect }
@@ -19,6 +20,7 @@ pub type Message =
   | unheard(Unheard)
   | unexplained(Unexplained)
   | trend(Trend)
+  | brief(Brief)
   | done
   | error(Problem)
 

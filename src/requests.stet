@@ -38,4 +38,11 @@ pub data Check { gearbox: Name, capture: format.Flat<Capture> }
 pub data Record { gearbox: Name, taken: Moment, capture: format.Flat<Capture> }
 
 // Each limit is optional, and includes its own value.
-pub data Compare { gearbox: Name, from: Moment?, to: Moment?, min_rpm: Rpm?, max_rpm: Rpm? }
+pub data Compare {
+  gearbox: Name,
+  from: Moment?,
+  to: Moment?,
+  min_rpm: Rpm?,
+  max_rpm: Rpm?,
+  brief: Bool = false,
+}

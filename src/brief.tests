@@ -1,0 +1,58 @@
+// The line that a mechanic copies to the work list.
+import ./bearing { Bearing }
+import ./synthetic { bearing_in, bearing_near, on_one_stage, one_stage, signal_of, wave, yearly }
+import ./analysis { analyze, Speed }
+import ./trends { Series }
+
+const mesh_hertz = 569.25
+
+// Six seasons of one stage. Each vibration has a frequency, and a level in each season.
+fn seasons_of(vibrations: [(F64, [F64; 6])], bearings: [Bearing] = []) -> Series {
+  analyses = List.filled_by(6, at => {
+    waves = vibrations.map(((hertz, levels)) => wave(hertz, levels[at]))
+    signal = signal_of(waves, 2_048, 61_440, 0.05, u64(at))
+    analyze(one_stage(), Speed { rpm: 1_485, tolerance: 0.2 }, signal, on_one_stage(bearings))
+  })
+
+  yearly(one_stage(), analyses)
+}
+
+fn brief_of(series: Series) -> Brief {
+  Brief.of("mill-1", series.parts().map(part => series.trend_of(part)))
+}
+
+fn Brief.has_grown_by(self, factor: F64) -> Bool {
+  @growth is some(growth) and 0.97 < growth / factor < 1.03
+}
+
+const doubling = [1.0, 1.0, 1.0, 2.0, 2.0, 2.0]
+
+test "of two parts that are worse, a brief goes by the one that has grown most" {
+  outer_race = (87.6, [0.1, 0.1, 0.1, 0.5, 0.5, 0.5])
+  brief = brief_of(seasons_of([(mesh_hertz, doubling), outer_race], [bearing_in]))
+  expect brief.verdict == :worse and brief.has_grown_by(5.0)
+  expect brief.counts == Counts { worse: 2, possibly_worse: 0, unknown: 0, steady: 4 }
+}
+
+test "a brief goes by a part that's worse, though one that's possibly worse has grown more" {
+  brief = brief_of(seasons_of([(mesh_hertz, doubling), (24.75, [0.2, 0.2, 0.2, 0.2, 0.2, 2.0])]))
+  expect brief.verdict == :worse and brief.has_grown_by(2.0)
+  expect brief.counts == Counts { worse: 1, possibly_worse: 1, unknown: 0, steady: 3 }
+}
+
+test "a brief's growth is that of the part's fastest-growing peak, and not its loudest" {
+  brief = brief_of(seasons_of([(24.75, doubling), (49.5, [0.1, 0.1, 0.1, 0.1, 0.4, 0.1])]))
+  expect brief.verdict == :worse and brief.has_grown_by(4.0)
+}
+
+test "a dead sensor's brief is unknown, with no growth" {
+  brief = brief_of(seasons_of([(mesh_hertz, [1.0, 1.0, 1.0, 1.0, 1.0, 0.0])]))
+  expect brief.verdict == :unknown and brief.growth is none
+  expect brief.counts == Counts { worse: 0, possibly_worse: 0, unknown: 5, steady: 0 }
+}
+
+test "one part in doubt keeps a brief from being steady" {
+  brief = brief_of(seasons_of([(mesh_hertz, [1.0; 6]), (74.25, [1.0; 6])], [bearing_near]))
+  expect brief.verdict == :unknown
+  expect brief.counts == Counts { worse: 0, possibly_worse: 0, unknown: 1, steady: 5 }
+}
