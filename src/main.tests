@@ -553,7 +553,7 @@ test "a brief takes the place of the trends, but only if it's asked for" {
     expect fields(full, "trend", "verdict").join(" ") == "worse steady steady steady steady"
     expect full.size == 12 and call("ann", compare_request(`,"brief":false`)) == full
 
-    brief = `{"type":"brief","gearbox":"mill-1","verdict":"worse",`
+    brief = `{"type":"brief","gearbox":"mill-1","verdict":"worse","look_at":"stage 1 mesh",`
       + `"growth":3,"counts":{"worse":1,"possibly_worse":0,"unknown":0,"steady":4}}`
     expect call("ann", compare_request(briefly)) == full[..6] + [brief, done]
   })
@@ -561,8 +561,9 @@ test "a brief takes the place of the trends, but only if it's asked for" {
 
 test "a brief is of just the chosen recordings, and has no growth if nothing has risen" {
   with_mesh_seasons([1.0, 1.0, 1.0, 1.0, 1.0, 3.0], () => {
-    of_all = `{"type":"brief","gearbox":"mill-1","verdict":"possibly_worse",`
-      + `"growth":3,"counts":{"worse":0,"possibly_worse":1,"unknown":0,"steady":4}}`
+    of_all =
+      `{"type":"brief","gearbox":"mill-1","verdict":"possibly_worse","look_at":"stage 1 mesh",`
+        + `"growth":3,"counts":{"worse":0,"possibly_worse":1,"unknown":0,"steady":4}}`
     answer = call("ann", compare_request(briefly))
     expect answer[6..] == [of_all, done]
 
