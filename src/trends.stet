@@ -201,7 +201,12 @@ pub proof fn doubled_is_never_steady(series: Series, at: Int, level: F64) {
 }
 
 pub fn most_urgent_first(trends: [Trend]) -> List<Trend> {
-  trends.sorted_by(trend => (Int(trend.verdict), -(trend.evidence.first()?.growth else 0.0)))
+  claim result.size == trends.size
+  claim every trend in trends { Int(result[0].verdict) <= Int(trend.verdict) }
+
+  // One key for both would put a trend last, whatever its verdict, if its growth were NaN.
+  by_growth = trends.sorted_by(trend => -(trend.evidence.first()?.growth else 0.0))
+  by_growth.sorted_by(trend => Int(trend.verdict))
 }
 
 fn Series.earlier_count(self) -> Int { @analyses.size - min(max_recent, @analyses.size / 2) }

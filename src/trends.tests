@@ -186,3 +186,19 @@ test "an unchanged gearbox is never worse, however long each recording is" (
 test "the bump that's left where two close vibrations cancel isn't growth" {
   expect_no_false_alarm([110, 37], [0, 66, 0, 0])
 }
+
+fn risen(part: Str, verdict: Verdict, growth: F64) -> Trend {
+  item = Evidence { cause: "", taken: day(0), amplitude: growth, baseline: 1.0, growth, also: [] }
+  Trend { part, verdict, evidence: [item] }
+}
+
+test "trends go by verdict and then by growth, and keep their order in a tie" {
+  found = [
+    Trend { part: "e", verdict: :steady, evidence: [] },
+    risen("d", :possibly_worse, 9.0),
+    risen("b", :worse, 2.0),
+    risen("a", :worse, 3.0),
+    risen("c", :worse, each(2.0, F64.nan())),
+  ]
+  expect most_urgent_first(found).map(trend => trend.part).join("") == "abcde"
+}
