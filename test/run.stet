@@ -1,6 +1,7 @@
 // Runs the built server with real sockets, threads and disk, on the largest train and recording.
 // Work takes no time in a simulation, so only this shows a check overtaking real comparisons.
 import exec
+import json
 import math { tau }
 import net
 import random
@@ -132,7 +133,9 @@ fn add_bearings(edit client: Client) {
 
   _ = client.call("{description()},'replace':true,'bearings':[{bearings.join(",")}]")
   checked = client.call("'call':'recheck','gearbox':'mill',{taken(1)}")
-  compared = client.call("'call':'compare','gearbox':'mill','to':'2022-12-31T00:00:00Z'")
+  compare = "'call':'compare','gearbox':'mill','to':'2022-12-31T00:00:00Z'"
+  compared = client.call(compare)
+  [_, _, brief] = client.call("{compare},'brief':true") else panic("a brief isn't one message")
   for at in 0..50 {
     part = `"part":"bearing ` + at.zero_pad(64) + `"`
     if not checked.any(line => line.contains(part) and line.contains(`"ambiguous":true`)) {
@@ -141,6 +144,15 @@ fn add_bearings(edit client: Client) {
 
     if not compared.any(line => line.contains(part + `,"verdict":"worse"`)) {
       panic("the comparison missed a bearing")
+    }
+
+    if not brief.contains("bearing {at.zero_pad(64)}") { panic("the brief left out a bearing") }
+  }
+
+  for verdict in ["worse", "possibly_worse", "unknown", "steady"] {
+    count = compared.count(line => line.contains(`"verdict":"` + verdict + `"`))
+    if json.parse(brief).at("counts").at(verdict).int() != count {
+      panic("the brief's counts aren't the comparison's")
     }
   }
 }
