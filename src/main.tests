@@ -398,13 +398,12 @@ test "calls that run together give what each gives alone" {
     record_six_seasons()
     requests = [
       compare_request(),
-      compare_request(briefly),
       about_recording("recheck", 2021),
       about_recording("recheck", 2026),
     ]
     alone = requests.map(request => call("ann", request))
-    for i in 0..8 { sign_in("c{i}") }
-    together = simulate(only: [], () => tasks.map_index(8, i => call("c{i}", requests[i % 4])))
+    for i in 0..6 { sign_in("c{i}") }
+    together = simulate(only: [], () => tasks.map_index(6, i => call("c{i}", requests[i % 3])))
     expect together == alone + alone
   })
 }
@@ -587,5 +586,18 @@ test "a brief is turned down as a full comparison is, or if it isn't true or fal
       call("ann", compare_request(`,"brief":` + each(`"yes"`, "1", "null"))),
       "bad_request",
     )
+  })
+}
+
+test "a brief and a full comparison that run together give what each gives alone" {
+  with_mill(() => {
+    for at, level in [1.0, 3.0] {
+      expect is_done(call("ann", record_request(2025 + at), samples_of([wave(25.0, level)])))
+    }
+
+    requests = [compare_request(briefly), compare_request()]
+    alone = requests.map(request => call("ann", request))
+    for i in 0..2 { sign_in("c{i}") }
+    expect simulate(only: [], () => tasks.map_index(2, i => call("c{i}", requests[i]))) == alone
   })
 }
