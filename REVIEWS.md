@@ -38,3 +38,43 @@ These follow the documents, or lie in a gap that they name, but could put a wron
 - Checks of 4,194,304 samples with 12 stages and 50 bearings took 2.5 s at most. A brief of 5,000 two-second recordings of such a train took 39 s and 1.2 GB, and rechecks took under 10 ms meanwhile.
 - Six kills and shutdowns during four callers' uploads lost or changed none of 189 acknowledged recordings. Eight callers raced for one `taken`, and one won. An upload that was cut short wasn't saved. Replacing and removing a gearbox didn't change a running brief.
 - No token, an empty one, odd values of `brief`, repeated and misspelled fields, and times with offsets, leap seconds and far years.
+
+## 2027-01-08, second review, of db50810: three more bugs
+The code is the same as in the review above, whose bugs are still open. These were seen in the built server too, with the same train, seasons and noise unless it says otherwise. Every season also has 24.75 Hz, the motor's speed, at 0.2, except where that's what changes.
+
+### 4. A sensor that drops out during a recording clears a mesh that has tripled
+- **Input:** The mesh is 1 in five seasons, and 3 in the last. In that one, the sensor picks up the gearbox for four seconds, and the other 26 are just its noise.
+- **Right:** The mesh isn't `steady`, so neither is the brief. Rule 11 says that a sensor that isn't picking up the gearbox never clears a part, and rules 4 and 9 rule it out too. The recording does show the growth: sent alone, its first four seconds give the mesh 3.001, and a brief of `possibly_worse` with growth 3.
+- **Got:** All five parts and the brief are `steady`, in ten tries of ten. A check of that recording gives the mesh 0.02, with no warning.
+- **Other ways in:** The brief is also `steady` if the rest is exact zeros, as a logger might pad it, or if only the last four seconds are live. With ten live seconds, the mesh is still `steady`, and a check gives it 0.66, but the gears make the brief `unknown`.
+- **The other way round:** If the first season has only ten live seconds, an unchanged gearbox is `possibly_worse`, with growth 4.65.
+
+### 5. A shaft's own peak grows 12 times and it's `steady`, because a hum once fitted that frequency
+- **Input:** Every season has a mains hum at 50 Hz and 1. The first three run at 1,497 rpm and the last three at 1,485, each given correctly, and the train's peaks move with that. Twice the motor's speed is silent in the first three, and then 0.1, 0.4 and 1.2.
+- **Right:** Shaft 0 isn't `steady`, by rule 4. Its peak was never hidden in another's: it's absent, and then stands alone at 49.5 Hz. A check of the last season names shaft 0 alone by it, and lists the hum beside it as `unexplained`, at the place and size that it always had.
+- **Got:** All five parts and the brief are `steady`. If all six run at 1,485 rpm, the shaft is `worse`.
+- **One such season is enough:** With only the first at 1,497 rpm, a peak of 0.1, 0.1, 0.16, 0.18, 0.2 and 0.23 is `steady`. It's 2.3 times what the shaft had to itself in the second season (rule 9). With all six at 1,485 rpm, it's `worse`.
+- **A described bearing does it too, at a main frequency:** Bearing "out" is on shaft 1, with outer 4.2, inner 5.8 and roller 3.1. Its peak is always 0.5, at 24.75 Hz in the first three seasons and 24.3 Hz in the rest. The shaft's 24.75 Hz is silent, and then 0.1, 0.3 and 0.6. Shaft 0 is `steady`, and the brief sends me to the unchanged "bearing out" alone, with growth 167. Yet a check of the first season calls shaft 0 `ambiguous`, and NOTES.md says that a main frequency's peak has only held if it was its part's alone. Rule 13 pulls the other way here.
+
+### 6. A motor that's 0.05% slow makes a sound pinion `worse`, beside a wheel that hasn't changed
+This is like bug 2, but takes no bearing and no hum, which are all that README.md warns of. Every peak is the train's own.
+- **Input:** In every season, the driven gear has six sidebands on each side of the mesh, at 0.3. In the last three, the motor runs evenly 0.05% slow, and `rpm` is still 1,485.
+- **Right:** No part is `worse` or `possibly_worse`, by rule 8. No peak has grown, and the pinion has no vibration at all.
+- **Got:** "stage 1 driver gear" is `worse`, with amplitude 0.3 and baseline 0.003, by the wheel's fourth lower sideband. The brief is `worse`, with growth 102 and `look_at` "stage 1 driver gear or stage 1 driven gear". If the motor isn't slow, all five parts are `steady`.
+- **How often:** 160 of 1,222 drawn, unchanged drives were `worse`. Each had one or two stages, no bearings, one gear with 3 to 10 sidebands a side, and two seasons at even speeds within the tolerance.
+
+### For the owner to decide
+These follow the documents, or lie in a gap that they name, but could put a wrong line on the work list.
+- **Should a mesh that vanishes or collapses be `steady`?** At 1,497 rpm, a last season with nothing but noise and the usual 50 Hz hum gave a `steady` brief, since the hum fits twice the motor's speed. So did a loose sensor that passed on a hundredth of a mesh that had tripled.
+- **Should mains hum be able to condemn a shaft?** An unchanged 50 Hz at 0.3 made shaft 0 `worse`, with growth 110, when the speed went from 1,485 to 1,497 rpm. A lightly loaded four-pole motor runs at about that.
+- **Should a wheel be `steady` while its far sidebands grow?** Its third to sixth went from 0.05 to 0.5, and its first two held. The wheel was `steady` and the sound pinion `worse`, though `look_at` named both.
+- **Should lowering the sample rate clear a harmonic that was growing?** Twice the mesh's frequency was 1, 3 and 9 at 4,096 samples a second, and then three seasons at 2,048 couldn't hear it. The mesh was `steady`. It's bug 1 the other way round, but NOTES.md lets it off.
+- **Is a sudden step in speed, within the tolerance, covered by rules 3 and 8?** README.md speaks only of drifts and smooth swings. Instant steps made a sound part `worse` in five drawn drives, and named one alone in a sixth. With one stage, 36 steps that took half a second or more raised no alarm.
+
+### Also tried, with nothing else found
+- 1,488 drawn worm, idler, step-up, twin-stage and plain drives, at 300 to 5,000 rpm, up to 44,100 samples a second and tolerances of up to 10%, with drifts, swings and steps. No vibrating part was missed, and no lone peak's amplitude was off by a fifth. One part that had doubled was `steady`, inside a louder peak, as README.md warns.
+- 2,436 drawn drives with a broken tooth, half of them with bearings. The gear was always named, never `steady` once it had doubled, and always in `look_at` if that brief was `worse`. No check named a sound part alone.
+- Trains of knocks with over 100,000 peaks, in the largest recording, at tolerances of 0 to 100%. The slowest check took 4.7 s.
+- The data folder's files cut short, changed by one bit or deleted, all but the reserves of room. The server refused to start, said `storage` or still had all 30 recordings, and never gave other findings. Writes that began to fail lost nothing that had been acknowledged. The folder worked through a link, and a second server on it was refused.
+- Twelve comparisons at once on one, two and four cores, while their recordings were removed and replaced. Each gave the answer that it gave alone, and small checks took under 60 ms meanwhile.
+- Times in fractions of a second, names that begin with another's, pipelined and half-closed calls, a refused line followed by 16 MB of samples, and samples that were clipped, offset, tiny or huge, or had some missing.
