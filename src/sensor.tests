@@ -5,8 +5,8 @@ import ./signal { Thousandths }
 import ./spectrum { nanohertz_per_hertz }
 import ./suspects
 import ./synthetic {
-  mill_tones, scaled, signal_of, Take, train_of, usual_recording, usual_seasons, verdicts, wave,
-  Wave, yearly,
+  all_five, compared, Motion, Season, mill_tones, scaled, signal_of, Take, train_of,
+  usual_recording, usual_seasons, verdicts, wave, Wave, yearly,
 }
 import ./tones { Tone }
 import ./trends { Series }
@@ -138,4 +138,31 @@ test "a sensor that has stopped clears no part, and otherwise a silent part is s
 
   is_working = seasons.last_items(min(3, seasons.size / 2)).all(it => it.is_working)
   expect verdicts(series).contains("steady") == is_working
+}
+
+// ## A lost mesh
+
+fn meshes_at(levels: [F64]) -> List<Season> { levels.map(mesh => Season { mesh }) }
+
+test "a speed that's typed a little wrong doesn't clear a mesh that has grown" {
+  earlier = List.filled(5, Season {})
+  mistyped = Season { mesh: 5.0, rpm: 1_480, motion: Motion { offset: 5.0 / 1_480.0 } }
+  expect verdicts(compared(earlier + [mistyped])) == all_five("unknown")
+
+  series = compared(earlier + [Season { mesh: 5.0 }])
+  expect verdicts(series) == "possibly_worse steady steady steady steady"
+  expect series.trend_of(:mesh(1)).evidence is [item] and 4.9 < item.growth < 5.1
+}
+
+test "a hum that fits a shaft doesn't stand in for a running gearbox" {
+  running = Season { rpm: 1_497, hums: [wave(50.0, 1.0)] }
+  seasons = List.filled(5, running) + [Season { ..running, mesh: 0.0, motor: 0.0 }]
+  expect verdicts(compared(seasons)) == all_five("unknown")
+}
+
+test "a mesh that has fallen to a fifth clears nothing until the seasons before are left out" {
+  repaired = meshes_at([5.0, 5.0, 5.0, 1.0, 1.0, 1.0])
+  expect verdicts(compared(repaired)) == all_five("unknown")
+  expect verdicts(compared(repaired[3..])) == all_five("steady")
+  expect verdicts(compared(meshes_at([1.0, 1.0, 1.0, 1.0, 1.0, 0.5]))) == all_five("steady")
 }

@@ -1,7 +1,7 @@
 // Makes up recordings for the other tests.
 import math { tau }
 import random
-import ./analysis { Analysis, analyze, Speed }
+import ./analysis { Analysis, analyze, Speed, TolerancePercent }
 import ./bearing { Bearing, SlipPercent }
 import ./signal { Signal, Thousandths }
 import ./state { Gearbox, Name }
@@ -151,6 +151,43 @@ pub fn bearing_recording(
   signal = signal_of(waves + [wave(569.25, 1.0)], 2_048, count, 0.05, seed, motion)
   analyze(one_stage(), Speed { rpm: 1_485, tolerance: 0.2 }, signal, on_one_stage(bearings))
 }
+
+// One season of the usual stage. `waves` are given as at 1,485 rpm, and move with the motor's true
+// speed, while `hums` don't.
+pub data Season {
+  mesh: F64 = 1.0,
+  motor: F64 = 0.2,
+  waves: List<Wave> = [],
+  hums: List<Wave> = [],
+  rpm: Rpm = 1_485,  // As it's given. The true speed is off from that by `motion`.
+  tolerance: TolerancePercent = 0.2,
+  motion: Motion = Motion {},
+  rate: Int = 2_048,
+  seconds: Int = 30,
+}
+
+fn Season.signal(self, seed: u64) -> Signal {
+  waves = (@waves + [wave(569.25, @mesh), wave(24.75, @motor)]).map(it => {
+    Wave { ..it, hertz: it.hertz * F64(@rpm.units) / 1_485_000.0 }
+  })
+
+  count = @rate * @seconds
+  var signal = signal_of(waves, @rate, count, 0.0, seed, @motion)
+  still = signal_of(@hums, @rate, count, 0.05, seed)
+  for at, sample in still.samples { signal.samples[at] += sample }
+  signal
+}
+
+pub fn compared(seasons: [Season], bearings: [Bearing] = []) -> Series {
+  analyses = List.filled_by(seasons.size, at => {
+    speed = Speed { rpm: seasons[at].rpm, tolerance: seasons[at].tolerance }
+    analyze(one_stage(), speed, seasons[at].signal(u64(at)), on_one_stage(bearings))
+  })
+
+  yearly(one_stage(), analyses)
+}
+
+pub fn all_five(verdict: Str) -> Text { List.filled(5, "{verdict}").join(" ") }
 
 // A damaged outer race on the shaft of a motor that turns at 5 Hz. It slips by some of its `slip`.
 pub data Fault { figure: Figure, slip: SlipPercent, slipped: u8, loudness: u8 }
