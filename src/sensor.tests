@@ -166,3 +166,40 @@ test "a mesh that has fallen to a fifth clears nothing until the seasons before 
   expect verdicts(compared(repaired[3..])) == all_five("steady")
   expect verdicts(compared(meshes_at([1.0, 1.0, 1.0, 1.0, 1.0, 0.5]))) == all_five("steady")
 }
+
+// No two levels are near a quarter of each other. A mesh that's astray is loud, but isn't where the
+// given speed puts it.
+table Meshing | amplitude: F64 | hertz_off: F64 {
+  loud        | 1.0            | 0.0
+  halved      | 0.5            | 0.0
+  low         | 0.3            | 0.0
+  faint       | 0.1            | 0.0
+  silent      | 0.0            | 0.0
+  astray      | 3.0            | 3.0
+}
+
+// Each has a drift, of up to the tolerance.
+type Meshings = List<(Meshing, i8)> where 2 <= it.size <= 9
+
+// The motor turns at 5 Hz. It and the other mesh never change.
+test "a sound shaft is steady unless a recent recording has lost one of the meshes" (
+  seasons: Meshings,
+  is_second: Bool,
+) {
+  (hertz, other) = if is_second { (22.526, 115.0) } else { (115.0, 22.526) }
+  analyses = List.filled_by(seasons.size, at => {
+    (mesh, drift) = seasons[at]
+    waves = [wave(hertz + mesh.hertz_off, mesh.amplitude), wave(other, 1.0), wave(5.0, 0.2)]
+    signal = signal_of(waves, 256, 8_192, 0.02, u64(at), Motion { drift: F64(drift) / 64_000.0 })
+    analyze(mill_tones(), Speed { rpm: 300, tolerance: 0.2 }, signal)
+  })
+
+  levels = seasons.map(((mesh, _)) => if mesh is :astray { 0.0 } else { mesh.amplitude })
+  count = levels.size - min(3, levels.size / 2)
+  (earlier, half) = (levels[..count], (count + 1) / 2)
+  of_halves = min(earlier[..half].sorted()[half / 2], earlier.last_items(half).sorted()[half / 2])
+  baseline = min(of_halves, earlier.sorted()[count / 2])
+  is_lost = levels[count..].any(level => level < baseline / 4.0)
+  verdict = yearly(mill_tones(), analyses).trend_of(:shaft(0)).verdict
+  expect verdict == if is_lost { :unknown } else { :steady }
+}
