@@ -26,9 +26,7 @@ pub fn trend_of(series: Series, part: Part) -> Trend uses nothing {
     }
   }
 
-  claim if result.verdict is :steady {
-    every now in series.recent() { not now.is_dead }
-  }
+  claim if result.verdict is :steady { series.is_running() }
 
   var tracks = List<Track>(), evidence = List<Evidence>()
   for at, reading in series.analyses[0].bearings {

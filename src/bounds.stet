@@ -142,6 +142,16 @@ pub spec fn may_have_doubled(tones: [Tone], at: Int, latest: Analysis, past: Ana
   }
 }
 
+// It had a peak. Now it's heard, and the most that its peak can be, or else the least that would
+// have shown, is under a quarter of that.
+pub spec fn has_vanished_since(at: Int, recent: Analysis, past: Analysis) -> Bool {
+  reading_of(past, at) is :peak(was, _) and match reading_of(recent, at) {
+    :peak(now, _) => recent.is_too_low.get(at) == false and 4.0 * now.most < was.amplitude
+    :quiet(threshold, _) => 4.0 * threshold < was.amplitude
+    :unheard => false
+  }
+}
+
 // This takes in every level that 32-bit samples can have, and keeps the arithmetic from
 // overflowing.
 pub spec fn is_measurable(level: F64) -> Bool { 1e-50 <= level <= 1e50 }

@@ -121,7 +121,7 @@ pub fn is_under_double(now: F64, first: F64) -> Bool {
 
 // Returns the lowest of three medians. The older half of the levels shows up slow wear, and the
 // newer shows wear since a repair. The whole outvotes a loud one in the middle, which is in both.
-fn baseline(levels: [F64]) -> F64 {
+pub fn baseline(levels: [F64]) -> F64 {
   claim any level in levels { identical(result, level) }
 
   half = levels.size.ceil_div(2)

@@ -91,11 +91,11 @@ test "a part is unknown if noise could hide a doubling of its first level" {
   (first_level, expected) = each((0.01, Verdict.unknown), (1.0, Verdict.steady))
   analyses = [first_level, 1.0, 1.0, 1.0, 0.0, 0.0, 0.0].map(level => {
     noise = if level == 0.0 { 0.5 } else { 0.01 }
-    signal = signal_of([wave(575.0, level), wave(25.0, 1.0)], noise: noise)
+    signal = signal_of([wave(25.0, level), wave(575.0, 1.0)], noise: noise)
     analyze(mill_tones(), Speed { rpm: 1_500, tolerance: 0.2 }, signal)
   })
 
-  expect yearly(mill_tones(), analyses).trend_of(:mesh(1)).verdict == expected
+  expect yearly(mill_tones(), analyses).trend_of(:shaft(0)).verdict == expected
 }
 
 // Each has a level, and a way of being recorded.

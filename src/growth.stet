@@ -2,12 +2,16 @@
 import ./analysis { Analysis, Reading }
 import ./bounds { has_held_since, has_peak, has_risen_since, is_heard, peak_has_held_since }
 import ./change {
-  Change, change_of_peak, change_of_silence, creep_of_peak, creep_of_silence, Former, is_rise,
+  baseline, Change, change_of_peak, change_of_silence, creep_of_peak, creep_of_silence, Former,
+  is_rise,
 }
 import ./matching { Span }
 import ./spectrum { Nanohertz, peak_to_noise }
 import ./tones { Tone }
 import ./vibrations { Vibration }
+
+// A running mesh doesn't fall to under its baseline divided by this.
+const vanishing_factor = 4.0
 
 pub fn change_in(tones: [Tone], at: Int, recent: Analysis, earlier: [Analysis]) -> Change {
   // There's no judgment without the tone being heard both then and now, and no rise without a peak.
@@ -86,6 +90,44 @@ pub fn creep_in(tones: [Tone], at: Int, latest: Analysis, earlier: [Analysis]) -
 
   first = try earlier.find_where(past => is_unshared(tones, past, at))
   change_since(tones, at, latest, earlier[first])
+}
+
+// Whether a tone's baseline is a peak, and a recent recording that hears it has plainly lost that.
+pub fn has_vanished(at: Int, recent: [Analysis], earlier: [Analysis]) -> Bool {
+  claim if result {
+    any now in recent {
+      any past in earlier { bounds.has_vanished_since(at, now, past) }
+    }
+  }
+
+  claim every now in recent {
+    if earlier.size > 0 and every past in earlier { bounds.has_vanished_since(at, now, past) } {
+      result
+    }
+  }
+
+  heard = positions_that_heard(earlier, at)
+  if heard.is_empty() { return false }
+  was = baseline(heard.map(past => measured(earlier[past].readings[at])))
+  earlier.any(past => past.readings[at] is :peak(peak, _) and peak.amplitude == was)
+    and recent.any(now => is_far_under(was, now, at))
+}
+
+fn measured(reading: Reading) -> F64 {
+  match reading {
+    :peak(peak, _) => peak.amplitude
+    :quiet(threshold, _) => threshold
+    :unheard => panic("a baseline leaves out the recordings that didn't hear its tone")
+  }
+}
+
+// A peak that may be too high has no `most`.
+fn is_far_under(level: F64, now: Analysis, at: Int) -> Bool {
+  match now.readings[at] {
+    :peak(peak, _) => not now.is_too_low[at] and vanishing_factor * peak.most < level
+    :quiet(threshold, _) => vanishing_factor * threshold < level
+    :unheard => false
+  }
 }
 
 fn is_unshared(tones: [Tone], past: Analysis, at: Int) -> Bool {

@@ -5,7 +5,7 @@ import ./signal { Thousandths }
 import ./spectrum { nanohertz_per_hertz }
 import ./suspects
 import ./synthetic {
-  all_five, compared, Motion, Season, mill_tones, scaled, signal_of, Take, train_of,
+  all_five, bearing_in, compared, Motion, Season, mill_tones, scaled, signal_of, Take, train_of,
   usual_recording, usual_seasons, verdicts, wave, Wave, yearly,
 }
 import ./tones { Tone }
@@ -87,9 +87,8 @@ test "whatever drifts, a part that's too slow is unheard, and follows all that a
 
 // ## A loose sensor
 
-// `others` vibrate in every season.
-fn mesh_seasons(levels: [F64], others: [Wave] = []) -> Series {
-  usual_seasons(train_of([(23, 97)]), levels.map(level => others + [wave(569.25, level)]))
+fn mesh_seasons(levels: [F64]) -> Series {
+  usual_seasons(train_of([(23, 97)]), levels.map(level => [wave(569.25, level)]))
 }
 
 test "a recording of noise alone clears no part of a gearbox that was loud" {
@@ -108,9 +107,9 @@ test "a dead recording doesn't take back a warning" {
   expect verdicts(series) == "possibly_worse unknown unknown unknown unknown"
 }
 
-test "a part that falls silent while another still vibrates is steady" {
-  series = mesh_seasons([1.0, 1.0, 1.0, 0.0, 0.0, 0.0], [wave(24.75, 0.2)])
-  expect verdicts(series) == "steady steady steady steady steady"
+test "a part that falls silent while another still vibrates is steady, unless it's a mesh" {
+  (last, verdict) = each((Season { motor: 0.0 }, "steady"), (Season { mesh: 0.0 }, "unknown"))
+  expect verdicts(compared(List.filled(3, Season {}) + List.filled(3, last))) == all_five(verdict)
 }
 
 // In four seconds, the mill's last shaft is too slow to hear, and the drift is at its frequency.
@@ -120,6 +119,15 @@ table Pickup | hertz: F64 | amplitude: F64 | is_working: Bool {
   noise      | 25.0       | 0.0            | false
   drift      | 1.357      | 2.0            | false
   hum        | 300.0      | 1.0            | false
+}
+
+// Whether a recent level is under a quarter of the notes' baseline.
+fn loses_its_mesh(levels: [F64]) -> Bool {
+  count = levels.size - min(3, levels.size / 2)
+  (earlier, half) = (levels[..count], (count + 1) / 2)
+  of_halves = min(earlier[..half].sorted()[half / 2], earlier.last_items(half).sorted()[half / 2])
+  baseline = min(of_halves, earlier.sorted()[count / 2])
+  levels[count..].any(level => level < baseline / 4.0)
 }
 
 type Pickups = List<Pickup> where 2 <= it.size <= 9
@@ -137,12 +145,23 @@ test "a sensor that has stopped clears no part, and otherwise a silent part is s
   )
 
   is_working = seasons.last_items(min(3, seasons.size / 2)).all(it => it.is_working)
+    and not loses_its_mesh(seasons.map(it => if it is :mesh { 1.0 } else { 0.0 }))
   expect verdicts(series).contains("steady") == is_working
 }
 
 // ## A lost mesh
 
 fn meshes_at(levels: [F64]) -> List<Season> { levels.map(mesh => Season { mesh }) }
+
+test "a lost mesh doesn't take back a warning, and clears no bearing" {
+  seasons = List.filled(5, Season {}) + [Season { mesh: 0.2, motor: 0.6 }]
+  expect verdicts(compared(seasons, [bearing_in])) == "possibly_worse {all_five("unknown")}"
+}
+
+test "a mesh isn't lost in a recording that's too slow or too noisy to show it" {
+  last = each(Season { mesh: 0.01, rate: 1_024 }, Season { mesh: 0.0, seconds: 1 })
+  expect compared([Season { mesh: 0.01 }, last]).trend_of(:shaft(0)).verdict == :steady
+}
 
 test "a speed that's typed a little wrong doesn't clear a mesh that has grown" {
   earlier = List.filled(5, Season {})
@@ -195,11 +214,6 @@ test "a sound shaft is steady unless a recent recording has lost one of the mesh
   })
 
   levels = seasons.map(((mesh, _)) => if mesh is :astray { 0.0 } else { mesh.amplitude })
-  count = levels.size - min(3, levels.size / 2)
-  (earlier, half) = (levels[..count], (count + 1) / 2)
-  of_halves = min(earlier[..half].sorted()[half / 2], earlier.last_items(half).sorted()[half / 2])
-  baseline = min(of_halves, earlier.sorted()[count / 2])
-  is_lost = levels[count..].any(level => level < baseline / 4.0)
   verdict = yearly(mill_tones(), analyses).trend_of(:shaft(0)).verdict
-  expect verdict == if is_lost { :unknown } else { :steady }
+  expect verdict == if loses_its_mesh(levels) { :unknown } else { :steady }
 }

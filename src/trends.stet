@@ -5,7 +5,7 @@ import ./bearing_suspects { bearings_in }
 import ./bearing_trends
 import ./bounds { has_risen_since, is_cleared }
 import ./change { Change, Rise }
-import ./growth { change_in, creep_in }
+import ./growth { change_in, creep_in, has_vanished }
 import ./suspects { also_from, rounded }
 import ./tones { Part, parts_of, Tone }
 
@@ -106,10 +106,8 @@ fn Series.train_trend(self, part: Part) -> Trend {
     }
   }
 
-  // A sensor that isn't picking up the gearbox clears no part.
-  claim if result.verdict is :steady {
-    every now in @recent() { not now.is_dead }
-  }
+  // A recording that isn't of a running gearbox clears no part.
+  claim if result.verdict is :steady { @is_running() }
 
   var tracks = List<Track>()
   for at, tone in @tones {
@@ -139,15 +137,43 @@ pub fn Series.trend_from(self, part: Part, tracks: [Track], evidence: [Evidence]
 
   claim (result.verdict is :steady)
     == ((every track in tracks { track.is_cleared() })
-      and every now in @recent() { not now.is_dead })
+      and (every now in @recent() { not now.is_dead })
+      and not @has_lost_a_mesh())
+  claim if result.verdict is :steady { @is_running() }
 
   var found = verdict(tracks)
-  if found is :steady and @has_gone_dead() { found = :unknown }
+  if found is :steady and (@has_gone_dead() or @has_lost_a_mesh()) { found = :unknown }
   Trend { part: "{part}", verdict: found, evidence: evidence.sorted_by(item => -item.growth) }
 }
 
 // A running gearbox is never silent, so a recent recording that's dead shows a faulty sensor.
 fn Series.has_gone_dead(self) -> Bool { @analyses[@earlier_count()..].any(it => it.is_dead) }
+
+// A running mesh doesn't vanish either, so one that has shows a faulty sensor or a wrong speed.
+fn Series.has_lost_a_mesh(self) -> Bool {
+  claim result or @keeps_its_meshes()
+
+  (earlier, recent) = @split()
+  any at, tone in @tones {
+    tone.part is :mesh(_) and tone.is_main and has_vanished(at, recent, earlier)
+  }
+}
+
+pub spec fn Series.is_running(self) -> Bool {
+  @keeps_its_meshes() and every now in @recent() { not now.is_dead }
+}
+
+// Whether no recent recording has lost a mesh that every earlier one had.
+pub spec fn Series.keeps_its_meshes(self) -> Bool {
+  opaque
+  every at, tone in @tones {
+    every now in @recent() {
+      if tone.part is :mesh(_) and tone.is_main {
+        any past in @earlier() { not bounds.has_vanished_since(at, now, past) }
+      }
+    }
+  }
+}
 
 // Movement can only mislead by putting a reading's bounds on the wrong side of the truth. `levels`
 // has the true level of each tone's vibration, which hasn't changed.
