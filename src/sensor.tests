@@ -217,3 +217,20 @@ test "a sound shaft is steady unless a recent recording has lost one of the mesh
   verdict = yearly(mill_tones(), analyses).trend_of(:shaft(0)).verdict
   expect verdict == if loses_its_mesh(levels) { :unknown } else { :steady }
 }
+
+// ## A sensor that drops out
+
+test "a sensor that's only live for part of a recording clears no part" {
+  last = each(
+    Season { mesh: 3.0, gap: (4, 30) },
+    Season { mesh: 3.0, gap: (4, 30), is_padded: true },
+    Season { mesh: 3.0, gap: (10, 30) },
+  )
+  expect verdicts(compared(List.filled(5, Season {}) + [last])) == all_five("unknown")
+}
+
+test "nor does one that drops out for four seconds, until that recording is left out" {
+  seasons = List.filled(5, Season {}) + [Season { mesh: 2.0, gap: (13, 17) }]
+  expect not verdicts(compared(seasons)).contains("steady")
+  expect verdicts(compared(seasons[..5])) == all_five("steady")
+}

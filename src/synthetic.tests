@@ -164,6 +164,8 @@ pub data Season {
   motion: Motion = Motion {},
   rate: Int = 2_048,
   seconds: Int = 30,
+  gap: (Int, Int) = (0, 0),  // From one second to another, the sensor only picks up its noise.
+  is_padded: Bool = false,   // Whether the gap has zeros instead.
 }
 
 fn Season.signal(self, seed: u64) -> Signal {
@@ -175,6 +177,10 @@ fn Season.signal(self, seed: u64) -> Signal {
   var signal = signal_of(waves, @rate, count, 0.0, seed, @motion)
   still = signal_of(@hums, @rate, count, 0.05, seed)
   for at, sample in still.samples { signal.samples[at] += sample }
+  for at in @gap.0 * @rate..@gap.1 * @rate {
+    signal.samples[at] = if @is_padded { 0.0 } else { still.samples[at] }
+  }
+
   signal
 }
 
