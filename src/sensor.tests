@@ -5,8 +5,8 @@ import ./signal { Thousandths }
 import ./spectrum { nanohertz_per_hertz }
 import ./suspects
 import ./synthetic {
-  all_five, bearing_in, compared, Motion, Season, mill_tones, scaled, signal_of, Take, train_of,
-  usual_recording, usual_seasons, verdicts, wave, Wave, yearly,
+  all_five, between, bearing_in, compared, Motion, Season, mill_tones, scaled, signal_of, Take,
+  train_of, usual_recording, usual_seasons, verdicts, wave, Wave, yearly,
 }
 import ./tones { Tone }
 import ./trends { Series }
@@ -233,4 +233,30 @@ test "nor does one that drops out for four seconds, until that recording is left
   seasons = List.filled(5, Season {}) + [Season { mesh: 2.0, gap: (13, 17) }]
   expect not verdicts(compared(seasons)).contains("steady")
   expect verdicts(compared(seasons[..5])) == all_five("steady")
+}
+
+// In the gap, the sensor passes on `gain` of the vibration. It lasts from a tenth to nine tenths of
+// the recording.
+data Dropout { start: u8, length: u8, gain: u8, offset: i16 }
+
+test "wherever a sensor is lost for a tenth of a recent recording, no part is steady" (
+  dropout: Dropout,
+  takes: [Take; 2],
+  growth: u8,
+) {
+  all_tones = train_of([(23, 97)])
+  [whole, faulty] = [1.0, between(1.0, 3.0, growth)].map(level => {
+    [wave(115.0, level), wave(5.0, 0.2)]
+  }) else panic("there are two")
+
+  var signal = takes[1].signal(faulty, 512, takes[1].motion())
+  size = F64(signal.samples.size)
+  length = between(0.1 * size, 0.9 * size, dropout.length).to_int_clamped()
+  start = between(0.0, size - F64(length), dropout.start).to_int_clamped()
+  for at in start..start + length { signal.samples[at] *= between(0.0, 0.15, dropout.gain) }
+  for edit sample in signal.samples { sample += F64(dropout.offset) }
+
+  before = analyze(all_tones, takes[0].speed(300), takes[0].signal(whole, 512, takes[0].motion()))
+  after = analyze(all_tones, takes[1].speed(300), signal)
+  expect not verdicts(yearly(all_tones, [before, after])).contains("steady")
 }
