@@ -19,7 +19,7 @@
 13. Describing bearings changes no verdict of a shaft, gear or mesh, and takes none of them off the suspects.
 14. A peak that fits a bearing never sends me to another part alone.
 15. A brief's verdict, growth and counts are those of the full comparison of the same recordings.
-16. A recent recording that has lost a mesh never clears a part.
+16. A recent recording that has lost a mesh, or its sensor for a tenth of its length, never clears a part.
 
 Rules 4 and 8 don't cover a vibration that's hidden inside another's peak.
 
@@ -42,7 +42,7 @@ Rules 4 and 8 don't cover a vibration that's hidden inside another's peak.
 - A doubling since the first level is judged as a rise is, and so is room for one. So a first peak that was in doubt leaves its part `unknown`, while a lesser frequency that the latest recording can't hear is let off.
 - A peak has only held if no frequency has left it since. Its frequency must have been heard both then and now, and at an even speed must have fitted no second peak. A main frequency's peak must also have been its part's alone, and not since joined by a part that vibrated then. A recording too short to have shown a peak says nothing of its rise.
 - A peak in another gear's row can be a first level. So after a wheel is repaired, it takes `from` to give its pinion a first level of its own.
-- A recent recording that's dead leaves no part `steady`, even if all before it are dead too. Bearings count for nothing in that. A mistyped speed can make a recording dead too.
+- A recent recording that's dead leaves no part `steady`, even if all before it are dead too. Bearings count for nothing in that. A mistyped speed can make a recording dead too. A tenth of a recording is a tenth of its samples, rounded down, and may begin at any of them.
 - For a lost mesh, the baseline is that of the peaks' amplitudes, whether or not they were shared. The level now is the most that its peak can be.
 - A comparison sees the recordings, tooth counts and bearings as they were when it began. Corrected ones apply to old recordings too.
 - A brief's `look_at` begins with the first trend's part. The others follow once each, those that share its fastest-growing peak first.

@@ -34,7 +34,7 @@ pub type Analysis {
   pub readonly readings: List<Reading>,
   pub readonly bearings: List<BearingReading>,  // One for each of the bearings' tones.
   pub readonly sidebands: List<Sidebands>,      // One for each gear.
-  pub readonly is_dead: Bool,                   // Whether it shows no sign of a running gearbox.
+  pub readonly is_dead: Bool,                   // Whether its sensor missed the running gearbox.
   pub readonly unexplained: List<Vibration>,
   pub readonly unexplained_count: Int,
 }
@@ -70,12 +70,11 @@ pub fn analyze(
   take signal: Signal,
   bearing_tones: [Frozen<Tone>] = [],
 ) -> Analysis {
-  interpret(
-    tones,
-    bearing_tones,
-    speed,
-    Spectrum.of(signal, F64(speed.tolerance.units) / F64(full_speed)),
-  )
+  claim if (old signal).drops_out() { result.is_dead }
+
+  drops_out = signal.drops_out()
+  spectrum = Spectrum.of(signal, F64(speed.tolerance.units) / F64(full_speed))
+  interpret(tones, bearing_tones, speed, spectrum, drops_out)
 }
 
 fn interpret(
@@ -83,6 +82,7 @@ fn interpret(
   bearing_tones: [Frozen<Tone>],
   speed: Speed,
   take spectrum: Spectrum,
+  drops_out: Bool,
 ) -> Analysis {
   spec peaks = (old spectrum).peaks
   claim result.rpm == speed.rpm and result.resolution == (old spectrum).resolution
@@ -139,10 +139,12 @@ fn interpret(
     every found in result.bearings { not found.window.fit.meets(peak.extent) }
   }
 
-  // A recording is dead unless a shaft, gear or mesh that isn't too slow has a peak.
-  claim result.is_dead == every at, tone in tones {
-    if result.readings[at] is :peak(_, _) { is_too_slow(tone.part, tones, result.is_too_low) }
-  }
+  // A recording is dead if its sensor drops out, or if no shaft, gear or mesh has a peak but those
+  // that are too slow.
+  claim result.is_dead
+    == (drops_out or every at, tone in tones {
+      if result.readings[at] is :peak(_, _) { is_too_slow(tone.part, tones, result.is_too_low) }
+    })
 
   frequencies = tones.map(tone => tone.frequency(speed.rpm))
   survey = Survey.of(spectrum, frequencies, speed.tolerance)
@@ -151,9 +153,8 @@ fn interpret(
   readings = readings_of(gathering)
   is_too_low = List.filled_by(readings.size, at => survey.may_be_too_low(at))
   too_slow = too_slow_parts(tones, is_too_low)
-  is_dead = not any at, tone in tones {
-    readings[at] is :peak(_, _) and not too_slow.has(tone.part)
-  }
+  is_dead = drops_out
+    or not any at, tone in tones { readings[at] is :peak(_, _) and not too_slow.has(tone.part) }
 
   (bearings, unexplained) = match_bearings(bearing_tones, speed.rpm, gathering, readings)
   gears = parts_of(tones).filter(part => part is :driver(_) | :driven(_))

@@ -260,3 +260,31 @@ test "wherever a sensor is lost for a tenth of a recent recording, no part is st
   after = analyze(all_tones, takes[1].speed(300), signal)
   expect not verdicts(yearly(all_tones, [before, after])).contains("steady")
 }
+
+type Count = Int where 128 <= it <= 400
+
+// Each has an equal share of the recording, and a loudness from 1 to 10.
+type Stretches = List<u8> where 1 <= it.size <= 14
+
+test "a sensor drops out exactly if one tenth's deviation is under a fifth of another's" (
+  count: Count,
+  stretches: Stretches,
+  seed: u8,
+) {
+  (unit, offset) = each((1.0, 0.0), (1.0, 1e9), (1e-40, 0.0), (1e36, -1e37))
+  var signal = signal_of([wave(900.0, 1.0)], count: count, noise: 0.1, seed: u64(seed))
+  for at in 0..count {
+    loudness = scaled(1.0, 10.0, stretches[at * stretches.size / count])
+    signal.samples[at] = offset + unit * loudness * signal.samples[at]
+  }
+
+  deviations = List
+    .filled_by(count - count / 10 + 1, start => {
+      tenth = signal.samples[start..start + count / 10]
+      mean = tenth.sum() / F64(tenth.size)
+      (tenth.sum(it => (it - mean).powi(2)) / F64(tenth.size)).sqrt()
+    })
+    .sorted()
+
+  expect signal.drops_out() == (deviations[0] < deviations[deviations.size - 1] / 5.0)
+}
