@@ -1,8 +1,12 @@
 // What a mechanic is told when a recording can't vouch for a part.
 import ./analysis { Analysis, analyze, Speed }
+import ./bearing { Bearing }
 import ./signal { Signal, Thousandths }
 import ./suspects { unheard_parts }
-import ./synthetic { between, mill_tones, Motion, scaled, signal_of, Take, wave, Wave }
+import ./synthetic {
+  all_five, between, compared, mill_tones, Motion, scaled, Season, signal_of, Take, verdicts, wave,
+  Wave,
+}
 import ./tones { Part, Rpm, Tone, tones_of }
 import ./train { Stage }
 import ./trends { Series, Verdict }
@@ -53,6 +57,37 @@ test "near half the sample rate, an unchanged mesh is never worse, nor a doubled
   })
 
   expect verdict_from(all_tones, :mesh(1), analyses) != if has_grown { :steady } else { :worse }
+}
+
+// ## After the sample rate is raised
+
+// Only the last three seasons can hear a vibration at over 1,024 Hz.
+fn newly_heard(hertz: F64, levels: [F64; 3]) -> List<Season> {
+  List.filled(3, Season {}) + levels.map(it => Season { rate: 4_096, waves: [wave(hertz, it)] })
+}
+
+test "a mesh is unknown if it has a peak that no earlier recording could hear" {
+  series = compared(newly_heard(1_138.5, each([1.0, 3.0, 9.0], [1.0; 3])))
+  expect verdicts(series) == "unknown steady steady steady steady"
+  expect series.trend_of(:mesh(1)).verdict == :unknown
+}
+
+test "so is a bearing" {
+  bearing = Bearing { name: "in", shaft: 0, outer: 11.4, inner: 13.6, roller: 11.1 }
+  series = compared(newly_heard(1_024.95, [0.1, 0.3, 0.9]), [bearing])
+  expect verdicts(series) == "unknown {all_five("steady")}"
+  expect series.trend_of(:bearing("in")).verdict == :unknown
+  expect verdicts(compared(newly_heard(1_024.95, [0.0; 3]), [bearing]))
+    == "steady {all_five("steady")}"
+}
+
+test "that peak's growth shows once the seasons that couldn't hear it are left out" {
+  trend = compared(newly_heard(1_138.5, [1.0, 3.0, 9.0])[3..]).trend_of(:mesh(1))
+  expect trend.verdict == :worse and trend.evidence is [item] and 8.8 < item.growth < 9.2
+}
+
+test "a newly heard frequency with no peak is let off" {
+  expect verdicts(compared(newly_heard(1_138.5, [0.0; 3]))) == all_five("steady")
 }
 
 // ## A peak that may not be the tone's own
