@@ -52,11 +52,12 @@ pub spec fn has_held_since(at: Int, kind: Kind, recent: Analysis, past: Analysis
   }
 }
 
-// Whether a peak of this kind has held, if there's one now and an earlier recording heard its tone.
+// Whether a peak of this kind, if there's one now, has held since a recording that heard its tone.
 pub spec fn is_cleared(at: Int, kind: Kind, recent: Analysis, earlier: [Analysis]) -> Bool {
-  if peak_of(recent, at, kind) is not none
-      and any past in earlier { upper_limit(past, at, kind) is not none } {
-    any past in earlier { has_held_since(at, kind, recent, past) }
+  if peak_of(recent, at, kind) is not none {
+    any past in earlier {
+      upper_limit(past, at, kind) is not none and has_held_since(at, kind, recent, past)
+    }
   }
 }
 

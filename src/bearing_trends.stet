@@ -1,8 +1,6 @@
 // Finds which bearings are getting worse, by the verdicts that the train's own parts get.
 import ./analysis { Analysis }
-import ./bearing_bounds {
-  has_not_doubled, has_risen_since, is_cleared, is_plain, peak_of, upper_limit,
-}
+import ./bearing_bounds { has_not_doubled, has_risen_since, is_cleared, is_plain, peak_of }
 import ./bearing_growth { change_in, creep_in, has_shared_peak, may_have_doubled }
 import ./bearing_peaks { Kind }
 import ./bearing_suspects { also_from, lists_sharers }
@@ -53,10 +51,9 @@ pub fn trend_of(series: Series, part: Part) -> Trend uses nothing {
 }
 
 // One of a bearing's tones has a free peak of twice `level` in a recent recording. No free peak of
-// that bearing's was over `level` in an earlier one, and one of those heard that tone.
+// that bearing's was over `level` in an earlier one.
 pub proof fn doubled_is_never_steady(series: Series, at: Int, level: F64) {
   require 0 <= at < series.analyses[0].bearings.size, bounds.is_measurable(level)
-  require any past in series.earlier() { upper_limit(past, at, :free) is not none }
   require every past in series.earlier() {
     every other, it in past.bearings {
       if (other == at

@@ -90,15 +90,15 @@ pub spec fn has_held_since(tones: [Tone], at: Int, recent: Analysis, past: Analy
   }
 }
 
-// Whether a tone leaves its part steady. A main one has to have held. Any other may instead have
-// gone unheard, stayed under the noise, or shared a peak that has held.
+// Whether a tone leaves its part steady. A main one has to have held. Any other may instead be
+// unheard now, have stayed under the noise, or share a peak that has held.
 pub spec fn is_cleared(tones: [Tone], at: Int, recent: Analysis, earlier: [Analysis]) -> Bool {
   if any past in earlier { has_held_since(tones, at, recent, past) } { return true }
   tones.get(at)?.is_main == false and is_let_off(at, recent, earlier)
 }
 
 pub spec fn is_let_off(at: Int, recent: Analysis, earlier: [Analysis]) -> Bool {
-  if not is_heard(recent, at) or every past in earlier { not is_heard(past, at) } { return true }
+  if not is_heard(recent, at) { return true }
   if has_peak(recent, at) {
     any past in earlier { peak_has_held_since(at, recent, past) }
   } else {

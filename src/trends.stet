@@ -99,6 +99,15 @@ fn Series.train_trend(self, part: Part) -> Trend {
     }
   }
 
+  // No part is steady with a peak that no earlier recording could hear.
+  claim if result.verdict is :steady {
+    every at, tone in @tones {
+      if tone.part == part and any now in @recent() { bounds.has_peak(now, at) } {
+        any past in @earlier() { bounds.is_heard(past, at) }
+      }
+    }
+  }
+
   // However slowly a part has worn, it isn't steady if it may have doubled since its first level.
   claim if result.verdict is :steady {
     every at, tone in @tones {
@@ -206,7 +215,6 @@ pub proof fn unchanged_is_never_worse(series: Series, part: Part, levels: [F64])
 pub proof fn doubled_is_never_steady(series: Series, at: Int, level: F64) {
   require 0 <= at < series.tones.size, bounds.is_measurable(level)
   require series.tones[at].part is not :bearing(_)
-  require any past in series.earlier() { bounds.is_heard(past, at) }
   require every past in series.earlier() { bounds.is_not_overstated(level, past, at) }
   require any now in series.recent() {
     bounds.has_peak(now, at) and bounds.is_not_understated(2.0 * level, now, at)
