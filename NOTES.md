@@ -20,6 +20,7 @@
 14. A peak that fits a bearing never sends me to another part alone.
 15. A brief's verdict, growth and counts are those of the full comparison of the same recordings.
 16. A recent recording that has lost a mesh, or its sensor for a tenth of its length, never clears a part.
+17. A part is never `steady` with a peak that no earlier recording could hear.
 
 Rules 4 and 8 don't cover a vibration that's hidden inside another's peak.
 

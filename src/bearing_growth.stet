@@ -29,12 +29,13 @@ pub fn change_in(at: Int, kind: Kind, recent: Analysis, earlier: [Analysis]) -> 
   }
 
   heard = positions_that_heard(earlier, at, kind)
-  if heard.is_empty() { return :unclear }
   if recent.bearings[at].peak(kind) is some(peak) {
+    if heard.is_empty() { return :may_have_risen }
     now = Sighting.of(at, kind, peak, recent)
     return change_of_peak(peak.vibration, heard.map(past => now.former(recent, earlier[past])))
   }
 
+  if heard.is_empty() { return :unclear }
   noise = recent.bearings[at].noise else return :unclear
   seen = heard.filter(past => earlier[past].bearings[at].peak(kind) is not none)
   change_of_silence(

@@ -19,7 +19,7 @@ pub type Change =
   | rose(Rise)
   | held
   | may_have_risen  // It has had a peak, and the recordings leave room for that to have risen.
-  | unclear         // It wasn't heard, stayed under the noise, or shares a peak that has held.
+  | unclear         // It isn't heard now, stayed under the noise, or shares a peak that has held.
 
 // The most and the least that a recent peak was in an earlier recording, and how much of that was
 // certainly from its own part.

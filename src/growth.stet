@@ -14,8 +14,9 @@ import ./vibrations { Vibration }
 const vanishing_factor = 4.0
 
 pub fn change_in(tones: [Tone], at: Int, recent: Analysis, earlier: [Analysis]) -> Change {
-  // There's no judgment without the tone being heard both then and now, and no rise without a peak.
-  claim if result is not :unclear {
+  // Nothing rises or holds unless it was heard both then and now, and there's no rise without a
+  // peak.
+  claim if result is :rose(_) | :held {
     is_heard(recent, at) and any past in earlier { is_heard(past, at) }
   }
 
@@ -56,7 +57,10 @@ pub fn change_in(tones: [Tone], at: Int, recent: Analysis, earlier: [Analysis]) 
   }
 
   heard = positions_that_heard(earlier, at)
-  if heard.is_empty() { return :unclear }
+  if heard.is_empty() {
+    return if recent.readings[at] is :peak(_, _) { :may_have_risen } else { :unclear }
+  }
+
   match recent.readings[at] {
     :unheard => :unclear
     :quiet(_, most) => {
