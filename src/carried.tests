@@ -1,8 +1,16 @@
 // What a mechanic is told when the speed, or its tolerance, brings an old peak to a part's
 // frequency.
+import ./analysis { analyze }
 import ./bearing { Bearing }
 import ./brief { Brief }
-import ./synthetic { compared, Motion, Season, verdicts, wave, Wave }
+import ./signal { Thousandths }
+import ./spectrum { in_hertz }
+import ./state { Gearbox }
+import ./synthetic {
+  between, compared, Motion, scaled, Season, signal_of, Take, verdicts, wave, Wave, yearly,
+}
+import ./tones { tones_of }
+import ./train { Stage }
 import ./trends { Series }
 
 const mesh_hertz = 569.25
@@ -52,4 +60,97 @@ test "such a peak is still a rise if it has grown, or is new" {
   brief = brief_of(three_of_each(Season { waves: [wave(576.9, 0.1)] }, after, [beside_mesh]))
   expect brief.verdict == :worse and brief.look_at is some(text) and text.contains("bearing in")
   expect three_of_each(Season {}, after).trend_of(:driven(1)).verdict == :worse
+}
+
+// ## Drawn drives
+
+type Wheel = Int where 40 <= it <= 110
+type Sidebands = Int where 0 <= it <= 10
+
+// What else vibrates, just beyond one of the train's frequencies or just beyond a bearing's slip.
+type Source = turning | hum | beside_a_bearing
+
+// Its motor turns at 5 Hz, and has 23 teeth. `near` picks the frequency that the source is beside.
+data Drive { wheel: Wheel, sidebands: Sidebands, source: Source, near: u8, gap: i8, level: u8 }
+
+fn expect_no_rise(drive: Drive, takes: [Take; 2]) {
+  stages: List<Stage> = [Stage { driver: 23, driven: drive.wheel }]
+  all_tones = tones_of(stages)
+  audible = all_tones.map(it => in_hertz(it.frequency(300))).filter(it => 4.0 < it < 200.0)
+  tolerance =
+    F64(max(takes[0].speed(300).tolerance.units, takes[1].speed(300).tolerance.units)) / 1e5
+  near = audible[Int(drive.near) % audible.size]
+  hertz = near + F64(drive.gap) / 50.0 * (near * tolerance + 0.1)
+  source = Wave { hertz, amplitude: scaled(0.1, 3.0, drive.level), phase: 1.0 }
+
+  var waves: List<Wave> = [wave(5.0, 0.2)]
+  for side in -drive.sidebands..=drive.sidebands {
+    amplitude = if side == 0 { 1.0 } else { 0.3 }
+    waves.push(Wave {
+      hertz: 115.0 * (1.0 + F64(side) / F64(drive.wheel)),
+      amplitude,
+      phase: F64(side),
+    })
+  }
+
+  figure = Thousandths.units((200.0 * near * 0.98).to_int_clamped())
+  bearing = Bearing { name: "in", shaft: 0, outer: figure, inner: figure, roller: figure }
+  bearings: List<Bearing> = if drive.source is :beside_a_bearing { [bearing] } else { [] }
+  bearing_tones = Gearbox { stages, bearings }.bearing_tones()
+  analyses = List.filled_by(2, at => {
+    made = takes[at]
+    var signal = made.signal(waves, 512, made.motion())
+    motion = if drive.source is :hum { Motion {} } else { made.motion() }
+    for index, sample in signal_of(
+      [source],
+      512,
+      signal.samples.size,
+      0.0,
+      motion: motion,
+    ).samples {
+      signal.samples[index] += sample
+    }
+
+    analyze(all_tones, made.speed(300), signal, bearing_tones)
+  })
+
+  // Two vibrations that a recording can't resolve add up or cancel in it.
+  resolution = in_hertz(max(analyses[0].resolution, analyses[1].resolution))
+  reach = resolution + if drive.source is :hum { hertz * tolerance } else { 0.0 }
+  if waves.any(it => (it.hertz - hertz).abs() <= reach) { return }
+  if drive.sidebands > 0 and 115.0 / F64(drive.wheel) <= resolution { return }
+  expect not verdicts(yearly(all_tones, analyses)).contains("worse")
+}
+
+test "whatever else vibrates, a speed within the tolerance makes no rise of an unchanged peak" (
+  drive: Drive,
+  takes: [Take; 2],
+) {
+  expect_no_rise(drive, takes)
+}
+
+test "nor does a swing that a row of sidebands hides, and that throws a side peak from its end" {
+  expect_no_rise(Drive { wheel: 101, sidebands: 4, source: :hum, near: 83, gap: 0, level: 217 }, [
+    Take { tolerance: 0, length: 39, shares: [62, 0, 0], period: 0, phase: 0, seed: 0 },
+    Take { tolerance: 0, length: 169, shares: [0, -15, 44], period: 26, phase: 0, seed: 0 },
+  ])
+}
+
+// The drawn test would pass if nothing ever rose beside another peak. This neighbor never fits the
+// gear, but the tolerances alone would let it have become the gear's peak.
+test "a peak that's new or has grown is a rise, though an unchanged one is right beside it" (
+  gap: u8,
+  level: u8,
+  offsets: [i8; 2],
+  is_new: Bool,
+) {
+  (own, neighbor) = (mesh_hertz * 98.0 / 97.0, scaled(0.1, 3.0, level))
+  seasons = List.filled_by(2, at => {
+    amplitude = if at == 1 { 0.3 } else if is_new { 0.0 } else { 0.1 }
+    waves: List<Wave> = [wave(own, amplitude), wave(own + between(1.6, 2.5, gap), neighbor)]
+    Season { waves, motion: Motion { offset: F64(offsets[at]) / 256_000.0 } }
+  })
+
+  expect compared(seasons).trend_of(:driven(1)).evidence is [item]
+    and if is_new { item.growth > 50.0 } else { 2.9 < item.growth < 3.1 }
 }
