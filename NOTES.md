@@ -21,6 +21,7 @@
 15. A brief's verdict, growth and counts are those of the full comparison of the same recordings.
 16. A recent recording that has lost a mesh, or its sensor for a tenth of its length, never clears a part.
 17. A part is never `steady` with a peak that no earlier recording could hear.
+18. A speed within my tolerance never makes a rise of an unchanged peak that the earlier recordings showed.
 
 Rules 4 and 8 don't cover a vibration that's hidden inside another's peak.
 
@@ -39,6 +40,7 @@ Rules 4 and 8 don't cover a vibration that's hidden inside another's peak.
 - A comparison needs two recordings. The latest three are recent, but never over half. The baseline is the median of the rest, of their older half or of their newer half, whichever is lowest. Of an even number, the median is the higher of the middle two. A recording with no peak counts as the least that it could have detected.
 - A frequency that has no peak now, but has had one, must also have held against the baseline of just the recordings that had one. A shared peak then counts only as the least that could have been detected.
 - A rise is from the most that a vibration could have been to the least that it can be. Those allow for a smear under the noise, unless a loud sharp peak shows that the speed was even. It also has to gain four times the noise. So a barely detected vibration that grows may be `unknown`.
+- The most that a vibration could have been takes in every earlier peak that may have become it, whatever that was put down to. That's one that the change of speed would carry there, or that a swing could throw there, or a hum that was there already. So it's the `baseline` if such a peak has grown. A mesh that's 30 times the noise in both recordings shows the change of speed. Without one, it may be anything that the two tolerances allow.
 - A sound part is `worse` too if it shares a peak that has grown, where the two would share it at the given speed or at the recording's own even speed. Where only movement during the recording mixes them, both are `unknown`.
 - A doubling since the first level is judged as a rise is, and so is room for one. So a first peak that was in doubt leaves its part `unknown`, while a lesser frequency that the latest recording can't hear is let off.
 - A peak has only held if no frequency has left it since. Its frequency must have been heard both then and now, and at an even speed must have fitted no second peak. A main frequency's peak must also have been its part's alone, and not since joined by a part that vibrated then. A recording too short to have shown a peak says nothing of its rise.

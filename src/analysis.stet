@@ -1,6 +1,7 @@
 // What one recording shows at each tone of a train, and of its bearings.
 import ./bearing_peaks { BearingReading, fits_within, is_a_bearings, read_bearings, Window }
 import ./bounds
+import ./lines { Line }
 import ./matching { Scale, Span }
 import ./movement { fits, full_speed, leeway, may_have_made, sources_of, Survey }
 import ./rows { Sidebands, sidebands_of }
@@ -37,6 +38,9 @@ pub type Analysis {
   pub readonly is_dead: Bool,                   // Whether its sensor missed the running gearbox.
   pub readonly unexplained: List<Vibration>,
   pub readonly unexplained_count: Int,
+  pub readonly lines: List<Line>,  // Every peak, lowest first.
+  pub readonly meshes: List<Int>,  // The positions of the meshes' main tones.
+  pub readonly even_limit: Int,    // No vibration below this frequency is smeared.
 }
   claim @readings.size == @frequencies.size and @is_too_low.size == @frequencies.size
   claim every rows in @sidebands { rows.fall_on.size == @readings.size }
@@ -172,7 +176,19 @@ fn interpret(
     is_dead,
     unexplained: copy unexplained.first_items(max_unexplained),
     unexplained_count: unexplained.size,
+    lines: survey.placed.map(it => Line.of(it)),
+    meshes: positions_of_meshes(tones),
+    even_limit: survey.even_limit,
   }
+}
+
+fn positions_of_meshes(tones: [Tone]) -> List<Int> {
+  var found = List<Int>()
+  for at, tone in tones {
+    if tone.part is :mesh(_) and tone.is_main { found.push(at) }
+  }
+
+  found
 }
 
 // The bearings have no say in these.

@@ -6,6 +6,7 @@ import ./bearing_bounds {
   shares_a_free_peak, upper_limit,
 }
 import ./bearing_peaks { BearingPeak, Kind }
+import ./carried
 import ./change {
   Change, change_of_peak, change_of_silence, creep_of_peak, creep_of_silence, Former,
   is_under_double,
@@ -141,7 +142,8 @@ fn Sighting.former(self, recent: Analysis, past: Analysis) -> Former {
 
   own = past.bearings[@at]
   alone = own.peak(@kind)?.vibration.most else own.noise?.most else panic("the tone was heard")
-  most = max(@most_together(recent, past), alone)
+  together = max(@most_together(recent, past), alone)
+  most = carried.most_before(@peak.vibration, together, recent, past)
   proof is_above_any_lower(@peak.vibration.least, most, alone)
 
   tone = @tone_before(past) else return Former { most, least: 0.0, own: 0.0 }

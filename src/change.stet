@@ -101,6 +101,8 @@ pub fn is_rise(peak: Vibration, former: F64, factor: F64) -> Bool {
   peak.least >= factor * former and peak.amplitude - former >= gain_to_noise * peak.noise
 }
 
+pub fn may_be_a_rise(peak: Vibration, former: F64) -> Bool { peak.least >= rise_factor * former }
+
 pub fn has_held(peak: Vibration, former: F64) -> Bool {
   claim result == (not peak.may_be_another and is_short_of_a_rise(peak.most, former))
 

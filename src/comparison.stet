@@ -17,6 +17,11 @@ import ./trends { most_urgent_first, Series }
 const max_held_bytes = 512 << 20
 const bytes_per_tone = 140
 const bytes_per_bearing_tone = 340
+
+// An analysis also keeps every peak. A train of knocks has so many that they take about a byte for
+// this many samples.
+const samples_per_held_byte = 2
+
 const max_memory_wait = 1m
 
 pub fn run(edit connection: Connection, call: Compare) {
@@ -28,8 +33,8 @@ pub fn run(edit connection: Connection, call: Compare) {
     snapshot.history(call.gearbox).filter(((taken, capture)) => is_chosen(call, taken, capture))
   if chosen.size < 2 { fail Rejection.too_few_recordings }
 
-  held_bytes =
-    chosen.size * (all_tones.size * bytes_per_tone + bearing_tones.size * bytes_per_bearing_tone)
+  of_tones = all_tones.size * bytes_per_tone + bearing_tones.size * bytes_per_bearing_tone
+  held_bytes = chosen.sum(((_, capture)) => of_tones + capture.samples / samples_per_held_byte)
   slots.run_when_free_by_size("analyses", held_bytes, max_held_bytes, max_memory_wait, () => {
     var analyses = List<Analysis>()
     for (taken, capture) in chosen {

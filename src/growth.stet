@@ -1,6 +1,7 @@
 // Judges whether one tone is stronger in a recent recording than it was in earlier ones.
 import ./analysis { Analysis, Reading }
 import ./bounds { has_held_since, has_peak, has_risen_since, is_heard, peak_has_held_since }
+import ./carried
 import ./change {
   baseline, Change, change_of_peak, change_of_silence, creep_of_peak, creep_of_silence, Former,
   is_rise,
@@ -255,7 +256,8 @@ fn ceiling(at: Int, peak: Vibration, span: Span, recent: Analysis, past: Analysi
 
   // It would have been lost in the sensor's drift, whatever other peak its tones were linked to.
   was_too_low = F64(peak.frequency) < F64(past.resolution / 2) * speed_up(recent, past)
-  max(if was_too_low { F64.infinity() } else { together }, most_of(past.readings[at]))
+  most = max(if was_too_low { F64.infinity() } else { together }, most_of(past.readings[at]))
+  carried.most_before(peak, most, recent, past)
 }
 
 pub fn speed_up(recent: Analysis, past: Analysis) -> F64 {

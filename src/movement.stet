@@ -10,7 +10,7 @@ pub const fastest_swing = nanohertz_per_hertz
 pub const full_speed = 100_000
 
 // A peak is loud enough to vouch for the speed if it's this many times the noise.
-const loud_to_noise = 30.0
+pub const loud_to_noise = 30.0
 
 // Unless a side peak is this many times the noise, noise alone can give it a beat.
 const clear_beat_to_noise = 10.0

@@ -1,0 +1,88 @@
+// Finds how much of a recent peak an earlier recording already had. The speed, or its tolerance,
+// can bring an old vibration to a tone that it didn't fit then.
+import ./analysis { Analysis }
+import ./change
+import ./lines { Line, total, within }
+import ./matching { Band }
+import ./movement { fastest_swing, leeway }
+import ./shift { Shift }
+import ./vibrations { Swing, Vibration }
+
+// A swing throws nothing that shows beyond twice its depth and this many more side peaks.
+const max_side_peaks = 8
+
+// A swing that goes unnoticed makes no side peak as tall as this share of its source.
+const unnoticed_share = 0.1
+
+// `known` is the most that the peak's own tones had. Returns that, or more if other peaks may have
+// become this one.
+pub fn most_before(now: Vibration, known: F64, recent: Analysis, past: Analysis) -> F64 {
+  claim result >= known or known.is_nan()
+
+  // The search is slow, and only matters to a rise.
+  if not change.may_be_a_rise(now, known) { return known }
+  found = Arrival.of(now, recent, past).most_before()
+  if found > known { found } else { known }
+}
+
+// A recent peak, and how the speed has changed since a past recording.
+type Arrival {
+  now: Vibration,
+  extent: Band,
+  slack: Int,  // How far noise or a neighbor can shift a peak.
+  shift: Shift,
+  recent: read Analysis,
+  past: read Analysis,
+}
+
+fn Arrival.of(now: Vibration, recent: Analysis, past: Analysis) -> Arrival {
+  // The side peaks that were thrown beyond its band don't count toward a rise.
+  lowest = max(now.extent.low, now.band.low + leeway(now.band.low, recent.tolerance))
+  highest = min(now.extent.high, now.band.high - leeway(now.band.high, recent.tolerance))
+  extent = Band { low: min(lowest, now.summit), high: max(highest, now.summit) }
+  slack = max(recent.resolution, past.resolution) / 2
+  Arrival { now, extent, slack, shift: Shift.shown(past, recent), recent, past }
+}
+
+fn Arrival.most_before(self) -> F64 {
+  place = @extent.widened(@slack)
+  origin = @shift.back(place)
+  carried = total(within(@past.lines, origin))
+
+  hums = within(@past.lines, place).filter(it => not origin.has(it.frequency) and not @has_left(it))
+
+  throw = 2 * @swing_reach() + max_side_peaks * @swing_step()
+  neighbors = within(@past.lines, @shift.back(place.widened(throw)))
+  thrown = neighbors.sum(it => if origin.has(it.frequency) { 0.0 } else { @spill(it).powi(2) })
+  (carried.powi(2) + total(hums).powi(2) + thrown).sqrt()
+}
+
+// Whether a past peak is now where the speed would have taken it, as a hum wouldn't be.
+fn Arrival.has_left(self, was: Line) -> Bool {
+  there = within(@recent.lines, @shift.forward(Band.at(was.frequency)).widened(@slack))
+  total(there.filter(it => not @extent.has(it.frequency))) >= was.amplitude / 2.0
+}
+
+fn Arrival.swing_reach(self) -> Int { leeway(@now.frequency, @recent.tolerance) }
+
+fn Arrival.swing_step(self) -> Int { fastest_swing + @recent.resolution / 2 }
+
+// Returns the most that a swing could have thrown here from a past peak's vibration.
+fn Arrival.spill(self, was: Line) -> F64 {
+  // The speed only seems even by the train's own peaks, so a stray may still have faint side peaks.
+  is_even = @now.frequency < @recent.even_limit
+  if is_even and not (was.is_stray and @now.amplitude < unnoticed_share * was.amplitude) {
+    return 0.0
+  }
+
+  frequency = @shift.likeliest(was.frequency)
+  whole = Vibration { ..@now, frequency, amplitude: was.amplitude }
+  swing = Swing { expected: frequency, reach: @swing_reach(), step: @swing_step(), whole }
+
+  // Side peaks come in pairs, though an uneven swing makes one the taller.
+  source = @shift.forward(Band.at(was.frequency))
+  opposite = Band { low: 2 * source.low - @extent.high, high: 2 * source.high - @extent.low }
+  itself = within(@recent.lines, source.widened(@slack)).max_by(it => it.amplitude)?.frequency
+  pairs = within(@recent.lines, opposite.widened(@slack)).filter(it => it.frequency != itself)
+  min(swing.spill(@now.summit), 2.0 * total(pairs))
+}
