@@ -1,6 +1,8 @@
 // What a mechanic is told of a part whose frequency a hum fitted at another speed.
-import ./synthetic { all_five, compared, Season, verdicts, wave, Wave }
-import ./tones { Rpm }
+import ./bearing { Bearing }
+import ./signal { Thousandths }
+import ./synthetic { all_five, between, compared, Motion, scaled, Season, verdicts, wave, Wave }
+import ./tones { Part, Rpm }
 
 // The mains fits twice the motor's speed in the first `fast` seasons, which run at 1,497 rpm.
 fn beside_mains(fast: Int, levels: [F64; 6], phase: F64 = 0.0) -> List<Season> {
@@ -29,4 +31,75 @@ test "nor is it a first level" {
 test "a shaft that's silent beside a hum is steady, and so is one whose own peak has held" {
   seasons = each(beside_mains(3, [0.0; 6]), beside_mains(1, [0.1; 6], 3.0))
   expect verdicts(compared(seasons)) == all_five("steady")
+}
+
+// ## Drawn seasons
+
+const racing = Bearing {
+  name: "in",
+  shaft: 0,
+  outer: 4.4,
+  inner: 6.6,
+  roller: 5.2,
+  slip_percent: 0.5,
+}
+
+// The frequencies are as at 1,485 rpm.
+table Fitted | hertz: F64 {
+  motor      | 24.75
+  harmonic   | 49.5
+  sideband   | 575.118
+  mesh       | 569.25
+  bearing    | 108.9
+}
+
+fn Fitted.part(self) -> Part {
+  match self {
+    :motor | :harmonic => :shaft(0)
+    :sideband => :driven(1)
+    :mesh => :mesh(1)
+    :bearing => :bearing("in")
+  }
+}
+
+// The hum fits the part in the seasons that are `fast`, which run from 1.5% to 4% faster. Each
+// season's hum is up to a quarter louder or fainter.
+data History { fitted: Fitted, fast: [Bool; 3], faster: u8, hums: [u8; 6], drift: i8 }
+
+fn History.seasons(self, hum: F64, levels: [F64; 6]) -> List<Season> {
+  speed_up = between(1.015, 1.04, @faster)
+  List.filled_by(6, at => {
+    is_fast = at < 3 and @fast[at]
+    Season {
+      mesh: if @fitted is :mesh { 0.0 } else { 1.0 },
+      motor: if @fitted is :motor { 0.0 } else { 0.2 },
+      waves: [wave(@fitted.hertz, levels[at])],
+      hums: [wave(@fitted.hertz * speed_up, hum * between(0.75, 1.25, @hums[at]))],
+      rpm: Thousandths.units((1_485_000.0 * if is_fast { speed_up } else { 1.0 }).to_int_clamped()),
+      motion: Motion { drift: F64(@drift) / 128_000.0 },
+    }
+  })
+}
+
+test "whichever seasons a hum fitted it in, a part whose own peak has doubled is never steady" (
+  history: History,
+  first: u8,
+) {
+  // It's at its first level until a season has shown that, and then creeps up.
+  level = scaled(0.05, 0.3, first)
+  var levels = [level, level, level, 1.4 * level, 1.8 * level, 2.2 * level]
+  for at in 1..3 {
+    if history.fast[..at].has(false) { levels[at] = 1.6 * level }
+  }
+
+  series = compared(history.seasons(1.0, levels), [racing])
+  expect series.trend_of(history.fitted.part()).verdict != :steady
+}
+
+// That test would pass if every hum left its neighbor unknown.
+test "a part whose own peak has held is steady, though a much fainter hum was once inside it" (
+  history: History,
+) {
+  series = compared(History { ..history, drift: 0 }.seasons(0.05, [1.0; 6]), [racing])
+  expect series.trend_of(history.fitted.part()).verdict == :steady
 }
