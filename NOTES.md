@@ -45,6 +45,8 @@ Rules 4 and 8 don't cover a vibration that's hidden inside another's peak.
 - A doubling since the first level is judged as a rise is, and so is room for one. So a first peak that was in doubt leaves its part `unknown`, while a lesser frequency that the latest recording can't hear is let off.
 - A peak has only held if no frequency has left it since. Its frequency must have been heard both then and now, and at an even speed must have fitted no second peak. A main frequency's peak must also have been its part's alone, and not since joined by a part that vibrated then. A recording too short to have shown a peak says nothing of its rise.
 - A peak in another gear's row can be a first level. So after a wheel is repaired, it takes `from` to give its pinion a first level of its own.
+- An earlier peak is a hum if another recording has a peak at its frequency, though the speed has changed, and that isn't its part's own. The train's other peaks must show the change, unless no mesh has one. A peak there that's under half its size, or that the speed brought from elsewhere, doesn't count if the part still has its own. Each recording is held against eight on each side of it, the recent ones, and the slowest and the fastest.
+- A hum counts as zero in the baseline that a peak must have held against, and is no first level. It's still a baseline for a rise, and for a frequency with no peak.
 - A recent recording that's dead leaves no part `steady`, even if all before it are dead too. Bearings count for nothing in that. A mistyped speed can make a recording dead too. A tenth of a recording is a tenth of its samples, rounded down, and may begin at any of them.
 - For a lost mesh, the baseline is that of the peaks' amplitudes, whether or not they were shared. The level now is the most that its peak can be.
 - A comparison sees the recordings, tooth counts and bearings as they were when it began. Corrected ones apply to old recordings too.

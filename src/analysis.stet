@@ -1,6 +1,7 @@
 // What one recording shows at each tone of a train, and of its bearings.
 import ./bearing_peaks { BearingReading, fits_within, is_a_bearings, read_bearings, Window }
 import ./bounds
+import ./hums { Place }
 import ./lines { Line }
 import ./matching { Scale, Span }
 import ./movement { fits, full_speed, leeway, may_have_made, sources_of, Survey }
@@ -66,6 +67,20 @@ pub fn Analysis.is_near(self, at: Int, peak: Vibration) -> Bool {
   claim result == bounds.is_near(self, at, peak)
 
   (@frequencies[at] - peak.frequency).abs() <= @resolution + leeway(@frequencies[at], @tolerance)
+}
+
+pub fn Analysis.peak_at(self, at: Int) -> Vibration? {
+  if @readings[at] is :peak(peak, _) { peak } else { none }
+}
+
+pub fn Analysis.mark_as_hum(edit self, place: Place) {
+  match place {
+    :train(at) => if edit @readings[at] is :peak(peak, _) { peak.is_hum = true }
+    :bearing(at, :free) => if edit @bearings[at].free is some(peak) { peak.vibration.is_hum = true }
+    :bearing(at, :train) => if edit @bearings[at].train is some(peak) {
+      peak.vibration.is_hum = true
+    }
+  }
 }
 
 pub fn analyze(

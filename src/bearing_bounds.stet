@@ -35,12 +35,13 @@ pub spec fn has_risen_since(
 }
 
 // Whether this is the least of a peak of that kind that the tone had, or else that another of its
-// bearing's tones had. Zero stands for none that can be relied on.
+// bearing's tones had, and that wasn't a hum. Zero stands for none that can be relied on.
 pub spec fn is_former_level(level: F64, at: Int, kind: Kind, past: Analysis) -> Bool {
   identical(level, 0.0) or any other, it in past.bearings {
     (other == at
         or (peak_of(past, at, kind) is none and past.bearings.get(at)?.tone.part == it.tone.part))
       and peak_of(past, other, kind) is some(was)
+      and not was.is_hum
       and identical(level, was.least)
   }
 }
@@ -61,12 +62,14 @@ pub spec fn is_cleared(at: Int, kind: Kind, recent: Analysis, earlier: [Analysis
   }
 }
 
-// Whether the latest free peak is under twice the least of the oldest, shared or not.
+// Whether the latest free peak is under twice the least of the oldest that wasn't a hum, shared or
+// not.
 pub spec fn has_not_doubled(at: Int, latest: Analysis, earlier: [Analysis]) -> Bool {
   every position, past in earlier {
     if peak_of(latest, at, :free) is some(now)
         and peak_of(past, at, :free) is some(was)
-        and every older in 0..position { peak_of(earlier[older], at, :free) is none } {
+        and not was.is_hum
+        and every older in 0..position { peak_of(earlier[older], at, :free)?.is_hum != false } {
       is_short_of_double(now.most, was.least)
     }
   }

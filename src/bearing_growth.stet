@@ -52,9 +52,8 @@ pub fn creep_in(at: Int, latest: Analysis, earlier: [Analysis]) -> Change? {
     any past in earlier { has_risen_since(at, :free, 2.0, latest, past) }
   }
 
-  first = try earlier.first_where(
-    past => past.bearings[at].free is not none and not has_shared_peak(at, :free, past)
-  )
+  first =
+    try earlier.first_where(past => may_be_own(at, past) and not has_shared_peak(at, :free, past))
   if latest.bearings[at].free is some(peak) {
     return creep_of_peak(peak.vibration, Sighting.of(at, :free, peak, latest).former(latest, first))
   }
@@ -68,9 +67,14 @@ pub fn may_have_doubled(at: Int, latest: Analysis, earlier: [Analysis]) -> Bool 
   claim result or has_not_doubled(at, latest, earlier)
 
   now = latest.bearings[at].free else return false
-  oldest = earlier.first_where(past => past.bearings[at].free is not none) else return false
+  oldest = earlier.first_where(past => may_be_own(at, past)) else return false
   oldest.bearings[at].free is some(was)
     and not is_under_double(now.vibration.most, was.vibration.least)
+}
+
+// Whether a tone has a free peak that isn't a hum.
+fn may_be_own(at: Int, past: Analysis) -> Bool {
+  past.bearings[at].free is some(peak) and not peak.vibration.is_hum
 }
 
 // Whether a tone has a peak of this kind that may be another part's. A row of sidebands doesn't
@@ -149,8 +153,9 @@ fn Sighting.former(self, recent: Analysis, past: Analysis) -> Former {
   tone = @tone_before(past) else return Former { most, least: 0.0, own: 0.0 }
   was = past.bearings[tone].peak(@kind) else panic("that tone had a peak")
   was_shared = has_shared_peak(tone, @kind, past)
-  is_in_doubt =
-    was.vibration.may_be_another or (was_shared and not @keeps_sharers(was, recent, past))
+  is_in_doubt = was.vibration.may_be_another
+    or was.vibration.is_hum
+    or (was_shared and not @keeps_sharers(was, recent, past))
   least = if is_in_doubt { 0.0 } else { was.vibration.least }
   Former { most, least, own: if was_shared or @is_shared { 0.0 } else { least } }
 }

@@ -49,6 +49,11 @@ pub spec fn own_limit(tones: [Tone], analysis: Analysis, at: Int, span: Span) ->
   if is_own { shared_limit(analysis, at, span) } else { 0.0 }
 }
 
+// A hum's size clears no peak.
+pub spec fn unless_a_hum(analysis: Analysis, at: Int, least: F64) -> F64 {
+  if reading_of(analysis, at) is :peak(peak, _) and peak.is_hum { 0.0 } else { least }
+}
+
 // The least of a peak that was its part's alone, or else the least that would have shown.
 pub spec fn own_level(tones: [Tone], analysis: Analysis, at: Int) -> F64 {
   match reading_of(analysis, at) {
@@ -75,7 +80,7 @@ pub spec fn peak_has_held_since(at: Int, recent: Analysis, past: Analysis) -> Bo
   is_heard(past, at)
     and reading_of(recent, at) is :peak(now, span)
     and not now.may_be_another
-    and is_short_of_a_rise(now.most, shared_limit(past, at, span))
+    and is_short_of_a_rise(now.most, unless_a_hum(past, at, shared_limit(past, at, span)))
 }
 
 // Either a peak that was its part's alone has held, or it has none and the noise is too low to hide
@@ -84,7 +89,8 @@ pub spec fn has_held_since(tones: [Tone], at: Int, recent: Analysis, past: Analy
   match (reading_of(recent, at), reading_of(past, at)) {
     (:unheard, _) | (_, :unheard) => false
     (:peak(now, span), _) => {
-      not now.may_be_another and is_short_of_a_rise(now.most, own_limit(tones, past, at, span))
+      not now.may_be_another
+        and is_short_of_a_rise(now.most, unless_a_hum(past, at, own_limit(tones, past, at, span)))
     }
     (:quiet(_, most), _) => is_short_of_a_rise(most, own_level(tones, past, at))
   }
@@ -107,12 +113,13 @@ pub spec fn is_let_off(at: Int, recent: Analysis, earlier: [Analysis]) -> Bool {
 }
 
 pub spec fn has_unshared_peak(tones: [Tone], analysis: Analysis, at: Int) -> Bool {
-  reading_of(analysis, at) is :peak(_, span) and every other, tone in tones {
+  reading_of(analysis, at) is :peak(peak, span) and not peak.is_hum and every other, tone in tones {
     if span.has(other) and has_peak(analysis, other) { tones.get(at)?.part == tone.part }
   }
 }
 
-// Whether this is the oldest recording in which a tone had a peak that no other part shared.
+// Whether this is the oldest recording in which a tone had a peak that no other part shared, and
+// that wasn't a hum.
 pub spec fn is_first(tones: [Tone], at: Int, earlier: [Analysis], position: Int) -> Bool {
   0 <= position < earlier.size
     and has_unshared_peak(tones, earlier[position], at)
@@ -135,7 +142,8 @@ pub spec fn is_short_of_double(now: F64, was: F64) -> Bool {
 pub spec fn may_have_doubled(tones: [Tone], at: Int, latest: Analysis, past: Analysis) -> Bool {
   match reading_of(latest, at) {
     :peak(now, span) => {
-      now.may_be_another or not is_short_of_double(now.most, shared_limit(past, at, span))
+      now.may_be_another
+        or not is_short_of_double(now.most, unless_a_hum(past, at, shared_limit(past, at, span)))
     }
     :quiet(_, most) => not is_short_of_double(most, own_level(tones, past, at))
     :unheard => false
@@ -190,7 +198,7 @@ pub proof fn doubled_level_has_not_held(
   }
 
   if reading_of(recent, at) is :peak(now, span) {
-    doubling_is_a_rise(level, shared_limit(past, at, span), now.most)
+    doubling_is_a_rise(level, unless_a_hum(past, at, shared_limit(past, at, span)), now.most)
   }
 }
 

@@ -5,6 +5,7 @@ import server/slots
 import ./analysis { Analysis }
 import ./brief { Brief }
 import ./capture { Capture }
+import ./hums
 import ./lanes
 import ./messages { Message }
 import ./rejection { Rejection }
@@ -49,7 +50,10 @@ pub fn run(edit connection: Connection, call: Compare) {
     }
 
     times = chosen.map(((taken, _)) => taken)
-    send_findings(edit connection, call, Series { tones: all_tones, times, analyses })
+    var series = Series { tones: all_tones, times, analyses }
+    found = lanes.take_turn(:long, () => lanes.compute(() => hums.find(series)))
+    series.mark_hums(found)
+    send_findings(edit connection, call, series)
   }) else fail EndReason.full
 }
 

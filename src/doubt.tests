@@ -5,17 +5,16 @@ import ./signal { Signal, Thousandths }
 import ./suspects { unheard_parts }
 import ./synthetic {
   all_five, between, compared, mill_tones, Motion, scaled, Season, signal_of, Take, verdicts, wave,
-  Wave,
+  Wave, yearly,
 }
 import ./tones { Part, Rpm, Tone, tones_of }
 import ./train { Stage }
-import ./trends { Series, Verdict }
+import ./trends { Verdict }
 
 const usual_speed = Speed { rpm: 1_500, tolerance: 0.2 }
 
 fn verdict_from(all_tones: [Tone], part: Part, analyses: List<Analysis>) -> Verdict {
-  times = List.filled_by(analyses.size, at => Moment.epoch() + 24h * at)
-  Series { tones: copy all_tones, times, analyses }.trend_of(part).verdict
+  yearly(all_tones, analyses).trend_of(part).verdict
 }
 
 fn mill_verdict(part: Part, speed: Speed, signals: [Signal]) -> Verdict {

@@ -138,8 +138,8 @@ fn is_far_under(level: F64, now: Analysis, at: Int) -> Bool {
 fn is_unshared(tones: [Tone], past: Analysis, at: Int) -> Bool {
   claim result == bounds.has_unshared_peak(tones, past, at)
 
-  :peak(_, span) = past.readings[at] else return false
-  not any other in span.start..span.end {
+  :peak(peak, span) = past.readings[at] else return false
+  not peak.is_hum and not any other in span.start..span.end {
     tones[other].part != tones[at].part and past.readings[other] is :peak(_, _)
   }
 }
@@ -171,14 +171,18 @@ fn former(
   past: Analysis,
 ) -> Former {
   claim identical(result.most, ceiling(at, peak, span, recent, past))
-  claim identical(result.least, bounds.shared_limit(past, at, span))
-  claim identical(result.own, bounds.own_limit(tones, past, at, span))
+  claim identical(result.least, bounds.unless_a_hum(past, at, bounds.shared_limit(past, at, span)))
+  claim identical(
+    result.own,
+    bounds.unless_a_hum(past, at, bounds.own_limit(tones, past, at, span)),
+  )
   claim if is_heard(past, at) and peak.least >= 1.5 * result.most {
     peak.least >= 1.5 * bounds.upper_limit(past, at)
   }
 
   most = ceiling(at, peak, span, recent, past)
   proof is_above_any_lower(peak.least, most, bounds.upper_limit(past, at))
+  if past.peak_at(at) is some(was) and was.is_hum { return Former { most, least: 0.0, own: 0.0 } }
   Former { most, least: least_of(past.readings[at], span), own: lower_bound(tones, past, at, span) }
 }
 

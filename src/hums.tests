@@ -33,6 +33,28 @@ test "a shaft that's silent beside a hum is steady, and so is one whose own peak
   expect verdicts(compared(seasons)) == all_five("steady")
 }
 
+test "a hum is found though just one of many seasons shows it" {
+  (fast, slow) = (beside_mains(6, [0.0; 6])[0], beside_mains(0, [0.0; 6])[0])
+  seasons = List.filled(12, fast) + [slow] + List.filled(12, fast)
+  expect compared(seasons).trend_of(:shaft(0)).verdict == :unknown
+}
+
+test "a hum that comes back onto a shaft's frequency isn't growth" {
+  seasons = beside_mains(2, [0.1; 6])[..3] + beside_mains(6, [0.1; 6])[..3]
+  expect compared(seasons).trend_of(:shaft(0)).verdict == :unknown
+}
+
+test "a mistyped speed doesn't make a hum of the mesh in other seasons" {
+  mistyped = Season { rpm: 1_480, motion: Motion { offset: 5.0 / 1_480.0 } }
+  expect verdicts(compared([Season {}, Season {}, mistyped] + List.filled(3, Season {})))
+    == all_five("steady")
+}
+
+test "nor does a change of speed that puts the mesh where its sideband was" {
+  before = Season { waves: [wave(563.381, 0.3), wave(575.119, 0.3)] }
+  expect verdicts(compared([before, Season { ..before, rpm: 1_500.309 }])) == all_five("steady")
+}
+
 // ## Drawn seasons
 
 const racing = Bearing {

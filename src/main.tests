@@ -393,6 +393,20 @@ test "a comparison's limits can leave out a quiet first season, or a last one th
   })
 }
 
+test "a comparison looks for hums before it clears a part" {
+  with_mill(() => {
+    // The mains is at twice the motor's speed in the first season.
+    for (year, rpm, level) in [(2025, 1_500, 0.0), (2026, 1_200, 0.5)] {
+      motor = F64(rpm) / 60.0
+      samples = samples_of([wave(23.0 * motor, 1.0), wave(2.0 * motor, level), wave(50.0, 1.0)])
+      expect is_done(call("ann", record_request(year).replace("1500", "{rpm}"), samples))
+    }
+
+    expect call("ann", compare_request())
+      .any(line => line.contains(`"shaft 0","verdict":"unknown"`))
+  })
+}
+
 test "calls that run together give what each gives alone" {
   with_mill(() => {
     record_six_seasons()

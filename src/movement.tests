@@ -4,7 +4,7 @@ import ./analysis { Analysis, analyze, Speed }
 import ./signal { SampleRate, Signal }
 import ./spectrum { in_hertz }
 import ./suspects { Suspect }
-import ./synthetic { Motion, scaled, signal_of, Take, wave, Wave }
+import ./synthetic { Motion, scaled, signal_of, Take, wave, Wave, yearly }
 import ./tones { parts_of, Tone, tones_of }
 import ./train { Stage, Stages }
 import ./trends { Series, Verdict }
@@ -37,8 +37,7 @@ fn names(found: [Suspect]) -> List<Text> { found.map(it => it.part) }
 fn is_within_a_fifth(found: F64, real: F64) -> Bool { 0.8 * real <= found <= 1.2 * real }
 
 fn series_of(all_tones: [Tone], before: Analysis, after: Analysis) -> Series {
-  times: List<Moment> = [Moment.epoch(), Moment.epoch() + 24h]
-  Series { tones: copy all_tones, times, analyses: [before, after] }
+  yearly(all_tones, [before, after])
 }
 
 fn is_alarm(verdict: Verdict) -> Bool { verdict is :worse | :possibly_worse }

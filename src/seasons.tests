@@ -2,7 +2,7 @@
 import ./analysis { Analysis, analyze }
 import ./signal { Thousandths }
 import ./spectrum { in_hertz }
-import ./synthetic { scaled, Take, Wave }
+import ./synthetic { scaled, Take, Wave, yearly }
 import ./tones { Part, parts_of, Rpm, Tone, tones_of }
 import ./train { Stage }
 import ./trends { Evidence, Series }
@@ -69,8 +69,7 @@ fn Drive.record(self, seasons: Seasons, doubled: Part?) -> Series {
     analyze(all_tones, made.speed(@rpm()), made.signal(waves, 512 * @pace, made.motion()))
   })
 
-  times = List.filled_by(seasons.size, at => Moment.epoch() + 24h * 365 * at)
-  Series { tones: all_tones, times, analyses }
+  yearly(all_tones, analyses)
 }
 
 fn first_recent(seasons: Seasons) -> Int { seasons.size - min(3, seasons.size / 2) }

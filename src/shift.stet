@@ -47,7 +47,7 @@ pub fn Shift.shown(from: Analysis, to: Analysis) -> Shift {
 }
 
 fn loud_peak(analysis: Analysis, at: Int) -> Vibration? {
-  :peak(peak, _) = analysis.readings[at] else return none
+  peak = try analysis.peak_at(at)
   if peak.tallest > loud_to_noise * peak.noise { peak } else { none }
 }
 

@@ -3,6 +3,7 @@ import math { tau }
 import random
 import ./analysis { Analysis, analyze, Speed, TolerancePercent }
 import ./bearing { Bearing, SlipPercent }
+import ./hums
 import ./signal { Signal, Thousandths }
 import ./state { Gearbox, Name }
 import ./tones { Rpm, Tone }
@@ -211,7 +212,10 @@ pub fn Fault.wave(self) -> Wave {
 
 pub fn yearly(all_tones: [Tone], take analyses: List<Analysis>) -> Series {
   times = List.filled_by(analyses.size, at => Moment.epoch() + 24h * 365 * at)
-  Series { tones: copy all_tones, times, analyses }
+  var series = Series { tones: copy all_tones, times, analyses }
+  found = hums.find(series)
+  series.mark_hums(found)
+  series
 }
 
 // Returns every part's verdict, most urgent first.

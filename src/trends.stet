@@ -6,6 +6,7 @@ import ./bearing_trends
 import ./bounds { has_risen_since, is_cleared }
 import ./change { Change, Rise }
 import ./growth { change_in, creep_in, has_vanished }
+import ./hums { Hum }
 import ./suspects { also_from, rounded }
 import ./tones { Part, parts_of, Tone }
 
@@ -54,6 +55,11 @@ pub data Series { tones: List<Tone>, times: List<Moment>, analyses: List<Analysi
 // level, if it has one.
 pub data Track { tone: Int, is_main: Bool, changes: List<Change>, creep: Change? }
   where changes.size >= 1
+
+// This comes before any trend. `found` is from `hums.find`, which can run on a helper thread.
+pub fn Series.mark_hums(edit self, found: [Hum]) {
+  for hum in found { @analyses[hum.recording].mark_as_hum(hum.place) }
+}
 
 // Returns every part, with the bearings last.
 pub fn Series.parts(self) -> List<Part> { parts_of(@tones) + bearings_in(@analyses[0]) }

@@ -18,6 +18,8 @@ pub data Vibration {
   noise: F64,
   // Its tone's own vibration may be a weaker peak, or out of hearing.
   may_be_another: Bool = false,
+  // Another recording of a comparison shows that it stayed put when the speed changed.
+  is_hum: Bool = false,
 }
 
 // A neighbor's side peaks may have added to a vibration, or canceled some of it.
