@@ -79,10 +79,15 @@ fn Arrival.spill(self, was: Line) -> F64 {
   whole = Vibration { ..@now, frequency, amplitude: was.amplitude }
   swing = Swing { expected: frequency, reach: @swing_reach(), step: @swing_step(), whole }
 
-  // Side peaks come in pairs, though an uneven swing makes one the taller.
+  spill = swing.spill(@now.summit)
+
+  // A slow swing can leave a tail on one side, as far out as the speed goes.
+  if not is_even and (@now.summit - frequency).abs() <= 2 * swing.reach { return spill }
+
+  // Beyond that, side peaks come in pairs, though an uneven swing makes one the taller.
   source = @shift.forward(Band.at(was.frequency))
   opposite = Band { low: 2 * source.low - @extent.high, high: 2 * source.high - @extent.low }
   itself = within(@recent.lines, source.widened(@slack)).max_by(it => it.amplitude)?.frequency
   pairs = within(@recent.lines, opposite.widened(@slack)).filter(it => it.frequency != itself)
-  min(swing.spill(@now.summit), 2.0 * total(pairs))
+  min(spill, 2.0 * total(pairs))
 }

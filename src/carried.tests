@@ -55,6 +55,12 @@ test "nor is a bearing's peak that a slow motor, a swing or a tolerance brings t
   expect not verdicts(three_of_each(before, after, bearings)).contains("worse")
 }
 
+test "nor is the tail of a smear, though the mesh's own tail makes no peak" {
+  before = Season { waves: [wave(576.5, 0.1)] }
+  after = Season { ..before, motion: Motion { swing: 0.002, period: 40.0, phase: 0.3 } }
+  expect not verdicts(compared([before, after])).contains("worse")
+}
+
 test "such a peak is still a rise if it has grown, or is new" {
   after = Season { waves: [wave(576.9, 0.5)], motion: slow }
   brief = brief_of(three_of_each(Season { waves: [wave(576.9, 0.1)] }, after, [beside_mesh]))
