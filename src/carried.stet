@@ -48,19 +48,22 @@ fn Arrival.most_before(self) -> F64 {
   place = @extent.widened(@slack)
   origin = @shift.back(place)
   carried = total(within(@past.lines, origin))
-
-  hums = within(@past.lines, place).filter(it => not origin.has(it.frequency) and not @has_left(it))
+  stayed = @most_stayed(within(@past.lines, place).filter(it => not origin.has(it.frequency)))
 
   throw = 2 * @swing_reach() + max_side_peaks * @swing_step()
   neighbors = within(@past.lines, @shift.back(place.widened(throw)))
   thrown = neighbors.sum(it => if origin.has(it.frequency) { 0.0 } else { @spill(it).powi(2) })
-  (carried.powi(2) + total(hums).powi(2) + thrown).sqrt()
+  (carried.powi(2) + stayed.powi(2) + thrown).sqrt()
 }
 
-// Whether a past peak is now where the speed would have taken it, as a hum wouldn't be.
-fn Arrival.has_left(self, was: Line) -> Bool {
-  there = within(@recent.lines, @shift.forward(Band.at(was.frequency)).widened(@slack))
-  total(there.filter(it => not @extent.has(it.frequency))) >= was.amplitude / 2.0
+// Past peaks at this very frequency may be a hum, unless they're now where the speed would take
+// them.
+fn Arrival.most_stayed(self, lines: [Line]) -> F64 {
+  if lines.is_empty() { return 0.0 }
+  place = Band { low: lines[0].frequency, high: lines[lines.size - 1].frequency }
+  there = within(@recent.lines, @shift.forward(place).widened(@slack))
+  has_left = total(there.filter(it => not @extent.has(it.frequency))) >= total(lines) / 2.0
+  if has_left { 0.0 } else { total(lines) }
 }
 
 fn Arrival.swing_reach(self) -> Int { leeway(@now.frequency, @recent.tolerance) }
@@ -80,6 +83,7 @@ fn Arrival.spill(self, was: Line) -> F64 {
   swing = Swing { expected: frequency, reach: @swing_reach(), step: @swing_step(), whole }
 
   spill = swing.spill(@now.summit)
+  if spill < @now.noise { return 0.0 }
 
   // A slow swing can leave a tail on one side, as far out as the speed goes.
   if not is_even and (@now.summit - frequency).abs() <= 2 * swing.reach { return spill }
