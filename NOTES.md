@@ -1,7 +1,7 @@
 # Notes
 
 ## Open questions
-- **Should `look_at` name one part, if the first trend's peaks may be another's?** No. The ticket asks for a short text, but one name would break rules 2, 10 and 14. So it has every part that the trend's evidence lists, as in "stage 1 mesh or bearing in", and is never cut short. That holds even if the part has another risen peak to itself, since the verdict or the growth may be owed to the shared one.
+- **Is `unknown` right for a real rise that an old peak could also explain?** I took it to be. A peak that's really new should be a rise, but rule 18 comes first. If the speed moves during a recording, or no mesh is loud enough to show it, an older peak within a few tolerances may have become the new one. The part is then `unknown` until its peak outgrows that one, and never `steady`.
 
 ## Rules that must always hold
 1. A shaft's speed ratio is the exact fraction that my tooth counts give.
@@ -22,8 +22,9 @@
 16. A recent recording that has lost a mesh, or its sensor for a tenth of its length, never clears a part.
 17. A part is never `steady` with a peak that no earlier recording could hear.
 18. A speed within my tolerance never makes a rise of an unchanged peak that the earlier recordings showed.
+19. A brief's `look_at` has every part that its trend's evidence lists, and is never cut short. That holds even if the part has another risen peak to itself.
 
-Rules 4 and 8 don't cover a vibration that's hidden inside another's peak.
+Rules 4 and 8 don't cover a vibration that's hidden inside another's peak. README.md gives the other known limits.
 
 ## Other rules
 - A train is a chain of stages, in each of which one gear drives another, so none is planetary or branching. An idler is the driven gear of one stage and the driver of the next.
@@ -46,9 +47,10 @@ Rules 4 and 8 don't cover a vibration that's hidden inside another's peak.
 - A peak has only held if no frequency has left it since. Its frequency must have been heard both then and now, and at an even speed must have fitted no second peak. A main frequency's peak must also have been its part's alone, and not since joined by a part that vibrated then. A recording too short to have shown a peak says nothing of its rise.
 - A peak in another gear's row can be a first level. So after a wheel is repaired, it takes `from` to give its pinion a first level of its own.
 - An earlier peak is a hum if another recording has a peak at its frequency, though the speed has changed, and that isn't its part's own. The train's other peaks must show the change, unless no mesh has one. A peak there that's under half its size, or that the speed brought from elsewhere, doesn't count if the part still has its own. Each recording is held against eight on each side of it, the recent ones, and the slowest and the fastest.
+- A bearing's peak is only taken for a hum if it stayed somewhere that the bearing no longer fits, since slip could explain the rest.
 - A hum counts as zero in the baseline that a peak must have held against, and is no first level. It's still a baseline for a rise, and for a frequency with no peak.
 - A recent recording that's dead leaves no part `steady`, even if all before it are dead too. Bearings count for nothing in that. A mistyped speed can make a recording dead too. A tenth of a recording is a tenth of its samples, rounded down, and may begin at any of them.
-- For a lost mesh, the baseline is that of the peaks' amplitudes, whether or not they were shared. The level now is the most that its peak can be.
+- For a lost mesh, the baseline is that of the peaks' amplitudes, even if those were shared or were hums. The level now is the most that its peak can be.
 - A comparison sees the recordings, tooth counts and bearings as they were when it began. Corrected ones apply to old recordings too.
 - A brief's `look_at` begins with the first trend's part. The others follow once each, those that share its fastest-growing peak first.
 - Repeating a `describe` or a `record` changes nothing. Different tooth counts or bearings need `replace`, and a different recording from the same time is refused. A gearbox with recordings can't be removed.

@@ -1,4 +1,5 @@
 # Reviews
+Bugs 1, 2, 4, 5 and 6 below are fixed, apart from bug 5's case of a described bearing. The owner has settled that case, bug 3 and all of the questions. Whatever of them still holds is a limit in README.md.
 
 ## 2027-01-08, of 3eb14d4: three bugs
 All were seen in the built server. Unless it says otherwise, the train is 23 teeth driving 97, and there are six seasons, oldest first. Each is 30 seconds at 2,048 samples a second and an even 1,485 rpm, with the default tolerance, white noise of standard deviation 0.05, and the mesh (569.25 Hz) at 1.

@@ -31,11 +31,9 @@ pub fn Shift.shown(from: Analysis, to: Analysis) -> Shift {
 
   // Another peak may have taken the mesh's place in either, so those most like it count too.
   slack = max(from.resolution, to.resolution) / 2
+  reachable = within(to.lines, allowed.forward(was.extent).widened(slack))
   var extent = now.extent
-  for line in most_like(
-    was.amplitude,
-    within(to.lines, allowed.forward(was.extent).widened(slack)),
-  ) {
+  for line in most_like(was.amplitude, reachable) {
     extent = extent.including(Band.at(line.frequency))
   }
 

@@ -56,7 +56,8 @@ pub data Series { tones: List<Tone>, times: List<Moment>, analyses: List<Analysi
 pub data Track { tone: Int, is_main: Bool, changes: List<Change>, creep: Change? }
   where changes.size >= 1
 
-// This comes before any trend. `found` is from `hums.find`, which can run on a helper thread.
+// This comes before any trend. `found` is from `hums.find`, which is slow enough for a helper
+// thread.
 pub fn Series.mark_hums(edit self, found: [Hum]) {
   for hum in found { @analyses[hum.recording].mark_as_hum(hum.place) }
 }
