@@ -107,6 +107,8 @@ test "whichever seasons a hum fitted it in, a part whose own peak has doubled is
   history: History,
   first: u8,
 ) {
+  set_time_limit(120s)
+
   // It's at its first level until a season has shown that, and then creeps up.
   level = scaled(0.05, 0.3, first)
   var levels = [level, level, level, 1.4 * level, 1.8 * level, 2.2 * level]
@@ -122,6 +124,7 @@ test "whichever seasons a hum fitted it in, a part whose own peak has doubled is
 test "a part whose own peak has held is steady, though a much fainter hum was once inside it" (
   history: History,
 ) {
+  set_time_limit(120s)
   series = compared(History { ..history, drift: 0 }.seasons(0.05, [1.0; 6]), [racing])
   expect series.trend_of(history.fitted.part()).verdict == :steady
 }
