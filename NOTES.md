@@ -1,28 +1,17 @@
 # Notes
 
-## Open questions
-- **Is `unknown` right for a real rise that an old peak could also explain?** I took it to be. A peak that's really new should be a rise, but rule 18 comes first. If the speed moves during a recording, or no mesh is loud enough to show it, an older peak within a few tolerances may have become the new one. The part is then `unknown` until its peak outgrows that one, and never `steady`.
-
 ## Rules that must always hold
 1. A shaft's speed ratio is the exact fraction that my tooth counts give.
-2. If my recording can't tell two parts apart, I'm told of both, and never sent to just one.
+2. I'm never sent to one part alone by a peak that may be another's. I'm told of both if my recording can't tell them apart, if the peak lies in another gear's unbroken row of sidebands, or if it fits a bearing. So a brief's `look_at` has every part that its trend's evidence lists, and is never cut short, even if the part has another risen peak to itself.
 3. A part that plainly vibrates is named, also when the speed moves within my tolerance, and no part is named without a peak to show for it.
-4. I'm never told that a part is steady when the recordings couldn't show that.
+4. I'm never told that a part is `steady` when the recordings couldn't show that. So a sensor that isn't picking up the gearbox never clears a part, and nor does a recent recording that has lost a mesh, or its sensor for a tenth of its length. A part is never `steady` with a peak that no earlier recording could hear.
 5. My recording gives the same findings whatever else the server is doing.
 6. My quick check doesn't wait for somebody's long comparison.
 7. A recording that I was told is saved is there next season, unchanged, unless someone removes it.
-8. Movement of the speed within my tolerance never makes an unchanged part `worse` or `possibly_worse`, nor a part that has doubled `steady`, unless it stays under the noise.
-9. A part whose own peak has plainly more than doubled since its first level is never `steady`.
-10. I'm never sent to one part alone by a peak that lies in another gear's unbroken row of sidebands.
-11. A sensor that isn't picking up the gearbox never clears a part.
-12. A bearing whose free peak has plainly doubled is never `steady`, wherever within its slip the peak lies.
-13. Describing bearings changes no verdict of a shaft, gear or mesh, and takes none of them off the suspects.
-14. A peak that fits a bearing never sends me to another part alone.
-15. A brief's verdict, growth and counts are those of the full comparison of the same recordings.
-16. A recent recording that has lost a mesh, or its sensor for a tenth of its length, never clears a part.
-17. A part is never `steady` with a peak that no earlier recording could hear.
-18. A speed within my tolerance never makes a rise of an unchanged peak that the earlier recordings showed.
-19. A brief's `look_at` has every part that its trend's evidence lists, and is never cut short. That holds even if the part has another risen peak to itself.
+8. A speed within my tolerance, whether it moves or not, never makes a rise of an unchanged peak that the earlier recordings showed. That comes first, so a real rise that an old peak could also explain is `unknown`. Nor does the speed's movement make an unchanged part `worse` or `possibly_worse`, or one that has doubled `steady`, unless it stays under the noise.
+9. A part is never `steady` if its own peak has plainly more than doubled since its first level. Nor is a bearing whose free peak has plainly doubled, wherever within its slip the peak lies.
+10. Describing bearings changes no verdict of a shaft, gear or mesh, and takes none of them off the suspects.
+11. A brief's verdict, growth and counts are those of the full comparison of the same recordings.
 
 Rules 4 and 8 don't cover a vibration that's hidden inside another's peak. README.md gives the other known limits.
 
