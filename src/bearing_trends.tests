@@ -118,7 +118,7 @@ test "a loud shaft doesn't hide a bearing's growth" {
     and item.also.is_empty()
 }
 
-test "nor does a loud mesh, just beyond its tolerance" {
+test "a loud mesh doesn't hide the growth of a bearing's peak that's just beyond its tolerance" {
   beside = Bearing { ..bearing_in, outer: 23.1 }
   seasons: List<List<Wave>> = [0.0, 0.0, 0.0, 0.2, 0.2, 0.2].map(it => [wave(570.8, it)])
   expect verdicts(seasons_of([beside], seasons)) == "worse {steady(5)}"
@@ -280,7 +280,7 @@ test "a slow motor that carries a free peak onto a gear's tone isn't growth" {
   expect_unchanged_not_worse(faults, takes.map(made => (made, u8(0))))
 }
 
-test "nor is one that carries another bearing's shared peak into a window" {
+test "a slow motor that carries another bearing's shared peak into a window isn't growth" {
   faults = [
     Fault { figure: 22.186, slip: 2, slipped: 27, loudness: 56 },
     Fault { figure: 10.152, slip: 2, slipped: 48, loudness: 151 },
@@ -293,7 +293,7 @@ test "nor is one that carries another bearing's shared peak into a window" {
   expect_unchanged_not_worse(faults, takes.map(made => (made, u8(0))))
 }
 
-test "nor a side peak of two bearings that have run together" {
+test "a side peak of two bearings that have run together isn't growth" {
   faults = [
     Fault { figure: 26.003, slip: 2, slipped: 88, loudness: 2 },
     Fault { figure: 26.753, slip: 0, slipped: 85, loudness: 171 },
@@ -307,7 +307,7 @@ test "nor a side peak of two bearings that have run together" {
   expect_unchanged_not_worse(faults, takes.map(made => (made, u8(0))))
 }
 
-test "nor a shared peak that a wide tolerance has gathered with the mesh's" {
+test "a bearing's shared peak that a wide tolerance has gathered with the mesh's isn't growth" {
   faults = [
     Fault { figure: 22.967, slip: 10, slipped: 21, loudness: 221 },
     Fault { figure: 23.979, slip: 0.5, slipped: 252, loudness: 96 },
@@ -321,7 +321,7 @@ test "nor a shared peak that a wide tolerance has gathered with the mesh's" {
   expect_unchanged_not_worse(faults, takes.map(made => (made, u8(0))))
 }
 
-test "nor a shared peak that a swing has split in two" {
+test "a bearing's shared peak that a swing has split in two isn't growth" {
   faults = [
     Fault { figure: 23.601, slip: 2, slipped: 138, loudness: 196 },
     Fault { figure: 14.348, slip: 2, slipped: 200, loudness: 86 },

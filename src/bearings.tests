@@ -121,7 +121,7 @@ test "a shaft within the resolution of a bearing's free peak is named with it" {
   expect names(bearing_recording([], [wave(76.4, 0.5)], seconds: 2.0)) == [mesh]
 }
 
-test "such a shaft keeps the amplitude of its own peak" {
+test "a shaft that's named with a bearing's free peak keeps the amplitude of its own" {
   heard = bearing_recording([bearing_near], [wave(24.75, 0.2), wave(76.4, 0.5)], seconds: 2.0)
   expect names(heard) == [mesh, "bearing near?", "shaft 0"]
   expect peaks_of(heard, "shaft 0")[1] == "3x rotation at 76.40, bearing near"
@@ -249,7 +249,7 @@ test "what a swing throws from a bearing's shared peak doesn't name a gear alone
   expect_named(fault, Fault { ..fault, figure: 1.5 }, made, has_mesh: false)
 }
 
-test "nor does what it throws from a peak that has run into another's" {
+test "what a swing throws from a bearing's peak that has run into the mesh's names no gear alone" {
   fault = Fault { figure: 23.173, slip: 2, slipped: 0, loudness: 10 }
   made = Take {
     tolerance: 50,

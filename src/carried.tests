@@ -44,7 +44,7 @@ test "a slow motor that brings a wheel's far sideband to the pinion's frequency 
   expect grown.verdict == :worse and 2.9 < grown.evidence[0].growth < 3.1
 }
 
-test "nor is a bearing's peak that a slow motor, a swing or a tolerance brings to a gear's" {
+test "a bearing's peak that a slow motor, a swing or a tolerance brings to a gear's isn't growth" {
   before = Season { waves: [wave(576.9, 0.3)] }
   after = each(
     Season { ..before, motion: slow },
@@ -55,13 +55,13 @@ test "nor is a bearing's peak that a slow motor, a swing or a tolerance brings t
   expect not verdicts(three_of_each(before, after, bearings)).contains("worse")
 }
 
-test "nor is the tail of a smear, though the mesh's own tail makes no peak" {
+test "the tail of an old peak's smear isn't growth, though the mesh's own tail makes no peak" {
   before = Season { waves: [wave(576.5, 0.1)] }
   after = Season { ..before, motion: Motion { swing: 0.002, period: 40.0, phase: 0.3 } }
   expect not verdicts(compared([before, after])).contains("worse")
 }
 
-test "such a peak is still a rise if it has grown, or is new" {
+test "a peak that a slow motor brings to a gear's frequency is a rise if it has grown, or is new" {
   after = Season { waves: [wave(576.9, 0.5)], motion: slow }
   brief = brief_of(three_of_each(Season { waves: [wave(576.9, 0.1)] }, after, [beside_mesh]))
   expect brief.verdict == :worse and brief.look_at is some(text) and text.contains("bearing in")
@@ -135,7 +135,7 @@ test "whatever else vibrates, a speed within the tolerance makes no rise of an u
   expect_no_rise(drive, takes)
 }
 
-test "nor does a swing that a row of sidebands hides, and that throws a side peak from its end" {
+test "a side peak that a hidden swing throws from the end of a row of sidebands isn't growth" {
   expect_no_rise(Drive { wheel: 101, sidebands: 4, source: :hum, near: 83, gap: 0, level: 217 }, [
     Take { tolerance: 0, length: 39, shares: [62, 0, 0], period: 0, phase: 0, seed: 0 },
     Take { tolerance: 0, length: 169, shares: [0, -15, 44], period: 26, phase: 0, seed: 0 },

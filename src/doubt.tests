@@ -71,7 +71,7 @@ test "a mesh is unknown if it has a peak that no earlier recording could hear" {
   expect series.trend_of(:mesh(1)).verdict == :unknown
 }
 
-test "so is a bearing" {
+test "a bearing is unknown if it has a peak that no earlier recording could hear" {
   bearing = Bearing { name: "in", shaft: 0, outer: 11.4, inner: 13.6, roller: 11.1 }
   series = compared(newly_heard(1_024.95, [0.1, 0.3, 0.9]), [bearing])
   expect verdicts(series) == "unknown {all_five("steady")}"
@@ -80,7 +80,7 @@ test "so is a bearing" {
     == "steady {all_five("steady")}"
 }
 
-test "that peak's growth shows once the seasons that couldn't hear it are left out" {
+test "a newly heard peak's growth shows once the seasons that couldn't hear it are left out" {
   trend = compared(newly_heard(1_138.5, [1.0, 3.0, 9.0])[3..]).trend_of(:mesh(1))
   expect trend.verdict == :worse and trend.evidence is [item] and 8.8 < item.growth < 9.2
 }

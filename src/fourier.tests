@@ -20,11 +20,11 @@ fn expect_plain_answer(samples: [F64]) {
   }
 }
 
-test "it matches the definition on short inputs" (samples: List<i16>) {
+test "the transform matches its definition on short inputs" (samples: List<i16>) {
   expect_plain_answer(samples.map(sample => F64(sample)))
 }
 
-test "it matches the definition on each side of a power of two" {
+test "the transform matches its definition on each side of a power of two" {
   var rng = random.new(1)
   expect_plain_answer(List.filled_by(each(511, 512, 513), _ => rng.normal()))
 }

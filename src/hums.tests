@@ -22,7 +22,7 @@ test "a hum is no baseline for a shaft's own peak" {
   expect verdicts(series) == "unknown steady steady steady steady"
 }
 
-test "nor is it a first level" {
+test "a hum is no first level for a shaft's own peak" {
   seasons = beside_mains(1, [0.1, 0.1, 0.16, 0.18, 0.2, 0.23], each(3.0, 1.5, 0.0))
   trend = compared(seasons).trend_of(:shaft(0))
   expect trend.verdict == :possibly_worse and trend.evidence is [item] and 2.2 < item.growth < 2.4
@@ -50,7 +50,7 @@ test "a mistyped speed doesn't make a hum of the mesh in other seasons" {
     == all_five("steady")
 }
 
-test "nor does a change of speed that puts the mesh where its sideband was" {
+test "a change of speed that puts the mesh where its sideband was doesn't make a hum of it" {
   before = Season { waves: [wave(563.381, 0.3), wave(575.119, 0.3)] }
   expect verdicts(compared([before, Season { ..before, rpm: 1_500.309 }])) == all_five("steady")
 }

@@ -506,7 +506,7 @@ test "the widest tolerance of the fastest train doesn't overflow" {
   expect names(suspects.find(all_tones, heard)) == parts_of(all_tones).map(part => "{part}")
 }
 
-test "nor does it when the speed moves, and a peak fits the highest tone there can be" {
+test "the widest tolerance doesn't overflow when a moving peak fits the highest tone there can be" {
   all_tones = tones_of([Stage { driver: 6_365, driven: 1 }, Stage { driver: 5_000, driven: 1 }])
   moving = signal_of([wave(900.0, 1.0)], count: 2_048, motion: Motion { swing: -13.0 / 512.0 })
   speed = Speed { rpm: 377.063, tolerance: 100 }

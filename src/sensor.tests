@@ -33,7 +33,7 @@ test "a shaft that's too slow for a recording is its last suspect, and is unhear
   expect named == ["stage 1 mesh", "shaft 3"] and unheard == ["shaft 3"]
 }
 
-test "that shaft comes first in a recording that's long enough for it" {
+test "a loud slow shaft is the first suspect in a recording that's long enough for it" {
   heard = usual_recording(three_stages(), [wave(569.25, 0.5), wave(0.27, 2.0)], seconds: 60)
   (named, unheard) = findings_in(three_stages(), heard)
   expect named == ["shaft 3", "stage 1 mesh"] and unheard.is_empty()
@@ -229,7 +229,7 @@ test "a sensor that's only live for part of a recording clears no part" {
   expect verdicts(compared(List.filled(5, Season {}) + [last])) == all_five("unknown")
 }
 
-test "nor does one that drops out for four seconds, until that recording is left out" {
+test "a sensor that drops out for four seconds clears no part, until that recording is left out" {
   seasons = List.filled(5, Season {}) + [Season { mesh: 2.0, gap: (13, 17) }]
   expect not verdicts(compared(seasons)).contains("steady")
   expect verdicts(compared(seasons[..5])) == all_five("steady")
