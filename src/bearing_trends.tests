@@ -4,8 +4,8 @@ import ./bearing { Bearing }
 import ./spectrum { in_hertz }
 import ./state { Name }
 import ./synthetic {
-  bearing_in, bearing_near, bearing_out, bearing_recording, Fault, Take, Motion, on_one_stage,
-  one_stage, signal_of, verdicts, wave, Wave, yearly,
+  all_of, bearing_in, bearing_near, bearing_out, bearing_recording, Fault, is_about, Motion,
+  on_one_stage, one_stage, signal_of, Take, verdicts, wave, Wave, yearly,
 }
 import ./trends { Verdict }
 
@@ -28,22 +28,14 @@ fn slipping(levels: [F64; 6], harmonic: F64 = 1.0, others: [Wave] = []) -> List<
 const wearing = [0.05, 0.05, 0.1, 0.5, 1.0, 2.0]
 const creeping = [1.0, 1.5, 1.8, 2.0, 2.1, 2.2]
 
-fn is_about(item: Evidence, amplitude: F64, baseline: F64) -> Bool {
-  [item.amplitude / amplitude, item.baseline / baseline, item.growth * baseline / amplitude].all(
-    ratio => 0.97 < ratio < 1.03
-  )
-}
-
-fn steady(count: Int) -> Text { List.filled(count, "steady").join(" ") }
-
 test "a bearing is followed from season to season, wherever it slips to" {
   series = seasons_of([bearing_in, bearing_out], slipping(wearing))
-  expect verdicts(series) == "worse {steady(6)}"
+  expect verdicts(series) == "worse {all_of(6, :steady)}"
   expect trend_of(series, :bearing("in")).evidence is [item]
     and is_about(item, 2.0, 0.05)
     and item.cause == "1x outer race"
     and item.taken == series.times[5]
-  expect verdicts(seasons_of([bearing_in, bearing_out], slipping([0.3; 6]))) == steady(7)
+  expect verdicts(seasons_of([bearing_in, bearing_out], slipping([0.3; 6]))) == all_of(7, :steady)
 }
 
 test "a bearing that has crept up to twice its first level is possibly worse" {
@@ -61,28 +53,30 @@ test "a bearing isn't steady beside a hum that fits it" {
 test "two bearings that share a growing peak are both worse, and neither is cleared by one that holds" {
   twins = [bearing_in, Bearing { ..bearing_in, name: "in-2" }]
   series = seasons_of(twins, slipping(wearing))
-  expect verdicts(series) == "worse worse {steady(5)}"
+  expect verdicts(series) == "worse worse {all_of(5, :steady)}"
   expect trend_of(series, :bearing("in")).evidence.map(it => it.also.join(",")) == ["bearing in-2"]
   expect trend_of(series, :bearing("in-2")).evidence.map(it => it.also.join(",")) == ["bearing in"]
-  expect verdicts(seasons_of(twins, slipping([0.3; 6]))) == "unknown unknown {steady(5)}"
+  expect verdicts(seasons_of(twins, slipping([0.3; 6]))) == "unknown unknown {all_of(5, :steady)}"
 }
 
 test "a harmonic that two bearings share leaves them steady, unless it has crept up" {
   twins = [bearing_in, Bearing { ..bearing_in, name: "in-2" }]
-  expect verdicts(seasons_of(twins, slipping([0.3; 6], 2.0))) == steady(7)
-  expect verdicts(seasons_of(twins, slipping(creeping, 2.0))) == "unknown unknown {steady(5)}"
+  expect verdicts(seasons_of(twins, slipping([0.3; 6], 2.0))) == all_of(7, :steady)
+  expect verdicts(seasons_of(twins, slipping(creeping, 2.0)))
+    == "unknown unknown {all_of(5, :steady)}"
 }
 
 test "a peak that slips into another of its own bearing's windows is still steady" {
   // Twice the inner race fits from 262.05 Hz, and three times the outer from 260.23.
   seasons: List<List<Wave>> = [261.0, 261.0, 261.0, 266.0, 266.0, 266.0].map(it => [wave(it, 0.3)])
-  expect verdicts(seasons_of([bearing_in], seasons)) == steady(6)
+  expect verdicts(seasons_of([bearing_in], seasons)) == all_of(6, :steady)
 }
 
 test "an unchanged peak that slips into another bearing's window makes neither worse" {
   lower = Bearing { ..bearing_in, name: "lower", outer: 3.5 }
   seasons: List<List<Wave>> = [90.0, 90.0, 90.0, 87.6, 87.6, 87.6].map(it => [wave(it, 0.3)])
-  expect verdicts(seasons_of([bearing_in, lower], seasons)) == "unknown unknown {steady(5)}"
+  expect verdicts(seasons_of([bearing_in, lower], seasons))
+    == "unknown unknown {all_of(5, :steady)}"
 }
 
 // ## Beside the train's own peaks
@@ -97,13 +91,13 @@ fn beside_shaft(shaft: [F64; 6], bearing: [F64; 6], motion: Motion = Motion {}) 
 
 test "a bearing whose main frequency fits a shaft's peak is unknown" {
   series = beside_shaft([1.0; 6], [0.0; 6])
-  expect verdicts(series) == "unknown {steady(5)}"
+  expect verdicts(series) == "unknown {all_of(5, :steady)}"
     and trend_of(series, :bearing("near")).verdict == :unknown
 }
 
 test "a bearing is steady though a harmonic of it fits a mesh that holds" {
   beside = Bearing { ..bearing_in, inner: 7.7 }  // Three times that is 571.7 Hz.
-  expect verdicts(seasons_of([beside], slipping([0.3; 6]))) == steady(6)
+  expect verdicts(seasons_of([beside], slipping([0.3; 6]))) == all_of(6, :steady)
 }
 
 test "a loud shaft doesn't hide a bearing's growth" {
@@ -112,7 +106,7 @@ test "a loud shaft doesn't hide a bearing's growth" {
     [0.0, 0.0, 0.0, 0.2, 0.2, 0.2],
     each(Motion {}, Motion { drift: 0.001_5 }),
   )
-  expect verdicts(series) == "worse {steady(5)}"
+  expect verdicts(series) == "worse {all_of(5, :steady)}"
   expect trend_of(series, :bearing("near")).evidence is [item]
     and item.amplitude.to_fixed(2) == "0.20"
     and item.also.is_empty()
@@ -121,12 +115,12 @@ test "a loud shaft doesn't hide a bearing's growth" {
 test "a loud mesh doesn't hide the growth of a bearing's peak that's just beyond its tolerance" {
   beside = Bearing { ..bearing_in, outer: 23.1 }
   seasons: List<List<Wave>> = [0.0, 0.0, 0.0, 0.2, 0.2, 0.2].map(it => [wave(570.8, it)])
-  expect verdicts(seasons_of([beside], seasons)) == "worse {steady(5)}"
+  expect verdicts(seasons_of([beside], seasons)) == "worse {all_of(5, :steady)}"
 }
 
 test "when a shaft's peak grows, it and the bearing that fits it each list the other" {
   series = beside_shaft([0.1, 0.1, 0.1, 0.3, 0.3, 0.3], [1.0; 6])
-  expect verdicts(series) == "worse worse {steady(4)}"
+  expect verdicts(series) == "worse worse {all_of(4, :steady)}"
   expect series.trend_of(:shaft(0)).evidence is [own] and own.also == ["bearing near"]
   expect trend_of(series, :bearing("near")).evidence is [item]
     and is_about(item, 0.3, 0.1)
@@ -174,7 +168,7 @@ test "a bearing's peak doesn't keep a recording from being dead" {
     ]))
   })
 
-  expect verdicts(yearly(one_stage(), analyses)) == List.filled(7, "unknown").join(" ")
+  expect verdicts(yearly(one_stage(), analyses)) == all_of(7, :unknown)
 }
 
 test "a bearing that's too slow for a recording is unknown" {

@@ -1,8 +1,8 @@
 // The line that a mechanic copies to the work list.
 import ./bearing { Bearing }
 import ./synthetic {
-  bearing_in, bearing_near, on_one_stage, one_stage, signal_of, train_of, usual_seasons, wave, Wave,
-  yearly,
+  bearing_in, bearing_near, brief_of, on_one_stage, one_stage, signal_of, train_of, usual_seasons,
+  wave, Wave, yearly,
 }
 import ./analysis { analyze, Speed }
 import ./trends { Series }
@@ -18,10 +18,6 @@ fn seasons_of(vibrations: [(F64, [F64; 6])], bearings: [Bearing] = []) -> Series
   })
 
   yearly(one_stage(), analyses)
-}
-
-fn brief_of(series: Series) -> Brief {
-  Brief.of("mill-1", series.parts().map(part => series.trend_of(part)))
 }
 
 fn Brief.has_grown_by(self, factor: F64) -> Bool {

@@ -2,12 +2,12 @@
 // frequency.
 import ./analysis { analyze }
 import ./bearing { Bearing }
-import ./brief { Brief }
 import ./signal { Thousandths }
 import ./spectrum { in_hertz }
 import ./state { Gearbox }
 import ./synthetic {
-  between, compared, Motion, scaled, Season, signal_of, Take, verdicts, wave, Wave, yearly,
+  between, brief_of, compared, Motion, scaled, Season, signal_of, Take, verdicts, wave, Wave,
+  yearly,
 }
 import ./tones { tones_of }
 import ./train { Stage }
@@ -21,10 +21,6 @@ const beside_mesh = Bearing { name: "in", shaft: 0, outer: 5.3, inner: 7.7, roll
 
 fn three_of_each(before: Season, after: Season, bearings: [Bearing] = []) -> Series {
   compared(List.filled(3, before) + List.filled(3, after), bearings)
-}
-
-fn brief_of(series: Series) -> Brief {
-  Brief.of("mill-1", series.parts().map(part => series.trend_of(part)))
 }
 
 // The wheel has six sidebands on each side.

@@ -3,18 +3,13 @@ import ./analysis { analyze, Speed }
 import ./spectrum { in_hertz }
 import ./suspects
 import ./synthetic {
-  Wave, between, mill_tones, signal_of, Take, train_of, usual_seasons, verdicts, wave, yearly,
+  between, is_about, mill_tones, one_stage, signal_of, Take, train_of, usual_seasons, verdicts,
+  wave, Wave, yearly,
 }
-import ./trends { Evidence, Series, Verdict }
+import ./trends { Series, Verdict }
 
 fn mesh_seasons(levels: [F64]) -> Series {
-  usual_seasons(train_of([(23, 97)]), levels.map(level => [wave(569.25, level)]))
-}
-
-fn is_about(item: Evidence, amplitude: F64, baseline: F64) -> Bool {
-  [item.amplitude / amplitude, item.baseline / baseline, item.growth * baseline / amplitude].all(
-    ratio => 0.98 < ratio < 1.02
-  )
+  usual_seasons(one_stage(), levels.map(level => [wave(569.25, level)]))
 }
 
 test "a mesh that has crept up to over twice its first level is possibly worse" {
@@ -55,7 +50,7 @@ test "a part that's worse by one frequency also has evidence of another's creep"
     (0.3, 2.2),
   ].map(((first, second)) => [wave(24.75, first), wave(49.5, second)])
 
-  trend = usual_seasons(train_of([(23, 97)]), seasons).trend_of(:shaft(0))
+  trend = usual_seasons(one_stage(), seasons).trend_of(:shaft(0))
   expect trend.verdict == :worse
   expect trend.evidence is [rise, creep] and is_about(rise, 0.3, 0.1) and is_about(creep, 2.2, 1.0)
 }
@@ -83,7 +78,7 @@ test "a season with no peak, or a shared one, doesn't set the first level" {
 test "a part is unknown if its first peak may have been a hum's" {
   var seasons: List<List<Wave>> = List.filled(6, [wave(569.25, 1.0)])
   seasons[0] = [wave(569.25, 0.4), wave(570.0, 1.0)]
-  trend = usual_seasons(train_of([(23, 97)]), seasons).trend_of(:mesh(1))
+  trend = usual_seasons(one_stage(), seasons).trend_of(:mesh(1))
   expect trend.verdict == :unknown and trend.evidence.is_empty()
 }
 

@@ -4,7 +4,7 @@ import ./bearing { Bearing }
 import ./signal { Signal, Thousandths }
 import ./suspects { unheard_parts }
 import ./synthetic {
-  all_five, between, compared, mill_tones, Motion, scaled, Season, signal_of, Take, verdicts, wave,
+  all_of, between, compared, mill_tones, Motion, scaled, Season, signal_of, Take, verdicts, wave,
   Wave, yearly,
 }
 import ./tones { Part, Rpm, Tone, tones_of }
@@ -74,10 +74,9 @@ test "a mesh is unknown if it has a peak that no earlier recording could hear" {
 test "a bearing is unknown if it has a peak that no earlier recording could hear" {
   bearing = Bearing { name: "in", shaft: 0, outer: 11.4, inner: 13.6, roller: 11.1 }
   series = compared(newly_heard(1_024.95, [0.1, 0.3, 0.9]), [bearing])
-  expect verdicts(series) == "unknown {all_five("steady")}"
+  expect verdicts(series) == "unknown {all_of(5, :steady)}"
   expect series.trend_of(:bearing("in")).verdict == :unknown
-  expect verdicts(compared(newly_heard(1_024.95, [0.0; 3]), [bearing]))
-    == "steady {all_five("steady")}"
+  expect verdicts(compared(newly_heard(1_024.95, [0.0; 3]), [bearing])) == all_of(6, :steady)
 }
 
 test "a newly heard peak's growth shows once the seasons that couldn't hear it are left out" {
@@ -86,7 +85,7 @@ test "a newly heard peak's growth shows once the seasons that couldn't hear it a
 }
 
 test "a newly heard frequency with no peak is let off" {
-  expect verdicts(compared(newly_heard(1_138.5, [0.0; 3]))) == all_five("steady")
+  expect verdicts(compared(newly_heard(1_138.5, [0.0; 3]))) == all_of(5, :steady)
 }
 
 // ## A peak that may not be the tone's own

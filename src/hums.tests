@@ -1,7 +1,7 @@
 // What a mechanic is told of a part whose frequency a hum fitted at another speed.
 import ./bearing { Bearing }
 import ./signal { Thousandths }
-import ./synthetic { all_five, between, compared, Motion, scaled, Season, verdicts, wave, Wave }
+import ./synthetic { all_of, between, compared, Motion, scaled, Season, verdicts, wave, Wave }
 import ./tones { Part, Rpm }
 
 // The mains fits twice the motor's speed in the first `fast` seasons, which run at 1,497 rpm.
@@ -30,7 +30,7 @@ test "a hum is no first level for a shaft's own peak" {
 
 test "a shaft that's silent beside a hum is steady, and so is one whose own peak has held" {
   seasons = each(beside_mains(3, [0.0; 6]), beside_mains(1, [0.1; 6], 3.0))
-  expect verdicts(compared(seasons)) == all_five("steady")
+  expect verdicts(compared(seasons)) == all_of(5, :steady)
 }
 
 test "a hum is found though just one of many seasons shows it" {
@@ -47,12 +47,12 @@ test "a hum that comes back onto a shaft's frequency isn't growth" {
 test "a mistyped speed doesn't make a hum of the mesh in other seasons" {
   mistyped = Season { rpm: 1_480, motion: Motion { offset: 5.0 / 1_480.0 } }
   expect verdicts(compared([Season {}, Season {}, mistyped] + List.filled(3, Season {})))
-    == all_five("steady")
+    == all_of(5, :steady)
 }
 
 test "a change of speed that puts the mesh where its sideband was doesn't make a hum of it" {
   before = Season { waves: [wave(563.381, 0.3), wave(575.119, 0.3)] }
-  expect verdicts(compared([before, Season { ..before, rpm: 1_500.309 }])) == all_five("steady")
+  expect verdicts(compared([before, Season { ..before, rpm: 1_500.309 }])) == all_of(5, :steady)
 }
 
 // ## Drawn seasons

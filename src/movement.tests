@@ -3,8 +3,10 @@ import math
 import ./analysis { Analysis, analyze, Speed }
 import ./signal { SampleRate, Signal }
 import ./spectrum { in_hertz }
-import ./suspects { Suspect }
-import ./synthetic { Motion, scaled, signal_of, Take, wave, Wave, yearly }
+import ./suspects
+import ./synthetic {
+  Motion, names, one_stage, scaled, signal_of, Take, three_stages, wave, Wave, yearly,
+}
 import ./tones { parts_of, Tone, tones_of }
 import ./train { Stage, Stages }
 import ./trends { Series, Verdict }
@@ -19,26 +21,13 @@ const even = Motion {}
 const drifts = Motion { drift: 2.0 / 1_485.0 }
 const swings = Motion { swing: 2.0 / 1_485.0 }
 
-fn one_stage() -> List<Tone> { tones_of([Stage { driver: 23, driven: 97 }]) }
-
-// Its last mesh is at 28.2 Hz, and that stage's driven gear has sidebands only 0.27 Hz away.
-fn three_stages() -> List<Tone> {
-  tones_of([(23, 97), (19, 83), (21, 104)].map(((driver, driven)) => Stage { driver, driven }))
-}
-
 fn recorded(seconds: Int, waves: [Wave], motion: Motion, seed: u64 = 1) -> Analysis {
   analyze(one_stage(), given_speed, signal_of(waves, 2_048, 2_048 * seconds, 0.1, seed, motion))
 }
 
 fn mesh(amplitude: F64) -> List<Wave> { [wave(mesh_hertz, amplitude)] }
 
-fn names(found: [Suspect]) -> List<Text> { found.map(it => it.part) }
-
 fn is_within_a_fifth(found: F64, real: F64) -> Bool { 0.8 * real <= found <= 1.2 * real }
-
-fn series_of(all_tones: [Tone], before: Analysis, after: Analysis) -> Series {
-  yearly(all_tones, [before, after])
-}
 
 fn is_alarm(verdict: Verdict) -> Bool { verdict is :worse | :possibly_worse }
 
@@ -60,7 +49,7 @@ test "a mesh that drifts or swings is the only suspect, at its true amplitude" {
 test "a mesh that has grown is worse, though the speed now moves" {
   (seconds, amplitude, motion) = each((30, 2.0, drifts), (30, 2.0, swings), (300, 4.0, drifts))
   before = recorded(seconds, mesh(1.0), even)
-  series = series_of(one_stage(), before, recorded(seconds, mesh(amplitude), motion, seed: 2))
+  series = yearly(one_stage(), [before, recorded(seconds, mesh(amplitude), motion, seed: 2)])
   expect series.trend_of(:mesh(1)).verdict == :worse
   expect alarms(series) == ["stage 1 mesh"]
 }
@@ -68,7 +57,7 @@ test "a mesh that has grown is worse, though the speed now moves" {
 test "a mesh that hasn't changed is steady, though the speed moved before" {
   (seconds, was, now) = each((30, drifts, even), (30, swings, even), (150, drifts, drifts))
   before = recorded(seconds, mesh(1.0), was)
-  series = series_of(one_stage(), before, recorded(30, mesh(1.0), now, seed: 2))
+  series = yearly(one_stage(), [before, recorded(30, mesh(1.0), now, seed: 2)])
   expect series.trend_of(:mesh(1)).verdict == :steady
   expect alarms(series).is_empty()
 }
@@ -96,13 +85,13 @@ test "five minutes of noise name nobody" {
 test "a faint mesh that a drift had hidden isn't worse when an even speed shows it" {
   (before, after) = (recorded(300, mesh(0.008), drifts), recorded(300, mesh(0.008), even, seed: 2))
   expect names(suspects.find(one_stage(), after)) == ["stage 1 mesh"]
-  expect alarms(series_of(one_stage(), before, after)).is_empty()
+  expect alarms(yearly(one_stage(), [before, after])).is_empty()
 }
 
 test "a faint mesh that has doubled isn't steady, though a drift hides it" {
   before = recorded(each(30, 300), mesh(0.005), each(even, drifts), seed: 3)
   after = recorded(each(30, 300), mesh(0.01), Motion { drift: 0.002 }, seed: 2)
-  expect series_of(one_stage(), before, after).trend_of(:mesh(1)).verdict != :steady
+  expect yearly(one_stage(), [before, after]).trend_of(:mesh(1)).verdict != :steady
 }
 
 test "a mesh whose harmonic has doubled isn't steady, though a swing leaves that in doubt" {
@@ -112,7 +101,7 @@ test "a mesh whose harmonic has doubled isn't steady, though a swing leaves that
     analyze(one_stage(), wide, signal_of(waves, 4_096, 65_536, 0.1, motion: motion))
   }) else panic("there are two")
 
-  expect series_of(one_stage(), before, after).trend_of(:mesh(1)).verdict == :unknown
+  expect yearly(one_stage(), [before, after]).trend_of(:mesh(1)).verdict == :unknown
 }
 
 test "a swing's side peaks aren't taken for growth in a slow gear" {
@@ -122,7 +111,7 @@ test "a swing's side peaks aren't taken for growth in a slow gear" {
     analyze(all_tones, given_speed, signal_of(waves, 128, 128 * seconds, 0.01, motion: motion))
   })
 
-  expect alarms(series_of(all_tones, analyses[0], analyses[1])).is_empty()
+  expect alarms(yearly(all_tones, analyses)).is_empty()
   found = suspects.find(all_tones, analyses[1])
   expect names(found.filter(it => not it.ambiguous)) == ["stage 3 mesh"]
 }
@@ -143,7 +132,7 @@ test "parts whose smears overlap are both named, and neither's trend is judged" 
   expect names(suspects.find(one_stage(), before)) == ["stage 1 mesh"]
   found = suspects.find(one_stage(), after)
   expect names(found) == ["stage 1 mesh", "stage 1 driven gear"] and found.all(it => it.ambiguous)
-  series = series_of(one_stage(), before, after)
+  series = yearly(one_stage(), [before, after])
   expect series.trend_of(:mesh(1)).verdict == :unknown
   expect series.trend_of(:driven(1)).verdict == :unknown
 }
@@ -157,7 +146,7 @@ test "vibrations that were apart at an even speed aren't worse for being smeared
     analyze(one_stage(), wide, signal_of(waves, 2_048, 61_440, 0.1, motion: motion))
   }) else panic("there are two")
 
-  expect alarms(series_of(one_stage(), before, after)).is_empty()
+  expect alarms(yearly(one_stage(), [before, after])).is_empty()
 }
 
 // A broken tooth knocks once a turn, which gives its mesh `count` fading sidebands on each side.
@@ -185,7 +174,7 @@ test "a faint vibration is still found, and beside a sharp loud one its growth i
   }) else panic("there are two")
 
   expect names(suspects.find(one_stage(), before)) == ["stage 1 mesh", "stage 1 driver gear"]
-  expect alarms(series_of(one_stage(), before, after)) == ["stage 1 driver gear"]
+  expect alarms(yearly(one_stage(), [before, after])) == ["stage 1 driver gear"]
 }
 
 test "a vibration just outside a mesh's tolerance, or inside it, isn't added to the mesh" {
@@ -294,7 +283,7 @@ fn expect_true_trends(gearbox: Gearbox, before: Take, after: Take, has_grown: Bo
 
   all_tones = gearbox.tones()
   [still, moving] = [(even, even), (before.motion(), after.motion())].map(((was, now)) => {
-    series_of(all_tones, gearbox.record(before, sources, was), gearbox.record(after, later, now))
+    yearly(all_tones, [gearbox.record(before, sources, was), gearbox.record(after, later, now)])
   }) else panic("there are two")
 
   // At any speed, noise can put this much between two measurements of one vibration.

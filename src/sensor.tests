@@ -5,14 +5,11 @@ import ./signal { Thousandths }
 import ./spectrum { nanohertz_per_hertz }
 import ./suspects
 import ./synthetic {
-  all_five, between, bearing_in, compared, Motion, Season, mill_tones, scaled, signal_of, Take,
-  train_of, usual_recording, usual_seasons, verdicts, wave, Wave, yearly,
+  all_of, bearing_in, between, compared, mill_tones, Motion, one_stage, scaled, Season, signal_of,
+  Take, three_stages, train_of, usual_recording, usual_seasons, verdicts, wave, Wave, yearly,
 }
 import ./tones { Tone }
-import ./trends { Series }
-
-// Its last shaft turns at 0.27 Hz.
-fn three_stages() -> List<Tone> { train_of([(23, 97), (19, 83), (21, 104)]) }
+import ./trends { Series, Verdict }
 
 // Returns the suspects and the unheard parts, as a check sends them.
 fn findings_in(all_tones: [Tone], heard: Analysis) -> (List<Text>, List<Text>) {
@@ -42,9 +39,8 @@ test "a loud slow shaft is the first suspect in a recording that's long enough f
 test "a part is too slow if the tolerance lets the motor slow it out of hearing" {
   signal = signal_of([wave(5.0, 1.0)], count: 4_096 * 3)
   (units, is_unheard) = each((50_000, false), (70_000, true))
-  heard =
-    analyze(train_of([(23, 97)]), Speed { rpm: 300, tolerance: Thousandths.units(units) }, signal)
-  (named, unheard) = findings_in(train_of([(23, 97)]), heard)
+  heard = analyze(one_stage(), Speed { rpm: 300, tolerance: Thousandths.units(units) }, signal)
+  (named, unheard) = findings_in(one_stage(), heard)
   expect named.has("shaft 0") and unheard.has("shaft 0") == is_unheard
 }
 
@@ -88,7 +84,7 @@ test "whatever drifts, a part that's too slow is unheard, and follows all that a
 // ## A loose sensor
 
 fn mesh_seasons(levels: [F64]) -> Series {
-  usual_seasons(train_of([(23, 97)]), levels.map(level => [wave(569.25, level)]))
+  usual_seasons(one_stage(), levels.map(level => [wave(569.25, level)]))
 }
 
 test "a recording of noise alone clears no part of a gearbox that was loud" {
@@ -108,8 +104,9 @@ test "a dead recording doesn't take back a warning" {
 }
 
 test "a part that falls silent while another still vibrates is steady, unless it's a mesh" {
-  (last, verdict) = each((Season { motor: 0.0 }, "steady"), (Season { mesh: 0.0 }, "unknown"))
-  expect verdicts(compared(List.filled(3, Season {}) + List.filled(3, last))) == all_five(verdict)
+  (last, verdict) =
+    each((Season { motor: 0.0 }, Verdict.steady), (Season { mesh: 0.0 }, Verdict.unknown))
+  expect verdicts(compared(List.filled(3, Season {}) + List.filled(3, last))) == all_of(5, verdict)
 }
 
 // In four seconds, the mill's last shaft is too slow to hear, and the drift is at its frequency.
@@ -155,7 +152,7 @@ fn meshes_at(levels: [F64]) -> List<Season> { levels.map(mesh => Season { mesh }
 
 test "a lost mesh doesn't take back a warning, and clears no bearing" {
   seasons = List.filled(5, Season {}) + [Season { mesh: 0.2, motor: 0.6 }]
-  expect verdicts(compared(seasons, [bearing_in])) == "possibly_worse {all_five("unknown")}"
+  expect verdicts(compared(seasons, [bearing_in])) == "possibly_worse {all_of(5, :unknown)}"
 }
 
 test "a mesh isn't lost in a recording that's too slow or too noisy to show it" {
@@ -166,7 +163,7 @@ test "a mesh isn't lost in a recording that's too slow or too noisy to show it" 
 test "a speed that's typed a little wrong doesn't clear a mesh that has grown" {
   earlier = List.filled(5, Season {})
   mistyped = Season { mesh: 5.0, rpm: 1_480, motion: Motion { offset: 5.0 / 1_480.0 } }
-  expect verdicts(compared(earlier + [mistyped])) == all_five("unknown")
+  expect verdicts(compared(earlier + [mistyped])) == all_of(5, :unknown)
 
   series = compared(earlier + [Season { mesh: 5.0 }])
   expect verdicts(series) == "possibly_worse steady steady steady steady"
@@ -176,14 +173,14 @@ test "a speed that's typed a little wrong doesn't clear a mesh that has grown" {
 test "a hum that fits a shaft doesn't stand in for a running gearbox" {
   running = Season { rpm: 1_497, hums: [wave(50.0, 1.0)] }
   seasons = List.filled(5, running) + [Season { ..running, mesh: 0.0, motor: 0.0 }]
-  expect verdicts(compared(seasons)) == all_five("unknown")
+  expect verdicts(compared(seasons)) == all_of(5, :unknown)
 }
 
 test "a mesh that has fallen to a fifth clears nothing until the seasons before are left out" {
   repaired = meshes_at([5.0, 5.0, 5.0, 1.0, 1.0, 1.0])
-  expect verdicts(compared(repaired)) == all_five("unknown")
-  expect verdicts(compared(repaired[3..])) == all_five("steady")
-  expect verdicts(compared(meshes_at([1.0, 1.0, 1.0, 1.0, 1.0, 0.5]))) == all_five("steady")
+  expect verdicts(compared(repaired)) == all_of(5, :unknown)
+  expect verdicts(compared(repaired[3..])) == all_of(5, :steady)
+  expect verdicts(compared(meshes_at([1.0, 1.0, 1.0, 1.0, 1.0, 0.5]))) == all_of(5, :steady)
 }
 
 // No two levels are near a quarter of each other. A mesh that's astray is loud, but isn't where the
@@ -226,13 +223,13 @@ test "a sensor that's only live for part of a recording clears no part" {
     Season { mesh: 3.0, gap: (4, 30), is_padded: true },
     Season { mesh: 3.0, gap: (10, 30) },
   )
-  expect verdicts(compared(List.filled(5, Season {}) + [last])) == all_five("unknown")
+  expect verdicts(compared(List.filled(5, Season {}) + [last])) == all_of(5, :unknown)
 }
 
 test "a sensor that drops out for four seconds clears no part, until that recording is left out" {
   seasons = List.filled(5, Season {}) + [Season { mesh: 2.0, gap: (13, 17) }]
   expect not verdicts(compared(seasons)).contains("steady")
-  expect verdicts(compared(seasons[..5])) == all_five("steady")
+  expect verdicts(compared(seasons[..5])) == all_of(5, :steady)
 }
 
 // In the gap, the sensor passes on `gain` of the vibration. It lasts from a tenth to nine tenths of
@@ -244,7 +241,7 @@ test "wherever a sensor is lost for a tenth of a recent recording, no part is st
   takes: [Take; 2],
   growth: u8,
 ) {
-  all_tones = train_of([(23, 97)])
+  all_tones = one_stage()
   [whole, faulty] = [1.0, between(1.0, 3.0, growth)].map(level => {
     [wave(115.0, level), wave(5.0, 0.2)]
   }) else panic("there are two")

@@ -1,6 +1,6 @@
 import ./analysis { analyze, Speed }
 import ./signal { Signal }
-import ./synthetic { between, mill_tones, signal_of, wave, Wave }
+import ./synthetic { between, mill_tones, names, signal_of, wave, Wave }
 import ./train { Stage }
 
 const exact_speed = Speed { rpm: 1_500, tolerance: 0 }
@@ -8,8 +8,6 @@ const exact_speed = Speed { rpm: 1_500, tolerance: 0 }
 fn suspects_in(signal: Signal, speed: Speed = exact_speed) -> List<Suspect> {
   find(mill_tones(), analyze(mill_tones(), speed, signal))
 }
-
-fn names(found: [Suspect]) -> List<Text> { found.map(it => it.part) }
 
 test "noise names nobody" {
   expect suspects_in(signal_of([], seed: u64(each(0..10)))).is_empty()

@@ -1,14 +1,16 @@
-// Makes up recordings for the other tests.
+// Makes up recordings for the other tests, and reads back what's found in them.
 import math { tau }
 import random
 import ./analysis { Analysis, analyze, Speed, TolerancePercent }
 import ./bearing { Bearing, SlipPercent }
+import ./brief { Brief }
 import ./hums
 import ./signal { Signal, Thousandths }
 import ./state { Gearbox, Name }
+import ./suspects { Suspect }
 import ./tones { Rpm, Tone }
 import ./train { Stage }
-import ./trends { Series }
+import ./trends { Evidence, Series, Trend, Verdict }
 
 pub data Wave { hertz: F64, amplitude: F64, phase: F64 = 0.0 }
 
@@ -110,6 +112,11 @@ pub fn train_of(teeth: [(Int, Int)]) -> List<Tone> {
   tones.tones_of(teeth.map(((driver, driven)) => Stage { driver, driven }))
 }
 
+pub fn one_stage() -> List<Tone> { train_of([(23, 97)]) }
+
+// At 1,485 rpm, its last mesh is at 28.2 Hz, and its last shaft turns at 0.27 Hz.
+pub fn three_stages() -> List<Tone> { train_of([(23, 97), (19, 83), (21, 104)]) }
+
 // The motor turns at an even 24.75 Hz, so 23 teeth mesh at 569.25 Hz and 20 at 495 Hz.
 pub fn usual_recording(
   all_tones: [Tone],
@@ -133,8 +140,6 @@ pub const bearing_out = Bearing { name: "out", shaft: 1, outer: 6.12, inner: 8.8
 
 // Its outer race is at 74.99 Hz, which is within its slip of three times the motor's speed.
 pub const bearing_near = Bearing { name: "near", shaft: 0, outer: 3.03, inner: 4.97, roller: 3.9 }
-
-pub fn one_stage() -> List<Tone> { train_of([(23, 97)]) }
 
 pub fn on_one_stage(bearings: [Bearing]) -> List<Frozen<Tone>> {
   Gearbox { stages: [Stage { driver: 23, driven: 97 }], bearings: copy bearings }.bearing_tones()
@@ -194,8 +199,6 @@ pub fn compared(seasons: [Season], bearings: [Bearing] = []) -> Series {
   yearly(one_stage(), analyses)
 }
 
-pub fn all_five(verdict: Str) -> Text { List.filled(5, "{verdict}").join(" ") }
-
 // A damaged outer race on the shaft of a motor that turns at 5 Hz. It slips by some of its `slip`.
 pub data Fault { figure: Figure, slip: SlipPercent, slipped: u8, loudness: u8 }
 
@@ -210,22 +213,42 @@ pub fn Fault.wave(self) -> Wave {
   wave(F64(@figure.units) / 200.0 * (1.0 + slip), between(0.1, 2.0, @loudness))
 }
 
+pub fn year(number: Int) -> Moment { Moment.epoch() + 24h * 365 * number }
+
 pub fn yearly(all_tones: [Tone], take analyses: List<Analysis>) -> Series {
-  times = List.filled_by(analyses.size, at => Moment.epoch() + 24h * 365 * at)
+  times = List.filled_by(analyses.size, year)
   var series = Series { tones: copy all_tones, times, analyses }
   found = hums.find(series)
   series.mark_hums(found)
   series
 }
 
-// Returns every part's verdict, most urgent first.
-pub fn verdicts(series: Series) -> Text {
-  found = series.parts().map(part => series.trend_of(part))
-  trends.most_urgent_first(found).map(trend => trend.verdict.name).join(" ")
-}
-
 pub fn encoded(samples: [F64]) -> List<u8> {
   var bytes = List<u8>()
   for sample in samples { bytes.put_le32(F32(sample).bits()) }
   bytes
+}
+
+// ## What's found
+
+pub fn names(found: [Suspect]) -> List<Text> { found.map(it => it.part) }
+
+fn trends_in(series: Series) -> List<Trend> { series.parts().map(part => series.trend_of(part)) }
+
+// Returns every part's verdict, most urgent first.
+pub fn verdicts(series: Series) -> Text {
+  trends.most_urgent_first(trends_in(series)).map(trend => trend.verdict.name).join(" ")
+}
+
+// Returns what `verdicts` gives for this many parts that have one verdict.
+pub fn all_of(count: Int, verdict: Verdict) -> Text {
+  List.filled(count, "{verdict.name}").join(" ")
+}
+
+pub fn brief_of(series: Series) -> Brief { Brief.of("mill-1", trends_in(series)) }
+
+pub fn is_about(item: Evidence, amplitude: F64, baseline: F64) -> Bool {
+  [item.amplitude / amplitude, item.baseline / baseline, item.growth * baseline / amplitude].all(
+    ratio => 0.98 < ratio < 1.02
+  )
 }

@@ -1,18 +1,12 @@
 import ./analysis { analyze, Speed }
 import ./signal { Signal, Thousandths }
-import ./synthetic { mill_tones, signal_of, wave, Wave }
+import ./synthetic { mill_tones, signal_of, wave, Wave, year, yearly }
 import ./train { Stage }
 
 const exact_speed = Speed { rpm: 1_500, tolerance: 0 }
 
-fn day(number: Int) -> Moment { Moment.epoch() + 24h * number }
-
-fn series_from(analyses: List<Analysis>) -> Series {
-  Series { tones: mill_tones(), times: List.filled_by(analyses.size, day), analyses }
-}
-
 fn series_of(signals: [Signal]) -> Series {
-  series_from(signals.map(signal => analyze(mill_tones(), exact_speed, signal)))
+  yearly(mill_tones(), signals.map(signal => analyze(mill_tones(), exact_speed, signal)))
 }
 
 // The motor's shaft vibrates at each of these amplitudes in turn.
@@ -35,7 +29,7 @@ test "a rise in only some of the latest recordings is a possibility, with its ev
   trend = motor_trend([1.0, 1.0, 1.0, 1.0, 3.0, 1.0])
   expect trend.verdict == :possibly_worse
   expect trend.evidence.map(it => "{it.cause} {it.growth}") == ["1x rotation 3"]
-  expect trend.evidence[0].taken == day(4)
+  expect trend.evidence[0].taken == year(4)
   expect motor_trend([1.0, 1.0, 1.0, 1.0, 1.0, 3.0]).verdict == :possibly_worse
 }
 
@@ -103,7 +97,7 @@ test "a part is followed from one motor speed to another" {
     analyze(mill_tones(), speed, signal_of([wave(F64(23 * rpm) / 60.0, amplitude)]))
   })
 
-  expect series_from(analyses).trend_of(:mesh(1)).evidence.map(it => it.growth) == [2.0]
+  expect yearly(mill_tones(), analyses).trend_of(:mesh(1)).evidence.map(it => it.growth) == [2.0]
 }
 
 test "a part isn't steady if a recording was too noisy or too short to show it" {
@@ -138,7 +132,7 @@ test "a harmonic that shares an unchanged peak leaves its part steady" {
   // The pinion's lower sideband is at the motor's third harmonic.
   all_tones = tones.tones_of([Stage { driver: 4, driven: 7 }])
   heard = analyze(all_tones, exact_speed, signal_of([wave(25.0, 1.0), wave(75.0, 1.0)]))
-  series = Series { tones: all_tones, times: [day(0), day(1)], analyses: [heard, heard] }
+  series = yearly(all_tones, [heard, heard])
   expect series.trend_of(:shaft(0)).verdict == :steady
   expect series.trend_of(:driver(1)).verdict == :unknown
 }
@@ -157,7 +151,7 @@ test "a shaft's growth isn't hidden by a louder mesh whose sidebands reach it" {
     analyze(all_tones, exact_speed, signal_of([wave(25.0, amplitude), wave(28.75, 1.0)]))
   })
 
-  series = Series { tones: all_tones, times: [day(0), day(1)], analyses }
+  series = yearly(all_tones, analyses)
   expect series.trend_of(:shaft(0)).verdict == :worse
 }
 
@@ -188,7 +182,7 @@ test "the bump that's left where two close vibrations cancel isn't growth" {
 }
 
 fn risen(part: Str, verdict: Verdict, growth: F64) -> Trend {
-  item = Evidence { cause: "", taken: day(0), amplitude: growth, baseline: 1.0, growth, also: [] }
+  item = Evidence { cause: "", taken: year(0), amplitude: growth, baseline: 1.0, growth, also: [] }
   Trend { part, verdict, evidence: [item] }
 }
 
