@@ -6,14 +6,13 @@ import ./signal { Thousandths }
 import ./spectrum { in_hertz }
 import ./state { Gearbox }
 import ./synthetic {
-  between, brief_of, compared, Motion, scaled, Season, signal_of, Take, verdicts, wave, Wave,
-  yearly,
+  between, brief_of, compared, mesh_and_motor, mesh_hertz, Motion, scaled, Season, signal_of, Take,
+  verdicts, wave, Wave, yearly,
 }
 import ./tones { tones_of }
 import ./train { Stage }
 import ./trends { Series }
 
-const mesh_hertz = 569.25
 const slow = Motion { offset: -0.001_5 }
 
 // Its "3x inner race" is at 571.7 Hz.
@@ -32,7 +31,7 @@ fn broken_tooth(amplitude: F64) -> List<Wave> {
 }
 
 test "a slow motor that brings a wheel's far sideband to the pinion's frequency isn't growth" {
-  before = Season { waves: broken_tooth(0.3) }
+  before = Season { ..mesh_and_motor, waves: broken_tooth(0.3) }
   after = Season { ..before, motion: Motion { offset: -0.000_5 } }
   expect not verdicts(three_of_each(before, after)).contains("worse")
 
@@ -41,7 +40,7 @@ test "a slow motor that brings a wheel's far sideband to the pinion's frequency 
 }
 
 test "a bearing's peak that a slow motor, a swing or a tolerance brings to a gear's isn't growth" {
-  before = Season { waves: [wave(576.9, 0.3)] }
+  before = Season { ..mesh_and_motor, waves: [wave(576.9, 0.3)] }
   after = each(
     Season { ..before, motion: slow },
     Season { ..before, motion: Motion { swing: 0.001_5, period: 5.0 } },
@@ -52,16 +51,18 @@ test "a bearing's peak that a slow motor, a swing or a tolerance brings to a gea
 }
 
 test "the tail of an old peak's smear isn't growth, though the mesh's own tail makes no peak" {
-  before = Season { waves: [wave(576.5, 0.1)] }
+  before = Season { ..mesh_and_motor, waves: [wave(576.5, 0.1)] }
   after = Season { ..before, motion: Motion { swing: 0.002, period: 40.0, phase: 0.3 } }
   expect not verdicts(compared([before, after])).contains("worse")
 }
 
 test "a peak that a slow motor brings to a gear's frequency is a rise if it has grown, or is new" {
-  after = Season { waves: [wave(576.9, 0.5)], motion: slow }
-  brief = brief_of(three_of_each(Season { waves: [wave(576.9, 0.1)] }, after, [beside_mesh]))
+  after = Season { ..mesh_and_motor, waves: [wave(576.9, 0.5)], motion: slow }
+  brief = brief_of(three_of_each(Season { ..mesh_and_motor, waves: [wave(576.9, 0.1)] }, after, [
+    beside_mesh,
+  ]))
   expect brief.verdict == :worse and brief.look_at is some(text) and text.contains("bearing in")
-  expect three_of_each(Season {}, after).trend_of(:driven(1)).verdict == :worse
+  expect three_of_each(mesh_and_motor, after).trend_of(:driven(1)).verdict == :worse
 }
 
 // ## Drawn drives
@@ -150,7 +151,7 @@ test "a peak that's new or has grown is a rise, though an unchanged one is right
   seasons = List.filled_by(2, at => {
     amplitude = if at == 1 { 0.3 } else if is_new { 0.0 } else { 0.1 }
     waves: List<Wave> = [wave(own, amplitude), wave(own + between(1.6, 2.5, gap), neighbor)]
-    Season { waves, motion: Motion { offset: F64(offsets[at]) / 256_000.0 } }
+    Season { ..mesh_and_motor, waves, motion: Motion { offset: F64(offsets[at]) / 256_000.0 } }
   })
 
   expect compared(seasons).trend_of(:driven(1)).evidence is [item]

@@ -3,17 +3,13 @@ import ./analysis { analyze, Speed }
 import ./spectrum { in_hertz }
 import ./suspects
 import ./synthetic {
-  between, is_about, mill_tones, one_stage, signal_of, Take, train_of, usual_seasons, verdicts,
-  wave, Wave, yearly,
+  between, compared, is_about, mesh_seasons, mill_tones, motor_hertz, Season, signal_of,
+  six_seasons, Take, train_of, verdicts, wave, yearly,
 }
 import ./trends { Series, Verdict }
 
-fn mesh_seasons(levels: [F64]) -> Series {
-  usual_seasons(one_stage(), levels.map(level => [wave(569.25, level)]))
-}
-
 test "a mesh that has crept up to over twice its first level is possibly worse" {
-  series = mesh_seasons([1.0, 1.5, 1.8, 2.0, 2.1, 2.2])
+  series = compared(mesh_seasons([1.0, 1.5, 1.8, 2.0, 2.1, 2.2]))
   expect verdicts(series) == "possibly_worse steady steady steady steady"
   expect series.trend_of(:mesh(1)).evidence is [item]
     and is_about(item, 2.2, 1.0)
@@ -21,36 +17,35 @@ test "a mesh that has crept up to over twice its first level is possibly worse" 
 }
 
 test "a mesh that hasn't doubled since the first season that's compared is steady" {
-  expect verdicts(mesh_seasons([1.5, 1.8, 2.0, 2.1, 2.2])) == "steady steady steady steady steady"
-  expect mesh_seasons([1.0, 1.4, 1.5, 1.6, 1.7, 1.8]).trend_of(:mesh(1)).verdict == :steady
+  expect verdicts(compared(mesh_seasons([1.5, 1.8, 2.0, 2.1, 2.2])))
+    == "steady steady steady steady steady"
+  expect compared(mesh_seasons([1.0, 1.4, 1.5, 1.6, 1.7, 1.8])).trend_of(:mesh(1)).verdict
+    == :steady
 }
 
 test "an ordinary rise keeps its verdict and its baseline" {
-  trend = mesh_seasons([1.0, 1.5, 1.8, 3.0, 3.0, 3.0]).trend_of(:mesh(1))
+  trend = compared(mesh_seasons([1.0, 1.5, 1.8, 3.0, 3.0, 3.0])).trend_of(:mesh(1))
   expect trend.verdict == :worse
   expect trend.evidence is [item] and is_about(item, 3.0, 1.5)
 
   // It rose in the fifth season, and has only crept up in the sixth.
-  fell_back = mesh_seasons([1.0, 1.5, 1.8, 2.0, 3.0, 2.2]).trend_of(:mesh(1))
+  fell_back = compared(mesh_seasons([1.0, 1.5, 1.8, 2.0, 3.0, 2.2])).trend_of(:mesh(1))
   expect fell_back.verdict == :possibly_worse
   expect fell_back.evidence is [rise] and is_about(rise, 3.0, 1.5)
 }
 
 test "only the latest recording is held against the first level" {
-  expect mesh_seasons([1.0, 1.5, 1.8, 2.2, 2.2, 1.9]).trend_of(:mesh(1)).verdict == :steady
+  expect compared(mesh_seasons([1.0, 1.5, 1.8, 2.2, 2.2, 1.9])).trend_of(:mesh(1)).verdict
+    == :steady
 }
 
 test "a part that's worse by one frequency also has evidence of another's creep" {
-  seasons: List<List<Wave>> = [
-    (0.1, 1.0),
-    (0.1, 1.5),
-    (0.1, 1.8),
-    (0.3, 2.0),
-    (0.3, 2.1),
-    (0.3, 2.2),
-  ].map(((first, second)) => [wave(24.75, first), wave(49.5, second)])
+  seasons = six_seasons([
+    (motor_hertz, [0.1, 0.1, 0.1, 0.3, 0.3, 0.3]),
+    (2.0 * motor_hertz, [1.0, 1.5, 1.8, 2.0, 2.1, 2.2]),
+  ])
 
-  trend = usual_seasons(one_stage(), seasons).trend_of(:shaft(0))
+  trend = compared(seasons).trend_of(:shaft(0))
   expect trend.verdict == :worse
   expect trend.evidence is [rise, creep] and is_about(rise, 0.3, 0.1) and is_about(creep, 2.2, 1.0)
 }
@@ -76,9 +71,8 @@ test "a season with no peak, or a shared one, doesn't set the first level" {
 }
 
 test "a part is unknown if its first peak may have been a hum's" {
-  var seasons: List<List<Wave>> = List.filled(6, [wave(569.25, 1.0)])
-  seasons[0] = [wave(569.25, 0.4), wave(570.0, 1.0)]
-  trend = usual_seasons(one_stage(), seasons).trend_of(:mesh(1))
+  first = Season { mesh: 0.4, hums: [wave(570.0, 1.0)] }
+  trend = compared([first] + List.filled(5, Season { mesh: 1.0 })).trend_of(:mesh(1))
   expect trend.verdict == :unknown and trend.evidence.is_empty()
 }
 

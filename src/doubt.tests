@@ -4,8 +4,8 @@ import ./bearing { Bearing }
 import ./signal { Signal, Thousandths }
 import ./suspects { unheard_parts }
 import ./synthetic {
-  all_of, between, compared, mill_tones, Motion, scaled, Season, signal_of, Take, verdicts, wave,
-  Wave, yearly,
+  all_of, between, compared, mesh_and_motor, mill_tones, Motion, scaled, Season, signal_of, Take,
+  verdicts, wave, Wave, yearly,
 }
 import ./tones { Part, Rpm, Tone, tones_of }
 import ./train { Stage }
@@ -62,7 +62,8 @@ test "near half the sample rate, an unchanged mesh is never worse, nor a doubled
 
 // Only the last three seasons can hear a vibration at over 1,024 Hz.
 fn newly_heard(hertz: F64, levels: [F64; 3]) -> List<Season> {
-  List.filled(3, Season {}) + levels.map(it => Season { rate: 4_096, waves: [wave(hertz, it)] })
+  List.filled(3, mesh_and_motor)
+    + levels.map(it => Season { ..mesh_and_motor, rate: 4_096, waves: [wave(hertz, it)] })
 }
 
 test "a mesh is unknown if it has a peak that no earlier recording could hear" {

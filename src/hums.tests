@@ -1,7 +1,9 @@
 // What a mechanic is told of a part whose frequency a hum fitted at another speed.
 import ./bearing { Bearing }
 import ./signal { Thousandths }
-import ./synthetic { all_of, between, compared, Motion, scaled, Season, verdicts, wave, Wave }
+import ./synthetic {
+  all_of, between, compared, mesh_and_motor, Motion, scaled, Season, verdicts, wave, Wave,
+}
 import ./tones { Part, Rpm }
 
 // The mains fits twice the motor's speed in the first `fast` seasons, which run at 1,497 rpm.
@@ -9,6 +11,7 @@ fn beside_mains(fast: Int, levels: [F64; 6], phase: F64 = 0.0) -> List<Season> {
   List.filled_by(6, at => {
     rpm: Rpm = if at < fast { 1_497 } else { 1_485 }
     Season {
+      ..mesh_and_motor,
       rpm,
       waves: [wave(49.5, levels[at])],
       hums: [Wave { hertz: 50.0, amplitude: 1.0, phase }],
@@ -45,13 +48,13 @@ test "a hum that comes back onto a shaft's frequency isn't growth" {
 }
 
 test "a mistyped speed doesn't make a hum of the mesh in other seasons" {
-  mistyped = Season { rpm: 1_480, motion: Motion { offset: 5.0 / 1_480.0 } }
-  expect verdicts(compared([Season {}, Season {}, mistyped] + List.filled(3, Season {})))
-    == all_of(5, :steady)
+  mistyped = Season { ..mesh_and_motor, rpm: 1_480, motion: Motion { offset: 5.0 / 1_480.0 } }
+  seasons = List.filled(2, mesh_and_motor) + [mistyped] + List.filled(3, mesh_and_motor)
+  expect verdicts(compared(seasons)) == all_of(5, :steady)
 }
 
 test "a change of speed that puts the mesh where its sideband was doesn't make a hum of it" {
-  before = Season { waves: [wave(563.381, 0.3), wave(575.119, 0.3)] }
+  before = Season { ..mesh_and_motor, waves: [wave(563.381, 0.3), wave(575.119, 0.3)] }
   expect verdicts(compared([before, Season { ..before, rpm: 1_500.309 }])) == all_of(5, :steady)
 }
 

@@ -5,8 +5,9 @@ import ./signal { Thousandths }
 import ./spectrum { nanohertz_per_hertz }
 import ./suspects
 import ./synthetic {
-  all_of, bearing_in, between, compared, mill_tones, Motion, one_stage, scaled, Season, signal_of,
-  Take, three_stages, train_of, usual_recording, usual_seasons, verdicts, wave, Wave, yearly,
+  all_of, bearing_in, between, compared, mesh_and_motor, mesh_seasons, mill_tones, Motion,
+  one_stage, scaled, Season, signal_of, Take, three_stage_teeth, three_stages, train_of, verdicts,
+  wave, Wave, yearly,
 }
 import ./tones { Tone }
 import ./trends { Series, Verdict }
@@ -24,14 +25,17 @@ fn findings_in(all_tones: [Tone], heard: Analysis) -> (List<Text>, List<Text>) {
 
 // ## Drift
 
+// The drift is at the frequency of the last shaft.
+const drifting = Season { mesh: 0.5, waves: [wave(0.27, 2.0)] }
+
 test "a shaft that's too slow for a recording is its last suspect, and is unheard too" {
-  heard = usual_recording(three_stages(), [wave(569.25, 0.5), wave(0.27, 2.0)])
+  heard = drifting.analyzed(teeth: three_stage_teeth)
   (named, unheard) = findings_in(three_stages(), heard)
   expect named == ["stage 1 mesh", "shaft 3"] and unheard == ["shaft 3"]
 }
 
 test "a loud slow shaft is the first suspect in a recording that's long enough for it" {
-  heard = usual_recording(three_stages(), [wave(569.25, 0.5), wave(0.27, 2.0)], seconds: 60)
+  heard = Season { ..drifting, seconds: 60.0 }.analyzed(teeth: three_stage_teeth)
   (named, unheard) = findings_in(three_stages(), heard)
   expect named == ["shaft 3", "stage 1 mesh"] and unheard.is_empty()
 }
@@ -83,30 +87,27 @@ test "whatever drifts, a part that's too slow is unheard, and follows all that a
 
 // ## A loose sensor
 
-fn mesh_seasons(levels: [F64]) -> Series {
-  usual_seasons(one_stage(), levels.map(level => [wave(569.25, level)]))
-}
-
 test "a recording of noise alone clears no part of a gearbox that was loud" {
   levels = [1.0, 1.0, 1.0, 1.0, 1.0, 0.0]
-  expect verdicts(mesh_seasons(levels)) == "unknown unknown unknown unknown unknown"
-  expect verdicts(mesh_seasons(levels[..5])) == "steady steady steady steady steady"
+  expect verdicts(compared(mesh_seasons(levels))) == all_of(5, :unknown)
+  expect verdicts(compared(mesh_seasons(levels[..5]))) == all_of(5, :steady)
 }
 
 test "a sensor that was loose from the start clears no part" {
-  expect verdicts(mesh_seasons(List.filled(6, 0.0))) == "unknown unknown unknown unknown unknown"
+  expect verdicts(compared(mesh_seasons(List.filled(6, 0.0)))) == all_of(5, :unknown)
 }
 
 test "a dead recording doesn't take back a warning" {
-  series = mesh_seasons([1.0, 1.0, 1.0, 3.0, 3.0, 0.0])
+  series = compared(mesh_seasons([1.0, 1.0, 1.0, 3.0, 3.0, 0.0]))
   expect series.trend_of(:mesh(1)).verdict == :possibly_worse
   expect verdicts(series) == "possibly_worse unknown unknown unknown unknown"
 }
 
 test "a part that falls silent while another still vibrates is steady, unless it's a mesh" {
   (last, verdict) =
-    each((Season { motor: 0.0 }, Verdict.steady), (Season { mesh: 0.0 }, Verdict.unknown))
-  expect verdicts(compared(List.filled(3, Season {}) + List.filled(3, last))) == all_of(5, verdict)
+    each((Season { mesh: 1.0 }, Verdict.steady), (Season { motor: 0.2 }, Verdict.unknown))
+  expect verdicts(compared(List.filled(3, mesh_and_motor) + List.filled(3, last)))
+    == all_of(5, verdict)
 }
 
 // In four seconds, the mill's last shaft is too slow to hear, and the drift is at its frequency.
@@ -148,39 +149,41 @@ test "a sensor that has stopped clears no part, and otherwise a silent part is s
 
 // ## A lost mesh
 
-fn meshes_at(levels: [F64]) -> List<Season> { levels.map(mesh => Season { mesh }) }
-
 test "a lost mesh doesn't take back a warning, and clears no bearing" {
-  seasons = List.filled(5, Season {}) + [Season { mesh: 0.2, motor: 0.6 }]
+  seasons = List.filled(5, mesh_and_motor) + [Season { mesh: 0.2, motor: 0.6 }]
   expect verdicts(compared(seasons, [bearing_in])) == "possibly_worse {all_of(5, :unknown)}"
 }
 
 test "a mesh isn't lost in a recording that's too slow or too noisy to show it" {
-  last = each(Season { mesh: 0.01, rate: 1_024 }, Season { mesh: 0.0, seconds: 1 })
-  expect compared([Season { mesh: 0.01 }, last]).trend_of(:shaft(0)).verdict == :steady
+  last = each(
+    Season { mesh: 0.01, motor: 0.2, rate: 1_024 },
+    Season { mesh: 0.0, motor: 0.2, seconds: 1.0 },
+  )
+  expect compared([Season { mesh: 0.01, motor: 0.2 }, last]).trend_of(:shaft(0)).verdict == :steady
 }
 
 test "a speed that's typed a little wrong doesn't clear a mesh that has grown" {
-  earlier = List.filled(5, Season {})
-  mistyped = Season { mesh: 5.0, rpm: 1_480, motion: Motion { offset: 5.0 / 1_480.0 } }
+  earlier = List.filled(5, mesh_and_motor)
+  mistyped = Season { mesh: 5.0, motor: 0.2, rpm: 1_480, motion: Motion { offset: 5.0 / 1_480.0 } }
   expect verdicts(compared(earlier + [mistyped])) == all_of(5, :unknown)
 
-  series = compared(earlier + [Season { mesh: 5.0 }])
+  series = compared(earlier + [Season { mesh: 5.0, motor: 0.2 }])
   expect verdicts(series) == "possibly_worse steady steady steady steady"
   expect series.trend_of(:mesh(1)).evidence is [item] and 4.9 < item.growth < 5.1
 }
 
 test "a hum that fits a shaft doesn't stand in for a running gearbox" {
-  running = Season { rpm: 1_497, hums: [wave(50.0, 1.0)] }
+  running = Season { ..mesh_and_motor, rpm: 1_497, hums: [wave(50.0, 1.0)] }
   seasons = List.filled(5, running) + [Season { ..running, mesh: 0.0, motor: 0.0 }]
   expect verdicts(compared(seasons)) == all_of(5, :unknown)
 }
 
 test "a mesh that has fallen to a fifth clears nothing until the seasons before are left out" {
-  repaired = meshes_at([5.0, 5.0, 5.0, 1.0, 1.0, 1.0])
+  repaired = mesh_seasons([5.0, 5.0, 5.0, 1.0, 1.0, 1.0], motor: 0.2)
   expect verdicts(compared(repaired)) == all_of(5, :unknown)
   expect verdicts(compared(repaired[3..])) == all_of(5, :steady)
-  expect verdicts(compared(meshes_at([1.0, 1.0, 1.0, 1.0, 1.0, 0.5]))) == all_of(5, :steady)
+  expect verdicts(compared(mesh_seasons([1.0, 1.0, 1.0, 1.0, 1.0, 0.5], motor: 0.2)))
+    == all_of(5, :steady)
 }
 
 // No two levels are near a quarter of each other. A mesh that's astray is loud, but isn't where the
@@ -219,15 +222,15 @@ test "a sound shaft is steady unless a recent recording has lost one of the mesh
 
 test "a sensor that's only live for part of a recording clears no part" {
   last = each(
-    Season { mesh: 3.0, gap: (4, 30) },
-    Season { mesh: 3.0, gap: (4, 30), is_padded: true },
-    Season { mesh: 3.0, gap: (10, 30) },
+    Season { mesh: 3.0, motor: 0.2, gap: (4, 30) },
+    Season { mesh: 3.0, motor: 0.2, gap: (4, 30), is_padded: true },
+    Season { mesh: 3.0, motor: 0.2, gap: (10, 30) },
   )
-  expect verdicts(compared(List.filled(5, Season {}) + [last])) == all_of(5, :unknown)
+  expect verdicts(compared(List.filled(5, mesh_and_motor) + [last])) == all_of(5, :unknown)
 }
 
 test "a sensor that drops out for four seconds clears no part, until that recording is left out" {
-  seasons = List.filled(5, Season {}) + [Season { mesh: 2.0, gap: (13, 17) }]
+  seasons = List.filled(5, mesh_and_motor) + [Season { mesh: 2.0, motor: 0.2, gap: (13, 17) }]
   expect not verdicts(compared(seasons)).contains("steady")
   expect verdicts(compared(seasons[..5])) == all_of(5, :steady)
 }

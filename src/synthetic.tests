@@ -108,32 +108,20 @@ pub fn mill_tones() -> List<Tone> {
   tones.tones_of([Stage { driver: 23, driven: 97 }, Stage { driver: 19, driven: 83 }])
 }
 
-pub fn train_of(teeth: [(Int, Int)]) -> List<Tone> {
-  tones.tones_of(teeth.map(((driver, driven)) => Stage { driver, driven }))
+pub fn train_of(teeth: [(Int, Int)]) -> List<Tone> { tones.tones_of(stages_of(teeth)) }
+
+fn stages_of(teeth: [(Int, Int)]) -> List<Stage> {
+  teeth.map(((driver, driven)) => Stage { driver, driven })
 }
 
-pub fn one_stage() -> List<Tone> { train_of([(23, 97)]) }
+const usual_teeth = [(23, 97)]
+
+pub fn one_stage() -> List<Tone> { train_of(usual_teeth) }
 
 // At 1,485 rpm, its last mesh is at 28.2 Hz, and its last shaft turns at 0.27 Hz.
-pub fn three_stages() -> List<Tone> { train_of([(23, 97), (19, 83), (21, 104)]) }
+pub const three_stage_teeth = [(23, 97), (19, 83), (21, 104)]
 
-// The motor turns at an even 24.75 Hz, so 23 teeth mesh at 569.25 Hz and 20 at 495 Hz.
-pub fn usual_recording(
-  all_tones: [Tone],
-  waves: [Wave],
-  seed: u64 = 1,
-  seconds: Int = 30,
-) -> Analysis {
-  signal = signal_of(waves, 2_048, 2_048 * seconds, 0.05, seed)
-  analyze(all_tones, Speed { rpm: 1_485, tolerance: 0.2 }, signal)
-}
-
-pub fn usual_seasons(all_tones: [Tone], seasons: [List<Wave>]) -> Series {
-  yearly(
-    all_tones,
-    List.filled_by(seasons.size, at => usual_recording(all_tones, seasons[at], u64(at))),
-  )
-}
+pub fn three_stages() -> List<Tone> { train_of(three_stage_teeth) }
 
 pub const bearing_in = Bearing { name: "in", shaft: 0, outer: 3.585, inner: 5.415, roller: 4.714 }
 pub const bearing_out = Bearing { name: "out", shaft: 1, outer: 6.12, inner: 8.88, roller: 5.25 }
@@ -142,7 +130,7 @@ pub const bearing_out = Bearing { name: "out", shaft: 1, outer: 6.12, inner: 8.8
 pub const bearing_near = Bearing { name: "near", shaft: 0, outer: 3.03, inner: 4.97, roller: 3.9 }
 
 pub fn on_one_stage(bearings: [Bearing]) -> List<Frozen<Tone>> {
-  Gearbox { stages: [Stage { driver: 23, driven: 97 }], bearings: copy bearings }.bearing_tones()
+  Gearbox { stages: stages_of(usual_teeth), bearings: copy bearings }.bearing_tones()
 }
 
 // The usual recording of one stage, whose mesh vibrates along with `waves`.
@@ -156,47 +144,6 @@ pub fn bearing_recording(
   count = (2_048.0 * seconds).to_int_clamped()
   signal = signal_of(waves + [wave(569.25, 1.0)], 2_048, count, 0.05, seed, motion)
   analyze(one_stage(), Speed { rpm: 1_485, tolerance: 0.2 }, signal, on_one_stage(bearings))
-}
-
-// One season of the usual stage. `waves` are given as at 1,485 rpm, and move with the motor's true
-// speed, while `hums` don't.
-pub data Season {
-  mesh: F64 = 1.0,
-  motor: F64 = 0.2,
-  waves: List<Wave> = [],
-  hums: List<Wave> = [],
-  rpm: Rpm = 1_485,  // As it's given. The true speed is off from that by `motion`.
-  tolerance: TolerancePercent = 0.2,
-  motion: Motion = Motion {},
-  rate: Int = 2_048,
-  seconds: Int = 30,
-  gap: (Int, Int) = (0, 0),  // From one second to another, the sensor only picks up its noise.
-  is_padded: Bool = false,   // Whether the gap has zeros instead.
-}
-
-fn Season.signal(self, seed: u64) -> Signal {
-  waves = (@waves + [wave(569.25, @mesh), wave(24.75, @motor)]).map(it => {
-    Wave { ..it, hertz: it.hertz * F64(@rpm.units) / 1_485_000.0 }
-  })
-
-  count = @rate * @seconds
-  var signal = signal_of(waves, @rate, count, 0.0, seed, @motion)
-  still = signal_of(@hums, @rate, count, 0.05, seed)
-  for at, sample in still.samples { signal.samples[at] += sample }
-  for at in @gap.0 * @rate..@gap.1 * @rate {
-    signal.samples[at] = if @is_padded { 0.0 } else { still.samples[at] }
-  }
-
-  signal
-}
-
-pub fn compared(seasons: [Season], bearings: [Bearing] = []) -> Series {
-  analyses = List.filled_by(seasons.size, at => {
-    speed = Speed { rpm: seasons[at].rpm, tolerance: seasons[at].tolerance }
-    analyze(one_stage(), speed, seasons[at].signal(u64(at)), on_one_stage(bearings))
-  })
-
-  yearly(one_stage(), analyses)
 }
 
 // A damaged outer race on the shaft of a motor that turns at 5 Hz. It slips by some of its `slip`.
@@ -213,6 +160,87 @@ pub fn Fault.wave(self) -> Wave {
   wave(F64(@figure.units) / 200.0 * (1.0 + slip), between(0.1, 2.0, @loudness))
 }
 
+pub fn encoded(samples: [F64]) -> List<u8> {
+  var bytes = List<u8>()
+  for sample in samples { bytes.put_le32(F32(sample).bits()) }
+  bytes
+}
+
+// ## Seasons
+
+// At 1,485 rpm, these are the frequencies of the motor and of a mesh whose driver has 23 teeth.
+pub const motor_hertz = 24.75
+pub const mesh_hertz = 569.25
+
+// The usual recording, in which nothing vibrates but what a test gives it. `mesh` and `motor` are
+// the amplitudes at those two frequencies. They and `waves` are given as at 1,485 rpm, and move
+// with the motor's true speed, while `hums` don't.
+pub data Season {
+  mesh: F64 = 0.0,
+  motor: F64 = 0.0,
+  waves: List<Wave> = [],
+  hums: List<Wave> = [],
+  noise: F64 = 0.05,
+  rpm: Rpm = 1_485,  // As it's given. The true speed is off from that by `motion`.
+  tolerance: TolerancePercent = 0.2,
+  motion: Motion = Motion {},
+  rate: Int = 2_048,
+  seconds: F64 = 30.0,
+  gap: (Int, Int) = (0, 0),  // From one second to another, the sensor only picks up hums and noise.
+  is_padded: Bool = false,   // Whether the gap has zeros instead.
+}
+
+pub const mesh_and_motor = Season { mesh: 1.0, motor: 0.2 }
+
+pub fn Season.signal(self, seed: u64) -> Signal {
+  waves = (@waves + [wave(mesh_hertz, @mesh), wave(motor_hertz, @motor)])
+    .filter(it => it.amplitude > 0.0)
+    .map(it => Wave { ..it, hertz: it.hertz * F64(@rpm.units) / 1_485_000.0 })
+
+  count = (F64(@rate) * @seconds).to_int() else panic("a season's length is finite")
+  var signal = signal_of(waves, @rate, count, 0.0, seed, @motion)
+  still = signal_of(@hums, @rate, count, @noise, seed)
+  for at, sample in still.samples { signal.samples[at] += sample }
+  for at in @gap.0 * @rate..@gap.1 * @rate {
+    signal.samples[at] = if @is_padded { 0.0 } else { still.samples[at] }
+  }
+
+  signal
+}
+
+pub fn Season.analyzed(
+  self,
+  bearings: [Bearing] = [],
+  teeth: [(Int, Int)] = usual_teeth,
+  seed: u64 = 1,
+) -> Analysis {
+  gearbox = Gearbox { stages: stages_of(teeth), bearings: copy bearings }
+  speed = Speed { rpm: @rpm, tolerance: @tolerance }
+  analyze(train_of(teeth), speed, @signal(seed), gearbox.bearing_tones())
+}
+
+// Each season has its own noise.
+pub fn compared(
+  seasons: [Season],
+  bearings: [Bearing] = [],
+  teeth: [(Int, Int)] = usual_teeth,
+) -> Series {
+  analyses = List.filled_by(seasons.size, at => seasons[at].analyzed(bearings, teeth, u64(at)))
+  yearly(train_of(teeth), analyses)
+}
+
+// The mesh is at each of these levels in turn.
+pub fn mesh_seasons(levels: [F64], motor: F64 = 0.0) -> List<Season> {
+  levels.map(mesh => Season { mesh, motor })
+}
+
+// Only these vibrate. Each has a frequency, and a level in each season.
+pub fn six_seasons(vibrations: [(F64, [F64; 6])]) -> List<Season> {
+  List.filled_by(6, at => Season {
+    waves: vibrations.map(((hertz, levels)) => wave(hertz, levels[at])),
+  })
+}
+
 pub fn year(number: Int) -> Moment { Moment.epoch() + 24h * 365 * number }
 
 pub fn yearly(all_tones: [Tone], take analyses: List<Analysis>) -> Series {
@@ -221,12 +249,6 @@ pub fn yearly(all_tones: [Tone], take analyses: List<Analysis>) -> Series {
   found = hums.find(series)
   series.mark_hums(found)
   series
-}
-
-pub fn encoded(samples: [F64]) -> List<u8> {
-  var bytes = List<u8>()
-  for sample in samples { bytes.put_le32(F32(sample).bits()) }
-  bytes
 }
 
 // ## What's found
