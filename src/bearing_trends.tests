@@ -1,92 +1,86 @@
 // What a comparison tells a mechanic of a gearbox's bearings.
-import ./analysis { Analysis, analyze, Speed }
+import ./analysis { Analysis, analyze }
 import ./bearing { Bearing }
 import ./spectrum { in_hertz }
 import ./state { Name }
 import ./synthetic {
-  all_of, bearing_in, bearing_near, bearing_out, bearing_recording, Fault, is_about, Motion,
-  on_one_stage, one_stage, signal_of, Take, verdicts, wave, Wave, yearly,
+  all_of, bearing_in, bearing_near, bearing_out, compared, Fault, is_about, mesh_hertz, Motion,
+  on_one_stage, one_stage, Season, six_seasons, Take, verdicts, wave, Wave, yearly,
 }
 import ./trends { Verdict }
 
-fn seasons_of(bearings: [Bearing], seasons: [List<Wave>], motion: Motion = Motion {}) -> Series {
-  yearly(
-    one_stage(),
-    List.filled_by(
-      seasons.size,
-      at => bearing_recording(bearings, seasons[at], u64(at), motion: motion),
-    ),
-  )
-}
-
-// The outer race of "in", which slips by another amount in each season.
-fn slipping(levels: [F64; 6], harmonic: F64 = 1.0, others: [Wave] = []) -> List<List<Wave>> {
+// The mesh is at 1. Beside it is the outer race of "in", which slips by another amount each season.
+fn slipping(levels: [F64; 6], harmonic: F64 = 1.0) -> List<Season> {
   places = [88.7, 87.4, 88.1, 87.2, 88.5, 87.6]
-  List.filled_by(6, at => others + [wave(harmonic * places[at], levels[at])])
+  List.filled_by(6, at => Season { mesh: 1.0, waves: [wave(harmonic * places[at], levels[at])] })
 }
 
 const wearing = [0.05, 0.05, 0.1, 0.5, 1.0, 2.0]
 const creeping = [1.0, 1.5, 1.8, 2.0, 2.1, 2.2]
 
 test "a bearing is followed from season to season, wherever it slips to" {
-  series = seasons_of([bearing_in, bearing_out], slipping(wearing))
+  series = compared(slipping(wearing), [bearing_in, bearing_out])
   expect verdicts(series) == "worse {all_of(6, :steady)}"
   expect trend_of(series, :bearing("in")).evidence is [item]
     and is_about(item, 2.0, 0.05)
     and item.cause == "1x outer race"
     and item.taken == series.times[5]
-  expect verdicts(seasons_of([bearing_in, bearing_out], slipping([0.3; 6]))) == all_of(7, :steady)
+  expect verdicts(compared(slipping([0.3; 6]), [bearing_in, bearing_out])) == all_of(7, :steady)
 }
 
 test "a bearing that has crept up to twice its first level is possibly worse" {
-  trend = trend_of(seasons_of([bearing_in], slipping(creeping)), :bearing("in"))
+  trend = trend_of(compared(slipping(creeping), [bearing_in]), :bearing("in"))
   expect trend.verdict == :possibly_worse and trend.evidence is [item] and is_about(item, 2.2, 1.0)
 }
 
 test "a bearing isn't steady beside a hum that fits it" {
   (harmonic, motion) = (each(1.0, 2.0), each(Motion {}, Motion { swing: 0.001_5, period: 1.5 }))
-  seasons = slipping([0.1, 0.1, 0.1, 0.3, 0.3, 0.3], harmonic, [wave(90.0 * harmonic, 1.0)])
-  expect trend_of(seasons_of([bearing_in, bearing_out], seasons, motion), :bearing("in")).verdict
-    == :unknown
+  seasons = slipping([0.1, 0.1, 0.1, 0.3, 0.3, 0.3], harmonic).map(it => {
+    Season { ..it, waves: it.waves + [wave(90.0 * harmonic, 1.0)], motion }
+  })
+
+  expect trend_of(compared(seasons, [bearing_in, bearing_out]), :bearing("in")).verdict == :unknown
 }
 
 test "two bearings that share a growing peak are both worse, and neither is cleared by one that holds" {
   twins = [bearing_in, Bearing { ..bearing_in, name: "in-2" }]
-  series = seasons_of(twins, slipping(wearing))
+  series = compared(slipping(wearing), twins)
   expect verdicts(series) == "worse worse {all_of(5, :steady)}"
   expect trend_of(series, :bearing("in")).evidence.map(it => it.also.join(",")) == ["bearing in-2"]
   expect trend_of(series, :bearing("in-2")).evidence.map(it => it.also.join(",")) == ["bearing in"]
-  expect verdicts(seasons_of(twins, slipping([0.3; 6]))) == "unknown unknown {all_of(5, :steady)}"
+  expect verdicts(compared(slipping([0.3; 6]), twins)) == "unknown unknown {all_of(5, :steady)}"
 }
 
 test "a harmonic that two bearings share leaves them steady, unless it has crept up" {
   twins = [bearing_in, Bearing { ..bearing_in, name: "in-2" }]
-  expect verdicts(seasons_of(twins, slipping([0.3; 6], 2.0))) == all_of(7, :steady)
-  expect verdicts(seasons_of(twins, slipping(creeping, 2.0)))
+  expect verdicts(compared(slipping([0.3; 6], 2.0), twins)) == all_of(7, :steady)
+  expect verdicts(compared(slipping(creeping, 2.0), twins))
     == "unknown unknown {all_of(5, :steady)}"
 }
 
 test "a peak that slips into another of its own bearing's windows is still steady" {
   // Twice the inner race fits from 262.05 Hz, and three times the outer from 260.23.
-  seasons: List<List<Wave>> = [261.0, 261.0, 261.0, 266.0, 266.0, 266.0].map(it => [wave(it, 0.3)])
-  expect verdicts(seasons_of([bearing_in], seasons)) == all_of(6, :steady)
+  seasons = [261.0, 261.0, 261.0, 266.0, 266.0, 266.0].map(it => Season {
+    mesh: 1.0,
+    waves: [wave(it, 0.3)],
+  })
+
+  expect verdicts(compared(seasons, [bearing_in])) == all_of(6, :steady)
 }
 
 test "an unchanged peak that slips into another bearing's window makes neither worse" {
   lower = Bearing { ..bearing_in, name: "lower", outer: 3.5 }
-  seasons: List<List<Wave>> = [90.0, 90.0, 90.0, 87.6, 87.6, 87.6].map(it => [wave(it, 0.3)])
-  expect verdicts(seasons_of([bearing_in, lower], seasons))
-    == "unknown unknown {all_of(5, :steady)}"
+  seasons =
+    [90.0, 90.0, 90.0, 87.6, 87.6, 87.6].map(it => Season { mesh: 1.0, waves: [wave(it, 0.3)] })
+  expect verdicts(compared(seasons, [bearing_in, lower])) == "unknown unknown {all_of(5, :steady)}"
 }
 
 // ## Beside the train's own peaks
 
+// The mesh is at 1, and "near" fits both its own peak and the one at three times the motor's speed.
 fn beside_shaft(shaft: [F64; 6], bearing: [F64; 6], motion: Motion = Motion {}) -> Series {
-  seasons_of(
-    [bearing_near],
-    List.filled_by(6, at => [wave(74.25, shaft[at]), wave(75.8, bearing[at])]),
-    motion,
-  )
+  seasons = six_seasons([(mesh_hertz, [1.0; 6]), (74.25, shaft), (75.8, bearing)])
+  compared(seasons.map(it => Season { ..it, motion }), [bearing_near])
 }
 
 test "a bearing whose main frequency fits a shaft's peak is unknown" {
@@ -97,7 +91,7 @@ test "a bearing whose main frequency fits a shaft's peak is unknown" {
 
 test "a bearing is steady though a harmonic of it fits a mesh that holds" {
   beside = Bearing { ..bearing_in, inner: 7.7 }  // Three times that is 571.7 Hz.
-  expect verdicts(seasons_of([beside], slipping([0.3; 6]))) == all_of(6, :steady)
+  expect verdicts(compared(slipping([0.3; 6]), [beside])) == all_of(6, :steady)
 }
 
 test "a loud shaft doesn't hide a bearing's growth" {
@@ -114,8 +108,8 @@ test "a loud shaft doesn't hide a bearing's growth" {
 
 test "a loud mesh doesn't hide the growth of a bearing's peak that's just beyond its tolerance" {
   beside = Bearing { ..bearing_in, outer: 23.1 }
-  seasons: List<List<Wave>> = [0.0, 0.0, 0.0, 0.2, 0.2, 0.2].map(it => [wave(570.8, it)])
-  expect verdicts(seasons_of([beside], seasons)) == "worse {all_of(5, :steady)}"
+  seasons = [0.0, 0.0, 0.0, 0.2, 0.2, 0.2].map(it => Season { mesh: 1.0, waves: [wave(570.8, it)] })
+  expect verdicts(compared(seasons, [beside])) == "worse {all_of(5, :steady)}"
 }
 
 test "when a shaft's peak grows, it and the bearing that fits it each list the other" {
@@ -128,21 +122,17 @@ test "when a shaft's peak grows, it and the bearing that fits it each list the o
 }
 
 test "a bearing that has risen is worse, though its peak has slipped into a shaft's" {
-  seasons: List<List<Wave>> = [
-    (75.8, 0.1),
-    (75.8, 0.1),
-    (75.8, 0.1),
-    (75.8, 0.5),
-    (74.25, 0.5),
-    (75.8, 0.5),
-  ].map(((hertz, level)) => [wave(hertz, level)])
-  expect trend_of(seasons_of([bearing_near], seasons), :bearing("near")).verdict == :worse
+  seasons = [(75.8, 0.1), (75.8, 0.1), (75.8, 0.1), (75.8, 0.5), (74.25, 0.5), (75.8, 0.5)].map(
+    ((hertz, level)) => Season { mesh: 1.0, waves: [wave(hertz, level)] }
+  )
+  expect trend_of(compared(seasons, [bearing_near]), :bearing("near")).verdict == :worse
 }
 
 test "a bearing isn't worse for a swing's having mixed it into its mesh, then or now" {
   motions = [Motion { swing: 0.001, period: 3.0 }, Motion {}]
+  beside = Bearing { ..bearing_in, outer: 23.1 }
   analyses = each(motions, [motions[1], motions[0]]).map(motion => {
-    bearing_recording([Bearing { ..bearing_in, outer: 23.1 }], [wave(571.3, 0.1)], motion: motion)
+    Season { mesh: 1.0, waves: [wave(571.3, 0.1)], motion }.analyzed([beside])
   })
 
   expect trend_of(yearly(one_stage(), analyses), :bearing("in")).verdict == :unknown
@@ -151,36 +141,30 @@ test "a bearing isn't worse for a swing's having mixed it into its mesh, then or
 test "a bearing's peak in a gear's row keeps its verdict, and lists the gear" {
   row = Bearing { name: "row", shaft: 0, outer: 23.7, inner: 7, roller: 4.3, slip_percent: 0.5 }
   (latest, verdict) = each((0.3, Verdict.steady), (0.6, Verdict.worse))
+  sidebands = [1.0, 2.0, 3.0].map(it => mesh_hertz + it * mesh_hertz / 97.0)
   seasons =
-    [0.3, latest].map(level => [1.0, 2.0, 3.0].map(it => wave(569.25 + it * 569.25 / 97.0, level)))
-  trend = trend_of(seasons_of([row], seasons), :bearing("row"))
+    [0.3, latest].map(level => Season { mesh: 1.0, waves: sidebands.map(it => wave(it, level)) })
+  trend = trend_of(compared(seasons, [row]), :bearing("row"))
   expect trend.verdict == verdict and trend.evidence.all(it => it.also == ["stage 1 driven gear"])
 }
 
 // ## What a recording can't vouch for
 
 test "a bearing's peak doesn't keep a recording from being dead" {
-  analyses = List.filled_by(6, at => {
-    signal = signal_of([wave(88.7, 0.3)], 2_048, 61_440, 0.05, u64(at))
-    analyze(one_stage(), Speed { rpm: 1_485, tolerance: 0.2 }, signal, on_one_stage([
-      bearing_in,
-      bearing_out,
-    ]))
-  })
-
-  expect verdicts(yearly(one_stage(), analyses)) == all_of(7, :unknown)
+  seasons = List.filled(6, Season { waves: [wave(88.7, 0.3)] })
+  expect verdicts(compared(seasons, [bearing_in, bearing_out])) == all_of(7, :unknown)
 }
 
 test "a bearing that's too slow for a recording is unknown" {
-  analyses =
-    each([0.25, 30.0], [30.0, 0.25]).map(it => bearing_recording([bearing_out], [], seconds: it))
+  analyses = each([0.25, 30.0], [30.0, 0.25])
+    .map(it => Season { mesh: 1.0, seconds: it }.analyzed([bearing_out]))
   expect trend_of(yearly(one_stage(), analyses), :bearing("out")).verdict == :unknown
 }
 
 test "a bearing that holds is steady while the speed swings" {
   motion = Motion { swing: 0.001_5, period: each(1.5, 3.0, 7.0) }
-  expect trend_of(seasons_of([bearing_in], slipping([0.3; 6]), motion), :bearing("in")).verdict
-    == :steady
+  seasons = slipping([0.3; 6]).map(it => Season { ..it, motion })
+  expect trend_of(compared(seasons, [bearing_in]), :bearing("in")).verdict == :steady
 }
 
 // ## Drawn seasons

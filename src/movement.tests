@@ -5,15 +5,14 @@ import ./signal { SampleRate, Signal }
 import ./spectrum { in_hertz }
 import ./suspects
 import ./synthetic {
-  Motion, names, one_stage, scaled, signal_of, Take, three_stages, wave, Wave, yearly,
+  mesh_hertz, Motion, motor_hertz, names, one_stage, scaled, Season, signal_of, Take, three_stages,
+  wave, Wave, yearly,
 }
 import ./tones { parts_of, Tone, tones_of }
 import ./train { Stage, Stages }
 import ./trends { Series, Verdict }
 
 const given_speed = Speed { rpm: 1_485, tolerance: 0.2 }
-const motor_hertz = 1_485.0 / 60.0
-const mesh_hertz = 23.0 * motor_hertz
 const slow_mesh_hertz = mesh_hertz * 19.0 / 97.0 * 21.0 / 83.0
 
 // The last two stay between 1,483 and 1,487 rpm.
@@ -22,7 +21,7 @@ const drifts = Motion { drift: 2.0 / 1_485.0 }
 const swings = Motion { swing: 2.0 / 1_485.0 }
 
 fn recorded(seconds: Int, waves: [Wave], motion: Motion, seed: u64 = 1) -> Analysis {
-  analyze(one_stage(), given_speed, signal_of(waves, 2_048, 2_048 * seconds, 0.1, seed, motion))
+  Season { waves: copy waves, noise: 0.1, motion, seconds: F64(seconds) }.analyzed(seed: seed)
 }
 
 fn mesh(amplitude: F64) -> List<Wave> { [wave(mesh_hertz, amplitude)] }
@@ -73,8 +72,7 @@ test "a gear's drifting sidebands are told from its mesh, at their true amplitud
 
 test "a mesh is named when the motor runs at either end of its tolerance" {
   motion = Motion { offset: each(-0.019_99, 0.019_99) }
-  signal = signal_of(mesh(1.0), 2_048, 61_440, 0.1, motion: motion)
-  heard = analyze(one_stage(), Speed { rpm: 1_485, tolerance: 2 }, signal)
+  heard = Season { mesh: 1.0, noise: 0.1, tolerance: 2, motion }.analyzed()
   expect names(suspects.find(one_stage(), heard)).has("stage 1 mesh")
 }
 
@@ -124,9 +122,8 @@ test "a bearing's tone that moves is one unexplained peak, and a mesh's side pea
 }
 
 test "parts whose smears overlap are both named, and neither's trend is judged" {
-  wide = Speed { rpm: 1_485, tolerance: 0.8 }
   [before, after] = [(even, 1.0), (Motion { swing: 0.008 }, 2.0)].map(((motion, amplitude)) => {
-    analyze(one_stage(), wide, signal_of(mesh(amplitude), 2_048, 61_440, 0.1, motion: motion))
+    Season { mesh: amplitude, noise: 0.1, tolerance: 0.8, motion }.analyzed()
   }) else panic("there are two")
 
   expect names(suspects.find(one_stage(), before)) == ["stage 1 mesh"]
@@ -138,12 +135,12 @@ test "parts whose smears overlap are both named, and neither's trend is judged" 
 }
 
 test "vibrations that were apart at an even speed aren't worse for being smeared together" {
-  (wide, gap) = (Speed { rpm: 1_485, tolerance: 2.5 }, mesh_hertz / 97.0)
+  gap = mesh_hertz / 97.0
   waves = [mesh_hertz - gap, mesh_hertz, mesh_hertz + gap, mesh_hertz + 2.0 * motor_hertz].map(
     hertz => wave(hertz, 1.0)
   )
   [before, after] = [even, swings].map(motion => {
-    analyze(one_stage(), wide, signal_of(waves, 2_048, 61_440, 0.1, motion: motion))
+    Season { waves, noise: 0.1, tolerance: 2.5, motion }.analyzed()
   }) else panic("there are two")
 
   expect alarms(yearly(one_stage(), [before, after])).is_empty()
@@ -159,9 +156,8 @@ fn knocking(hertz: F64, teeth: Int, count: Int, strongest: F64) -> List<Wave> {
 }
 
 test "a broken tooth is named, though a drift runs its many sidebands together" {
-  signal =
-    signal_of(knocking(mesh_hertz, 97, 10, 0.5), 2_048, 61_440, 0.1, motion: Motion { drift: 0.01 })
-  heard = analyze(one_stage(), Speed { rpm: 1_485, tolerance: 1 }, signal)
+  waves = knocking(mesh_hertz, 97, 10, 0.5)
+  heard = Season { waves, noise: 0.1, tolerance: 1, motion: Motion { drift: 0.01 } }.analyzed()
   found = names(suspects.find(one_stage(), heard))
   expect found.has("stage 1 mesh") and found.has("stage 1 driven gear")
 }

@@ -133,19 +133,6 @@ pub fn on_one_stage(bearings: [Bearing]) -> List<Frozen<Tone>> {
   Gearbox { stages: stages_of(usual_teeth), bearings: copy bearings }.bearing_tones()
 }
 
-// The usual recording of one stage, whose mesh vibrates along with `waves`.
-pub fn bearing_recording(
-  bearings: [Bearing],
-  waves: [Wave],
-  seed: u64 = 1,
-  seconds: F64 = 30.0,
-  motion: Motion = Motion {},
-) -> Analysis {
-  count = (2_048.0 * seconds).to_int_clamped()
-  signal = signal_of(waves + [wave(569.25, 1.0)], 2_048, count, 0.05, seed, motion)
-  analyze(one_stage(), Speed { rpm: 1_485, tolerance: 0.2 }, signal, on_one_stage(bearings))
-}
-
 // A damaged outer race on the shaft of a motor that turns at 5 Hz. It slips by some of its `slip`.
 pub data Fault { figure: Figure, slip: SlipPercent, slipped: u8, loudness: u8 }
 
