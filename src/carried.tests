@@ -6,12 +6,12 @@ import ./signal { Thousandths }
 import ./spectrum { in_hertz }
 import ./state { Gearbox }
 import ./synthetic {
-  between, brief_of, compared, mesh_and_motor, mesh_hertz, Motion, scaled, Season, signal_of, Take,
-  verdicts, wave, Wave, yearly,
+  all_of, between, brief_of, compared, is_about, mesh_and_motor, mesh_hertz, Motion, scaled, Season,
+  signal_of, Take, verdicts, wave, Wave, yearly,
 }
 import ./tones { tones_of }
 import ./train { Stage }
-import ./trends { Series }
+import ./trends { Series, Verdict }
 
 const slow = Motion { offset: -0.001_5 }
 
@@ -63,6 +63,18 @@ test "a peak that a slow motor brings to a gear's frequency is a rise if it has 
   ]))
   expect brief.verdict == :worse and brief.look_at is some(text) and text.contains("bearing in")
   expect three_of_each(mesh_and_motor, after).trend_of(:driven(1)).verdict == :worse
+}
+
+test "with no mesh to show the speed, a new peak is unknown until it outgrows an old one nearby" {
+  (mesh, level, verdict) =
+    each((0.0, 0.3, Verdict.unknown), (0.0, 3.0, Verdict.worse), (1.0, 0.3, Verdict.worse))
+  before = Season { mesh, motor: 0.2, waves: [wave(576.9, 1.0)] }
+  series = three_of_each(before, Season { ..before, waves: before.waves + [wave(575.119, level)] })
+  expect verdicts(series) == "{verdict.name} {all_of(4, :steady)}"
+
+  trend = series.trend_of(:driven(1))
+  expect trend.verdict == verdict
+  if level == 3.0 { expect trend.evidence is [item] and is_about(item, 3.0, 1.0) }
 }
 
 // ## Drawn drives

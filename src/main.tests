@@ -2,7 +2,10 @@
 import json
 import tasks
 import server/scenarios { checkpoint, power_loss, send_sigterm, start, write_bytes }
-import ./synthetic { encoded, Motion, signal_of, wave, Wave }
+import ./signal { Thousandths }
+import ./synthetic {
+  all_of, encoded, mesh_and_motor, mesh_seasons, Motion, Season, signal_of, wave, Wave,
+}
 
 with scenarios
 
@@ -84,6 +87,28 @@ test "a gearbox is shown with the exact ratio of each shaft" {
     answer = call("ann", description(23))
     expect answer[0].ends_with(`"shaft_ratios":["1/1","23/97","437/8051"]}`)
     expect call("ann", `{"call":"gearboxes"}`) == answer
+  })
+}
+
+test "gearboxes are listed by name, and one that isn't among them is turned down by every call" {
+  with_server(() => {
+    sign_in("ann")
+    for name in ["mill-2", "mill-10", "mill-1"] {
+      expect is_done(call("ann", description(23).replace("mill-1", name)))
+    }
+
+    listed = fields(call("ann", `{"call":"gearboxes"}`), "gearbox", "name")
+    expect listed == ["mill-1", "mill-10", "mill-2"]
+
+    for (request, code) in [
+      ("{list_request}", "no_such_gearbox"),
+      (about_recording("recheck", 2026), "no_such_gearbox"),
+      (compare_request(), "no_such_gearbox"),
+      ("{remove_mill_request}", "no_such_gearbox"),
+      (about_recording("remove_recording", 2026), "no_such_recording"),
+    ] {
+      expect is_error(call("ann", request.replace("mill-1", "mill-3")), code)
+    }
   })
 }
 
@@ -256,6 +281,21 @@ test "a recording is found by the time that's listed for it" {
   })
 }
 
+test "a recording is a repeat in any time zone, but not with other samples or another speed" {
+  with_mill(() => {
+    samples = samples_of([wave(25.0, 1.0)])
+    [in_utc, local] = ["2026-09-01T06:00:00Z", "2026-09-01T08:00:00+02:00"].map(time => {
+      record_request(2026).replace(taken(2026), time)
+    }) else panic("there are two")
+
+    expect call("ann", in_utc, samples) == [done]
+    expect call("ann", local, samples) == [done]
+    expect is_error(call("ann", local, samples_of([wave(25.0, 2.0)])), "recording_differs")
+    expect is_error(call("ann", in_utc.replace("1500", "1480"), samples), "recording_differs")
+    expect fields(call("ann", list_request), "recording", "taken") == ["2026-09-01T06:00:00.000Z"]
+  })
+}
+
 test "a long recording is kept in order, whatever is done to the ones beside it" {
   with_mill(() => {
     (short, long) = (`"samples":2048`, `"samples":40000`)
@@ -324,6 +364,8 @@ fn compare_request(limits: Str = "") -> Text {
   `{"call":"compare","gearbox":"mill-1"` + limits + `}`
 }
 
+fn verdicts_in(answer: [Text]) -> Text { fields(answer, "trend", "verdict").join(" ") }
+
 // Records 2021 to 2026, in the last three of which the first pinion is worse.
 fn record_six_seasons() {
   for year in 2021..=2026 {
@@ -339,8 +381,7 @@ test "a comparison streams each recording and then every part's trend, worst fir
     answer = call("ann", compare_request())
     expect fields(answer[..6], "recording", "taken") == List.filled_by(6, i => taken(2021 + i))
     expect fields(answer, "trend", "part")[0] == "stage 1 driver gear"
-    expect fields(answer, "trend", "verdict").join(" ")
-      == "worse unknown unknown steady steady steady steady steady steady"
+    expect verdicts_in(answer) == "worse unknown unknown steady steady steady steady steady steady"
     expect is_done(answer)
   })
 }
@@ -536,8 +577,7 @@ test "bearings apply to the recordings that were saved before they were describe
 
     compared = call("ann", compare_request())
     expect fields(compared, "trend", "part")[0] == "bearing in"
-    expect fields(compared, "trend", "verdict").join(" ")
-      == "worse steady steady steady steady steady steady"
+    expect verdicts_in(compared) == "worse steady steady steady steady steady steady"
   })
 }
 
@@ -545,15 +585,17 @@ test "bearings apply to the recordings that were saved before they were describe
 
 const briefly = `,"brief":true`
 
-// Describes one stage, and records its mesh at each of these levels, from 2021 on.
-fn with_mesh_seasons(levels: [F64], scenario: fn()) {
+// Starts the server with this description, and records the seasons from 2021 on.
+fn with_seasons(described: Str, seasons: [Season], scenario: fn()) {
   with_server(() => {
     sign_in("ann")
-    expect is_done(call("ann", with_bearings([])))
-    usual = `"gearbox":"mill-1","rpm":1485,"sample_rate":2048,"samples":61440`
-    for at, level in levels {
-      samples = encoded(signal_of([wave(569.25, level)], 2_048, 61_440, 0.05, u64(at)).samples)
-      expect is_done(call("ann", record_request(2021 + at).replace(capture_fields, usual), samples))
+    expect is_done(call("ann", described))
+    for at, season in seasons {
+      samples = season.signal(u64(at)).samples
+      capture = `"gearbox":"mill-1","rpm":`
+        + "{season.rpm},\"sample_rate\":{season.rate},\"samples\":{samples.size}"
+      request = record_request(2021 + at).replace(capture_fields, capture)
+      expect is_done(call("ann", request, encoded(samples)))
     }
 
     scenario()
@@ -561,9 +603,9 @@ fn with_mesh_seasons(levels: [F64], scenario: fn()) {
 }
 
 test "a brief takes the place of the trends, but only if it's asked for" {
-  with_mesh_seasons([1.0, 1.0, 1.0, 3.0, 3.0, 3.0], () => {
+  with_seasons(with_bearings([]), mesh_seasons([1.0, 1.0, 1.0, 3.0, 3.0, 3.0]), () => {
     full = call("ann", compare_request())
-    expect fields(full, "trend", "verdict").join(" ") == "worse steady steady steady steady"
+    expect verdicts_in(full) == "worse steady steady steady steady"
     expect full.size == 12 and call("ann", compare_request(`,"brief":false`)) == full
 
     brief = `{"type":"brief","gearbox":"mill-1","verdict":"worse","look_at":"stage 1 mesh",`
@@ -573,7 +615,7 @@ test "a brief takes the place of the trends, but only if it's asked for" {
 }
 
 test "a brief is of just the chosen recordings, and has no growth if nothing has risen" {
-  with_mesh_seasons([1.0, 1.0, 1.0, 1.0, 1.0, 3.0], () => {
+  with_seasons(with_bearings([]), mesh_seasons([1.0, 1.0, 1.0, 1.0, 1.0, 3.0]), () => {
     of_all =
       `{"type":"brief","gearbox":"mill-1","verdict":"possibly_worse","look_at":"stage 1 mesh",`
         + `"growth":3,"counts":{"worse":0,"possibly_worse":1,"unknown":0,"steady":4}}`
@@ -613,5 +655,59 @@ test "a brief and a full comparison that run together give what each gives alone
     alone = requests.map(request => call("ann", request))
     for i in 0..2 { sign_in("c{i}") }
     expect simulate(only: [], () => tasks.map_index(2, i => call("c{i}", requests[i]))) == alone
+  })
+}
+
+// ## Putting a comparison right
+
+fn is_worse(answer: [Text], look_at: Str, growth: F64) -> Bool {
+  brief = json.parse(answer[answer.size - 2])
+  brief.at("verdict").text() == "worse"
+    and brief.at("look_at").text() == look_at
+    and 0.97 < brief.at("growth").float() / growth < 1.03
+}
+
+test "a limit on the speed leaves out the seasons in which a hum fitted a shaft, or all but those" {
+  seasons = [
+    (1_497, 0.0),
+    (1_497, 0.0),
+    (1_497, 0.0),
+    (1_485, 0.1),
+    (1_485, 0.4),
+    (1_485, 1.2),
+  ].map(((rpm, level)) => Season {
+    ..mesh_and_motor,
+    waves: [wave(49.5, level)],
+    hums: [wave(50.0, 1.0)],
+    rpm: Thousandths.units(1_000 * rpm),
+  })
+
+  with_seasons(with_bearings([]), seasons, () => {
+    slow = call("ann", compare_request(briefly + `,"max_rpm":1490`))
+    expect fields(slow, "recording", "taken") == [taken(2024), taken(2025), taken(2026)]
+    expect is_worse(slow, "shaft 0", 12.0)
+
+    fast = call("ann", compare_request(`,"min_rpm":1490`))
+    expect fields(fast, "recording", "taken") == [taken(2021), taken(2022), taken(2023)]
+    expect verdicts_in(fast) == all_of(5, :steady)
+  })
+}
+
+test "a corrected tooth count puts the saved recordings' growth down to the right part" {
+  miscounted = with_bearings([]).replace(`"driver":23`, `"driver":24`)
+  with_seasons(miscounted, mesh_seasons([1.0, 1.0, 1.0, 3.0, 3.0, 3.0], motor: 0.2), () => {
+    expect is_worse(call("ann", compare_request(briefly)), "stage 1 driver gear", 3.0)
+    expect is_done(call("ann", with_bearings([], replacing)))
+    expect is_worse(call("ann", compare_request(briefly)), "stage 1 mesh", 3.0)
+  })
+}
+
+test "a recording whose sensor dropped out is saved, and clears no part until it's removed" {
+  sound = Season { ..mesh_and_motor, waves: [wave(87.6, 0.3)] }
+  seasons = List.filled(5, sound) + [Season { ..sound, gap: (13, 17) }]
+  with_seasons(with_bearings([bearing_in]), seasons, () => {
+    expect verdicts_in(call("ann", compare_request())) == all_of(6, :unknown)
+    expect is_done(call("ann", about_recording("remove_recording", 2026)))
+    expect verdicts_in(call("ann", compare_request())) == all_of(6, :steady)
   })
 }

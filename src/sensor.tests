@@ -186,6 +186,15 @@ test "a mesh that has fallen to a fifth clears nothing until the seasons before 
     == all_of(5, :steady)
 }
 
+test "a second mesh that has fallen to a fifth clears no part, though the first has held" {
+  (last, verdict) = each((0.2, Verdict.unknown), (0.5, Verdict.steady))
+  seasons = [1.0, 1.0, 1.0, 1.0, 1.0, last].map(level => {
+    Season { ..mesh_and_motor, waves: [wave(111.503, level)] }
+  })
+
+  expect verdicts(compared(seasons, teeth: [(23, 97), (19, 83)])) == all_of(9, verdict)
+}
+
 // No two levels are near a quarter of each other. A mesh that's astray is loud, but isn't where the
 // given speed puts it.
 table Meshing | amplitude: F64 | hertz_off: F64 {
