@@ -11,8 +11,8 @@ import ./change {
   Change, change_of_peak, change_of_silence, creep_of_peak, creep_of_silence, Former,
   is_under_double,
 }
-import ./growth { is_above_any_lower, speed_up, Total }
-import ./movement { full_speed }
+import ./growth { is_above_any_lower, Total }
+import ./shift { may_have_been }
 import ./spectrum { peak_to_noise }
 import ./vibrations { Vibration }
 
@@ -246,22 +246,4 @@ fn is_lone(peak: Vibration) -> Bool {
 
 fn are_within(factor: F64, first: Vibration, second: Vibration) -> Bool {
   second.amplitude / factor < first.amplitude < second.amplitude * factor
-}
-
-fn may_have_been(
-  now: Vibration,
-  was: Vibration,
-  recent: Analysis,
-  past: Analysis,
-  at_any_speed: Bool = true,
-) -> Bool {
-  // A tone's second peak may be on the far side of its tolerance.
-  unit = if at_any_speed { 1.0 / F64(full_speed) } else { 0.0 }
-  then_off = unit * F64(past.tolerance.units) * (if was.may_be_another { 3.0 } else { 1.0 })
-  now_off = unit * F64(recent.tolerance.units)
-  scale = speed_up(recent, past)
-  slack = max(F64(recent.resolution), F64(past.resolution) * scale)
-  F64(was.extent.low) * scale * (1.0 - now_off) <= (F64(now.extent.high) + slack) * (1.0 + then_off)
-    and (F64(now.extent.low) - slack) * max(1.0 - then_off, 0.0)
-      <= F64(was.extent.high) * scale * (1.0 + now_off)
 }

@@ -4,7 +4,7 @@ import ./analysis { Analysis }
 import ./change
 import ./lines { Line, total, within }
 import ./matching { Band }
-import ./movement { fastest_swing, leeway }
+import ./movement { leeway, swing_step }
 import ./shift { Shift }
 import ./vibrations { Swing, Vibration }
 
@@ -29,7 +29,6 @@ pub fn most_before(now: Vibration, known: F64, recent: Analysis, past: Analysis)
 type Arrival {
   now: Vibration,
   extent: Band,
-  slack: Int,  // How far noise or a neighbor can shift a peak.
   shift: Shift,
   recent: read Analysis,
   past: read Analysis,
@@ -40,18 +39,16 @@ fn Arrival.of(now: Vibration, recent: Analysis, past: Analysis) -> Arrival {
   lowest = max(now.extent.low, now.band.low + leeway(now.band.low, recent.tolerance))
   highest = min(now.extent.high, now.band.high - leeway(now.band.high, recent.tolerance))
   extent = Band { low: min(lowest, now.summit), high: max(highest, now.summit) }
-  slack = max(recent.resolution, past.resolution) / 2
-  Arrival { now, extent, slack, shift: Shift.shown(past, recent), recent, past }
+  Arrival { now, extent, shift: Shift.shown(past, recent), recent, past }
 }
 
 fn Arrival.most_before(self) -> F64 {
-  place = @extent.widened(@slack)
-  origin = @shift.back(place)
+  (place, origin) = (@shift.around(@extent), @shift.origin(@extent))
   carried = total(within(@past.lines, origin))
   stayed = @most_stayed(within(@past.lines, place).filter(it => not origin.has(it.frequency)))
 
-  throw = 2 * @swing_reach() + max_side_peaks * @swing_step()
-  neighbors = within(@past.lines, @shift.back(place.widened(throw)))
+  throw = 2 * @swing_reach() + max_side_peaks * swing_step(@recent.resolution)
+  neighbors = within(@past.lines, @shift.origin(@extent.widened(throw)))
   thrown = neighbors.sum(it => if origin.has(it.frequency) { 0.0 } else { @spill(it).powi(2) })
   (carried.powi(2) + stayed.powi(2) + thrown).sqrt()
 }
@@ -61,14 +58,12 @@ fn Arrival.most_before(self) -> F64 {
 fn Arrival.most_stayed(self, lines: [Line]) -> F64 {
   if lines.is_empty() { return 0.0 }
   place = Band { low: lines[0].frequency, high: lines[lines.size - 1].frequency }
-  there = within(@recent.lines, @shift.forward(place).widened(@slack))
+  there = within(@recent.lines, @shift.destination(place))
   has_left = total(there.filter(it => not @extent.has(it.frequency))) >= total(lines) / 2.0
   if has_left { 0.0 } else { total(lines) }
 }
 
 fn Arrival.swing_reach(self) -> Int { leeway(@now.frequency, @recent.tolerance) }
-
-fn Arrival.swing_step(self) -> Int { fastest_swing + @recent.resolution / 2 }
 
 // Returns the most that a swing could have thrown here from a past peak's vibration.
 fn Arrival.spill(self, was: Line) -> F64 {
@@ -80,7 +75,7 @@ fn Arrival.spill(self, was: Line) -> F64 {
 
   frequency = @shift.likeliest(was.frequency)
   whole = Vibration { ..@now, frequency, amplitude: was.amplitude }
-  swing = Swing { expected: frequency, reach: @swing_reach(), step: @swing_step(), whole }
+  swing = Swing.of(whole, frequency, @swing_reach(), @recent.resolution)
 
   spill = swing.spill(@now.summit)
   if spill < @now.noise { return 0.0 }
@@ -91,7 +86,7 @@ fn Arrival.spill(self, was: Line) -> F64 {
   // Beyond that, side peaks come in pairs, though an uneven swing makes one the taller.
   source = @shift.forward(Band.at(was.frequency))
   opposite = Band { low: 2 * source.low - @extent.high, high: 2 * source.high - @extent.low }
-  itself = within(@recent.lines, source.widened(@slack)).max_by(it => it.amplitude)?.frequency
-  pairs = within(@recent.lines, opposite.widened(@slack)).filter(it => it.frequency != itself)
+  itself = within(@recent.lines, @shift.around(source)).max_by(it => it.amplitude)?.frequency
+  pairs = within(@recent.lines, @shift.around(opposite)).filter(it => it.frequency != itself)
   min(spill, 2.0 * total(pairs))
 }

@@ -43,8 +43,9 @@ fn may_be_split_from(peak: Vibration, loudest: Vibration, survey: Survey) -> Boo
 // Unless the speed was seen to move, a smear's peaks haven't been joined, and this one may be at
 // its edge.
 fn swing_of(peak: Vibration, survey: Survey) -> Swing {
-  reach = leeway(peak.frequency, survey.tolerance)
-  Swing.of(peak, peak.frequency, if survey.movement is :moved { reach } else { 2 * reach }, survey)
+  one_way = leeway(peak.frequency, survey.tolerance)
+  reach = if survey.movement is :moved { one_way } else { 2 * one_way }
+  Swing.of(peak, peak.frequency, reach, survey.scale.resolution)
 }
 
 // Whether a window fits any other free peak, but for the side peaks of a swing. Those come in

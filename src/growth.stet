@@ -7,6 +7,7 @@ import ./change {
   is_rise,
 }
 import ./matching { Span }
+import ./shift { at_given_speed, would_spill_into }
 import ./spectrum { Nanohertz, peak_to_noise }
 import ./tones { Tone }
 import ./vibrations { Vibration }
@@ -259,26 +260,20 @@ fn ceiling(at: Int, peak: Vibration, span: Span, recent: Analysis, past: Analysi
   together = upper_bound(past.readings, blended) * cancellation(peak, blended, past)
 
   // It would have been lost in the sensor's drift, whatever other peak its tones were linked to.
-  was_too_low = F64(peak.frequency) < F64(past.resolution / 2) * speed_up(recent, past)
+  was_too_low = F64(peak.frequency) < at_given_speed(past.resolution / 2, past, recent)
   most = max(if was_too_low { F64.infinity() } else { together }, most_of(past.readings[at]))
   carried.most_before(peak, most, recent, past)
-}
-
-pub fn speed_up(recent: Analysis, past: Analysis) -> F64 {
-  F64(recent.rpm.units) / F64(past.rpm.units)
 }
 
 // A short recording blends neighboring vibrations, which mustn't pass for growth. So this returns
 // the tones that have or fit the recent peak, and those whose past peak would now spill into it.
 fn blended_tones(peak: Vibration, span: Span, recent: Analysis, past: Analysis) -> List<Int> {
-  scale = speed_up(recent, past)
   var found = List<Int>()
 
   // A swing's side peak can fit a tone that its source is just clear of.
   for at in max(span.start - 1, 0)..min(span.end + 1, recent.readings.size) {
     shares_peak = recent.readings[at] is :peak(own, _) and own.frequency == peak.frequency
-    would_spill = past.readings[at] is :peak(former, _)
-      and (F64(former.frequency) * scale - F64(peak.frequency)).abs() <= F64(recent.resolution)
+    would_spill = past.readings[at] is :peak(was, _) and would_spill_into(peak, was, recent, past)
     if shares_peak or peak.band.has(recent.frequencies[at]) or would_spill { found.push(at) }
   }
 

@@ -35,16 +35,10 @@ pub fn find(series: Series) -> List<Hum> uses nothing {
 }
 
 // An earlier recording, and another that may show which of its peaks are hums.
-type Pair {
-  past: read Analysis,
-  other: read Analysis,
-  shift: Shift,
-  slack: Int,  // How far noise or a neighbor can shift a peak.
-}
+type Pair { past: read Analysis, other: read Analysis, shift: Shift }
 
 fn Pair.of(past: Analysis, other: Analysis) -> Pair {
-  slack = max(past.resolution, other.resolution) / 2
-  Pair { past, other, shift: Shift.shown(past, other), slack }
+  Pair { past, other, shift: Shift.shown(past, other) }
 }
 
 fn Pair.hums(self) -> List<Place> {
@@ -53,7 +47,7 @@ fn Pair.hums(self) -> List<Place> {
   for at, reading in @past.readings {
     :peak(was, span) = reading else continue
     own = @other.peak_at(at)
-    expected = @shift.forward(Band.at(was.summit)).widened(@slack)
+    expected = @shift.destination(Band.at(was.summit))
 
     // A low frequency hardly moves, but a small change can still take its tone off a hum.
     is_lone = span.end - span.start == 1
@@ -90,21 +84,21 @@ fn Pair.has_changed_speed(self) -> Bool {
   any at in 0..@past.readings.size {
     @past.peak_at(at) is some(was)
       and @other.peak_at(at) is some(own)
-      and (own.summit - was.summit).abs() > @slack
+      and (own.summit - was.summit).abs() > @shift.slack
       and @at_summit(was).all(line => line.amplitude < was.tallest / 2.0)
   }
 }
 
 // Returns the other recording's peaks that are where a past one was.
 fn Pair.at_summit(self, was: Vibration) -> [Line] {
-  within(@other.lines, Band.at(was.summit).widened(@slack))
+  within(@other.lines, @shift.around(Band.at(was.summit)))
 }
 
 // Whether a past peak has plainly become its tone's `own`, and left its place to a line that's too
 // faint to be it, or that the speed brought from elsewhere.
 fn Pair.is_coincidence(self, line: Line, was: Vibration, own: Vibration?) -> Bool {
   half = was.amplitude / 2.0
-  sources = within(@past.lines, @shift.back(Band.at(line.frequency).widened(@slack)))
+  sources = within(@past.lines, @shift.origin(Band.at(line.frequency)))
   brought = total(sources.filter(it => not was.extent.has(it.frequency)))
   own is some(it)
     and it.amplitude >= min(line.amplitude, half)

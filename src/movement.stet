@@ -132,6 +132,10 @@ pub fn leeway(frequency: Nanohertz, tolerance: TolerancePercent) -> Nanohertz {
   Int(i128(frequency) * tolerance.units / full_speed)
 }
 
+// Returns the furthest apart that a swing's side peaks can seem. They're its rate apart, and noise
+// or a neighbor can move one by half the resolution.
+pub fn swing_step(resolution: Nanohertz) -> Int { fastest_swing + resolution / 2 }
+
 pub fn Survey.leeway_at(self, at: Int) -> Nanohertz { leeway(@scale.tones[at], @tolerance) }
 
 // Whether the recording would show a tone at any speed within the tolerance.
@@ -286,7 +290,7 @@ fn Survey.around(self, own: Placed, reach: Int) -> [Placed] {
 
 // Returns the peaks that are near enough to a tone's own, and small enough, to be a swing's.
 fn Survey.side_peaks(self, at: Int, own: Placed) -> List<Placed> {
-  @around(own, fastest_swing + @scale.resolution / 2).filter(side => {
+  @around(own, swing_step(@scale.resolution)).filter(side => {
     gap = (side.peak.frequency - own.peak.frequency).abs()
     gap > 0 and side.peak.amplitude <= own.peak.amplitude * min(F64(@leeway_at(at)) / F64(gap), 1.0)
   })

@@ -1,6 +1,6 @@
 // Gathers the peaks that a moving speed has made of each vibration.
 import ./matching { Band, Span }
-import ./movement { band_of, fastest_swing, is_broad, leeway, Placed, Survey }
+import ./movement { band_of, fastest_swing, is_broad, leeway, Placed, Survey, swing_step }
 import ./spectrum { Nanohertz, Peak }
 import ./tones { parts_of, Tone }
 
@@ -83,8 +83,8 @@ pub fn joined(pieces: [Placed]) -> Vibration {
 // to be at most `step` apart.
 pub data Swing { expected: Nanohertz, reach: Int, step: Nanohertz, whole: Vibration }
 
-pub fn Swing.of(whole: Vibration, expected: Nanohertz, reach: Int, survey: Survey) -> Swing {
-  Swing { expected, reach, step: fastest_swing + survey.scale.resolution / 2, whole }
+pub fn Swing.of(whole: Vibration, expected: Nanohertz, reach: Int, resolution: Nanohertz) -> Swing {
+  Swing { expected, reach, step: swing_step(resolution), whole }
 }
 
 // Takes all the peaks that a frequency fits as one vibration.
@@ -92,7 +92,7 @@ fn swing_at(survey: Survey, expected: Nanohertz) -> Swing? {
   pieces = survey.fitting_frequency(expected)
   seen = try pieces.map(it => (it.peak.frequency - expected).abs()).max()
   reach = min(leeway(expected, survey.tolerance), seen + fastest_swing)
-  Swing.of(joined(pieces), expected, reach, survey)
+  Swing.of(joined(pieces), expected, reach, survey.scale.resolution)
 }
 
 data Source { tone: Int, swing: Swing }
