@@ -1,7 +1,6 @@
 // What one recording shows at each tone of a train, and of its bearings.
-import ./bearing_peaks { BearingReading, fits_within, is_a_bearings, read_bearings, Window }
+import ./bearing_peaks { BearingReading, fits_within, is_a_bearings, Kind, read_bearings, Window }
 import ./bounds
-import ./hums { Place }
 import ./lines { Line }
 import ./matching { Scale, Span }
 import ./movement { fits, full_speed, leeway, may_have_made, sources_of, Survey }
@@ -73,6 +72,10 @@ pub fn Analysis.peak_at(self, at: Int) -> Vibration? {
   if @readings[at] is :peak(peak, _) { peak } else { none }
 }
 
+// The peak at one of the train's tones, or one of those at a bearing's.
+pub type Place = train(Int) | bearing(Int, Kind)
+
+// One recording can't show a hum, so `Series.of` adds this to the analyses that it's given.
 pub fn Analysis.mark_as_hum(edit self, place: Place) {
   match place {
     :train(at) => if edit @readings[at] is :peak(peak, _) { peak.is_hum = true }

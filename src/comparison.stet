@@ -5,7 +5,6 @@ import server/slots
 import ./analysis { Analysis }
 import ./brief { Brief }
 import ./capture { Capture }
-import ./hums
 import ./lanes
 import ./messages { Message }
 import ./rejection { Rejection }
@@ -50,9 +49,10 @@ pub fn run(edit connection: Connection, call: Compare) {
     }
 
     times = chosen.map(((taken, _)) => taken)
-    var series = Series { tones: all_tones, times, analyses }
-    found = lanes.take_turn(:long, () => lanes.compute(() => hums.find(series)))
-    series.mark_hums(found)
+    series = Series.of(all_tones, times, analyses, search => {
+      lanes.take_turn(:long, () => lanes.compute(() => search.run()))
+    })
+
     send_findings(edit connection, call, series)
   }) else fail EndReason.full
 }

@@ -1,24 +1,26 @@
 // Finds the earlier peaks that stayed at their frequency when the speed changed. Those are hums
 // from outside the train, so they say nothing of the part that they happened to fit.
-import ./analysis { Analysis }
+import ./analysis { Analysis, Place }
 import ./bearing_peaks { Kind }
 import ./lines { Line, total, within }
 import ./matching { Band }
 import ./shift { Shift }
-import ./trends { Series }
 import ./vibrations { Vibration }
 
 // Holding each of 5,000 recordings against every other would take hours. So it's held against this
 // many on each side of it, the recent ones, and the slowest and the fastest.
 const neighbors = 8
 
-// The peak at one of the train's tones, or one of those at a bearing's.
-pub type Place = train(Int) | bearing(Int, Kind)
-
 pub data Hum { recording: Int, place: Place }
 
-pub fn find(series: Series) -> List<Hum> uses nothing {
-  (all, count) = (series.analyses[..], series.split().0.size)
+// Only a search makes one, so an empty list can't stand in for that.
+pub type Hums { pub readonly found: List<Hum> }
+
+// It looks in the earlier recordings, which are the first of them all.
+pub data Search { all: [Analysis], earlier_count: Int }
+
+pub fn Search.run(self) -> Hums uses nothing {
+  (all, count) = (@all, @earlier_count)
   extremes = [all.find_min_by(it => it.rpm), all.find_max_by(it => it.rpm)].filter_map(it => it)
   var found = List<Hum>()
   for recording in 0..count {
@@ -31,7 +33,7 @@ pub fn find(series: Series) -> List<Hum> uses nothing {
     for place in places { found.push(Hum { recording, place }) }
   }
 
-  found
+  Hums { found }
 }
 
 // An earlier recording, and another that may show which of its peaks are hums.

@@ -4,7 +4,6 @@ import random
 import ./analysis { Analysis, analyze, Speed, TolerancePercent }
 import ./bearing { Bearing, SlipPercent }
 import ./brief { Brief }
-import ./hums
 import ./signal { Signal, Thousandths }
 import ./state { Gearbox, Name }
 import ./suspects { Suspect }
@@ -232,10 +231,7 @@ pub fn year(number: Int) -> Moment { Moment.epoch() + 24h * 365 * number }
 
 pub fn yearly(all_tones: [Tone], take analyses: List<Analysis>) -> Series {
   times = List.filled_by(analyses.size, year)
-  var series = Series { tones: copy all_tones, times, analyses }
-  found = hums.find(series)
-  series.mark_hums(found)
-  series
+  Series.of(all_tones, times, analyses, search => search.run())
 }
 
 // ## What's found

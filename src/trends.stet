@@ -6,7 +6,7 @@ import ./bearing_trends
 import ./bounds { has_risen_since, is_cleared }
 import ./change { Change, Rise }
 import ./growth { change_in, creep_in, has_vanished }
-import ./hums { Hum }
+import ./hums { Hums, Search }
 import ./suspects { also_from, rounded }
 import ./tones { Part, parts_of, Tone }
 
@@ -44,8 +44,13 @@ pub fn Evidence.of(tone: Tone, taken: Moment, rise: Rise, take also: List<Text>)
   }
 }
 
-// Recordings of one gearbox, oldest first.
-pub data Series { tones: List<Tone>, times: List<Moment>, analyses: List<Analysis> }
+// Recordings of one gearbox, oldest first. A hum that passed for a part's peak could clear that
+// part, so only `Series.of` makes one, and it always looks for them.
+pub type Series {
+  pub readonly tones: List<Tone>,
+  pub readonly times: List<Moment>,
+  pub readonly analyses: List<Analysis>,
+}
   where 2 <= times.size
     and times.size == analyses.size
     and analyses.all(it => it.readings.size == tones.size)
@@ -56,10 +61,17 @@ pub data Series { tones: List<Tone>, times: List<Moment>, analyses: List<Analysi
 pub data Track { tone: Int, is_main: Bool, changes: List<Change>, creep: Change? }
   where changes.size >= 1
 
-// This comes before any trend. `found` is from `hums.find`, which is slow enough for a helper
-// thread.
-pub fn Series.mark_hums(edit self, found: [Hum]) {
-  for hum in found { @analyses[hum.recording].mark_as_hum(hum.place) }
+// The search for hums is slow, so `run` says where to run it. Only the search goes there, since a
+// helper thread would have to hand back a copy of all the analyses.
+pub fn Series.of<E>(
+  tones: [Tone],
+  take times: List<Moment>,
+  take analyses: List<Analysis>,
+  run: fn(Search) -> Hums fails E,
+) -> Series {
+  hums = run(Search { all: analyses, earlier_count: earlier_count(analyses.size) })
+  for hum in hums.found { analyses[hum.recording].mark_as_hum(hum.place) }
+  Series { tones: copy tones, times, analyses }
 }
 
 // Returns every part, with the bearings last.
@@ -163,7 +175,9 @@ pub fn Series.trend_from(self, part: Part, tracks: [Track], evidence: [Evidence]
 }
 
 // A running gearbox is never silent, so a recent recording that's dead shows a faulty sensor.
-fn Series.has_gone_dead(self) -> Bool { @analyses[@earlier_count()..].any(it => it.is_dead) }
+fn Series.has_gone_dead(self) -> Bool {
+  @analyses[earlier_count(@analyses.size)..].any(it => it.is_dead)
+}
 
 // A running mesh doesn't vanish either, so one that has shows a faulty sensor or a wrong speed.
 fn Series.has_lost_a_mesh(self) -> Bool {
@@ -250,11 +264,11 @@ pub fn most_urgent_first(trends: [Trend]) -> List<Trend> {
   by_growth.sorted_by(trend => Int(trend.verdict))
 }
 
-fn Series.earlier_count(self) -> Int { @analyses.size - min(max_recent, @analyses.size / 2) }
+fn earlier_count(size: Size) -> Int { size - min(max_recent, size / 2) }
 
 // Returns the earlier recordings, and the recent ones.
 pub fn Series.split(self) -> ([Analysis], [Analysis]) {
-  (@analyses[..@earlier_count()], @analyses[@earlier_count()..])
+  (@analyses[..earlier_count(@analyses.size)], @analyses[earlier_count(@analyses.size)..])
 }
 
 // The latest three recordings are recent, but never over half.
@@ -332,7 +346,7 @@ fn Series.evidence(self, track: Track) -> Evidence? {
 // its recording.
 pub fn Series.rise_to_report(self, track: Track) -> (Int, Rise)? {
   for position, change in reverse track.changes {
-    if change is :rose(rise) { return (@earlier_count() + position, rise) }
+    if change is :rose(rise) { return (earlier_count(@analyses.size) + position, rise) }
   }
 
   if track.creep is some(:rose(rise)) { (@analyses.size - 1, rise) } else { none }
