@@ -6,7 +6,7 @@ import ./matching { Scale, Span }
 import ./movement { fits, full_speed, leeway, may_have_made, sources_of, Survey }
 import ./rows { Sidebands, sidebands_of }
 import ./signal { Signal, Thousandths }
-import ./spectrum { Nanohertz, Spectrum }
+import ./spectrum { Nanohertz, Noise, Spectrum }
 import ./tones { Part, parts_of, Rpm, Tone }
 import ./vibrations { Gathering, Vibration }
 
@@ -18,11 +18,9 @@ pub type TolerancePercent = Thousandths where 0 <= it <= 100
 // The motor's speed as it was measured, and how far from that it may be at any moment.
 pub data Speed { rpm: Rpm, tolerance: TolerancePercent }
 
-// A quiet tone has no peak. Noise alone could hide a vibration of up to `threshold` there, and
-// `most` is higher if there are signs of a faint smear.
 pub type Reading =
-  | unheard  // The tone is too low or too high for this recording.
-  | quiet(threshold: F64, most: F64)
+  | unheard                            // The tone is too low or too high for this recording.
+  | quiet(Noise)                       // It's heard, and has no peak.
   | peak(peak: Vibration, span: Span)  // `span` has all the tones that it may be from.
 
 // `frequencies`, `is_too_low` and `readings` are in the order of the train's tones.
@@ -139,7 +137,7 @@ fn interpret(
 
   // Silence only counts where the recording could hear.
   claim every at, reading in result.readings {
-    if reading is :quiet(_, _) { (old spectrum).can_hear(result.frequencies[at]) }
+    if reading is :quiet(_) { (old spectrum).can_hear(result.frequencies[at]) }
   }
 
   // A tone is too low if it's under two resolutions, or the slowest speed takes it down to one.
@@ -216,7 +214,7 @@ fn readings_of(gathering: Gathering) -> List<Reading> {
   claim every at, reading in result {
     match reading {
       :peak(_, span) => matches[at]?.span is some(matched) and span.covers(matched)
-      :quiet(_, _) =>
+      :quiet(_) =>
         matches[at] is none and gathering.survey.spectrum.can_hear(gathering.survey.scale.tones[at])
       :unheard => matches[at] is none
     }
@@ -227,7 +225,7 @@ fn readings_of(gathering: Gathering) -> List<Reading> {
   for at in 0..survey.scale.tones.size {
     readings.push(match gathering.vibration(at) {
       some((vibration, span)) => :peak(with_doubts(survey, at, vibration), span)
-      none if survey.can_hear(at) => quiet_reading(survey, at)
+      none if survey.can_hear(at) => :quiet(noise_at(survey, at))
       none => :unheard
     })
   }
@@ -309,14 +307,11 @@ fn with_doubts(survey: Survey, at: Int, found: Vibration) -> Vibration {
   if survey.may_be_too_high(at) { doubted.allowing_for_its_mirror() } else { doubted }
 }
 
-fn quiet_reading(survey: Survey, at: Int) -> Reading {
-  (sharp, leftover) = (survey.spectrum.threshold(survey.scale.tones[at]), survey.leftover(at))
-  var most = max(sharp, leftover.most().sqrt())
+fn noise_at(survey: Survey, at: Int) -> Noise {
+  frequency = survey.scale.tones[at]
+  noise = Noise.of(survey.spectrum.threshold(frequency), survey.leftover(at))
+  if survey.movement is not :moved { return noise }
 
   // A vibration on the slope of a neighbor's smear has no summit of its own.
-  if survey.movement is :moved {
-    most = max(most, survey.spectrum.highest(survey.scale.tones[at], survey.leeway_at(at)))
-  }
-
-  :quiet(max(sharp, leftover.margin.sqrt()), most)
+  Noise { ..noise, most: max(noise.most, survey.spectrum.highest(frequency, survey.leeway_at(at))) }
 }

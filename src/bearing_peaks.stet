@@ -4,7 +4,7 @@ import ./analysis { Reading }
 import ./free_peaks { Cluster, spill_from, spill_onto }
 import ./matching { Band, Span }
 import ./movement { full_speed, Survey }
-import ./spectrum { Leftover, Nanohertz }
+import ./spectrum { Leftover, Nanohertz, Noise }
 import ./tones { Rpm, Tone }
 import ./vibrations { Free, Gathering, lone, Vibration }
 
@@ -69,10 +69,6 @@ fn Window.is_heard(self, survey: Survey) -> Bool {
 }
 
 pub fn Window.may_share(self, peak: Vibration) -> Bool { @reach.meets(peak.extent) }
-
-// Noise alone could hide a vibration of up to `threshold`, and `most` is higher if there are signs
-// of a faint smear.
-pub data Noise { threshold: F64, most: F64 }
 
 // `span` has the train's own tones that the peak is put down to. A free peak has none.
 pub data BearingPeak { vibration: Vibration, span: Span? }
@@ -304,6 +300,5 @@ fn strongest<T>(peaks: [T], range: Band, vibration_of: fn(T) -> Vibration) -> In
 fn noise_in(window: Window, leftover: Leftover, survey: Survey) -> Noise? {
   if not window.is_heard(survey) { return none }
   highest = survey.spectrum.highest_outside_peaks(window.frequency, window.leeway)
-  sharp = max(survey.spectrum.threshold(window.frequency), highest)
-  Noise { threshold: max(sharp, leftover.margin.sqrt()), most: max(sharp, leftover.most().sqrt()) }
+  Noise.of(max(survey.spectrum.threshold(window.frequency), highest), leftover)
 }

@@ -22,7 +22,7 @@ pub spec fn has_peak(analysis: Analysis, at: Int) -> Bool {
 pub spec fn upper_limit(analysis: Analysis, at: Int) -> F64 {
   match reading_of(analysis, at) {
     :peak(peak, _) => peak.most
-    :quiet(_, most) => most
+    :quiet(noise) => noise.most
     :unheard => F64.infinity()
   }
 }
@@ -58,7 +58,7 @@ pub spec fn unless_a_hum(analysis: Analysis, at: Int, least: F64) -> F64 {
 pub spec fn own_level(tones: [Tone], analysis: Analysis, at: Int) -> F64 {
   match reading_of(analysis, at) {
     :peak(peak, span) => max(own_limit(tones, analysis, at, span), 6.0 * peak.noise)
-    :quiet(threshold, _) => threshold
+    :quiet(noise) => noise.threshold
     :unheard => 0.0
   }
 }
@@ -92,7 +92,7 @@ pub spec fn has_held_since(tones: [Tone], at: Int, recent: Analysis, past: Analy
       not now.may_be_another
         and is_short_of_a_rise(now.most, unless_a_hum(past, at, own_limit(tones, past, at, span)))
     }
-    (:quiet(_, most), _) => is_short_of_a_rise(most, own_level(tones, past, at))
+    (:quiet(noise), _) => is_short_of_a_rise(noise.most, own_level(tones, past, at))
   }
 }
 
@@ -145,7 +145,7 @@ pub spec fn may_have_doubled(tones: [Tone], at: Int, latest: Analysis, past: Ana
       now.may_be_another
         or not is_short_of_double(now.most, unless_a_hum(past, at, shared_limit(past, at, span)))
     }
-    :quiet(_, most) => not is_short_of_double(most, own_level(tones, past, at))
+    :quiet(noise) => not is_short_of_double(noise.most, own_level(tones, past, at))
     :unheard => false
   }
 }
@@ -155,7 +155,7 @@ pub spec fn may_have_doubled(tones: [Tone], at: Int, latest: Analysis, past: Ana
 pub spec fn has_vanished_since(at: Int, recent: Analysis, past: Analysis) -> Bool {
   reading_of(past, at) is :peak(was, _) and match reading_of(recent, at) {
     :peak(now, _) => recent.is_too_low.get(at) == false and 4.0 * now.most < was.amplitude
-    :quiet(threshold, _) => 4.0 * threshold < was.amplitude
+    :quiet(noise) => 4.0 * noise.threshold < was.amplitude
     :unheard => false
   }
 }

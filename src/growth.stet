@@ -65,10 +65,10 @@ pub fn change_in(tones: [Tone], at: Int, recent: Analysis, earlier: [Analysis]) 
 
   match recent.readings[at] {
     :unheard => :unclear
-    :quiet(_, most) => {
+    :quiet(noise) => {
       seen = positions_with_a_peak(earlier, at)
       change_of_silence(
-        most,
+        noise.most,
         heard.map(past => level_of(tones, earlier[past], at)),
         seen.map(past => level_of(tones, earlier[past], at)),
       )
@@ -122,7 +122,7 @@ pub fn has_vanished(at: Int, recent: [Analysis], earlier: [Analysis]) -> Bool {
 fn measured(reading: Reading) -> F64 {
   match reading {
     :peak(peak, _) => peak.amplitude
-    :quiet(threshold, _) => threshold
+    :quiet(noise) => noise.threshold
     :unheard => panic("a baseline leaves out the recordings that didn't hear its tone")
   }
 }
@@ -131,7 +131,7 @@ fn measured(reading: Reading) -> F64 {
 fn is_far_under(level: F64, now: Analysis, at: Int) -> Bool {
   match now.readings[at] {
     :peak(peak, _) => not now.is_too_low[at] and vanishing_factor * peak.most < level
-    :quiet(threshold, _) => vanishing_factor * threshold < level
+    :quiet(noise) => vanishing_factor * noise.threshold < level
     :unheard => false
   }
 }
@@ -158,7 +158,7 @@ fn change_since(tones: [Tone], at: Int, latest: Analysis, first: Analysis) -> Ch
 
   match latest.readings[at] {
     :unheard => :unclear
-    :quiet(_, most) => creep_of_silence(most, level_of(tones, first, at))
+    :quiet(noise) => creep_of_silence(noise.most, level_of(tones, first, at))
     :peak(peak, span) => creep_of_peak(peak, former(tones, at, peak, span, latest, first))
   }
 }
@@ -231,7 +231,7 @@ fn level_of(tones: [Tone], past: Analysis, at: Int) -> F64 {
 
   match past.readings[at] {
     :peak(peak, span) => max(lower_bound(tones, past, at, span), peak_to_noise * peak.noise)
-    :quiet(threshold, _) => threshold
+    :quiet(noise) => noise.threshold
     :unheard => panic("a baseline leaves out the recordings that didn't hear its tone")
   }
 }
@@ -239,7 +239,7 @@ fn level_of(tones: [Tone], past: Analysis, at: Int) -> F64 {
 fn most_of(reading: Reading) -> F64 {
   match reading {
     :peak(peak, _) => peak.most
-    :quiet(_, most) => most
+    :quiet(noise) => noise.most
     :unheard => panic("a baseline leaves out the recordings that didn't hear its tone")
   }
 }
@@ -298,7 +298,7 @@ fn upper_bound(readings: [Reading], blended: [Int]) -> F64 {
   for at in blended {
     match readings[at] {
       :peak(peak, _) => total.add(peak)
-      :quiet(_, most) => highest_threshold = max(highest_threshold, most)
+      :quiet(noise) => highest_threshold = max(highest_threshold, noise.most)
       :unheard => {}
     }
   }

@@ -48,6 +48,15 @@ pub fn Leftover.least(self) -> F64 { max(@power - @margin, 0.0) }
 
 pub fn Leftover.most(self) -> F64 { @power + @margin }
 
+// What a frequency with no peak may still have. Noise alone could hide a vibration of up to
+// `threshold` there, and `most` is higher if there are signs of a faint smear.
+pub data Noise { threshold: F64, most: F64 }
+
+// `sharp` is the most that a vibration could be there if it weren't smeared.
+pub fn Noise.of(sharp: F64, leftover: Leftover) -> Noise {
+  Noise { threshold: max(sharp, leftover.margin.sqrt()), most: max(sharp, leftover.most().sqrt()) }
+}
+
 pub type Spectrum {
   bins: List<Complex>,
   amplitudes: List<F64>,
