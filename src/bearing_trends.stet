@@ -6,6 +6,7 @@ import ./bearing_peaks { Kind }
 import ./bearing_suspects { also_from, lists_sharers }
 import ./bounds
 import ./change { Change }
+import ./sensor
 import ./tones { Part }
 import ./trends { Evidence, Series, Track, Trend }
 
@@ -24,7 +25,7 @@ pub fn trend_of(series: Series, part: Part) -> Trend uses nothing {
     }
   }
 
-  claim if result.verdict is :steady { series.is_running() }
+  claim if result.verdict is :steady { sensor.is_running(series) }
 
   var tracks = List<Track>(), evidence = List<Evidence>()
   for at, reading in series.analyses[0].bearings {

@@ -3,17 +3,13 @@ import ./analysis { Analysis, Reading }
 import ./bounds { has_held_since, has_peak, has_risen_since, is_heard, peak_has_held_since }
 import ./carried
 import ./change {
-  baseline, Change, change_of_peak, change_of_silence, creep_of_peak, creep_of_silence, Former,
-  is_rise,
+  Change, change_of_peak, change_of_silence, creep_of_peak, creep_of_silence, Former, is_rise,
 }
 import ./matching { Span }
 import ./shift { at_given_speed, would_spill_into }
 import ./spectrum { Nanohertz, peak_to_noise }
 import ./tones { Tone }
 import ./vibrations { Vibration }
-
-// A running mesh doesn't fall to under its baseline divided by this.
-const vanishing_factor = 4.0
 
 pub fn change_in(tones: [Tone], at: Int, recent: Analysis, earlier: [Analysis]) -> Change {
   // Nothing rises or holds unless it was heard both then and now, and there's no rise without a
@@ -98,44 +94,6 @@ pub fn creep_in(tones: [Tone], at: Int, latest: Analysis, earlier: [Analysis]) -
   change_since(tones, at, latest, earlier[first])
 }
 
-// Whether a tone's baseline is a peak, and a recent recording that hears it has plainly lost that.
-pub fn has_vanished(at: Int, recent: [Analysis], earlier: [Analysis]) -> Bool {
-  claim if result {
-    any now in recent {
-      any past in earlier { bounds.has_vanished_since(at, now, past) }
-    }
-  }
-
-  claim every now in recent {
-    if earlier.size > 0 and every past in earlier { bounds.has_vanished_since(at, now, past) } {
-      result
-    }
-  }
-
-  heard = positions_that_heard(earlier, at)
-  if heard.is_empty() { return false }
-  was = baseline(heard.map(past => measured(earlier[past].readings[at])))
-  earlier.any(past => past.readings[at] is :peak(peak, _) and peak.amplitude == was)
-    and recent.any(now => is_far_under(was, now, at))
-}
-
-fn measured(reading: Reading) -> F64 {
-  match reading {
-    :peak(peak, _) => peak.amplitude
-    :quiet(noise) => noise.threshold
-    :unheard => panic("a baseline leaves out the recordings that didn't hear its tone")
-  }
-}
-
-// A peak that may be too high has no `most`.
-fn is_far_under(level: F64, now: Analysis, at: Int) -> Bool {
-  match now.readings[at] {
-    :peak(peak, _) => not now.is_too_low[at] and vanishing_factor * peak.most < level
-    :quiet(noise) => vanishing_factor * noise.threshold < level
-    :unheard => false
-  }
-}
-
 fn is_unshared(tones: [Tone], past: Analysis, at: Int) -> Bool {
   claim result == bounds.has_unshared_peak(tones, past, at)
 
@@ -187,7 +145,7 @@ fn former(
   Former { most, least: least_of(past.readings[at], span), own: lower_bound(tones, past, at, span) }
 }
 
-spec fn all_heard(earlier: [Analysis], at: Int, positions: [Int]) -> Bool {
+pub spec fn all_heard(earlier: [Analysis], at: Int, positions: [Int]) -> Bool {
   every position in positions {
     0 <= position < earlier.size and is_heard(earlier[position], at)
   }
@@ -198,7 +156,7 @@ pub proof fn is_above_any_lower(now: F64, high: F64, low: F64) {
   claim if now >= 2.0 * high and high >= low { now >= 2.0 * low }
 }
 
-fn positions_that_heard(earlier: [Analysis], at: Int) -> List<Int> {
+pub fn positions_that_heard(earlier: [Analysis], at: Int) -> List<Int> {
   claim all_heard(earlier, at, result)
   claim result.is_empty() == every past in earlier { not is_heard(past, at) }
 

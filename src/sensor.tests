@@ -1,5 +1,5 @@
 // What a mechanic is told when a sensor drifts, or stops picking up the gearbox.
-import ./analysis { Analysis, analyze, Speed }
+import ./analysis { analyze, Speed }
 import ./messages
 import ./signal { Thousandths }
 import ./spectrum { nanohertz_per_hertz }
@@ -10,7 +10,7 @@ import ./synthetic {
   wave, Wave, yearly,
 }
 import ./tones { Tone }
-import ./trends { Series, Verdict }
+import ./trends { Verdict }
 
 // Returns the suspects and the unheard parts, as a check sends them.
 fn findings_in(all_tones: [Tone], heard: Analysis) -> (List<Text>, List<Text>) {

@@ -5,8 +5,9 @@ import ./bearing_suspects { bearings_in }
 import ./bearing_trends
 import ./bounds { has_risen_since, is_cleared }
 import ./change { Change, Rise }
-import ./growth { change_in, creep_in, has_vanished }
+import ./growth { change_in, creep_in }
 import ./hums { Hums, Search }
+import ./sensor
 import ./suspects { also_from, rounded }
 import ./tones { Part, parts_of, Tone }
 
@@ -135,7 +136,7 @@ fn Series.train_trend(self, part: Part) -> Trend {
   }
 
   // A recording that isn't of a running gearbox clears no part.
-  claim if result.verdict is :steady { @is_running() }
+  claim if result.verdict is :steady { sensor.is_running(self) }
 
   var tracks = List<Track>()
   for at, tone in @tones {
@@ -164,44 +165,12 @@ pub fn Series.trend_from(self, part: Part, tracks: [Track], evidence: [Evidence]
   }
 
   claim (result.verdict is :steady)
-    == ((every track in tracks { track.is_cleared() })
-      and (every now in @recent() { not now.is_dead })
-      and not @has_lost_a_mesh())
-  claim if result.verdict is :steady { @is_running() }
+    == ((every track in tracks { track.is_cleared() }) and not sensor.has_a_fault(self))
 
-  var found = verdict(tracks)
-  if found is :steady and (@has_gone_dead() or @has_lost_a_mesh()) { found = :unknown }
-  Trend { part: "{part}", verdict: found, evidence: evidence.sorted_by(item => -item.growth) }
-}
-
-// A running gearbox is never silent, so a recent recording that's dead shows a faulty sensor.
-fn Series.has_gone_dead(self) -> Bool {
-  @analyses[earlier_count(@analyses.size)..].any(it => it.is_dead)
-}
-
-// A running mesh doesn't vanish either, so one that has shows a faulty sensor or a wrong speed.
-fn Series.has_lost_a_mesh(self) -> Bool {
-  claim result or @keeps_its_meshes()
-
-  (earlier, recent) = @split()
-  any at, tone in @tones {
-    tone.part is :mesh(_) and tone.is_main and has_vanished(at, recent, earlier)
-  }
-}
-
-pub spec fn Series.is_running(self) -> Bool {
-  @keeps_its_meshes() and every now in @recent() { not now.is_dead }
-}
-
-// Whether no recent recording has lost a mesh that every earlier one had.
-pub spec fn Series.keeps_its_meshes(self) -> Bool {
-  opaque
-  every at, tone in @tones {
-    every now in @recent() {
-      if tone.part is :mesh(_) and tone.is_main {
-        any past in @earlier() { not bounds.has_vanished_since(at, now, past) }
-      }
-    }
+  Trend {
+    part: "{part}",
+    verdict: verdict(tracks, self),
+    evidence: evidence.sorted_by(item => -item.growth),
   }
 }
 
@@ -352,7 +321,7 @@ pub fn Series.rise_to_report(self, track: Track) -> (Int, Rise)? {
   if track.creep is some(:rose(rise)) { (@analyses.size - 1, rise) } else { none }
 }
 
-fn verdict(tracks: [Track]) -> Verdict {
+fn verdict(tracks: [Track], series: Series) -> Verdict {
   // No rise goes unreported, and there's no warning without one.
   claim (result is :worse | :possibly_worse) == any track in tracks { track.shows_a_rise() }
 
@@ -362,14 +331,20 @@ fn verdict(tracks: [Track]) -> Verdict {
   }
 
   // Doubt about a main tone, or about one that has had a peak, is never passed off as good news.
-  claim (result is :steady) == every track in tracks { track.is_cleared() }
+  // Nor is a faulty sensor's silence.
+  claim (result is :steady)
+    == ((every track in tracks { track.is_cleared() }) and not sensor.has_a_fault(series))
 
   if tracks.any(track => track.has(change => change is :rose(_))) {
     is_confirmed = tracks.any(track => track.changes.all(change => change is :rose(_)))
     return if is_confirmed { :worse } else { :possibly_worse }
   }
 
-  if tracks.any(track => track.is_in_doubt()) { :unknown } else { :steady }
+  if tracks.any(track => track.is_in_doubt()) or sensor.has_a_fault(series) {
+    :unknown
+  } else {
+    :steady
+  }
 }
 
 pub spec fn Track.shows_a_rise(self) -> Bool {
