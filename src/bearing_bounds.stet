@@ -12,7 +12,7 @@ pub spec fn peak_of(analysis: Analysis, at: Int, kind: Kind) -> Vibration? {
 
 // The most that a tone's peak of this kind could have been, or else what the noise could have
 // hidden. It's none if the tone wasn't heard.
-pub spec fn upper_limit(analysis: Analysis, at: Int, kind: Kind) -> F64? {
+pub spec fn most_alone(analysis: Analysis, at: Int, kind: Kind) -> F64? {
   if peak_of(analysis, at, kind) is some(peak) {
     peak.most
   } else {
@@ -30,7 +30,7 @@ pub spec fn has_risen_since(
   past: Analysis,
 ) -> Bool {
   peak_of(recent, at, kind) is some(now)
-    and upper_limit(past, at, kind) is some(most)
+    and most_alone(past, at, kind) is some(most)
     and now.least >= factor * most
 }
 
@@ -57,7 +57,7 @@ pub spec fn has_held_since(at: Int, kind: Kind, recent: Analysis, past: Analysis
 pub spec fn is_cleared(at: Int, kind: Kind, recent: Analysis, earlier: [Analysis]) -> Bool {
   if peak_of(recent, at, kind) is not none {
     any past in earlier {
-      upper_limit(past, at, kind) is not none and has_held_since(at, kind, recent, past)
+      most_alone(past, at, kind) is not none and has_held_since(at, kind, recent, past)
     }
   }
 }

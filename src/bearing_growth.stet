@@ -2,19 +2,18 @@
 // ones. Each kind of peak is held against its own kind, so a loud gear can't hide a free one.
 import ./analysis { Analysis }
 import ./bearing_bounds {
-  has_held_since, has_not_doubled, has_risen_since, is_cleared, is_former_level, peak_of,
-  shares_a_free_peak, upper_limit,
+  has_held_since, has_not_doubled, has_risen_since, is_cleared, is_former_level, most_alone,
+  peak_of, shares_a_free_peak,
 }
 import ./bearing_peaks { BearingPeak, Kind }
 import ./carried
 import ./change {
   Change, change_of_peak, change_of_silence, creep_of_peak, creep_of_silence, Former,
-  is_under_double,
+  is_above_any_lower, is_under_double,
 }
-import ./growth { is_above_any_lower, Total }
 import ./shift { may_have_been }
 import ./spectrum { peak_to_noise }
-import ./vibrations { Vibration }
+import ./vibrations { Total, Vibration }
 
 pub fn change_in(at: Int, kind: Kind, recent: Analysis, earlier: [Analysis]) -> Change {
   claim if result is :rose(_) {
@@ -25,8 +24,8 @@ pub fn change_in(at: Int, kind: Kind, recent: Analysis, earlier: [Analysis]) -> 
 
   // Nothing has held unless it was heard both then and now.
   claim if result is :held {
-    upper_limit(recent, at, kind) is not none
-      and any past in earlier { upper_limit(past, at, kind) is not none }
+    most_alone(recent, at, kind) is not none
+      and any past in earlier { most_alone(past, at, kind) is not none }
   }
 
   heard = positions_that_heard(earlier, at, kind)
@@ -41,8 +40,8 @@ pub fn change_in(at: Int, kind: Kind, recent: Analysis, earlier: [Analysis]) -> 
   seen = heard.filter(past => earlier[past].bearings[at].peak(kind) is not none)
   change_of_silence(
     noise.most,
-    heard.map(past => level_of(at, kind, earlier[past])),
-    seen.map(past => level_of(at, kind, earlier[past])),
+    heard.map(past => own_or_threshold(at, kind, earlier[past])),
+    seen.map(past => own_or_threshold(at, kind, earlier[past])),
   )
 }
 
@@ -59,7 +58,7 @@ pub fn creep_in(at: Int, latest: Analysis, earlier: [Analysis]) -> Change? {
   }
 
   noise = latest.bearings[at].noise else return :unclear
-  creep_of_silence(noise.most, level_of(at, :free, first))
+  creep_of_silence(noise.most, own_or_threshold(at, :free, first))
 }
 
 // A shared peak is no first level, but a doubling of it still leaves each of its bearings in doubt.
@@ -98,10 +97,10 @@ pub fn has_shared_peak(at: Int, kind: Kind, analysis: Analysis) -> Bool {
 
 fn positions_that_heard(earlier: [Analysis], at: Int, kind: Kind) -> List<Int> {
   claim every position in result {
-    0 <= position < earlier.size and upper_limit(earlier[position], at, kind) is not none
+    0 <= position < earlier.size and most_alone(earlier[position], at, kind) is not none
   }
 
-  claim result.is_empty() == every past in earlier { upper_limit(past, at, kind) is none }
+  claim result.is_empty() == every past in earlier { most_alone(past, at, kind) is none }
 
   var found = List<Int>()
   for position, past in earlier {
@@ -113,7 +112,7 @@ fn positions_that_heard(earlier: [Analysis], at: Int, kind: Kind) -> List<Int> {
 }
 
 // A tone with no peak of its own counts as the least that could have been detected.
-fn level_of(at: Int, kind: Kind, past: Analysis) -> F64 {
+fn own_or_threshold(at: Int, kind: Kind, past: Analysis) -> F64 {
   peak = past.bearings[at].peak(kind)?.vibration else {
     return past.bearings[at].noise?.threshold
       else panic("a baseline leaves out the recordings that didn't hear its tone")
@@ -138,11 +137,11 @@ fn Sighting.of(at: Int, kind: Kind, peak: BearingPeak, recent: Analysis) -> Sigh
 }
 
 fn Sighting.former(self, recent: Analysis, past: Analysis) -> Former {
-  claim upper_limit(past, @at, @kind) is some(limit)
+  claim most_alone(past, @at, @kind) is some(limit)
     and (if @peak.vibration.least >= 1.5 * result.most { @peak.vibration.least >= 1.5 * limit })
     and (if @peak.vibration.least >= 2.0 * result.most { @peak.vibration.least >= 2.0 * limit })
-  claim is_former_level(result.least, @at, @kind, past)
-    and is_former_level(result.own, @at, @kind, past)
+  claim is_former_level(result.least_shared, @at, @kind, past)
+    and is_former_level(result.least_own, @at, @kind, past)
 
   own = past.bearings[@at]
   alone = own.peak(@kind)?.vibration.most else own.noise?.most else panic("the tone was heard")
@@ -150,14 +149,18 @@ fn Sighting.former(self, recent: Analysis, past: Analysis) -> Former {
   most = carried.most_before(@peak.vibration, together, recent, past)
   proof is_above_any_lower(@peak.vibration.least, most, alone)
 
-  tone = @tone_before(past) else return Former { most, least: 0.0, own: 0.0 }
+  tone = @tone_before(past) else return Former { most, least_shared: 0.0, least_own: 0.0 }
   was = past.bearings[tone].peak(@kind) else panic("that tone had a peak")
   was_shared = has_shared_peak(tone, @kind, past)
   is_in_doubt = was.vibration.may_be_another
     or was.vibration.is_hum
     or (was_shared and not @keeps_sharers(was, recent, past))
   least = if is_in_doubt { 0.0 } else { was.vibration.least }
-  Former { most, least, own: if was_shared or @is_shared { 0.0 } else { least } }
+  Former {
+    most,
+    least_shared: least,
+    least_own: if was_shared or @is_shared { 0.0 } else { least },
+  }
 }
 
 // Returns the tone that had this peak before. Where two of a bearing's windows overlap, the peak of

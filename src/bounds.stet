@@ -19,7 +19,7 @@ pub spec fn has_peak(analysis: Analysis, at: Int) -> Bool {
 }
 
 // The most that a tone could have been.
-pub spec fn upper_limit(analysis: Analysis, at: Int) -> F64 {
+pub spec fn most_alone(analysis: Analysis, at: Int) -> F64 {
   match reading_of(analysis, at) {
     :peak(peak, _) => peak.most
     :quiet(noise) => noise.most
@@ -28,7 +28,7 @@ pub spec fn upper_limit(analysis: Analysis, at: Int) -> F64 {
 }
 
 // The least that its peak could have been, if that was only from tones in `span`.
-pub spec fn shared_limit(analysis: Analysis, at: Int, span: Span) -> F64 {
+pub spec fn least_shared(analysis: Analysis, at: Int, span: Span) -> F64 {
   if reading_of(analysis, at) is :peak(peak, former)
       and span.covers(former)
       and not peak.may_be_another {
@@ -39,14 +39,14 @@ pub spec fn shared_limit(analysis: Analysis, at: Int, span: Span) -> F64 {
 }
 
 // The same, if those were all of its own part, and so was any other in `span` that had a peak.
-pub spec fn own_limit(tones: [Tone], analysis: Analysis, at: Int, span: Span) -> F64 {
+pub spec fn least_own(tones: [Tone], analysis: Analysis, at: Int, span: Span) -> F64 {
   is_own = reading_of(analysis, at) is :peak(_, former) and every other, tone in tones {
     if former.has(other) or (span.has(other) and has_peak(analysis, other)) {
       tones.get(at)?.part == tone.part
     }
   }
 
-  if is_own { shared_limit(analysis, at, span) } else { 0.0 }
+  if is_own { least_shared(analysis, at, span) } else { 0.0 }
 }
 
 // A hum's size clears no peak.
@@ -55,9 +55,9 @@ pub spec fn unless_a_hum(analysis: Analysis, at: Int, least: F64) -> F64 {
 }
 
 // The least of a peak that was its part's alone, or else the least that would have shown.
-pub spec fn own_level(tones: [Tone], analysis: Analysis, at: Int) -> F64 {
+pub spec fn own_or_threshold(tones: [Tone], analysis: Analysis, at: Int) -> F64 {
   match reading_of(analysis, at) {
-    :peak(peak, span) => max(own_limit(tones, analysis, at, span), 6.0 * peak.noise)
+    :peak(peak, span) => max(least_own(tones, analysis, at, span), 6.0 * peak.noise)
     :quiet(noise) => noise.threshold
     :unheard => 0.0
   }
@@ -67,7 +67,7 @@ pub spec fn own_level(tones: [Tone], analysis: Analysis, at: Int) -> F64 {
 pub spec fn has_risen_since(at: Int, recent: Analysis, past: Analysis) -> Bool {
   is_heard(past, at)
     and reading_of(recent, at) is :peak(now, _)
-    and now.least >= 1.5 * upper_limit(past, at)
+    and now.least >= 1.5 * most_alone(past, at)
 }
 
 pub spec fn is_short_of_a_rise(now: F64, was: F64) -> Bool {
@@ -80,7 +80,7 @@ pub spec fn peak_has_held_since(at: Int, recent: Analysis, past: Analysis) -> Bo
   is_heard(past, at)
     and reading_of(recent, at) is :peak(now, span)
     and not now.may_be_another
-    and is_short_of_a_rise(now.most, unless_a_hum(past, at, shared_limit(past, at, span)))
+    and is_short_of_a_rise(now.most, unless_a_hum(past, at, least_shared(past, at, span)))
 }
 
 // Either a peak that was its part's alone has held, or it has none and the noise is too low to hide
@@ -90,9 +90,9 @@ pub spec fn has_held_since(tones: [Tone], at: Int, recent: Analysis, past: Analy
     (:unheard, _) | (_, :unheard) => false
     (:peak(now, span), _) => {
       not now.may_be_another
-        and is_short_of_a_rise(now.most, unless_a_hum(past, at, own_limit(tones, past, at, span)))
+        and is_short_of_a_rise(now.most, unless_a_hum(past, at, least_own(tones, past, at, span)))
     }
-    (:quiet(noise), _) => is_short_of_a_rise(noise.most, own_level(tones, past, at))
+    (:quiet(noise), _) => is_short_of_a_rise(noise.most, own_or_threshold(tones, past, at))
   }
 }
 
@@ -130,7 +130,7 @@ pub spec fn is_first(tones: [Tone], at: Int, earlier: [Analysis], position: Int)
 pub spec fn has_doubled_since(at: Int, latest: Analysis, past: Analysis) -> Bool {
   is_heard(past, at)
     and reading_of(latest, at) is :peak(now, _)
-    and now.least >= 2.0 * upper_limit(past, at)
+    and now.least >= 2.0 * most_alone(past, at)
 }
 
 pub spec fn is_short_of_double(now: F64, was: F64) -> Bool {
@@ -143,9 +143,9 @@ pub spec fn may_have_doubled(tones: [Tone], at: Int, latest: Analysis, past: Ana
   match reading_of(latest, at) {
     :peak(now, span) => {
       now.may_be_another
-        or not is_short_of_double(now.most, unless_a_hum(past, at, shared_limit(past, at, span)))
+        or not is_short_of_double(now.most, unless_a_hum(past, at, least_shared(past, at, span)))
     }
-    :quiet(noise) => not is_short_of_double(noise.most, own_level(tones, past, at))
+    :quiet(noise) => not is_short_of_double(noise.most, own_or_threshold(tones, past, at))
     :unheard => false
   }
 }
@@ -167,7 +167,7 @@ pub spec fn is_measurable(level: F64) -> Bool { 1e-50 <= level <= 1e50 }
 // Whether a reading leaves room for a vibration this strong. This and the next allow an eighth for
 // error, since a sharp peak's least and most are the same, and no measurement is exact.
 pub spec fn is_not_understated(level: F64, analysis: Analysis, at: Int) -> Bool {
-  0.875 * level <= upper_limit(analysis, at)
+  0.875 * level <= most_alone(analysis, at)
 }
 
 // Whether a reading doesn't insist on more than this.
@@ -198,7 +198,7 @@ pub proof fn doubled_level_has_not_held(
   }
 
   if reading_of(recent, at) is :peak(now, span) {
-    doubling_is_a_rise(level, unless_a_hum(past, at, shared_limit(past, at, span)), now.most)
+    doubling_is_a_rise(level, unless_a_hum(past, at, least_shared(past, at, span)), now.most)
   }
 }
 

@@ -23,7 +23,7 @@ pub type Change =
 
 // The most and the least that a recent peak was in an earlier recording, and how much of that was
 // certainly from its own part.
-pub data Former { most: F64, least: F64, own: F64 }
+pub data Former { most: F64, least_shared: F64, least_own: F64 }
 
 // A recording often gives only bounds on a tone, which may be under the noise or share its peak. So
 // a rise is measured from the most that it could have been, and holding steady from the least.
@@ -31,11 +31,11 @@ pub fn change_of_peak(peak: Vibration, formers: [Former]) -> Change {
   require not formers.is_empty()
   claim any was in formers { (result is :rose(_)) == is_rise(peak, was.most, 1.5) }
   claim if result is not :rose(_) {
-    any was in formers { (result is :held) == has_held(peak, was.own) }
+    any was in formers { (result is :held) == has_held(peak, was.least_own) }
   }
 
   claim if result is :unclear {
-    any was in formers { has_held(peak, was.least) }
+    any was in formers { has_held(peak, was.least_shared) }
   }
 
   most = baseline(formers.map(it => it.most))
@@ -43,8 +43,12 @@ pub fn change_of_peak(peak: Vibration, formers: [Former]) -> Change {
     return :rose(Rise { amplitude: peak.amplitude, baseline: most })
   }
 
-  if has_held(peak, baseline(formers.map(it => it.own))) { return :held }
-  if has_held(peak, baseline(formers.map(it => it.least))) { :unclear } else { :may_have_risen }
+  if has_held(peak, baseline(formers.map(it => it.least_own))) { return :held }
+  if has_held(peak, baseline(formers.map(it => it.least_shared))) {
+    :unclear
+  } else {
+    :may_have_risen
+  }
 }
 
 // Judges a tone that has no peak, and that the noise could hide at up to `most`. `levels` has its
@@ -77,15 +81,18 @@ pub fn creep_of_peak(peak: Vibration, first: Former) -> Change {
   claim (result is :rose(_)) == is_rise(peak, first.most, 2.0)
   claim if result is not :rose(_) {
     (result is :may_have_risen)
-      == (peak.may_be_another or not is_short_of_double(peak.most, first.least))
+      == (peak.may_be_another or not is_short_of_double(peak.most, first.least_shared))
   }
 
   if is_rise(peak, first.most, creep_factor) {
     return :rose(Rise { amplitude: peak.amplitude, baseline: first.most })
   }
 
-  if peak.may_be_another or not is_under_double(peak.most, first.least) { return :may_have_risen }
-  if is_under_double(peak.most, first.own) { :held } else { :unclear }
+  if peak.may_be_another or not is_under_double(peak.most, first.least_shared) {
+    return :may_have_risen
+  }
+
+  if is_under_double(peak.most, first.least_own) { :held } else { :unclear }
 }
 
 pub fn creep_of_silence(most: F64, first: F64) -> Change {
@@ -99,6 +106,12 @@ pub fn is_rise(peak: Vibration, former: F64, factor: F64) -> Bool {
   claim result == (peak.least >= factor * former and peak.amplitude - former >= 4.0 * peak.noise)
 
   peak.least >= factor * former and peak.amplitude - former >= gain_to_noise * peak.noise
+}
+
+// A rise over one level is a rise over any lower one.
+pub proof fn is_above_any_lower(now: F64, high: F64, low: F64) {
+  claim if now >= 1.5 * high and high >= low { now >= 1.5 * low }
+  claim if now >= 2.0 * high and high >= low { now >= 2.0 * low }
 }
 
 pub fn may_be_a_rise(peak: Vibration, former: F64) -> Bool { peak.least >= rise_factor * former }

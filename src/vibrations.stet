@@ -34,6 +34,16 @@ pub fn Vibration.allowing_for_its_mirror(self) -> Vibration {
   Vibration { ..self, least: @least / 2.0, most: F64.infinity() }
 }
 
+// Adds up peaks, and counts each once however many tones have it.
+pub data Total { counted: Map<Nanohertz, F64> = Map() }
+
+// A tone that only shares a smear's peak is given its height, and one that fits it all of it.
+pub fn Total.add(edit self, peak: Vibration) {
+  @counted[peak.frequency] = max(@counted.get(peak.frequency) else 0.0, peak.most)
+}
+
+pub fn Total.most(self) -> F64 { @counted.values().sum() }
+
 pub fn lone(piece: Placed) -> Vibration {
   Peak { frequency, amplitude, noise, .. } = piece.peak
   Vibration {
