@@ -7,8 +7,10 @@ import ./bearing_suspects { also_from, lists_sharers }
 import ./bounds
 import ./change { Change }
 import ./sensor
+import ./series { Series }
 import ./tones { Part }
-import ./trends { Evidence, Series, Track, Trend }
+import ./trends { Evidence, Trend }
+import ./verdict { Track }
 
 pub fn trend_of(series: Series, part: Part) -> Trend uses nothing {
   spec readings = series.analyses[0].bearings
@@ -48,7 +50,7 @@ pub fn trend_of(series: Series, part: Part) -> Trend uses nothing {
     if evidence_of(series, train, :train) is some(item) { evidence.push(item) }
   }
 
-  series.trend_from(part, tracks, evidence)
+  Trend.of(series, part, tracks, evidence)
 }
 
 // One of a bearing's tones has a free peak of twice `level` in a recent recording. No free peak of
@@ -181,7 +183,7 @@ fn evidence_of(series: Series, track: Track, kind: Kind) -> Evidence? {
     }
   }
 
-  (position, rise) = try series.rise_to_report(track)
+  (position, rise) = try track.rise_to_report(series)
   analysis = series.analyses[position]
   reading = analysis.bearings[track.tone]
   peak = reading.peak(kind) else panic("only a peak rises")

@@ -7,7 +7,7 @@ import ./synthetic {
   all_of, bearing_in, bearing_near, bearing_out, compared, Fault, is_about, mesh_hertz, Motion,
   on_one_stage, one_stage, Season, six_seasons, Take, verdicts, wave, Wave, yearly,
 }
-import ./trends { Verdict }
+import ./verdict { Verdict }
 
 // The mesh is at 1. Beside it is the outer race of "in", which slips by another amount each season.
 fn slipping(levels: [F64; 6], harmonic: F64 = 1.0) -> List<Season> {

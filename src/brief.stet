@@ -1,5 +1,6 @@
 // Boils a comparison's trends down to one line for the work list.
-import ./trends { most_urgent_first, Trend, Verdict }
+import ./trends { most_urgent_first, Trend }
+import ./verdict { Verdict }
 
 // Unless a part has risen, there's nothing to look at and no growth.
 pub data Brief { gearbox: Text, verdict: Verdict, look_at: Text?, growth: F64?, counts: Counts }

@@ -2,6 +2,7 @@
 // frequency.
 import ./analysis { analyze }
 import ./bearing { Bearing }
+import ./series { Series }
 import ./signal { Thousandths }
 import ./spectrum { in_hertz }
 import ./state { Gearbox }
@@ -11,7 +12,7 @@ import ./synthetic {
 }
 import ./tones { tones_of }
 import ./train { Stage }
-import ./trends { Series, Verdict }
+import ./verdict { Verdict }
 
 const slow = Motion { offset: -0.001_5 }
 

@@ -9,9 +9,10 @@ import ./lanes
 import ./messages { Message }
 import ./rejection { Rejection }
 import ./requests { Compare }
+import ./series { Series }
 import ./state { database, load_samples }
 import ./tones { tones_of }
-import ./trends { most_urgent_first, Series }
+import ./trends { most_urgent_first }
 
 // The memory for the analyses that all comparisons hold, and about how much of it one tone takes.
 const max_held_bytes = 512 << 20

@@ -1,12 +1,13 @@
 // What a mechanic is told of a part that wears too slowly to stand out from its baseline.
 import ./analysis { analyze, Speed }
+import ./series { Series }
 import ./spectrum { in_hertz }
 import ./suspects
 import ./synthetic {
   between, compared, is_about, mesh_seasons, mill_tones, motor_hertz, Season, signal_of,
   six_seasons, Take, train_of, verdicts, wave, yearly,
 }
-import ./trends { Series, Verdict }
+import ./verdict { Verdict }
 
 test "a mesh that has crept up to over twice its first level is possibly worse" {
   series = compared(mesh_seasons([1.0, 1.5, 1.8, 2.0, 2.1, 2.2]))

@@ -9,7 +9,7 @@ import ./synthetic {
 }
 import ./tones { Part, Rpm, Tone, tones_of }
 import ./train { Stage }
-import ./trends { Verdict }
+import ./verdict { Verdict }
 
 const usual_speed = Speed { rpm: 1_500, tolerance: 0.2 }
 

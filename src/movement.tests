@@ -1,6 +1,7 @@
 // What a mechanic is told when the motor's speed moves within its tolerance.
 import math
 import ./analysis { Analysis, analyze, Speed }
+import ./series { Series }
 import ./signal { SampleRate, Signal }
 import ./spectrum { in_hertz }
 import ./suspects
@@ -10,7 +11,7 @@ import ./synthetic {
 }
 import ./tones { parts_of, Tone, tones_of }
 import ./train { Stage, Stages }
-import ./trends { Series, Verdict }
+import ./verdict { Verdict }
 
 const given_speed = Speed { rpm: 1_485, tolerance: 0.2 }
 const slow_mesh_hertz = mesh_hertz * 19.0 / 97.0 * 21.0 / 83.0

@@ -1,11 +1,12 @@
 // What a mechanic is told of a mill's drive, whose tones crowd together, over many seasons.
 import ./analysis { Analysis, analyze }
+import ./series { Series }
 import ./signal { Thousandths }
 import ./spectrum { in_hertz }
 import ./synthetic { scaled, Take, Wave, yearly }
 import ./tones { Part, parts_of, Rpm, Tone, tones_of }
 import ./train { Stage }
-import ./trends { Evidence, Series }
+import ./trends { Evidence }
 import ./suspects
 
 type Pinion = Int where 12 <= it <= 30

@@ -5,7 +5,7 @@ import ./analysis { Analysis, Reading }
 import ./bounds
 import ./change { baseline }
 import ./growth { positions_that_heard }
-import ./trends { Series }
+import ./series { Series }
 
 // A running mesh doesn't fall to under its baseline divided by this.
 const vanishing_factor = 4.0

@@ -10,7 +10,7 @@ import ./synthetic {
   wave, Wave, yearly,
 }
 import ./tones { Tone }
-import ./trends { Verdict }
+import ./verdict { Verdict }
 
 // Returns the suspects and the unheard parts, as a check sends them.
 fn findings_in(all_tones: [Tone], heard: Analysis) -> (List<Text>, List<Text>) {

@@ -4,12 +4,14 @@ import random
 import ./analysis { Analysis, analyze, Speed, TolerancePercent }
 import ./bearing { Bearing, SlipPercent }
 import ./brief { Brief }
+import ./series { Series }
 import ./signal { Signal, Thousandths }
 import ./state { Gearbox, Name }
 import ./suspects { Suspect }
 import ./tones { Rpm, Tone }
 import ./train { Stage }
-import ./trends { Evidence, Series, Trend, Verdict }
+import ./trends { Evidence, Trend }
+import ./verdict { Verdict }
 
 pub data Wave { hertz: F64, amplitude: F64, phase: F64 = 0.0 }
 

@@ -1,6 +1,7 @@
 import ./analysis { analyze, Speed }
 import ./signal { Signal, Thousandths }
 import ./synthetic { mill_tones, signal_of, wave, Wave, year, yearly }
+import ./tones
 import ./train { Stage }
 
 const exact_speed = Speed { rpm: 1_500, tolerance: 0 }
