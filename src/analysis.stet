@@ -1,4 +1,13 @@
-// What one recording shows at each tone of a train, and of its bearings.
+// What one recording shows at each tone of a train, and of its bearings. A tone is a frequency
+// at which a part would vibrate. A peak has a type for each step on its way there:
+// - A `Peak` is a summit in the spectrum, which knows nothing of the train.
+// - A `Placed` is a Peak with the train's tones that it may be from, if there are any.
+// - A `Vibration` is one Placed, or the several that a moving speed made of it, with the least and
+//   the most that it can be. It's what a Reading, and so a trend, means by a peak.
+// - A `Free` is a Vibration that no shaft, gear or mesh accounts for.
+// - A `Cluster` is a Free that a bearing fits, with the fainter ones that a swing split from it.
+// - A `BearingPeak` is the Vibration at a bearing's tone, which is a Cluster's or the train's.
+// - A `Line` is the little that's kept of every Placed, to hold against other recordings.
 import ./bearing_peaks { BearingReading, fits_within, is_a_bearings, Kind, read_bearings, Window }
 import ./bounds
 import ./lines { Line }

@@ -15,6 +15,17 @@ import ./shift { may_have_been }
 import ./spectrum { peak_to_noise }
 import ./vibrations { Total, Vibration }
 
+// A tone's peak is taken for the one that it had if it's within this factor of that one's size,
+// which leaves room for some wear.
+const same_peak_factor = 2.0
+
+// Within this factor, two sizes may be one vibration's, since each can be off by about an eighth.
+const same_size_factor = 1.25
+
+// Noise blurs how much power a peak has lost, so this share of a free one's is enough to have made
+// it.
+const split_power_share = 0.5
+
 pub fn change_in(at: Int, kind: Kind, recent: Analysis, earlier: [Analysis]) -> Change {
   claim if result is :rose(_) {
     any past in earlier { has_risen_since(at, kind, 1.5, recent, past) }
@@ -238,9 +249,9 @@ fn most_of_train(now: Vibration, kind: Kind, recent: Analysis, past: Analysis) -
 fn has_stayed(was: Vibration, own: Vibration, free: Vibration) -> Bool {
   is_lone(was)
     and is_lone(own)
-    and are_within(2.0, own, was)
-    and not are_within(1.25, free, was)
-    and was.amplitude.powi(2) - own.amplitude.powi(2) < free.amplitude.powi(2) / 2.0
+    and are_within(same_peak_factor, own, was)
+    and not are_within(same_size_factor, free, was)
+    and was.amplitude.powi(2) - own.amplitude.powi(2) < split_power_share * free.amplitude.powi(2)
 }
 
 fn is_lone(peak: Vibration) -> Bool {

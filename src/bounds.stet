@@ -1,10 +1,12 @@
-// Says what two readings of a tone show about its growth, for the claims in growth.stet and
-// trends.stet. None of this runs, and it spells out its own numbers so that a slip in the code's
-// can't change both.
+// Defines what the readings of the train's own tones show, for any claim that needs it. None of
+// this runs. Some of it has the names of src/levels.stet and looks like a copy, but it spells out
+// its own rules and numbers so that a slip in the code can't change both.
 import ./analysis { Analysis, Reading }
 import ./matching { Span }
 import ./tones { Tone }
 import ./vibrations { Vibration }
+
+// ## One reading
 
 pub spec fn reading_of(analysis: Analysis, at: Int) -> Reading {
   analysis.readings.get(at) else :unheard
@@ -16,6 +18,14 @@ pub spec fn is_heard(analysis: Analysis, at: Int) -> Bool {
 
 pub spec fn has_peak(analysis: Analysis, at: Int) -> Bool {
   reading_of(analysis, at) is :peak(_, _)
+}
+
+// Whether any speed within the tolerance puts one of the train's own tones within the resolution of
+// a peak.
+pub spec fn is_near(analysis: Analysis, at: Int, peak: Vibration) -> Bool {
+  analysis.frequencies.get(at) is some(tone)
+    and 100_000 * ((tone - peak.frequency).abs() - analysis.resolution)
+      <= tone * analysis.tolerance.units
 }
 
 // The most that a tone could have been.
@@ -62,6 +72,8 @@ pub spec fn own_or_threshold(tones: [Tone], analysis: Analysis, at: Int) -> F64 
     :unheard => 0.0
   }
 }
+
+// ## Growth between readings
 
 // The least that it can be now is 1.5 times the most that it could have been.
 pub spec fn has_risen_since(at: Int, recent: Analysis, past: Analysis) -> Bool {
@@ -160,6 +172,8 @@ pub spec fn has_vanished_since(at: Int, recent: Analysis, past: Analysis) -> Boo
   }
 }
 
+// ## Readings and the true level
+
 // This takes in every level that 32-bit samples can have, and keeps the arithmetic from
 // overflowing.
 pub spec fn is_measurable(level: F64) -> Bool { 1e-50 <= level <= 1e50 }
@@ -206,14 +220,4 @@ pub proof fn doubling_is_a_rise(level: F64, least: F64, most: F64) {
   claim if is_measurable(level) and least <= 1.125 * level and 0.875 * (2.0 * level) <= most {
     not is_short_of_a_rise(most, least)
   }
-}
-
-// ## Bearings
-
-// Whether any speed within the tolerance puts one of the train's own tones within the resolution of
-// a peak.
-pub spec fn is_near(analysis: Analysis, at: Int, peak: Vibration) -> Bool {
-  analysis.frequencies.get(at) is some(tone)
-    and 100_000 * ((tone - peak.frequency).abs() - analysis.resolution)
-      <= tone * analysis.tolerance.units
 }

@@ -67,11 +67,10 @@ fn Arrival.swing_reach(self) -> Int { leeway(@now.frequency, @recent.tolerance) 
 
 // Returns the most that a swing could have thrown here from a past peak's vibration.
 fn Arrival.spill(self, was: Line) -> F64 {
-  // The speed only seems even by the train's own peaks, so a stray may still have faint side peaks.
+  // The speed only seems even by the train's own peaks, so another may still have faint side peaks.
   is_even = @now.frequency < @recent.even_limit
-  if is_even and not (was.is_stray and @now.amplitude < unnoticed_share * was.amplitude) {
-    return 0.0
-  }
+  may_be_unnoticed = not was.fits_train and @now.amplitude < unnoticed_share * was.amplitude
+  if is_even and not may_be_unnoticed { return 0.0 }
 
   frequency = @shift.likeliest(was.frequency)
   whole = Vibration { ..@now, frequency, amplitude: was.amplitude }

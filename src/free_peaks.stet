@@ -7,7 +7,7 @@ import ./spectrum { Leftover, Nanohertz }
 import ./vibrations { Free, Gathering, joined, Swing, Vibration }
 
 // One of a recording's free peaks, with the fainter ones that the speed's movement made of it.
-// `loudest` and `members` are positions among the free peaks, and `pieces` among the strays.
+// `loudest` and `members` are positions among the free peaks, and `pieces` among the free pieces.
 pub data Cluster {
   whole: Vibration,
   loudest: Int,
@@ -26,7 +26,7 @@ pub fn Cluster.around(loudest: Int, free: [Free], gathering: Gathering) -> Clust
   is_even = survey.is_even_at(own.frequency)
   members = if is_even { Span { start: loudest, end: loudest + 1 } } else { Span { start, end } }
   pieces = free[members.start].pieces.including(free[members.end - 1].pieces)
-  run = gathering.strays[pieces.start..pieces.end]
+  run = gathering.free_pieces[pieces.start..pieces.end]
   whole = if run.size > 1 or is_broad(run[0].peak) { joined(run) } else { own }
   may_have_swung = not is_even or end - start > 1
   Cluster { whole, loudest, members, pieces, may_have_swung }
@@ -74,8 +74,9 @@ pub fn Cluster.measured(
   free: [Free],
   gathering: Gathering,
 ) -> Vibration {
-  inside =
-    gathering.strays[@pieces.start..@pieces.end].filter(it => window.reach.has(it.peak.frequency))
+  inside = gathering.free_pieces[@pieces.start..@pieces.end].filter(
+    it => window.reach.has(it.peak.frequency)
+  )
   sure = if inside.is_empty() or not window.reach.has(@whole.frequency) {
     0.0
   } else {
@@ -84,7 +85,8 @@ pub fn Cluster.measured(
 
   // Any fainter peak in the window may be the bearing's instead, or a part of its smear.
   range = window.fit.including(@whole.extent)
-  power = gathering.strays.sum(it => if range.has(it.peak.frequency) { it.peak.power } else { 0.0 })
+  power =
+    gathering.free_pieces.sum(it => if range.has(it.peak.frequency) { it.peak.power } else { 0.0 })
   most = max((power + leftover.most()).sqrt(), @whole.amplitude)
   own = free[@loudest].whole
   spill = spill_from(free, own, gathering.survey) + gathering.spill_at(own.summit)

@@ -3,13 +3,13 @@ import ./matching { Band }
 import ./movement { is_broad, Placed }
 import ./spectrum { Nanohertz }
 
-// A stray fits none of the train's own tones.
-pub data Line { frequency: Nanohertz, amplitude: F64, is_stray: Bool }
+// `fits_train` says whether it fits any tone of a shaft, gear or mesh.
+pub data Line { frequency: Nanohertz, amplitude: F64, fits_train: Bool }
 
 pub fn Line.of(placed: Placed) -> Line {
   peak = placed.peak
   amplitude = if is_broad(peak) { peak.power.sqrt() } else { peak.amplitude }
-  Line { frequency: peak.frequency, amplitude, is_stray: placed.span is none }
+  Line { frequency: peak.frequency, amplitude, fits_train: placed.span is not none }
 }
 
 // `lines` are lowest first.

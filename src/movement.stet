@@ -1,7 +1,9 @@
 // Lays a recording's peaks beside a train's tones, and judges from them whether the speed moved.
 import ./analysis { TolerancePercent }
 import ./matching { Band, Scale, Span }
-import ./spectrum { Leftover, max_frequency, Nanohertz, nanohertz_per_hertz, Peak, Spectrum }
+import ./spectrum {
+  Leftover, max_frequency, Nanohertz, nanohertz_per_hertz, Peak, peak_to_noise, Spectrum,
+}
 
 // The speed is taken to swing up and down at most once a second.
 pub const fastest_swing = nanohertz_per_hertz
@@ -17,6 +19,14 @@ const clear_beat_to_noise = 10.0
 
 // How many of the peaks beside a tone's are tried for a sign of a swing.
 const max_neighbors = 4
+
+// This many of the peaks that a tone fits may be from outside the train, as a hum is, and so be no
+// sign of movement.
+const max_outsiders = 1
+
+// A sharp peak's power is the square of its height, but the two are measured in different ways. So
+// it may seem to have up to this many times as much.
+const sharp_power_margin = 1.15
 
 // `span` has the tones that the peak may be from, if any fits it.
 pub data Placed { peak: Peak, band: Band, span: Span? }
@@ -243,22 +253,22 @@ fn Survey.find_even_limit(self) -> Int {
   0
 }
 
-// Whether a tone fits more peaks, or a broader one, than the tones near it and one stray explain.
+// Whether a tone fits more peaks, or a broader one, than the tones near it and an outsider explain.
 fn Survey.is_smeared(self, at: Int) -> Bool {
   reach = 2 * (@leeway_at(at) + @scale.resolution)
   near = @scale.tones.count(tone => (tone - @scale.tones[at]).abs() <= reach)
-  @fitting(at).size > near + 1
+  @fitting(at).size > near + max_outsiders
     or @fitting(at).any(it => is_broad(it.peak, @blend_size(it.tones())))
     or not @suit_one_speed(@fitting(at))
 }
 
 // Where tones crowd together, there's one for each of a swing's side peaks. But at an even speed
-// they're all off by the same share, so this looks for one that accounts for all but a stray.
+// they're all off by the same share, so this looks for one that accounts for all but an outsider.
 fn Survey.suit_one_speed(self, pieces: [Placed]) -> Bool {
   tallest = pieces.max_by(it => it.peak.amplitude) else return true
   @scale.tones.filter(tone => tallest.band.has(tone)).any(source => {
     slowness = F64(source) / F64(tallest.peak.frequency)
-    pieces.count(it => not @has_tone_near(F64(it.peak.frequency) * slowness)) <= 1
+    pieces.count(it => not @has_tone_near(F64(it.peak.frequency) * slowness)) <= max_outsiders
   })
 }
 
@@ -280,7 +290,9 @@ fn Survey.blend_size(self, span: Span) -> Int {
 
 // Whether a peak holds more power than this many sharp ones of its height, with their noise.
 pub fn is_broad(peak: Peak, sharp_peaks: Int = 1) -> Bool {
-  peak.power > 1.15 * F64(sharp_peaks) * peak.amplitude.powi(2) + 36.0 * peak.noise.powi(2)
+  // The noise under a peak counts toward its power. It can't come to as much as a peak of its own.
+  of_noise = peak_to_noise.powi(2) * peak.noise.powi(2)
+  peak.power > sharp_power_margin * F64(sharp_peaks) * peak.amplitude.powi(2) + of_noise
 }
 
 fn Survey.around(self, own: Placed, reach: Int) -> [Placed] {
@@ -336,7 +348,7 @@ fn Survey.is_misplaced(self, own: Placed, side: Placed, others: [Placed]) -> Boo
     it.span is not none and (own.peak.frequency - it.peak.frequency - gap).abs() <= slack
   })
 
-  // A stray within the tone's own tolerance blames nobody else, and a blend's peak can be anywhere.
+  // A peak within the tone's own tolerance blames nobody else, and a blend's peak can be anywhere.
   if span.start < own.tones().end and own.tones().start < span.end { return false }
   if @blend_size(own.tones()) > 1 or @blend_size(span) > 1 { return false }
   not any source in own.tones().start..own.tones().end {

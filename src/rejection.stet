@@ -12,6 +12,8 @@ pub table Rejection  | message: Str {
   quota              | "the server keeps no more of those; remove some first"
 }
 
+// Other bearings and other tooth counts both call for `replace`, so a client gets one code for
+// them. They're two cases only so that the message can say which it was.
 pub fn Rejection.code(self) -> Str {
   if self is :bearings_differ { Rejection.gearbox_differs.name } else { @name }
 }

@@ -244,18 +244,40 @@ pub fn Spectrum.leftover(self, frequency: Nanohertz, reach: Int) -> Leftover {
 // vibrations beat at about the same rate.
 pub type Beat = present | partial | absent | masked
 
+// A real neighbor makes a beat as deep as its amplitude, and one on the opposite side adds its own.
+// The margins around that are judgments, which the drawn tests in src/seasons.tests bear out.
+//
+// A swing may leave this share of the depth, and noise may add this many times itself.
+const swing_beat_share = 0.1
+const beat_to_noise = 4.0
+
+// But however faint the neighbor is, this share is nearer to a real beat than to none.
+const real_beat_share = 0.5
+
+// Over this many times the depth is more than the neighbor and an equal opposite could make.
+const masking_factor = 3.0
+
+// Under this share of the depth that both sides should make, they've partly canceled.
+const whole_beat_share = 0.8
+
+// The wider of the two ranges that a beat is measured over has this many side peaks on each side.
+const far_side_peaks = 3
+
 // Two vibrations beat, so that the signal swells and fades at the rate that's between them. A speed
 // that swings at that rate gives the same two peaks, but others too, which cancel the beat.
 pub fn Spectrum.beat(self, strong: Peak, weak: Peak) -> Beat {
   (middle, gap) = (@bin_at(strong.frequency), @bin_at((strong.frequency - weak.frequency).abs()))
 
   // A range that takes in only some of a neighbor's side peaks shows a beat, so two are tried.
-  (near, far) = (@beat_size(middle, gap, reach: gap), @beat_size(middle, gap, reach: 3 * gap))
+  (near, far) =
+    (@beat_size(middle, gap, reach: gap), @beat_size(middle, gap, reach: far_side_peaks * gap))
   depth = min(near, far) / strong.amplitude
-  if depth < min(0.1 * weak.amplitude + 4.0 * weak.noise, 0.5 * weak.amplitude) { return :absent }
-  if depth > 3.0 * weak.amplitude { return :masked }
+  of_swing = swing_beat_share * weak.amplitude + beat_to_noise * weak.noise
+  if depth < min(of_swing, real_beat_share * weak.amplitude) { return :absent }
+  if depth > masking_factor * weak.amplitude { return :masked }
   opposite = @amplitudes.get(2 * middle - @bin_at(weak.frequency)) else return :present
-  is_lessened = opposite > peak_to_noise * weak.noise and depth < 0.8 * (weak.amplitude + opposite)
+  is_lessened =
+    opposite > peak_to_noise * weak.noise and depth < whole_beat_share * (weak.amplitude + opposite)
   if is_lessened { :partial } else { :present }
 }
 

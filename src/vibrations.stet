@@ -132,10 +132,11 @@ pub fn may_have_thrown(survey: Survey, expected: Nanohertz, found: Vibration) ->
 pub type Gathering {
   pub readonly survey: read Survey,
   tones: [Tone],
-  sources: List<Source>,  // There are none at an even speed.
-  thrown: List<F64>,  // For each tone, the power that a swing threw beyond its tolerance.
+  sources: List<Source>,     // There are none at an even speed.
+  thrown: List<F64>,         // For each tone, the power that a swing threw beyond its tolerance.
   thrown_over: List<Band?>,  // And where that fell.
-  pub readonly strays: List<Placed>,  // The peaks that no tone accounts for, lowest first.
+  // The peaks that fit no tone, and weren't thrown from one, lowest first.
+  pub readonly free_pieces: List<Placed>,
 }
 
 pub fn Gathering.of(survey: Survey, tones: [Tone]) -> Gathering {
@@ -146,7 +147,7 @@ pub fn Gathering.of(survey: Survey, tones: [Tone]) -> Gathering {
     }
   }
 
-  var thrown = List.filled(tones.size, 0.0), strays = List<Placed>()
+  var thrown = List.filled(tones.size, 0.0), free_pieces = List<Placed>()
   var thrown_over = List<Band?>.filled(tones.size, none)
   for placed in survey.placed {
     if placed.span is not none { continue }
@@ -159,11 +160,11 @@ pub fn Gathering.of(survey: Survey, tones: [Tone]) -> Gathering {
       place = Band.at(peak.frequency)
       thrown_over[source.tone] = place.including(thrown_over[source.tone] else place)
     } else {
-      strays.push(placed)
+      free_pieces.push(placed)
     }
   }
 
-  Gathering { survey, tones, sources, thrown, thrown_over, strays }
+  Gathering { survey, tones, sources, thrown, thrown_over, free_pieces }
 }
 
 // Returns a tone's vibration if it has a peak, and all the tones that it may be from.
@@ -281,17 +282,18 @@ fn Gathering.kin(self, at: Int) -> Span {
   Span { start, end }
 }
 
-// A vibration that fits none of the train's own tones. `pieces` has its positions among the strays.
+// A vibration that none of the train's own tones accounts for. `pieces` has its positions among the
+// free pieces.
 pub data Free { whole: Vibration, pieces: Span }
 
 // Returns all of those, lowest first.
 pub fn Gathering.free(self) -> List<Free> {
   var found = List<Free>(), start = 0
-  for at, stray in @strays {
-    reach = stray.peak.frequency + leeway(stray.peak.frequency, @survey.tolerance)
-    if @strays.get(at + 1) is some(next) and next.peak.frequency <= reach { continue }
+  for at, piece in @free_pieces {
+    reach = piece.peak.frequency + leeway(piece.peak.frequency, @survey.tolerance)
+    if @free_pieces.get(at + 1) is some(next) and next.peak.frequency <= reach { continue }
     pieces = Span { start, end: at + 1 }
-    run = @strays[start..at + 1]
+    run = @free_pieces[start..at + 1]
     start = at + 1
 
     // A bearing's tone moves with the speed too, and may be the only one that shows it.
@@ -299,7 +301,10 @@ pub fn Gathering.free(self) -> List<Free> {
       found.push(Free { whole: joined(run), pieces })
     } else {
       for one in pieces.start..pieces.end {
-        found.push(Free { whole: lone(@strays[one]), pieces: Span { start: one, end: one + 1 } })
+        found.push(Free {
+          whole: lone(@free_pieces[one]),
+          pieces: Span { start: one, end: one + 1 },
+        })
       }
     }
   }
