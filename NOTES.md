@@ -15,50 +15,50 @@
 
 Rules 4 and 8 don't cover a vibration that's hidden inside another's peak. README.md gives the other known limits.
 
-## Other rules
-- A train is a chain of stages, in each of which one gear drives another, so none is planetary or branching. An idler is the driven gear of one stage and the driver of the next.
-- A gearbox's recordings are taken to come from one sensor position, in one unit, at a similar load, and through an anti-aliasing filter. Parts are followed across motor speeds, but their levels aren't corrected for speed.
-- A frequency has risen at 1.5 times its baseline. No level is too high in itself, so a check ranks its suspects and condemns none.
+## Other rules for a recording
 - A shaft is looked for at 1 to 3 times its speed, and a mesh at 1 to 3 times its frequency. A gear is looked for 1 and 2 times its shaft's speed either side of each of those mesh frequencies. The main frequencies are a shaft's or a mesh's first, and a gear's nearest pair around the first.
 - A recording's resolution is 6 divided by its length in seconds. A frequency fits a peak within half of that, plus the speed's tolerance as a share of the frequency.
 - A peak is over 6 times the median around it, and within 80 dB of the strongest. Noise that climbs steeply toward 0 Hz can pass for one there. In a smear, which has 16 times the power of the noise and ends abruptly on both sides, the median is that of the noise beyond it. So it is in a crowd of sidebands, which within an octave on both sides falls 16 times lower than a resonance would.
 - The speed is taken to have moved if a frequency fits a broad peak or more peaks than the parts explain at any one speed, or has the side peaks of a swing. A vibration whose loudness varies can count too. Otherwise it's taken as even, but trends still allow for a swing if noise or a neighbor could have hidden its signs.
-- A frequency is heard if it makes 12 cycles in the recording, and no speed within the tolerance brings it within one resolution of zero or of half the sample rate. So a roller at 5 rpm needs 144 seconds. A part is too slow if a main frequency is below that range. A peak outside it still names its parts, but one that may be too high is no baseline for a rise.
+- A frequency also isn't heard if a speed within the tolerance brings it within one resolution of zero or of half the sample rate. A part is too slow if a main frequency is below the range that's heard. A peak outside it still names its parts, but one that may be too high is no baseline for a rise.
 - At an even speed, each frequency's evidence is the strongest peak that it fits, or else the strongest that it shares. If the speed moved, it's all the peaks that it fits, with their total power at their mean frequency. It's then shared with any neighbor whose swing could have made it, and unexplained peaks within the tolerance of each other count as one.
-- A row begins with any peak that's put down to a gear's first sideband. A further sideband has a peak if it fits one, or is within the resolution of one. At an even speed, that also has to be one shaft's speed beyond the last, within the resolution. If the speed moved, the row takes in whatever a swing could have thrown from its peaks. A row's further peaks are still `unexplained` if they fit no part.
+- However the speed moves within the tolerance, the amplitude of a plain peak that no other part shares is within a fifth of the true one. It takes in all that the movement has mixed into it, such as a gear's next sideband or a hum. No level is too high in itself, so a check ranks its suspects and condemns none.
+- Where a gear's sidebands make an unbroken row of peaks on one side of one of its mesh's frequencies, every peak in the row may be that gear's, however far out. Any other part that it's put down to has the gear in `also`, in a check and in a trend. A row changes no verdict, so a bearing whose main frequency has an unchanged peak in one is `steady`, though a check calls it `ambiguous`.
+- A row begins with any peak that's put down to a gear's first sideband, and ends at the first missing peak. A further sideband has a peak if it fits one, or is within the resolution of one. At an even speed, that also has to be one shaft's speed beyond the last, within the resolution. If the speed moved, the row takes in whatever a swing could have thrown from its peaks. A row's further peaks are still `unexplained` if they fit no part.
 - Only the 20 strongest unexplained peaks are listed, and the summary counts them all.
-- A comparison needs two recordings. The latest three are recent, but never over half. The baseline is the median of the rest, of their older half or of their newer half, whichever is lowest. Of an even number, the median is the higher of the middle two. A recording with no peak counts as the least that it could have detected.
+
+## Other rules for a comparison
+- The baseline is the median of the earlier recordings, of their older half or of their newer half, whichever is lowest. Of an even number, the median is the higher of the middle two. A recording with no peak counts as the least that it could have detected.
+- A part is `steady` if none of its frequencies has risen, its main ones have held or stayed under the noise, and so has any other peak that it has shown. It's `unknown` if the recordings are too short or noisy, or its peaks too shared, to say. A newly heard harmonic with no peak is let off.
 - A frequency that has no peak now, but has had one, must also have held against the baseline of just the recordings that had one. A shared peak then counts only as the least that could have been detected.
 - A rise is from the most that a vibration could have been to the least that it can be. Those allow for a smear under the noise, unless a loud sharp peak shows that the speed was even. It also has to gain four times the noise. So a barely detected vibration that grows may be `unknown`.
 - The most that a vibration could have been takes in every earlier peak that may have become it, whatever that was put down to. That's one that the change of speed would carry there, or that a swing could throw there, or a hum that was there already. So it's the `baseline` if such a peak has grown. A mesh that's 30 times the noise in both recordings shows the change of speed. Without one, it may be anything that the two tolerances allow.
 - A sound part is `worse` too if it shares a peak that has grown, where the two would share it at the given speed or at the recording's own even speed. Where only movement during the recording mixes them, both are `unknown`.
-- A doubling since the first level is judged as a rise is, and so is room for one. So a first peak that was in doubt leaves its part `unknown`, while a lesser frequency that the latest recording can't hear is let off.
 - A peak has only held if no frequency has left it since. Its frequency must have been heard both then and now, and at an even speed must have fitted no second peak. A main frequency's peak must also have been its part's alone, and not since joined by a part that vibrated then. A recording too short to have shown a peak says nothing of its rise.
-- A peak in another gear's row can be a first level. So after a wheel is repaired, it takes `from` to give its pinion a first level of its own.
+- A first level is the peak in the oldest of the earlier recordings where no other part shared it, and it wasn't a hum. A peak in another gear's row can be one, so after a wheel is repaired, it takes `from` to give its pinion a first level of its own.
+- A doubling since the first level is judged as a rise is, and so is room for one. So a first peak that was in doubt leaves its part `unknown`, while a lesser frequency that the latest recording can't hear is let off. The evidence of a doubling has the first level as its `baseline`, unless that frequency has also risen in the ordinary way.
 - An earlier peak is a hum if another recording has a peak at its frequency, though the speed has changed, and that isn't its part's own. The train's other peaks must show the change, unless no mesh has one. A peak there that's under half its size, or that the speed brought from elsewhere, doesn't count if the part still has its own. Each recording is held against eight on each side of it, the recent ones, and the slowest and the fastest.
-- A bearing's peak is only taken for a hum if it stayed somewhere that the bearing no longer fits, since slip could explain the rest.
-- A hum counts as zero in the baseline that a peak must have held against, and is no first level. It's still a baseline for a rise, and for a frequency with no peak.
-- A recent recording that's dead leaves no part `steady`, even if all before it are dead too. Bearings count for nothing in that. A mistyped speed can make a recording dead too. A tenth of a recording is a tenth of its samples, rounded down, and may begin at any of them.
-- For a lost mesh, the baseline is that of the peaks' amplitudes, even if those were shared or were hums. The level now is the most that its peak can be.
-- A comparison sees the recordings, tooth counts and bearings as they were when it began. Corrected ones apply to old recordings too.
+- A hum counts as zero in the baseline that a peak must have held against, so a peak that has only a hum to be held against is `unknown`. It's still a baseline for a rise, and for a frequency with no peak.
+- A dead recording is still saved. A recent one leaves no part `steady` even if all before it are dead too. Bearings count for nothing in that. A mistyped speed can make a recording dead too. A tenth of a recording is a tenth of its samples, rounded down, and may begin at any of them.
+- A mesh is lost by its main frequency. The baseline is that of the peaks' amplitudes, even if those were shared or were hums. The level now is the most that its peak can be, or with no peak, the least that could have been detected.
+- A comparison sees the recordings, tooth counts and bearings as they were when it began.
 - A brief's `look_at` begins with the first trend's part. The others follow once each, those that share its fastest-growing peak first.
-- Repeating a `describe` or a `record` changes nothing. Different tooth counts or bearings need `replace`, and a different recording from the same time is refused. A gearbox with recordings can't be removed.
-- Samples that are all the same, or not all finite, are refused.
-- A check doesn't overtake uploads. One address may have 128 MB of samples arriving or waiting, and all together 256 MB. So eight of the largest uploads, if they stall, hold up that address's checks, which are `busy` after a minute.
-- The errors `bad_request`, `bad_token` and `busy` close the connection, and so do five idle minutes. A shutdown cuts off a call that takes over about three more seconds.
-- A name is 1 to 64 lower-case letters, digits, dots, dashes or underscores. Speeds, tolerances and sample rates have at most three decimal places.
-- The limits are 10,000 gearboxes, 12 stages, 10,000 teeth, 50 bearings, 16,384 bytes in a request's line, 5,000 recordings for each gearbox, 128 to 4,194,304 samples, and a million rpm or samples a second.
 
 ## Other rules for bearings
-- Bearings are given back in the order of their names. An empty list is the same as none.
-- A bearing is looked for at 1 to 3 times each figure, and the three firsts are its main frequencies. Its slip is added to the speed's tolerance, both for what it fits and for what's heard.
+- A bearing's figures are over 0 and at most 1,000, its `slip_percent` is 0 to 10, and its name is unique. Bearings are given back in the order of their names. An empty list is the same as none.
+- A bearing is looked for at 1 to 3 times each figure, with causes such as "2x inner race", and the three firsts are its main frequencies. Its slip is added to the speed's tolerance, both for what it fits and for what's heard.
 - A bearing also fits a peak that only its highest slip and a fast motor together can reach, since the two compound. That only matters where their product, as a share of the frequency, is over a quarter of the resolution. By default, that's over 1,250 Hz in 30 seconds.
-- A bearing's frequency has evidence for the strongest free peak that it fits, and for the strongest that's a shaft's, gear's or mesh's. If it fits none of a kind, it has the strongest that it shares.
+- A peak is *free* if it would be `unexplained` without bearings. A bearing's frequency has evidence for the strongest free peak that it fits, and for the strongest that's a shaft's, gear's or mesh's. If it fits none of a kind, it has the strongest that it shares.
 - A frequency shares a bearing's peak if any speed within the tolerance, and any slip of its own, would put it within the resolution of that peak. A bearing's frequency shares the peak of a shaft, gear or mesh in the same way.
 - So a bearing's peak can make a suspect of a shaft, gear or mesh. That evidence comes after the part's own, and only sets its amplitude if it has no other.
 - Unless a loud sharp peak of the train's shows that the speed was even, a bearing's free peak takes in the fainter ones beside it that movement could have split from it. Those are still `unexplained` if they fit no bearing. They count as separate, unless the speed was seen to move and they mirror each other.
 - Free peaks are held against free ones, or the noise where there was none, and the other kind against its own kind. A frequency has risen if either kind has. Bearings that have the same free peak are held against all that they had before.
 - A new free peak isn't a rise if an earlier recording's length, tolerance or speed would have put it down to a shaft, gear or mesh that had a peak there. The bearing is then `unknown`. The same goes the other way round.
 - Only a free peak can be a first level. If a bearing's have all been shared, a doubling since the oldest leaves it `unknown`.
+- A bearing's peak is only taken for a hum if it stayed somewhere that the bearing no longer fits, since slip could explain the rest.
 - A bearing isn't `steady` if, in a recent recording, one of its frequencies fits two separate free peaks, or a main one has a shared peak.
-- A peak that's only in a gear's row of sidebands doesn't count as shared for a bearing's verdict. So a bearing whose main frequency has an unchanged peak in a row is `steady`, though a check calls it `ambiguous`.
+
+## Other rules for calls
+- Samples that are all the same, or not all finite, are refused.
+- The errors `bad_request`, `bad_token` and `busy` close the connection, and so do five idle minutes. A shutdown cuts off a call that takes over about three more seconds.
+- A name is 1 to 64 lower-case letters, digits, dots, dashes or underscores. Speeds, tolerances, sample rates, and a bearing's figures and slip have at most three decimal places.
